@@ -1,6 +1,7 @@
-// What a map is made of.
+// What a map is made of, and how a batch of changes edits it.
 import json { Json }
 import sql { Row }
+import ./vehicles { Vehicle }
 
 const name_bytes =
   ascii_set_where(c => c is 'a'..='z' | 'A'..='Z' | '0'..='9' | '-' | '_' | '.' | ':')
@@ -27,4 +28,155 @@ pub Segment is Json
 pub Segment is Row {
   from as "from_junction"
   to as "to_junction"
+}
+
+// `ban` forbids its turn, `only` forbids the others from that segment at that junction, and
+// `turnaround` permits a U-turn.
+pub type RuleKind = ban | only | turnaround
+pub RuleKind is Json
+pub RuleKind is Row
+
+pub type Vehicles = List<Vehicle> where 1 <= it.size <= Vehicle.all.size
+
+// A rule about turning from one segment onto another, at the junction `via`.
+pub data TurnRule is Json, Row {
+  id: Name,
+  kind: RuleKind,
+  from_segment: Name,
+  via: Name,
+  to_segment: Name,
+  vehicles: Vehicles? = none,  // None stands for every class.
+}
+
+pub type Entrances = List<Name> where 1 <= it.size <= 8
+
+// A corner house or a depot may have an entrance on several segments.
+pub data Address is Json, Row { id: Name, segments: Entrances }
+
+pub data HeightLimit { segment: Name, max_height_cm: Centimeters }
+pub data OnSegment { segment: Name }
+pub data Removal { id: Name }
+
+pub type Change =
+  | put_segment(Segment)
+  | remove_segment(Removal)
+  | set_height_limit(HeightLimit)
+  | remove_height_limit(OnSegment)
+  | put_turn_rule(TurnRule)
+  | remove_turn_rule(Removal)
+  | put_address(Address)
+  | remove_address(Removal)
+
+pub Change is Json { tag = :member("op") }
+
+// A junction has the square of this many turns, so it bounds the work of exploring a map.
+pub const max_segments_at_junction = 16
+
+// Each report is made from the whole map, in memory.
+pub data Quota { segments: Int = 100_000, turn_rules: Int = 100_000, addresses: Int = 200_000 }
+
+pub type Reason =
+  | unknown_segment
+  | unknown_turn_rule
+  | unknown_address
+  | segment_is_loop
+  | junction_too_large
+  | turn_rule_without_segment
+  | turn_rule_off_junction
+  | turnaround_is_not_u_turn
+  | address_without_segment
+  | map_too_large
+
+// Why a batch can't be applied, and the id of what is at fault.
+pub data Invalid { reason: Reason, id: Text }
+
+pub data RoadMap {
+  segments: Map<Text, Segment> = Map(),
+  turn_rules: Map<Text, TurnRule> = Map(),
+  addresses: Map<Text, Address> = Map(),
+}
+
+// Returns the map as a batch leaves it. Only that has to fit together, so a batch may remove a
+// segment first, and move its addresses afterward.
+pub fn RoadMap.after(self, changes: [Change], quota: Quota = Quota {}) -> RoadMap {
+  var changed = copy self
+  for change in changes { changed.apply(change) }
+  changed.check_size(quota)
+  changed.check_segments()
+  changed.check_turn_rules()
+  changed.check_addresses()
+  changed
+}
+
+pub fn RoadMap.apply(edit self, change: Change) {
+  match change {
+    :put_segment(segment) => @segments[segment.id] = segment
+    :remove_segment(gone) => {
+      _ = @segments.swap_remove(gone.id) else fail Invalid { reason: :unknown_segment, id: gone.id }
+    }
+    :set_height_limit(limit) => @set_height_limit(limit.segment, limit.max_height_cm)
+    :remove_height_limit(limit) => @set_height_limit(limit.segment, none)
+    :put_turn_rule(rule) => @turn_rules[rule.id] = rule
+    :remove_turn_rule(gone) => {
+      _ = @turn_rules.swap_remove(gone.id)
+        else fail Invalid { reason: :unknown_turn_rule, id: gone.id }
+    }
+    :put_address(address) => @addresses[address.id] = address
+    :remove_address(gone) => {
+      _ = @addresses.swap_remove(gone.id)
+        else fail Invalid { reason: :unknown_address, id: gone.id }
+    }
+  }
+}
+
+fn RoadMap.set_height_limit(edit self, id: Str, max_height_cm: Centimeters?) {
+  edit segment = @segments.get(id) else fail Invalid { reason: :unknown_segment, id }
+  segment.max_height_cm = max_height_cm
+}
+
+fn RoadMap.check_size(self, quota: Quota) {
+  if @segments.size > quota.segments { fail Invalid { reason: :map_too_large, id: "segments" } }
+  if @turn_rules.size > quota.turn_rules {
+    fail Invalid { reason: :map_too_large, id: "turn_rules" }
+  }
+
+  if @addresses.size > quota.addresses { fail Invalid { reason: :map_too_large, id: "addresses" } }
+}
+
+fn RoadMap.check_segments(self) {
+  var counts = Map<Text, Int>()
+  for id, segment in @segments {
+    // A turn rule couldn't tell the two ends of a loop apart.
+    if segment.from == segment.to { fail Invalid { reason: :segment_is_loop, id } }
+    counts.increment(segment.from)
+    counts.increment(segment.to)
+  }
+
+  for id, count in counts {
+    if count > max_segments_at_junction { fail Invalid { reason: :junction_too_large, id } }
+  }
+}
+
+fn RoadMap.check_turn_rules(self) {
+  for id, rule in @turn_rules {
+    for segment_id in [rule.from_segment[..], rule.to_segment[..]] {
+      segment = @segments.get(segment_id)
+        else fail Invalid { reason: :turn_rule_without_segment, id }
+      if segment.from != rule.via and segment.to != rule.via {
+        fail Invalid { reason: :turn_rule_off_junction, id }
+      }
+    }
+
+    if rule.kind is :turnaround and rule.from_segment != rule.to_segment {
+      fail Invalid { reason: :turnaround_is_not_u_turn, id }
+    }
+  }
+}
+
+fn RoadMap.check_addresses(self) {
+  for id, address in @addresses {
+    if not address.segments.all(segment_id => @segments.has(segment_id)) {
+      fail Invalid { reason: :address_without_segment, id }
+    }
+  }
 }

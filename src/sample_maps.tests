@@ -1,0 +1,62 @@
+// Short ways to write maps in tests.
+import ./road_map { Address, Change, HeightLimit, Removal, RoadMap, RuleKind, Segment, TurnRule }
+
+pub fn street(id: Str, from: Str, to: Str) -> Change { :put_segment(Segment { id, from, to }) }
+
+pub fn one_way(id: Str, from: Str, to: Str) -> Change {
+  :put_segment(Segment { id, from, to, is_one_way: true })
+}
+
+pub fn main_road(id: Str, from: Str, to: Str) -> Change {
+  :put_segment(Segment { id, from, to, is_main: true })
+}
+
+pub fn remove_segment(id: Str) -> Change { :remove_segment(Removal { id }) }
+
+pub fn limit_height(segment: Str, max_height_cm: Int) -> Change {
+  :set_height_limit(HeightLimit { segment, max_height_cm })
+}
+
+pub fn turn_rule(id: Str, kind: RuleKind, from_segment: Str, via: Str, to_segment: Str) -> Change {
+  :put_turn_rule(TurnRule { id, kind, from_segment, via, to_segment })
+}
+
+pub fn house(id: Str, segments: [Str]) -> Change {
+  :put_address(Address { id, segments: segments.map(segment => road_map.Name(segment)) })
+}
+
+// A main road, and a neighborhood behind one gate. Every road is two-way.
+//
+//     W ==west== M ==east== E
+//                | gate
+//     P --elm--- G ---oak-- Q
+pub fn town(changes: [Change] = []) -> RoadMap {
+  RoadMap {}
+    .after([
+      main_road("west", "W", "M"),
+      main_road("east", "M", "E"),
+      street("gate", "M", "G"),
+      street("elm", "G", "P"),
+      street("oak", "G", "Q"),
+      house("1-elm", ["elm"]),
+      house("1-oak", ["oak"]),
+      house("corner", ["elm", "oak"]),
+    ])
+    .after(changes)
+}
+
+// Bans both turns out of the town's gate.
+pub fn no_exit() -> List<Change> {
+  [
+    turn_rule("no-left", :ban, "gate", "M", "west"),
+    turn_rule("no-right", :ban, "gate", "M", "east"),
+  ]
+}
+
+// Bans both turns into it.
+pub fn no_entry() -> List<Change> {
+  [
+    turn_rule("keep-east", :only, "west", "M", "east"),
+    turn_rule("keep-west", :only, "east", "M", "west"),
+  ]
+}
