@@ -58,7 +58,7 @@ pub fn Network.new(roads: RoadMap) -> Network {
       else panic("a rule is at its segments' junction")
     onto =
       network.find_lane(rule.to_segment, rule.via) else panic("a rule is at its segments' junction")
-    vehicles: List<Vehicle> = if rule.vehicles is some(listed) { listed } else { Vehicle.all }
+    vehicles: List<Vehicle> = if rule.vehicles is some(listed) { listed } else { copy Vehicle.all }
     network.lanes[opposite(back)].signs.push(Sign { rule_id, kind: rule.kind, onto, vehicles })
   }
 
