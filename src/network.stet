@@ -1,6 +1,7 @@
 // A map as a driver meets it. Each segment has two lanes, one for each direction, and a turn leads
 // from the end of one lane to the start of another. Exploring goes by lanes and not by junctions,
 // because where a driver may go next depends on how they arrived.
+import graph { UnionFind }
 import ./road_map { RoadMap, RuleKind, Segment }
 import ./vehicles { Vehicle }
 
@@ -120,4 +121,28 @@ pub fn Network.turns(self, vehicle: Vehicle) -> List<(Int, Int)> {
   }
 
   turns
+}
+
+// Labels each segment with its group. `pick` is given the segments at each junction in turn, and
+// those that it returns are put in one group.
+pub fn Network.group_segments(self, pick: fn([Size]) -> List<Size>) -> List<Size> {
+  var joined = UnionFind()
+  for _, lanes in @junctions {
+    picked = pick(lanes.map(segment_of))
+    for segment in picked { _ = joined.union(picked[0], segment) }
+  }
+
+  joined.labels(@segments.size)
+}
+
+// Finds a lane of another version of the map. It's the same lane if it keeps its segment's id, and
+// either its start or its end.
+pub fn Network.same_lane(self, other: Network, lane: Size) -> Size? {
+  id = other.road_of(lane).id
+  @find_lane(id, other.start_name(lane)) else @find_lane(id, other.end_name(lane)).map(opposite)
+}
+
+// Whether a segment of another version of the map joins the same two junctions in this one.
+pub fn Network.has_in_place(self, segment: Segment) -> Bool {
+  @find_lane(segment.id, segment.from) is some(lane) and @end_name(lane) == segment.to
 }

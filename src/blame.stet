@@ -1,0 +1,77 @@
+// Decides whether a batch is to blame for the state of one road, for one class of vehicle.
+import json { Json }
+import sql { Row }
+import ./reach { Standing }
+
+pub table Problem | needs_exception: Bool {
+  trapped         | true  // A driver can get in, and can't get out.
+  isolated        | true  // There's no longer a way in or out, so whoever is parked there is stuck.
+  unreachable     | false  // There's no way in.
+}
+
+pub Problem is Json
+pub Problem is Row
+
+pub data LaneHistory {
+  before: Standing?,  // None if the lane is new.
+  after: Standing,
+  is_behind_old_trap: Bool,  // Nobody gets here without having driven into an old trap first.
+}
+
+pub type Past = connected | disconnected | new | new_in_disconnected_area
+
+pub data RoadHistory { past: Past, lanes: [LaneHistory; 2] }
+
+fn LaneHistory.is_new_trap(self) -> Bool {
+  @after is :trap and @before != :trap and (@before == :connected or not @is_behind_old_trap)
+}
+
+pub fn new_problem(road: RoadHistory) -> Problem? {
+  spec is_connected = road.lanes.any(lane => lane.after is :connected)
+  spec needs_exception = result is some(problem) and problem.needs_exception
+
+  // A road is never disconnected in silence.
+  claim if road.past is :connected and not is_connected { result is not none }
+
+  // Nobody gets stuck without an exception, in a lane that was safe or by a new way into a trap.
+  claim every lane in road.lanes {
+    if lane.after is :trap and lane.before == :connected { needs_exception }
+  }
+
+  claim every lane in road.lanes {
+    if lane.after is :trap and lane.before != :trap and not lane.is_behind_old_trap {
+      needs_exception
+    }
+  }
+
+  // Nor does anyone who is parked on a road that stays open and loses its last way out.
+  claim if road.past is :connected
+      and road.lanes.any(lane => lane.after is not :closed)
+      and road.lanes.all(lane => not lane.after.can_leave) {
+    needs_exception
+  }
+
+  // A road that was already disconnected is only blamed for a trap that it didn't have.
+  claim if road.past is :disconnected and result is not none {
+    result == :trapped and road.lanes.any(lane => lane.after is :trap and lane.before != :trap)
+  }
+
+  // A connected road isn't blamed for a trap that it already had, or for nothing.
+  claim if is_connected
+      and road.lanes.all(lane => lane.after is not :trap or lane.before == :trap) {
+    result is none
+  }
+
+  if road.lanes.any(lane => lane.is_new_trap()) { return :trapped }
+  if road.has(:connected) { return none }
+  match road.past {
+    :disconnected | :new_in_disconnected_area => none
+    :new => :unreachable
+    :connected if road.has(:no_way_in) => :unreachable
+    :connected if road.has(:trap) => :trapped
+    :connected if road.has(:isolated) => :isolated
+    :connected => :unreachable  // It's now too low.
+  }
+}
+
+fn RoadHistory.has(self, standing: Standing) -> Bool { @lanes.any(lane => lane.after == standing) }
