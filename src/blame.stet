@@ -75,3 +75,15 @@ pub fn new_problem(road: RoadHistory) -> Problem? {
 }
 
 fn RoadHistory.has(self, standing: Standing) -> Bool { @lanes.any(lane => lane.after == standing) }
+
+// A road that an address has an entrance on, as the batch leaves it.
+pub data Entrance { is_connected: Bool, has_new_problem: Bool }
+
+// `was_served` is whether the address had an entrance on a connected road, or none if it's new.
+pub fn is_newly_cut_off(was_served: Bool?, entrances: [Entrance]) -> Bool {
+  claim if was_served == true and entrances.all(entrance => not entrance.is_connected) { result }
+  claim if was_served == false or entrances.any(entrance => entrance.is_connected) { not result }
+
+  if entrances.any(entrance => entrance.is_connected) { return false }
+  was_served else entrances.any(entrance => entrance.has_new_problem)
+}
