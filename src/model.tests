@@ -1,0 +1,191 @@
+// Compares the findings for random batches with a slow model, which shares no logic with the code.
+import random
+import ./findings { ForVehicle }
+import ./road_map { Address, RoadMap, RuleKind, Segment, TurnRule }
+import ./vehicles { Vehicle }
+
+// ## The model
+
+data Drive { id: Text, from: Text, to: Text, is_main: Bool }
+data Fate { drive: Drive, gets_in: Bool, gets_out: Bool }
+
+fn drives(roads: RoadMap, vehicle: Vehicle) -> List<Drive> {
+  var all = List<Drive>()
+  for id, road in roads.segments {
+    if road.max_height_cm is some(limit) and limit < vehicle.height_cm { continue }
+    all.push(Drive { id, from: road.from, to: road.to, is_main: road.is_main })
+    if not road.is_one_way {
+      all.push(Drive { id, from: road.to, to: road.from, is_main: road.is_main })
+    }
+  }
+
+  all.sorted_by(drive => (drive.id[..], drive.from[..]))
+}
+
+fn may_follow(roads: RoadMap, vehicle: Vehicle, first: Drive, second: Drive) -> Bool {
+  if first.to != second.from { return false }
+  var may_turn_around =
+    roads.segments.count((_, road) => road.from == first.to or road.to == first.to) == 1
+  for _, rule in roads.turn_rules {
+    if rule.from_segment != first.id or rule.via != first.to { continue }
+    if rule.vehicles is some(listed) and not listed.has(vehicle) { continue }
+    is_named = rule.to_segment == second.id
+    if (rule.kind is :ban and is_named) or (rule.kind is :only and not is_named) { return false }
+    if is_named { may_turn_around = true }
+  }
+
+  first.id != second.id or may_turn_around
+}
+
+fn fates(roads: RoadMap, vehicle: Vehicle) -> List<Fate> {
+  all = drives(roads, vehicle)
+  numbers = List.filled_by(all.size, i => i)
+  var leads = all.map(first => all.map(second => may_follow(roads, vehicle, first, second)))
+  for via in numbers {
+    for a in numbers {
+      for b in numbers {
+        if leads[a][via] and leads[via][b] { leads[a][b] = true }
+      }
+    }
+  }
+
+  var hub: Int? = none, best = (0, 0)
+  for a in numbers {
+    circuit = numbers.filter(b => leads[a][b] and leads[b][a])
+    main_ids = Set.of(circuit.filter(b => all[b].is_main).map(b => all[b].id))
+    score = (Int(main_ids.size), Int(circuit.size))
+    if all[a].is_main and score > best { (hub, best) = (a, score) }
+  }
+
+  numbers.map(a => Fate {
+    drive: all[a],
+    gets_in: hub is some(main) and leads[main][a],
+    gets_out: hub is some(main) and leads[a][main],
+  })
+}
+
+fn connected(all: [Fate]) -> Set<Text> {
+  Set.of(all.filter(fate => fate.gets_in and fate.gets_out).map(fate => fate.drive.id))
+}
+
+fn traps(all: [Fate]) -> List<Drive> {
+  all.filter(fate => fate.gets_in and not fate.gets_out).map(fate => fate.drive)
+}
+
+// ## Random maps
+
+fn random_edit(edit rng: random.Rng, edit roads: RoadMap) {
+  (id, other) = ("s{rng.below(9)}", "s{rng.below(9)}")
+  (from, to) = ("J{rng.below(7)}", "J{rng.below(7)}")
+  match rng.below(10) {
+    0 => _ = roads.segments.swap_remove(id)
+    1..=3 => {
+      max_height_cm: road_map.Centimeters? = if rng.below(6) == 0 { 340 } else { none }
+      (is_one_way, is_main) = (rng.below(3) == 0, rng.below(3) == 0)
+      roads.segments[id] = Segment { id, from, to, is_one_way, is_main, max_height_cm }
+    }
+    4 => roads.addresses[from] = Address { id: from, segments: [id, other] }
+    else => {
+      kind = RuleKind.all[rng.below(3)]
+      vehicles: road_map.Vehicles? = if rng.below(4) == 0 { some([:van]) } else { none }
+      roads.turn_rules[to] = TurnRule {
+        id: to,
+        kind,
+        from_segment: id,
+        via: from,
+        to_segment: other,
+        vehicles,
+      }
+    }
+  }
+}
+
+// Leaves out the edits that the service would refuse.
+fn edited(edit rng: random.Rng, roads: RoadMap, tries: Int) -> RoadMap {
+  var kept = copy roads
+  for _ in 0..tries {
+    var next = copy kept
+    random_edit(edit rng, edit next)
+    kept = next.after([]) catch _ { continue }
+  }
+
+  kept
+}
+
+// ## The comparison
+
+fn check_roads(found: ForVehicle, before: RoadMap, was: [Fate], now: [Fate]) {
+  (was_connected, is_connected) = (connected(was), connected(now))
+  (old_traps, new_traps) = (traps(was), traps(now).filter(drive => not traps(was).has(drive)))
+  blamed = found.areas.flat_map(area => area.segments)
+  excepted =
+    found.areas.filter(area => area.problem is not :unreachable).flat_map(area => area.segments)
+  expect found.connected_segment_count == is_connected.size
+  expect Set.of(blamed).size == blamed.size
+
+  for fate in now {
+    id = fate.drive.id
+    if was_connected.has(id) and not is_connected.has(id) { expect blamed.has(id) }
+  }
+
+  for drive in new_traps {
+    was_safe = was.any(fate => fate.drive == drive and fate.gets_in and fate.gets_out)
+    if was_safe or old_traps.is_empty() { expect excepted.has(drive.id) }
+  }
+
+  for id in blamed {
+    is_newly_disconnected =
+      not is_connected.has(id) and (was_connected.has(id) or not before.segments.has(id))
+    expect is_newly_disconnected or new_traps.any(drive => drive.id == id)
+  }
+}
+
+fn check_addresses(
+  found: ForVehicle,
+  before: RoadMap,
+  after: RoadMap,
+  was: Set<Text>,
+  now: Set<Text>,
+) {
+  for id, address in after.addresses {
+    is_in_area = address.segments.any(road => found.areas.any(area => area.segments.has(road)))
+    was_fine = if before.addresses.get(id) is some(earlier) {
+      earlier.segments.any(road => was.has(road))
+    } else {
+      is_in_area
+    }
+
+    is_lost = was_fine and not address.segments.any(road => now.has(road))
+    expect found.addresses.count(listed => listed == id) == if is_lost { 1 } else { 0 }
+    listings = found.areas.sum(area => area.addresses.count(listed => listed == id))
+    expect listings == if is_lost and is_in_area { 1 } else { 0 }
+  }
+}
+
+test "random batches agree with the model" {
+  set_time_limit(120s)
+  var rng = random.new(1), trapping = 0, cutting_off = 0
+  for _ in 0..1500 {
+    before = edited(edit rng, RoadMap {}, 50)
+    after = edited(edit rng, before, 6)
+    all = findings.assess(before, after)
+    for found in all.vehicles {
+      (was, now) = (fates(before, found.vehicle), fates(after, found.vehicle))
+      check_roads(found, before, was, now)
+      check_addresses(found, before, after, connected(was), connected(now))
+    }
+
+    if all.needs_exception() { trapping += 1 }
+    if not all.addresses().is_empty() { cutting_off += 1 }
+  }
+
+  // The batches are varied enough to mean something.
+  expect 200 < trapping < 1300 and cutting_off > 100
+}
+
+test "a batch that changes nothing is blamed for nothing, however broken the map is" (seed: u32) {
+  var rng = random.new(seed)
+  roads = edited(edit rng, RoadMap {}, 50)
+  expect findings.assess(roads, roads).vehicles
+    .all(found => found.areas.is_empty() and found.addresses.is_empty())
+}
