@@ -1,12 +1,14 @@
 // Who is calling, and which tables they may read or write. A statement takes each table from one of
 // these functions, so a handler can only write what its kind of caller may.
 
+import error
 import json { Json }
 import keys
 import sql { Row }
 import server/auth
 import server/http { SignedIn, Staff }
 import server/tables
+import server/verbs
 
 // ## Callers
 
@@ -36,6 +38,29 @@ pub fn sign_in(request: http.SignInRequest, admin_token: keys.Key) -> auth.SignI
   })
 }
 
+// The roles don't include each other, so no account can release a batch that it submitted.
+pub check Editor { pub readonly id: Int }
+pub check Reviewer { pub readonly id: Int }
+
+pub Editor is verbs.Caller<Text> {
+  checks = ["editor"]
+  fn admit(take by: SignedIn<Text>, _given: (), edit _tx: verbs.NoDatabase) -> Editor {
+    Editor { id: account_in_role(by, :editor) }
+  }
+}
+
+pub Reviewer is verbs.Caller<Text> {
+  checks = ["reviewer"]
+  fn admit(take by: SignedIn<Text>, _given: (), edit _tx: verbs.NoDatabase) -> Reviewer {
+    Reviewer { id: account_in_role(by, :reviewer) }
+  }
+}
+
+fn account_in_role(caller: SignedIn<Text>, role: Role) -> Int {
+  if caller.role != Int(role) { fail error.forbidden() }
+  caller.id.to_int() else panic("sign_in gives an account's number")
+}
+
 // ## Tables
 // There is one map, and everyone who is signed in may read all that is about it.
 
@@ -54,3 +79,27 @@ pub type Segments {}
 Segments is tables.Shared { name = "segment" }
 
 pub fn segments() -> sql.Rows<Segments> { Segments.rows().read_only() }
+
+pub type TurnRules {}
+TurnRules is tables.Shared { name = "turn_rule" }
+
+pub fn turn_rules() -> sql.Rows<TurnRules> { TurnRules.rows().read_only() }
+
+pub type Addresses {}
+Addresses is tables.Shared { name = "address" }
+
+pub fn addresses() -> sql.Rows<Addresses> { Addresses.rows().read_only() }
+
+// A report is only good for the changes that it was made from, so those are fixed.
+pub type Batches {}
+
+Batches is tables.Shared {
+  name = "batch"
+  fixed = ["changes", "editor_id"]
+}
+
+pub fn batches() -> sql.Rows<Batches> { Batches.rows().read_only() }
+
+pub fn batches_to_submit(_: Editor) -> sql.Writable<Batches, sql.Everyone> {
+  Batches.rows().restrict_to("status = 'open'")
+}

@@ -34,5 +34,42 @@ pub Migrations is db.Schema {
           max_height_cm bigint check (max_height_cm > 0))
         """,
     ),
+    // The foreign keys are deferred, since only the end of a batch has to fit together.
+    db.step(
+      "create_turn_rule",
+      """
+        create table turn_rule (
+          id text collate "C" primary key,
+          kind text not null,
+          from_segment text collate "C" not null references segment deferrable initially deferred,
+          via text not null,
+          to_segment text collate "C" not null references segment deferrable initially deferred,
+          vehicles text[]);
+        create index turn_rule_by_from on turn_rule (from_segment);
+        create index turn_rule_by_to on turn_rule (to_segment)
+        """,
+    ),
+    db.step(
+      "create_address",
+      `create table address (id text collate "C" primary key, segments text[] not null)`,
+    ),
+    db.step(
+      "create_batch",
+      """
+        create table batch (
+          id bigserial primary key,
+          title text not null,
+          changes text not null,
+          editor_id bigint not null references account,
+          submitted_at timestamptz not null default now(),
+          status text not null default 'open',
+          reviewer_id bigint references account,
+          decided_at timestamptz,
+          released_version bigint unique,
+          check ((status = 'open') = (reviewer_id is null)),
+          check ((status = 'released') = (released_version is not null)));
+        create index batch_by_status on batch (status, id)
+        """,
+    ),
   ]
 }

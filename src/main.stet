@@ -2,6 +2,8 @@
 // number of copies can share the database.
 
 import cores
+import error
+import json
 import keys
 import settings
 import system
@@ -10,13 +12,23 @@ import server/db { Db, Tx }
 import server/http
 import ./access { Role }
 import ./accounts
+import ./batches
 import ./database
 import ./live_map
 
 fn add_routes(edit router: http.Router<Text>) {
   accounts.add_routes(edit router)
+  batches.add_routes(edit router)
   live_map.add_routes(edit router)
   router.health("/healthz", () => true)
+}
+
+// An error's sentence has values, such as the id of the road at fault, which become fields.
+fn respond_to_error(request: http.Request, e: error.Error) -> http.Response {
+  (sentence, values) = e.sentence() else return http.json_errors(request, e)
+  var body = json.object().put("error", sentence)
+  for (name, value) in values { body = body.put(name, value) }
+  http.json(e.status, body.finish())
 }
 
 // HOSTS lists the names that the server answers to, and DATABASE_URL names the database.
@@ -48,7 +60,7 @@ fn main() {
         port,
         http_config,
         request => access.sign_in(request, admin_token),
-        http.json_errors,
+        respond_to_error,
         add_routes,
       )
     }

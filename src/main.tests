@@ -2,8 +2,10 @@
 import json
 import keys { FakeKeys }
 import server/db { Schema }
-import server/scenarios { TestClient, anonymous, as_user }
+import server/scenarios { Reply, TestClient, anonymous, as_user }
 import server/test_db
+import ./road_map { Change }
+import ./sample_maps { build_town, house }
 
 with scenarios
 
@@ -35,5 +37,41 @@ test "only admins hand out tokens, and a new token ends the last one" {
     expect ed.post("/accounts/2/token", "").status() == 403
     expect admin().post("/accounts/2/token", "").status() == 201
     expect ed.get("/map/segments").status() == 401
+  })
+}
+
+fn submit(editor: TestClient, changes: [Change]) -> Reply {
+  editor.post("/batches", json.object().put("title", "An edit").put("changes", changes).finish())
+}
+
+test "a batch is kept as it was sent, and doesn't change the map" {
+  with_server(() => {
+    ed = add_account("ed", :editor)
+    id = submit(ed, build_town()).int_at("id")
+    expect ed.get("/batches/{id}").text_at("status") == "open"
+    expect ed.get("/batches/{id}/changes").body == json.encode(build_town())
+    expect ed.get("/batches?status=open").int_at("items.size") == 1
+    expect ed.get("/batches?status=released").int_at("items.size") == 0
+    expect ed.get("/batches/99").status() == 404
+    expect ed.get("/map").int_at("version") == 0
+    expect ed.get("/map/segments").int_at("items.size") == 0
+  })
+}
+
+test "a batch that doesn't fit is refused, with what is at fault" {
+  with_server(() => {
+    ed = add_account("ed", :editor)
+    refused = submit(ed, [house("1-ash", ["ash"])])
+    expect refused.status() == 422 and refused.text_at("id") == "1-ash"
+    expect refused.text_at("code") == "address_without_segment"
+    expect submit(ed, []).status() == 400
+
+    // A misspelled field would otherwise make a one-way street two-way.
+    for fields in [`"id":"a","oneway":true`, `"id":"a","max_height_cm":0`, `"id":"a b"`] {
+      change = `{"op":"put_segment","from":"A","to":"B",` + fields + "}"
+      expect ed.post("/batches", `{"title":"t","changes":[` + change + "]}").status() == 400
+    }
+
+    expect ed.get("/batches").int_at("items.size") == 0
   })
 }

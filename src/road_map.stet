@@ -75,17 +75,18 @@ pub const max_segments_at_junction = 16
 // Each report is made from the whole map, in memory.
 pub data Quota { segments: Int = 100_000, turn_rules: Int = 100_000, addresses: Int = 200_000 }
 
-pub type Reason =
-  | unknown_segment
-  | unknown_turn_rule
-  | unknown_address
-  | segment_is_loop
-  | junction_too_large
-  | turn_rule_without_segment
-  | turn_rule_off_junction
-  | turnaround_is_not_u_turn
-  | address_without_segment
-  | map_too_large
+pub table Reason            | message: Literal {
+  unknown_segment           | "There's no such segment."
+  unknown_turn_rule         | "There's no such turn rule."
+  unknown_address           | "There's no such address."
+  segment_is_loop           | "This segment starts where it ends. Split it in two."
+  junction_too_large        | "Too many segments would meet at this junction."
+  turn_rule_without_segment | "This turn rule would name a segment that isn't there."
+  turn_rule_off_junction    | "This turn rule's segments wouldn't meet at its junction."
+  turnaround_is_not_u_turn  | "A turnaround has to lead back onto the same segment."
+  address_without_segment   | "This address would be on a segment that isn't there."
+  map_too_large             | "The map would have too many of these."
+}
 
 // Why a batch can't be applied, and the id of what is at fault.
 pub data Invalid { reason: Reason, id: Text }

@@ -30,20 +30,20 @@ pub fn house(id: Str, segments: [Str]) -> Change {
 //     W ==west== M ==east== E
 //                | gate
 //     P --elm--- G ---oak-- Q
-pub fn town(changes: [Change] = []) -> RoadMap {
-  RoadMap {}
-    .after([
-      main_road("west", "W", "M"),
-      main_road("east", "M", "E"),
-      street("gate", "M", "G"),
-      street("elm", "G", "P"),
-      street("oak", "G", "Q"),
-      house("1-elm", ["elm"]),
-      house("1-oak", ["oak"]),
-      house("corner", ["elm", "oak"]),
-    ])
-    .after(changes)
+pub fn build_town() -> List<Change> {
+  [
+    main_road("west", "W", "M"),
+    main_road("east", "M", "E"),
+    street("gate", "M", "G"),
+    street("elm", "G", "P"),
+    street("oak", "G", "Q"),
+    house("1-elm", ["elm"]),
+    house("1-oak", ["oak"]),
+    house("corner", ["elm", "oak"]),
+  ]
 }
+
+pub fn town(changes: [Change] = []) -> RoadMap { RoadMap {}.after(build_town()).after(changes) }
 
 // Bans both turns out of the town's gate.
 pub fn no_exit() -> List<Change> {
