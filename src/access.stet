@@ -103,3 +103,20 @@ pub fn batches() -> sql.Rows<Batches> { Batches.rows().read_only() }
 pub fn batches_to_submit(_: Editor) -> sql.Writable<Batches, sql.Everyone> {
   Batches.rows().restrict_to("status = 'open'")
 }
+
+// Reports are written by the service, whoever asks for one. package.stet lets only reports.stet
+// reach their tables.
+pub type Reports {}
+Reports is tables.Shared { name = "report" }
+
+pub fn reports() -> sql.Writable<Reports, sql.Everyone> { Reports.rows() }
+
+pub type Summaries {}
+Summaries is tables.Shared { name = "vehicle_summary" }
+
+pub fn summaries() -> sql.Writable<Summaries, sql.Everyone> { Summaries.rows() }
+
+pub type Areas {}
+Areas is tables.Shared { name = "area" }
+
+pub fn areas() -> sql.Writable<Areas, sql.Everyone> { Areas.rows() }

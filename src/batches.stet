@@ -9,20 +9,17 @@ import server/row
 import server/row_ids
 import server/verbs { Verbs }
 import ./access { Editor }
+import ./findings { Findings }
 import ./live_map
+import ./reports { Report }
 import ./road_map { Change, RoadMap }
-
-// For the routes that handle a whole map or a whole batch.
-pub const large_work = http.Options { time_limit: 5m, cpu: 10s, memory: 2 << 30 }
 
 pub fn add_routes(edit router: http.Router<Text>) {
   router.read("GET /batches", list_batches)
   router.query("GET /batches/:id", show_batch)
-  router.with(large_work, large => {
-    large.query("GET /batches/:id/changes", show_changes)
-    large.with(http.Options { max_body: 16 << 20 }, uploads => {
-      uploads.change_after("POST /batches", check_new_batch, save_new_batch)
-    })
+  router.query("GET /batches/:id/changes", show_changes)
+  router.with(http.Options { max_body: 16 << 20 }, uploads => {
+    uploads.change_after("POST /batches", assess_new_batch, save_new_batch)
   })
 }
 
@@ -30,7 +27,7 @@ pub type Status = open | released | rejected
 pub Status is Json
 pub Status is Row
 
-pub data Batch is Json, Row {
+pub data Batch is Json {
   id: Int,
   title: Text,
   status: Status,
@@ -39,25 +36,30 @@ pub data Batch is Json, Row {
   reviewer_id: Int?,
   decided_at: Moment?,
   released_version: Int?,
+  report: Report? = none,  // The latest. Lists leave it out.
 }
 
+Batch is Row { skip report }
+
 // Batches are never deleted, so a repeated request may always be shown its first reply.
-pub Batch is row_ids.Searchable { skip title }
+pub Batch is row_ids.Searchable {
+  skip title
+  skip report
+}
 
 type Title = Text where 1 <= it.char_count() <= 200
 type Changes = List<Change> where not it.is_empty(), "can't be empty"
 data NewBatch is Json { title: Title, changes: Changes }
 
-// This runs before the transaction, so that exploring a large map doesn't hold a connection.
-fn check_new_batch(
-  _: Editor,
-  take _key: http.CallKey,
-  request: http.Request,
-  take new: NewBatch,
-) -> NewBatch {
+data Assessment { map_version: Int, found: Frozen<Findings> }
+
+// This runs before the transaction that saves it, so that exploring a large map doesn't hold a
+// connection. If a release comes in between, the report is saved all the same, and is out of date.
+fn assess(request: http.Request, changes: [Change]) -> Assessment {
   live = db.snapshot(tx => live_map.load(edit tx))
-  request.compute(() => { _ = changed(live.roads, new.changes) })
-  new
+  found =
+    request.compute(() => Frozen.of(findings.assess(live.roads, changed(live.roads, changes))))
+  Assessment { map_version: live.version, found }
 }
 
 fn changed(roads: RoadMap, changes: [Change]) -> RoadMap {
@@ -70,16 +72,32 @@ fn changed(roads: RoadMap, changes: [Change]) -> RoadMap {
   }
 }
 
-fn save_new_batch(editor: Editor, edit tx: Tx, new: NewBatch) -> Created<Batch> {
+fn assess_new_batch(
+  _: Editor,
+  take _key: http.CallKey,
+  request: http.Request,
+  take new: NewBatch,
+) -> (NewBatch, Assessment) {
+  assessment = assess(request, new.changes)
+  (new, assessment)
+}
+
+fn save_new_batch(editor: Editor, edit tx: Tx, assessed: (NewBatch, Assessment)) -> Created<Batch> {
+  (new, assessment) = assessed
   changes: json.AsText<List<Change>> = json.AsText(new.changes)
   id = row.required(tx.execute_one<Int>("""
     insert into {access.batches_to_submit(editor)} (title, changes, editor_id)
     values ({new.title}, {changes}, {editor.id}) returning id
     """))
+  _ = reports.save(edit tx, id, assessment.map_version, assessment.found)
   Created(find(edit tx, id))
 }
 
-pub fn find(edit tx: Tx, id: Int) -> Batch { error.found(tx.find<Batch>(access.batches(), id)) }
+pub fn find(edit tx: Tx, id: Int) -> Batch {
+  var batch = error.found(tx.find<Batch>(access.batches(), id))
+  batch.report = reports.latest(edit tx, id)
+  batch
+}
 
 pub fn changes_of(edit tx: Tx, id: Int) -> List<Change> {
   saved =

@@ -71,5 +71,35 @@ pub Migrations is db.Schema {
         create index batch_by_status on batch (status, id)
         """,
     ),
+    db.step(
+      "create_report",
+      """
+        create table report (
+          id bigserial primary key,
+          batch_id bigint not null references batch,
+          map_version bigint not null,
+          needs_exception boolean not null,
+          address_count bigint not null,
+          unique (batch_id, map_version));
+        create table vehicle_summary (
+          report_id bigint not null references report,
+          vehicle text not null,
+          connected_segment_count bigint not null,
+          area_count bigint not null,
+          address_count bigint not null,
+          moved_addresses text[] not null,
+          primary key (report_id, vehicle));
+        create table area (
+          report_id bigint not null references report,
+          number bigint not null,
+          vehicle text not null,
+          problem text not null,
+          segments text[] not null,
+          address_count bigint not null check (address_count = cardinality(addresses)),
+          addresses text[] not null,
+          boundary text not null,
+          primary key (report_id, number))
+        """,
+    ),
   ]
 }

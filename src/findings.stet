@@ -18,8 +18,9 @@ pub data ForVehicle {
   vehicle: Vehicle,
   connected_segment_count: Int,
   areas: List<Area>,
-  // Those in the areas, and any that the batch moved onto a road that was already disconnected.
-  addresses: List<Text>,
+  addresses: List<Text>,  // All that are cut off.
+  // Those that aren't in any area, because the batch moved them onto a road with an old problem.
+  moved_addresses: List<Text>,
 }
 
 pub data Findings { vehicles: List<ForVehicle> }
@@ -66,7 +67,7 @@ fn assess_for(old_map: RoadMap, before: Survey, new_map: RoadMap, after: Survey)
     }
   }
 
-  var addresses = List<Text>()
+  var addresses = List<Text>(), moved_addresses = List<Text>()
   for id, address in new_map.addresses {
     was_served = old_map.addresses.get(id).map(earlier => is_served(before, earlier))
     entrances = address.segments.map(segment => Entrance {
@@ -79,11 +80,15 @@ fn assess_for(old_map: RoadMap, before: Survey, new_map: RoadMap, after: Survey)
 
     // With entrances in several areas, it counts in the first. Traps come before the others.
     numbers = address.segments.filter_map(segment => area_of.get(segment).map(area => Int(area)))
-    if numbers.min() is some(first) { areas[first].addresses.push(id) }
+    if numbers.min() is some(first) {
+      areas[first].addresses.push(id)
+    } else {
+      moved_addresses.push(id)
+    }
   }
 
   connected_segment_count = after.roads.segments.count((id, _) => after.is_connected(id) == true)
-  ForVehicle { vehicle: after.vehicle, connected_segment_count, areas, addresses }
+  ForVehicle { vehicle: after.vehicle, connected_segment_count, areas, addresses, moved_addresses }
 }
 
 fn is_served(survey: Survey, address: Address) -> Bool {

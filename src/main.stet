@@ -15,11 +15,19 @@ import ./accounts
 import ./batches
 import ./database
 import ./live_map
+import ./reports
+
+// For the routes that may handle a whole map, a whole batch or a whole report.
+const large_work = http.Options { time_limit: 5m, cpu: 10s, memory: 2 << 30 }
 
 fn add_routes(edit router: http.Router<Text>) {
   accounts.add_routes(edit router)
-  batches.add_routes(edit router)
   live_map.add_routes(edit router)
+  router.with(large_work, group => {
+    batches.add_routes(edit group)
+    reports.add_routes(edit group)
+  })
+
   router.health("/healthz", () => true)
 }
 

@@ -5,7 +5,7 @@ import server/db { Schema }
 import server/scenarios { Reply, TestClient, anonymous, as_user }
 import server/test_db
 import ./road_map { Change }
-import ./sample_maps { build_town, house }
+import ./sample_maps { build_town, house, limit_height, no_exit, street }
 
 with scenarios
 
@@ -73,5 +73,36 @@ test "a batch that doesn't fit is refused, with what is at fault" {
     }
 
     expect ed.get("/batches").int_at("items.size") == 0
+  })
+}
+
+test "a report has each area, its addresses and the restrictions along its boundary" {
+  with_server(() => {
+    (ed, rita) = (add_account("ed", :editor), add_account("rita", :reviewer))
+    id = submit(ed, build_town() + no_exit()).int_at("report.id")
+    report = rita.get("/reports/{id}")
+    expect report.json_at("needs_exception") == "true" and report.int_at("address_count") == 3
+    expect report.int_at("vehicles.size") == 4 and report.int_at("vehicles.3.address_count") == 3
+
+    areas = rita.get("/reports/{id}/areas?vehicle=van")
+    expect areas.int_at("items.size") == 1 and areas.text_at("items.0.problem") == "trapped"
+    expect areas.json_at("items.0.segments") == `["elm","gate","oak"]`
+    expect areas.int_at("items.0.address_count") == 3
+    expect areas.json_at("items.0.boundary.0")
+      == `{"kind":"turn_rule","id":"no-right","junction":"M"}`
+    expect rita.get("/reports/99/areas").status() == 404
+  })
+}
+
+test "areas are filtered and paged" {
+  with_server(() => {
+    ed = add_account("ed", :editor)
+    bridge = [street("bridge", "P", "R"), limit_height("bridge", 300)]
+    id = submit(ed, build_town() + bridge).int_at("report.id")
+    first = ed.get("/reports/{id}/areas?problem=trapped&limit=1")
+    rest = ed.get("/reports/{id}/areas?problem=trapped&after={first.text_at("next")}")
+    expect first.text_at("items.0.vehicle") == "bus" and rest.text_at("items.0.vehicle") == "truck"
+    expect rest.int_at("items.size") == 1
+      and ed.get("/reports/{id}/areas").int_at("items.size") == 4
   })
 }

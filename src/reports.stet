@@ -1,0 +1,128 @@
+// A report keeps the findings for one batch on one version of the map. It never changes.
+import error
+import json { Json }
+import sql { Row }
+import server/db { Page, Tx }
+import server/http { SignedIn }
+import server/owned
+import server/row
+import server/verbs { Verbs }
+import ./access
+import ./blame { Problem }
+import ./boundary { Restriction }
+import ./findings { Findings, ForVehicle }
+import ./vehicles { Vehicle }
+
+pub fn add_routes(edit router: http.Router<Text>) {
+  router.query("GET /reports/:id", show_report)
+  router.query("GET /reports/:id/areas", list_areas)
+}
+
+pub data VehicleSummary is Json, Row {
+  vehicle: Vehicle,
+  connected_segment_count: Int,
+  area_count: Int,
+  address_count: Int,
+  moved_addresses: List<Text>,
+}
+
+pub data Report is Json {
+  id: Int,
+  batch_id: Int,
+  map_version: Int,
+  needs_exception: Bool,
+  address_count: Int,
+  vehicles: List<VehicleSummary> = [],
+}
+
+Report is Row { skip vehicles }
+
+data SavedArea is Json, Row {
+  report_id: Int,
+  number: Int,
+  vehicle: Vehicle,
+  problem: Problem,
+  segments: List<Text>,
+  address_count: Int,
+  addresses: List<Text>,
+  boundary: json.AsText<List<Restriction>>,
+}
+
+// Returns the new report's id.
+pub fn save(edit tx: Tx, batch_id: Int, map_version: Int, found: Findings) -> Int {
+  id = row.required(tx.execute_one<Int>("""
+    insert into {access.reports()} (batch_id, map_version, needs_exception, address_count)
+    values ({batch_id}, {map_version}, {found.needs_exception()}, {found.addresses().size})
+    returning id
+    """))
+
+  var saved_areas = 0
+  for for_vehicle in found.vehicles {
+    save_summary(edit tx, id, for_vehicle)
+    save_areas(edit tx, id, for_vehicle, first_number: saved_areas + 1)
+    saved_areas += for_vehicle.areas.size
+  }
+
+  id
+}
+
+fn save_summary(edit tx: Tx, report_id: Int, found: ForVehicle) {
+  tx.execute("""
+    insert into {access.summaries()}
+      (report_id, vehicle, connected_segment_count, area_count, address_count, moved_addresses)
+    values ({report_id}, {found.vehicle}, {found.connected_segment_count}, {found.areas.size},
+      {found.addresses.size}, {found.moved_addresses}::text[])
+    """)
+}
+
+fn save_areas(edit tx: Tx, report_id: Int, found: ForVehicle, first_number: Int) {
+  rows = List.filled_by(found.areas.size, index => {
+    area = found.areas[index]
+    SavedArea {
+      report_id,
+      number: first_number + index,
+      vehicle: found.vehicle,
+      problem: area.problem,
+      segments: area.segments,
+      address_count: area.addresses.size,
+      addresses: area.addresses,
+      boundary: json.AsText(area.boundary),
+    }
+  })
+
+  _ = tx.insert_all(access.areas(), rows)
+}
+
+pub fn find(edit tx: Tx, id: Int) -> Report {
+  var report = error.found(tx.find<Report>(access.reports(), id))
+  report.vehicles =
+    tx.all<VehicleSummary>("select * from {access.summaries()} where report_id = {id}")
+  report.vehicles.sort_by(summary => Int(summary.vehicle))
+  report
+}
+
+// Every batch has a report from the moment that it's submitted.
+pub fn latest(edit tx: Tx, batch_id: Int) -> Report {
+  id = row.required(tx.one<Int>("""
+    select id from {access.reports()} where batch_id = {batch_id} order by map_version desc limit 1
+    """))
+  find(edit tx, id)
+}
+
+fn show_report(_: SignedIn<Text>, edit tx: Tx, id: Int) -> Report { find(edit tx, id) }
+
+data Filter is http.Query { vehicle: Vehicle? = none, problem: Problem? = none }
+
+fn list_areas(
+  _: SignedIn<Text>,
+  edit tx: Tx,
+  id: Int,
+  filter: Filter,
+  paging: owned.Wanted<100>,
+) -> Page<SavedArea> {
+  report = error.found(tx.find<Report>(access.reports(), id))
+  var rows = access.areas().read_only().where("report_id = {report.id}")
+  if filter.vehicle is some(vehicle) { rows = rows.where("vehicle = {vehicle}") }
+  if filter.problem is some(problem) { rows = rows.where("problem = {problem}") }
+  tx.page<SavedArea>(rows, "number", paging.page())
+}
