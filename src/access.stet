@@ -79,16 +79,19 @@ pub type Segments {}
 Segments is tables.Shared { name = "segment" }
 
 pub fn segments() -> sql.Rows<Segments> { Segments.rows().read_only() }
+pub fn segments_to_edit(_: Reviewer) -> sql.Writable<Segments, sql.Everyone> { Segments.rows() }
 
 pub type TurnRules {}
 TurnRules is tables.Shared { name = "turn_rule" }
 
 pub fn turn_rules() -> sql.Rows<TurnRules> { TurnRules.rows().read_only() }
+pub fn turn_rules_to_edit(_: Reviewer) -> sql.Writable<TurnRules, sql.Everyone> { TurnRules.rows() }
 
 pub type Addresses {}
 Addresses is tables.Shared { name = "address" }
 
 pub fn addresses() -> sql.Rows<Addresses> { Addresses.rows().read_only() }
+pub fn addresses_to_edit(_: Reviewer) -> sql.Writable<Addresses, sql.Everyone> { Addresses.rows() }
 
 // A report is only good for the changes that it was made from, so those are fixed.
 pub type Batches {}
@@ -102,6 +105,10 @@ pub fn batches() -> sql.Rows<Batches> { Batches.rows().read_only() }
 
 pub fn batches_to_submit(_: Editor) -> sql.Writable<Batches, sql.Everyone> {
   Batches.rows().restrict_to("status = 'open'")
+}
+
+pub fn batches_to_decide(_: Reviewer) -> sql.Writable<Batches, sql.Everyone> {
+  Batches.rows().where("status = 'open'")
 }
 
 // Reports are written by the service, whoever asks for one. package.stet lets only reports.stet

@@ -18,6 +18,7 @@ pub fn add_routes(edit router: http.Router<Text>) {
   router.read("GET /batches", list_batches)
   router.query("GET /batches/:id", show_batch)
   router.query("GET /batches/:id/changes", show_changes)
+  router.change_after("POST /batches/:id/recheck", assess_again, save_recheck)
   router.with(http.Options { max_body: 16 << 20 }, uploads => {
     uploads.change_after("POST /batches", assess_new_batch, save_new_batch)
   })
@@ -89,8 +90,36 @@ fn save_new_batch(editor: Editor, edit tx: Tx, assessed: (NewBatch, Assessment))
     insert into {access.batches_to_submit(editor)} (title, changes, editor_id)
     values ({new.title}, {changes}, {editor.id}) returning id
     """))
-  _ = reports.save(edit tx, id, assessment.map_version, assessment.found)
+  reports.save(edit tx, id, assessment.map_version, assessment.found)
   Created(find(edit tx, id))
+}
+
+fn assess_again(
+  _: SignedIn<Text>,
+  take _key: http.CallKey,
+  request: http.Request,
+  id: Int,
+) -> (Int, Assessment) {
+  changes = db.snapshot(tx => {
+    check_open(edit tx, id)
+    changes_of(edit tx, id)
+  })
+
+  (id, assess(request, changes))
+}
+
+fn save_recheck(_: SignedIn<Text>, edit tx: Tx, assessed: (Int, Assessment)) -> Batch {
+  (id, assessment) = assessed
+  check_open(edit tx, id)  // It may have been decided while it was being assessed.
+  reports.save(edit tx, id, assessment.map_version, assessment.found)
+  find(edit tx, id)
+}
+
+pub fn check_open(edit tx: Tx, id: Int) {
+  status = error.found(tx.one<Status>("select status from {access.batches()} where id = {id}"))
+  if status is not :open {
+    fail error.conflict("This batch has been {status}.", code: "batch_closed")
+  }
 }
 
 pub fn find(edit tx: Tx, id: Int) -> Batch {

@@ -5,8 +5,8 @@ import server/http { SignedIn }
 import server/owned
 import server/row
 import server/verbs { Verbs }
-import ./access
-import ./road_map { Address, RoadMap, Segment, TurnRule }
+import ./access { Reviewer }
+import ./road_map { Address, Change, RoadMap, Segment, TurnRule }
 
 pub fn add_routes(edit router: http.Router<Text>) {
   router.query("GET /map", show_version)
@@ -41,18 +41,50 @@ pub fn version(edit tx: Tx) -> Int {
 pub data Snapshot { version: Int, roads: RoadMap }
 
 pub fn load(edit tx: Tx) -> Snapshot {
-  var roads = RoadMap {}
-  for segment in tx.all<Segment>("select * from {access.segments()} order by id") {
-    roads.segments[segment.id] = segment
+  segments = tx.all<Segment>("select * from {access.segments()} order by id")
+  rules = tx.all<TurnRule>("select * from {access.turn_rules()} order by id")
+  addresses = tx.all<Address>("select * from {access.addresses()} order by id")
+  Snapshot { version: version(edit tx), roads: RoadMap.of(segments, rules, addresses) }
+}
+
+// Takes out the rows that the changes name, edits them with the same code that the report used, and
+// puts back what's left.
+pub fn apply(reviewer: Reviewer, edit tx: Tx, changes: [Change]) {
+  segments = access.segments_to_edit(reviewer)
+  rules = access.turn_rules_to_edit(reviewer)
+  addresses = access.addresses_to_edit(reviewer)
+  ids = named_in(changes)
+  var part = RoadMap.of(
+    tx.execute_all<Segment>("delete from {segments} where id = any({ids.segments}) returning *"),
+    tx.execute_all<TurnRule>("delete from {rules} where id = any({ids.rules}) returning *"),
+    tx.execute_all<Address>("delete from {addresses} where id = any({ids.addresses}) returning *"),
+  )
+
+  for change in changes {
+    part.apply(change) catch _ { panic("a batch fits the map that its report was made for") }
   }
 
-  for rule in tx.all<TurnRule>("select * from {access.turn_rules()} order by id") {
-    roads.turn_rules[rule.id] = rule
+  _ = tx.insert_all(segments, part.segments.values())
+  _ = tx.insert_all(rules, part.turn_rules.values())
+  _ = tx.insert_all(addresses, part.addresses.values())
+}
+
+data Ids { segments: List<Text> = [], rules: List<Text> = [], addresses: List<Text> = [] }
+
+fn named_in(changes: [Change]) -> Ids {
+  var ids = Ids {}
+  for change in changes {
+    match change {
+      :put_segment(segment) => ids.segments.push(segment.id)
+      :remove_segment(gone) => ids.segments.push(gone.id)
+      :set_height_limit(limit) => ids.segments.push(limit.segment)
+      :remove_height_limit(limit) => ids.segments.push(limit.segment)
+      :put_turn_rule(rule) => ids.rules.push(rule.id)
+      :remove_turn_rule(gone) => ids.rules.push(gone.id)
+      :put_address(address) => ids.addresses.push(address.id)
+      :remove_address(gone) => ids.addresses.push(gone.id)
+    }
   }
 
-  for address in tx.all<Address>("select * from {access.addresses()} order by id") {
-    roads.addresses[address.id] = address
-  }
-
-  Snapshot { version: version(edit tx), roads }
+  ids
 }

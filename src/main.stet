@@ -15,6 +15,7 @@ import ./accounts
 import ./batches
 import ./database
 import ./live_map
+import ./releases
 import ./reports
 
 // For the routes that may handle a whole map, a whole batch or a whole report.
@@ -25,6 +26,7 @@ fn add_routes(edit router: http.Router<Text>) {
   live_map.add_routes(edit router)
   router.with(large_work, group => {
     batches.add_routes(edit group)
+    releases.add_routes(edit group)
     reports.add_routes(edit group)
   })
 

@@ -1,11 +1,12 @@
 // These tests run the real server beside an empty database, on a simulated network and clock.
 import json
 import keys { FakeKeys }
+import tasks
 import server/db { Schema }
 import server/scenarios { Reply, TestClient, anonymous, as_user }
 import server/test_db
-import ./road_map { Change }
-import ./sample_maps { build_town, house, limit_height, no_exit, street }
+import ./road_map { Change, OnSegment, Removal, TurnRule }
+import ./sample_maps { build_town, house, limit_height, no_entry, no_exit, remove_segment, street }
 
 with scenarios
 
@@ -104,5 +105,104 @@ test "areas are filtered and paged" {
     expect first.text_at("items.0.vehicle") == "bus" and rest.text_at("items.0.vehicle") == "truck"
     expect rest.int_at("items.size") == 1
       and ed.get("/reports/{id}/areas").int_at("items.size") == 4
+  })
+}
+
+// ## Releases
+
+// `batch` is a reply that shows the batch with its report.
+fn release(reviewer: TestClient, batch: Reply) -> Reply {
+  body = json.object().put("report_id", batch.int_at("report.id")).finish()
+  reviewer.post("/batches/{batch.int_at("id")}/release", body)
+}
+
+fn recheck(client: TestClient, batch: Reply) -> Reply {
+  client.post("/batches/{batch.int_at("id")}/recheck", "")
+}
+
+// Gives the scene an editor and a reviewer, who have released the town as version 1.
+fn with_town(scene: fn(TestClient, TestClient)) {
+  with_server(() => {
+    (ed, rita) = (add_account("ed", :editor), add_account("rita", :reviewer))
+    expect release(rita, submit(ed, build_town())).int_at("released_version") == 1
+    scene(ed, rita)
+  })
+}
+
+test "a release applies each kind of change to the map" {
+  with_town((ed, rita) => {
+    rule = TurnRule {
+      id: "r",
+      kind: :ban,
+      from_segment: "elm",
+      via: "G",
+      to_segment: "oak",
+      vehicles: [:bus],
+    }
+
+    first: List<Change> = [:put_turn_rule(rule), limit_height("elm", 450), street("ash", "P", "R")]
+    expect release(rita, submit(ed, first)).text_at("status") == "released"
+    expect ed.get("/map/turn-rules").json_at("items") == json.encode([rule])
+    expect ed.get("/map/segments").int_at("items.2.max_height_cm") == 450
+
+    second: List<Change> = [
+      :remove_turn_rule(Removal { id: "r" }),
+      :remove_height_limit(OnSegment { segment: "elm" }),
+      :remove_address(Removal { id: "corner" }),
+      remove_segment("ash"),
+      house("1-oak", ["gate"]),
+    ]
+    expect release(rita, submit(ed, second)).status() == 200
+    expect ed.get("/map").int_at("version") == 3
+    expect ed.get("/map/turn-rules").int_at("items.size") == 0
+    segments = ed.get("/map/segments")
+    expect segments.int_at("items.size") == 5 and not segments.contains("max_height_cm")
+    expect ed.get("/map/addresses").json_at("items")
+      == `[{"id":"1-elm","segments":["elm"]},{"id":"1-oak","segments":["gate"]}]`
+  })
+}
+
+test "cutting off the way in is reported, and may be released once" {
+  with_town((ed, rita) => {
+    batch = submit(ed, no_entry())
+    expect batch.int_at("report.address_count") == 3
+    expect release(rita, batch).status() == 200
+    expect release(rita, batch).text_at("code") == "batch_closed"
+    expect recheck(ed, batch).text_at("code") == "batch_closed"
+  })
+}
+
+test "a trap can't be released, even on another batch's clean report" {
+  with_town((ed, rita) => {
+    (trap, clean) = (submit(ed, no_exit()), submit(ed, [street("ash", "P", "R")]))
+    expect release(rita, trap).text_at("code") == "exception_needed"
+    body = json.object().put("report_id", clean.int_at("report.id")).finish()
+    expect rita.post("/batches/{trap.int_at("id")}/release", body).text_at("code") == "wrong_report"
+    expect ed.get("/map/turn-rules").int_at("items.size") == 0
+  })
+}
+
+test "two harmless batches that make a trap together can't both be released, even at once" {
+  with_town((ed, rita) => {
+    halves = no_exit().map(ban => submit(ed, [ban]))
+    reviewers = [rita, add_account("raj", :reviewer)]
+    statuses = tasks.map_index(2, i => release(reviewers[i], halves[i]).status())
+    expect statuses.sorted() == [200, 409]
+
+    loser = halves[if statuses[0] == 409 { 0 } else { 1 }]
+    expect release(rita, loser).text_at("code") == "stale_report"
+    report_ids = tasks.map_index(2, _ => recheck(ed, loser).int_at("report.id"))
+    expect report_ids[0] == report_ids[1]
+    expect release(rita, recheck(ed, loser)).text_at("code") == "exception_needed"
+    expect ed.get("/map/turn-rules").int_at("items.size") == 1
+  })
+}
+
+test "a batch that no longer fits the map can't be rechecked or released" {
+  with_town((ed, rita) => {
+    late = submit(ed, [house("shop", ["west"])])
+    expect release(rita, submit(ed, [remove_segment("west")])).status() == 200
+    expect recheck(ed, late).text_at("code") == "address_without_segment"
+    expect release(rita, late).text_at("code") == "stale_report"
   })
 }

@@ -48,13 +48,14 @@ data SavedArea is Json, Row {
   boundary: json.AsText<List<Restriction>>,
 }
 
-// Returns the new report's id.
-pub fn save(edit tx: Tx, batch_id: Int, map_version: Int, found: Findings) -> Int {
-  id = row.required(tx.execute_one<Int>("""
+// Does nothing if the batch has a report on that version, since the findings would be the same.
+pub fn save(edit tx: Tx, batch_id: Int, map_version: Int, found: Findings) {
+  id = tx.execute_one<Int>("""
     insert into {access.reports()} (batch_id, map_version, needs_exception, address_count)
     values ({batch_id}, {map_version}, {found.needs_exception()}, {found.addresses().size})
-    returning id
-    """))
+    on conflict (batch_id, map_version) do nothing returning id
+    """)
+    else return
 
   var saved_areas = 0
   for for_vehicle in found.vehicles {
@@ -62,8 +63,6 @@ pub fn save(edit tx: Tx, batch_id: Int, map_version: Int, found: Findings) -> In
     save_areas(edit tx, id, for_vehicle, first_number: saved_areas + 1)
     saved_areas += for_vehicle.areas.size
   }
-
-  id
 }
 
 fn save_summary(edit tx: Tx, report_id: Int, found: ForVehicle) {

@@ -97,6 +97,14 @@ pub data RoadMap {
   addresses: Map<Text, Address> = Map(),
 }
 
+pub fn RoadMap.of(segments: [Segment], turn_rules: [TurnRule], addresses: [Address]) -> RoadMap {
+  var roads = RoadMap {}
+  for segment in segments { roads.segments[segment.id] = segment }
+  for rule in turn_rules { roads.turn_rules[rule.id] = rule }
+  for address in addresses { roads.addresses[address.id] = address }
+  roads
+}
+
 // Returns the map as a batch leaves it. Only that has to fit together, so a batch may remove a
 // segment first, and move its addresses afterward.
 pub fn RoadMap.after(self, changes: [Change], quota: Quota = Quota {}) -> RoadMap {
