@@ -8,4 +8,6 @@ limits src/main.stet
   // One file says which rows a statement can reach. Plain SQL can reach any (stet doc POSTGRES).
   only src/access may use server/tables
   only src/reports may use src/access.reports, src/access.summaries, src/access.areas
+  only src/releases may use src/live_map.apply
+  only src/live_map may use src/access.segments_to_edit, src/access.turn_rules_to_edit, src/access.addresses_to_edit
   nobody may use db.unchecked

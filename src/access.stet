@@ -127,3 +127,12 @@ pub type Areas {}
 Areas is tables.Shared { name = "area" }
 
 pub fn areas() -> sql.Writable<Areas, sql.Everyone> { Areas.rows() }
+
+pub type Exceptions {}
+Exceptions is tables.Shared { name = "trap_exception" }
+
+pub fn exceptions() -> sql.Rows<Exceptions> { Exceptions.rows().read_only() }
+
+pub fn exceptions_to_record(_: Reviewer) -> sql.Writable<Exceptions, sql.Everyone> {
+  Exceptions.rows()
+}

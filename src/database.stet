@@ -1,5 +1,6 @@
 // The tables, and the rules that the database keeps about their rows.
 import server/db
+import server/db_rules
 import server/idempotency_sql
 
 pub type Migrations {}
@@ -101,5 +102,29 @@ pub Migrations is db.Schema {
           primary key (report_id, number))
         """,
     ),
+    db.step(
+      "create_trap_exception",
+      """
+        create table trap_exception (
+          report_id bigint primary key references report,
+          reviewer_id bigint not null references account,
+          reason text not null,
+          recorded_at timestamptz not null default now())
+        """,
+    ),
+    db_rules.always(
+      "release_is_cleared",
+      "batch",
+      """
+        status <> 'released' or exists (
+          select 1 from report
+          left join trap_exception on trap_exception.report_id = report.id
+          where report.batch_id = batch.id
+            and report.map_version = batch.released_version - 1
+            and (not report.needs_exception or trap_exception.report_id is not null))
+        """,
+    ),
+    db_rules.on_update("report_is_final", "report", "false"),
+    db_rules.on_update("exception_is_final", "trap_exception", "false"),
   ]
 }

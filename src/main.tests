@@ -206,3 +206,69 @@ test "a batch that no longer fits the map can't be rechecked or released" {
     expect release(rita, late).text_at("code") == "stale_report"
   })
 }
+
+// ## Exceptions
+
+fn excuse(reviewer: TestClient, batch: Reply, reason: Str = "Closed for the street fair") -> Reply {
+  body = json.object().put("report_id", batch.int_at("report.id")).put("reason", reason).finish()
+  reviewer.post("/batches/{batch.int_at("id")}/exception", body)
+}
+
+test "a trap is released with an exception, and isn't blamed on the next batch" {
+  with_town((ed, rita) => {
+    trap = submit(ed, no_exit())
+    expect excuse(rita, trap, " ").status() == 400
+    expect excuse(rita, trap).status() == 201
+    expect excuse(rita, trap, "Another story").text_at("code") == "already_excepted"
+
+    released = release(rita, trap)
+    expect released.text_at("report.exception.reason") == "Closed for the street fair"
+    expect released.int_at("report.exception.reviewer_id") == 3
+
+    next = submit(ed, [street("ash", "P", "R")])
+    expect next.int_at("report.address_count") == 0
+    expect excuse(rita, next).text_at("code") == "no_new_trap"
+    expect release(rita, next).int_at("released_version") == 3
+  })
+}
+
+test "an exception doesn't carry over to a changed map, where the trap may be larger" {
+  with_town((ed, rita) => {
+    trap = submit(ed, no_exit())
+    expect excuse(rita, trap).status() == 201
+    expect release(rita, submit(ed, [house("hospital", ["oak"])])).status() == 200
+    expect release(rita, trap).text_at("code") == "stale_report"
+    expect excuse(rita, trap).text_at("code") == "stale_report"
+
+    again = recheck(rita, trap)
+    expect again.int_at("report.address_count") == 4
+    expect release(rita, again).text_at("code") == "exception_needed"
+    expect excuse(rita, again).status() == 201 and release(rita, again).status() == 200
+  })
+}
+
+test "the database itself refuses to release a trap without an exception" {
+  with_town((ed, rita) => {
+    trap = submit(ed, no_exit())
+    with db.Pool = db.new_pool(), db.Db = test_db.of_scene() {
+      expect force_release() fails error.Error { status: 500, .. }
+      expect db.transaction(
+        tx => tx.execute("update report set needs_exception = false")
+      ) fails error.Error { status: 500, .. }
+      expect excuse(rita, trap).status() == 201
+      force_release()
+      expect db.transaction(tx => tx.execute("delete from trap_exception")) fails error.Error {
+        status: 500,
+        ..,
+      }
+    }
+  })
+}
+
+fn force_release() {
+  db.transaction(
+    tx => tx.execute(
+      "update batch set status = 'released', released_version = 2, reviewer_id = 3 where id = 2"
+    )
+  )
+}

@@ -1,8 +1,9 @@
 // Reviewers decide what becomes of a batch.
 import error
 import json { Json }
+import unicode
 import server/db { Tx }
-import server/http
+import server/http { Created }
 import server/verbs { Verbs }
 import ./access { Reviewer }
 import ./batches { Batch }
@@ -10,6 +11,7 @@ import ./live_map
 import ./reports { Report }
 
 pub fn add_routes(edit router: http.Router<Text>) {
+  router.change("POST /batches/:id/exception", record_exception)
   router.change("POST /batches/:id/release", release)
 }
 
@@ -17,20 +19,51 @@ table Refusal      | message: Literal {
   wrong_report     | "That report is about another batch."
   stale_report     | "The map has changed since that report. Recheck the batch."
   exception_needed | "This batch creates a new trap, so it needs a recorded exception."
+  no_new_trap      | "That report has no new trap to make an exception for."
+  already_excepted | "That report already has an exception."
 }
 
 fn Refusal.to_error(self) -> error.Error { error.conflict("{@message}", code: "{self}") }
+
+fn report_refusal(batch_id: Int, report: Report, map_version: Int) -> Refusal? {
+  if report.batch_id != batch_id { return :wrong_report }
+  if report.map_version != map_version { return :stale_report }
+  none
+}
 
 fn release_refusal(batch_id: Int, report: Report, map_version: Int) -> Refusal? {
   claim (result is none)
     == (report.batch_id == batch_id
       and report.map_version == map_version
-      and not report.needs_exception)
+      and (not report.needs_exception or report.exception is not none))
 
-  if report.batch_id != batch_id { return :wrong_report }
-  if report.map_version != map_version { return :stale_report }
-  if report.needs_exception { return :exception_needed }
-  none
+  if report_refusal(batch_id, report, map_version) is some(refusal) { return refusal }
+  if report.needs_exception and report.exception is none { :exception_needed } else { none }
+}
+
+fn exception_refusal(batch_id: Int, report: Report, map_version: Int) -> Refusal? {
+  if report_refusal(batch_id, report, map_version) is some(refusal) { return refusal }
+  if not report.needs_exception { return :no_new_trap }
+  if report.exception is none { none } else { :already_excepted }
+}
+
+type Reason = Text
+  where it.size <= 10_000 and not unicode.trim(it).is_empty(),
+    "can't be blank, or over 10,000 bytes"
+
+data NewException is Json { report_id: Int, reason: Reason }
+
+fn record_exception(reviewer: Reviewer, edit tx: Tx, id: Int, new: NewException) -> Created<Batch> {
+  batches.check_open(edit tx, id)
+  report = reports.find(edit tx, new.report_id)
+  version = live_map.version(edit tx)
+  if exception_refusal(id, report, version) is some(refusal) { fail refusal.to_error() }
+
+  tx.execute("""
+    insert into {access.exceptions_to_record(reviewer)} (report_id, reviewer_id, reason)
+    values ({report.id}, {reviewer.id}, {new.reason})
+    """)
+  Created(batches.find(edit tx, id))
 }
 
 // The reviewer names the report that they read, so they can't release on one that they haven't
@@ -38,6 +71,13 @@ fn release_refusal(batch_id: Int, report: Report, map_version: Int) -> Refusal? 
 data Release is Json { report_id: Int }
 
 fn release(reviewer: Reviewer, edit tx: Tx, id: Int, wanted: Release) -> Batch {
+  // The map is only changed on a report about this batch, whose new traps have an exception.
+  claim before live_map.apply(_, _, _) {
+    any reports.find(_, _) returned found {
+      found.batch_id == id and (not found.needs_exception or found.exception is not none)
+    }
+  }
+
   batches.check_open(edit tx, id)
   report = reports.find(edit tx, wanted.report_id)
   version = live_map.version(edit tx)

@@ -26,6 +26,9 @@ pub data VehicleSummary is Json, Row {
   moved_addresses: List<Text>,
 }
 
+// A reviewer's acceptance of all the new traps in one report.
+pub data Exception is Json, Row { reviewer_id: Int, reason: Text, recorded_at: Moment }
+
 pub data Report is Json {
   id: Int,
   batch_id: Int,
@@ -33,9 +36,13 @@ pub data Report is Json {
   needs_exception: Bool,
   address_count: Int,
   vehicles: List<VehicleSummary> = [],
+  exception: Exception? = none,
 }
 
-Report is Row { skip vehicles }
+Report is Row {
+  skip vehicles
+  skip exception
+}
 
 data SavedArea is Json, Row {
   report_id: Int,
@@ -97,6 +104,7 @@ pub fn find(edit tx: Tx, id: Int) -> Report {
   report.vehicles =
     tx.all<VehicleSummary>("select * from {access.summaries()} where report_id = {id}")
   report.vehicles.sort_by(summary => Int(summary.vehicle))
+  report.exception = tx.one<Exception>("select * from {access.exceptions()} where report_id = {id}")
   report
 }
 
