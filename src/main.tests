@@ -207,6 +207,30 @@ test "a batch that no longer fits the map can't be rechecked or released" {
   })
 }
 
+test "a batch that's rejected and released at once is only one of those" {
+  with_town((ed, rita) => {
+    batch = submit(ed, no_entry())
+    statuses = tasks.map_index(2, i => {
+      if i == 0 {
+        release(rita, batch).status()
+      } else {
+        rita.post("/batches/2/reject", "").status()
+      }
+    })
+
+    expect statuses.sorted() == [200, 409]
+    expect ed.get("/map/turn-rules").int_at("items.size") == if statuses[0] == 200 { 2 } else { 0 }
+  })
+}
+
+test "a rejected batch stays rejected" {
+  with_town((ed, rita) => {
+    batch = submit(ed, no_entry())
+    expect rita.post("/batches/2/reject", "").text_at("status") == "rejected"
+    expect release(rita, batch).text_at("code") == "batch_closed"
+  })
+}
+
 // ## Exceptions
 
 fn excuse(reviewer: TestClient, batch: Reply, reason: Str = "Closed for the street fair") -> Reply {

@@ -13,6 +13,7 @@ import ./reports { Report }
 pub fn add_routes(edit router: http.Router<Text>) {
   router.change("POST /batches/:id/exception", record_exception)
   router.change("POST /batches/:id/release", release)
+  router.change("POST /batches/:id/reject", reject)
 }
 
 table Refusal      | message: Literal {
@@ -90,6 +91,15 @@ fn release(reviewer: Reviewer, edit tx: Tx, id: Int, wanted: Release) -> Batch {
     set status = 'released', released_version = {version + 1}, reviewer_id = {reviewer.id},
       decided_at = now()
     where id = {id}
+    """)
+  batches.find(edit tx, id)
+}
+
+fn reject(reviewer: Reviewer, edit tx: Tx, id: Int) -> Batch {
+  batches.check_open(edit tx, id)
+  tx.must_change("""
+    update {access.batches_to_decide(reviewer)}
+    set status = 'rejected', reviewer_id = {reviewer.id}, decided_at = now() where id = {id}
     """)
   batches.find(edit tx, id)
 }
