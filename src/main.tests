@@ -296,3 +296,43 @@ fn force_release() {
     )
   )
 }
+
+// ## Roles and failures
+
+test "only editors submit, and only reviewers decide" {
+  with_town((ed, rita) => {
+    trap = submit(ed, no_exit())
+    for other in [rita, admin()] { expect submit(other, no_exit()).status() == 403 }
+    for other in [ed, admin()] {
+      expect excuse(other, trap).status() == 403 and release(other, trap).status() == 403
+      expect other.post("/batches/2/reject", "").status() == 403
+    }
+
+    for path in ["/map", "/batches", "/batches/2", "/batches/2/changes", "/reports/2/areas"] {
+      expect anonymous().get(path).status() == 401
+    }
+  })
+}
+
+test "a retry doesn't submit a batch twice, even if a reply is lost" {
+  set_time_limit(5m)
+  with_server(() => {
+    ed = add_account("ed", :editor).with_header("idempotency-key", "k")
+    _ = simulate(only: [:lost_reply], () => submit(ed, build_town()))
+    expect submit(ed, build_town()).status() == 201
+    expect ed.get("/batches").int_at("items.size") == 1
+  })
+}
+
+test "a release is whole or not at all, whatever fails" {
+  set_time_limit(5m)
+  with_town((ed, rita) => {
+    batch = submit(ed, no_entry() + [street("ash", "P", "R")])
+    _ = simulate(() => release(rita, batch))
+    counts = ["/map/segments", "/map/turn-rules"].map(path => ed.get(path).int_at("items.size"))
+    is_released = ed.get("/batches/2").text_at("status") == "released"
+    expect counts == if is_released { [6, 2] } else { [5, 0] }
+    expect release(rita, batch).status() == if is_released { 409 } else { 200 }
+    expect ed.get("/map").int_at("version") == 2
+  })
+}
