@@ -106,11 +106,15 @@ def check():
     assert decide(reviewer, "release", trap)["released_version"] == 4
 
 
-if __name__ == "__main__":
+def with_server(scene):
     server = subprocess.Popen([os.environ["PROGRAM"]], env={**os.environ, "ADMIN_TOKEN": ADMIN})
     try:
         wait_until_ready()
-        check()
+        scene()
     finally:
         server.terminate()
         server.wait()
+
+
+if __name__ == "__main__":
+    with_server(check)
