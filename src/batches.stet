@@ -1,7 +1,9 @@
 // Editors submit batches of changes, which wait for a reviewer.
 import error
 import json { Json }
+import semaphore
 import sql { Row }
+import tasks
 import server/db { Page, Tx }
 import server/http { Created, SignedIn }
 import server/owned
@@ -52,15 +54,22 @@ type Title = Text where 1 <= it.char_count() <= 200
 type Changes = List<Change> where not it.is_empty(), "can't be empty"
 data NewBatch is Json { title: Title, changes: Changes }
 
+// Each assessment holds its own copy of the map, so only a few run at once, and the rest wait.
+pub locked port Assessors = semaphore.Semaphore
+
 data Assessment { map_version: Int, found: Frozen<Findings> }
 
 // This runs before the transaction that saves it, so that exploring a large map doesn't hold a
 // connection. If a release comes in between, the report is saved all the same, and is out of date.
 fn assess(request: http.Request, changes: [Change]) -> Assessment {
-  live = db.snapshot(tx => live_map.load(edit tx))
-  found =
-    request.compute(() => Frozen.of(findings.assess(live.roads, changed(live.roads, changes))))
-  Assessment { map_version: live.version, found }
+  semaphore.with_permit(Assessors, () => {
+    live = db.snapshot(tx => live_map.load(edit tx))
+    found =
+      request.compute(() => Frozen.of(findings.assess(live.roads, changed(live.roads, changes))))
+    Assessment { map_version: live.version, found }
+  }) catch tasks.CancelReason(_) {
+    fail error.new(503, "Too many batches are waiting to be checked.")
+  }
 }
 
 fn changed(roads: RoadMap, changes: [Change]) -> RoadMap {

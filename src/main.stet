@@ -5,6 +5,7 @@ import cores
 import error
 import json
 import keys
+import semaphore
 import settings
 import system
 import server/config
@@ -63,16 +64,18 @@ fn main() {
 
   // Up to four cores serve requests. They share what's created above, and the database's
   // connections. Each has its own copy of anything that's created inside this call.
-  cores.each(config.core_count(port), _ => {
-    with Db = opened {
-      http.serve(
-        host,
-        port,
-        http_config,
-        request => access.sign_in(request, admin_token),
-        respond_to_error,
-        add_routes,
-      )
-    }
-  })
+  with batches.Assessors = semaphore.Semaphore.new(4) {
+    cores.each(config.core_count(port), _ => {
+      with Db = opened {
+        http.serve(
+          host,
+          port,
+          http_config,
+          request => access.sign_in(request, admin_token),
+          respond_to_error,
+          add_routes,
+        )
+      }
+    })
+  }
 }

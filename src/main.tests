@@ -336,3 +336,13 @@ test "a release is whole or not at all, whatever fails" {
     expect ed.get("/map").int_at("version") == 2
   })
 }
+
+test "batches that are submitted at once wait for their turn, and each gets its own report" {
+  with_town((ed, _) => {
+    counts = tasks.map_index(10, i => {
+      submit(ed, no_exit()[..1 + i % 2]).int_at("report.address_count")
+    })
+
+    expect counts == [0, 3, 0, 3, 0, 3, 0, 3, 0, 3]
+  })
+}
