@@ -1,3 +1,116 @@
 # Roads With No Way Out
 
 An HTTP service on Postgres that catches map edits which would trap drivers or cut off an address.
+
+An editor submits a batch of changes. For each class of vehicle, the service explores to and from the
+main road network, before and after the batch. A reviewer reads the report of what is newly trapped or
+unreachable, and releases or rejects the batch. A new trap needs a recorded exception first.
+
+## Running it
+
+Postgres 14 or later has to be installed. This builds the server, and starts it on a development
+database at http://127.0.0.1:8080. Set `DATABASE_URL`, `HOST` and `PORT` to use others.
+
+    export ADMIN_TOKEN=$(openssl rand -hex 16)
+    stet build
+    kit/bin/with-database tmp/main &
+
+Then add an editor and a reviewer, and submit a street with no way out:
+
+```sh
+api() { token=$1 route=$2; shift 2; curl -s -w '\n' "127.0.0.1:8080$route" -H "Authorization: Bearer $token" "$@"; }
+api $ADMIN_TOKEN /accounts --json '{"name": "ed", "role": "editor"}'
+api $ADMIN_TOKEN /accounts --json '{"name": "rita", "role": "reviewer"}'
+ED=$(api $ADMIN_TOKEN /accounts/2/token -X POST | cut -d'"' -f4)
+RITA=$(api $ADMIN_TOKEN /accounts/3/token -X POST | cut -d'"' -f4)
+
+api $ED /batches --json '{"title": "Add Elm Street", "changes": [
+  {"op": "put_segment", "id": "high", "from": "A", "to": "B", "is_main": true},
+  {"op": "put_segment", "id": "high-2", "from": "B", "to": "C", "is_main": true},
+  {"op": "put_segment", "id": "elm", "from": "B", "to": "D", "is_one_way": true},
+  {"op": "put_address", "id": "1-elm", "segments": ["elm"]}]}'
+
+api $RITA '/reports/1/areas?vehicle=car'
+api $RITA /batches/1/release --json '{"report_id": 1}'  # 409 exception_needed
+api $RITA /batches/1/exception --json '{"report_id": 1, "reason": "The exit opens in May"}'
+api $RITA /batches/1/release --json '{"report_id": 1}'
+```
+
+The area that Rita is shown is:
+
+```json
+{"report_id": 1, "number": 1, "vehicle": "car", "problem": "trapped", "segments": ["elm"],
+ "address_count": 1, "addresses": ["1-elm"],
+ "boundary": [{"kind": "one_way", "segment": "elm", "from": "B", "to": "D"}]}
+```
+
+## Routes
+
+| Route | Who | What it does |
+|-|-|-|
+| `POST /accounts`, `POST /accounts/:id/token` | admin | Adds an account, and replaces its token |
+| `POST /batches` | editor | Takes a `title` and `changes`, and returns the batch with its `report` |
+| `POST /batches/:id/recheck` | any account | Makes a report on the map as it is now |
+| `POST /batches/:id/exception` | reviewer | Takes a `report_id` and a `reason`, and accepts that report's traps |
+| `POST /batches/:id/release` | reviewer | Takes a `report_id`, and applies the batch to the map |
+| `POST /batches/:id/reject` | reviewer | Closes the batch |
+| `GET /batches?status=`, `/batches/:id`, `/batches/:id/changes` | any account | Shows batches, which are `open`, `released` or `rejected` |
+| `GET /reports/:id`, `/reports/:id/areas?vehicle=&problem=` | any account | Shows a report's totals, and its areas |
+| `GET /map`, `/map/segments`, `/map/turn-rules`, `/map/addresses` | any account | Shows the released map's version, and its parts |
+| `GET /healthz` | anyone | Says whether the server is ready |
+
+A list has `items` and `next`, and takes `limit` and `after`. A write to a batch may have an
+`Idempotency-Key`. A batch that doesn't fit the map gets 422, with a `code` and the `id` at fault.
+
+Two harmless batches can make a trap together. So each release makes every other report stale, along
+with its exception, and those batches get 409 `stale_report` until they're rechecked.
+
+## Changes
+
+| `op` | Fields, with optional ones in brackets |
+|-|-|
+| `put_segment` | `id`, the junctions `from` and `to`, [`is_one_way`, `is_main`, `max_height_cm`] |
+| `set_height_limit` | `segment`, `max_height_cm` |
+| `remove_height_limit` | `segment` |
+| `put_turn_rule` | `id`, `kind`, `from_segment`, the junction `via`, `to_segment`, [`vehicles`] |
+| `put_address` | `id`, and the `segments` that it has an entrance on |
+| `remove_segment`, `remove_turn_rule`, `remove_address` | `id` |
+
+A rule's `kind` is `ban`, which forbids its turn, `only`, which forbids the others, or `turnaround`,
+which permits a U-turn. With no rule, every turn is permitted, except that a U-turn needs a dead end.
+The vehicles are `car` (200 cm), `van` (270), `bus` (340) and `truck` (400).
+
+## Reports
+
+| An area's `problem` | Meaning | Needs an exception |
+|-|-|-|
+| `trapped` | A driver can get in, in at least one direction, and then can't get out | Yes |
+| `isolated` | It was connected, and now has no way in or out | Yes |
+| `unreachable` | It has no way in, or is too low | No |
+
+An area's `boundary` lists what stops drivers from crossing it: a `turn_rule`, a `one_way`, a
+`height_limit`, `no_turning_place` or a `removed_segment`. A report's `address_count` counts an address
+once, however many classes lose it. NOTES.md has the finer rules and the limits.
+
+## What's proved, and what's tested
+
+Proved:
+- Given the permitted turns and where to start, the search finds all that can be reached, and nothing else.
+  One direction of a road is connected just if it's open, is reached and can be left.
+- Given how a road stood before and after, one that loses its connection is always reported, and a
+  direction that was safe and is now a trap always needs an exception. A road that was already
+  disconnected is blamed only for a trap that it didn't have.
+- Given which of its entrances are connected, an address that loses its last one is cut off, and one
+  that had none isn't blamed. The total is the set of all classes' addresses, with each once.
+- The check before a release passes just if the report is about that batch and the current map, and
+  has an exception if it needs one.
+
+The database checks that last rule again at every commit.
+
+Only tested: working out the turns, choosing the main network, matching roads before and after, and
+putting each address in one area, by examples and against a slow model on random maps. Boundaries,
+roles, saving, retries and races are tested by examples and simulated failures.
+
+test/largest_map.py runs the built server on a map at its limits, where a check takes under 2 s and
+the server about 450 MB. slow/worst_maps.py tries the costliest such maps, which take 5 s and 1.2 GB.
+A server runs four checks at once.

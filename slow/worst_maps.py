@@ -1,5 +1,5 @@
 #!/usr/bin/env python3
-"""Runs the built server on the costliest maps that the limits allow, which takes minutes.
+"""Runs the built server on the costliest maps that the limits allow, in about a minute.
 
 It needs PROGRAM, PORT, URL and an empty database in DATABASE_URL.
 """
