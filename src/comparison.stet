@@ -1,5 +1,4 @@
 // Matches the roads after a batch with those before it, to find the problems that are new.
-import arrays
 import graph { UnionFind }
 import ./blame { LaneHistory, Past, Problem, RoadHistory }
 import ./network { Network, lanes_of }
@@ -31,14 +30,16 @@ pub fn new_problems(before: Survey, after: Survey) -> List<Problem?> {
   is_old_trap =
     List.filled_by(standings.size, lane => earlier[lane] == :trap and standings[lane] is :trap)
   is_reached_freely = after.reach.reached_avoiding(is_old_trap)
+  histories = List.filled_by(standings.size, lane => LaneHistory {
+    before: earlier[lane],
+    after: standings[lane],
+    is_behind_old_trap: not is_reached_freely[lane],
+  })
+
   road_pasts = pasts(before, after)
   List.filled_by(road_pasts.size, segment => {
-    lanes = arrays.map(lanes_of(segment), lane => LaneHistory {
-      before: earlier[lane],
-      after: standings[lane],
-      is_behind_old_trap: not is_reached_freely[lane],
-    })
-
+    [there, back] = lanes_of(segment)
+    lanes = [histories[there], histories[back]]
     blame.new_problem(RoadHistory { past: road_pasts[segment], lanes })
   })
 }
