@@ -98,7 +98,7 @@ Proved:
 - Given the permitted turns and where to start, the search finds all that can be reached, and nothing else.
   One direction of a road is connected just if it's open, is reached and can be left.
 - Given how a road stood before and after, one that loses its connection is always reported, and a
-  direction that was safe and is now a trap always needs an exception. A road that was already
+  direction that was connected and is now a trap always needs an exception. A road that was already
   disconnected is blamed only for a trap that it didn't have.
 - Given which of its entrances are connected, an address that loses its last one is cut off, and one
   that had none isn't blamed. The total is the set of all classes' addresses, with each once.
