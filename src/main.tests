@@ -3,7 +3,7 @@ import json
 import keys { FakeKeys }
 import tasks
 import server/db { Schema }
-import server/scenarios { Reply, TestClient, anonymous, as_user }
+import server/scenarios { Reply, TestClient, anonymous, as_user, wait }
 import server/test_db
 import ./road_map { Change, OnSegment, Removal, TurnRule }
 import ./sample_maps { build_town, house, limit_height, no_entry, no_exit, remove_segment, street }
@@ -329,6 +329,7 @@ test "a release is whole or not at all, whatever fails" {
   with_town((ed, rita) => {
     batch = submit(ed, no_entry() + [street("ash", "P", "R")])
     _ = simulate(() => release(rita, batch))
+    wait(5m)  // A release goes on after its client is cut off, for up to its time limit.
     counts = ["/map/segments", "/map/turn-rules"].map(path => ed.get(path).int_at("items.size"))
     is_released = ed.get("/batches/2").text_at("status") == "released"
     expect counts == if is_released { [6, 2] } else { [5, 0] }
