@@ -1,5 +1,7 @@
 import ./road_map { Change }
-import ./sample_maps { house, limit_height, no_entry, no_exit, one_way, street, town }
+import ./sample_maps {
+  house, limit_height, main_road, no_entry, no_exit, one_way, remove_segment, street, town,
+}
 
 fn of_batch(roads: RoadMap, changes: [Change]) -> Findings { assess(roads, roads.after(changes)) }
 
@@ -44,4 +46,96 @@ test "a new address only counts if its road's problem is new" {
 test "moving an address into an old trap cuts it off, without blaming the batch for the trap" {
   found = of_batch(town(no_exit() + [house("shop", ["west"])]), [house("shop", ["elm"])])
   expect found.addresses().keys() == ["shop"] and found.of(:car).areas.is_empty()
+}
+
+// ## Redrawn roads
+
+// The main road A-B-C-D-E, and whatever a test adds to it.
+fn highway(changes: [Change]) -> RoadMap {
+  main = [
+    main_road("m1", "A", "B"),
+    main_road("m2", "B", "C"),
+    main_road("m3", "C", "D"),
+    main_road("m4", "D", "E"),
+  ]
+  RoadMap {}.after(main).after(changes)
+}
+
+fn replacing(ids: [Str], changes: [Change]) -> List<Change> { ids.map(remove_segment) + changes }
+
+// Each area's problem and segments, and then its addresses in parentheses.
+fn Findings.areas_of(self, vehicle: Vehicle) -> List<Text> {
+  @of(vehicle).areas.map(area => {
+    "{area.problem.name} {area.segments.join(" ")} ({area.addresses.join(" ")})"
+  })
+}
+
+fn Findings.is_clean(self) -> Bool {
+  @vehicles.all(found => found.areas.is_empty())
+    and @addresses().is_empty()
+    and not @needs_exception()
+}
+
+test "a close that's split as it's cut off is isolated, even beside an old low ramp" {
+  var roads = highway([street("c1", "B", "P"), street("c2", "P", "Q"), house("1", ["c2"])])
+  if each(false, true) {
+    roads = roads.after([street("ramp", "P", "R"), limit_height("ramp", 190)])
+  }
+
+  pieces = [street("c2a", "P", "X"), street("c2b", "X", "Q"), house("1", ["c2b"])]
+  found = of_batch(roads, replacing(["c1", "c2"], pieces))
+  for vehicle in Vehicle.all {
+    expect found.areas_of(vehicle) == ["isolated c2a c2b (1)"]
+    expect found.of(vehicle).moved_addresses.is_empty()
+  }
+
+  expect found.needs_exception() and found.addresses().size == 1
+}
+
+fn old_trap() -> RoadMap { highway([one_way("t", "B", "P"), house("1", ["t"])]) }
+
+fn split_trap() -> List<Change> {
+  replacing(
+    ["t"],
+    [one_way("t1", "B", "X"), one_way("t2", "X", "P"), house("1", ["t2"]), house("2", ["t1"])],
+  )
+}
+
+test "splitting an old trap isn't blamed for it, or for a new address on it" {
+  expect of_batch(old_trap(), split_trap()).is_clean()
+}
+
+test "a new way into a trap that's being split is blamed alone" {
+  found = of_batch(old_trap(), split_trap() + [one_way("w", "C", "X")])
+  for vehicle in Vehicle.all { expect found.areas_of(vehicle) == ["trapped w ()"] }
+  expect found.needs_exception() and found.addresses().is_empty()
+}
+
+test "splitting an old low road isn't blamed for it" {
+  roads = highway([street("low", "B", "D"), limit_height("low", 300)])
+  pieces = [street("low1", "B", "X"), street("low2", "X", "Y"), street("low3", "Y", "D")]
+  limits = ["low1", "low2", "low3"].map(id => limit_height(id, 300))
+  expect of_batch(roads, replacing(["low"], pieces) + limits).is_clean()
+}
+
+test "a renamed road is judged in each direction" {
+  roads = highway([one_way("o", "P", "B")])
+  expect of_batch(roads, replacing(["o"], [one_way("o2", "P", "B")])).is_clean()
+
+  reversed = of_batch(roads, replacing(["o"], [one_way("o2", "B", "P")]))
+  for vehicle in Vehicle.all { expect reversed.areas_of(vehicle) == ["trapped o2 ()"] }
+  expect reversed.needs_exception()
+}
+
+test "a piece with a new restriction is judged by the old road, for each class" {
+  roads = highway([street("c1", "B", "P"), street("c2", "P", "Q"), house("1", ["c2"])])
+  pieces = [street("c1a", "B", "X"), street("c1b", "X", "Y"), street("c1c", "Y", "P")]
+  found = of_batch(roads, replacing(["c1"], pieces) + [limit_height("c1b", 300)])
+  expect found.areas_of(:car).is_empty() and found.areas_of(:van).is_empty()
+  for vehicle in [Vehicle.bus, :truck] {
+    expect found.areas_of(vehicle)
+      == ["trapped c1a ()", "isolated c1c c2 (1)", "unreachable c1b ()"]
+  }
+
+  expect found.needs_exception() and found.addresses().size == 1
 }

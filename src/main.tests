@@ -256,6 +256,20 @@ test "a trap is released with an exception, and isn't blamed on the next batch" 
   })
 }
 
+test "a street that's split as it's cut off isn't released without an exception" {
+  with_town((ed, rita) => {
+    close = [street("c1", "M", "R"), street("c2", "R", "S"), house("1", ["c2"])]
+    expect release(rita, submit(ed, close)).status() == 200
+
+    pieces = [street("c2a", "R", "X"), street("c2b", "X", "S"), house("1", ["c2b"])]
+    batch = submit(ed, [remove_segment("c1"), remove_segment("c2")] + pieces)
+    expect batch.int_at("report.address_count") == 1
+    refused = release(rita, batch)
+    expect refused.status() == 409 and refused.text_at("code") == "exception_needed"
+    expect excuse(rita, batch).status() == 201 and release(rita, batch).status() == 200
+  })
+}
+
 test "an exception doesn't carry over to a changed map, where the trap may be larger" {
   with_town((ed, rita) => {
     trap = submit(ed, no_exit())
