@@ -72,6 +72,42 @@ fn traps(all: [Fate]) -> List<Drive> {
   all.filter(fate => fate.gets_in and not fate.gets_out).map(fate => fate.drive)
 }
 
+fn far_end(road: Segment, junction: Str) -> Text? {
+  if road.from == junction { road.to } else if road.to == junction { road.from } else { none }
+}
+
+fn is_in(roads: RoadMap, road: Segment) -> Bool {
+  roads.segments.get(road.id) is some(same) and far_end(same, road.from) == road.to
+}
+
+// Every chain that replaces an old road, from its `from` to its `to`.
+fn chains(before: RoadMap, after: RoadMap, road: Segment) -> List<List<Drive>> {
+  if is_in(after, road) { return [] }
+  var whole = List<List<Drive>>(), begun: List<List<Drive>> = [[]]
+  while begun.pop() is some(chain) {
+    from: Text = if chain.last() is some(last) { last.to } else { road.from }
+    for id, piece in after.segments {
+      to = far_end(piece, from) else continue
+      if is_in(before, piece) or chain.any(drive => drive.to == to) { continue }
+      longer = chain + [Drive { id, from, to, is_main: piece.is_main }]
+      if to == road.to {
+        whole.push(longer)
+      } else if before.segments.all((_, other) => far_end(other, to) is none) {
+        begun.push(longer)
+      }
+    }
+  }
+
+  whole
+}
+
+// Whether no road has two chains, and no segment is in two.
+fn has_one_match(before: RoadMap, after: RoadMap) -> Bool {
+  all = before.segments.map((_, road) => chains(before, after, road))
+  ids = all.flat_map(of_road => of_road.flat_map(chain => chain.map(drive => drive.id)))
+  all.all(of_road => of_road.size <= 1) and Set.of(ids).size == ids.size
+}
+
 // ## Random maps
 
 fn random_edit(edit rng: random.Rng, edit roads: RoadMap) {
@@ -106,6 +142,85 @@ fn edited(edit rng: random.Rng, roads: RoadMap, tries: Int) -> RoadMap {
   for _ in 0..tries {
     var next = copy kept
     random_edit(edit rng, edit next)
+    kept = next.after([]) catch _ { continue }
+  }
+
+  kept
+}
+
+// Splits a road into one, two or three pieces, of which one or none keeps its id. Its turn rules
+// and addresses move to the pieces, so a driver would notice nothing.
+fn redraw(edit rng: random.Rng, edit roads: RoadMap, road: Segment) {
+  count = 1 + rng.below(3)
+  keeper = rng.below(count * 2)
+  ids = List.filled_by(count, i => if i == keeper { "{road.id}" } else { "{road.id}.{i}" })
+  _ = roads.segments.swap_remove(road.id)
+  for i, id in ids {
+    var from = if i == 0 { "{road.from}" } else { "X{road.id}.{i}" }
+    var to = if i == count - 1 { "{road.to}" } else { "X{road.id}.{i + 1}" }
+    if not road.is_one_way and rng.below(2) == 0 { swap(edit from, edit to) }
+    roads.segments[id] = Segment { ..road, id, from, to }
+  }
+
+  for _, edit rule in roads.turn_rules {
+    piece = ids[if rule.via == road.from { 0 } else { count - 1 }]
+    if rule.from_segment == road.id { rule.from_segment = piece }
+    if rule.to_segment == road.id { rule.to_segment = piece }
+  }
+
+  for _, edit address in roads.addresses {
+    address.segments = address.segments.map(id => {
+      if id == road.id { road_map.Name(ids[rng.below(count)]) } else { id }
+    })
+  }
+}
+
+fn partly_redrawn(edit rng: random.Rng, roads: RoadMap) -> RoadMap {
+  var redrawn = copy roads
+  for _, road in roads.segments {
+    if rng.below(3) == 0 { redraw(edit rng, edit redrawn, road) }
+  }
+
+  redrawn
+}
+
+// Adds roads, which may join the pieces of others, changes restrictions, and removes roads that
+// weren't redrawn.
+fn worked_on(edit rng: random.Rng, before: RoadMap, redrawn: RoadMap) -> RoadMap {
+  var kept = copy redrawn
+  for step in 0..=rng.below(4) {
+    all = kept.segments.values()
+    if all.is_empty() { break }
+    (road, other) = (all[rng.below(all.size)], all[rng.below(all.size)])
+    (id, is_one_way) = ("new{step}", rng.below(2) == 0)
+    var next = copy kept
+    match rng.below(8) {
+      0 | 1 => next.segments[id] = Segment { id, from: road.from, to: other.to, is_one_way }
+      2 => next.segments[id] = Segment { id, from: road.to, to: "N", is_one_way }
+      3 => next.segments[road.id] = Segment { ..road, from: road.to, to: road.from, is_one_way }
+      4 => next.segments[road.id].max_height_cm = if road.max_height_cm is none {
+        300
+      } else {
+        none
+      }
+      5 => next.turn_rules[id] = TurnRule {
+        id,
+        kind: :only,
+        from_segment: road.id,
+        via: road.to,
+        to_segment: road.id,
+      }
+      6 => next.addresses[id] = Address { id, segments: [road.id] }
+      else => if is_in(before, road) { _ = next.segments.swap_remove(road.id) }
+    }
+
+    // Replacing a road that's removed would be one more redrawing.
+    if redrawn.segments.any(
+      (_, gone) => not next.segments.has(gone.id) and not chains(before, next, gone).is_empty()
+    ) {
+      continue
+    }
+
     kept = next.after([]) catch _ { continue }
   }
 
@@ -188,4 +303,53 @@ test "a batch that changes nothing is blamed for nothing, however broken the map
   roads = edited(edit rng, RoadMap {}, 50)
   expect findings.assess(roads, roads).vehicles
     .all(found => found.areas.is_empty() and found.addresses.is_empty())
+}
+
+// ## Redrawn roads
+
+// The main network goes by a count of segments, so a split can move it. Then the split really does
+// change what's connected.
+fn keeps_main_network(before: RoadMap, redrawn: RoadMap) -> Bool {
+  Vehicle.all.all(vehicle => {
+    roads = connected(fates(redrawn, vehicle)).map(piece => Text(piece.cut('.').0))
+    Set.of(roads) == connected(fates(before, vehicle))
+  })
+}
+
+fn blame_of(found: ForVehicle) -> List<Text> {
+  found.areas.map(area => "{area.problem} {area.segments} {area.addresses}")
+    + ["moved {found.moved_addresses}"]
+}
+
+test "redrawing roads within a batch is judged as if that had been released first" {
+  set_time_limit(120s)
+  var rng = random.new(2), exact = 0, in_doubt = 0, trapping = 0
+  for _ in 0..2000 {
+    before = edited(edit rng, RoadMap {}, 50)
+    redrawn = partly_redrawn(edit rng, before)
+    after = worked_on(edit rng, before, redrawn)
+    if not keeps_main_network(before, redrawn) { continue }
+
+    (together, apart) = (findings.assess(before, after), findings.assess(redrawn, after))
+    if has_one_match(before, after) {
+      exact += 1
+      expect together.vehicles.map(blame_of) == apart.vehicles.map(blame_of)
+    } else {
+      in_doubt += 1
+    }
+
+    // However many matches fit, nothing is hidden and no exception is spared.
+    if apart.needs_exception() {
+      trapping += 1
+      expect together.needs_exception()
+    }
+
+    for i, found in together.vehicles {
+      blamed = Set.of(found.areas.flat_map(area => area.segments))
+      expect apart.vehicles[i].areas.all(area => area.segments.all(id => blamed.has(id)))
+      expect apart.vehicles[i].addresses.all(id => found.addresses.has(id))
+    }
+  }
+
+  expect exact > 500 and in_doubt > 200 and trapping > 200
 }
