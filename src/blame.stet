@@ -26,6 +26,36 @@ fn LaneHistory.is_new_trap(self) -> Bool {
   @after is :trap and @before != :trap and (@before == :connected or not @is_behind_old_trap)
 }
 
+// How a lane stood before the batch, and whether its road was connected. Each is none if it's new.
+pub data Earlier { standing: Standing?, was_connected: Bool? }
+
+// What a lane is judged by, given each thing that it may have been.
+pub fn strictest(matches: [Earlier]) -> Earlier {
+  require not matches.is_empty()
+
+  // A trap is new just if some match would make it so.
+  claim every after: Standing, is_behind_old_trap: Bool {
+    LaneHistory { before: result.standing, after, is_behind_old_trap }.is_new_trap() == matches.any(
+      was => LaneHistory { before: was.standing, after, is_behind_old_trap }.is_new_trap()
+    )
+  }
+
+  // A road had a connection to lose if any match had, and an old problem only if they all had.
+  claim (result.was_connected == true) == matches.any(was => was.was_connected == true)
+  claim (result.was_connected == false) == matches.all(was => was.was_connected == false)
+
+  var agreed = matches[0]
+  if matches.any(was => was.standing != matches[0].standing) {
+    agreed.standing = if matches.any(was => was.standing == :connected) { :connected } else { none }
+  }
+
+  if matches.any(was => was.was_connected != matches[0].was_connected) {
+    agreed.was_connected = if matches.any(was => was.was_connected == true) { true } else { none }
+  }
+
+  agreed
+}
+
 pub fn new_problem(road: RoadHistory) -> Problem? {
   spec is_connected = road.lanes.any(lane => lane.after is :connected)
   spec needs_exception = result is some(problem) and problem.needs_exception

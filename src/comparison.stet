@@ -1,8 +1,8 @@
-// Matches the roads after a batch with those before it, to find the problems that are new.
-import graph { UnionFind }
-import ./blame { LaneHistory, Past, Problem, RoadHistory }
-import ./network { Network, lanes_of }
-import ./reach { Reach, Standing }
+// Compares the roads after a batch with those before it, to find the problems that are new.
+import ./blame { Earlier, LaneHistory, Past, Problem, RoadHistory }
+import ./network { Network, lanes_of, segment_of }
+import ./reach { Reach }
+import ./redrawing { Lineage }
 import ./vehicles { Vehicle }
 
 // A map, as one class of vehicle finds it.
@@ -22,21 +22,23 @@ pub fn Survey.is_connected(self, segment_id: Str) -> Bool? {
 }
 
 // For each segment of `after`, the problem that the batch is to blame for.
-pub fn new_problems(before: Survey, after: Survey) -> List<Problem?> {
-  earlier = earlier_standings(before, after.roads)
+pub fn new_problems(before: Survey, after: Survey, lineage: Lineage) -> List<Problem?> {
+  earlier = earlier_states(before, lineage)
   standings = after.reach.standings
 
   // A trap that the batch has opened up excuses nothing that lies beyond it.
-  is_old_trap =
-    List.filled_by(standings.size, lane => earlier[lane] == :trap and standings[lane] is :trap)
+  is_old_trap = List.filled_by(
+    standings.size,
+    lane => earlier[lane].standing == :trap and standings[lane] is :trap,
+  )
   is_reached_freely = after.reach.reached_avoiding(is_old_trap)
   histories = List.filled_by(standings.size, lane => LaneHistory {
-    before: earlier[lane],
+    before: earlier[lane].standing,
     after: standings[lane],
     is_behind_old_trap: not is_reached_freely[lane],
   })
 
-  road_pasts = pasts(before, after)
+  road_pasts = pasts(earlier, after)
   List.filled_by(road_pasts.size, segment => {
     [there, back] = lanes_of(segment)
     lanes = [histories[there], histories[back]]
@@ -44,46 +46,34 @@ pub fn new_problems(before: Survey, after: Survey) -> List<Problem?> {
   })
 }
 
-// For each lane of `roads`, how it stood before the batch, or none if it's new.
-fn earlier_standings(before: Survey, roads: Network) -> List<Standing?> {
-  var earlier: List<Standing?> = List.filled_by(roads.lanes.size, lane => {
-    before.roads.same_lane(roads, lane).map(same => before.reach.standings[same])
-  })
-
-  for lane in redrawn_traps(before, roads) {
-    if earlier[lane] is none { earlier[lane] = :trap }
+// For each lane after the batch, how it stood before.
+fn earlier_states(before: Survey, lineage: Lineage) -> List<Earlier> {
+  var connected_tangles = Set<Size>()
+  for road, tangle in lineage.tangles.of_road {
+    if tangle is some(label) and before.reach.is_connected(road) { connected_tangles.add(label) }
   }
 
-  earlier
-}
-
-// Splitting a trap or renaming it doesn't make it new. These are the lanes that start where a trap
-// used to, and lead to where it ended, either directly or through junctions that the batch added.
-fn redrawn_traps(before: Survey, roads: Network) -> List<Size> {
-  is_new = roads.junctions.map((name, _) => not before.roads.junctions.has(name))
-  var joined = UnionFind()
-  for lane in roads.lanes {
-    if is_new[lane.start] and is_new[lane.end] { _ = joined.union(lane.start, lane.end) }
-  }
-
-  groups = joined.labels(is_new.size)
-  var redrawn = List<Size>()
-  for trap, standing in before.reach.standings {
-    if standing is not :trap or roads.has_in_place(before.roads.road_of(trap)) { continue }
-    from_start = roads.junctions.get(before.roads.start_name(trap)) else continue
-    end = roads.junctions.position(before.roads.end_name(trap)) else continue
-    groups_at_end = roads.junctions.value_at(end).map(lane => groups[roads.lanes[lane].end])
-    redrawn.extend(from_start.filter(lane => {
-      next = roads.lanes[lane].end
-      next == end or (is_new[next] and groups_at_end.has(groups[next]))
+  lineage.origins.map(origins => {
+    blame.strictest(origins.filter_map(origin => match origin {
+      :lane(lane) => some(Earlier {
+        standing: before.reach.standings[lane],
+        was_connected: before.reach.is_connected(segment_of(lane)),
+      })
+      :moved(road) =>
+        some(Earlier { standing: none, was_connected: before.reach.is_connected(road) })
+      :tangle(label) if connected_tangles.has(label) =>
+        some(Earlier { standing: :connected, was_connected: true })
+      :tangle(_) => none  // Its other origins decide.
+      :new => some(Earlier { standing: none, was_connected: none })
     }))
-  }
-
-  redrawn
+  })
 }
 
-fn pasts(before: Survey, after: Survey) -> List<Past> {
-  was_connected = after.roads.segments.map((id, _) => before.is_connected(id))
+fn pasts(earlier: [Earlier], after: Survey) -> List<Past> {
+  was_connected = List.filled_by(
+    after.roads.segments.size,
+    segment => earlier[lanes_of(segment)[0]].was_connected,
+  )
 
   // Disconnected roads are in one area if they meet away from any connected road. A new road shares
   // an area's old problem, unless the batch has also disconnected some of that area.

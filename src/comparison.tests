@@ -1,12 +1,13 @@
 import ./road_map { Change, RoadMap }
 import ./sample_maps {
-  limit_height, no_entry, no_exit, one_way, remove_segment, street, town, turn_rule,
+  limit_height, main_road, no_entry, no_exit, one_way, remove_segment, street, town, turn_rule,
 }
 
 fn blamed(roads: RoadMap, changes: [Change], vehicle: Vehicle = :car) -> Text {
   (before, after) = (Network(roads), Network(roads.after(changes)))
+  problems = new_problems(Survey(before, vehicle), Survey(after, vehicle), Lineage(before, after))
   var found = List<Text>()
-  for segment, problem in new_problems(Survey(before, vehicle), Survey(after, vehicle)) {
+  for segment, problem in problems {
     if problem is some(kind) { found.push("{after.segments.key_at(segment)} {kind.name}") }
   }
 
@@ -70,4 +71,99 @@ test "a trap that's mended doesn't excuse a new one beyond it" {
 
 test "a new road with no way in is reported, even beside an old one" {
   expect blamed(town([one_way("old", "R", "M")]), [one_way("new", "Z", "M")]) == "new unreachable"
+}
+
+test "a spur or a loop that hangs off a chain is a new road, and not a piece" {
+  split: List<Change> = [street("elm", "G", "X"), street("elm-2", "X", "P")]
+  yard = [street("a", "X", "Y"), street("b", "Y", "Z"), street("c", "Z", "X")]
+  expect blamed(town(), split + yard + [limit_height("a", 190), limit_height("c", 190)])
+    == "a unreachable, b unreachable, c unreachable"
+}
+
+test "a chain through an old junction doesn't redraw a road" {
+  broken = town([one_way("ramp", "M", "R"), one_way("slip", "S", "R")])
+  expect blamed(broken, [
+    remove_segment("ramp"),
+    remove_segment("slip"),
+    one_way("a", "M", "S"),
+    one_way("b", "S", "R"),
+  ]) == "a trapped, b trapped"
+}
+
+test "redrawn roads that swap ids keep their own pasts" {
+  broken = town([one_way("a", "M", "R"), street("b", "M", "S")])
+  expect blamed(broken, [one_way("b", "M", "R"), street("a", "M", "S")]) == ""
+  expect blamed(broken, [one_way("b", "M", "R"), one_way("a", "M", "S")]) == "a trapped"
+}
+
+test "a renamed trap doesn't also excuse the road that takes its id" {
+  broken = town([one_way("ramp", "M", "R")])
+  expect blamed(broken, [one_way("slip", "M", "R"), one_way("ramp", "M", "Z")]) == "ramp trapped"
+}
+
+test "a connected road that's moved to where a trap was isn't excused by it" {
+  broken = town([one_way("ramp", "M", "R"), street("ash", "M", "S")])
+  expect blamed(broken, [remove_segment("ramp"), one_way("ash", "M", "R")]) == "ash trapped"
+}
+
+test "one of two chains that replace a trap is a new way in" {
+  broken = town([one_way("ramp", "M", "R")])
+  both: List<Change> = [remove_segment("ramp"), one_way("twin", "M", "R"), one_way("b", "X", "R")]
+  expect blamed(broken, both + [one_way("a", "M", "X")]) == "a trapped, b trapped, twin trapped"
+  expect blamed(broken, both + [one_way("ramp", "M", "X")]) == "twin trapped"
+}
+
+test "chains that only part inside an old trap extend it" {
+  broken = town([one_way("ramp", "M", "R")])
+  thirds: List<Change> = [one_way("a", "M", "X"), one_way("b", "X", "Y"), one_way("c", "Y", "R")]
+  expect blamed(broken, thirds + [remove_segment("ramp"), one_way("bay", "X", each("Y", "R"))])
+    == ""
+}
+
+test "every chain that replaces a connected road had a connection to lose" {
+  roads = town([street("link", "M", "R"), street("close", "R", "S")])
+  chains: List<Change> = [
+    street("a", "R", "S"),
+    street("b", "R", "X"),
+    street("c", "X", "Y"),
+    street("d", "X", "Y"),
+    street("e", "Y", "S"),
+  ]
+  expect blamed(roads, chains + [remove_segment("link"), remove_segment("close")])
+    == "a isolated, b isolated, c isolated, d isolated, e isolated"
+}
+
+test "a segment that fits both a trap and a connected road is judged by the connected one" {
+  roads = town([
+    one_way("ramp", "M", "R"),
+    street("ash", "M", "R"),
+    turn_rule("no", :ban, "ramp", "R", "ash"),
+    turn_rule("u", :turnaround, "ash", "R", "ash"),
+  ])
+  rules = ["no", "u"].map(id => Change.remove_turn_rule(road_map.Removal { id }))
+  expect blamed(
+    roads,
+    rules + [remove_segment("ramp"), remove_segment("ash"), one_way("a", "M", "R")],
+  ) == "a trapped"
+}
+
+test "a trap isn't excused by a chain that needs a piece of a connected road" {
+  split: List<Change> = [street("east", "M", "X"), street("east-2", "X", "E")]
+  broken = town([one_way("ramp", "M", "R")])
+  expect blamed(broken, split + [remove_segment("ramp"), one_way("slip", "X", "R")])
+    == "slip trapped"
+}
+
+test "a redrawing that moves the main network is blamed for what that disconnects" {
+  islands = RoadMap {}.after([main_road("a", "A", "B"), main_road("b", "C", "D")])
+  expect blamed(islands, [main_road("b", "C", "X"), main_road("c", "X", "D")]) == "a isolated"
+
+  // The two ways around this ring tie, and a driver can only change from one to the other.
+  ring = RoadMap {}.after([
+    main_road("a", "A", "B"),
+    street("z", "A", "B"),
+    turn_rule("u", :turnaround, "z", "B", "z"),
+  ])
+  expect blamed(ring, [main_road("a", "B", "X"), main_road("b", "X", "A")])
+    == "a trapped, b trapped, z trapped"
 }

@@ -3,6 +3,7 @@ import ./blame { Entrance, Problem }
 import ./boundary { Restriction }
 import ./comparison { Survey }
 import ./network { Network }
+import ./redrawing { Lineage }
 import ./road_map { Address, RoadMap }
 import ./vehicles { Vehicle }
 
@@ -27,9 +28,10 @@ pub data Findings { vehicles: List<ForVehicle> }
 
 pub fn assess(before: RoadMap, after: RoadMap) -> Findings {
   (old_roads, new_roads) = (Network(before), Network(after))
+  lineage = Lineage(old_roads, new_roads)
   Findings {
     vehicles: Vehicle.all.map(vehicle => {
-      assess_for(before, Survey(old_roads, vehicle), after, Survey(new_roads, vehicle))
+      assess_for(before, Survey(old_roads, vehicle), after, Survey(new_roads, vehicle), lineage)
     }),
   }
 }
@@ -55,8 +57,14 @@ pub fn Findings.addresses(self) -> Set<Text> {
   all
 }
 
-fn assess_for(old_map: RoadMap, before: Survey, new_map: RoadMap, after: Survey) -> ForVehicle {
-  problems = comparison.new_problems(before, after)
+fn assess_for(
+  old_map: RoadMap,
+  before: Survey,
+  new_map: RoadMap,
+  after: Survey,
+  lineage: Lineage,
+) -> ForVehicle {
+  problems = comparison.new_problems(before, after, lineage)
   var areas = List<Area>(), area_of = Map<Text, Size>()
   for problem in Problem.all {
     for members in adjoining(after.roads, problems.map(found => found == problem)) {

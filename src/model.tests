@@ -108,6 +108,47 @@ fn has_one_match(before: RoadMap, after: RoadMap) -> Bool {
   all.all(of_road => of_road.size <= 1) and Set.of(ids).size == ids.size
 }
 
+// `fates` are the old ones, with each redrawn road's handed to its pieces. `old_ids` are the
+// segments that aren't new, and `doubtful_ids` are those that more than one match fits.
+data Inheritance { fates: List<Fate>, old_ids: Set<Text>, doubtful_ids: Set<Text> }
+
+fn inherit(before: RoadMap, after: RoadMap, was: [Fate]) -> Inheritance {
+  redrawn = before.segments.filter((_, road) => not chains(before, after, road).is_empty())
+  pieces = redrawn.values()
+    .flat_map(road => chains(before, after, road))
+    .flat_map(chain => chain.map(piece => piece.id))
+  var found = Inheritance {
+    fates: was.filter(fate => not (redrawn.has(fate.drive.id) and pieces.has(fate.drive.id))),
+    old_ids: Set.of(before.segments.keys() + pieces),
+    doubtful_ids: Set.of(redrawn.keys().filter(id => not pieces.has(id))),
+  }
+
+  for id, road in redrawn {
+    all = chains(before, after, road)
+    ids = all.flat_map(chain => chain.map(piece => piece.id))
+    is_shared = ids.any(piece => pieces.count(other => other == piece) > 1)
+    has_moved_road = ids.any(piece => before.segments.has(piece) and not redrawn.has(piece))
+    if all.size > 1 or is_shared or has_moved_road {
+      found.doubtful_ids.extend(ids)
+      continue
+    }
+
+    for fate in was.filter(fate => fate.drive.id == id) {
+      for piece in all[0] {
+        drive = if fate.drive.from == road.from {
+          piece
+        } else {
+          Drive { ..piece, from: piece.to, to: piece.from }
+        }
+
+        found.fates.push(Fate { ..fate, drive })
+      }
+    }
+  }
+
+  found
+}
+
 // ## Random maps
 
 fn random_edit(edit rng: random.Rng, edit roads: RoadMap) {
@@ -229,9 +270,10 @@ fn worked_on(edit rng: random.Rng, before: RoadMap, redrawn: RoadMap) -> RoadMap
 
 // ## The comparison
 
-fn check_roads(found: ForVehicle, before: RoadMap, was: [Fate], now: [Fate]) {
-  (was_connected, is_connected) = (connected(was), connected(now))
-  (old_traps, new_traps) = (traps(was), traps(now).filter(drive => not traps(was).has(drive)))
+fn check_roads(found: ForVehicle, past: Inheritance, was: [Fate], now: [Fate]) {
+  (was_connected, is_connected) = (connected(past.fates), connected(now))
+  (old_traps, new_traps) =
+    (traps(was), traps(now).filter(drive => not traps(past.fates).has(drive)))
   blamed = found.areas.flat_map(area => area.segments)
   excepted =
     found.areas.filter(area => area.problem is not :unreachable).flat_map(area => area.segments)
@@ -244,13 +286,18 @@ fn check_roads(found: ForVehicle, before: RoadMap, was: [Fate], now: [Fate]) {
   }
 
   for drive in new_traps {
-    was_safe = was.any(fate => fate.drive == drive and fate.gets_in and fate.gets_out)
+    was_safe = past.fates.any(fate => fate.drive == drive and fate.gets_in and fate.gets_out)
     if was_safe or old_traps.is_empty() { expect excepted.has(drive.id) }
   }
 
   for id in blamed {
+    if past.doubtful_ids.has(id) {
+      expect not is_connected.has(id) or traps(now).any(drive => drive.id == id)
+      continue
+    }
+
     is_newly_disconnected =
-      not is_connected.has(id) and (was_connected.has(id) or not before.segments.has(id))
+      not is_connected.has(id) and (was_connected.has(id) or not past.old_ids.has(id))
     expect is_newly_disconnected or new_traps.any(drive => drive.id == id)
   }
 }
@@ -286,7 +333,7 @@ test "random batches agree with the model" {
     all = findings.assess(before, after)
     for found in all.vehicles {
       (was, now) = (fates(before, found.vehicle), fates(after, found.vehicle))
-      check_roads(found, before, was, now)
+      check_roads(found, inherit(before, after, was), was, now)
       check_addresses(found, before, after, connected(was), connected(now))
     }
 
@@ -307,12 +354,14 @@ test "a batch that changes nothing is blamed for nothing, however broken the map
 
 // ## Redrawn roads
 
-// The main network goes by a count of segments, so a split can move it. Then the split really does
-// change what's connected.
+// The main network is chosen by a count of segments and then by id, so redrawing can move it, if
+// only to the other way around a ring. Then the redrawing itself changes what's connected.
 fn keeps_main_network(before: RoadMap, redrawn: RoadMap) -> Bool {
   Vehicle.all.all(vehicle => {
-    roads = connected(fates(redrawn, vehicle)).map(piece => Text(piece.cut('.').0))
-    Set.of(roads) == connected(fates(before, vehicle))
+    now = fates(redrawn, vehicle).filter(fate => fate.gets_in and fate.gets_out)
+    fates(before, vehicle).filter(fate => fate.gets_in and fate.gets_out).all(was => {
+      now.any(fate => fate.drive.id.starts_with(was.drive.id) and fate.drive.from == was.drive.from)
+    })
   })
 }
 

@@ -1,0 +1,194 @@
+// Works out which road each segment was before a batch. A road is redrawn if the batch replaces it,
+// between its same two junctions, by one segment or by a chain through junctions that it adds.
+import graph { UnionFind }
+import ./loops
+import ./network { Network, lanes_of, opposite, segment_of }
+
+// What a lane may have been before the batch.
+pub type Origin =
+  | lane(Size)    // That old lane.
+  | moved(Size)   // That old segment, which had its id and neither of its ends.
+  | tangle(Size)  // Any road of that tangle, in either direction.
+  | new
+
+pub data Lineage {
+  origins: List<List<Origin>>,  // By lane. There's one, or several if several matches fit.
+  tangles: Tangles,
+}
+
+// A tangle is a redrawn road, along with the segments of every chain that fits it. Roads whose
+// chains share a segment are in one tangle. Most have just one road and one chain.
+pub data Tangles {
+  of_road: List<Size?>,   // By segment, before the batch.
+  of_piece: List<Size?>,  // By segment, after it.
+}
+
+pub fn Lineage.new(before: Network, after: Network) -> Lineage {
+  maps = Maps {
+    before,
+    after,
+    is_added: after.junctions.map((name, _) => not before.junctions.has(name)),
+  }
+
+  tangles = maps.tangles()
+  var origins = List.filled(after.lanes.size, List<Origin>())
+  for name, lanes in after.junctions {
+    old_lanes = before.junctions.get(name) else continue
+    for tangle in Set.of(lanes.filter_map(lane => tangles.of_piece[segment_of(lane)])) {
+      roads = old_lanes.filter(lane => tangles.of_road[segment_of(lane)] == tangle)
+      stretches = lanes
+        .filter(lane => tangles.of_piece[segment_of(lane)] == tangle)
+        .map(lane => maps.stretch_from(lane, tangles))
+      for i, matched in maps.match_stretches(tangle, roads, stretches) {
+        for lane in stretches[i] {
+          for origin in matched {
+            origins[lane].push_unique(origin)
+            origins[opposite(lane)].push_unique(origin.reversed())
+          }
+        }
+      }
+    }
+  }
+
+  for lane, edit found in origins {
+    // No stretch has a piece that lies between two forks.
+    if found.is_empty() and tangles.of_piece[segment_of(lane)] is some(tangle) {
+      found = [:tangle(tangle), :new]
+    }
+
+    found.append(maps.match_id(lane, tangles))
+    if found.is_empty() { found.push(:new) }
+  }
+
+  Lineage { origins, tangles }
+}
+
+fn Origin.reversed(self) -> Origin {
+  if self is :lane(lane) { :lane(opposite(lane)) } else { self }
+}
+
+// `is_added` flags the junctions of `after` that the batch added.
+type Maps { before: read Network, after: read Network, is_added: List<Bool> }
+
+// A segment is in a road's chain just if the two would make a loop. To keep a chain from going
+// through an old junction, each web of new segments gets its own nodes for the ends of the roads
+// that it replaces, and none for other old junctions.
+fn Maps.tangles(self) -> Tangles {
+  webs = @webs()
+  first_road = @after.segments.size  // An owner is a new segment, or an old one numbered from here.
+  var nodes = Map<(Size, Size), ()>(), links = List<(Size, Size)>(), owners = List<Size>()
+  for road in 0..@before.segments.size {
+    segment = @before.segments.value_at(road)
+    if @after.has_in_place(segment) { continue }
+    from = @after.junctions.position(segment.from) else continue
+    to = @after.junctions.position(segment.to) else continue
+    for web in @webs_at(from, webs).intersection(@webs_at(to, webs)) {
+      links.push(
+        (nodes.position_or_insert((web, from), ()), nodes.position_or_insert((web, to), ()))
+      )
+      owners.push(first_road + road)
+    }
+  }
+
+  redrawn = copy owners
+  for piece, in_web in webs {
+    web = in_web else continue
+    lane = @after.lanes[lanes_of(piece)[0]]
+    (from, to) = (lane.start, lane.end)
+    if [from, to].all(junction => @is_added[junction] or nodes.has((web, junction))) {
+      links.push(
+        (nodes.position_or_insert((web, from), ()), nodes.position_or_insert((web, to), ()))
+      )
+      owners.push(piece)
+    }
+  }
+
+  var joined = UnionFind(), first_owners = Map<Size, Size>()
+  for link, label in loops.labels(nodes.size, links) {
+    _ = joined.union(owners[link], first_owners.get_or_insert(label, owners[link]))
+  }
+
+  labels = joined.labels(first_road + @before.segments.size)
+  with_road = Set.of(redrawn.map(owner => labels[owner]))
+  all: List<Size?> = labels.map(label => if with_road.has(label) { some(label) } else { none })
+  Tangles { of_piece: all[..first_road], of_road: all[first_road..] }
+}
+
+// Labels the segments that the batch drew. Those that meet at a junction that it added are one web.
+fn Maps.webs(self) -> List<Size?> {
+  var joined = UnionFind()
+  for junction, is_added in @is_added {
+    if not is_added { continue }
+    lanes = @after.junctions.value_at(junction)
+    for lane in lanes { _ = joined.union(segment_of(lanes[0]), segment_of(lane)) }
+  }
+
+  List.filled_by(@after.segments.size, segment => {
+    if @before.has_in_place(@after.segments.value_at(segment)) {
+      none
+    } else {
+      some(joined.find(segment))
+    }
+  })
+}
+
+fn Maps.webs_at(self, junction: Size, webs: [Size?]) -> Set<Size> {
+  Set.of(@after.junctions.value_at(junction).filter_map(lane => webs[segment_of(lane)]))
+}
+
+// Lanes that lead from an old junction through a tangle, as far as a fork or another old junction.
+type Stretch = List<Size>
+
+fn Maps.stretch_from(self, first: Size, tangles: Tangles) -> Stretch {
+  tangle = tangles.of_piece[segment_of(first)]
+  var stretch: Stretch = [first], last = first
+  while @is_added[@after.lanes[last].end] {
+    [only] = @after.lanes_after(last)
+        .filter(next => next != opposite(last) and tangles.of_piece[segment_of(next)] == tangle)
+      else break
+    stretch.push(only)
+    last = only
+  }
+
+  stretch
+}
+
+// The origins of each of a tangle's stretches from one junction, given its old lanes from there.
+fn Maps.match_stretches(
+  self,
+  tangle: Size,
+  roads: [Size],
+  stretches: [Stretch],
+) -> List<List<Origin>> {
+  roads_left = roads.filter(road => not stretches.any(stretch => @keeps_id(stretch, road)))
+  stretches_left = stretches.filter(stretch => not roads.any(road => @keeps_id(stretch, road)))
+  var unnamed = roads_left.map(road => Origin.lane(road))
+  if stretches_left.size > roads_left.size { unnamed.push(:new) }
+
+  stretches.map(stretch => {
+    named = roads.filter(road => @keeps_id(stretch, road))
+    if not named.is_empty() { return named.map(road => Origin.lane(road)) }
+    ends_at_fork = @is_added[@after.lanes[stretch[stretch.size - 1]].end]
+    if ends_at_fork { unnamed + [Origin.tangle(tangle)] } else { unnamed }
+  })
+}
+
+fn Maps.keeps_id(self, stretch: Stretch, old_lane: Size) -> Bool {
+  segment = @after.segments.position(@before.road_of(old_lane).id) else return false
+  stretch.any(lane => segment_of(lane) == segment)
+}
+
+// What a lane's id adds to its origins.
+fn Maps.match_id(self, lane: Size, tangles: Tangles) -> List<Origin> {
+  road = @before.segments.position(@after.road_of(lane).id) else return []
+  same: Origin = if @before.same_lane(@after, lane) is some(old_lane) {
+    :lane(old_lane)
+  } else {
+    :moved(road)
+  }
+
+  if tangles.of_road[road] is none { return [same] }
+
+  // A redrawn road is its pieces now, so it can't also excuse another road that has its id.
+  if tangles.of_piece[segment_of(lane)] is none { [same, :new] } else { [] }
+}
