@@ -167,3 +167,11 @@ test "a redrawing that moves the main network is blamed for what that disconnect
   expect blamed(ring, [main_road("a", "B", "X"), main_road("b", "X", "A")])
     == "a trapped, b trapped, z trapped"
 }
+
+test "roads that run side by side are told apart by their restrictions, if they all pair off" {
+  roads = town([one_way("ramp", "M", "R"), street("low", "M", "R"), limit_height("low", 190)])
+  renamed: List<Change> = [remove_segment("ramp"), remove_segment("low"), one_way("a", "M", "R")]
+  expect blamed(roads, renamed + [street("b", "R", "M"), limit_height("b", 190)]) == ""
+  expect blamed(roads, renamed + [street("b", "R", "M"), limit_height("b", 180)]) == "a trapped"
+  expect blamed(roads, renamed) == "a trapped"
+}

@@ -402,3 +402,31 @@ test "redrawing roads within a batch is judged as if that had been released firs
 
   expect exact > 500 and in_doubt > 200 and trapping > 200
 }
+
+// Whether another road has the same ends, direction and limit, so that either fits the other's
+// pieces.
+fn has_twin(roads: RoadMap, road: Segment) -> Bool {
+  reversed = Segment { ..road, from: road.to, to: road.from }
+  roads.segments.any((id, other) => {
+    alike = Segment { ..other, id: road.id, is_main: road.is_main }
+    id != road.id and (alike == road or (alike == reversed and not road.is_one_way))
+  })
+}
+
+test "a batch that only redraws roads is blamed for nothing, however broken the map is" {
+  set_time_limit(120s)
+  var rng = random.new(3), tried = 0
+  for _ in 0..2000 {
+    before = edited(edit rng, RoadMap {}, 50)
+    after = partly_redrawn(edit rng, before)
+    if not keeps_main_network(before, after) { continue }
+    tried += 1
+    replaced = RoadMap { segments: before.segments.filter((id, _) => not after.segments.has(id)) }
+    has_twins = replaced.segments.any((_, road) => has_twin(replaced, road))
+    for found in findings.assess(before, after).vehicles {
+      expect found.addresses.is_empty() and (found.areas.is_empty() or has_twins)
+    }
+  }
+
+  expect tried > 1800
+}

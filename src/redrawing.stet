@@ -3,6 +3,7 @@
 import graph { UnionFind }
 import ./loops
 import ./network { Network, lanes_of, opposite, segment_of }
+import ./road_map { Centimeters }
 
 // What a lane may have been before the batch.
 pub type Origin =
@@ -162,15 +163,41 @@ fn Maps.match_stretches(
 ) -> List<List<Origin>> {
   roads_left = roads.filter(road => not stretches.any(stretch => @keeps_id(stretch, road)))
   stretches_left = stretches.filter(stretch => not roads.any(road => @keeps_id(stretch, road)))
+  old_shapes = roads_left.map(road => shape_of(@before, [road]))
+  shapes = stretches_left.map(stretch => shape_of(@after, stretch))
+  do_pair_off = (old_shapes + shapes).all(shape => {
+    old_shapes.count(other => other == shape) == shapes.count(other => other == shape)
+  })
+
   var unnamed = roads_left.map(road => Origin.lane(road))
   if stretches_left.size > roads_left.size { unnamed.push(:new) }
 
   stretches.map(stretch => {
     named = roads.filter(road => @keeps_id(stretch, road))
     if not named.is_empty() { return named.map(road => Origin.lane(road)) }
+    if do_pair_off {
+      shape = shape_of(@after, stretch)
+      return roads_left
+        .filter(road => shape_of(@before, [road]) == shape)
+        .map(road => Origin.lane(road))
+    }
+
     ends_at_fork = @is_added[@after.lanes[stretch[stretch.size - 1]].end]
     if ends_at_fork { unnamed + [Origin.tangle(tangle)] } else { unnamed }
   })
+}
+
+// What tells roads that run side by side apart: where each ends, and how it's restricted at first.
+data Shape { end: Str, is_one_way: Bool, is_wrong_way: Bool, max_height_cm: Centimeters? }
+
+fn shape_of(roads: Network, lanes: [Size]) -> Shape {
+  first = roads.road_of(lanes[0])
+  Shape {
+    end: roads.end_name(lanes[lanes.size - 1]),
+    is_one_way: first.is_one_way,
+    is_wrong_way: roads.lanes[lanes[0]].is_wrong_way,
+    max_height_cm: first.max_height_cm,
+  }
 }
 
 fn Maps.keeps_id(self, stretch: Stretch, old_lane: Size) -> Bool {
