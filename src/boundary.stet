@@ -2,6 +2,7 @@
 import json { Json }
 import ./comparison { Survey }
 import ./network { Network, fits, lanes_of, opposite, segment_of }
+import ./redrawing { Lineage }
 import ./vehicles { Vehicle }
 
 pub data RuleAt { id: Text, junction: Text }
@@ -20,7 +21,12 @@ pub Restriction is Json { tag = :member("kind") }
 
 // Lists whatever stops a turn out of the area from a lane that has no way out, or a turn into it
 // onto a road that has no way in. Each is listed once.
-pub fn restrictions(before: Network, after: Survey, area: Set<Size>) -> List<Restriction> {
+pub fn restrictions(
+  before: Network,
+  after: Survey,
+  lineage: Lineage,
+  area: Set<Size>,
+) -> List<Restriction> {
   roads = after.roads
   standings = after.reach.standings
   var found = Set<Restriction>()
@@ -42,7 +48,7 @@ pub fn restrictions(before: Network, after: Survey, area: Set<Size>) -> List<Res
         }
       }
 
-      found.extend(removed_at(before, roads, roads.end_name(lane)))
+      found.extend(removed_at(before, lineage, roads.end_name(lane)))
     }
   }
 
@@ -78,12 +84,10 @@ fn obstacles(roads: Network, vehicle: Vehicle, from: Size, onto: Size) -> List<R
 }
 
 // The segments that led from this junction before the batch, and no longer lead where they did.
-fn removed_at(before: Network, after: Network, junction: Str) -> List<Restriction> {
+fn removed_at(before: Network, lineage: Lineage, junction: Str) -> List<Restriction> {
   lanes = before.junctions.get(junction) else return []
-  lanes
-    .filter(lane => not after.has_in_place(before.road_of(lane)))
-    .map(lane => Restriction.removed_segment(SegmentAt {
-      segment: before.road_of(lane).id,
-      junction,
-    }))
+  lanes.filter(lane => lineage.is_gone[lane]).map(lane => Restriction.removed_segment(SegmentAt {
+    segment: before.road_of(lane).id,
+    junction,
+  }))
 }

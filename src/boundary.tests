@@ -4,9 +4,9 @@ import ./sample_maps {
 }
 
 fn around(ids: [Str], changes: [Change], vehicle: Vehicle = :car) -> Text {
-  after = Network(town(changes))
+  (before, after) = (Network(town()), Network(town(changes)))
   area = Set.of(ids.map(id => Size(after.segments.position(id) else panic("no such segment"))))
-  found = restrictions(Network(town()), Survey(after, vehicle), area)
+  found = restrictions(before, Survey(after, vehicle), Lineage(before, after), area)
   found.map(describe).sorted().join(", ")
 }
 
@@ -44,4 +44,11 @@ test "a low bridge is listed, along with the lack of room to turn in front of it
 
 test "a removed road is listed" {
   expect around(["elm", "oak"], [remove_segment("gate")]) == "gate gone from G"
+}
+
+test "a redrawn road isn't listed as removed, unless its chain may be another road's" {
+  split: List<Change> = [remove_segment("gate"), street("elm", "G", "X"), street("elm-2", "X", "P")]
+  expect around(["elm", "elm-2", "oak"], split) == "gate gone from G"
+  expect around(["elm", "elm-2", "oak"], split + [one_way("slip", "M", "X")])
+    == "elm gone from G, gate gone from G, slip only to X"
 }

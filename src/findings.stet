@@ -70,7 +70,7 @@ fn assess_for(
     for members in adjoining(after.roads, problems.map(found => found == problem)) {
       segments = members.map(segment => Text(after.roads.segments.key_at(segment)))
       for id in segments { area_of[id] = areas.size }
-      restrictions = boundary.restrictions(before.roads, after, members)
+      restrictions = boundary.restrictions(before.roads, after, lineage, members)
       areas.push(Area { problem, segments, boundary: restrictions })
     }
   }

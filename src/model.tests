@@ -366,7 +366,7 @@ fn keeps_main_network(before: RoadMap, redrawn: RoadMap) -> Bool {
 }
 
 fn blame_of(found: ForVehicle) -> List<Text> {
-  found.areas.map(area => "{area.problem} {area.segments} {area.addresses}")
+  found.areas.map(area => "{area.problem} {area.segments} {area.addresses} {area.boundary}")
     + ["moved {found.moved_addresses}"]
 }
 

@@ -14,6 +14,7 @@ pub type Origin =
 
 pub data Lineage {
   origins: List<List<Origin>>,  // By lane. There's one, or several if several matches fit.
+  is_gone: List<Bool>,  // By old lane: its road isn't in place, and may have no chain of its own.
   tangles: Tangles,
 }
 
@@ -33,6 +34,8 @@ pub fn Lineage.new(before: Network, after: Network) -> Lineage {
 
   tangles = maps.tangles()
   var origins = List.filled(after.lanes.size, List<Origin>())
+  var is_gone =
+    List.filled_by(before.lanes.size, lane => not after.has_in_place(before.road_of(lane)))
   for name, lanes in after.junctions {
     old_lanes = before.junctions.get(name) else continue
     for tangle in Set.of(lanes.filter_map(lane => tangles.of_piece[segment_of(lane)])) {
@@ -40,6 +43,7 @@ pub fn Lineage.new(before: Network, after: Network) -> Lineage {
       stretches = lanes
         .filter(lane => tangles.of_piece[segment_of(lane)] == tangle)
         .map(lane => maps.stretch_from(lane, tangles))
+      for road in roads { is_gone[road] = stretches.size < roads.size }
       for i, matched in maps.match_stretches(tangle, roads, stretches) {
         for lane in stretches[i] {
           for origin in matched {
@@ -61,7 +65,7 @@ pub fn Lineage.new(before: Network, after: Network) -> Lineage {
     if found.is_empty() { found.push(:new) }
   }
 
-  Lineage { origins, tangles }
+  Lineage { origins, is_gone, tangles }
 }
 
 fn Origin.reversed(self) -> Origin {
