@@ -1,16 +1,13 @@
 # Notes
 
 ## Open questions
-- **What is the main road network?** Editors mark segments as main. If every marked segment counted
-  as a way out, a main road could never be a trap, and marking one would hide it. So for each vehicle
-  class, the network is the set of roads that it can drive around and between, there and back, that
-  has the most main segments. An island with main roads of its own needs a segment for its ferry.
-- **Does cutting a road off need an exception?** The spec asks for one only for a trap. A connected
-  road that loses both its way in and its way out counts as one, since whoever is parked there can't
-  leave. A road that only loses its way in is reported, and needs none.
-- **Where may a vehicle turn around?** Only at a dead end, or where a turn rule says so. Assuming more
-  would hide traps, such as a truck's in front of a low bridge.
-- **Which vehicle classes are there?** Car, van, bus and truck, with the heights in README.md.
+- **Should redrawing a road be able to move the main network?** It's chosen by a count of segments, and
+  then by id. So where two sets of roads are close rivals, a split or a rename can change the winner,
+  and with it what's connected and whether an exception is needed. The report goes by the map as it
+  would be released, since rule 2 outranks rules 8 and 9. Avoiding that takes another way to choose.
+- **Should a batch be able to say which road a piece comes from?** Where several matches fit, rule 8
+  outranks rule 9, so an old problem can be blamed on the batch. And two roads between the same
+  junctions that swap their restrictions as both get new ids look as if they were only renamed.
 
 ## Rules that must always hold
 1. A road counts as connected only if a vehicle can both reach it and leave it by permitted turns.
@@ -20,16 +17,24 @@
 5. Each address counts once.
 6. A batch is released whole, once, and onto the very map that its report was made for.
 7. Only editors submit batches, and only reviewers record exceptions and release.
+8. Splitting or renaming a road never hides a new problem, or spares a batch an exception.
+9. A problem that a road already had is never blamed on the batch that splits or renames it.
 
 ## Other rules
+- For each class, the main network is the set of roads that it can drive around and between, there and
+  back, that has the most main segments. An island with main roads needs a segment for its ferry.
 - A vehicle passes under a limit of exactly its own height.
 - Where turn rules disagree, the one that forbids wins. An `only` rule for a U-turn also permits it.
 - A tie for the main network goes to the one with more roads, counting each direction, and then by id.
   If no main road leads back to itself, nothing is connected, and `connected_segment_count` is 0.
 - A two-way road can be connected in one direction and a trap in the other. That needs an exception,
   though its addresses aren't cut off.
-- Extending, splitting or renaming an old trap isn't a new trap. A new way into it is, and so is a way
-  into an area that had no way in or out.
+- Extending an old trap isn't a new trap. A new way into it is, and so is a way into an area that had
+  no way in or out.
+- A road that isn't redrawn is known by its id, and each direction by the start or end that it keeps.
+  If it's moved into another road's chain, both matches fit.
+- A redrawn road's id may go to another road. If that's a piece of a redrawn road, the id doesn't
+  count. Otherwise it carries the old road's connection, but doesn't excuse a problem.
 - A new road that nobody can reach is `unreachable`, unless it only adds to an area that was already
   disconnected. Closing the exit of a road that already had no way in isn't reported.
 - An address is cut off only if none of its entrances is connected. With entrances in several areas,
@@ -37,6 +42,8 @@
 - An address that a batch moves onto such a road is counted, in `moved_addresses` and in no area.
 - A boundary lists old restrictions as well as the batch's. It's empty if nothing is in the way, as
   for a road that joins no other.
+- A redrawn road isn't a `removed_segment`, except at a junction that fewer chains leave than the
+  roads that they fit.
 - Changes apply in order, and only the result has to fit together. A `put` replaces the whole item,
   including a height limit that another batch has set since.
 - A segment can't be removed while an address or a turn rule names it, and can't start where it ends.

@@ -92,6 +92,31 @@ An area's `boundary` lists what stops drivers from crossing it: a `turn_rule`, a
 `height_limit`, `no_turning_place` or a `removed_segment`. A report's `address_count` counts an address
 once, however many classes lose it. NOTES.md has the finer rules and the limits.
 
+## Splitting and renaming roads
+
+A road is *redrawn* when a batch replaces it, between its same two junctions, by one segment, or by a
+chain of segments through junctions that the batch adds. One piece may keep the old id, or none. Each
+piece is judged, in each direction and for each class, by how the old road stood before the batch, even
+if it has other restrictions or another road joins the chain. Areas name the pieces by their new ids.
+
+A road isn't redrawn if it stays in place, if either of its junctions is renamed, if it's merged with
+the next road, or if the new route goes through a junction that was already on the map. Nor is it if one
+batch removes it and another puts it back. A road that only joins a chain isn't a piece. In those cases
+a segment is known by its id, and one with a new id is a new road.
+
+Several chains may fit one road, or one segment may fit several roads. Then the chains are followed
+from each old junction as far as a fork where they part, and the first of these that applies decides:
+1. A stretch with a piece that keeps a road's id is that road's.
+2. If the other stretches and roads all pair off, by their far junction and by the direction and height
+   limit that they start with, each stretch fits just the roads that are like it.
+3. Otherwise a stretch fits all of those roads, and may also be new if there are more stretches than
+   roads. A piece between two forks may be new. It counts as having been connected if any of the roads
+   whose chains overlap there was, and so does a stretch that ends at a fork.
+
+A piece is judged by the strictest match that fits it. That errs toward needing an exception, and can
+blame a batch for an old problem. To avoid it, let a piece keep the old id, and join the pieces to each
+other in a later batch. A split or a rename can also tip the choice of main network (see NOTES.md).
+
 ## What's proved, and what's tested
 
 Proved:
@@ -100,6 +125,8 @@ Proved:
 - Given how a road stood before and after, one that loses its connection is always reported, and a
   direction that was connected and is now a trap always needs an exception. A road that was already
   disconnected is blamed only for a trap that it didn't have.
+- Given the matches that fit a piece, its trap is new just if one of them would make it so. It counts
+  as having been connected if any of them was, and as having been disconnected only if all were.
 - Given which of its entrances are connected, an address that loses its last one is cut off, and one
   that had none isn't blamed. The total is the set of all classes' addresses, with each once.
 - The check before a release passes just if the report is about that batch and the current map, and
@@ -108,9 +135,11 @@ Proved:
 The database checks that last rule again at every commit.
 
 Only tested: working out the turns, choosing the main network, matching roads before and after, and
-putting each address in one area, by examples and against a slow model on random maps. Boundaries,
-roles, saving, retries and races are tested by examples and simulated failures.
+putting each address in one area, by examples and against a slow model on random maps. Random
+batches that redraw roads are compared with releasing the redrawing first. Boundaries, roles, saving,
+retries and races are tested by examples and simulated failures.
 
 test/largest_map.py runs the built server on a map at its limits, where a check takes under 2 s and
-the server about 450 MB. slow/worst_maps.py tries the costliest such maps, which take 5 s and 1.2 GB.
+the server about 470 MB. test/largest_redrawing.py splits every road of a map, up to the same limit.
+slow/worst_maps.py tries the costliest maps, which take 5 s and 1.2 GB.
 A server runs four checks at once.

@@ -56,7 +56,7 @@ pub fn Lineage.new(before: Network, after: Network) -> Lineage {
   }
 
   for lane, edit found in origins {
-    // No stretch has a piece that lies between two forks.
+    // A piece that no stretch reached lies between two forks.
     if found.is_empty() and tangles.of_piece[segment_of(lane)] is some(tangle) {
       found = [:tangle(tangle), :new]
     }
