@@ -59,9 +59,20 @@ pub fn strictest(matches: [Earlier]) -> Earlier {
 pub fn new_problem(road: RoadHistory) -> Problem? {
   spec is_connected = road.lanes.any(lane => lane.after is :connected)
   spec needs_exception = result is some(problem) and problem.needs_exception
+  spec is_trap = road.lanes.any(lane => lane.after is :trap)
+  spec has_way_in = road.lanes.any(lane => lane.after.can_reach)
+  spec has_way_out = road.lanes.any(lane => lane.after.can_leave)
+  spec is_open = road.lanes.any(lane => lane.after is not :closed)
+  spec has_new_trap = road.lanes.any(lane => {
+    lane.after is :trap
+      and (lane.before == :connected or (lane.before != :trap and not lane.is_behind_old_trap))
+  })
 
   // A road is never disconnected in silence.
   claim if road.past is :connected and not is_connected { result is not none }
+
+  // Nor is one added in silence, unless it only adds to an area that was already disconnected.
+  claim if road.past is :new and not is_connected { result is not none }
 
   // Nobody gets stuck without an exception, in a lane that was safe or by a new way into a trap.
   claim every lane in road.lanes {
@@ -75,10 +86,21 @@ pub fn new_problem(road: RoadHistory) -> Problem? {
   }
 
   // Nor does anyone who is parked on a road that stays open and loses its last way out.
-  claim if road.past is :connected
-      and road.lanes.any(lane => lane.after is not :closed)
-      and road.lanes.all(lane => not lane.after.can_leave) {
-    needs_exception
+  claim if road.past is :connected and is_open and not has_way_out { needs_exception }
+
+  // Nothing else needs an exception. In particular, a road that only lost its way in doesn't.
+  claim if needs_exception {
+    has_new_trap or (road.past is :connected and is_open and not has_way_out)
+  }
+
+  // Each problem has the right name.
+  claim (result == :trapped) == (needs_exception and is_trap)
+  claim if result == :isolated { is_open and not has_way_in and not has_way_out }
+  claim if result == :unreachable { not is_connected }
+
+  // Without a new trap, only a road that was connected or is new can be blamed.
+  claim if result is not none and not has_new_trap {
+    not is_connected and road.past is :connected | :new
   }
 
   // A road that was already disconnected is only blamed for a trap that it didn't have.
@@ -113,6 +135,11 @@ pub data Entrance { is_connected: Bool, has_new_problem: Bool }
 pub fn is_newly_cut_off(was_served: Bool?, entrances: [Entrance]) -> Bool {
   claim if was_served == true and entrances.all(entrance => not entrance.is_connected) { result }
   claim if was_served == false or entrances.any(entrance => entrance.is_connected) { not result }
+
+  // A new address with no connected entrance counts just if one of its roads has a new problem.
+  claim if was_served is none and entrances.all(entrance => not entrance.is_connected) {
+    result == entrances.any(entrance => entrance.has_new_problem)
+  }
 
   if entrances.any(entrance => entrance.is_connected) { return false }
   was_served else entrances.any(entrance => entrance.has_new_problem)

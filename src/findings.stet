@@ -37,10 +37,8 @@ pub fn assess(before: RoadMap, after: RoadMap) -> Findings {
 }
 
 pub fn Findings.needs_exception(self) -> Bool {
-  claim every found in @vehicles {
-    every area in found.areas {
-      if area.problem is not :unreachable { result }
-    }
+  claim result == any found in @vehicles {
+    any area in found.areas { area.problem is not :unreachable }
   }
 
   @vehicles.any(found => found.areas.any(area => area.problem.needs_exception))

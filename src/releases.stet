@@ -43,6 +43,12 @@ fn release_refusal(batch_id: Int, report: Report, map_version: Int) -> Refusal? 
 }
 
 fn exception_refusal(batch_id: Int, report: Report, map_version: Int) -> Refusal? {
+  claim (result is none)
+    == (report.batch_id == batch_id
+      and report.map_version == map_version
+      and report.needs_exception
+      and report.exception is none)
+
   if report_refusal(batch_id, report, map_version) is some(refusal) { return refusal }
   if not report.needs_exception { return :no_new_trap }
   if report.exception is none { none } else { :already_excepted }
