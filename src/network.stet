@@ -2,7 +2,7 @@
 // from the end of one lane to the start of another. Exploring goes by lanes and not by junctions,
 // because where a driver may go next depends on how they arrived.
 import graph { UnionFind }
-import ./road_map { RoadMap, RuleKind, Segment }
+import ./road_map { RoadMap, RuleKind, Segment, TurnRule }
 import ./vehicles { Vehicle }
 
 // A turn rule, as it's kept on the lane that leads up to it. `onto` is a lane's number.
@@ -37,40 +37,64 @@ pub type Network {
   pub readonly junctions: Map<Text, List<Size>> = Map(),  // The lanes that start at each.
   pub readonly lanes: List<Lane> = [],
 }
+  claim @lanes.size == @segments.size * 2
+  claim is_indexed(@junctions, @lanes)
+  claim every lane in @lanes { lane.start != lane.end }
+
+// Whether each junction lists just the lanes that start there.
+pub spec fn is_indexed(junctions: Map<Text, List<Size>>, lanes: [Lane]) -> Bool {
+  (every number, lane in lanes {
+    lane.start < junctions.size
+      and lane.end < junctions.size
+      and junctions.value_at(lane.start).has(number)
+  })
+    and every junction in 0..junctions.size {
+      every lane in junctions.value_at(junction) {
+        lane < lanes.size and lanes[lane].start == junction
+      }
+    }
+}
 
 // Lanes are numbered in order of their segment's id and then of their start's, so nothing depends
 // on the order in which the map was edited, or on which way a two-way road was drawn.
 pub fn Network.new(roads: RoadMap) -> Network {
   var network = Network {}
   for segment in roads.segments.values().sorted_by(segment => segment.id[..]) {
-    (low, high) = if segment.from < segment.to {
-      (segment.from[..], segment.to[..])
-    } else {
-      (segment.to[..], segment.from[..])
-    }
-
-    network.add_lane(segment, low, high)
-    network.add_lane(segment, high, low)
-    network.segments[segment.id] = segment
+    network.add_segment(segment)
   }
 
-  for rule_id, rule in roads.turn_rules {
-    back = network.find_lane(rule.from_segment, rule.via)
-      else panic("a rule is at its segments' junction")
-    onto =
-      network.find_lane(rule.to_segment, rule.via) else panic("a rule is at its segments' junction")
-    vehicles: List<Vehicle> = if rule.vehicles is some(listed) { listed } else { copy Vehicle.all }
-    network.lanes[opposite(back)].signs.push(Sign { rule_id, kind: rule.kind, onto, vehicles })
-  }
-
+  for rule_id, rule in roads.turn_rules { network.add_sign(rule_id, rule) }
   network
 }
 
-fn Network.add_lane(edit self, segment: Segment, from: Str, to: Str) {
-  start = @junctions.position_or_insert(from, [])
-  end = @junctions.position_or_insert(to, [])
+fn Network.add_segment(edit self, segment: Segment) {
+  require not @segments.has(segment.id), segment.from != segment.to
+
+  (low, high) = if segment.from < segment.to {
+    (segment.from[..], segment.to[..])
+  } else {
+    (segment.to[..], segment.from[..])
+  }
+
+  start = @junctions.position_or_insert(low, [])
+  end = @junctions.position_or_insert(high, [])
   @junctions.value_at(start).push(@lanes.size)
-  @lanes.push(Lane { start, end, is_wrong_way: segment.is_one_way and from != segment.from })
+  @lanes.push(Lane { start, end, is_wrong_way: segment.is_one_way and low != segment.from })
+  @junctions.value_at(end).push(@lanes.size)
+  @lanes.push(Lane {
+    start: end,
+    end: start,
+    is_wrong_way: segment.is_one_way and high != segment.from,
+  })
+
+  @segments[segment.id] = segment
+}
+
+fn Network.add_sign(edit self, rule_id: Str, rule: TurnRule) {
+  back = @find_lane(rule.from_segment, rule.via) else panic("a rule is at its segments' junction")
+  onto = @find_lane(rule.to_segment, rule.via) else panic("a rule is at its segments' junction")
+  vehicles: List<Vehicle> = if rule.vehicles is some(listed) { listed } else { copy Vehicle.all }
+  @lanes[opposite(back)].signs.push(Sign { rule_id, kind: rule.kind, onto, vehicles })
 }
 
 // The lane of this segment that starts at this junction.
@@ -95,27 +119,81 @@ pub fn fits(vehicle: Vehicle, segment: Segment) -> Bool {
 }
 
 pub fn Network.is_open(self, vehicle: Vehicle, lane: Size) -> Bool {
+  claim result == @may_drive(vehicle, lane)
+
   not @lanes[lane].is_wrong_way and fits(vehicle, @road_of(lane))
 }
 
 // Whether there's room to turn around at the end of a lane. A sign may still forbid it.
 pub fn Network.has_turning_place(self, vehicle: Vehicle, lane: Size) -> Bool {
-  is_dead_end = @lanes_after(lane).size == 1
+  is_dead_end = @lanes_after(lane).all(next => next == opposite(lane))
   is_dead_end or @lanes[lane].signs.any(sign => sign.permits(vehicle, opposite(lane)))
+}
+
+// Whether a vehicle may drive along a lane.
+pub spec fn Network.may_drive(self, vehicle: Vehicle, lane: Int) -> Bool {
+  0 <= lane < @lanes.size
+    and not @lanes[lane].is_wrong_way
+    and (if @segments.value_at(lane / 2).max_height_cm is some(limit) {
+      vehicle.height_cm <= limit
+    })
+}
+
+// What a permitted turn is, for claims. It shares nothing with `may_turn`.
+pub spec fn Network.is_permitted(self, vehicle: Vehicle, from: Int, onto: Int) -> Bool {
+  if not @may_drive(vehicle, from) or not @may_drive(vehicle, onto) { return false }
+  lane = @lanes[from]
+  is_obeyed = every sign in lane.signs {
+    if sign.vehicles.has(vehicle) {
+      sign.kind != if sign.onto == onto { :ban } else { :only }
+    }
+  }
+
+  is_u_turn = from / 2 == onto / 2
+  is_dead_end = every other, next in @lanes {
+    if next.start == lane.end { other == onto }
+  }
+
+  is_named = any sign in lane.signs { sign.vehicles.has(vehicle) and sign.onto == onto }
+  @lanes[onto].start == lane.end and is_obeyed and (not is_u_turn or is_dead_end or is_named)
 }
 
 // `onto` is one of the lanes after `from`.
 pub fn Network.may_turn(self, vehicle: Vehicle, from: Size, onto: Size) -> Bool {
+  proved require from < @lanes.size
+    and onto < @lanes.size
+    and @lanes[onto].start == @lanes[from].end
+  claim result == @is_permitted(vehicle, from, onto)
+
   if not @is_open(vehicle, from) or not @is_open(vehicle, onto) { return false }
   if @lanes[from].signs.any(sign => sign.forbids(vehicle, onto)) { return false }
   onto != opposite(from) or @has_turning_place(vehicle, from)
 }
 
+// Whether `turns` has each permitted turn from the first `count` lanes.
+pub spec fn Network.lists_turns(self, vehicle: Vehicle, turns: [(Int, Int)], count: Int) -> Bool {
+  every from in 0..count {
+    every onto in 0..@lanes.size {
+      if @is_permitted(vehicle, from, onto) { turns.has((from, onto)) }
+    }
+  }
+}
+
 // Every permitted turn, as the lane that it's from and the lane that it's onto.
 pub fn Network.turns(self, vehicle: Vehicle) -> List<(Int, Int)> {
+  claim every turn in result { @is_permitted(vehicle, turn.0, turn.1) }
+  claim @lists_turns(vehicle, result, @lanes.size)
+
   var turns = List<(Int, Int)>()
   for from in 0..@lanes.size {
-    for onto in @lanes_after(from) {
+    invariant @lists_turns(vehicle, turns, from)
+
+    for at, onto in @lanes_after(from) {
+      invariant @lists_turns(vehicle, turns, from)
+      invariant every next in @lanes_after(from)[..at] {
+        if @is_permitted(vehicle, from, next) { turns.has((from, next)) }
+      }
+
       if @may_turn(vehicle, from, onto) { turns.push((from, onto)) }
     }
   }
