@@ -1,6 +1,8 @@
 // A map as a driver meets it. Each segment has two lanes, one for each direction, and a turn leads
 // from the end of one lane to the start of another. Exploring goes by lanes and not by junctions,
 // because where a driver may go next depends on how they arrived.
+part proofs/network
+
 import graph { UnionFind }
 import ./road_map { RoadMap, RuleKind, Segment, TurnRule }
 import ./vehicles { Vehicle }
@@ -40,6 +42,23 @@ pub type Network {
   claim @lanes.size == @segments.size * 2
   claim is_indexed(@junctions, @lanes)
   claim every lane in @lanes { lane.start != lane.end }
+  claim every id, segment in @segments { segment.id == id }
+
+  // Each segment has a lane from either end to the other.
+  claim every number in 0..@segments.size {
+    @lanes[number * 2].start == @lanes[number * 2 + 1].end
+      and @lanes[number * 2].end == @lanes[number * 2 + 1].start
+  }
+
+  claim every number, lane in @lanes {
+    runs_along(lane, @segments.value_at(number / 2), @junctions)
+  }
+
+pub spec fn runs_along(lane: Lane, segment: Segment, junctions: Map<Text, List<Size>>) -> Bool {
+  (start, end) = (junctions.key_at(lane.start), junctions.key_at(lane.end))
+  (start == segment.from and end == segment.to and not lane.is_wrong_way)
+    or (start == segment.to and end == segment.from and lane.is_wrong_way == segment.is_one_way)
+}
 
 // Whether each junction lists just the lanes that start there.
 pub spec fn is_indexed(junctions: Map<Text, List<Size>>, lanes: [Lane]) -> Bool {
@@ -58,17 +77,70 @@ pub spec fn is_indexed(junctions: Map<Text, List<Size>>, lanes: [Lane]) -> Bool 
 // Lanes are numbered in order of their segment's id and then of their start's, so nothing depends
 // on the order in which the map was edited, or on which way a two-way road was drawn.
 pub fn Network.new(roads: RoadMap) -> Network {
+  claim result.stands_for(roads)
+
   var network = Network {}
-  for segment in roads.segments.values().sorted_by(segment => segment.id[..]) {
+  segments = roads.segments.values().sorted_by(segment => segment.id[..])
+  for at, segment in segments {
+    invariant network.segments.values() == segments[..at]
+    invariant every lane in network.lanes { lane.signs.is_empty() }
+
     network.add_segment(segment)
   }
 
-  for rule_id, rule in roads.turn_rules { network.add_sign(rule_id, rule) }
+  for at in 0..roads.turn_rules.size {
+    invariant network.segments.values() == segments
+    invariant network.has_signs_for(roads.turn_rules.values()[..at])
+
+    network.add_sign(roads.turn_rules.key_at(at), roads.turn_rules.value_at(at))
+  }
+
+  prove is_permutation(network.segments.values(), roads.segments.values())
+  prove network.has_signs_for(roads.turn_rules.values())
+  prove every vehicle: Vehicle {
+    every from in 0..network.lanes.size {
+      every onto in 0..network.lanes.size {
+        if network.lanes[onto].start == network.lanes[from].end {
+          network.is_permitted(vehicle, from, onto) == roads.permits(
+            vehicle,
+            network.segments.value_at(from / 2),
+            network.junctions.key_at(network.lanes[from].end),
+            network.segments.value_at(onto / 2),
+          )
+        }
+      }
+    }
+  } by {
+    permits_as_map_does(network, roads, vehicle, from, onto)
+  }
+
   network
+}
+
+// Whether it has just the segments of that map, and permits just the turns that the map does.
+pub spec fn Network.stands_for(self, roads: RoadMap) -> Bool {
+  is_permutation(@segments.values(), roads.segments.values()) and every vehicle: Vehicle {
+    every from in 0..@lanes.size {
+      every onto in 0..@lanes.size {
+        if @lanes[onto].start == @lanes[from].end {
+          @is_permitted(vehicle, from, onto) == roads.permits(
+            vehicle,
+            @segments.value_at(from / 2),
+            @junctions.key_at(@lanes[from].end),
+            @segments.value_at(onto / 2),
+          )
+        }
+      }
+    }
+  }
 }
 
 fn Network.add_segment(edit self, segment: Segment) {
   require not @segments.has(segment.id), segment.from != segment.to
+  claim @segments.values() == (old @segments).values() + [segment]
+  claim if (old @lanes).all(lane => lane.signs.is_empty()) {
+    @lanes.all(lane => lane.signs.is_empty())
+  }
 
   (low, high) = if segment.from < segment.to {
     (segment.from[..], segment.to[..])
@@ -91,6 +163,11 @@ fn Network.add_segment(edit self, segment: Segment) {
 }
 
 fn Network.add_sign(edit self, rule_id: Str, rule: TurnRule) {
+  claim identical(@segments, old @segments)
+  claim every rules: [TurnRule] {
+    if (old self).has_signs_for(rules) { @has_signs_for(rules + [rule]) }
+  }
+
   back = @find_lane(rule.from_segment, rule.via) else panic("a rule is at its segments' junction")
   onto = @find_lane(rule.to_segment, rule.via) else panic("a rule is at its segments' junction")
   vehicles: List<Vehicle> = if rule.vehicles is some(listed) { listed } else { copy Vehicle.all }
@@ -99,11 +176,20 @@ fn Network.add_sign(edit self, rule_id: Str, rule: TurnRule) {
 
 // The lane of this segment that starts at this junction.
 pub fn Network.find_lane(self, segment_id: Str, start: Str) -> Size? {
-  for lane in lanes_of(try @segments.position(segment_id)) {
-    if @start_name(lane) == start { return lane }
+  claim if result is some(lane) { lane < @lanes.size }
+  claim every number, lane in @lanes {
+    (result == number)
+      == (@segments.key_at(number / 2) == segment_id and @junctions.key_at(lane.start) == start)
   }
 
-  none
+  segment = try @segments.position(segment_id)
+  prove every other in 0..@segments.size {
+    (@segments.key_at(other) == segment_id) == (other == segment)
+  }
+
+  [there, back] = lanes_of(segment)
+  prove @start_name(there) != @start_name(back)
+  if @start_name(there) == start { there } else if @start_name(back) == start { back } else { none }
 }
 
 pub fn Network.start_name(self, lane: Size) -> Str { @junctions.key_at(@lanes[lane].start) }

@@ -97,6 +97,55 @@ pub data RoadMap {
   addresses: Map<Text, Address> = Map(),
 }
 
+// What a permitted turn is, from one segment onto another at the junction `via`. The claims about
+// what's connected come down to this.
+pub spec fn RoadMap.permits(
+  self,
+  vehicle: Vehicle,
+  first: Segment,
+  via: Str,
+  second: Segment,
+) -> Bool {
+  if not (first.admits(vehicle) and first.leads_to(via)) { return false }
+  if not (second.admits(vehicle) and second.leads_from(via)) { return false }
+  is_obeyed = every rule in @turn_rules.values() {
+    if rule.binds(vehicle) and rule.from_segment == first.id and rule.via == via {
+      rule.kind != if rule.to_segment == second.id { :ban } else { :only }
+    }
+  }
+
+  is_named = any rule in @turn_rules.values() {
+    rule.binds(vehicle)
+      and rule.from_segment == first.id
+      and rule.via == via
+      and rule.to_segment == second.id
+  }
+
+  is_obeyed and (first.id != second.id or @is_dead_end(first, via) or is_named)
+}
+
+pub spec fn RoadMap.is_dead_end(self, segment: Segment, junction: Str) -> Bool {
+  every other in @segments.values() {
+    if other.from == junction or other.to == junction { other.id == segment.id }
+  }
+}
+
+pub spec fn Segment.admits(self, vehicle: Vehicle) -> Bool {
+  if @max_height_cm is some(limit) { vehicle.height_cm <= limit } else { true }
+}
+
+pub spec fn Segment.leads_to(self, junction: Str) -> Bool {
+  @to == junction or (@from == junction and not @is_one_way)
+}
+
+pub spec fn Segment.leads_from(self, junction: Str) -> Bool {
+  @from == junction or (@to == junction and not @is_one_way)
+}
+
+pub spec fn TurnRule.binds(self, vehicle: Vehicle) -> Bool {
+  if @vehicles is some(listed) { listed.has(vehicle) } else { true }
+}
+
 pub fn RoadMap.of(segments: [Segment], turn_rules: [TurnRule], addresses: [Address]) -> RoadMap {
   var roads = RoadMap {}
   for segment in segments { roads.segments[segment.id] = segment }
