@@ -11,6 +11,7 @@ pub type Survey {
   pub readonly vehicle: Vehicle,
   pub readonly reach: Reach,
 }
+  claim @reach.describes(@roads, @vehicle)
 
 pub fn Survey.new(roads: Network, vehicle: Vehicle) -> Survey {
   Survey { roads, vehicle, reach: reach.explore(roads, vehicle) }
@@ -31,7 +32,7 @@ pub fn new_problems(before: Survey, after: Survey, lineage: Lineage) -> List<Pro
     standings.size,
     lane => earlier[lane].standing == :trap and standings[lane] is :trap,
   )
-  is_reached_freely = after.reach.reached_avoiding(is_old_trap)
+  is_reached_freely = after.reach.reached_avoiding(after.roads, after.vehicle, is_old_trap)
   histories = List.filled_by(standings.size, lane => LaneHistory {
     before: earlier[lane].standing,
     after: standings[lane],

@@ -2,25 +2,28 @@
 import graph { Graph }
 
 // Whether each start is flagged, and no step leads from a flagged node to one that isn't.
-spec fn covers(flags: [Bool], steps: [(Int, Int)], starts: [Int]) -> Bool {
+pub spec fn covers(flags: [Bool], steps: [(Int, Int)], starts: [Int]) -> Bool {
   (every start in starts { flags.get(start) == true }) and every step in steps {
     if flags.get(step.0) == true { flags.get(step.1) == true }
+  }
+}
+
+// Whether these are the flags of just the starts, and the nodes that steps lead to from them. Such
+// flags miss nothing, and flag only what has to be flagged.
+pub spec fn are_reached(flags: [Bool], steps: [(Int, Int)], starts: [Int]) -> Bool {
+  covers(flags, steps, starts) and every other: [Bool] {
+    if covers(other, steps, starts) {
+      every node in 0..flags.size {
+        if flags[node] { other.get(node) == true }
+      }
+    }
   }
 }
 
 // Flags the starts, and each node that steps lead to from them.
 pub fn reached(node_count: Size, steps: [(Int, Int)], starts: [Int]) -> List<Bool> {
   claim result.size == node_count
-
-  // It misses nothing, and it flags only what has to be flagged.
-  claim covers(result, steps, starts)
-  claim every other: [Bool] {
-    if covers(other, steps, starts) {
-      every node in 0..node_count {
-        if result[node] { other.get(node) == true }
-      }
-    }
-  }
+  claim are_reached(result, steps, starts)
 
   links = Graph.from_edges(node_count, steps) else panic("each step is between two nodes")
   var flags = List.filled(node_count, false)
