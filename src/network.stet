@@ -299,9 +299,32 @@ pub fn Network.group_segments(self, pick: fn([Size]) -> List<Size>) -> List<Size
   joined.labels(@segments.size)
 }
 
+// Whether a lane of another version of the map is this one, with the same id, start and end.
+pub spec fn Network.is_same_lane(self, lane: Int, other: Network, other_lane: Int) -> Bool {
+  0 <= lane < @lanes.size
+    and 0 <= other_lane < other.lanes.size
+    and @segments.key_at(lane / 2) == other.segments.key_at(other_lane / 2)
+    and @junctions.key_at(@lanes[lane].start)
+      == other.junctions.key_at(other.lanes[other_lane].start)
+    and @junctions.key_at(@lanes[lane].end) == other.junctions.key_at(other.lanes[other_lane].end)
+}
+
+// Whether another version of the map still has this lane.
+pub spec fn Network.stays_in(self, lane: Int, other: Network) -> Bool {
+  any other_lane in 0..other.lanes.size { @is_same_lane(lane, other, other_lane) }
+}
+
 // Finds a lane of another version of the map. It's the same lane if it keeps its segment's id, and
 // either its start or its end.
 pub fn Network.same_lane(self, other: Network, lane: Size) -> Size? {
+  claim every own in 0..@lanes.size {
+    if @is_same_lane(own, other, lane) { result == own }
+  }
+
+  claim if result is some(own) {
+    own < @lanes.size and @road_of(own).id == other.road_of(lane).id
+  }
+
   id = other.road_of(lane).id
   @find_lane(id, other.start_name(lane)) else @find_lane(id, other.end_name(lane)).map(opposite)
 }

@@ -25,7 +25,34 @@ pub data Tangles {
   of_piece: List<Size?>,  // By segment, after it.
 }
 
+// What holds however roads are matched: a lane that stays in place is itself and nothing else, and
+// no other lane is taken for it.
+pub spec fn Lineage.respects(self, before: Network, after: Network) -> Bool {
+  @origins.size == after.lanes.size and every lane, origins in @origins {
+    every was in 0..before.lanes.size {
+      if before.is_same_lane(was, after, lane) {
+        origins == [Origin.lane(was)]
+      } else {
+        not (origins.has(:lane(was)) and before.stays_in(was, after))
+      }
+    }
+  }
+}
+
+// Whether each old lane among these origins has left its place.
+spec fn have_left(origins: [Origin], before: Network, after: Network) -> Bool {
+  every origin in origins {
+    if origin is :lane(was) { has_left(was / 2, before, after) }
+  }
+}
+
+spec fn has_left(road: Int, before: Network, after: Network) -> Bool {
+  not before.stays_in(road * 2, after) and not before.stays_in(road * 2 + 1, after)
+}
+
 pub fn Lineage.new(before: Network, after: Network) -> Lineage {
+  claim result.respects(before, after)
+
   maps = Maps {
     before,
     after,
@@ -33,39 +60,75 @@ pub fn Lineage.new(before: Network, after: Network) -> Lineage {
   }
 
   tangles = maps.tangles()
-  var origins = List.filled(after.lanes.size, List<Origin>())
+  var by_chain = List.filled(after.lanes.size, List<Origin>())
   var is_gone =
     List.filled_by(before.lanes.size, lane => not after.has_in_place(before.road_of(lane)))
   for name, lanes in after.junctions {
+    invariant every origins in by_chain { have_left(origins, before, after) }
+
     old_lanes = before.junctions.get(name) else continue
     for tangle in Set.of(lanes.filter_map(lane => tangles.of_piece[segment_of(lane)])) {
+      invariant every origins in by_chain { have_left(origins, before, after) }
+
       roads = old_lanes.filter(lane => tangles.of_road[segment_of(lane)] == tangle)
       stretches = lanes
         .filter(lane => tangles.of_piece[segment_of(lane)] == tangle)
         .map(lane => maps.stretch_from(lane, tangles))
       for road in roads { is_gone[road] = stretches.size < roads.size }
       for i, matched in maps.match_stretches(tangle, roads, stretches) {
+        invariant every origins in by_chain { have_left(origins, before, after) }
+
         for lane in stretches[i] {
+          invariant every origins in by_chain { have_left(origins, before, after) }
+
           for origin in matched {
-            origins[lane].push_unique(origin)
-            origins[opposite(lane)].push_unique(origin.reversed())
+            invariant every origins in by_chain { have_left(origins, before, after) }
+
+            by_chain[lane].push_unique(origin)
+            by_chain[opposite(lane)].push_unique(origin.reversed())
           }
         }
       }
     }
   }
 
-  for lane, edit found in origins {
-    // A piece that no stretch reached lies between two forks.
-    if found.is_empty() and tangles.of_piece[segment_of(lane)] is some(tangle) {
-      found = [:tangle(tangle), :new]
-    }
+  Lineage {
+    origins: List.filled_by(
+      after.lanes.size,
+      lane => maps.origins_of(lane, by_chain[lane], tangles),
+    ),
+    is_gone,
+    tangles,
+  }
+}
 
-    found.append(maps.match_id(lane, tangles))
-    if found.is_empty() { found.push(:new) }
+// All that a lane may have been, given what the chains that it's in make it.
+fn Maps.origins_of(self, lane: Size, by_chain: [Origin], tangles: Tangles) -> List<Origin> {
+  proved require have_left(by_chain, @before, @after)
+  claim every was in 0..@before.lanes.size {
+    if @before.is_same_lane(was, @after, lane) {
+      result == [Origin.lane(was)]
+    } else {
+      not (result.has(:lane(was)) and @before.stays_in(was, @after))
+    }
   }
 
-  Lineage { origins, is_gone, tangles }
+  if @before.same_lane(@after, lane) is some(was)
+      and @before.start_name(was) == @after.start_name(lane)
+      and @before.end_name(was) == @after.end_name(lane) {
+    return [:lane(was)]
+  }
+
+  var found = copy by_chain
+
+  // A piece that no stretch reached lies between two forks.
+  if found.is_empty() and tangles.of_piece[segment_of(lane)] is some(tangle) {
+    found = [:tangle(tangle), :new]
+  }
+
+  found.append(@match_id(lane, tangles))
+  if found.is_empty() { found.push(:new) }
+  found
 }
 
 fn Origin.reversed(self) -> Origin {
@@ -79,15 +142,24 @@ type Maps { before: read Network, after: read Network, is_added: List<Bool> }
 // through an old junction, each web of new segments gets its own nodes for the ends of the roads
 // that it replaces, and none for other old junctions.
 fn Maps.tangles(self) -> Tangles {
+  claim every road, tangle in result.of_road {
+    if tangle is not none { has_left(road, @before, @after) }
+  }
+
   webs = @webs()
   first_road = @after.segments.size  // An owner is a new segment, or an old one numbered from here.
   var nodes = Map<(Size, Size), ()>(), links = List<(Size, Size)>(), owners = List<Size>()
   for road in 0..@before.segments.size {
+    invariant every owner in owners { has_left(owner - first_road, @before, @after) }
+
     segment = @before.segments.value_at(road)
     if @after.has_in_place(segment) { continue }
     from = @after.junctions.position(segment.from) else continue
     to = @after.junctions.position(segment.to) else continue
+    prove has_left(road, @before, @after)
     for web in @webs_at(from, webs).intersection(@webs_at(to, webs)) {
+      invariant every owner in owners { has_left(owner - first_road, @before, @after) }
+
       links.push(
         (nodes.position_or_insert((web, from), ()), nodes.position_or_insert((web, to), ()))
       )
@@ -115,8 +187,18 @@ fn Maps.tangles(self) -> Tangles {
 
   labels = joined.labels(first_road + @before.segments.size)
   with_road = Set.of(redrawn.map(owner => labels[owner]))
-  all: List<Size?> = labels.map(label => if with_road.has(label) { some(label) } else { none })
-  Tangles { of_piece: all[..first_road], of_road: all[first_road..] }
+  of_piece: List<Size?> =
+    labels[..first_road].map(label => if with_road.has(label) { some(label) } else { none })
+  var of_road = List<Size?>.filled(@before.segments.size, none)
+  for owner in redrawn {
+    invariant every road, tangle in of_road {
+      if tangle is not none { has_left(road, @before, @after) }
+    }
+
+    of_road[owner - first_road] = labels[owner]
+  }
+
+  Tangles { of_piece, of_road }
 }
 
 // Labels the segments that the batch drew. Those that meet at a junction that it added are one web.
@@ -165,6 +247,12 @@ fn Maps.match_stretches(
   roads: [Size],
   stretches: [Stretch],
 ) -> List<List<Origin>> {
+  claim every matched in result {
+    every origin in matched {
+      if origin is :lane(was) { roads.has(was) }
+    }
+  }
+
   roads_left = roads.filter(road => not stretches.any(stretch => @keeps_id(stretch, road)))
   stretches_left = stretches.filter(stretch => not roads.any(road => @keeps_id(stretch, road)))
   old_shapes = roads_left.map(road => shape_of(@before, [road]))
