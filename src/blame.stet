@@ -22,7 +22,7 @@ pub type Past = connected | disconnected | new | new_in_disconnected_area
 
 pub data RoadHistory { past: Past, lanes: [LaneHistory; 2] }
 
-fn LaneHistory.is_new_trap(self) -> Bool {
+pub fn LaneHistory.is_new_trap(self) -> Bool {
   @after is :trap and @before != :trap and (@before == :connected or not @is_behind_old_trap)
 }
 
@@ -39,6 +39,9 @@ pub fn strictest(matches: [Earlier]) -> Earlier {
       was => LaneHistory { before: was.standing, after, is_behind_old_trap }.is_new_trap()
     )
   }
+
+  claim (result.standing == :connected) == matches.any(was => was.standing == :connected)
+  claim (result.standing == :trap) == matches.all(was => was.standing == :trap)
 
   // A road had a connection to lose if any match had, and an old problem only if they all had.
   claim (result.was_connected == true) == matches.any(was => was.was_connected == true)

@@ -1,8 +1,11 @@
 // Compares the roads after a batch with those before it, to find the problems that are new.
+part proofs/comparison
+
 import ./blame { Earlier, LaneHistory, Past, Problem, RoadHistory }
+import ./fairness
 import ./network { Network, lanes_of, segment_of }
 import ./reach { Reach }
-import ./redrawing { Lineage }
+import ./redrawing { Lineage, Origin }
 import ./vehicles { Vehicle }
 
 // A map, as one class of vehicle finds it.
@@ -24,21 +27,14 @@ pub fn Survey.is_connected(self, segment_id: Str) -> Bool? {
 
 // For each segment of `after`, the problem that the batch is to blame for.
 pub fn new_problems(before: Survey, after: Survey, lineage: Lineage) -> List<Problem?> {
+  require lineage.origins.size == after.roads.lanes.size
+  claim result.size == after.roads.segments.size
+  claim every segment, problem in result {
+    fairness.is_fair(problem, segment, before, after, lineage)
+  }
+
   earlier = earlier_states(before, lineage)
-  standings = after.reach.standings
-
-  // A trap that the batch has opened up excuses nothing that lies beyond it.
-  is_old_trap = List.filled_by(
-    standings.size,
-    lane => earlier[lane].standing == :trap and standings[lane] is :trap,
-  )
-  is_reached_freely = after.reach.reached_avoiding(after.roads, after.vehicle, is_old_trap)
-  histories = List.filled_by(standings.size, lane => LaneHistory {
-    before: earlier[lane].standing,
-    after: standings[lane],
-    is_behind_old_trap: not is_reached_freely[lane],
-  })
-
+  histories = lane_histories(before, after, lineage, earlier)
   road_pasts = pasts(earlier, after)
   List.filled_by(road_pasts.size, segment => {
     [there, back] = lanes_of(segment)
@@ -47,30 +43,105 @@ pub fn new_problems(before: Survey, after: Survey, lineage: Lineage) -> List<Pro
   })
 }
 
+fn lane_histories(
+  before: Survey,
+  after: Survey,
+  lineage: Lineage,
+  earlier: [Earlier],
+) -> List<LaneHistory> {
+  proved require lineage.origins.size == after.roads.lanes.size
+    and earlier.size == lineage.origins.size
+  proved require every lane, was in earlier { sums_up(was, lineage.origins[lane], before) }
+  claim result.size == earlier.size
+  claim every lane, history in result { history.after == after.reach.standings[lane] }
+  claim every lane, history in result {
+    if fairness.is_new_trap(lane, before, after, lineage) { history.is_new_trap() }
+  }
+
+  claim every lane, history in result {
+    if history.is_new_trap() { fairness.may_be_new_trap(lane, before, after, lineage) }
+  }
+
+  standings = after.reach.standings
+
+  // A trap that the batch has opened up excuses nothing that lies beyond it.
+  is_old_trap = List.filled_by(
+    standings.size,
+    lane => earlier[lane].standing == :trap and standings[lane] is :trap,
+  )
+  is_reached_freely = after.reach.reached_avoiding(after.roads, after.vehicle, is_old_trap)
+  spec possible = fairness.possible_old_traps(before, after, lineage)
+  spec certain = fairness.certain_old_traps(before, after, lineage)
+  prove every lane in 0..standings.size {
+    if is_old_trap[lane] { possible.get(lane) == true }
+  }
+
+  prove every lane in 0..standings.size {
+    if certain.get(lane) == true { is_old_trap[lane] }
+  }
+
+  prove every lane in 0..standings.size {
+    if fairness.is_reached(after, lane, possible) { is_reached_freely[lane] }
+  } by {
+    fewer_avoided(after, is_old_trap, possible, lane)
+  }
+
+  prove every lane in 0..standings.size {
+    if is_reached_freely[lane] { fairness.is_reached(after, lane, certain) }
+  } by {
+    fewer_avoided(after, certain, is_old_trap, lane)
+  }
+
+  prove every lane in 0..standings.size {
+    if fairness.is_next_to_network(after, lane) { is_reached_freely[lane] }
+  } by {
+    network_is_reached(after, is_old_trap, lane)
+  }
+
+  List.filled_by(standings.size, lane => LaneHistory {
+    before: earlier[lane].standing,
+    after: standings[lane],
+    is_behind_old_trap: not is_reached_freely[lane],
+  })
+}
+
 // For each lane after the batch, how it stood before.
 fn earlier_states(before: Survey, lineage: Lineage) -> List<Earlier> {
+  claim result.size == lineage.origins.size
+  claim every lane, was in result { sums_up(was, lineage.origins[lane], before) }
+
   var connected_tangles = Set<Size>()
   for road, tangle in lineage.tangles.of_road {
     if tangle is some(label) and before.reach.is_connected(road) { connected_tangles.add(label) }
   }
 
-  lineage.origins.map(origins => {
-    blame.strictest(origins.filter_map(origin => match origin {
-      :lane(lane) => some(Earlier {
-        standing: before.reach.standings[lane],
-        was_connected: before.reach.is_connected(segment_of(lane)),
-      })
-      :moved(road) =>
-        some(Earlier { standing: none, was_connected: before.reach.is_connected(road) })
-      :tangle(label) if connected_tangles.has(label) =>
-        some(Earlier { standing: :connected, was_connected: true })
-      :tangle(_) => none  // Its other origins decide.
-      :new => some(Earlier { standing: none, was_connected: none })
-    }))
-  })
+  lineage.origins.map(origins => earlier_state(before, origins, connected_tangles))
+}
+
+fn earlier_state(before: Survey, origins: [Origin], connected_tangles: Set<Size>) -> Earlier {
+  claim sums_up(result, origins, before)
+
+  blame.strictest(origins.filter_map(origin => match origin {
+    :lane(lane) => some(Earlier {
+      standing: before.reach.standings[lane],
+      was_connected: before.reach.is_connected(segment_of(lane)),
+    })
+    :moved(road) => some(Earlier { standing: none, was_connected: before.reach.is_connected(road) })
+    :tangle(label) if connected_tangles.has(label) =>
+      some(Earlier { standing: :connected, was_connected: true })
+    :tangle(_) => none  // Its other origins decide.
+    :new => some(Earlier { standing: none, was_connected: none })
+  }))
 }
 
 fn pasts(earlier: [Earlier], after: Survey) -> List<Past> {
+  claim result.size == after.roads.segments.size
+  claim every segment, past in result {
+    segment * 2 < earlier.size
+      and (past is :connected) == (earlier[segment * 2].was_connected == true)
+      and (past is :disconnected) == (earlier[segment * 2].was_connected == false)
+  }
+
   was_connected = List.filled_by(
     after.roads.segments.size,
     segment => earlier[lanes_of(segment)[0]].was_connected,

@@ -1,0 +1,103 @@
+// What it means to blame a batch fairly for a road. These terms are only for claims, and they share
+// no logic with the code that decides.
+import ./blame { Problem }
+import ./comparison { Survey }
+import ./reach { Standing, leads }
+import ./redrawing { Lineage, Origin }
+
+// Whether giving a segment of `after` that problem, or none, blames the batch for all that it
+// should be, and for nothing else.
+pub spec fn is_fair(
+  problem: Problem?,
+  segment: Int,
+  before: Survey,
+  after: Survey,
+  lineage: Lineage,
+) -> Bool {
+  (there, back) = (segment * 2, segment * 2 + 1)
+  (one, other) = (after.reach.standings[there], after.reach.standings[back])
+  is_connected = connects(after, segment)
+  is_shut_in =
+    (one is not :closed or other is not :closed) and not one.can_leave and not other.can_leave
+  origins = lineage.origins[there]
+  was_connected = any origin in origins { had_connection(before, origin) }
+  was_disconnected = every origin in origins { had_problem(before, origin) }
+  has_new_trap =
+    is_new_trap(there, before, after, lineage) or is_new_trap(back, before, after, lineage)
+  may_have_new_trap =
+    may_be_new_trap(there, before, after, lineage) or may_be_new_trap(back, before, after, lineage)
+  needs_exception = problem == :trapped or problem == :isolated
+
+  is_nothing_hidden = (if has_new_trap { problem == :trapped })
+    and (if was_connected and not is_connected { problem is not none })
+    and (if was_connected and is_shut_in { needs_exception })
+  is_nothing_added = may_have_new_trap
+    or ((if was_disconnected or is_connected { problem is none })
+      and (if needs_exception { is_shut_in }))
+  is_nothing_hidden and is_nothing_added
+}
+
+// Whether a lane is a trap that some match makes new: it was connected, or it wasn't a trap and a
+// driver can get there without going through one that was.
+pub spec fn is_new_trap(lane: Int, before: Survey, after: Survey, lineage: Lineage) -> Bool {
+  has_new_way_in = is_next_to_network(after, lane)
+    or is_reached(after, lane, possible_old_traps(before, after, lineage))
+  after.reach.standings[lane] is :trap and any origin in lineage.origins[lane] {
+    stood(before, origin, :connected)
+      or (has_new_way_in and origin is not :tangle(_) and not stood(before, origin, :trap))
+  }
+}
+
+// Whether a lane is a trap that the matches don't all make old, or an extension of an old one.
+pub spec fn may_be_new_trap(lane: Int, before: Survey, after: Survey, lineage: Lineage) -> Bool {
+  has_new_way_in = is_reached(after, lane, certain_old_traps(before, after, lineage))
+  after.reach.standings[lane] is :trap and any origin in lineage.origins[lane] {
+    stood(before, origin, :connected)
+      or origin is :tangle(_)
+      or (has_new_way_in and not stood(before, origin, :trap))
+  }
+}
+
+// These two flag the traps that some match makes old, and those that every match does.
+pub spec fn possible_old_traps(before: Survey, after: Survey, lineage: Lineage) -> [Bool] {
+  range_list(0, lineage.origins.size).map(lane => {
+    after.reach.standings.get(lane) == :trap
+      and lineage.origins[lane].any(origin => stood(before, origin, :trap))
+  })
+}
+
+pub spec fn certain_old_traps(before: Survey, after: Survey, lineage: Lineage) -> [Bool] {
+  range_list(0, lineage.origins.size).map(lane => {
+    after.reach.standings.get(lane) == :trap
+      and lineage.origins[lane].all(origin => stood(before, origin, :trap))
+  })
+}
+
+pub spec fn is_reached(survey: Survey, lane: Int, is_avoided: [Bool]) -> Bool {
+  survey.reach.hub is some(hub) and leads(survey.roads, survey.vehicle, hub, lane, is_avoided)
+}
+
+// Whether one permitted turn leads onto a lane from a connected one.
+pub spec fn is_next_to_network(survey: Survey, lane: Int) -> Bool {
+  any from, standing in survey.reach.standings {
+    standing is :connected and survey.roads.is_permitted(survey.vehicle, from, lane)
+  }
+}
+
+pub spec fn connects(survey: Survey, segment: Int) -> Bool {
+  survey.reach.standings.get(segment * 2) == :connected
+    or survey.reach.standings.get(segment * 2 + 1) == :connected
+}
+
+pub spec fn stood(before: Survey, origin: Origin, standing: Standing) -> Bool {
+  origin is :lane(lane) and before.reach.standings.get(lane) == standing
+}
+
+pub spec fn had_connection(before: Survey, origin: Origin) -> Bool {
+  (origin is :lane(lane) and connects(before, lane / 2))
+    or (origin is :moved(road) and connects(before, road))
+}
+
+pub spec fn had_problem(before: Survey, origin: Origin) -> Bool {
+  origin is :lane(_) | :moved(_) and not had_connection(before, origin)
+}
