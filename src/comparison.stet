@@ -22,6 +22,9 @@ pub fn Survey.new(roads: Network, vehicle: Vehicle) -> Survey {
 
 // Returns none if the map has no such segment.
 pub fn Survey.is_connected(self, segment_id: Str) -> Bool? {
+  claim (result == true)
+    == (@roads.segments.position(segment_id) is some(segment) and fairness.connects(self, segment))
+
   @reach.is_connected(try @roads.segments.position(segment_id))
 }
 

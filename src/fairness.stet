@@ -1,9 +1,13 @@
-// What it means to blame a batch fairly for a road. These terms are only for claims, and they share
+// What it means to blame a batch fairly. These terms are only for claims, and they share
 // no logic with the code that decides.
 import ./blame { Problem }
 import ./comparison { Survey }
+import ./findings { Area, ForVehicle }
 import ./reach { Standing, leads }
 import ./redrawing { Lineage, Origin }
+import ./road_map { Address, RoadMap }
+
+// ## Roads
 
 // Whether giving a segment of `after` that problem, or none, blames the batch for all that it
 // should be, and for nothing else.
@@ -100,4 +104,66 @@ pub spec fn had_connection(before: Survey, origin: Origin) -> Bool {
 
 pub spec fn had_problem(before: Survey, origin: Origin) -> Bool {
   origin is :lane(_) | :moved(_) and not had_connection(before, origin)
+}
+
+// ## Areas and addresses
+
+// Whether each road is in an area with the problem that's fair for it, or in none if that's fair.
+pub spec fn are_fair(areas: [Area], before: Survey, after: Survey, lineage: Lineage) -> Bool {
+  every segment in 0..after.roads.segments.size {
+    id = after.roads.segments.key_at(segment)
+    (is_in_area(areas, id) or is_fair(none, segment, before, after, lineage))
+      and every area in areas {
+        if area.segments.has(id) { is_fair(area.problem, segment, before, after, lineage) }
+      }
+  }
+}
+
+pub spec fn is_in_area(areas: [Area], segment_id: Str) -> Bool {
+  any area in areas { area.segments.has(segment_id) }
+}
+
+pub spec fn serves(survey: Survey, address: Address) -> Bool {
+  any id in address.segments {
+    survey.roads.segments.position(id) is some(segment) and connects(survey, segment)
+  }
+}
+
+// Whether an address has no connected entrance, and either had one, or is new and is in an area.
+pub spec fn is_lost(
+  id: Str,
+  old_map: RoadMap,
+  before: Survey,
+  new_map: RoadMap,
+  after: Survey,
+  areas: [Area],
+) -> Bool {
+  address = new_map.addresses.get(id) else return false
+  not serves(after, address)
+    and if old_map.addresses.get(id) is some(earlier) {
+      serves(before, earlier)
+    } else {
+      any entrance in address.segments { is_in_area(areas, entrance) }
+    }
+}
+
+// All that's proved of one class's findings.
+pub spec fn is_fair_report(
+  found: ForVehicle,
+  old_map: RoadMap,
+  before: Survey,
+  new_map: RoadMap,
+  after: Survey,
+  lineage: Lineage,
+) -> Bool {
+  found.vehicle == after.vehicle
+    and are_fair(found.areas, before, after, lineage)
+    and (every id: Text {
+      found.addresses.count_of(id)
+        == if is_lost(id, old_map, before, new_map, after, found.areas) { 1 } else { 0 }
+    })
+    and every id: Text {
+      found.areas.sum(area => area.addresses.count_of(id)) + found.moved_addresses.count_of(id)
+        == found.addresses.count_of(id)
+    }
 }

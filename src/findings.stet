@@ -2,6 +2,7 @@
 import ./blame { Entrance, Problem }
 import ./boundary { Restriction }
 import ./comparison { Survey }
+import ./fairness
 import ./network { Network }
 import ./redrawing { Lineage }
 import ./road_map { Address, RoadMap }
@@ -62,26 +63,34 @@ fn assess_for(
   after: Survey,
   lineage: Lineage,
 ) -> ForVehicle {
-  problems = comparison.new_problems(before, after, lineage)
-  var areas = List<Area>(), area_of = Map<Text, Size>()
-  for problem in Problem.all {
-    for members in adjoining(after.roads, problems.map(found => found == problem)) {
-      segments = members.map(segment => Text(after.roads.segments.key_at(segment)))
-      for id in segments { area_of[id] = areas.size }
-      restrictions = boundary.restrictions(before.roads, after, lineage, members)
-      areas.push(Area { problem, segments, boundary: restrictions })
-    }
-  }
+  claim fairness.is_fair_report(result, old_map, before, new_map, after, lineage)
 
+  var areas = new_areas(before, after, lineage)
+  spec bare = areas
+  area_of = index_of(areas)
   var addresses = List<Text>(), moved_addresses = List<Text>()
   for id, address in new_map.addresses {
-    was_served = old_map.addresses.get(id).map(earlier => is_served(before, earlier))
-    entrances = address.segments.map(segment => Entrance {
-      is_connected: after.is_connected(segment) == true,
-      has_new_problem: area_of.has(segment),
-    })
+    invariant areas.size == bare.size and every at, area in areas {
+      area.problem == bare[at].problem and area.segments == bare[at].segments
+    }
 
-    if not blame.is_newly_cut_off(was_served, entrances) { continue }
+    invariant every other: Text {
+      addresses.count_of(other)
+        == if not _rest.has(other)
+            and fairness.is_lost(other, old_map, before, new_map, after, bare) {
+              1
+            } else {
+              0
+            }
+    }
+
+    invariant every other: Text {
+      areas.sum(area => area.addresses.count_of(other)) + moved_addresses.count_of(other)
+        == addresses.count_of(other)
+    }
+
+    was_served = old_map.addresses.get(id).map(earlier => is_served(before, earlier))
+    if not is_cut_off(address, was_served, after, area_of) { continue }
     addresses.push(id)
 
     // With entrances in several areas, it counts in the first. Traps come before the others.
@@ -93,19 +102,131 @@ fn assess_for(
     }
   }
 
+  prove every id: Text {
+    fairness.is_in_area(areas, id) == fairness.is_in_area(bare, id)
+  }
+
   connected_segment_count = after.roads.segments.count((id, _) => after.is_connected(id) == true)
   ForVehicle { vehicle: after.vehicle, connected_segment_count, areas, addresses, moved_addresses }
 }
 
+// The areas with a new problem, as yet without their addresses.
+fn new_areas(before: Survey, after: Survey, lineage: Lineage) -> List<Area> {
+  claim fairness.are_fair(result, before, after, lineage)
+  claim every area in result { area.addresses.is_empty() }
+
+  problems = comparison.new_problems(before, after, lineage)
+  var areas = List<Area>()
+  for at, problem in Problem.all {
+    invariant every area in areas { area.addresses.is_empty() }
+    invariant every area in areas {
+      every segment, found in problems {
+        if area.segments.has(after.roads.segments.key_at(segment)) { found == area.problem }
+      }
+    }
+
+    invariant every segment, found in problems {
+      if found is some(kind) and Problem.all[..at].has(kind) {
+        fairness.is_in_area(areas, after.roads.segments.key_at(segment))
+      }
+    }
+
+    areas.append(
+      areas_with(problem, problems.map(found => found == problem), before.roads, after, lineage)
+    )
+  }
+
+  areas
+}
+
+fn areas_with(
+  problem: Problem,
+  is_flagged: [Bool],
+  before: Network,
+  after: Survey,
+  lineage: Lineage,
+) -> List<Area> {
+  require is_flagged.size == after.roads.segments.size
+  claim every area in result { area.problem == problem and area.addresses.is_empty() }
+  claim every segment, flag in is_flagged {
+    flag == fairness.is_in_area(result, after.roads.segments.key_at(segment))
+  }
+
+  adjoining(after.roads, is_flagged).map(members => Area {
+    problem,
+    segments: ids_of(after.roads, members),
+    boundary: boundary.restrictions(before, after, lineage, members),
+  })
+}
+
+fn ids_of(roads: Network, segments: Set<Size>) -> List<Text> {
+  claim every segment in 0..roads.segments.size {
+    result.has(roads.segments.key_at(segment)) == segments.has(segment)
+  }
+
+  segments.map(segment => Text(roads.segments.key_at(segment)))
+}
+
+// The number of each segment's area.
+fn index_of(areas: [Area]) -> Map<Text, Size> {
+  claim every id: Text { result.has(id) == fairness.is_in_area(areas, id) }
+
+  var area_of = Map<Text, Size>()
+  for number, area in areas {
+    invariant every id: Text { area_of.has(id) == fairness.is_in_area(areas[..number], id) }
+
+    for at, segment in area.segments {
+      invariant every id: Text {
+        area_of.has(id) == (fairness.is_in_area(areas[..number], id) or area.segments[..at].has(id))
+      }
+
+      area_of[segment] = number
+    }
+  }
+
+  area_of
+}
+
+fn is_cut_off(
+  address: Address,
+  was_served: Bool?,
+  after: Survey,
+  area_of: Map<Text, Size>,
+) -> Bool {
+  claim result
+    == (not fairness.serves(after, address)
+      and (was_served else address.segments.any(id => area_of.has(id))))
+
+  blame.is_newly_cut_off(was_served, address.segments.map(segment => Entrance {
+    is_connected: after.is_connected(segment) == true,
+    has_new_problem: area_of.has(segment),
+  }))
+}
+
 fn is_served(survey: Survey, address: Address) -> Bool {
+  claim result == fairness.serves(survey, address)
+
   address.segments.any(segment => survey.is_connected(segment) == true)
 }
 
 // Splits the flagged segments into sets that meet at junctions.
 fn adjoining(roads: Network, is_flagged: [Bool]) -> List<Set<Size>> {
+  require is_flagged.size == roads.segments.size
+  claim every segment, flag in is_flagged { flag == result.any(group => group.has(segment)) }
+
   labels = roads.group_segments(segments => segments.filter(segment => is_flagged[segment]))
   var groups = Map<Size, Set<Size>>()
   for segment, label in labels {
+    invariant every other in 0..segment {
+      if is_flagged[other] {
+        groups.get(labels[other]) is some(group) and group.has(other)
+      }
+    }
+
+    invariant every _, group in groups {
+      every other in group { is_flagged.get(other) == true }
+    }
+
     if is_flagged[segment] { groups.get_or_insert(label, Set()).add(segment) }
   }
 
