@@ -17,6 +17,8 @@ pub type Survey {
   claim @reach.describes(@roads, @vehicle)
 
 pub fn Survey.new(roads: Network, vehicle: Vehicle) -> Survey {
+  claim identical(result.roads, roads) and result.vehicle == vehicle
+
   Survey { roads, vehicle, reach: reach.explore(roads, vehicle) }
 }
 

@@ -1,5 +1,7 @@
 // What it means to blame a batch fairly. These terms are only for claims, and they share
 // no logic with the code that decides.
+part proofs/fairness
+
 import ./blame { Problem }
 import ./comparison { Survey }
 import ./findings { Area, ForVehicle }
@@ -44,12 +46,16 @@ pub spec fn is_fair(
 // Whether a lane is a trap that some match makes new: it was connected, or it wasn't a trap and a
 // driver can get there without going through one that was.
 pub spec fn is_new_trap(lane: Int, before: Survey, after: Survey, lineage: Lineage) -> Bool {
+  origins = lineage.origins[lane]
   has_new_way_in = is_next_to_network(after, lane)
     or is_reached(after, lane, possible_old_traps(before, after, lineage))
-  after.reach.standings[lane] is :trap and any origin in lineage.origins[lane] {
-    stood(before, origin, :connected)
-      or (has_new_way_in and origin is not :tangle(_) and not stood(before, origin, :trap))
-  }
+  was_safe = any origin in origins { stood(before, origin, :connected) }
+  was_no_trap = (every origin in origins { not stood(before, origin, :trap) })
+    or any origin in origins {
+      origin is not :tangle(_) and not stood(before, origin, :trap)
+    }
+
+  after.reach.standings[lane] is :trap and (was_safe or (was_no_trap and has_new_way_in))
 }
 
 // Whether a lane is a trap that the matches don't all make old, or an extension of an old one.
@@ -166,4 +172,51 @@ pub spec fn is_fair_report(
       found.areas.sum(area => area.addresses.count_of(id)) + found.moved_addresses.count_of(id)
         == found.addresses.count_of(id)
     }
+}
+
+// ## Harms
+// These hold however redrawn roads are matched.
+
+// Whether each trap is reported if it was connected, or if a connected lane turns into it and it
+// can't be an old trap, either in place or redrawn.
+pub spec fn hides_no_trap(areas: [Area], before: Survey, after: Survey) -> Bool {
+  every lane, standing in after.reach.standings {
+    if standing is :trap
+        and (was_in_place(lane, :connected, before, after)
+          or (is_next_to_network(after, lane) and not may_be_old_trap(lane, before, after))) {
+      any area in areas {
+        area.problem is :trapped and area.segments.has(after.roads.segments.key_at(lane / 2))
+      }
+    }
+  }
+}
+
+pub spec fn was_in_place(lane: Int, standing: Standing, before: Survey, after: Survey) -> Bool {
+  any was, earlier in before.reach.standings {
+    earlier == standing and before.roads.is_same_lane(was, after.roads, lane)
+  }
+}
+
+pub spec fn may_be_old_trap(lane: Int, before: Survey, after: Survey) -> Bool {
+  was_in_place(lane, :trap, before, after) or any was, earlier in before.reach.standings {
+    earlier is :trap and not before.roads.stays_in(was, after.roads)
+  }
+}
+
+// Whether a road that stays in place is reported if it loses its connection, and otherwise only for
+// a trap that it didn't have.
+pub spec fn judges_roads_in_place(areas: [Area], before: Survey, after: Survey) -> Bool {
+  every segment in 0..after.roads.segments.size {
+    every was in 0..before.roads.lanes.size {
+      if before.roads.is_same_lane(was, after.roads, segment * 2) {
+        is_blamed = is_in_area(areas, after.roads.segments.key_at(segment))
+        is_cut_off = connects(before, was / 2) and not connects(after, segment)
+        is_newly_trap = any lane in segment * 2..segment * 2 + 2 {
+          after.reach.standings[lane] is :trap and not was_in_place(lane, :trap, before, after)
+        }
+
+        (if is_cut_off { is_blamed }) and (if is_blamed { is_cut_off or is_newly_trap })
+      }
+    }
+  }
 }

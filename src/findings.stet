@@ -28,6 +28,18 @@ pub data ForVehicle {
 pub data Findings { vehicles: List<ForVehicle> }
 
 pub fn assess(before: RoadMap, after: RoadMap) -> Findings {
+  spec old_network = Network(before)
+  spec new_network = Network(after)
+  claim old_network.stands_for(before) and new_network.stands_for(after)
+  claim result.vehicles.size == Vehicle.all.size
+  claim every number, found in result.vehicles {
+    (was, now) =
+      (Survey(old_network, Vehicle.all[number]), Survey(new_network, Vehicle.all[number]))
+    fairness.is_fair_report(found, before, was, after, now, Lineage(old_network, new_network))
+      and fairness.hides_no_trap(found.areas, was, now)
+      and fairness.judges_roads_in_place(found.areas, was, now)
+  }
+
   (old_roads, new_roads) = (Network(before), Network(after))
   lineage = Lineage(old_roads, new_roads)
   Findings {
@@ -63,7 +75,10 @@ fn assess_for(
   after: Survey,
   lineage: Lineage,
 ) -> ForVehicle {
+  proved require lineage.respects(before.roads, after.roads)
   claim fairness.is_fair_report(result, old_map, before, new_map, after, lineage)
+  claim fairness.hides_no_trap(result.areas, before, after)
+  claim fairness.judges_roads_in_place(result.areas, before, after)
 
   var areas = new_areas(before, after, lineage)
   spec bare = areas
@@ -106,6 +121,7 @@ fn assess_for(
     fairness.is_in_area(areas, id) == fairness.is_in_area(bare, id)
   }
 
+  proof fairness.fairness_does_no_harm(areas, before, after, lineage)
   connected_segment_count = after.roads.segments.count((id, _) => after.is_connected(id) == true)
   ForVehicle { vehicle: after.vehicle, connected_segment_count, areas, addresses, moved_addresses }
 }

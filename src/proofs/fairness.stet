@@ -1,0 +1,30 @@
+// Why fair blame does no harm, however redrawn roads are matched.
+part of fairness
+
+pub proof fn fairness_does_no_harm(areas: [Area], before: Survey, after: Survey, lineage: Lineage) {
+  require lineage.respects(before.roads, after.roads), are_fair(areas, before, after, lineage)
+  claim hides_no_trap(areas, before, after)
+  claim judges_roads_in_place(areas, before, after)
+
+  prove every lane, standing in after.reach.standings {
+    if standing is :trap
+        and (was_in_place(lane, :connected, before, after)
+          or (is_next_to_network(after, lane) and not may_be_old_trap(lane, before, after))) {
+      is_new_trap(lane, before, after, lineage)
+    }
+  }
+
+  prove every lane in 0..after.roads.lanes.size {
+    if is_new_trap(lane, before, after, lineage) {
+      any area in areas {
+        area.problem is :trapped and area.segments.has(after.roads.segments.key_at(lane / 2))
+      }
+    }
+  }
+
+  prove every lane in 0..after.roads.lanes.size {
+    if may_be_new_trap(lane, before, after, lineage) {
+      after.reach.standings[lane] is :trap and not was_in_place(lane, :trap, before, after)
+    }
+  }
+}
