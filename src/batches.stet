@@ -64,12 +64,21 @@ data Assessment { map_version: Int, found: Frozen<Findings> }
 fn assess(request: http.Request, changes: [Change]) -> Assessment {
   semaphore.with_permit(Assessors, () => {
     live = db.snapshot(tx => live_map.load(edit tx))
-    found =
-      request.compute(() => Frozen.of(findings.assess(live.roads, changed(live.roads, changes))))
-    Assessment { map_version: live.version, found }
+    request.compute(() => assess_on(live, changes))
   }) catch tasks.CancelReason(_) {
     fail error.new(503, "Too many batches are waiting to be checked.")
   }
+}
+
+fn assess_on(live: live_map.Snapshot, changes: [Change]) -> Assessment {
+  // The findings are about those changes, and the very map whose version they're given.
+  claim if succeeds { result.map_version == live.version }
+  claim if succeeds and live.roads.after(changes) returns after {
+    identical(result.found, Frozen.of(findings.assess(live.roads, after)))
+  }
+
+  found = findings.assess(live.roads, changed(live.roads, changes))
+  Assessment { map_version: live.version, found: Frozen.of(found) }
 }
 
 fn changed(roads: RoadMap, changes: [Change]) -> RoadMap {

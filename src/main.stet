@@ -19,6 +19,9 @@ import ./live_map
 import ./releases
 import ./reports
 
+// No other route changes the map, so the claims on `release` cover every change to it.
+claim never uses live_map.apply except [releases.release]
+
 // For the routes that may handle a whole map, a whole batch or a whole report.
 const large_work = http.Options { time_limit: 5m, cpu: 10s, memory: 2 << 30 }
 

@@ -78,12 +78,23 @@ fn record_exception(reviewer: Reviewer, edit tx: Tx, id: Int, new: NewException)
 data Release is Json { report_id: Int }
 
 fn release(reviewer: Reviewer, edit tx: Tx, id: Int, wanted: Release) -> Batch {
-  // The map is only changed on a report about this batch, whose new traps have an exception.
-  claim before live_map.apply(_, _, _) {
-    any reports.find(_, _) returned found {
-      found.batch_id == id and (not found.needs_exception or found.exception is not none)
-    }
+  // The map is changed once, by all of this open batch's changes. That takes the report that the
+  // reviewer named, about this batch and the current map, whose new traps have an exception.
+  claim live_map.apply.calls.size <= 1
+  claim before live_map.apply(_, _, changes) {
+    (any batches.check_open(_, checked) returned _ { checked == id })
+      and (any batches.changes_of(_, batch_id) returned saved {
+        batch_id == id and saved == changes
+      })
+      and any reports.find(_, report_id) returned found {
+        report_id == wanted.report_id
+          and found.batch_id == id
+          and (any live_map.version(_) returned version { version == found.map_version })
+          and (not found.needs_exception or found.exception is not none)
+      }
   }
+
+  claim if succeeds { live_map.apply returned _ }
 
   batches.check_open(edit tx, id)
   report = reports.find(edit tx, wanted.report_id)
