@@ -2,11 +2,14 @@
 import json
 import keys { FakeKeys }
 import tasks
+import server/access_test { Customer }
 import server/db { Schema }
 import server/scenarios { Reply, TestClient, anonymous, as_user, wait }
 import server/test_db
 import ./road_map { Change, OnSegment, Removal, TurnRule }
-import ./sample_maps { build_town, house, limit_height, no_entry, no_exit, remove_segment, street }
+import ./sample_maps {
+  build_town, house, limit_height, no_entry, no_exit, one_way, remove_segment, street, turn_rule,
+}
 
 with scenarios
 
@@ -326,6 +329,46 @@ test "only editors submit, and only reviewers decide" {
       expect anonymous().get(path).status() == 401
     }
   })
+}
+
+// Everyone shares one map, so this tests roles and strangers. It finds the routes by itself.
+test "no route, however new, lets a role write what isn't its job" {
+  set_time_limit(5m)
+  access_test.run(with_server, set_up_team, [:shared("/*")], read_rows: test_db.rows)
+}
+
+// Leaves a batch that's released, one that's rejected and one that waits for its exception.
+fn set_up_team(name: Str) -> Customer {
+  (ed, rita) = (add_account("{name} ed", :editor), add_account("{name} rita", :reviewer))
+  trap = [one_way("{name}-pit", "M", "{name}"), house("{name}-house", ["{name}-pit"])]
+  turn = turn_rule("{name}-turn", :turnaround, "gate", "G", "gate")
+  released = submit(ed, build_town() + trap + [turn])
+  expect excuse(rita, released, "{name} knows").status() == 201
+  expect release(rita, released).status() == 200
+  expect rita.post("/batches/{submit(ed, no_entry()).int_at("id")}/reject", "").status() == 200
+  expect recheck(ed, submit(ed, no_exit())).status() == 200
+
+  writes = "POST PUT PATCH DELETE /* except /batches/:id/recheck"
+  Customer {
+    people: [rita, ed],
+    staff: [admin()],
+    staff_only: ["/accounts/*"],
+    refused: [
+      (ed, "{writes} /batches"),
+      (rita, "{writes} /batches/:id/exception /batches/:id/release /batches/:id/reject"),
+      (admin(), "{writes} /accounts/*"),
+      (anonymous(), "/* except /healthz"),
+    ],
+    never_changes: [
+      ([ed, admin()], "select * from segment"),
+      ([ed, admin()], "select * from turn_rule"),
+      ([ed, admin()], "select * from address"),
+      ([ed, admin()], "select * from trap_exception"),
+      ([ed, admin()], "select * from batch where status <> 'open'"),
+      ([rita, admin()], "select id, title, changes, editor_id from batch"),
+      ([ed, rita], "select id, name, role, token_hash::text from account"),
+    ],
+  }
 }
 
 test "a retry doesn't submit a batch twice, even if a reply is lost" {
