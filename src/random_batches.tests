@@ -1,0 +1,170 @@
+// Compares the findings for random batches with the model, and with each other.
+import random
+import ./findings { ForVehicle }
+import ./model { Fate, Inheritance, connected, fates, has_one_match, inherit, traps }
+import ./random_maps { edited, partly_redrawn, worked_on }
+import ./road_map { RoadMap, Segment }
+import ./vehicles { Vehicle }
+
+// ## The comparison
+
+fn check_roads(found: ForVehicle, past: Inheritance, was: [Fate], now: [Fate]) {
+  (was_connected, is_connected) = (connected(past.fates), connected(now))
+  (old_traps, new_traps) =
+    (traps(was), traps(now).filter(drive => not traps(past.fates).has(drive)))
+  blamed = found.areas.flat_map(area => area.segments)
+  excepted =
+    found.areas.filter(area => area.problem is not :unreachable).flat_map(area => area.segments)
+  expect found.connected_segment_count == is_connected.size
+  expect Set.of(blamed).size == blamed.size
+
+  for fate in now {
+    id = fate.drive.id
+    if was_connected.has(id) and not is_connected.has(id) { expect blamed.has(id) }
+  }
+
+  for drive in new_traps {
+    was_safe = past.fates.any(fate => fate.drive == drive and fate.gets_in and fate.gets_out)
+    if was_safe or old_traps.is_empty() { expect excepted.has(drive.id) }
+  }
+
+  for id in blamed {
+    if past.doubtful_ids.has(id) {
+      expect not is_connected.has(id) or traps(now).any(drive => drive.id == id)
+      continue
+    }
+
+    is_newly_disconnected =
+      not is_connected.has(id) and (was_connected.has(id) or not past.old_ids.has(id))
+    expect is_newly_disconnected or new_traps.any(drive => drive.id == id)
+  }
+}
+
+fn check_addresses(
+  found: ForVehicle,
+  before: RoadMap,
+  after: RoadMap,
+  was: Set<Text>,
+  now: Set<Text>,
+) {
+  for id, address in after.addresses {
+    is_in_area = address.segments.any(road => found.areas.any(area => area.segments.has(road)))
+    was_fine = if before.addresses.get(id) is some(earlier) {
+      earlier.segments.any(road => was.has(road))
+    } else {
+      is_in_area
+    }
+
+    is_lost = was_fine and not address.segments.any(road => now.has(road))
+    expect found.addresses.count(listed => listed == id) == if is_lost { 1 } else { 0 }
+    listings = found.areas.sum(area => area.addresses.count(listed => listed == id))
+    expect listings == if is_lost and is_in_area { 1 } else { 0 }
+  }
+}
+
+test "random batches agree with the model" {
+  set_time_limit(120s)
+  var rng = random.new(1), trapping = 0, cutting_off = 0
+  for _ in 0..1500 {
+    before = edited(edit rng, RoadMap {}, 50)
+    after = edited(edit rng, before, 6)
+    all = findings.assess(before, after)
+    for found in all.vehicles {
+      (was, now) = (fates(before, found.vehicle), fates(after, found.vehicle))
+      check_roads(found, inherit(before, after, was), was, now)
+      check_addresses(found, before, after, connected(was), connected(now))
+    }
+
+    if all.needs_exception() { trapping += 1 }
+    if not all.addresses().is_empty() { cutting_off += 1 }
+  }
+
+  // The batches are varied enough to mean something.
+  expect 200 < trapping < 1300 and cutting_off > 100
+}
+
+test "a batch that changes nothing is blamed for nothing, however broken the map is" (seed: u32) {
+  var rng = random.new(seed)
+  roads = edited(edit rng, RoadMap {}, 50)
+  expect findings.assess(roads, roads).vehicles
+    .all(found => found.areas.is_empty() and found.addresses.is_empty())
+}
+
+// ## Redrawn roads
+
+// The main network is chosen by a count of segments and then by id, so redrawing can move it, if
+// only to the other way around a ring. Then the redrawing itself changes what's connected.
+fn keeps_main_network(before: RoadMap, redrawn: RoadMap) -> Bool {
+  Vehicle.all.all(vehicle => {
+    now = fates(redrawn, vehicle).filter(fate => fate.gets_in and fate.gets_out)
+    fates(before, vehicle).filter(fate => fate.gets_in and fate.gets_out).all(was => {
+      now.any(fate => fate.drive.id.starts_with(was.drive.id) and fate.drive.from == was.drive.from)
+    })
+  })
+}
+
+fn blame_of(found: ForVehicle) -> List<Text> {
+  found.areas.map(area => "{area.problem} {area.segments} {area.addresses} {area.boundary}")
+    + ["moved {found.moved_addresses}"]
+}
+
+test "redrawing roads within a batch is judged as if that had been released first" {
+  set_time_limit(120s)
+  var rng = random.new(2), exact = 0, in_doubt = 0, trapping = 0
+  for _ in 0..2000 {
+    before = edited(edit rng, RoadMap {}, 50)
+    redrawn = partly_redrawn(edit rng, before)
+    after = worked_on(edit rng, before, redrawn)
+    if not keeps_main_network(before, redrawn) { continue }
+
+    (together, apart) = (findings.assess(before, after), findings.assess(redrawn, after))
+    if has_one_match(before, after) {
+      exact += 1
+      expect together.vehicles.map(blame_of) == apart.vehicles.map(blame_of)
+    } else {
+      in_doubt += 1
+    }
+
+    // However many matches fit, nothing is hidden and no exception is spared.
+    if apart.needs_exception() {
+      trapping += 1
+      expect together.needs_exception()
+    }
+
+    for i, found in together.vehicles {
+      blamed = Set.of(found.areas.flat_map(area => area.segments))
+      expect apart.vehicles[i].areas.all(area => area.segments.all(id => blamed.has(id)))
+      expect apart.vehicles[i].addresses.all(id => found.addresses.has(id))
+    }
+  }
+
+  expect exact > 500 and in_doubt > 200 and trapping > 200
+}
+
+// Whether another road has the same ends, direction and limit, so that either fits the other's
+// pieces.
+fn has_twin(roads: RoadMap, road: Segment) -> Bool {
+  reversed = Segment { ..road, from: road.to, to: road.from }
+  roads.segments.any((id, other) => {
+    alike = Segment { ..other, id: road.id, is_main: road.is_main }
+    id != road.id and (alike == road or (alike == reversed and not road.is_one_way))
+  })
+}
+
+test "a batch that only redraws roads is blamed for nothing, however broken the map is" {
+  set_time_limit(120s)
+  var rng = random.new(3), tried = 0
+  for _ in 0..2000 {
+    before = edited(edit rng, RoadMap {}, 50)
+    after = partly_redrawn(edit rng, before)
+    if not keeps_main_network(before, after) { continue }
+    tried += 1
+    replaced = RoadMap { segments: before.segments.filter((id, _) => not after.segments.has(id)) }
+    has_twins = replaced.segments.any((_, road) => has_twin(replaced, road))
+    for found in findings.assess(before, after).vehicles {
+      expect found.addresses.is_empty() and (found.areas.is_empty() or has_twins)
+    }
+  }
+
+  expect tried > 1800
+}

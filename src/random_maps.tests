@@ -1,0 +1,121 @@
+// Makes small random maps, and random batches for them.
+import random
+import ./model { chains, is_in }
+import ./road_map { Address, RoadMap, RuleKind, Segment, TurnRule }
+
+fn random_edit(edit rng: random.Rng, edit roads: RoadMap) {
+  (id, other) = ("s{rng.below(9)}", "s{rng.below(9)}")
+  (from, to) = ("J{rng.below(7)}", "J{rng.below(7)}")
+  match rng.below(10) {
+    0 => _ = roads.segments.swap_remove(id)
+    1..=3 => {
+      max_height_cm: road_map.Centimeters? = if rng.below(6) == 0 { 340 } else { none }
+      (is_one_way, is_main) = (rng.below(3) == 0, rng.below(3) == 0)
+      roads.segments[id] = Segment { id, from, to, is_one_way, is_main, max_height_cm }
+    }
+    4 => roads.addresses[from] = Address { id: from, segments: [id, other] }
+    else => {
+      kind = RuleKind.all[rng.below(3)]
+      vehicles: road_map.Vehicles? = if rng.below(4) == 0 { some([:van]) } else { none }
+      roads.turn_rules[to] = TurnRule {
+        id: to,
+        kind,
+        from_segment: id,
+        via: from,
+        to_segment: other,
+        vehicles,
+      }
+    }
+  }
+}
+
+// Leaves out the edits that the service would refuse.
+pub fn edited(edit rng: random.Rng, roads: RoadMap, tries: Int) -> RoadMap {
+  var kept = copy roads
+  for _ in 0..tries {
+    var next = copy kept
+    random_edit(edit rng, edit next)
+    kept = next.after([]) catch _ { continue }
+  }
+
+  kept
+}
+
+// Splits a road into one, two or three pieces, of which one or none keeps its id. Its turn rules
+// and addresses move to the pieces, so a driver would notice nothing.
+fn redraw(edit rng: random.Rng, edit roads: RoadMap, road: Segment) {
+  count = 1 + rng.below(3)
+  keeper = rng.below(count * 2)
+  ids = List.filled_by(count, i => if i == keeper { "{road.id}" } else { "{road.id}.{i}" })
+  _ = roads.segments.swap_remove(road.id)
+  for i, id in ids {
+    var from = if i == 0 { "{road.from}" } else { "X{road.id}.{i}" }
+    var to = if i == count - 1 { "{road.to}" } else { "X{road.id}.{i + 1}" }
+    if not road.is_one_way and rng.below(2) == 0 { swap(edit from, edit to) }
+    roads.segments[id] = Segment { ..road, id, from, to }
+  }
+
+  for _, edit rule in roads.turn_rules {
+    piece = ids[if rule.via == road.from { 0 } else { count - 1 }]
+    if rule.from_segment == road.id { rule.from_segment = piece }
+    if rule.to_segment == road.id { rule.to_segment = piece }
+  }
+
+  for _, edit address in roads.addresses {
+    address.segments = address.segments.map(id => {
+      if id == road.id { road_map.Name(ids[rng.below(count)]) } else { id }
+    })
+  }
+}
+
+pub fn partly_redrawn(edit rng: random.Rng, roads: RoadMap) -> RoadMap {
+  var redrawn = copy roads
+  for _, road in roads.segments {
+    if rng.below(3) == 0 { redraw(edit rng, edit redrawn, road) }
+  }
+
+  redrawn
+}
+
+// Adds roads, which may join the pieces of others, changes restrictions, and removes roads that
+// weren't redrawn.
+pub fn worked_on(edit rng: random.Rng, before: RoadMap, redrawn: RoadMap) -> RoadMap {
+  var kept = copy redrawn
+  for step in 0..=rng.below(4) {
+    all = kept.segments.values()
+    if all.is_empty() { break }
+    (road, other) = (all[rng.below(all.size)], all[rng.below(all.size)])
+    (id, is_one_way) = ("new{step}", rng.below(2) == 0)
+    var next = copy kept
+    match rng.below(8) {
+      0 | 1 => next.segments[id] = Segment { id, from: road.from, to: other.to, is_one_way }
+      2 => next.segments[id] = Segment { id, from: road.to, to: "N", is_one_way }
+      3 => next.segments[road.id] = Segment { ..road, from: road.to, to: road.from, is_one_way }
+      4 => next.segments[road.id].max_height_cm = if road.max_height_cm is none {
+        300
+      } else {
+        none
+      }
+      5 => next.turn_rules[id] = TurnRule {
+        id,
+        kind: :only,
+        from_segment: road.id,
+        via: road.to,
+        to_segment: road.id,
+      }
+      6 => next.addresses[id] = Address { id, segments: [road.id] }
+      else => if is_in(before, road) { _ = next.segments.swap_remove(road.id) }
+    }
+
+    // Replacing a road that's removed would be one more redrawing.
+    if redrawn.segments.any(
+      (_, gone) => not next.segments.has(gone.id) and not chains(before, next, gone).is_empty()
+    ) {
+      continue
+    }
+
+    kept = next.after([]) catch _ { continue }
+  }
+
+  kept
+}
