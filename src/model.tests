@@ -68,7 +68,7 @@ pub fn traps(all: [Fate]) -> List<Drive> {
   all.filter(fate => fate.gets_in and not fate.gets_out).map(fate => fate.drive)
 }
 
-fn far_end(road: Segment, junction: Str) -> Text? {
+pub fn far_end(road: Segment, junction: Str) -> Text? {
   if road.from == junction { road.to } else if road.to == junction { road.from } else { none }
 }
 

@@ -2,6 +2,7 @@
 import random
 import ./model { chains, is_in }
 import ./road_map { Address, RoadMap, RuleKind, Segment, TurnRule }
+import ./sample_maps { main_road }
 
 fn random_edit(edit rng: random.Rng, edit roads: RoadMap) {
   (id, other) = ("s{rng.below(9)}", "s{rng.below(9)}")
@@ -118,4 +119,86 @@ pub fn worked_on(edit rng: random.Rng, before: RoadMap, redrawn: RoadMap) -> Roa
   }
 
   kept
+}
+
+// ## Crowded maps
+// Their roads run side by side, and a batch draws chains that fork, overlap and take each other's
+// ids.
+
+fn random_road(edit rng: random.Rng, id: Str, from: Str, to: Str) -> Segment {
+  max_height_cm: road_map.Centimeters? = if rng.below(6) == 0 { 340 } else { none }
+  Segment { id, from, to, is_one_way: rng.below(2) == 0, max_height_cm }
+}
+
+// Its main road is long enough to stay the main network.
+pub fn crowded(edit rng: random.Rng) -> RoadMap {
+  var roads = RoadMap {}.after([main_road("west", "W", "J0"), main_road("east", "J0", "E")])
+  for i in 0..2 + rng.below(5) {
+    from = rng.below(4)
+    to = (from + 1 + rng.below(2)) % 4
+    roads.segments["s{i}"] = random_road(edit rng, "s{i}", "J{from}", "J{to}")
+  }
+
+  roads
+}
+
+pub fn reshuffled(edit rng: random.Rng, before: RoadMap) -> RoadMap {
+  var roads = copy before
+  gone = before.segments.values().filter(road => not road.is_main and rng.below(3) > 0)
+  for road in gone { _ = roads.segments.swap_remove(road.id) }
+
+  var drawn = List<Segment>()
+  for road in gone {
+    middle = "X{rng.below(4)}"
+    match rng.below(5) {
+      0 => {}
+      1 | 2 => drawn.push(road)
+      else => drawn.extend([Segment { ..road, to: middle }, Segment { ..road, from: middle }])
+    }
+  }
+
+  junctions = ["J0", "J1", "J2", "J3", "X0", "X1", "X2", "X3"]
+  for _ in 0..rng.below(4) {
+    (from, to) = (junctions[rng.below(8)], junctions[rng.below(8)])
+    if from != to { drawn.push(random_road(edit rng, "extra", from, to)) }
+  }
+
+  for i, road in drawn {
+    wanted = match rng.below(6) {
+      0 => "{road.id}"
+      1 => "s{rng.below(6)}"
+      else => "n{i}"
+    }
+
+    id = if roads.segments.has(wanted) { "n{i}" } else { wanted }
+    roads.segments[id] = Segment { ..road, id }
+  }
+
+  roads
+}
+
+// A map and a batch of any of these kinds, with some more addresses on each.
+pub fn any_batch(edit rng: random.Rng) -> (RoadMap, RoadMap) {
+  kind = rng.below(3)
+  var before = if kind == 0 { crowded(edit rng) } else { edited(edit rng, RoadMap {}, 50) }
+  var after = match kind {
+    0 => reshuffled(edit rng, before)
+    1 => edited(edit rng, before, 6)
+    else => worked_on(edit rng, before, partly_redrawn(edit rng, before))
+  }
+
+  add_addresses(edit rng, edit before)
+  add_addresses(edit rng, edit after)
+  (before, after)
+}
+
+// Of two maps that get these, each address may be on either or both, and may have moved.
+fn add_addresses(edit rng: random.Rng, edit roads: RoadMap) {
+  ids = roads.segments.values().map(road => road.id)
+  if ids.is_empty() { return }
+  for _ in 0..4 {
+    id = "a{rng.below(5)}"
+    segments = List.filled_by(1 + rng.below(2), _ => ids[rng.below(ids.size)])
+    roads.addresses[id] = Address { id, segments }
+  }
 }
