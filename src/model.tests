@@ -18,7 +18,7 @@ fn drives(roads: RoadMap, vehicle: Vehicle) -> List<Drive> {
   all.sorted_by(drive => (drive.id[..], drive.from[..]))
 }
 
-fn may_follow(roads: RoadMap, vehicle: Vehicle, first: Drive, second: Drive) -> Bool {
+pub fn may_follow(roads: RoadMap, vehicle: Vehicle, first: Drive, second: Drive) -> Bool {
   if first.to != second.from { return false }
   var may_turn_around =
     roads.segments.count((_, road) => road.from == first.to or road.to == first.to) == 1

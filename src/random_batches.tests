@@ -1,8 +1,10 @@
 // Compares the findings for random batches with the model, and with each other.
 import random
+import ./blame { Problem }
 import ./findings { ForVehicle }
 import ./model { Fate, Inheritance, connected, fates, has_one_match, inherit, traps }
-import ./random_maps { edited, partly_redrawn, worked_on }
+import ./model_report { Expected, ExpectedArea }
+import ./random_maps { any_batch, edited, partly_redrawn, worked_on }
 import ./road_map { RoadMap, Segment }
 import ./vehicles { Vehicle }
 
@@ -81,6 +83,39 @@ test "random batches agree with the model" {
 
   // The batches are varied enough to mean something.
   expect 200 < trapping < 1300 and cutting_off > 100
+}
+
+test "every area, its problem and its addresses are exactly what the model expects" {
+  set_time_limit(120s)
+  var rng = random.new(5), seen = Map<Problem, Int>(), moved = 0
+  for _ in 0..4000 {
+    (before, after) = any_batch(edit rng)
+    all = findings.assess(before, after)
+    expected = Vehicle.all.map(vehicle => model_report.report(before, after, vehicle))
+    expect all.vehicles.map(without_boundaries) == expected
+
+    areas = expected.flat_map(report => report.areas)
+    lost = Set.of(
+      areas.flat_map(area => area.addresses) + expected.flat_map(report => report.moved_addresses)
+    )
+    expect all.addresses() == lost
+    expect all.needs_exception() == areas.any(area => area.problem is :trapped | :isolated)
+
+    for problem in Set.of(areas.map(area => area.problem)) { seen.increment(problem) }
+    if expected.any(report => not report.moved_addresses.is_empty()) { moved += 1 }
+  }
+
+  expect Problem.all.all(problem => (seen.get(problem) else 0) > 200) and moved > 100
+}
+
+fn without_boundaries(found: ForVehicle) -> Expected {
+  areas = found.areas.map(area => ExpectedArea {
+    problem: area.problem,
+    segments: area.segments,
+    addresses: area.addresses,
+  })
+
+  Expected { areas, moved_addresses: found.moved_addresses }
 }
 
 test "a batch that changes nothing is blamed for nothing, however broken the map is" (seed: u32) {

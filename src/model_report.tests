@@ -1,0 +1,150 @@
+// A slow model of a whole report, but for its boundaries, written from README.md and NOTES.md.
+import ./blame { Problem }
+import ./model { Drive, Fate, connected, fates, far_end, may_follow, traps }
+import ./model_matches { Match, Way, match_roads }
+import ./road_map { RoadMap, Segment }
+import ./vehicles { Vehicle }
+
+pub data ExpectedArea { problem: Problem, segments: List<Text>, addresses: List<Text> = [] }
+pub data Expected { areas: List<ExpectedArea> = [], moved_addresses: List<Text> = [] }
+
+// A batch, as one class of vehicle finds it.
+data Case {
+  after: RoadMap,
+  vehicle: Vehicle,
+  was: List<Fate>,
+  now: List<Fate>,
+  matches: Map<Way, Set<Match>>,
+}
+
+pub fn report(before: RoadMap, after: RoadMap, vehicle: Vehicle) -> Expected {
+  (was, now) = (fates(before, vehicle), fates(after, vehicle))
+  case = Case { after, vehicle, was, now, matches: match_roads(before, after).matches }
+  var expected = Expected {}
+  for problem in [Problem.trapped, :isolated, :unreachable] {
+    var left = after.segments.keys().sorted().filter(id => case.problem_of(id) == problem)
+    while left.first() is some(first) {
+      segments = spread(after, first, left, _ => true).keys().sorted()
+      left.retain(id => not segments.has(id))
+      expected.areas.push(ExpectedArea { problem, segments })
+    }
+  }
+
+  for id, address in after.addresses {
+    if address.segments.any(road => connected(now).has(road)) { continue }
+    earlier = before.addresses.get(id)
+    if earlier is some(house) and not house.segments.any(road => connected(was).has(road)) {
+      continue
+    }
+
+    if expected.areas.find_where(area => address.segments.any(road => area.segments.has(road)))
+        is some(first) {
+      expected.areas[first].addresses.push(id)
+    } else if earlier is not none {
+      expected.moved_addresses.push(id)
+    }
+  }
+
+  expected
+}
+
+// The roads among `ids` that one of them leads to, through junctions that pass the test.
+fn spread(roads: RoadMap, first: Str, ids: [Text], may_cross: fn(Str) -> Bool) -> Set<Text> {
+  var found: Set<Text> = Set.of([Text(first)])
+  for _ in ids {
+    for id in ids {
+      road = roads.segments[id]
+      if [road.from[..], road.to[..]].any(
+        end => found.any(other => touches(roads, other, end)) and may_cross(end)
+      ) {
+        found.add(id)
+      }
+    }
+  }
+
+  found
+}
+
+fn touches(roads: RoadMap, id: Str, junction: Str) -> Bool {
+  far_end(roads.segments[id], junction) is not none
+}
+
+fn Case.problem_of(self, id: Str) -> Problem? {
+  if traps(@now).any(drive => drive.id == id and @is_new_trap(drive)) { return :trapped }
+  if connected(@now).has(id) or @was_disconnected(id) { return none }
+  if not @was_connected(id) {
+    return if @adds_to_old_area(id) { none } else { :unreachable }
+  }
+
+  open = @now.filter(fate => fate.drive.id == id)
+  if open.is_empty() or open.any(fate => fate.gets_out) { return :unreachable }
+  if open.any(fate => fate.gets_in) { :trapped } else { :isolated }
+}
+
+// The matches that count. Overlapping roads only do if one of them was connected.
+fn Case.matches_of(self, way: Way) -> List<Match> {
+  @matches[way].keys().filter(found => found is not :overlap(_) or @had_connection(found))
+}
+
+fn Case.road_matches(self, id: Str) -> List<Match> {
+  road = @after.segments[id]
+  @matches_of(Way { id, from: road.from, to: road.to })
+    + @matches_of(Way { id, from: road.to, to: road.from })
+}
+
+fn Case.had_connection(self, found: Match) -> Bool {
+  match found {
+    :way(way) => connected(@was).has(way.id)
+    :moved(id) => connected(@was).has(id)
+    :overlap(ids) => ids.any(id => connected(@was).has(id))
+    :new => false
+  }
+}
+
+fn Case.was_connected(self, id: Str) -> Bool {
+  @road_matches(id).any(found => @had_connection(found))
+}
+
+fn Case.was_disconnected(self, id: Str) -> Bool {
+  @road_matches(id).all(found => found is not :new and not @had_connection(found))
+}
+
+// Whether the disconnected roads that a new one joins include an old problem, and no road that the
+// batch disconnected. They aren't joined by a junction that a connected road has.
+fn Case.adds_to_old_area(self, id: Str) -> Bool {
+  area = spread(@after, id, @after.segments.keys(), junction => {
+    not connected(@now).any(road => touches(@after, road, junction))
+  })
+
+  area.any(road => @was_disconnected(road)) and not area.any(road => @was_connected(road))
+}
+
+fn way_of(drive: Drive) -> Way { Way { id: drive.id, from: drive.from, to: drive.to } }
+
+fn Case.is_old_trap(self, drive: Drive) -> Bool {
+  traps(@now).has(drive) and @matches_of(way_of(drive))
+    .all(found => { traps(@was).any(trap => found == :way(way_of(trap))) })
+}
+
+fn Case.is_new_trap(self, trap: Drive) -> Bool {
+  was_safe = @matches_of(way_of(trap)).any(found => {
+    found is :overlap(_)
+      or @was.any(fate => fate.gets_in and fate.gets_out and found == :way(way_of(fate.drive)))
+  })
+
+  was_safe or @reached_without_old_traps().has(trap)
+}
+
+fn Case.reached_without_old_traps(self) -> List<Drive> {
+  var reached = @now.filter(fate => fate.gets_in and fate.gets_out).map(fate => fate.drive)
+  others = traps(@now).filter(drive => not @is_old_trap(drive))
+  for _ in others {
+    for next in others {
+      if reached.any(drive => may_follow(@after, @vehicle, drive, next)) {
+        reached.push_unique(next)
+      }
+    }
+  }
+
+  reached
+}
