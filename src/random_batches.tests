@@ -2,9 +2,10 @@
 import random
 import ./blame { Problem }
 import ./findings { ForVehicle }
-import ./model { Fate, Inheritance, connected, fates, has_one_match, inherit, traps }
+import ./model { Fate, Inheritance, chains, connected, fates, has_one_match, inherit, traps }
+import ./model_matches { ways }
 import ./model_report { Expected, ExpectedArea }
-import ./random_maps { any_batch, edited, partly_redrawn, worked_on }
+import ./random_maps { any_batch, crowded, edited, partly_redrawn, worked_on }
 import ./road_map { RoadMap, Segment }
 import ./vehicles { Vehicle }
 
@@ -174,6 +175,34 @@ test "redrawing roads within a batch is judged as if that had been released firs
   }
 
   expect exact > 500 and in_doubt > 200 and trapping > 200
+}
+
+// README.md tells editors that this avoids being blamed for an old problem.
+test "pieces that keep an id and aren't joined are judged exactly, however many matches fit" {
+  set_time_limit(120s)
+  var rng = random.new(6), in_doubt = 0
+  for i in 0..8000 {
+    before = if i % 2 == 0 { crowded(edit rng) } else { edited(edit rng, RoadMap {}, 50) }
+    redrawn = partly_redrawn(edit rng, before, must_keep_ids: true)
+    after = worked_on(edit rng, before, redrawn)
+    if has_new_fork(before, after) or not keeps_main_network(before, redrawn) { continue }
+
+    (together, apart) = (findings.assess(before, after), findings.assess(redrawn, after))
+    expect together.vehicles.map(blame_of) == apart.vehicles.map(blame_of)
+    if not has_one_match(before, after) { in_doubt += 1 }
+  }
+
+  expect in_doubt > 200
+}
+
+// Whether chains part at a junction that the batch added. A road that only joins one doesn't count.
+fn has_new_fork(before: RoadMap, after: RoadMap) -> Bool {
+  all = before.segments.values().flat_map(road => chains(before, after, road))
+  pieces = Set.of(all.flat_map(chain => chain.map(piece => piece.id)))
+  ends = ways(after).filter(way => pieces.has(way.id)).map(way => way.from)
+  ends.any(
+    end => ways(before).all(way => way.from != end) and ends.count(other => other == end) > 2
+  )
 }
 
 // Whether another road has the same ends, direction and limit, so that either fits the other's

@@ -44,9 +44,9 @@ pub fn edited(edit rng: random.Rng, roads: RoadMap, tries: Int) -> RoadMap {
 
 // Splits a road into one, two or three pieces, of which one or none keeps its id. Its turn rules
 // and addresses move to the pieces, so a driver would notice nothing.
-fn redraw(edit rng: random.Rng, edit roads: RoadMap, road: Segment) {
+fn redraw(edit rng: random.Rng, edit roads: RoadMap, road: Segment, must_keep_id: Bool) {
   count = 1 + rng.below(3)
-  keeper = rng.below(count * 2)
+  keeper = rng.below(if must_keep_id { count } else { count * 2 })
   ids = List.filled_by(count, i => if i == keeper { "{road.id}" } else { "{road.id}.{i}" })
   _ = roads.segments.swap_remove(road.id)
   for i, id in ids {
@@ -69,10 +69,14 @@ fn redraw(edit rng: random.Rng, edit roads: RoadMap, road: Segment) {
   }
 }
 
-pub fn partly_redrawn(edit rng: random.Rng, roads: RoadMap) -> RoadMap {
+pub fn partly_redrawn(
+  edit rng: random.Rng,
+  roads: RoadMap,
+  must_keep_ids: Bool = false,
+) -> RoadMap {
   var redrawn = copy roads
   for _, road in roads.segments {
-    if rng.below(3) == 0 { redraw(edit rng, edit redrawn, road) }
+    if rng.below(3) == 0 { redraw(edit rng, edit redrawn, road, must_keep_ids) }
   }
 
   redrawn
