@@ -41,7 +41,11 @@
   it counts in the first, and traps come first. A new address on a road with an old problem isn't counted.
 - An address that a batch moves onto such a road is counted, in `moved_addresses` and in no area.
 - A boundary lists old restrictions as well as the batch's. It's empty if nothing is in the way, as
-  for a road that joins no other.
+  for a road that joins no other. It doesn't list what's wrong further on, as in a neighboring trap.
+- A road that loses its way in is `unreachable` even if its other direction is an old trap. Its boundary
+  then lists both what's on the way in and what's on the way out.
+- A `removed_segment` is listed at each of the area's junctions that it left, whether or not putting it
+  back would help.
 - A redrawn road isn't a `removed_segment`, except at a junction that fewer chains leave than the
   roads that they fit.
 - Changes apply in order, and only the result has to fit together. A `put` replaces the whole item,

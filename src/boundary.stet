@@ -1,5 +1,6 @@
 // Finds the restrictions that keep drivers in an area, or out of it.
 import json { Json }
+import ./blame { Problem }
 import ./comparison { Survey }
 import ./network { Network, fits, lanes_of, opposite, segment_of }
 import ./redrawing { Lineage }
@@ -26,6 +27,7 @@ pub fn restrictions(
   after: Survey,
   lineage: Lineage,
   area: Set<Size>,
+  problem: Problem,
 ) -> List<Restriction> {
   roads = after.roads
   standings = after.reach.standings
@@ -36,6 +38,10 @@ pub fn restrictions(
     for lane in lanes_of(segment) {
       // A closed lane counts too, since the wrong way up a one-way street may be the only way out.
       is_stuck = standings[lane] is :trap or not has_way_out
+
+      // A road that's entered only as an old trap is unreachable, for want of its other direction.
+      is_shut =
+        not has_way_in or (problem is :unreachable and standings[opposite(lane)] is :no_way_in)
       for next in roads.lanes_after(lane) {
         is_outside = not area.has(segment_of(next))
         if is_stuck and (is_outside or standings[next].can_leave) {
@@ -43,7 +49,7 @@ pub fn restrictions(
         }
 
         arriving = opposite(next)
-        if not has_way_in and (is_outside or standings[arriving].can_reach) {
+        if is_shut and (is_outside or standings[arriving].can_reach) {
           found.extend(obstacles(roads, after.vehicle, arriving, opposite(lane)))
         }
       }

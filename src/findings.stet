@@ -171,7 +171,7 @@ fn areas_with(
   adjoining(after.roads, is_flagged).map(members => Area {
     problem,
     segments: ids_of(after.roads, members),
-    boundary: boundary.restrictions(before, after, lineage, members),
+    boundary: boundary.restrictions(before, after, lineage, members, problem),
   })
 }
 

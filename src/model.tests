@@ -5,7 +5,7 @@ import ./vehicles { Vehicle }
 pub data Drive { id: Text, from: Text, to: Text, is_main: Bool }
 pub data Fate { drive: Drive, gets_in: Bool, gets_out: Bool }
 
-fn drives(roads: RoadMap, vehicle: Vehicle) -> List<Drive> {
+pub fn drives(roads: RoadMap, vehicle: Vehicle) -> List<Drive> {
   var all = List<Drive>()
   for id, road in roads.segments {
     if road.max_height_cm is some(limit) and limit < vehicle.height_cm { continue }

@@ -1,12 +1,13 @@
 // A slow model of which old roads a segment fits, written from README.md and NOTES.md. It lists
 // every chain, where the code looks for loops.
-import ./model { chains, far_end, is_in }
+import ./model { Drive, chains, far_end, is_in }
 import ./road_map { RoadMap }
 
 // One direction of a segment, whether or not it may be driven.
 pub data Way { id: Text, from: Text, to: Text }
 
 pub fn Way.reversed(self) -> Way { Way { id: @id, from: @to, to: @from } }
+pub fn Way.is_along(self, drive: Drive) -> Bool { drive.id == @id and drive.from == @from }
 
 pub fn ways(roads: RoadMap) -> List<Way> {
   roads.segments.values().flat_map(road => {
@@ -25,7 +26,11 @@ pub type Match =
 // The part of README.md's rule that decided a piece, so that a test can tell that it tried each.
 pub type Rule = kept_id | paired_off | all_roads | between_forks
 
-pub data Matching { matches: Map<Way, Set<Match>> = Map(), rules: Set<Rule> = Set() }
+pub data Matching {
+  matches: Map<Way, Set<Match>> = Map(),
+  replaced: Set<Way> = Set(),  // Old roads, from a junction that has a chain for each of them.
+  rules: Set<Rule> = Set(),
+}
 
 // Redrawn roads whose chains share segments, and those segments.
 data Overlap { roads: Set<Text>, pieces: Set<Text> }
@@ -85,6 +90,8 @@ fn Matching.follow_chains(edit self, before: RoadMap, after: RoadMap, overlap: O
     var stretches = pieces
       .filter(way => way.from == junction)
       .map(first => stretch_from(first, pieces, old_junctions))
+
+    if stretches.size >= roads.size { @replaced.extend(roads) }
 
     // 1. A stretch with a piece that keeps a road's id is that road's.
     for stretch in copy stretches {
