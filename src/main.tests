@@ -1,12 +1,17 @@
 // These tests run the real server beside an empty database, on a simulated network and clock.
 import json
 import keys { FakeKeys }
+import random
 import tasks
 import server/access_test { Customer }
 import server/db { Schema }
 import server/scenarios { Reply, TestClient, anonymous, as_user, wait }
 import server/test_db
-import ./road_map { Change, OnSegment, Removal, TurnRule }
+import ./findings
+import ./model
+import ./model_report
+import ./random_maps
+import ./road_map { Address, Change, OnSegment, Removal, RoadMap, Segment, TurnRule }
 import ./sample_maps {
   build_town, house, limit_height, no_entry, no_exit, one_way, remove_segment, street, turn_rule,
 }
@@ -403,4 +408,140 @@ test "batches that are submitted at once wait for their turn, and each gets its 
 
     expect counts == [0, 3, 0, 3, 0, 3, 0, 3, 0, 3]
   })
+}
+
+// ## Random work, against a model
+
+// What should be true of a batch. `shown` is the reply that has its latest report.
+data Proposal {
+  changes: List<Change>,
+  shown: Reply,
+  map_version: Int,
+  needs_exception: Bool,
+  has_exception: Bool = false,
+  is_open: Bool = true,
+}
+
+data Office { ed: TestClient, rita: TestClient, roads: RoadMap = RoadMap {}, version: Int = 0 }
+
+test "random batches are reported, refused and released as the model says" {
+  set_time_limit(5m)
+  with_server(() => {
+    var office = Office { ed: add_account("ed", :editor), rita: add_account("rita", :reviewer) }
+    var rng = random.new(9), proposals = List<Proposal>(), outcomes = Set<Text>()
+    for _ in 0..600 {
+      action = rng.below(10)
+      if action < 2 or proposals.is_empty() {
+        next = random_maps.next_version(edit rng, office.roads)
+        changes = random_maps.changes_between(office.roads, next)
+        expect office.roads.after(changes) == next
+        if not changes.is_empty() {
+          proposals.push(office.checked(changes, submit(office.ed, changes)))
+        }
+
+        continue
+      }
+
+      edit proposal = proposals[proposals.size - 1 - rng.below(min(proposals.size, 3))]
+      outcomes.add(match action {
+        2 | 3 | 4 => office.recheck(edit proposal)
+        5 | 6 => office.excuse(edit proposal)
+        else => office.release(edit proposal)
+      })
+    }
+
+    expect office.version > 20
+      and outcomes.keys().sorted() == [
+        "already_excepted", "batch_closed", "doesn't fit", "excepted", "exception_needed",
+        "no_new_trap", "rechecked", "released", "stale_report",
+      ]
+  })
+}
+
+// Compares a batch's saved report with the model's. Boundaries are compared with the code's own.
+fn Office.checked(self, changes: [Change], shown: Reply) -> Proposal {
+  after = @roads.after(changes)
+  var needs_exception = false, lost = Set<Text>()
+  for i, found in findings.assess(@roads, after).vehicles {
+    expected = model_report.report(@roads, after, found.vehicle)
+    saved = @rita.get("/reports/{shown.int_at("report.id")}/areas?vehicle={found.vehicle}")
+    expect saved.int_at("items.size") == expected.areas.size
+    for k, area in expected.areas {
+      expect saved.text_at("items.{k}.problem") == area.problem.name
+      expect saved.json_at("items.{k}.segments") == json.encode(area.segments)
+      expect ids_at(saved, "items.{k}.addresses") == area.addresses.sorted()
+      expect saved.int_at("items.{k}.address_count") == area.addresses.size
+      expect saved.json_at("items.{k}.boundary") == json.encode(found.areas[k].boundary)
+      if area.problem is not :unreachable { needs_exception = true }
+    }
+
+    addresses = expected.areas.flat_map(area => area.addresses) + expected.moved_addresses
+    summary = "report.vehicles.{i}"
+    expect shown.text_at("{summary}.vehicle") == found.vehicle.name
+    expect shown.int_at("{summary}.area_count") == expected.areas.size
+    expect shown.int_at("{summary}.address_count") == addresses.size
+    expect shown.int_at("{summary}.connected_segment_count")
+      == model.connected(model.fates(after, found.vehicle)).size
+    expect ids_at(shown, "{summary}.moved_addresses") == expected.moved_addresses.sorted()
+    lost.extend(addresses)
+  }
+
+  expect shown.int_at("report.map_version") == @version
+  expect shown.int_at("report.address_count") == lost.size
+  expect shown.json_at("report.needs_exception") == "{needs_exception}"
+  Proposal { changes, shown, map_version: @version, needs_exception }
+}
+
+fn ids_at(reply: Reply, path: Str) -> List<Text> {
+  json.decode<List<Text>>(reply.json_at(path)).sorted()
+}
+
+fn refused(reply: Reply, code: Str) -> Text {
+  expect reply.status() == 409 and reply.text_at("code") == code
+  code
+}
+
+// Each of these returns what came of it.
+fn Office.recheck(self, edit proposal: Proposal) -> Text {
+  reply = recheck(@ed, proposal.shown)
+  if not proposal.is_open { return refused(reply, "batch_closed") }
+  _ = @roads.after(proposal.changes) catch _ {
+    expect reply.status() == 422
+    return "doesn't fit"
+  }
+
+  has_exception = proposal.has_exception and proposal.map_version == @version
+  proposal = Proposal { ..@checked(proposal.changes, reply), has_exception }
+  "rechecked"
+}
+
+fn Office.excuse(self, edit proposal: Proposal) -> Text {
+  reply = excuse(@rita, proposal.shown)
+  if not proposal.is_open { return refused(reply, "batch_closed") }
+  if proposal.map_version != @version { return refused(reply, "stale_report") }
+  if not proposal.needs_exception { return refused(reply, "no_new_trap") }
+  if proposal.has_exception { return refused(reply, "already_excepted") }
+  expect reply.status() == 201
+  proposal.has_exception = true
+  "excepted"
+}
+
+fn Office.release(edit self, edit proposal: Proposal) -> Text {
+  reply = release(@rita, proposal.shown)
+  if not proposal.is_open { return refused(reply, "batch_closed") }
+  if proposal.map_version != @version { return refused(reply, "stale_report") }
+  if proposal.needs_exception and not proposal.has_exception {
+    return refused(reply, "exception_needed")
+  }
+
+  proposal.is_open = false
+  @roads = @roads.after(proposal.changes)
+  @version += 1
+  expect reply.int_at("released_version") == @version
+  expect @roads == RoadMap.of(
+    json.decode<List<Segment>>(@ed.get("/map/segments").json_at("items")),
+    json.decode<List<TurnRule>>(@ed.get("/map/turn-rules").json_at("items")),
+    json.decode<List<Address>>(@ed.get("/map/addresses").json_at("items")),
+  )
+  "released"
 }

@@ -1,8 +1,8 @@
 // Makes small random maps, and random batches for them.
 import random
 import ./model { chains, is_in }
-import ./road_map { Address, RoadMap, RuleKind, Segment, TurnRule }
-import ./sample_maps { main_road }
+import ./road_map { Address, Change, OnSegment, Removal, RoadMap, RuleKind, Segment, TurnRule }
+import ./sample_maps { limit_height, main_road, remove_segment }
 
 fn random_edit(edit rng: random.Rng, edit roads: RoadMap) {
   (id, other) = ("s{rng.below(9)}", "s{rng.below(9)}")
@@ -205,4 +205,57 @@ fn add_addresses(edit rng: random.Rng, edit roads: RoadMap) {
     segments = List.filled_by(1 + rng.below(2), _ => ids[rng.below(ids.size)])
     roads.addresses[id] = Address { id, segments }
   }
+}
+
+// A batch that turns one map into another. It sets and removes height limits by their own changes.
+pub fn changes_between(before: RoadMap, after: RoadMap) -> List<Change> {
+  var changes = List<Change>()
+  for id, road in after.segments {
+    earlier = before.segments.get(id)
+    if earlier == road { continue }
+    if earlier is not some(same) or Segment { ..same, max_height_cm: road.max_height_cm } != road {
+      changes.push(:put_segment(road))
+    } else if road.max_height_cm is some(limit) {
+      changes.push(limit_height(id, limit))
+    } else {
+      changes.push(:remove_height_limit(OnSegment { segment: id }))
+    }
+  }
+
+  for id, rule in after.turn_rules {
+    if before.turn_rules.get(id) != rule { changes.push(:put_turn_rule(rule)) }
+  }
+
+  for id, address in after.addresses {
+    if before.addresses.get(id) != address { changes.push(:put_address(address)) }
+  }
+
+  for id, _ in before.segments {
+    if not after.segments.has(id) { changes.push(remove_segment(id)) }
+  }
+
+  for id, _ in before.turn_rules {
+    if not after.turn_rules.has(id) { changes.push(:remove_turn_rule(Removal { id })) }
+  }
+
+  for id, _ in before.addresses {
+    if not after.addresses.has(id) { changes.push(:remove_address(Removal { id })) }
+  }
+
+  changes
+}
+
+// A map that's a few edits on from this one, by any kind of change.
+pub fn next_version(edit rng: random.Rng, roads: RoadMap) -> RoadMap {
+  var next = edited(edit rng, roads, if roads.segments.is_empty() { 50 } else { 8 })
+  next.turn_rules.retain((_, _) => rng.below(6) > 0)
+  next.addresses.retain((_, _) => rng.below(6) > 0)
+  for _, edit road in next.segments {
+    if rng.below(12) == 0 {
+      road.max_height_cm = if road.max_height_cm is none { 300 } else { none }
+    }
+  }
+
+  if rng.below(2) == 0 { add_addresses(edit rng, edit next) }
+  next
 }
