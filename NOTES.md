@@ -8,6 +8,10 @@
 - **Should a batch be able to say which road a piece comes from?** Where several matches fit, rule 8
   outranks rule 9, so an old problem can be blamed on the batch. And two roads between the same
   junctions that swap their restrictions as both get new ids look as if they were only renamed.
+- **Should permitting another turn into an old trap need an exception?** It doesn't, and isn't reported,
+  since every road stands as it did, and rule 4 applies. But more drivers can then fall in.
+- **What should a new road be called if only an old trap leads to it?** If it joins a connected road that
+  can't turn into it, it's listed as `unreachable`, though a driver who is in the old trap can get there.
 
 ## Rules that must always hold
 1. A road counts as connected only if a vehicle can both reach it and leave it by permitted turns.
@@ -29,8 +33,8 @@
   If no main road leads back to itself, nothing is connected, and `connected_segment_count` is 0.
 - A two-way road can be connected in one direction and a trap in the other. That needs an exception,
   though its addresses aren't cut off.
-- Extending an old trap isn't a new trap. A new way into it is, and so is a way into an area that had
-  no way in or out.
+- Extending an old trap isn't a new trap. A road or a direction that becomes a new way into it is, and so
+  is a way into an area that had no way in or out.
 - A road that isn't redrawn is known by its id, and each direction by the start or end that it keeps.
   If it's moved into another road's chain, both matches fit.
 - A redrawn road's id may go to another road. If that's a piece of a redrawn road, the id doesn't

@@ -55,6 +55,21 @@ test "a new way into an old trap is a new trap" {
   expect blamed(broken, [remove_segment("ramp"), one_way("other", "M", "Z")]) == "other trapped"
 }
 
+// NOTES.md asks the owner about this test and the next.
+test "permitting one more turn into an old trap isn't reported" {
+  broken = town([one_way("ramp", "M", "R"), turn_rule("no", :ban, "west", "M", "ramp")])
+  expect blamed(broken, [:remove_turn_rule(road_map.Removal { id: "no" })]) == ""
+}
+
+test "a new road that extends an old trap is unreachable if it starts on a connected road" {
+  broken = town([
+    one_way("ramp", "M", "P"),
+    turn_rule("no", :ban, "ramp", "P", "elm"),
+    turn_rule("u", :only, "elm", "P", "elm"),
+  ])
+  expect blamed(broken, [one_way("yard", "P", "Z")]) == "yard unreachable"
+}
+
 test "letting drivers into an area that had no way in or out is a new trap" {
   expect blamed(town([street("yard", "R", "S")]), [one_way("ramp", "M", "R")])
     == "ramp trapped, yard trapped"
