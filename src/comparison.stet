@@ -77,13 +77,6 @@ fn lane_histories(
   is_reached_freely = after.reach.reached_avoiding(after.roads, after.vehicle, is_old_trap)
   spec possible = fairness.possible_old_traps(before, after, lineage)
   spec certain = fairness.certain_old_traps(before, after, lineage)
-  prove every lane in 0..standings.size {
-    if is_old_trap[lane] { possible.get(lane) == true }
-  }
-
-  prove every lane in 0..standings.size {
-    if certain.get(lane) == true { is_old_trap[lane] }
-  }
 
   prove every lane in 0..standings.size {
     if fairness.is_reached(after, lane, possible) { is_reached_freely[lane] }

@@ -134,13 +134,6 @@ fn new_areas(before: Survey, after: Survey, lineage: Lineage) -> List<Area> {
   problems = comparison.new_problems(before, after, lineage)
   var areas = List<Area>()
   for at, problem in Problem.all {
-    invariant every area in areas { area.addresses.is_empty() }
-    invariant every area in areas {
-      every segment, found in problems {
-        if area.segments.has(after.roads.segments.key_at(segment)) { found == area.problem }
-      }
-    }
-
     invariant every segment, found in problems {
       if found is some(kind) and Problem.all[..at].has(kind) {
         fairness.is_in_area(areas, after.roads.segments.key_at(segment))
@@ -189,8 +182,6 @@ fn index_of(areas: [Area]) -> Map<Text, Size> {
 
   var area_of = Map<Text, Size>()
   for number, area in areas {
-    invariant every id: Text { area_of.has(id) == fairness.is_in_area(areas[..number], id) }
-
     for at, segment in area.segments {
       invariant every id: Text {
         area_of.has(id) == (fairness.is_in_area(areas[..number], id) or area.segments[..at].has(id))

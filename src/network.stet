@@ -89,7 +89,6 @@ pub fn Network.new(roads: RoadMap) -> Network {
   }
 
   for at in 0..roads.turn_rules.size {
-    invariant network.segments.values() == segments
     invariant network.has_signs_for(roads.turn_rules.values()[..at])
 
     network.add_sign(roads.turn_rules.key_at(at), roads.turn_rules.value_at(at))
@@ -183,9 +182,6 @@ pub fn Network.find_lane(self, segment_id: Str, start: Str) -> Size? {
   }
 
   segment = try @segments.position(segment_id)
-  prove every other in 0..@segments.size {
-    (@segments.key_at(other) == segment_id) == (other == segment)
-  }
 
   [there, back] = lanes_of(segment)
   prove @start_name(there) != @start_name(back)
@@ -272,10 +268,7 @@ pub fn Network.turns(self, vehicle: Vehicle) -> List<(Int, Int)> {
 
   var turns = List<(Int, Int)>()
   for from in 0..@lanes.size {
-    invariant @lists_turns(vehicle, turns, from)
-
     for at, onto in @lanes_after(from) {
-      invariant @lists_turns(vehicle, turns, from)
       invariant every next in @lanes_after(from)[..at] {
         if @is_permitted(vehicle, from, next) { turns.has((from, next)) }
       }

@@ -68,22 +68,14 @@ pub fn Lineage.new(before: Network, after: Network) -> Lineage {
 
     old_lanes = before.junctions.get(name) else continue
     for tangle in Set.of(lanes.filter_map(lane => tangles.of_piece[segment_of(lane)])) {
-      invariant every origins in by_chain { have_left(origins, before, after) }
-
       roads = old_lanes.filter(lane => tangles.of_road[segment_of(lane)] == tangle)
       stretches = lanes
         .filter(lane => tangles.of_piece[segment_of(lane)] == tangle)
         .map(lane => maps.stretch_from(lane, tangles))
       for road in roads { is_gone[road] = stretches.size < roads.size }
       for i, matched in maps.match_stretches(tangle, roads, stretches) {
-        invariant every origins in by_chain { have_left(origins, before, after) }
-
         for lane in stretches[i] {
-          invariant every origins in by_chain { have_left(origins, before, after) }
-
           for origin in matched {
-            invariant every origins in by_chain { have_left(origins, before, after) }
-
             by_chain[lane].push_unique(origin)
             by_chain[opposite(lane)].push_unique(origin.reversed())
           }

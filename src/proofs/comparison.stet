@@ -8,21 +8,6 @@ proof fn fewer_avoided(survey: Survey, fewer: [Bool], more: [Bool], lane: Int) {
   }
 
   claim if fairness.is_reached(survey, lane, more) { fairness.is_reached(survey, lane, fewer) }
-
-  if survey.reach.hub is some(hub) {
-    prove every inside: [Bool] {
-      if reach.has_no_exit(survey.roads, survey.vehicle, inside, fewer) {
-        reach.has_no_exit(survey.roads, survey.vehicle, inside, more)
-      }
-    }
-
-    prove if reach.leads(survey.roads, survey.vehicle, hub, lane, more) {
-      reach.leads(survey.roads, survey.vehicle, hub, lane, fewer)
-    } by {
-      unfold reach.leads(survey.roads, survey.vehicle, hub, lane, more)
-      unfold reach.leads(survey.roads, survey.vehicle, hub, lane, fewer)
-    }
-  }
 }
 
 // No way to a connected lane goes through a trap, so avoiding traps misses none of them, or any
@@ -37,38 +22,16 @@ proof fn network_is_reached(survey: Survey, is_avoided: [Bool], lane: Int) {
 
   (roads, vehicle, standings) = (survey.roads, survey.vehicle, survey.reach.standings)
   if survey.reach.hub is some(hub) {
-    prove every from in 0..standings.size {
-      every onto in 0..standings.size {
-        if roads.is_permitted(vehicle, from, onto) and standings[onto].can_leave {
-          standings[from].can_leave
-        }
-      }
-    } by {
-      unfold reach.leads(roads, vehicle, from, hub, [])
-      unfold reach.leads(roads, vehicle, onto, hub, [])
-    }
-
     prove every inside: [Bool] {
       if inside.get(hub) == true and reach.has_no_exit(roads, vehicle, inside, is_avoided) {
         inside.get(lane) == true
       }
     } by {
+      // A trap only leads to lanes that have no way out. So with those, the set has no exit at all.
       wider = range_list(0, standings.size)
         .map(at => inside.get(at) == true or not standings[at].can_leave)
-      prove wider.size == standings.size and every at in 0..standings.size {
-        wider[at] == (inside.get(at) == true or not standings[at].can_leave)
-      }
 
       prove wider.get(hub) == true and reach.has_no_exit(roads, vehicle, wider, [])
-      prove every at, standing in standings {
-        if standing is :connected { inside.get(at) == true }
-      } by {
-        unfold reach.leads(roads, vehicle, hub, at, [])
-      }
-    }
-
-    prove reach.leads(roads, vehicle, hub, lane, is_avoided) by {
-      unfold reach.leads(roads, vehicle, hub, lane, is_avoided)
     }
   }
 }

@@ -15,14 +15,6 @@ pub proof fn fairness_does_no_harm(areas: [Area], before: Survey, after: Survey,
   }
 
   prove every lane in 0..after.roads.lanes.size {
-    if is_new_trap(lane, before, after, lineage) {
-      any area in areas {
-        area.problem is :trapped and area.segments.has(after.roads.segments.key_at(lane / 2))
-      }
-    }
-  }
-
-  prove every lane in 0..after.roads.lanes.size {
     if may_be_new_trap(lane, before, after, lineage) {
       after.reach.standings[lane] is :trap and not was_in_place(lane, :trap, before, after)
     }

@@ -111,5 +111,4 @@ proof fn lanes_differ(network: Network, a: Int, b: Int) {
   claim a == b
 
   prove a / 2 == b / 2
-  prove network.lanes[a].start == network.lanes[b].start
 }

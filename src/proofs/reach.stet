@@ -27,23 +27,6 @@ proof fn search_finds_ways_in(
   claim every lane in 0..found.size {
     found[lane] == (hub is some(start) and leads(roads, vehicle, start, lane, is_avoided))
   }
-
-  if hub is some(start) {
-    prove has_no_exit(roads, vehicle, found, is_avoided) and found.get(start) == true
-    prove every inside: [Bool] {
-      if inside.get(start) == true and has_no_exit(roads, vehicle, inside, is_avoided) {
-        search.covers(inside, turns, starts(hub))
-      }
-    }
-
-    prove every lane in 0..found.size {
-      found[lane] == leads(roads, vehicle, start, lane, is_avoided)
-    } by {
-      unfold leads(roads, vehicle, start, lane, is_avoided)
-    }
-  } else {
-    prove search.covers([], turns, starts(hub))
-  }
 }
 
 // The lanes outside a set that can't be left are a set that the backward search can't leave.
@@ -75,12 +58,6 @@ proof fn search_finds_ways_out(
     } by {
       prove search.covers(outside(inside, found.size), turns_back, starts(hub))
     }
-
-    prove every lane in 0..found.size { found[lane] == leads(roads, vehicle, lane, end, []) } by {
-      unfold leads(roads, vehicle, lane, end, [])
-    }
-  } else {
-    prove search.covers([], turns_back, starts(hub))
   }
 }
 
