@@ -39,7 +39,8 @@ pub fn restrictions(
       // A closed lane counts too, since the wrong way up a one-way street may be the only way out.
       is_stuck = standings[lane] is :trap or not has_way_out
 
-      // A road that's entered only as an old trap is unreachable, for want of its other direction.
+      // A road can be unreachable though one direction is an old trap. The other then lacks a way
+      // in.
       is_shut =
         not has_way_in or (problem is :unreachable and standings[opposite(lane)] is :no_way_in)
       for next in roads.lanes_after(lane) {

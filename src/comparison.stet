@@ -75,27 +75,7 @@ fn lane_histories(
     lane => earlier[lane].standing == :trap and standings[lane] is :trap,
   )
   is_reached_freely = after.reach.reached_avoiding(after.roads, after.vehicle, is_old_trap)
-  spec possible = fairness.possible_old_traps(before, after, lineage)
-  spec certain = fairness.certain_old_traps(before, after, lineage)
-
-  prove every lane in 0..standings.size {
-    if fairness.is_reached(after, lane, possible) { is_reached_freely[lane] }
-  } by {
-    fewer_avoided(after, is_old_trap, possible, lane)
-  }
-
-  prove every lane in 0..standings.size {
-    if is_reached_freely[lane] { fairness.is_reached(after, lane, certain) }
-  } by {
-    fewer_avoided(after, certain, is_old_trap, lane)
-  }
-
-  prove every lane in 0..standings.size {
-    if fairness.is_next_to_network(after, lane) { is_reached_freely[lane] }
-  } by {
-    network_is_reached(after, is_old_trap, lane)
-  }
-
+  proof avoiding_is_fair(before, after, lineage, is_old_trap)
   List.filled_by(standings.size, lane => LaneHistory {
     before: earlier[lane].standing,
     after: standings[lane],

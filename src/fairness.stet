@@ -83,6 +83,7 @@ pub spec fn certain_old_traps(before: Survey, after: Survey, lineage: Lineage) -
   })
 }
 
+// Whether a driver can get to a lane from the main network, without going through an avoided one.
 pub spec fn is_reached(survey: Survey, lane: Int, is_avoided: [Bool]) -> Bool {
   survey.reach.hub is some(hub) and leads(survey.roads, survey.vehicle, hub, lane, is_avoided)
 }
@@ -153,7 +154,8 @@ pub spec fn is_lost(
     }
 }
 
-// All that's proved of one class's findings.
+// Whether one class's areas are fair, and each address that it loses is counted once, and is listed
+// once: in an area, or as moved.
 pub spec fn is_fair_report(
   found: ForVehicle,
   old_map: RoadMap,

@@ -90,13 +90,8 @@ fn assess_for(
     }
 
     invariant every other: Text {
-      addresses.count_of(other)
-        == if not _rest.has(other)
-            and fairness.is_lost(other, old_map, before, new_map, after, bare) {
-              1
-            } else {
-              0
-            }
+      is_lost = fairness.is_lost(other, old_map, before, new_map, after, bare)
+      addresses.count_of(other) == if is_lost and not _rest.has(other) { 1 } else { 0 }
     }
 
     invariant every other: Text {

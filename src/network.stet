@@ -54,6 +54,8 @@ pub type Network {
     runs_along(lane, @segments.value_at(number / 2), @junctions)
   }
 
+// Whether a lane joins a segment's two ends, and is the wrong way just if it goes against a one-way
+// one.
 pub spec fn runs_along(lane: Lane, segment: Segment, junctions: Map<Text, List<Size>>) -> Bool {
   (start, end) = (junctions.key_at(lane.start), junctions.key_at(lane.end))
   (start == segment.from and end == segment.to and not lane.is_wrong_way)
@@ -94,25 +96,7 @@ pub fn Network.new(roads: RoadMap) -> Network {
     network.add_sign(roads.turn_rules.key_at(at), roads.turn_rules.value_at(at))
   }
 
-  prove is_permutation(network.segments.values(), roads.segments.values())
-  prove network.has_signs_for(roads.turn_rules.values())
-  prove every vehicle: Vehicle {
-    every from in 0..network.lanes.size {
-      every onto in 0..network.lanes.size {
-        if network.lanes[onto].start == network.lanes[from].end {
-          network.is_permitted(vehicle, from, onto) == roads.permits(
-            vehicle,
-            network.segments.value_at(from / 2),
-            network.junctions.key_at(network.lanes[from].end),
-            network.segments.value_at(onto / 2),
-          )
-        }
-      }
-    }
-  } by {
-    permits_as_map_does(network, roads, vehicle, from, onto)
-  }
-
+  proof stands_for_its_map(network, roads)
   network
 }
 
@@ -182,7 +166,6 @@ pub fn Network.find_lane(self, segment_id: Str, start: Str) -> Size? {
   }
 
   segment = try @segments.position(segment_id)
-
   [there, back] = lanes_of(segment)
   prove @start_name(there) != @start_name(back)
   if @start_name(there) == start { there } else if @start_name(back) == start { back } else { none }

@@ -1,6 +1,35 @@
 // What follows from a search that avoids old traps.
 part of comparison
 
+// Avoiding the lanes that count as old traps reaches what it has to, and no more than it may.
+proof fn avoiding_is_fair(before: Survey, after: Survey, lineage: Lineage, is_old_trap: [Bool]) {
+  spec possible = fairness.possible_old_traps(before, after, lineage)
+  spec certain = fairness.certain_old_traps(before, after, lineage)
+
+  require lineage.origins.size == after.roads.lanes.size, is_old_trap.size == lineage.origins.size
+  require every lane, is_old in is_old_trap {
+    if is_old { possible.get(lane) == true } else { certain.get(lane) != true }
+  }
+
+  claim every lane in 0..is_old_trap.size {
+    if fairness.is_reached(after, lane, possible) { fairness.is_reached(after, lane, is_old_trap) }
+  } by {
+    fewer_avoided(after, is_old_trap, possible, lane)
+  }
+
+  claim every lane in 0..is_old_trap.size {
+    if fairness.is_reached(after, lane, is_old_trap) { fairness.is_reached(after, lane, certain) }
+  } by {
+    fewer_avoided(after, certain, is_old_trap, lane)
+  }
+
+  claim every lane in 0..is_old_trap.size {
+    if fairness.is_next_to_network(after, lane) { fairness.is_reached(after, lane, is_old_trap) }
+  } by {
+    network_is_reached(after, is_old_trap, lane)
+  }
+}
+
 // Avoiding fewer lanes reaches no less.
 proof fn fewer_avoided(survey: Survey, fewer: [Bool], more: [Bool], lane: Int) {
   require every at in 0..survey.roads.lanes.size {

@@ -29,6 +29,29 @@ spec fn Network.shows(self, sign: Sign, rule: TurnRule) -> Bool {
     and every vehicle: Vehicle { sign.vehicles.has(vehicle) == rule.binds(vehicle) }
 }
 
+proof fn stands_for_its_map(network: Network, roads: RoadMap) {
+  require is_permutation(network.segments.values(), roads.segments.values())
+  require network.has_signs_for(roads.turn_rules.values())
+  claim network.stands_for(roads)
+
+  prove every vehicle: Vehicle {
+    every from in 0..network.lanes.size {
+      every onto in 0..network.lanes.size {
+        if network.lanes[onto].start == network.lanes[from].end {
+          network.is_permitted(vehicle, from, onto) == roads.permits(
+            vehicle,
+            network.segments.value_at(from / 2),
+            network.junctions.key_at(network.lanes[from].end),
+            network.segments.value_at(onto / 2),
+          )
+        }
+      }
+    }
+  } by {
+    permits_as_map_does(network, roads, vehicle, from, onto)
+  }
+}
+
 proof fn permits_as_map_does(
   network: Network,
   roads: RoadMap,
