@@ -29,6 +29,12 @@ test "a vehicle passes under a limit of its own height, and no lower" {
   expect choices([limit_height("elm", 399)], "gate", "M", :bus) == "elm oak"
 }
 
+// The claims and the model take each height from the same table as the code.
+test "each class is as tall as README.md says" {
+  expect Vehicle.all.map(vehicle => "{vehicle} {vehicle.height_cm}")
+    == ["car 200", "van 270", "bus 340", "truck 400"]
+}
+
 test "a rule binds only its own approach and its own classes" {
   ban: Change = :put_turn_rule(TurnRule {
     id: "r",
