@@ -86,7 +86,7 @@ The vehicles are `car` (200 cm), `van` (270), `bus` (340) and `truck` (400).
 |-|-|-|
 | `trapped` | A driver can get in, in at least one direction, and then can't get out | Yes |
 | `isolated` | It was connected, and now has no way in or out | Yes |
-| `unreachable` | It has no way in, or is too low | No |
+| `unreachable` | It has no way in, except perhaps as an old trap, or is too low | No |
 
 An area's `boundary` lists what stops drivers from crossing it: a `turn_rule`, a `one_way`, a
 `height_limit`, `no_turning_place` or a `removed_segment`. A report's `address_count` counts an address
@@ -119,25 +119,47 @@ other in a later batch. A split or a rename can also tip the choice of main netw
 
 ## What's proved, and what's tested
 
-Proved:
-- Given the permitted turns and where to start, the search finds all that can be reached, and nothing else.
-  One direction of a road is connected just if it's open, is reached and can be left.
-- Given how a road stood before and after, one that loses its connection is always reported, and a
-  direction that was connected and is now a trap always needs an exception. A road that was already
-  disconnected is blamed only for a trap that it didn't have.
-- Given the matches that fit a piece, its trap is new just if one of them would make it so. It counts
-  as having been connected if any of them was, and as having been disconnected only if all were.
-- Given which of its entrances are connected, an address that loses its last one is cut off, and one
-  that had none isn't blamed. The total is the set of all classes' addresses, with each once.
-- The check before a release passes just if the report is about that batch and the current map, and
-  has an exception if it needs one.
+Proved of the findings for any two maps, before and after a batch, and for every class:
+- The turns that are explored are just those that the map permits, by its one-way streets, height limits,
+  turn rules and dead ends.
+- Exploring starts from one main road. A direction of a road is connected just if it's open, and permitted
+  turns lead to it from there, and from it back again. Choosing that main road is only tested.
+- A road that stays in place is in an area if it loses its connection. Otherwise it's in one only for a
+  direction that has become a trap. One whose direction was connected and is now a trap is `trapped`.
+- A trap that a connected direction turns into is `trapped`, however roads are matched, unless it was a
+  trap already, or the batch removes, moves or redraws an old trap.
+- Given the matches that fit a road, it's reported if any was connected and it no longer is, and then
+  needs an exception if it's open and has no way out. Its trap is reported if a match was connected in
+  that direction, or wasn't a trap and a driver can get there without going through one that was. If
+  every match was disconnected, it's blamed only for a trap that may be new. Finding the matches for a
+  road that doesn't stay in place is only tested.
+- A report needs an exception just if it has a `trapped` or an `isolated` area. A road is only in one for
+  a trap that may be new, or for being open with no way out.
+- An address is counted just if no entrance is connected, and it either had one that was, or is new and
+  has one in an area. It's listed once for each class that loses it, and is in the total once. Which
+  area lists it is only tested.
+- Given that a new road doesn't just add to an area that was already disconnected, it's reported if it
+  isn't connected. Working out whether it does is only tested.
 
-The database checks that last rule again at every commit.
+Proved of a release:
+- Only the release route applies a batch. It does that at most once a call, with all of the batch's saved
+  changes, after it has checked that the batch is open. It has first read the named report, and found
+  that it's about that batch and the current version of the map, and has an exception if it needs one.
+- The checks of a report before a release or an exception refuse nothing else.
 
-Only tested: working out the turns, choosing the main network, matching roads before and after, and
-putting each address in one area, by examples and against a slow model on random maps. Random
-batches that redraw roads are compared with releasing the redrawing first. Boundaries, roles, saving,
-retries and races are tested by examples and simulated failures.
+A proof knows which functions were called, and not what their SQL does. So saving and reading reports,
+and writing the released map, are only tested. At every commit, the database checks that each released
+batch has a report on the version before it, with an exception if that needs one.
+
+Also only tested:
+- Whole reports are compared with a slow model on random maps: the main network, each road's matches, each
+  area with its problem and its addresses, and each boundary. A second test lifts each restriction on an
+  area's way in or out, and expects it in the boundary if that mends a road.
+- Random batches that redraw roads are compared with releasing the redrawing first.
+- Random submissions, rechecks, exceptions and releases run through the server, and its reports, refusals
+  and map are compared with the model.
+- Each role and a stranger are tried on every route, including any that's added later.
+- Refusing a batch that doesn't fit, retries and races are tested by examples and simulated failures.
 
 test/largest_map.py runs the built server on a map at its limits, where a check takes under 2 s and
 the server about 470 MB. test/largest_redrawing.py splits every road of a map, up to the same limit.
