@@ -132,7 +132,8 @@ Proved of the findings for any two maps, before and after a batch, and for every
   needs an exception if it's open and has no way out. Its trap is reported if a match was connected in
   that direction, or wasn't a trap and a driver can get there without going through one that was. If
   every match was disconnected, it's blamed only for a trap that may be new. Finding the matches for a
-  road that doesn't stay in place is only tested.
+  road that doesn't stay in place is only tested. So is that its two directions have the same ones, and
+  that a piece at a fork counts as connected if a road that overlaps there was.
 - A report needs an exception just if it has a `trapped` or an `isolated` area. A road is only in one for
   a trap that may be new, or for being open with no way out.
 - An address is counted just if no entrance is connected, and it either had one that was, or is new and
