@@ -79,6 +79,29 @@ test "an old trap's id doesn't excuse a trap somewhere else" {
   expect blamed(town([one_way("ramp", "M", "R")]), [one_way("ramp", "G", "Z")]) == "ramp trapped"
 }
 
+test "a road that's moved out of an old trap, to start on a connected road, is a new trap" {
+  broken = town([one_way("ramp", "M", "R"), one_way("yard", "R", "S"), one_way("bay", "R", "T")])
+  expect blamed(broken, [one_way("yard", "G", "S")]) == "yard trapped"
+  expect blamed(broken, [one_way("ramp", "G", "R")]) == "ramp trapped"
+
+  // R is gone and X is new, but X is on a road that R wasn't.
+  split: List<Change> = [street("oak-1", "G", "X"), street("oak", "X", "Q"), remove_segment("ramp")]
+  expect blamed(broken, split + [one_way("yard", "X", "S"), one_way("bay", "X", "T")])
+    == "bay trapped, yard trapped"
+}
+
+test "renaming a junction, or moving a road within an old trap, doesn't make it new" {
+  broken = town([one_way("ramp", "M", "R"), street("yard", "R", "S"), one_way("bay", "R", "T")])
+  expect blamed(broken, [one_way("bay", "S", "T")]) == ""
+  expect blamed(broken, [
+    main_road("west", "W", "N"),
+    main_road("east", "N", "E"),
+    street("gate", "N", "G"),
+    one_way("ramp", "N", "R"),
+    street("ash", "N", "Z"),
+  ]) == ""
+}
+
 test "a trap that's mended doesn't excuse a new one beyond it" {
   broken = town([one_way("ramp", "M", "R")])
   expect blamed(broken, [one_way("out", "R", "G"), one_way("pit", "R", "Z")]) == "pit trapped"
