@@ -2,10 +2,14 @@
 import random
 import ./blame { Problem }
 import ./findings { ForVehicle }
-import ./model { Fate, Inheritance, chains, connected, fates, has_one_match, inherit, traps }
+import ./model {
+  Fate, Inheritance, chains, connected, fates, has_one_match, inherit, may_follow, traps,
+}
 import ./model_matches { ways }
 import ./model_report { Expected, ExpectedArea }
-import ./random_maps { any_batch, crowded, edited, partly_redrawn, worked_on }
+import ./random_maps {
+  any_batch, crowded, edited, partly_redrawn, with_moved_ends, with_renamed_junction, worked_on,
+}
 import ./road_map { RoadMap, Segment }
 import ./vehicles { Vehicle }
 
@@ -231,4 +235,44 @@ test "a batch that only redraws roads is blamed for nothing, however broken the 
   }
 
   expect tried > 1800
+}
+
+// ## Moved roads
+
+// This goes by where a driver falls in, and not by how roads are matched.
+test "no id excuses a turn into a trap, at a junction where no trap began before" {
+  set_time_limit(120s)
+  var rng = random.new(10), with_old_trap_id = 0
+  for i in 0..6000 {
+    before = if i % 2 == 0 { crowded(edit rng) } else { edited(edit rng, RoadMap {}, 50) }
+    redrawn = partly_redrawn(edit rng, before)
+    after = with_moved_ends(edit rng, before, redrawn)
+    if not keeps_main_network(before, redrawn) { continue }
+
+    pieces = before.segments.values()
+      .flat_map(road => chains(before, after, road))
+      .flat_map(chain => chain.map(piece => piece.id))
+    found = findings.assess(before, after).vehicles[rng.below(Vehicle.all.size)]
+    (old_traps, now) = (traps(fates(redrawn, found.vehicle)), fates(after, found.vehicle))
+    safe = now.filter(fate => fate.gets_in and fate.gets_out)
+    for trap in traps(now) {
+      if pieces.has(trap.id) or old_traps.any(was => was.from == trap.from) { continue }
+      if not safe.any(fate => may_follow(after, found.vehicle, fate.drive, trap)) { continue }
+      expect found.areas.any(area => area.problem is :trapped and area.segments.has(trap.id))
+      if old_traps.any(was => was.id == trap.id) { with_old_trap_id += 1 }
+    }
+  }
+
+  expect with_old_trap_id > 30
+}
+
+test "a batch that only renames a junction is blamed for nothing, however broken the map is" {
+  set_time_limit(120s)
+  var rng = random.new(11)
+  for i in 0..3000 {
+    before = if i % 2 == 0 { crowded(edit rng) } else { edited(edit rng, RoadMap {}, 50) }
+    after = with_renamed_junction(before, "J{rng.below(4)}")
+    expect findings.assess(before, after).vehicles
+      .all(found => found.areas.is_empty() and found.addresses.is_empty())
+  }
 }

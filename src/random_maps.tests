@@ -125,6 +125,41 @@ pub fn worked_on(edit rng: random.Rng, before: RoadMap, redrawn: RoadMap) -> Roa
   kept
 }
 
+// Moves one end of a few roads that weren't redrawn, each to any junction.
+pub fn with_moved_ends(edit rng: random.Rng, before: RoadMap, redrawn: RoadMap) -> RoadMap {
+  var kept = copy redrawn
+  all = redrawn.segments.values()
+  for road in all {
+    if not is_in(before, road) or rng.below(3) > 0 { continue }
+    other = all[rng.below(all.size)]
+    junction = if rng.below(2) == 0 { other.from } else { other.to }
+    moved = if rng.below(2) == 0 {
+      Segment { ..road, from: junction }
+    } else {
+      Segment { ..road, to: junction }
+    }
+
+    kept = kept.after([:put_segment(moved)]) catch _ { continue }
+  }
+
+  kept
+}
+
+// The new name sorts as the old one did, so no tie is decided differently.
+pub fn with_renamed_junction(roads: RoadMap, name: Str) -> RoadMap {
+  var renamed = copy roads
+  for _, edit road in renamed.segments {
+    if road.from == name { road.from = "{name}x" }
+    if road.to == name { road.to = "{name}x" }
+  }
+
+  for _, edit rule in renamed.turn_rules {
+    if rule.via == name { rule.via = "{name}x" }
+  }
+
+  renamed
+}
+
 // ## Crowded maps
 // Their roads run side by side, and a batch draws chains that fork, overlap and take each other's
 // ids.
