@@ -37,6 +37,9 @@
   is a way into an area that had no way in or out.
 - A road that isn't redrawn is known by its id, and each direction by the start or end that it keeps.
   If it's moved into another road's chain, both matches fit.
+- A direction that's moved to start at another junction isn't excused by having been a trap. A junction
+  is the same one renamed if its old name is gone, its new name is added, and each road there is
+  either new or was there before, by its id.
 - A redrawn road's id may go to another road. If that's a piece of a redrawn road, the id doesn't
   count. Otherwise it carries the old road's connection, but doesn't excuse a problem.
 - A new road that nobody can reach is `unreachable`, unless it only adds to an area that was already

@@ -19,7 +19,7 @@ pub fn ways(roads: RoadMap) -> List<Way> {
 
 pub type Match =
   | way(Way)
-  | moved(Text)          // The road that had its id, and neither of its ends.
+  | moved(Text)          // The road that had its id, but didn't start there.
   | overlap(List<Text>)  // The roads whose chains overlap there, in order.
   | new
 
@@ -68,10 +68,14 @@ pub fn match_roads(before: RoadMap, after: RoadMap) -> Matching {
         :moved(way.id)
       }
 
-      if not all.any(overlap => overlap.roads.has(way.id)) {
-        matches.add(same)
-      } else if matches.is_empty() {
-        matches.extend([same, :new])
+      if all.any(overlap => overlap.roads.has(way.id)) {
+        if not matches.is_empty() { continue }
+        matches.add(:new)
+      }
+
+      matches.add(same)
+      if same is :way(was) and not names_for(was.from, before, after).has(way.from) {
+        matches.add(:moved(way.id))
       }
     }
 
@@ -79,6 +83,19 @@ pub fn match_roads(before: RoadMap, after: RoadMap) -> Matching {
   }
 
   found
+}
+
+// What an old junction may be called after the batch.
+fn names_for(junction: Str, before: RoadMap, after: RoadMap) -> List<Text> {
+  var names = ways(after).map(way => way.from)
+  if names.has(junction) { return [junction] }
+  for way in ways(before) { names.retain(name => name != way.from) }
+
+  strangers = before.segments.filter((_, road) => far_end(road, junction) is none).keys()
+    + overlaps(before, after)
+      .flat_map(overlap => overlap.pieces.keys())
+      .filter(id => not before.segments.has(id))
+  names.filter(name => not ways(after).any(way => way.from == name and strangers.has(way.id)))
 }
 
 fn Matching.follow_chains(edit self, before: RoadMap, after: RoadMap, overlap: Overlap) {

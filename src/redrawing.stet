@@ -8,7 +8,7 @@ import ./road_map { Centimeters }
 // What a lane may have been before the batch.
 pub type Origin =
   | lane(Size)    // That old lane.
-  | moved(Size)   // That old segment, which had its id and neither of its ends.
+  | moved(Size)   // That old segment, which had its id, but didn't start here.
   | tangle(Size)  // Any road of that tangle, in either direction.
   | new
 
@@ -292,14 +292,28 @@ fn Maps.keeps_id(self, stretch: Stretch, old_lane: Size) -> Bool {
 // What a lane's id adds to its origins.
 fn Maps.match_id(self, lane: Size, tangles: Tangles) -> List<Origin> {
   road = @before.segments.position(@after.road_of(lane).id) else return []
-  same: Origin = if @before.same_lane(@after, lane) is some(old_lane) {
-    :lane(old_lane)
-  } else {
-    :moved(road)
+  same: List<Origin> = match @before.same_lane(@after, lane) {
+    some(was) if @keeps_start(was, lane, tangles) => [:lane(was)]
+
+    // It has that lane's connection to lose, but drivers now enter it somewhere else. So it may be
+    // a new way into a trap, even if it was a trap before.
+    some(was) => [:lane(was), :moved(road)]
+    none => [:moved(road)]
   }
 
-  if tangles.of_road[road] is none { return [same] }
+  if tangles.of_road[road] is none { return same }
 
   // A redrawn road is its pieces now, so it can't also excuse another road that has its id.
-  if tangles.of_piece[segment_of(lane)] is none { [same, :new] } else { [] }
+  if tangles.of_piece[segment_of(lane)] is none { same + [Origin.new] } else { [] }
+}
+
+// Whether a lane starts where an old one did, though the batch may have renamed that junction.
+fn Maps.keeps_start(self, old_lane: Size, lane: Size, tangles: Tangles) -> Bool {
+  (old_start, start) = (@before.start_name(old_lane), @after.lanes[lane].start)
+  if @after.junctions.position(old_start) is some(kept) { return kept == start }
+  @is_added[start] and @after.junctions.value_at(start).all(other => {
+    id = @after.road_of(other).id
+    is_new = not @before.segments.has(id) and tangles.of_piece[segment_of(other)] is none
+    is_new or @before.find_lane(id, old_start) is not none
+  })
 }
