@@ -5,7 +5,7 @@ import random
 import tasks
 import server/access_test { Customer }
 import server/db { Schema }
-import server/scenarios { Reply, TestClient, anonymous, as_user, wait }
+import server/scenarios { Reply, TestClient, anonymous, as_user, set_peer, wait }
 import server/test_db
 import ./findings
 import ./model
@@ -408,6 +408,33 @@ test "batches that are submitted at once wait for their turn, and each gets its 
 
     expect counts == [0, 3, 0, 3, 0, 3, 0, 3, 0, 3]
   })
+}
+
+test "one account's pile of checks doesn't hold up another's batch, and is all done" {
+  set_time_limit(5m)
+  is_recheck = each(true, false)
+  with_town((ed, _) => {
+    (eve, batch) = (add_account("eve", :editor), submit(ed, no_exit()))
+    set_peer("sql", :slow(100ms))  // so that a check takes time
+    alone = time_to_submit(eve)
+    pile = 120
+    _ = tasks.map_index(pile + 1, i => {
+      if i == pile {
+        wait(4s)
+        expect time_to_submit(eve) < alone * 2
+      } else if is_recheck {
+        expect recheck(ed, batch).status() == 200
+      } else {
+        expect submit(ed, [remove_segment("nowhere")]).status() == 422
+      }
+    })
+  })
+}
+
+fn time_to_submit(editor: TestClient) -> Duration {
+  began = Clock.monotonic()
+  expect submit(editor, no_entry()).status() == 201
+  Clock.monotonic() - began
 }
 
 // ## Random work, against a model
