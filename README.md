@@ -165,4 +165,4 @@ Also only tested:
 test/largest_map.py runs the built server on a map at its limits, where a check takes under 2 s and
 the server about 470 MB. test/largest_redrawing.py splits every road of a map, up to the same limit.
 slow/worst_maps.py tries the costliest maps, which take 5 s and 1.2 GB.
-A server runs four checks at once.
+A server runs four checks at once, and the accounts that are waiting for one take turns.

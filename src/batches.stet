@@ -1,14 +1,13 @@
 // Editors submit batches of changes, which wait for a reviewer.
 import error
 import json { Json }
-import semaphore
 import sql { Row }
-import tasks
 import server/db { Page, Tx }
 import server/http { Created, SignedIn }
 import server/owned
 import server/row
 import server/row_ids
+import server/slots
 import server/verbs { Verbs }
 import ./access { Editor }
 import ./findings { Findings }
@@ -54,20 +53,19 @@ type Title = Text where 1 <= it.char_count() <= 200
 type Changes = List<Change> where not it.is_empty(), "can't be empty"
 data NewBatch is Json { title: Title, changes: Changes }
 
-// Each assessment holds its own copy of the map, so only a few run at once, and the rest wait.
-pub locked port Assessors = semaphore.Semaphore
+// Each assessment holds its own copy of the map, so only a few run at once. The rest wait, and
+// their accounts take turns.
+const max_assessments = 4
 
 data Assessment { map_version: Int, found: Frozen<Findings> }
 
 // This runs before the transaction that saves it, so that exploring a large map doesn't hold a
 // connection. If a release comes in between, the report is saved all the same, and is out of date.
 fn assess(request: http.Request, changes: [Change]) -> Assessment {
-  semaphore.with_permit(Assessors, () => {
+  slots.run_when_free("assessments", () => max_assessments, forever, () => {
     live = db.snapshot(tx => live_map.load(edit tx))
     request.compute(() => assess_on(live, changes))
-  }) catch tasks.CancelReason(_) {
-    fail error.new(503, "Too many batches are waiting to be checked.")
-  }
+  }) else fail error.new(503, "Too many batches are waiting to be checked.")
 }
 
 fn assess_on(live: live_map.Snapshot, changes: [Change]) -> Assessment {

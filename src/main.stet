@@ -5,12 +5,12 @@ import cores
 import error
 import json
 import keys
-import semaphore
 import settings
 import system
 import server/config
 import server/db { Db, Tx }
 import server/http
+import server/slots
 import ./access { Role }
 import ./accounts
 import ./batches
@@ -67,7 +67,7 @@ fn main() {
 
   // Up to four cores serve requests. They share what's created above, and the database's
   // connections. Each has its own copy of anything that's created inside this call.
-  with batches.Assessors = semaphore.Semaphore.new(4) {
+  with slots.Slots = slots.SlotTable.new() {
     cores.each(config.core_count(port), _ => {
       with Db = opened {
         http.serve(
