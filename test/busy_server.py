@@ -1,0 +1,28 @@
+#!/usr/bin/env python3
+"""Makes the longest writes on the built server, while another editor keeps submitting."""
+import time
+from concurrent.futures import ThreadPoolExecutor
+
+from largest_map import SEGMENTS, add_account, segment, submit, with_server
+
+
+def check():
+    editor, other = add_account("editor"), add_account("editor")
+    small = [segment("high", "A", "B", is_main=True)]
+
+    def while_busy(write):
+        with ThreadPoolExecutor() as pool:
+            running = pool.submit(write)
+            while not running.done():
+                submit(other, small)
+                time.sleep(0.3)
+            return running.result()
+
+    # Every segment is an area of its own, for every class.
+    scattered = [segment(f"s{i}".rjust(64, "x"), f"a{i}", f"b{i}") for i in range(SEGMENTS - 1)]
+    batch = while_busy(lambda: submit(editor, scattered))
+    assert [found["area_count"] for found in batch["report"]["vehicles"]] == [SEGMENTS - 1] * 4
+
+
+if __name__ == "__main__":
+    with_server(check)
