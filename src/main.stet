@@ -63,6 +63,10 @@ fn main() {
   // Transactions behave as if they ran one at a time, across all copies of the server. So what a
   // handler has checked is still true when it commits.
   var opened = db.open_from_settings(db.all_serializable())
+
+  // A write that keeps losing to others gets to run alone, but only if it takes less than this.
+  // Saving the largest report, or releasing the largest batch, takes seconds.
+  opened.max_write_pause = 1m
   opened.migrate<database.Migrations>()
 
   // Up to four cores serve requests. They share what's created above, and the database's
