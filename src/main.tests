@@ -49,6 +49,17 @@ test "only admins hand out tokens, and a new token ends the last one" {
   })
 }
 
+test "the first admin's token is the setting, so no route claims to replace it" {
+  with_server(() => {
+    refusal = admin().post("/accounts/1/token", "")
+    expect refusal.status() == 409 and refusal.text_at("code") == "token_is_setting"
+
+    ada = add_account("ada", :admin)
+    expect ada.post("/accounts/2/token", "").status() == 201
+    expect ada.get("/map").status() == 401
+  })
+}
+
 fn submit(editor: TestClient, changes: [Change]) -> Reply {
   editor.post("/batches", json.object().put("title", "An edit").put("changes", changes).finish())
 }
