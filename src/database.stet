@@ -126,5 +126,13 @@ pub Migrations is db.Schema {
     ),
     db_rules.on_update("report_is_final", "report", "false"),
     db_rules.on_update("exception_is_final", "trap_exception", "false"),
+    // The first admin's one token is ADMIN_TOKEN.
+    db.step(
+      "admin_has_no_stored_token",
+      """
+        update account set token_hash = null where id = 1;
+        alter table account add check (id <> 1 or token_hash is null)
+        """,
+    ),
   ]
 }
