@@ -60,6 +60,7 @@
 - A segment can't be removed while an address or a turn rule names it, and can't start where it ends.
 - An exception covers all the traps in one report, and can't be edited or withdrawn.
 - An account has one role. Admins manage accounts and may read, but can't submit or release.
+- Account 1's only token is `ADMIN_TOKEN`, so asking to replace it gets 409 `token_is_setting`.
 - A map has up to 100,000 segments, 100,000 turn rules and 200,000 addresses, with 16 segments at a
   junction and 8 entrances to an address. An id is 1 to 64 letters, digits or `-_.:`. A batch is up to
   16 MiB, its title 200 characters, and an exception's reason 10,000 bytes.
