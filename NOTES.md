@@ -1,17 +1,26 @@
 # Notes
 
 ## Open questions
-- **Should redrawing a road be able to move the main network?** It's chosen by a count of segments, and
-  then by id. So where two sets of roads are close rivals, a split or a rename can change the winner,
-  and with it what's connected and whether an exception is needed. The report goes by the map as it
-  would be released, since rule 2 outranks rules 8 and 9. Avoiding that takes another way to choose.
+- **Should a batch that parts two sets of main roads always need an exception?** The main network is
+  chosen by a count of segments, and then by id. So a batch that closes a district's exit, and splits or
+  marks enough of its main roads, makes the district the main network. The rest of the map is then
+  `unreachable`, and no exception is needed, which breaks rule 8. Always asking for one would mend that,
+  but it would also be needed where a district with a main road only loses its way in.
+- **Should roads that are merged, or whose junctions are renamed, count as redrawn?** They don't. So a
+  close that's merged under a new id as it's cut off is `unreachable`, and needs no exception. And an
+  old trap is blamed on a batch that renames both of its junctions, or merges its start into another.
 - **Should a batch be able to say which road a piece comes from?** Where several matches fit, rule 8
   outranks rule 9, so an old problem can be blamed on the batch. And two roads between the same
   junctions that swap their restrictions as both get new ids look as if they were only renamed.
 - **Should permitting another turn into an old trap need an exception?** It doesn't, and isn't reported,
-  since every road stands as it did, and rule 4 applies. But more drivers can then fall in.
+  since every road stands as it did, and rule 4 applies. But more drivers can then fall in. The same
+  goes for extending an old trap into an area that had no way in or out.
 - **What should a new road be called if only an old trap leads to it?** If it joins a connected road that
   can't turn into it, it's listed as `unreachable`, though a driver who is in the old trap can get there.
+- **Should an area name the batch's restrictions that aren't on its boundary?** It doesn't. If a ban shuts
+  one direction of a road that stays connected, and so cuts off another road, no area lists that ban.
+- **Should there be a limit on what an editor stores?** There's none, and batches and reports are kept
+  for good. A batch of two bans can have a report that lists the whole map, once for each class.
 
 ## Rules that must always hold
 1. A road counts as connected only if a vehicle can both reach it and leave it by permitted turns.
@@ -24,6 +33,8 @@
 8. Splitting or renaming a road never hides a new problem, or spares a batch an exception.
 9. A problem that a road already had is never blamed on the batch that splits or renames it.
 
+The open questions have the cases where rules 8 and 9 aren't kept.
+
 ## Other rules
 - For each class, the main network is the set of roads that it can drive around and between, there and
   back, that has the most main segments. An island with main roads needs a segment for its ferry.
@@ -34,7 +45,7 @@
 - A two-way road can be connected in one direction and a trap in the other. That needs an exception,
   though its addresses aren't cut off.
 - Extending an old trap isn't a new trap. A road or a direction that becomes a new way into it is, and so
-  is a way into an area that had no way in or out.
+  is a way from a connected road into an area that had no way in or out.
 - A road that isn't redrawn is known by its id, and each direction by the start or end that it keeps.
   If it's moved into another road's chain, both matches fit.
 - A direction that's moved to start at another junction isn't excused by having been a trap. A junction
@@ -58,8 +69,11 @@
 - Changes apply in order, and only the result has to fit together. A `put` replaces the whole item,
   including a height limit that another batch has set since.
 - A segment can't be removed while an address or a turn rule names it, and can't start where it ends.
+- A batch has one report for each version of the map, so a recheck on the same version changes nothing.
+- A repeat under an `Idempotency-Key` gets 409 `already_done` if its first reply was over 1 MiB.
 - An exception covers all the traps in one report, and can't be edited or withdrawn.
 - An account has one role. Admins manage accounts and may read, but can't submit or release.
+- A replaced token is refused at once, but a request that's already under way may finish.
 - Account 1's only token is `ADMIN_TOKEN`, so asking to replace it gets 409 `token_is_setting`.
 - A map has up to 100,000 segments, 100,000 turn rules and 200,000 addresses, with 16 segments at a
   junction and 8 entrances to an address. An id is 1 to 64 letters, digits or `-_.:`. A batch is up to

@@ -1,6 +1,7 @@
 import ./road_map { Change }
 import ./sample_maps {
   house, limit_height, main_road, no_entry, no_exit, one_way, remove_segment, street, town,
+  turn_rule,
 }
 
 fn of_batch(roads: RoadMap, changes: [Change]) -> Findings { assess(roads, roads.after(changes)) }
@@ -138,4 +139,53 @@ test "a piece with a new restriction is judged by the old road, for each class" 
   }
 
   expect found.needs_exception() and found.addresses().size == 1
+}
+
+// ## Open questions
+// NOTES.md asks the owner about each of these. They show what happens today.
+
+test "splitting or marking a main road can move the main network, and so spare an exception" {
+  roads = town([one_way("gate", "M", "G"), one_way("exit", "G", "M"), main_road("elm", "G", "P")])
+  alone = of_batch(roads, [remove_segment("exit")])
+  expect alone.areas_of(:car) == ["trapped elm gate oak (1-elm 1-oak corner)"]
+
+  split: List<Change> = [main_road("elm", "G", "X"), main_road("elm-2", "X", "P")]
+  marked: List<Change> = [main_road("oak", "G", "Q"), main_road("ash", "P", "R")]
+  together = of_batch(roads, replacing(["exit"], each(split, marked)))
+  expect together.areas_of(:car) == ["unreachable east gate west ()"]
+  expect not together.needs_exception()
+}
+
+test "an old trap is blamed on a batch that renames both of its junctions" {
+  renamed = [main_road("m1", "A", "B2"), main_road("m2", "B2", "C")]
+  expect of_batch(old_trap(), renamed + [one_way("t", "B2", "P")]).is_clean()
+  expect of_batch(old_trap(), renamed + [one_way("t", "B2", "P2")]).areas_of(:car)
+    == ["trapped t ()"]
+}
+
+test "merging two roads under a new id, as they're cut off, spares an exception" {
+  roads = highway([street("c1", "B", "P"), street("c2", "P", "Q"), street("c3", "Q", "R")])
+  expect of_batch(roads, [remove_segment("c1")]).areas_of(:car) == ["isolated c2 c3 ()"]
+  expect of_batch(roads, replacing(["c1", "c2", "c3"], [street("c", "P", "R")])).areas_of(:car)
+    == ["unreachable c ()"]
+}
+
+test "an old trap may be extended into an area that had no way in or out" {
+  roads = old_trap().after([street("yard", "R", "S")])
+  expect of_batch(roads, [one_way("link", "P", "R")]).is_clean()
+}
+
+test "the rules that cut a road off aren't listed if they're a connected road away" {
+  roads = town([
+    street("link", "P", "E"),
+    one_way("slip", "G", "W"),
+    turn_rule("u", :turnaround, "west", "W", "west"),
+    turn_rule("not-from-elm", :ban, "elm", "G", "slip"),
+    turn_rule("not-from-oak", :ban, "oak", "G", "slip"),
+  ])
+  found = of_batch(roads, no_entry())
+  expect found.areas_of(:car) == ["unreachable slip ()"]
+  rules = found.of(:car).areas[0].boundary
+    .filter_map(listed => if listed is :turn_rule(rule) { some(rule.id) } else { none })
+  expect rules == ["not-from-elm", "not-from-oak"]
 }
