@@ -139,8 +139,9 @@ Proved of the findings for any two maps, before and after a batch, and for every
 - An address is counted just if no entrance is connected, and it either had one that was, or is new and
   has one in an area. It's listed once for each class that loses it, and is in the total once. Which
   area lists it is only tested.
-- Given that a new road doesn't just add to an area that was already disconnected, it's reported if it
-  isn't connected. Working out whether it does is only tested.
+
+It's only tested that a new road which nobody can reach is reported. The rule for one such road is
+proved, but no claim carries that through to the findings.
 
 Proved of a release:
 - Only the release route applies a batch. It does that at most once a call, with all of the batch's saved
@@ -160,9 +161,12 @@ Also only tested:
 - Random submissions, rechecks, exceptions and releases run through the server, and its reports, refusals
   and map are compared with the model.
 - Each role and a stranger are tried on every route, including any that's added later.
-- Refusing a batch that doesn't fit, retries and races are tested by examples and simulated failures.
+- Random batches that move roads have to report each turn into a trap, at a junction where none began.
+- What each kind of change does to the map, refusing a batch that doesn't fit, retries and races are
+  tested by examples and simulated failures.
 
 test/largest_map.py runs the built server on a map at its limits, where a check takes under 2 s and
 the server about 470 MB. test/largest_redrawing.py splits every road of a map, up to the same limit.
+test/busy_server.py makes the longest writes among short ones, which may wait a few seconds for them.
 slow/worst_maps.py tries the costliest maps, which take 5 s and 1.2 GB.
 A server runs four checks at once, and the accounts that are waiting for one take turns.
