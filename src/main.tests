@@ -5,7 +5,7 @@ import random
 import tasks
 import server/access_test { Customer }
 import server/db { Schema }
-import server/scenarios { Reply, TestClient, anonymous, as_user, set_peer, wait }
+import server/scenarios { Reply, TestClient, anonymous, as_user, checkpoint, set_peer, wait }
 import server/test_db
 import ./findings
 import ./model
@@ -392,9 +392,34 @@ test "a retry doesn't submit a batch twice, even if a reply is lost" {
   with_server(() => {
     ed = add_account("ed", :editor).with_header("idempotency-key", "k")
     _ = simulate(only: [:lost_reply], () => submit(ed, build_town()))
-    expect submit(ed, build_town()).status() == 201
-    expect ed.get("/batches").int_at("items.size") == 1
+    expect_one_batch_after_retry(ed)
   })
+}
+
+test "a retry gets in, though a lost reply from the database left its key held" {
+  with_server(() => {
+    ed = add_account("ed", :editor).with_header("idempotency-key", "k")
+    _ = simulate(
+      replay: "stalled(sql_reply, 5), lost_reply(sql_reply, 21)",
+      () => submit(ed, build_town()),
+    )
+    expect_one_batch_after_retry(ed)
+  })
+}
+
+fn expect_one_batch_after_retry(ed: TestClient) {
+  since = checkpoint()
+  var retry = submit(ed, build_town())
+
+  // A key that's left held takes a few seconds to lapse.
+  if since.was_logged("503 it's running") {
+    expect retry.status() == 503 and retry.header("retry-after") == "1"
+    wait(1s)
+    retry = submit(ed, build_town())
+  }
+
+  expect retry.status() == 201
+  expect ed.get("/batches").int_at("items.size") == 1
 }
 
 test "a release is whole or not at all, whatever fails" {
