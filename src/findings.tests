@@ -1,7 +1,7 @@
-import ./road_map { Change }
+import ./road_map { Change, Segment }
 import ./sample_maps {
-  house, limit_height, main_road, no_entry, no_exit, one_way, remove_segment, street, town,
-  turn_rule,
+  district, elm_in_four, high_street, house, limit_height, main_road, no_entry, no_exit, one_way,
+  remove_segment, street, town, turn_rule,
 }
 
 fn of_batch(roads: RoadMap, changes: [Change]) -> Findings { assess(roads, roads.after(changes)) }
@@ -141,10 +141,21 @@ test "a piece with a new restriction is judged by the old road, for each class" 
   expect found.needs_exception() and found.addresses().size == 1
 }
 
-// ## Open questions
-// NOTES.md asks the owner about each of these. They show what happens today.
+// ## Severed main roads
 
-test "splitting or marking a main road can move the main network, and so spare an exception" {
+// Whether every class has just these areas.
+fn Findings.has_areas(self, areas: [Text]) -> Bool {
+  Vehicle.all.all(vehicle => @areas_of(vehicle) == areas)
+}
+
+test "trapping a district needs an exception, even if the district becomes the main network" {
+  unmarked: List<Change> = [street("m1", "A", "B"), street("m2", "B", "C"), street("m3", "C", "D")]
+  found = of_batch(high_street(district()), replacing(["exit"], each(elm_in_four(), unmarked)))
+  expect found.has_areas(["severed gate m1 m2 m3 ()"])
+  expect found.needs_exception() and found.addresses().is_empty()
+}
+
+test "splitting or marking a main road can move the main network, but spares no exception" {
   roads = town([one_way("gate", "M", "G"), one_way("exit", "G", "M"), main_road("elm", "G", "P")])
   alone = of_batch(roads, [remove_segment("exit")])
   expect alone.areas_of(:car) == ["trapped elm gate oak (1-elm 1-oak corner)"]
@@ -152,9 +163,41 @@ test "splitting or marking a main road can move the main network, and so spare a
   split: List<Change> = [main_road("elm", "G", "X"), main_road("elm-2", "X", "P")]
   marked: List<Change> = [main_road("oak", "G", "Q"), main_road("ash", "P", "R")]
   together = of_batch(roads, replacing(["exit"], each(split, marked)))
-  expect together.areas_of(:car) == ["unreachable east gate west ()"]
-  expect not together.needs_exception()
+  expect together.areas_of(:car) == ["severed east gate west ()"]
+  expect together.needs_exception()
 }
+
+test "a main road that only loses its way in is severed, going by what it was before the batch" {
+  roads = high_street(district())
+  found = of_batch(roads, [remove_segment("gate")])
+  expect found.has_areas(["severed elm exit oak (1)"])
+  expect found.needs_exception() and found.addresses().size == 1
+
+  renamed = of_batch(roads, replacing(["gate", "elm"], [street("elm2", "G", "P")]))
+  expect renamed.has_areas(["severed elm2 exit oak (1)"])
+  expect renamed.needs_exception() and renamed.addresses().size == 1
+
+  minor = roads.after([street("elm", "G", "P")])
+  plain = of_batch(
+    minor,
+    replacing(["gate"], [each(street("elm", "G", "P"), main_road("elm", "G", "P"))]),
+  )
+  expect plain.has_areas(["unreachable elm exit oak (1)"]) and not plain.needs_exception()
+}
+
+test "a main road that's too low, or new, is only unreachable" {
+  link = Segment { id: "link", from: "B", to: "C", is_one_way: true, is_main: true }
+  roads = high_street([:put_segment(link)])
+  low = of_batch(roads, [limit_height("link", 300)])
+  expect low.areas_of(each(:car, :van)).is_empty()
+  expect low.areas_of(each(:bus, :truck)) == ["unreachable link ()"] and not low.needs_exception()
+
+  added = of_batch(roads, [:put_segment(Segment { ..link, id: "spur", from: "P", to: "B" })])
+  expect added.has_areas(["unreachable spur ()"]) and not added.needs_exception()
+}
+
+// ## Open questions
+// NOTES.md asks the owner about each of these. They show what happens today.
 
 test "an old trap is blamed on a batch that renames both of its junctions" {
   renamed = [main_road("m1", "A", "B2"), main_road("m2", "B2", "C")]

@@ -13,7 +13,8 @@ import ./model_report
 import ./random_maps
 import ./road_map { Address, Change, OnSegment, Removal, RoadMap, Segment, TurnRule }
 import ./sample_maps {
-  build_town, house, limit_height, no_entry, no_exit, one_way, remove_segment, street, turn_rule,
+  build_high_street, build_town, district, elm_in_four, house, limit_height, no_entry, no_exit,
+  one_way, remove_segment, street, turn_rule,
 }
 
 with scenarios
@@ -285,6 +286,24 @@ test "a street that's split as it's cut off isn't released without an exception"
     expect batch.int_at("report.address_count") == 1
     refused = release(rita, batch)
     expect refused.status() == 409 and refused.text_at("code") == "exception_needed"
+    expect excuse(rita, batch).status() == 201 and release(rita, batch).status() == 200
+  })
+}
+
+test "a severed area is selected by its own name, and isn't released without an exception" {
+  with_server(() => {
+    (ed, rita) = (add_account("ed", :editor), add_account("rita", :reviewer))
+    expect release(rita, submit(ed, build_high_street() + district())).status() == 200
+
+    batch = submit(ed, [remove_segment("exit")] + elm_in_four())
+    refused = release(rita, batch)
+    expect refused.status() == 409 and refused.text_at("code") == "exception_needed"
+
+    areas = "/reports/{batch.int_at("report.id")}/areas"
+    severed = rita.get("{areas}?problem=severed")
+    expect severed.int_at("items.size") == 4 and severed.text_at("items.0.problem") == "severed"
+    expect severed.json_at("items.0.segments") == `["gate","m1","m2","m3"]`
+    expect rita.get("{areas}?problem=unreachable").int_at("items.size") == 0
     expect excuse(rita, batch).status() == 201 and release(rita, batch).status() == 200
   })
 }

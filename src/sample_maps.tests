@@ -60,3 +60,34 @@ pub fn no_entry() -> List<Change> {
     turn_rule("keep-west", :only, "east", "M", "west"),
   ]
 }
+
+// The main road A-B-C-D.
+pub fn build_high_street() -> List<Change> {
+  [main_road("m1", "A", "B"), main_road("m2", "B", "C"), main_road("m3", "C", "D")]
+}
+
+pub fn high_street(changes: [Change]) -> RoadMap {
+  RoadMap {}.after(build_high_street()).after(changes)
+}
+
+// A district off the high street, with one way in, one way out and a main road of its own.
+pub fn district() -> List<Change> {
+  [
+    one_way("gate", "B", "G"),
+    one_way("exit", "G", "B"),
+    main_road("elm", "G", "P"),
+    street("oak", "G", "Q"),
+    house("1", ["oak"]),
+  ]
+}
+
+// Splits the district's main road into more segments than the high street has.
+pub fn elm_in_four() -> List<Change> {
+  [
+    remove_segment("elm"),
+    main_road("e1", "G", "X"),
+    main_road("e2", "X", "Y"),
+    main_road("e3", "Y", "Z"),
+    main_road("e4", "Z", "P"),
+  ]
+}
