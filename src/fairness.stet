@@ -100,6 +100,12 @@ pub spec fn connects(survey: Survey, segment: Int) -> Bool {
     or survey.reach.standings.get(segment * 2 + 1) == :connected
 }
 
+pub spec fn is_connected_main(survey: Survey, segment: Int) -> Bool {
+  0 <= segment < survey.roads.segments.size
+    and survey.roads.segments.value_at(segment).is_main
+    and connects(survey, segment)
+}
+
 pub spec fn stood(before: Survey, origin: Origin, standing: Standing) -> Bool {
   origin is :lane(lane) and before.reach.standings.get(lane) == standing
 }
@@ -218,6 +224,23 @@ pub spec fn judges_roads_in_place(areas: [Area], before: Survey, after: Survey) 
         }
 
         (if is_cut_off { is_blamed }) and (if is_blamed { is_cut_off or is_newly_trap })
+      }
+    }
+  }
+}
+
+// Whether a main road that stays in place and open, and loses its connection, is in an area that
+// needs an exception. It doesn't matter which roads are the main network afterward.
+pub spec fn guards_main_roads(areas: [Area], before: Survey, after: Survey) -> Bool {
+  every segment in 0..after.roads.segments.size {
+    every was in 0..before.roads.lanes.size {
+      if before.roads.is_same_lane(was, after.roads, segment * 2)
+          and is_connected_main(before, was / 2)
+          and after.roads.segments.value_at(segment).admits(after.vehicle)
+          and not connects(after, segment) {
+        any area in areas {
+          area.problem is not :unreachable and area.segments.has(after.roads.segments.key_at(segment))
+        }
       }
     }
   }

@@ -38,6 +38,7 @@ pub fn assess(before: RoadMap, after: RoadMap) -> Findings {
     fairness.is_fair_report(found, before, was, after, now, Lineage(old_network, new_network))
       and fairness.hides_no_trap(found.areas, was, now)
       and fairness.judges_roads_in_place(found.areas, was, now)
+      and fairness.guards_main_roads(found.areas, was, now)
   }
 
   (old_roads, new_roads) = (Network(before), Network(after))
@@ -79,6 +80,7 @@ fn assess_for(
   claim fairness.is_fair_report(result, old_map, before, new_map, after, lineage)
   claim fairness.hides_no_trap(result.areas, before, after)
   claim fairness.judges_roads_in_place(result.areas, before, after)
+  claim fairness.guards_main_roads(result.areas, before, after)
 
   var areas = new_areas(before, after, lineage)
   spec bare = areas

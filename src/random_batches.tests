@@ -276,3 +276,33 @@ test "a batch that only renames a junction is blamed for nothing, however broken
       .all(found => found.areas.is_empty() and found.addresses.is_empty())
   }
 }
+
+// ## Main roads
+
+// The segments that an old road has become, unless its chains may be another road's.
+fn successors(before: RoadMap, after: RoadMap, road: Segment) -> List<Text> {
+  [chain, ..] = chains(before, after, road) else return [road.id]
+  if has_one_match(before, after) { chain.map(piece => piece.id) } else { [] }
+}
+
+test "a main road that's disconnected and still open needs an exception, however it's redrawn" {
+  set_time_limit(120s)
+  var rng = random.new(12), with_way_out = 0, with_new_id = 0
+  for i in 0..12_000 {
+    (before, after) = any_batch(edit rng)
+    found = findings.assess(before, after).vehicles[i % Vehicle.all.size]
+    (was, now) = (fates(before, found.vehicle), fates(after, found.vehicle))
+    for old_id, road in before.segments {
+      if not road.is_main or not connected(was).has(old_id) { continue }
+      for id in successors(before, after, road) {
+        open = now.filter(fate => fate.drive.id == id)
+        if open.is_empty() or connected(now).has(id) { continue }
+        expect found.areas.any(area => area.problem.needs_exception and area.segments.has(id))
+        if open.any(fate => fate.gets_out) { with_way_out += 1 }
+        if id != old_id { with_new_id += 1 }
+      }
+    }
+  }
+
+  expect with_way_out > 50 and with_new_id > 50
+}
