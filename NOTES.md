@@ -1,11 +1,6 @@
 # Notes
 
 ## Open questions
-- **Should a batch that parts two sets of main roads always need an exception?** The main network is
-  chosen by a count of segments, and then by id. So a batch that closes a district's exit, and splits or
-  marks enough of its main roads, makes the district the main network. The rest of the map is then
-  `unreachable`, and no exception is needed, which breaks rule 8. Always asking for one would mend that,
-  but it would also be needed where a district with a main road only loses its way in.
 - **Should roads that are merged, or whose junctions are renamed, count as redrawn?** They don't. So a
   close that's merged under a new id as it's cut off is `unreachable`, and needs no exception. And an
   old trap is blamed on a batch that renames both of its junctions, or merges its start into another.
@@ -32,6 +27,8 @@
 7. Only editors submit batches, and only reviewers record exceptions and release.
 8. Splitting or renaming a road never hides a new problem, or spares a batch an exception.
 9. A problem that a road already had is never blamed on the batch that splits or renames it.
+10. A batch that disconnects a main road, while the road is still open to that class, is never released
+    without an exception.
 
 The open questions have the cases where rules 8 and 9 aren't kept.
 

@@ -87,6 +87,10 @@ The vehicles are `car` (200 cm), `van` (270), `bus` (340) and `truck` (400).
 | `trapped` | A driver can get in, in at least one direction, and then can't get out | Yes |
 | `isolated` | It was connected, and now has no way in or out | Yes |
 | `unreachable` | It has no way in, except perhaps as an old trap, or is too low | No |
+| `severed` | It would be `unreachable`, but holds a road that was both main and connected, and isn't too low | Yes |
+
+Areas are listed in that order for each class, except that a `severed` one keeps its place among the
+`unreachable` ones.
 
 An area's `boundary` lists what stops drivers from crossing it: a `turn_rule`, a `one_way`, a
 `height_limit`, `no_turning_place` or a `removed_segment`. A report's `address_count` counts an address
@@ -134,8 +138,11 @@ Proved of the findings for any two maps, before and after a batch, and for every
   every match was disconnected, it's blamed only for a trap that may be new. Finding the matches for a
   road that doesn't stay in place is only tested. So is that its two directions have the same ones, and
   that a piece at a fork counts as connected if a road that overlaps there was.
-- A report needs an exception just if it has a `trapped` or an `isolated` area. A road is only in one for
-  a trap that may be new, or for being open with no way out.
+- A main road that stays in place and isn't too low, and loses its connection, is in an area that needs
+  an exception, whichever roads are the main network afterward. An area with no way in is `severed` just
+  if it holds a road that isn't too low, and that one match makes both main and connected before.
+- A report needs an exception just if it has a `trapped`, an `isolated` or a `severed` area. A road is only
+  in one of the first two for a trap that may be new, or for being open with no way out.
 - An address is counted just if no entrance is connected, and it either had one that was, or is new and
   has one in an area. It's listed once for each class that loses it, and is in the total once. Which
   area lists it is only tested.
@@ -162,6 +169,7 @@ Also only tested:
   and map are compared with the model.
 - Each role and a stranger are tried on every route, including any that's added later.
 - Random batches that move roads have to report each turn into a trap, at a junction where none began.
+- Random batches have to need an exception for each main road that they disconnect, even if it's redrawn.
 - What each kind of change does to the map, refusing a batch that doesn't fit, retries and races are
   tested by examples and simulated failures.
 

@@ -7,6 +7,7 @@ pub table Problem | needs_exception: Bool {
   trapped         | true  // A driver can get in, and can't get out.
   isolated        | true  // There's no longer a way in or out, so whoever is parked there is stuck.
   unreachable     | false  // There's no way in.
+  severed         | true  // The same, for an area with a main road. It's never one road's problem.
 }
 
 pub Problem is Json
@@ -100,6 +101,7 @@ pub fn new_problem(road: RoadHistory) -> Problem? {
   claim (result == :trapped) == (needs_exception and is_trap)
   claim if result == :isolated { is_open and not has_way_in and not has_way_out }
   claim if result == :unreachable { not is_connected }
+  claim result != :severed
 
   // Without a new trap, only a road that was connected or is new can be blamed.
   claim if result is not none and not has_new_trap {

@@ -122,7 +122,7 @@ fn wanted_turns(roads: RoadMap, now: [Fate], area: Area) -> List<Turn> {
   turns_at(roads, area.segments).filter(turn => match area.problem {
     :trapped =>
       area.segments.has(turn.from.id) and traps(now).any(drive => turn.from.is_along(drive))
-    :unreachable =>
+    :unreachable | :severed =>
       area.segments.has(turn.onto.id) and not traps(now).any(drive => turn.onto.is_along(drive))
     :isolated => true
   })

@@ -35,7 +35,7 @@ pub fn new_problems(before: Survey, after: Survey, lineage: Lineage) -> List<Pro
   require lineage.origins.size == after.roads.lanes.size
   claim result.size == after.roads.segments.size
   claim every segment, problem in result {
-    fairness.is_fair(problem, segment, before, after, lineage)
+    problem != :severed and fairness.is_fair(problem, segment, before, after, lineage)
   }
 
   earlier = earlier_states(before, lineage)
@@ -46,6 +46,43 @@ pub fn new_problems(before: Survey, after: Survey, lineage: Lineage) -> List<Pro
     lanes = [histories[there], histories[back]]
     blame.new_problem(RoadHistory { past: road_pasts[segment], lanes })
   })
+}
+
+// Flags each segment of `after` that isn't too low, and that some match makes a connected main
+// road.
+pub fn old_main_roads(before: Survey, after: Survey, lineage: Lineage) -> List<Bool> {
+  require lineage.origins.size == after.roads.lanes.size
+  claim result.size == after.roads.segments.size
+  claim every segment, flag in result {
+    flag == fairness.is_old_main_road(segment, before, after, lineage)
+  }
+
+  var main_tangles = Set<Size>()
+  for road, tangle in lineage.tangles.of_road {
+    invariant every label: Size {
+      main_tangles.has(label) == any member in 0..road {
+        lineage.tangles.of_road[member] == label and fairness.is_connected_main(before, member)
+      }
+    }
+
+    if tangle is some(label) and before.is_connected_main(road) { main_tangles.add(label) }
+  }
+
+  List.filled_by(after.roads.segments.size, segment => {
+    network.fits(after.vehicle, after.roads.segments.value_at(segment))
+      and lineage.origins[lanes_of(segment)[0]].any(origin => match origin {
+        :lane(lane) => before.is_connected_main(segment_of(lane))
+        :moved(road) => before.is_connected_main(road)
+        :tangle(label) => main_tangles.has(label)
+        :new => false
+      })
+  })
+}
+
+fn Survey.is_connected_main(self, segment: Size) -> Bool {
+  claim result == fairness.is_connected_main(self, segment)
+
+  @roads.segments.value_at(segment).is_main and @reach.is_connected(segment)
 }
 
 fn lane_histories(

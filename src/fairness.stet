@@ -12,7 +12,7 @@ import ./road_map { Address, RoadMap }
 // ## Roads
 
 // Whether giving a segment of `after` that problem, or none, blames the batch for all that it
-// should be, and for nothing else.
+// should be, and for nothing else. It doesn't tell `severed` from `unreachable`.
 pub spec fn is_fair(
   problem: Problem?,
   segment: Int,
@@ -66,6 +66,23 @@ pub spec fn may_be_new_trap(lane: Int, before: Survey, after: Survey, lineage: L
       or origin is :tangle(_)
       or (has_new_way_in and not stood(before, origin, :trap))
   }
+}
+
+// Whether a segment is high enough, and some road that it fits was both main and connected.
+pub spec fn is_old_main_road(
+  segment: Int,
+  before: Survey,
+  after: Survey,
+  lineage: Lineage,
+) -> Bool {
+  after.roads.segments.value_at(segment).admits(after.vehicle)
+    and any origin in lineage.origins[segment * 2] {
+      (origin is :lane(lane) and is_connected_main(before, lane / 2))
+        or (origin is :moved(road) and is_connected_main(before, road))
+        or (origin is :tangle(label) and any member, tangle in lineage.tangles.of_road {
+          tangle == label and is_connected_main(before, member)
+        })
+    }
 }
 
 // These two flag the traps that some match makes old, and those that every match does.
@@ -132,6 +149,18 @@ pub spec fn are_fair(areas: [Area], before: Survey, after: Survey, lineage: Line
   }
 }
 
+// Whether an area with no way in is `severed` just if it holds a main road that was connected.
+pub spec fn is_named_fairly(area: Area, before: Survey, after: Survey, lineage: Lineage) -> Bool {
+  if area.problem is :unreachable | :severed {
+    (area.problem is :severed) == any segment in 0..after.roads.segments.size {
+      area.segments.has(after.roads.segments.key_at(segment))
+        and is_old_main_road(segment, before, after, lineage)
+    }
+  } else {
+    true
+  }
+}
+
 pub spec fn is_in_area(areas: [Area], segment_id: Str) -> Bool {
   any area in areas { area.segments.has(segment_id) }
 }
@@ -172,6 +201,7 @@ pub spec fn is_fair_report(
 ) -> Bool {
   found.vehicle == after.vehicle
     and are_fair(found.areas, before, after, lineage)
+    and (every area in found.areas { is_named_fairly(area, before, after, lineage) })
     and (every id: Text {
       found.addresses.count_of(id)
         == if is_lost(id, old_map, before, new_map, after, found.areas) { 1 } else { 0 }
@@ -239,7 +269,8 @@ pub spec fn guards_main_roads(areas: [Area], before: Survey, after: Survey) -> B
           and after.roads.segments.value_at(segment).admits(after.vehicle)
           and not connects(after, segment) {
         any area in areas {
-          area.problem is not :unreachable and area.segments.has(after.roads.segments.key_at(segment))
+          area.problem is not :unreachable
+            and area.segments.has(after.roads.segments.key_at(segment))
         }
       }
     }

@@ -126,19 +126,21 @@ fn assess_for(
 // The areas with a new problem, as yet without their addresses.
 fn new_areas(before: Survey, after: Survey, lineage: Lineage) -> List<Area> {
   claim fairness.are_fair(result, before, after, lineage)
+  claim every area in result { fairness.is_named_fairly(area, before, after, lineage) }
   claim every area in result { area.addresses.is_empty() }
 
   problems = comparison.new_problems(before, after, lineage)
+  in_order = [Problem.trapped, :isolated, :unreachable]
   var areas = List<Area>()
-  for at, problem in Problem.all {
+  for at, problem in in_order {
     invariant every segment, found in problems {
-      if found is some(kind) and Problem.all[..at].has(kind) {
+      if found is some(kind) and in_order[..at].has(kind) {
         fairness.is_in_area(areas, after.roads.segments.key_at(segment))
       }
     }
 
     areas.append(
-      areas_with(problem, problems.map(found => found == problem), before.roads, after, lineage)
+      areas_with(problem, problems.map(found => found == problem), before, after, lineage)
     )
   }
 
@@ -148,20 +150,29 @@ fn new_areas(before: Survey, after: Survey, lineage: Lineage) -> List<Area> {
 fn areas_with(
   problem: Problem,
   is_flagged: [Bool],
-  before: Network,
+  before: Survey,
   after: Survey,
   lineage: Lineage,
 ) -> List<Area> {
-  require is_flagged.size == after.roads.segments.size
-  claim every area in result { area.problem == problem and area.addresses.is_empty() }
+  require is_flagged.size == after.roads.segments.size, problem is not :severed
+  claim every area in result {
+    (area.problem == problem or (problem is :unreachable and area.problem is :severed))
+      and fairness.is_named_fairly(area, before, after, lineage)
+      and area.addresses.is_empty()
+  }
+
   claim every segment, flag in is_flagged {
     flag == fairness.is_in_area(result, after.roads.segments.key_at(segment))
   }
 
-  adjoining(after.roads, is_flagged).map(members => Area {
-    problem,
-    segments: ids_of(after.roads, members),
-    boundary: boundary.restrictions(before, after, lineage, members, problem),
+  was_main = comparison.old_main_roads(before, after, lineage)
+  adjoining(after.roads, is_flagged).map(members => {
+    is_severed = problem is :unreachable and members.any(segment => was_main[segment])
+    Area {
+      problem: if is_severed { :severed } else { problem },
+      segments: ids_of(after.roads, members),
+      boundary: boundary.restrictions(before.roads, after, lineage, members, problem),
+    }
   })
 }
 

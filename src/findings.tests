@@ -185,6 +185,24 @@ test "a main road that only loses its way in is severed, going by what it was be
   expect plain.has_areas(["unreachable elm exit oak (1)"]) and not plain.needs_exception()
 }
 
+test "a severed area keeps its place among the unreachable ones, and so its addresses" {
+  sides = [street("ash", "C", "R"), house("2", ["oak", "ash"])]
+  changes: List<Change> = [remove_segment("gate"), one_way("ash", "R", "C")]
+  expect of_batch(high_street(district() + sides), changes)
+    .has_areas(["unreachable ash (2)", "severed elm exit oak (1)"])
+}
+
+test "a piece is severed if one road that it fits was both main and connected" {
+  twins = [main_road("elm", "G", "P"), street("ash", "G", "P"), street("end", "P", "R")]
+  merged = replacing(["gate", "elm", "ash"], [street("both", "G", "P")])
+  roads = high_street(district() + twins)
+  expect of_batch(roads, merged).has_areas(["severed both end exit oak (1)"])
+
+  // For a bus, one of them was main and the other was connected.
+  low = of_batch(roads.after([limit_height("elm", 300)]), merged)
+  expect low.areas_of(:bus) == ["unreachable both end exit oak (1)"]
+}
+
 test "a main road that's too low, or new, is only unreachable" {
   link = Segment { id: "link", from: "B", to: "C", is_one_way: true, is_main: true }
   roads = high_street([:put_segment(link)])

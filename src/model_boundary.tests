@@ -93,7 +93,7 @@ pub fn crossings(roads: RoadMap, now: [Fate], area: Area) -> List<Turn> {
     (first, second) = (fate_of(from, now), fate_of(onto, now))
     is_stuck =
       first == (true, false) or not now.any(fate => fate.drive.id == from.id and fate.gets_out)
-    is_shut = (second == (false, true) and area.problem is :unreachable)
+    is_shut = (second == (false, true) and area.problem is :unreachable | :severed)
       or not now.any(fate => fate.drive.id == onto.id and fate.gets_in)
     (is_from_inside and is_stuck and (not is_onto_inside or second.1))
       or (is_onto_inside and is_shut and (not is_from_inside or first.0))

@@ -10,6 +10,7 @@ pub data Expected { areas: List<ExpectedArea> = [], moved_addresses: List<Text> 
 
 // A batch, as one class of vehicle finds it.
 data Case {
+  before: RoadMap,
   after: RoadMap,
   vehicle: Vehicle,
   was: List<Fate>,
@@ -19,14 +20,18 @@ data Case {
 
 pub fn report(before: RoadMap, after: RoadMap, vehicle: Vehicle) -> Expected {
   (was, now) = (fates(before, vehicle), fates(after, vehicle))
-  case = Case { after, vehicle, was, now, matches: match_roads(before, after).matches }
+  case = Case { before, after, vehicle, was, now, matches: match_roads(before, after).matches }
   var expected = Expected {}
   for problem in [Problem.trapped, :isolated, :unreachable] {
     var left = after.segments.keys().sorted().filter(id => case.problem_of(id) == problem)
     while left.first() is some(first) {
       segments = spread(after, first, left, _ => true).keys().sorted()
       left.retain(id => not segments.has(id))
-      expected.areas.push(ExpectedArea { problem, segments })
+      is_severed = problem is :unreachable and segments.any(id => case.was_main_and_is_open(id))
+      expected.areas.push(ExpectedArea {
+        problem: if is_severed { :severed } else { problem },
+        segments,
+      })
     }
   }
 
@@ -92,13 +97,24 @@ fn Case.road_matches(self, id: Str) -> List<Match> {
     + @matches_of(Way { id, from: road.to, to: road.from })
 }
 
-fn Case.had_connection(self, found: Match) -> Bool {
+fn roads_of(found: Match) -> List<Text> {
   match found {
-    :way(way) => connected(@was).has(way.id)
-    :moved(id) => connected(@was).has(id)
-    :overlap(ids) => ids.any(id => connected(@was).has(id))
-    :new => false
+    :way(way) => [way.id]
+    :moved(id) => [id]
+    :overlap(ids) => ids
+    :new => []
   }
+}
+
+fn Case.had_connection(self, found: Match) -> Bool {
+  roads_of(found).any(id => connected(@was).has(id))
+}
+
+fn Case.was_main_and_is_open(self, id: Str) -> Bool {
+  @now.any(fate => fate.drive.id == id)
+    and @road_matches(id)
+      .flat_map(roads_of)
+      .any(road => @before.segments[road].is_main and connected(@was).has(road))
 }
 
 fn Case.was_connected(self, id: Str) -> Bool {

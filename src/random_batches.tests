@@ -8,7 +8,8 @@ import ./model {
 import ./model_matches { ways }
 import ./model_report { Expected, ExpectedArea }
 import ./random_maps {
-  any_batch, crowded, edited, partly_redrawn, with_moved_ends, with_renamed_junction, worked_on,
+  any_batch, batch_on_main_roads, crowded, edited, partly_redrawn, with_moved_ends,
+  with_renamed_junction, worked_on,
 }
 import ./road_map { RoadMap, Segment }
 import ./vehicles { Vehicle }
@@ -93,8 +94,8 @@ test "random batches agree with the model" {
 test "every area, its problem and its addresses are exactly what the model expects" {
   set_time_limit(120s)
   var rng = random.new(5), seen = Map<Problem, Int>(), moved = 0
-  for _ in 0..4000 {
-    (before, after) = any_batch(edit rng)
+  for i in 0..7000 {
+    (before, after) = if i < 4000 { any_batch(edit rng) } else { batch_on_main_roads(edit rng) }
     all = findings.assess(before, after)
     expected = Vehicle.all.map(vehicle => model_report.report(before, after, vehicle))
     expect all.vehicles.map(without_boundaries) == expected
@@ -104,7 +105,8 @@ test "every area, its problem and its addresses are exactly what the model expec
       areas.flat_map(area => area.addresses) + expected.flat_map(report => report.moved_addresses)
     )
     expect all.addresses() == lost
-    expect all.needs_exception() == areas.any(area => area.problem is :trapped | :isolated)
+    expect all.needs_exception()
+      == areas.any(area => area.problem is :trapped | :isolated | :severed)
 
     for problem in Set.of(areas.map(area => area.problem)) { seen.increment(problem) }
     if expected.any(report => not report.moved_addresses.is_empty()) { moved += 1 }

@@ -231,6 +231,14 @@ pub fn any_batch(edit rng: random.Rng) -> (RoadMap, RoadMap) {
   (before, after)
 }
 
+// The same, with about half of the other roads marked as main, on each map separately.
+pub fn batch_on_main_roads(edit rng: random.Rng) -> (RoadMap, RoadMap) {
+  var (before, after) = any_batch(edit rng)
+  for _, edit road in before.segments { road.is_main = road.is_main or rng.below(2) == 0 }
+  for _, edit road in after.segments { road.is_main = road.is_main or rng.below(2) == 0 }
+  (before, after)
+}
+
 // Of two maps that get these, each address may be on either or both, and may have moved.
 fn add_addresses(edit rng: random.Rng, edit roads: RoadMap) {
   ids = roads.segments.values().map(road => road.id)

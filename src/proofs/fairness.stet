@@ -3,8 +3,10 @@ part of fairness
 
 pub proof fn fairness_does_no_harm(areas: [Area], before: Survey, after: Survey, lineage: Lineage) {
   require lineage.respects(before.roads, after.roads), are_fair(areas, before, after, lineage)
+  require every area in areas { is_named_fairly(area, before, after, lineage) }
   claim hides_no_trap(areas, before, after)
   claim judges_roads_in_place(areas, before, after)
+  claim guards_main_roads(areas, before, after)
 
   prove every lane, standing in after.reach.standings {
     if standing is :trap
