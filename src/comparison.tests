@@ -1,6 +1,7 @@
 import ./road_map { Change, RoadMap }
 import ./sample_maps {
-  limit_height, main_road, no_entry, no_exit, one_way, remove_segment, street, town, turn_rule,
+  limit_height, main_road, no_entry, no_exit, one_way, remove_rule, remove_segment, street, town,
+  turn_rule,
 }
 
 fn blamed(roads: RoadMap, changes: [Change], vehicle: Vehicle = :car) -> Text {
@@ -55,10 +56,9 @@ test "a new way into an old trap is a new trap" {
   expect blamed(broken, [remove_segment("ramp"), one_way("other", "M", "Z")]) == "other trapped"
 }
 
-// NOTES.md asks the owner about this test and the next.
-test "permitting one more turn into an old trap isn't reported" {
+test "permitting one more turn into an old trap is reported" {
   broken = town([one_way("ramp", "M", "R"), turn_rule("no", :ban, "west", "M", "ramp")])
-  expect blamed(broken, [:remove_turn_rule(road_map.Removal { id: "no" })]) == ""
+  expect blamed(broken, [remove_rule("no")]) == "ramp trapped"
 }
 
 test "a new road that extends an old trap is unreachable if it starts on a connected road" {

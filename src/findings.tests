@@ -1,7 +1,7 @@
-import ./road_map { Change, Segment }
+import ./road_map { Change, Segment, TurnRule }
 import ./sample_maps {
-  district, elm_in_four, high_street, house, limit_height, main_road, no_entry, no_exit, one_way,
-  remove_segment, street, town, turn_rule,
+  banned_trap, district, elm_in_four, high_street, house, limit_height, main_road, no_entry,
+  no_exit, one_way, remove_rule, remove_segment, street, town, turn_rule,
 }
 
 fn of_batch(roads: RoadMap, changes: [Change]) -> Findings { assess(roads, roads.after(changes)) }
@@ -212,6 +212,71 @@ test "a main road that's too low, or new, is only unreachable" {
 
   added = of_batch(roads, [:put_segment(Segment { ..link, id: "spur", from: "P", to: "B" })])
   expect added.has_areas(["unreachable spur ()"]) and not added.needs_exception()
+}
+
+// ## Opened turns
+
+test "lifting a ban on a turn into an old trap is reported, for that road alone" {
+  found = of_batch(high_street(banned_trap()), [remove_rule("r")])
+  expect found.has_areas(["trapped t ()"])
+  expect found.needs_exception() and found.addresses().is_empty()
+}
+
+test "a turn is only opened for the classes that it was closed to" {
+  roads = high_street(banned_trap())
+  narrower = TurnRule { ..roads.turn_rules["r"], vehicles: some([:bus, :truck]) }
+  found = of_batch(roads, [:put_turn_rule(narrower)])
+  expect found.areas_of(each(:car, :van)) == ["trapped t ()"] and found.needs_exception()
+  expect found.areas_of(each(:bus, :truck)).is_empty()
+}
+
+test "splitting a road opens a turn, unless its ban is put back" {
+  roads = high_street(banned_trap())
+  split: List<Change> = [
+    remove_rule("r"),
+    remove_segment("m1"),
+    main_road("m1a", "A", "X"),
+    main_road("m1b", "X", "B"),
+  ]
+  found = of_batch(roads, split)
+  expect found.has_areas(["trapped t ()"])
+  expect found.needs_exception() and found.addresses().is_empty()
+  expect of_batch(roads, split + [turn_rule("r", :ban, "m1b", "B", "t")]).is_clean()
+}
+
+test "renaming junctions opens a turn, unless its ban is put back" {
+  roads = high_street(banned_trap())
+  renamed: List<Change> = [
+    remove_rule("r"),
+    main_road("m1", each("A", "A2"), "B2"),
+    main_road("m2", "B2", "C"),
+    one_way("t", "B2", "P"),
+  ]
+  expect of_batch(roads, renamed).has_areas(["trapped t ()"])
+  expect of_batch(roads, renamed + [turn_rule("r", :ban, "m1", "B2", "t")]).is_clean()
+}
+
+test "a ban may be lifted as the trap behind it is mended" {
+  expect of_batch(high_street(banned_trap()), [remove_rule("r"), one_way("out", "Q", "C")])
+    .is_clean()
+}
+
+test "a road that only joins the junction where an old trap begins opens no turn" {
+  expect of_batch(high_street(banned_trap()), [street("ash", "B", "Z")]).is_clean()
+}
+
+test "a turn isn't opened for a class that couldn't drive up to it" {
+  roads = high_street(
+    banned_trap()
+      + [street("ash", "B", "Z"), limit_height("ash", 300), turn_rule("no", :ban, "ash", "B", "t")]
+  )
+  found = of_batch(roads, [street("ash", "B", "Z"), remove_rule("no")])
+  expect found.areas_of(:car) == ["trapped t ()"] and found.areas_of(:bus).is_empty()
+}
+
+test "an opened turn counts a new address on its road, and nothing that extends the trap" {
+  changes = [remove_rule("r"), house("2", ["t"]), house("3", ["t2"]), one_way("t3", "Q", "R")]
+  expect of_batch(high_street(banned_trap()), changes).has_areas(["trapped t (2)"])
 }
 
 // ## Open questions

@@ -13,8 +13,8 @@ import ./model_report
 import ./random_maps
 import ./road_map { Address, Change, OnSegment, Removal, RoadMap, Segment, TurnRule }
 import ./sample_maps {
-  build_high_street, build_town, district, elm_in_four, house, limit_height, no_entry, no_exit,
-  one_way, remove_segment, street, turn_rule,
+  banned_trap, build_high_street, build_town, district, elm_in_four, house, limit_height, no_entry,
+  no_exit, one_way, remove_rule, remove_segment, street, turn_rule,
 }
 
 with scenarios
@@ -304,6 +304,20 @@ test "a severed area is selected by its own name, and isn't released without an 
     expect severed.int_at("items.size") == 4 and severed.text_at("items.0.problem") == "severed"
     expect severed.json_at("items.0.segments") == `["gate","m1","m2","m3"]`
     expect rita.get("{areas}?problem=unreachable").int_at("items.size") == 0
+    expect excuse(rita, batch).status() == 201 and release(rita, batch).status() == 200
+  })
+}
+
+test "an old trap's exception doesn't cover lifting a ban on a turn into it" {
+  with_server(() => {
+    (ed, rita) = (add_account("ed", :editor), add_account("rita", :reviewer))
+    first = submit(ed, build_high_street() + banned_trap())
+    expect excuse(rita, first).status() == 201 and release(rita, first).status() == 200
+
+    batch = submit(ed, [remove_rule("r")])
+    refused = release(rita, batch)
+    expect refused.status() == 409 and refused.text_at("code") == "exception_needed"
+    expect batch.int_at("report.address_count") == 0
     expect excuse(rita, batch).status() == 201 and release(rita, batch).status() == 200
   })
 }

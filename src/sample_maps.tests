@@ -12,6 +12,7 @@ pub fn main_road(id: Str, from: Str, to: Str) -> Change {
 }
 
 pub fn remove_segment(id: Str) -> Change { :remove_segment(Removal { id }) }
+pub fn remove_rule(id: Str) -> Change { :remove_turn_rule(Removal { id }) }
 
 pub fn limit_height(segment: Str, max_height_cm: Int) -> Change {
   :set_height_limit(HeightLimit { segment, max_height_cm })
@@ -89,5 +90,15 @@ pub fn elm_in_four() -> List<Change> {
     main_road("e2", "X", "Y"),
     main_road("e3", "Y", "Z"),
     main_road("e4", "Z", "P"),
+  ]
+}
+
+// A trap off the high street. Drivers from A may not turn into it, but those from C may.
+pub fn banned_trap() -> List<Change> {
+  [
+    one_way("t", "B", "P"),
+    one_way("t2", "P", "Q"),
+    house("1", ["t"]),
+    turn_rule("r", :ban, "m1", "B", "t"),
   ]
 }
