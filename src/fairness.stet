@@ -112,6 +112,11 @@ pub spec fn is_next_to_network(survey: Survey, lane: Int) -> Bool {
   }
 }
 
+pub spec fn is_way_in(survey: Survey, from: Int, onto: Int) -> Bool {
+  survey.reach.standings.get(from) == :connected
+    and survey.roads.is_permitted(survey.vehicle, from, onto)
+}
+
 pub spec fn connects(survey: Survey, segment: Int) -> Bool {
   survey.reach.standings.get(segment * 2) == :connected
     or survey.reach.standings.get(segment * 2 + 1) == :connected
@@ -238,6 +243,32 @@ pub spec fn was_in_place(lane: Int, standing: Standing, before: Survey, after: S
 pub spec fn may_be_old_trap(lane: Int, before: Survey, after: Survey) -> Bool {
   was_in_place(lane, :trap, before, after) or any was, earlier in before.reach.standings {
     earlier is :trap and not before.roads.stays_in(was, after.roads)
+  }
+}
+
+// Whether a trap is reported, however old it is, if a connected lane may now turn into it and
+// couldn't before, though both were open and stay in place.
+pub spec fn hides_no_lifted_rule(areas: [Area], before: Survey, after: Survey) -> Bool {
+  every onto, standing in after.reach.standings {
+    if standing is :trap and has_lifted_rule(onto, before, after) {
+      any area in areas {
+        area.problem is :trapped and area.segments.has(after.roads.segments.key_at(onto / 2))
+      }
+    }
+  }
+}
+
+pub spec fn has_lifted_rule(onto: Int, before: Survey, after: Survey) -> Bool {
+  any from in 0..after.roads.lanes.size {
+    is_way_in(after, from, onto) and any first in 0..before.roads.lanes.size {
+      any second in 0..before.roads.lanes.size {
+        before.roads.is_same_lane(first, after.roads, from)
+          and before.roads.is_same_lane(second, after.roads, onto)
+          and before.roads.may_drive(before.vehicle, first)
+          and before.roads.may_drive(before.vehicle, second)
+          and not before.roads.is_permitted(before.vehicle, first, second)
+      }
+    }
   }
 }
 

@@ -37,6 +37,7 @@ pub fn assess(before: RoadMap, after: RoadMap) -> Findings {
       (Survey(old_network, Vehicle.all[number]), Survey(new_network, Vehicle.all[number]))
     fairness.is_fair_report(found, before, was, after, now, Lineage(old_network, new_network))
       and fairness.hides_no_trap(found.areas, was, now)
+      and fairness.hides_no_lifted_rule(found.areas, was, now)
       and fairness.judges_roads_in_place(found.areas, was, now)
       and fairness.guards_main_roads(found.areas, was, now)
   }
@@ -79,6 +80,7 @@ fn assess_for(
   proved require lineage.respects(before.roads, after.roads)
   claim fairness.is_fair_report(result, old_map, before, new_map, after, lineage)
   claim fairness.hides_no_trap(result.areas, before, after)
+  claim fairness.hides_no_lifted_rule(result.areas, before, after)
   claim fairness.judges_roads_in_place(result.areas, before, after)
   claim fairness.guards_main_roads(result.areas, before, after)
 

@@ -9,7 +9,7 @@ import ./model_matches { ways }
 import ./model_report { Expected, ExpectedArea }
 import ./random_maps {
   any_batch, batch_on_main_roads, crowded, edited, partly_redrawn, with_moved_ends,
-  with_renamed_junction, worked_on,
+  with_other_rules, with_renamed_junction, worked_on,
 }
 import ./road_map { RoadMap, Segment }
 import ./vehicles { Vehicle }
@@ -307,4 +307,40 @@ test "a main road that's disconnected and still open needs an exception, however
   }
 
   expect with_way_out > 50 and with_new_id > 50
+}
+
+// ## Opened turns
+
+// This goes by the same roads under their old rules, and not by how they're matched.
+test "a new turn into a trap is reported, however its roads are redrawn or its junctions renamed" {
+  set_time_limit(120s)
+  var rng = random.new(13), into_old_trap = 0
+  for i in 0..6000 {
+    roads = if i % 2 == 0 { crowded(edit rng) } else { edited(edit rng, RoadMap {}, 50) }
+    before = with_other_rules(edit rng, roads)
+    relabeled = if rng.below(3) > 0 {
+      partly_redrawn(edit rng, before)
+    } else {
+      with_renamed_junction(with_renamed_junction(before, "J{rng.below(4)}"), "J{rng.below(4)}")
+    }
+
+    after = with_other_rules(edit rng, relabeled)
+    found = findings.assess(before, after).vehicles[rng.below(Vehicle.all.size)]
+    (vehicle, now) = (found.vehicle, fates(after, found.vehicle))
+    old_traps = traps(fates(relabeled, vehicle))
+    safe = now.filter(fate => fate.gets_in and fate.gets_out).map(fate => fate.drive)
+    for trap in traps(now) {
+      if not safe.any(
+        from => may_follow(after, vehicle, from, trap)
+          and not may_follow(relabeled, vehicle, from, trap)
+      ) {
+        continue
+      }
+
+      expect found.areas.any(area => area.problem is :trapped and area.segments.has(trap.id))
+      if old_traps.has(trap) { into_old_trap += 1 }
+    }
+  }
+
+  expect into_old_trap > 200
 }

@@ -1,6 +1,7 @@
 // Makes small random maps, and random batches for them.
 import random
 import ./model { chains, is_in }
+import ./model_matches { ways }
 import ./road_map { Address, Change, OnSegment, Removal, RoadMap, RuleKind, Segment, TurnRule }
 import ./sample_maps { limit_height, main_road, remove_segment }
 
@@ -143,6 +144,23 @@ pub fn with_moved_ends(edit rng: random.Rng, before: RoadMap, redrawn: RoadMap) 
   }
 
   kept
+}
+
+// Drops about half of the turn rules, and adds some of each kind. No road changes.
+pub fn with_other_rules(edit rng: random.Rng, roads: RoadMap) -> RoadMap {
+  var ruled = copy roads
+  ruled.turn_rules.retain((_, _) => rng.below(2) == 0)
+  all = ways(roads)
+  for from in all {
+    for onto in all {
+      if onto.from != from.to or rng.below(6) > 0 { continue }
+      kind: RuleKind = if rng.below(6) == 0 { :only } else if from.id == onto.id { :turnaround } else { :ban }
+      id = "{from.id}:{from.to}:{onto.id}"
+      ruled.turn_rules[id] = TurnRule { id, kind, from_segment: from.id, via: from.to, to_segment: onto.id }
+    }
+  }
+
+  ruled
 }
 
 // The new name sorts as the old one did, so no tie is decided differently.
