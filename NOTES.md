@@ -7,9 +7,7 @@
 - **Should a batch be able to say which road a piece comes from?** Where several matches fit, rule 8
   outranks rule 9, so an old problem can be blamed on the batch. And two roads between the same
   junctions that swap their restrictions as both get new ids look as if they were only renamed.
-- **Should permitting another turn into an old trap need an exception?** It doesn't, and isn't reported,
-  since every road stands as it did, and rule 4 applies. But more drivers can then fall in. The same
-  goes for extending an old trap into an area that had no way in or out.
+- **Should extending an old trap into an area that had no way in or out need an exception?** It doesn't.
 - **What should a new road be called if only an old trap leads to it?** If it joins a connected road that
   can't turn into it, it's listed as `unreachable`, though a driver who is in the old trap can get there.
 - **Should an area name the batch's restrictions that aren't on its boundary?** It doesn't. If a ban shuts
@@ -29,6 +27,9 @@
 9. A problem that a road already had is never blamed on the batch that splits or renames it.
 10. A batch that disconnects a main road, while the road is still open to that class, is never released
     without an exception.
+11. A batch that lifts a restriction on a turn, and so lets drivers on a connected road turn into a trap,
+    is never released without an exception, however old the trap is.
+12. A batch that leaves an old trap and the ways into it as they were is never blamed for it.
 
 The open questions have the cases where rules 8 and 9 aren't kept.
 
@@ -43,6 +44,10 @@ The open questions have the cases where rules 8 and 9 aren't kept.
   though its addresses aren't cut off.
 - Extending an old trap isn't a new trap. A road or a direction that becomes a new way into it is, and so
   is a way from a connected road into an area that had no way in or out.
+- A U-turn partway along a split road is an opened turn, even if one was permitted at the road's end.
+  Otherwise a U-turn goes by an old U-turn, and any other turn by two different old roads.
+- A turn from a road that keeps its id and neither junction goes by whichever direction met the other
+  road. A turn where chains fork goes by each road that overlaps there, unless an id settles it.
 - A road that isn't redrawn is known by its id, and each direction by the start or end that it keeps.
   If it's moved into another road's chain, both matches fit.
 - A direction that's moved to start at another junction isn't excused by having been a trap. A junction
@@ -53,7 +58,8 @@ The open questions have the cases where rules 8 and 9 aren't kept.
 - A new road that nobody can reach is `unreachable`, unless it only adds to an area that was already
   disconnected. Closing the exit of a road that already had no way in isn't reported.
 - An address is cut off only if none of its entrances is connected. With entrances in several areas,
-  it counts in the first, and traps come first. A new address on a road with an old problem isn't counted.
+  it counts in the first, and traps come first. A new address on a road with an old problem isn't counted,
+  unless that road is in an area, as it is for an opened turn.
 - An address that a batch moves onto such a road is counted, in `moved_addresses` and in no area.
 - A boundary lists old restrictions as well as the batch's. It's empty if nothing is in the way, as
   for a road that joins no other. It doesn't list what's wrong further on, as in a neighboring trap.

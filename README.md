@@ -96,12 +96,17 @@ An area's `boundary` lists what stops drivers from crossing it: a `turn_rule`, a
 `height_limit`, `no_turning_place` or a `removed_segment`. A report's `address_count` counts an address
 once, however many classes lose it. NOTES.md has the finer rules and the limits.
 
+An old trap isn't reported again, unless the batch *opens* a turn into it. That is, it permits a turn
+whose two directions were both open to the class and met, but which wasn't permitted. If the turn is from
+a connected direction, the road that it leads into is `trapped`, and the rest of the old trap isn't listed.
+
 ## Splitting and renaming roads
 
 A road is *redrawn* when a batch replaces it, between its same two junctions, by one segment, or by a
 chain of segments through junctions that the batch adds. One piece may keep the old id, or none. Each
 piece is judged, in each direction and for each class, by how the old road stood before the batch, even
-if it has other restrictions or another road joins the chain. Areas name the pieces by their new ids.
+if it has other restrictions or another road joins the chain. That goes for whether it was main, and
+for its turns, so a ban has to be put back on the piece. Areas name the pieces by their new ids.
 
 A road isn't redrawn if it stays in place, if either of its junctions is renamed, if it's merged with
 the next road, or if the new route goes through a junction that was already on the map. Nor is it if one
@@ -129,20 +134,23 @@ Proved of the findings for any two maps, before and after a batch, and for every
 - Exploring starts from one main road. A direction of a road is connected just if it's open, and permitted
   turns lead to it from there, and from it back again. Choosing that main road is only tested.
 - A road that stays in place is in an area if it loses its connection. Otherwise it's in one only for a
-  direction that has become a trap. One whose direction was connected and is now a trap is `trapped`.
+  direction that has become a trap, or an old trap with a turn into it from a connected direction that
+  wasn't there or wasn't permitted. One whose direction was connected and is now a trap is `trapped`.
+- An opened turn from a connected direction into a trap makes that road `trapped`, if both roads stay in
+  place. Finding the opened turns of roads that are redrawn or moved is only tested.
 - A trap that a connected direction turns into is `trapped`, however roads are matched, unless it was a
   trap already, or the batch removes, moves or redraws an old trap.
 - Given the matches that fit a road, it's reported if any was connected and it no longer is, and then
   needs an exception if it's open and has no way out. Its trap is reported if a match was connected in
   that direction, or wasn't a trap and a driver can get there without going through one that was. If
-  every match was disconnected, it's blamed only for a trap that may be new. Finding the matches for a
+  every match was disconnected, it's blamed only for a trap that may be new or have a new turn into it. Finding the matches for a
   road that doesn't stay in place is only tested. So is that its two directions have the same ones, and
   that a piece at a fork counts as connected if a road that overlaps there was.
 - A main road that stays in place and isn't too low, and loses its connection, is in an area that needs
   an exception, whichever roads are the main network afterward. An area with no way in is `severed` just
   if it holds a road that isn't too low, and that one match makes both main and connected before.
 - A report needs an exception just if it has a `trapped`, an `isolated` or a `severed` area. A road is only
-  in one of the first two for a trap that may be new, or for being open with no way out.
+  in one of the first two for such a trap, or for being open with no way out.
 - An address is counted just if no entrance is connected, and it either had one that was, or is new and
   has one in an area. It's listed once for each class that loses it, and is in the total once. Which
   area lists it is only tested.
@@ -170,6 +178,8 @@ Also only tested:
 - Each role and a stranger are tried on every route, including any that's added later.
 - Random batches that move roads have to report each turn into a trap, at a junction where none began.
 - Random batches have to need an exception for each main road that they disconnect, even if it's redrawn.
+- Random batches that change turn rules, as they redraw roads or rename junctions, have to report each
+  new turn into a trap.
 - What each kind of change does to the map, refusing a batch that doesn't fit, retries and races are
   tested by examples and simulated failures.
 

@@ -17,6 +17,7 @@ pub data LaneHistory {
   before: Standing?,  // None if the lane is new.
   after: Standing,
   is_behind_old_trap: Bool,  // Nobody gets here without having driven into an old trap first.
+  has_opened_turn: Bool,     // A connected lane may now turn into it, where that wasn't permitted.
 }
 
 pub type Past = connected | disconnected | new | new_in_disconnected_area
@@ -24,7 +25,8 @@ pub type Past = connected | disconnected | new | new_in_disconnected_area
 pub data RoadHistory { past: Past, lanes: [LaneHistory; 2] }
 
 pub fn LaneHistory.is_new_trap(self) -> Bool {
-  @after is :trap and @before != :trap and (@before == :connected or not @is_behind_old_trap)
+  if @after is not :trap { return false }
+  @has_opened_turn or (@before != :trap and (@before == :connected or not @is_behind_old_trap))
 }
 
 // How a lane stood before the batch, and whether its road was connected. Each is none if it's new.
@@ -35,10 +37,9 @@ pub fn strictest(matches: [Earlier]) -> Earlier {
   require not matches.is_empty()
 
   // A trap is new just if some match would make it so.
-  claim every after: Standing, is_behind_old_trap: Bool {
-    LaneHistory { before: result.standing, after, is_behind_old_trap }.is_new_trap() == matches.any(
-      was => LaneHistory { before: was.standing, after, is_behind_old_trap }.is_new_trap()
-    )
+  claim every lane: LaneHistory {
+    LaneHistory { ..lane, before: result.standing }.is_new_trap()
+      == matches.any(was => LaneHistory { ..lane, before: was.standing }.is_new_trap())
   }
 
   claim (result.standing == :connected) == matches.any(was => was.standing == :connected)
@@ -67,7 +68,8 @@ pub fn new_problem(road: RoadHistory) -> Problem? {
   spec has_way_in = road.lanes.any(lane => lane.after.can_reach)
   spec has_way_out = road.lanes.any(lane => lane.after.can_leave)
   spec is_open = road.lanes.any(lane => lane.after is not :closed)
-  spec has_new_trap = road.lanes.any(lane => {
+  spec has_opened_trap = road.lanes.any(lane => lane.after is :trap and lane.has_opened_turn)
+  spec has_new_trap = has_opened_trap or road.lanes.any(lane => {
     lane.after is :trap
       and (lane.before == :connected or (lane.before != :trap and not lane.is_behind_old_trap))
   })
@@ -89,6 +91,8 @@ pub fn new_problem(road: RoadHistory) -> Problem? {
     }
   }
 
+  claim if has_opened_trap { needs_exception }
+
   // Nor does anyone who is parked on a road that stays open and loses its last way out.
   claim if road.past is :connected and is_open and not has_way_out { needs_exception }
 
@@ -108,13 +112,15 @@ pub fn new_problem(road: RoadHistory) -> Problem? {
     not is_connected and road.past is :connected | :new
   }
 
-  // A road that was already disconnected is only blamed for a trap that it didn't have.
-  claim if road.past is :disconnected and result is not none {
+  // A road that was already disconnected is only blamed for a trap that it didn't have, or for an
+  // opened turn into one.
+  claim if road.past is :disconnected and result is not none and not has_opened_trap {
     result == :trapped and road.lanes.any(lane => lane.after is :trap and lane.before != :trap)
   }
 
   // A connected road isn't blamed for a trap that it already had, or for nothing.
   claim if is_connected
+      and not has_opened_trap
       and road.lanes.all(lane => lane.after is not :trap or lane.before == :trap) {
     result is none
   }

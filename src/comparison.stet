@@ -4,6 +4,7 @@ part proofs/comparison
 import ./blame { Earlier, LaneHistory, Past, Problem, RoadHistory }
 import ./fairness
 import ./network { Network, lanes_of, segment_of }
+import ./opened_turns
 import ./reach { Reach }
 import ./redrawing { Lineage, Origin }
 import ./vehicles { Vehicle }
@@ -32,7 +33,7 @@ pub fn Survey.is_connected(self, segment_id: Str) -> Bool? {
 
 // For each segment of `after`, the problem that the batch is to blame for.
 pub fn new_problems(before: Survey, after: Survey, lineage: Lineage) -> List<Problem?> {
-  require lineage.origins.size == after.roads.lanes.size
+  proved require lineage.respects(before.roads, after.roads)
   claim result.size == after.roads.segments.size
   claim every segment, problem in result {
     problem != :severed and fairness.is_fair(problem, segment, before, after, lineage)
@@ -91,7 +92,7 @@ fn lane_histories(
   lineage: Lineage,
   earlier: [Earlier],
 ) -> List<LaneHistory> {
-  proved require lineage.origins.size == after.roads.lanes.size
+  proved require lineage.respects(before.roads, after.roads)
     and earlier.size == lineage.origins.size
   proved require every lane, was in earlier { sums_up(was, lineage.origins[lane], before) }
   claim result.size == earlier.size
@@ -106,7 +107,7 @@ fn lane_histories(
 
   standings = after.reach.standings
 
-  // A trap that the batch has opened up excuses nothing that lies beyond it.
+  // A trap that the batch has mended excuses nothing that lies beyond it.
   is_old_trap = List.filled_by(
     standings.size,
     lane => earlier[lane].standing == :trap and standings[lane] is :trap,
@@ -117,6 +118,8 @@ fn lane_histories(
     before: earlier[lane].standing,
     after: standings[lane],
     is_behind_old_trap: not is_reached_freely[lane],
+    has_opened_turn: standings[lane] is :trap
+      and opened_turns.lead_into(lane, before, after, lineage),
   })
 }
 

@@ -44,7 +44,7 @@ pub spec fn is_fair(
 }
 
 // Whether a lane is a trap that some match makes new: it was connected, or it wasn't a trap and a
-// driver can get there without going through one that was.
+// driver can get there without going through one that was. A lifted rule makes any trap new.
 pub spec fn is_new_trap(lane: Int, before: Survey, after: Survey, lineage: Lineage) -> Bool {
   origins = lineage.origins[lane]
   has_new_way_in = is_next_to_network(after, lane)
@@ -55,17 +55,21 @@ pub spec fn is_new_trap(lane: Int, before: Survey, after: Survey, lineage: Linea
       origin is not :tangle(_) and not stood(before, origin, :trap)
     }
 
-  after.reach.standings[lane] is :trap and (was_safe or (was_no_trap and has_new_way_in))
+  after.reach.standings[lane] is :trap
+    and (was_safe or (was_no_trap and has_new_way_in) or has_lifted_rule(lane, before, after))
 }
 
-// Whether a lane is a trap that the matches don't all make old, or an extension of an old one.
+// Whether a lane is a trap that the matches don't all make old, or an extension of an old one,
+// or one with a new turn into it.
 pub spec fn may_be_new_trap(lane: Int, before: Survey, after: Survey, lineage: Lineage) -> Bool {
   has_new_way_in = is_reached(after, lane, certain_old_traps(before, after, lineage))
-  after.reach.standings[lane] is :trap and any origin in lineage.origins[lane] {
+  may_be_new = any origin in lineage.origins[lane] {
     stood(before, origin, :connected)
       or origin is :tangle(_)
       or (has_new_way_in and not stood(before, origin, :trap))
   }
+
+  after.reach.standings[lane] is :trap and (may_be_new or has_new_turn(lane, before, after))
 }
 
 // Whether a segment is high enough, and some road that it fits was both main and connected.
@@ -112,9 +116,44 @@ pub spec fn is_next_to_network(survey: Survey, lane: Int) -> Bool {
   }
 }
 
+// Whether two lanes are open, and yet no permitted turn leads from one onto the other.
+pub spec fn is_barred(survey: Survey, from: Int, onto: Int) -> Bool {
+  survey.roads.may_drive(survey.vehicle, from)
+    and survey.roads.may_drive(survey.vehicle, onto)
+    and not survey.roads.is_permitted(survey.vehicle, from, onto)
+}
+
 pub spec fn is_way_in(survey: Survey, from: Int, onto: Int) -> Bool {
   survey.reach.standings.get(from) == :connected
     and survey.roads.is_permitted(survey.vehicle, from, onto)
+}
+
+// Whether a connected lane may now turn into this one and couldn't before, though both were open
+// and stay in place.
+pub spec fn has_lifted_rule(onto: Int, before: Survey, after: Survey) -> Bool {
+  any from in 0..after.roads.lanes.size {
+    is_way_in(after, from, onto) and any first in 0..before.roads.lanes.size {
+      any second in 0..before.roads.lanes.size {
+        before.roads.is_same_lane(first, after.roads, from)
+          and before.roads.is_same_lane(second, after.roads, onto)
+          and is_barred(before, first, second)
+      }
+    }
+  }
+}
+
+// Whether a connected lane turns into this one, other than by a permitted turn that stays in place.
+pub spec fn has_new_turn(onto: Int, before: Survey, after: Survey) -> Bool {
+  any from in 0..after.roads.lanes.size {
+    is_way_in(after, from, onto) and every first in 0..before.roads.lanes.size {
+      every second in 0..before.roads.lanes.size {
+        if before.roads.is_same_lane(first, after.roads, from)
+            and before.roads.is_same_lane(second, after.roads, onto) {
+          not before.roads.is_permitted(before.vehicle, first, second)
+        }
+      }
+    }
+  }
 }
 
 pub spec fn connects(survey: Survey, segment: Int) -> Bool {
@@ -246,8 +285,8 @@ pub spec fn may_be_old_trap(lane: Int, before: Survey, after: Survey) -> Bool {
   }
 }
 
-// Whether a trap is reported, however old it is, if a connected lane may now turn into it and
-// couldn't before, though both were open and stay in place.
+// Whether a trap is reported, however old it is, if a rule that kept a connected lane out is
+// lifted.
 pub spec fn hides_no_lifted_rule(areas: [Area], before: Survey, after: Survey) -> Bool {
   every onto, standing in after.reach.standings {
     if standing is :trap and has_lifted_rule(onto, before, after) {
@@ -258,22 +297,8 @@ pub spec fn hides_no_lifted_rule(areas: [Area], before: Survey, after: Survey) -
   }
 }
 
-pub spec fn has_lifted_rule(onto: Int, before: Survey, after: Survey) -> Bool {
-  any from in 0..after.roads.lanes.size {
-    is_way_in(after, from, onto) and any first in 0..before.roads.lanes.size {
-      any second in 0..before.roads.lanes.size {
-        before.roads.is_same_lane(first, after.roads, from)
-          and before.roads.is_same_lane(second, after.roads, onto)
-          and before.roads.may_drive(before.vehicle, first)
-          and before.roads.may_drive(before.vehicle, second)
-          and not before.roads.is_permitted(before.vehicle, first, second)
-      }
-    }
-  }
-}
-
 // Whether a road that stays in place is reported if it loses its connection, and otherwise only for
-// a trap that it didn't have.
+// a trap that it didn't have, or a new turn into one that it did.
 pub spec fn judges_roads_in_place(areas: [Area], before: Survey, after: Survey) -> Bool {
   every segment in 0..after.roads.segments.size {
     every was in 0..before.roads.lanes.size {
@@ -281,7 +306,8 @@ pub spec fn judges_roads_in_place(areas: [Area], before: Survey, after: Survey) 
         is_blamed = is_in_area(areas, after.roads.segments.key_at(segment))
         is_cut_off = connects(before, was / 2) and not connects(after, segment)
         is_newly_trap = any lane in segment * 2..segment * 2 + 2 {
-          after.reach.standings[lane] is :trap and not was_in_place(lane, :trap, before, after)
+          after.reach.standings[lane] is :trap
+            and (not was_in_place(lane, :trap, before, after) or has_new_turn(lane, before, after))
         }
 
         (if is_cut_off { is_blamed }) and (if is_blamed { is_cut_off or is_newly_trap })

@@ -127,6 +127,7 @@ fn assess_for(
 
 // The areas with a new problem, as yet without their addresses.
 fn new_areas(before: Survey, after: Survey, lineage: Lineage) -> List<Area> {
+  proved require lineage.respects(before.roads, after.roads)
   claim fairness.are_fair(result, before, after, lineage)
   claim every area in result { fairness.is_named_fairly(area, before, after, lineage) }
   claim every area in result { area.addresses.is_empty() }

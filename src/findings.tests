@@ -279,6 +279,57 @@ test "an opened turn counts a new address on its road, and nothing that extends 
   expect of_batch(high_street(banned_trap()), changes).has_areas(["trapped t (2)"])
 }
 
+test "a turning place partway along a split road is opened, though its end had one already" {
+  // Drivers may go from C to P and on to D, but those who turn back can't get out at C.
+  roads = high_street([
+    street("ash", "C", "P"),
+    one_way("out", "P", "D"),
+    turn_rule("back", :turnaround, "m3", "D", "m3"),
+    turn_rule("no-left", :ban, "ash", "C", "m2"),
+    turn_rule("no-right", :ban, "ash", "C", "m3"),
+    turn_rule("u", :turnaround, "ash", "P", "ash"),
+  ])
+  split: List<Change> = [
+    street("ash", "C", "X"),
+    street("ash-2", "X", "P"),
+    turn_rule("u", :turnaround, "ash-2", "P", "ash-2"),
+  ]
+  expect of_batch(roads, split).is_clean()
+  expect of_batch(roads, split + [turn_rule("u-2", :turnaround, "ash", "X", "ash")])
+    .has_areas(["trapped ash ()"])
+}
+
+test "a turn is opened if it was banned from any road that its piece fits" {
+  roads = high_street(
+    banned_trap() + [main_road("side", "A", "B"), turn_rule("u", :turnaround, "m1", "A", "m1")]
+  )
+  gone: List<Change> = [
+    remove_rule("r"),
+    remove_rule("u"),
+    remove_segment("m1"),
+    remove_segment("side"),
+  ]
+  expect of_batch(roads, gone + [main_road("both", "A", "B")]).has_areas(["trapped t ()"])
+  expect of_batch(roads, gone + [main_road("side", "A", "B")]).is_clean()
+}
+
+test "turning between two renamed twins isn't taken for a U-turn on one of them" {
+  // Both lead from C to P and on to D. Back toward C, both are traps.
+  roads = high_street([one_way("out", "P", "D"), turn_rule("back", :turnaround, "m3", "D", "m3")])
+  before = roads.after(one_sided("a") + one_sided("b"))
+  expect assess(before, roads.after(one_sided("c") + one_sided("d"))).is_clean()
+  expect assess(roads, before).has_areas(["trapped a b ()"])
+}
+
+// A road from C to P, which nobody may leave at C.
+fn one_sided(id: Str) -> List<Change> {
+  [
+    street(id, "C", "P"),
+    turn_rule("{id}-only", :only, id, "C", id),
+    turn_rule("{id}-ban", :ban, id, "C", id),
+  ]
+}
+
 // ## Open questions
 // NOTES.md asks the owner about each of these. They show what happens today.
 

@@ -1,6 +1,6 @@
 // A slow model of a whole report, but for its boundaries, written from README.md and NOTES.md.
 import ./blame { Problem }
-import ./model { Drive, Fate, connected, fates, far_end, may_follow, traps }
+import ./model { Drive, Fate, chains, connected, fates, far_end, may_follow, traps }
 import ./model_matches { Match, Way, match_roads }
 import ./road_map { RoadMap, Segment }
 import ./vehicles { Vehicle }
@@ -148,7 +148,41 @@ fn Case.is_new_trap(self, trap: Drive) -> Bool {
       or @was.any(fate => fate.gets_in and fate.gets_out and found == :way(way_of(fate.drive)))
   })
 
-  was_safe or @reached_without_old_traps().has(trap)
+  was_safe or @reached_without_old_traps().has(trap) or @has_opened_turn(trap)
+}
+
+fn Case.has_opened_turn(self, onto: Drive) -> Bool {
+  safe = @now.filter(fate => fate.gets_in and fate.gets_out).map(fate => fate.drive)
+  safe.any(from => may_follow(@after, @vehicle, from, onto) and @was_not_permitted(from, onto))
+}
+
+fn Case.was_not_permitted(self, from: Drive, onto: Drive) -> Bool {
+  is_inside_chain = @before.segments.any((_, road) => {
+    chains(@before, @after, road).any(
+      chain => chain[1..].any(piece => piece.from == from.to)
+        and chain.any(piece => piece.id == from.id)
+    )
+  })
+
+  for first in @old_drives(from, with_overlaps: is_inside_chain) {
+    for second in @old_drives(onto, with_overlaps: false) {
+      if first.to != second.from or (first.id == second.id) != (from.id == onto.id) { continue }
+      if from.id == onto.id and is_inside_chain { return true }
+      if not may_follow(@before, @vehicle, first, second) { return true }
+    }
+  }
+
+  false
+}
+
+// The open directions that one may have been.
+fn Case.old_drives(self, drive: Drive, with_overlaps: Bool) -> List<Drive> {
+  @was.map(fate => fate.drive).filter(earlier => @matches[way_of(drive)].any(found => match found {
+    :way(way) => way.is_along(earlier)
+    :moved(id) => id == earlier.id
+    :overlap(ids) => with_overlaps and ids.has(earlier.id)
+    :new => false
+  }))
 }
 
 fn Case.reached_without_old_traps(self) -> List<Drive> {

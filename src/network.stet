@@ -178,6 +178,19 @@ pub fn Network.road_of(self, lane: Size) -> read Segment { @segments.value_at(se
 // The lanes that start where this one ends, whether or not they may be driven.
 pub fn Network.lanes_after(self, lane: Size) -> [Size] { @junctions.value_at(@lanes[lane].end) }
 
+// The lanes that end where this one starts, likewise.
+pub fn Network.lanes_before(self, lane: Size) -> List<Size> {
+  claim every other in result {
+    other < @lanes.size and @lanes[other].end == @lanes[lane].start
+  }
+
+  claim every number, other in @lanes {
+    if other.end == @lanes[lane].start { result.has(number) }
+  }
+
+  @junctions.value_at(@lanes[lane].start).map(opposite)
+}
+
 pub fn fits(vehicle: Vehicle, segment: Segment) -> Bool {
   limit = segment.max_height_cm else return true
   vehicle.height_cm <= limit

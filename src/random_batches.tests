@@ -8,7 +8,7 @@ import ./model {
 import ./model_matches { ways }
 import ./model_report { Expected, ExpectedArea }
 import ./random_maps {
-  any_batch, batch_on_main_roads, crowded, edited, partly_redrawn, with_moved_ends,
+  any_batch, batch_on_main_roads, batch_on_turns, crowded, edited, partly_redrawn, with_moved_ends,
   with_other_rules, with_renamed_junction, worked_on,
 }
 import ./road_map { RoadMap, Segment }
@@ -16,7 +16,8 @@ import ./vehicles { Vehicle }
 
 // ## The comparison
 
-fn check_roads(found: ForVehicle, past: Inheritance, was: [Fate], now: [Fate]) {
+fn check_roads(found: ForVehicle, before: RoadMap, after: RoadMap, was: [Fate], now: [Fate]) {
+  past = inherit(before, after, was)
   (was_connected, is_connected) = (connected(past.fates), connected(now))
   (old_traps, new_traps) =
     (traps(was), traps(now).filter(drive => not traps(past.fates).has(drive)))
@@ -44,7 +45,15 @@ fn check_roads(found: ForVehicle, past: Inheritance, was: [Fate], now: [Fate]) {
 
     is_newly_disconnected =
       not is_connected.has(id) and (was_connected.has(id) or not past.old_ids.has(id))
-    expect is_newly_disconnected or new_traps.any(drive => drive.id == id)
+    has_new_turn = traps(now).any(
+      trap => trap.id == id and now.any(from => {
+        from.gets_in
+          and from.gets_out
+          and may_follow(after, found.vehicle, from.drive, trap)
+          and not may_follow(before, found.vehicle, from.drive, trap)
+      })
+    )
+    expect is_newly_disconnected or new_traps.any(drive => drive.id == id) or has_new_turn
   }
 }
 
@@ -79,7 +88,7 @@ test "random batches agree with the model" {
     all = findings.assess(before, after)
     for found in all.vehicles {
       (was, now) = (fates(before, found.vehicle), fates(after, found.vehicle))
-      check_roads(found, inherit(before, after, was), was, now)
+      check_roads(found, before, after, was, now)
       check_addresses(found, before, after, connected(was), connected(now))
     }
 
@@ -94,8 +103,13 @@ test "random batches agree with the model" {
 test "every area, its problem and its addresses are exactly what the model expects" {
   set_time_limit(120s)
   var rng = random.new(5), seen = Map<Problem, Int>(), moved = 0
-  for i in 0..7000 {
-    (before, after) = if i < 4000 { any_batch(edit rng) } else { batch_on_main_roads(edit rng) }
+  for i in 0..11_000 {
+    (before, after) = match i {
+      0..=3999 => any_batch(edit rng)
+      4000..=6999 => batch_on_main_roads(edit rng)
+      else => batch_on_turns(edit rng)
+    }
+
     all = findings.assess(before, after)
     expected = Vehicle.all.map(vehicle => model_report.report(before, after, vehicle))
     expect all.vehicles.map(without_boundaries) == expected
@@ -343,4 +357,18 @@ test "a new turn into a trap is reported, however its roads are redrawn or its j
   }
 
   expect into_old_trap > 200
+}
+
+test "a batch that redraws roads and keeps their ids and rules opens no turn" {
+  set_time_limit(120s)
+  var rng = random.new(14), with_old_trap = 0
+  for _ in 0..3000 {
+    before = with_other_rules(edit rng, crowded(edit rng))
+    after = partly_redrawn(edit rng, before, must_keep_ids: true)
+    if not keeps_main_network(before, after) { continue }
+    expect findings.assess(before, after).vehicles.all(found => found.areas.is_empty())
+    if not traps(fates(before, :car)).is_empty() { with_old_trap += 1 }
+  }
+
+  expect with_old_trap > 500
 }

@@ -154,9 +154,22 @@ pub fn with_other_rules(edit rng: random.Rng, roads: RoadMap) -> RoadMap {
   for from in all {
     for onto in all {
       if onto.from != from.to or rng.below(6) > 0 { continue }
-      kind: RuleKind = if rng.below(6) == 0 { :only } else if from.id == onto.id { :turnaround } else { :ban }
+      kind: RuleKind = if rng.below(6) == 0 {
+        :only
+      } else if from.id == onto.id {
+        :turnaround
+      } else {
+        :ban
+      }
+
       id = "{from.id}:{from.to}:{onto.id}"
-      ruled.turn_rules[id] = TurnRule { id, kind, from_segment: from.id, via: from.to, to_segment: onto.id }
+      ruled.turn_rules[id] = TurnRule {
+        id,
+        kind,
+        from_segment: from.id,
+        via: from.to,
+        to_segment: onto.id,
+      }
     }
   }
 
@@ -255,6 +268,12 @@ pub fn batch_on_main_roads(edit rng: random.Rng) -> (RoadMap, RoadMap) {
   for _, edit road in before.segments { road.is_main = road.is_main or rng.below(2) == 0 }
   for _, edit road in after.segments { road.is_main = road.is_main or rng.below(2) == 0 }
   (before, after)
+}
+
+// The same, with other turn rules on each map.
+pub fn batch_on_turns(edit rng: random.Rng) -> (RoadMap, RoadMap) {
+  (before, after) = any_batch(edit rng)
+  (with_other_rules(edit rng, before), with_other_rules(edit rng, after))
 }
 
 // Of two maps that get these, each address may be on either or both, and may have moved.

@@ -1,0 +1,102 @@
+// A turn is opened if a batch permits it where its two lanes were open and met, but it wasn't
+// permitted. That's a new way into a trap, though no road's standing has to change.
+import ./comparison { Survey }
+import ./fairness
+import ./network { opposite, segment_of }
+import ./redrawing { Lineage, Origin }
+
+// Whether an opened turn leads from a connected lane into this one.
+pub fn lead_into(onto: Size, before: Survey, after: Survey, lineage: Lineage) -> Bool {
+  proved require lineage.respects(before.roads, after.roads) and onto < after.roads.lanes.size
+  claim if fairness.has_lifted_rule(onto, before, after) { result }
+  claim if result { fairness.has_new_turn(onto, before, after) }
+
+  after.roads.lanes_before(onto).any(from => {
+    after.reach.standings[from] is :connected
+      and after.roads.may_turn(after.vehicle, from, onto)
+      and was_forbidden(from, onto, before, after, lineage)
+  })
+}
+
+// Whether a turn wasn't permitted, by any match of its two lanes with old ones that were open and
+// met.
+fn was_forbidden(from: Size, onto: Size, before: Survey, after: Survey, lineage: Lineage) -> Bool {
+  proved require lineage.respects(before.roads, after.roads)
+    and from < after.roads.lanes.size
+    and onto < after.roads.lanes.size
+    and after.roads.lanes[from].end == after.roads.lanes[onto].start
+
+  // A turn whose roads stay in place is compared with itself.
+  claim every first in 0..before.roads.lanes.size {
+    every second in 0..before.roads.lanes.size {
+      if before.roads.is_same_lane(first, after.roads, from)
+          and before.roads.is_same_lane(second, after.roads, onto) {
+        result == fairness.is_barred(before, first, second)
+      }
+    }
+  }
+
+  turn = Turn {
+    from,
+    is_u_turn: onto == opposite(from),
+    is_along_chain: lineage.tangles.of_piece[segment_of(from)] is not none
+      and not before.roads.junctions.has(after.roads.end_name(from)),
+  }
+
+  prove every first in 0..before.roads.lanes.size {
+    every second in 0..before.roads.lanes.size {
+      if before.roads.is_same_lane(first, after.roads, from)
+          and before.roads.is_same_lane(second, after.roads, onto) {
+        turn.is_just(first, second, before, lineage)
+          and lineage.origins[onto] == [Origin.lane(second)]
+      }
+    }
+  }
+
+  // If `onto` may be new or moved, it's a new trap anyway, so only its old lanes matter.
+  lineage.origins[onto].any(
+    origin => origin is :lane(second) and turn.was_forbidden_onto(second, before, lineage)
+  )
+}
+
+// A turn after the batch. It's along a chain if it's at a junction that splits a redrawn road.
+data Turn { from: Size, is_u_turn: Bool, is_along_chain: Bool }
+
+spec fn Turn.is_just(self, first: Int, second: Int, before: Survey, lineage: Lineage) -> Bool {
+  lineage.origins[@from] is [:lane(was)]
+    and was == first
+    and before.roads.lanes[first].end == before.roads.lanes[second].start
+    and (first / 2 == second / 2) == @is_u_turn
+    and not @is_along_chain
+}
+
+fn Turn.was_forbidden_onto(self, second: Size, before: Survey, lineage: Lineage) -> Bool {
+  require @from < lineage.origins.size, second < before.roads.lanes.size
+  require lineage.tangles.of_road.size == before.roads.segments.size
+  claim every first in 0..before.roads.lanes.size {
+    if @is_just(first, second, before, lineage) {
+      result == fairness.is_barred(before, first, second)
+    }
+  }
+
+  (roads, vehicle) = (before.roads, before.vehicle)
+  roads.is_open(vehicle, second) and roads.lanes_before(second).any(first => {
+    roads.is_open(vehicle, first)
+      and @may_be_from(first, lineage)
+      // Two roads that fit the same old ones can't both be one of them.
+      and (second == opposite(first)) == @is_u_turn
+      // Nobody could turn around partway along a road, whatever they could do at its end.
+      and ((@is_u_turn and @is_along_chain) or not roads.may_turn(vehicle, first, second))
+  })
+}
+
+fn Turn.may_be_from(self, old_lane: Size, lineage: Lineage) -> Bool {
+  lineage.origins[@from].any(origin => match origin {
+    :lane(was) => was == old_lane
+    :moved(road) => road == segment_of(old_lane)
+
+    // Where a chain ends, its other origins say which of the tangle's roads it fits.
+    :tangle(label) => @is_along_chain and lineage.tangles.of_road[segment_of(old_lane)] == label
+    :new => false
+  })
+}
