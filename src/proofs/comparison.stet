@@ -20,6 +20,7 @@ proof fn avoiding_is_fair(before: Survey, after: Survey, lineage: Lineage, is_ol
   claim every lane in 0..is_old_trap.size {
     if fairness.is_reached(after, lane, is_old_trap) { fairness.is_reached(after, lane, certain) }
   } by {
+    // The certain old traps are among those that count.
     fewer_avoided(after, certain, is_old_trap, lane)
   }
 
