@@ -185,6 +185,7 @@ Also only tested:
 
 test/largest_map.py runs the built server on a map at its limits, where a check takes under 2 s and
 the server about 470 MB. test/largest_redrawing.py splits every road of a map, up to the same limit.
+test/largest_old_traps.py opens thousands of turns on such a map, and severs it, in about 2 s each.
 test/busy_server.py makes the longest writes among short ones, which may wait a few seconds for them.
 slow/worst_maps.py tries the costliest maps, which take 5 s and 1.2 GB.
 A server runs four checks at once, and the accounts that are waiting for one take turns.
