@@ -1,19 +1,10 @@
 # Notes
 
 ## Open questions
-- **Should roads that are merged, or whose junctions are renamed, count as redrawn?** They don't. So a
-  close that's merged under a new id as it's cut off is `unreachable`, and needs no exception. And an
-  old trap is blamed on a batch that renames both of its junctions, or merges its start into another.
-- **Should a batch be able to say which road a piece comes from?** Where several matches fit, rule 8
-  outranks rule 9, so an old problem can be blamed on the batch. And two roads between the same
-  junctions that swap their restrictions as both get new ids look as if they were only renamed.
-- **Should extending an old trap into an area that had no way in or out need an exception?** It doesn't.
-- **What should a new road be called if only an old trap leads to it?** If it joins a connected road that
-  can't turn into it, it's listed as `unreachable`, though a driver who is in the old trap can get there.
-- **Should an area name the batch's restrictions that aren't on its boundary?** It doesn't. If a ban shuts
-  one direction of a road that stays connected, and so cuts off another road, no area lists that ban.
-- **Should there be a limit on what an editor stores?** There's none, and batches and reports are kept
-  for good. A batch of two bans can have a report that lists the whole map, once for each class.
+- **Should letting drivers onto a road that could already turn into an old trap need an exception?** It
+  doesn't, since no turn into the trap is opened. That includes a batch that makes the road two-way or
+  high enough, and lifts a ban from it into the trap as well, because that direction wasn't open before.
+  Rule 11 could be read to cover these.
 
 ## Rules that must always hold
 1. A road counts as connected only if a vehicle can both reach it and leave it by permitted turns.
@@ -31,7 +22,8 @@
     is never released without an exception, however old the trap is.
 12. A batch that leaves an old trap and the ways into it as they were is never blamed for it.
 
-The open questions have the cases where rules 8 and 9 aren't kept.
+The owner has accepted the limits on rules 8 to 12 that README.md gives, under "Splitting and renaming
+roads" and "Limits".
 
 ## Other rules
 - For each class, the main network is the set of roads that it can drive around and between, there and
@@ -73,6 +65,7 @@ The open questions have the cases where rules 8 and 9 aren't kept.
   including a height limit that another batch has set since.
 - A segment can't be removed while an address or a turn rule names it, and can't start where it ends.
 - A batch has one report for each version of the map, so a recheck on the same version changes nothing.
+  That holds even if the service's rules have changed since. Submit the batch again for a new verdict.
 - A repeat under an `Idempotency-Key` gets 409 `already_done` if its first reply was over 1 MiB.
 - An exception covers all the traps in one report, and can't be edited or withdrawn.
 - An account has one role. Admins manage accounts and may read, but can't submit or release.

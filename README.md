@@ -94,7 +94,7 @@ Areas are listed in that order for each class, except that a `severed` one keeps
 
 An area's `boundary` lists what stops drivers from crossing it: a `turn_rule`, a `one_way`, a
 `height_limit`, `no_turning_place` or a `removed_segment`. A report's `address_count` counts an address
-once, however many classes lose it. NOTES.md has the finer rules and the limits.
+once, however many classes lose it. NOTES.md has the finer rules and the largest sizes.
 
 An old trap isn't reported again, unless the batch *opens* a turn into it. That is, it permits a turn
 whose two directions were both open to the class and met, but which wasn't permitted. If the turn is from
@@ -124,7 +124,26 @@ from each old junction as far as a fork where they part, and the first of these 
 
 A piece is judged by the strictest match that fits it. That errs toward needing an exception, and can
 blame a batch for an old problem. To avoid it, let a piece keep the old id, and join the pieces to each
-other in a later batch. A split or a rename can also tip the choice of main network (see NOTES.md).
+other in a later batch.
+
+## Limits
+
+- The main network is chosen by a count of main segments, and then by id, so a split or a rename can tip
+  the choice. The report goes by the map as it would be released.
+- Roads that are merged, or whose junctions are renamed, aren't redrawn. So a road that's merged under a
+  new id as it's cut off is `unreachable`, even if it was main, and a ban that's lost in the merge opens no
+  turn. An old trap is blamed on a batch that renames both of its junctions, or merges its start into another.
+- A batch can't say which road a piece comes from, except by keeping its id. Two roads between the same
+  junctions that swap their restrictions as both get new ids look as if they were only renamed.
+- A new road that only joins the junction where an old trap begins opens no turn, and isn't reported.
+- Extending an old trap into an area that had no way in or out isn't a new trap, since whoever gets there
+  was trapped already.
+- A new road that only an old trap leads to is `unreachable` if it joins a connected road that can't turn
+  into it, though a driver in the old trap can get there.
+- An area lists only the restrictions on its boundary. If a ban shuts one direction of a road that stays
+  connected, and so cuts off another road, no area lists that ban.
+- There's no limit on what an editor stores, and batches and reports are kept for good. A batch of two
+  bans can have a report that lists the whole map, once for each class.
 
 ## What's proved, and what's tested
 

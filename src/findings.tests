@@ -330,8 +330,8 @@ fn one_sided(id: Str) -> List<Change> {
   ]
 }
 
-// ## Open questions
-// NOTES.md asks the owner about each of these. They show what happens today.
+// ## Limits
+// README.md gives each of these.
 
 test "an old trap is blamed on a batch that renames both of its junctions" {
   renamed = [main_road("m1", "A", "B2"), main_road("m2", "B2", "C")]
@@ -345,6 +345,16 @@ test "merging two roads under a new id, as they're cut off, spares an exception"
   expect of_batch(roads, [remove_segment("c1")]).areas_of(:car) == ["isolated c2 c3 ()"]
   expect of_batch(roads, replacing(["c1", "c2", "c3"], [street("c", "P", "R")])).areas_of(:car)
     == ["unreachable c ()"]
+}
+
+test "a merged road is a new one, so it wasn't main and had no bans" {
+  longer = high_street(district() + [main_road("elm-2", "P", "R")])
+  expect of_batch(longer, replacing(["gate", "elm", "elm-2"], [main_road("e", "G", "R")]))
+    .has_areas(["unreachable e exit oak (1)"])
+
+  roads = high_street(banned_trap() + [main_road("m0", "Z", "A")])
+  expect of_batch(roads, replacing(["m0", "m1"], [remove_rule("r"), main_road("m", "Z", "B")]))
+    .is_clean()
 }
 
 test "an old trap may be extended into an area that had no way in or out" {
