@@ -105,8 +105,8 @@ a connected direction, the road that it leads into is `trapped`, and the rest of
 A road is *redrawn* when a batch replaces it, between its same two junctions, by one segment, or by a
 chain of segments through junctions that the batch adds. One piece may keep the old id, or none. Each
 piece is judged, in each direction and for each class, by how the old road stood before the batch, even
-if it has other restrictions or another road joins the chain. That goes for whether it was main, and
-for its turns, so a ban has to be put back on the piece. Areas name the pieces by their new ids.
+if it has other restrictions or another road joins the chain. Areas name the pieces by their new ids.
+The old road also says whether a piece was main, and which turns it had, so a ban has to be put back.
 
 A road isn't redrawn if it stays in place, if either of its junctions is renamed, if it's merged with
 the next road, or if the new route goes through a junction that was already on the map. Nor is it if one
@@ -153,8 +153,8 @@ Proved of the findings for any two maps, before and after a batch, and for every
 - Exploring starts from one main road. A direction of a road is connected just if it's open, and permitted
   turns lead to it from there, and from it back again. Choosing that main road is only tested.
 - A road that stays in place is in an area if it loses its connection. Otherwise it's in one only for a
-  direction that has become a trap, or an old trap with a turn into it from a connected direction that
-  wasn't there or wasn't permitted. One whose direction was connected and is now a trap is `trapped`.
+  direction that has become a trap, or for an old trap whose turns from connected directions aren't all
+  in place and permitted before. One whose direction was connected and is now a trap is `trapped`.
 - An opened turn from a connected direction into a trap makes that road `trapped`, if both roads stay in
   place. Finding the opened turns of roads that are redrawn or moved is only tested.
 - A trap that a connected direction turns into is `trapped`, however roads are matched, unless it was a
@@ -162,14 +162,16 @@ Proved of the findings for any two maps, before and after a batch, and for every
 - Given the matches that fit a road, it's reported if any was connected and it no longer is, and then
   needs an exception if it's open and has no way out. Its trap is reported if a match was connected in
   that direction, or wasn't a trap and a driver can get there without going through one that was. If
-  every match was disconnected, it's blamed only for a trap that may be new or have a new turn into it. Finding the matches for a
-  road that doesn't stay in place is only tested. So is that its two directions have the same ones, and
-  that a piece at a fork counts as connected if a road that overlaps there was.
+  every match was disconnected, it's blamed only for a trap that may be new, or for a turn into one from
+  a connected direction. Some match has to make that an opened turn, unless it's a U-turn at an added
+  junction, or is from a road that's moved or forks. Finding the matches for a road that doesn't stay in
+  place is only tested. So is that its two directions have the same ones, and that a piece at a fork
+  counts as connected if a road that overlaps there was.
 - A main road that stays in place and isn't too low, and loses its connection, is in an area that needs
-  an exception, whichever roads are the main network afterward. An area with no way in is `severed` just
-  if it holds a road that isn't too low, and that one match makes both main and connected before.
+  an exception, whichever roads are the main network afterward. An area is `severed`, and not
+  `unreachable`, just if it holds a road that isn't too low, and that one match makes main and connected.
 - A report needs an exception just if it has a `trapped`, an `isolated` or a `severed` area. A road is only
-  in one of the first two for such a trap, or for being open with no way out.
+  in one of the first two for a trap that may be new, for such a turn, or for being open with no way out.
 - An address is counted just if no entrance is connected, and it either had one that was, or is new and
   has one in an area. It's listed once for each class that loses it, and is in the total once. Which
   area lists it is only tested.

@@ -60,7 +60,7 @@ pub spec fn is_new_trap(lane: Int, before: Survey, after: Survey, lineage: Linea
 }
 
 // Whether a lane is a trap that the matches don't all make old, or an extension of an old one,
-// or one with a new turn into it.
+// or one that an opened turn may lead into.
 pub spec fn may_be_new_trap(lane: Int, before: Survey, after: Survey, lineage: Lineage) -> Bool {
   has_new_way_in = is_reached(after, lane, certain_old_traps(before, after, lineage))
   may_be_new = any origin in lineage.origins[lane] {
@@ -69,7 +69,44 @@ pub spec fn may_be_new_trap(lane: Int, before: Survey, after: Survey, lineage: L
       or (has_new_way_in and not stood(before, origin, :trap))
   }
 
-  after.reach.standings[lane] is :trap and (may_be_new or has_new_turn(lane, before, after))
+  after.reach.standings[lane] is :trap
+    and (may_be_new or may_have_opened_turn(lane, before, after, lineage))
+}
+
+pub spec fn may_have_opened_turn(
+  onto: Int,
+  before: Survey,
+  after: Survey,
+  lineage: Lineage,
+) -> Bool {
+  has_new_turn(onto, before, after) and any from in 0..after.roads.lanes.size {
+    is_way_in(after, from, onto) and may_be_opened(from, onto, before, after, lineage)
+  }
+}
+
+// Whether some match makes a turn one that was barred. So may a U-turn at a junction that the batch
+// added, and a turn from a road that's moved, or whose chain forks.
+pub spec fn may_be_opened(
+  from: Int,
+  onto: Int,
+  before: Survey,
+  after: Survey,
+  lineage: Lineage,
+) -> Bool {
+  junction = after.roads.junctions.key_at(after.roads.lanes[from].end)
+  (from / 2 == onto / 2 and not before.roads.junctions.has(junction))
+    or any origin in lineage.origins[onto] {
+      origin is :lane(second) and may_be_barred(lineage.origins[from], second, before)
+    }
+}
+
+pub spec fn may_be_barred(origins: [Origin], second: Int, before: Survey) -> Bool {
+  any origin in origins {
+    origin is :moved(_) | :tangle(_)
+      or (origin is :lane(first)
+        and is_barred(before, first, second)
+        and before.roads.lanes[first].end == before.roads.lanes[second].start)
+  }
 }
 
 // Whether a segment is high enough, and some road that it fits was both main and connected.

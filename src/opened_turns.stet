@@ -9,7 +9,7 @@ import ./redrawing { Lineage, Origin }
 pub fn lead_into(onto: Size, before: Survey, after: Survey, lineage: Lineage) -> Bool {
   proved require lineage.respects(before.roads, after.roads) and onto < after.roads.lanes.size
   claim if fairness.has_lifted_rule(onto, before, after) { result }
-  claim if result { fairness.has_new_turn(onto, before, after) }
+  claim if result { fairness.may_have_opened_turn(onto, before, after, lineage) }
 
   after.roads.lanes_before(onto).any(from => {
     after.reach.standings[from] is :connected
@@ -25,6 +25,8 @@ fn was_forbidden(from: Size, onto: Size, before: Survey, after: Survey, lineage:
     and from < after.roads.lanes.size
     and onto < after.roads.lanes.size
     and after.roads.lanes[from].end == after.roads.lanes[onto].start
+
+  claim if result { fairness.may_be_opened(from, onto, before, after, lineage) }
 
   // A turn whose roads stay in place is compared with itself.
   claim every first in 0..before.roads.lanes.size {
@@ -62,6 +64,7 @@ fn was_forbidden(from: Size, onto: Size, before: Survey, after: Survey, lineage:
 // A turn after the batch. It's along a chain if it's at a junction that splits a redrawn road.
 data Turn { from: Size, is_u_turn: Bool, is_along_chain: Bool }
 
+// Whether it fits that old turn and no other.
 spec fn Turn.is_just(self, first: Int, second: Int, before: Survey, lineage: Lineage) -> Bool {
   lineage.origins[@from] is [:lane(was)]
     and was == first
@@ -73,6 +76,10 @@ spec fn Turn.is_just(self, first: Int, second: Int, before: Survey, lineage: Lin
 fn Turn.was_forbidden_onto(self, second: Size, before: Survey, lineage: Lineage) -> Bool {
   require @from < lineage.origins.size, second < before.roads.lanes.size
   require lineage.tangles.of_road.size == before.roads.segments.size
+  claim if result and not (@is_u_turn and @is_along_chain) {
+    fairness.may_be_barred(lineage.origins[@from], second, before)
+  }
+
   claim every first in 0..before.roads.lanes.size {
     if @is_just(first, second, before, lineage) {
       result == fairness.is_barred(before, first, second)
