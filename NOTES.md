@@ -22,8 +22,7 @@
     is never released without an exception, however old the trap is.
 12. A batch that leaves an old trap and the ways into it as they were is never blamed for it.
 
-The owner has accepted the limits on rules 8 to 12 that README.md gives, under "Splitting and renaming
-roads" and "Limits".
+README.md has the cases where rules 8 to 12 aren't kept, under "Splitting and renaming roads" and "Limits".
 
 ## Other rules
 - For each class, the main network is the set of roads that it can drive around and between, there and
