@@ -1,10 +1,10 @@
 # Notes
 
 ## Open questions
-- **Should letting drivers onto a road that could already turn into an old trap need an exception?** It
-  doesn't, since no turn into the trap is opened. That includes a batch that makes the road two-way or
-  high enough, and lifts a ban from it into the trap as well, because that direction wasn't open before.
-  Rule 11 could be read to cover these.
+- **Should an address that's counted outside the areas that need an exception stop one from carrying
+  over?** It doesn't, since covering goes by what each area lists. So an exception still carries if a new
+  address has entrances in an `unreachable` area and a `severed` one, and is listed in the first. It also
+  does if an address joins `moved_addresses`, even on an old trap. Rule 14 could be read to cover these.
 
 ## Rules that must always hold
 1. A road counts as connected only if a vehicle can both reach it and leave it by permitted turns.
@@ -21,6 +21,11 @@
 11. A batch that lifts a restriction on a turn, and so lets drivers on a connected road turn into a trap,
     is never released without an exception, however old the trap is.
 12. A batch that leaves an old trap and the ways into it as they were is never blamed for it.
+13. A release never replaces or removes an item that another release touched after the batch's base
+    version, even when requests race.
+14. An exception never lets a batch through with a trapped, isolated or severed road or address that its
+    reviewer wasn't shown, for that batch, class and problem.
+15. `since` never hides a road or an address that its report didn't list for that class and problem.
 
 README.md has the cases where rules 8 to 12 aren't kept, under "Splitting and renaming roads" and "Limits".
 
@@ -61,12 +66,17 @@ README.md has the cases where rules 8 to 12 aren't kept, under "Splitting and re
 - A redrawn road isn't a `removed_segment`, except at a junction that fewer chains leave than the
   roads that they fit.
 - Changes apply in order, and only the result has to fit together. A `put` replaces the whole item,
-  including a height limit that another batch has set since.
+  including a height limit that was set by the batch's base version.
+- A conflict lasts for as long as its batch is open, even if a later release puts the old value back.
+- A submission or a recheck looks for conflicts on the version of the map that it checks. If a release
+  overtakes it, its report is saved and is stale, and the next recheck finds any conflict.
 - A segment can't be removed while an address or a turn rule names it, and can't start where it ends.
 - A batch has one report for each version of the map, so a recheck on the same version changes nothing.
   That holds even if the service's rules have changed since. Submit the batch again for a new verdict.
 - A repeat under an `Idempotency-Key` gets 409 `already_done` if its first reply was over 1 MiB.
 - An exception covers all the traps in one report, and can't be edited or withdrawn.
+- An exception is only carried as a report is made, so a report that was saved without one isn't given
+  one by another recheck. Reports are earlier or later by their versions of the map.
 - An account has one role. Admins manage accounts and may read, but can't submit or release.
 - A replaced token is refused at once, but a request that's already under way may finish.
 - Account 1's only token is `ADMIN_TOKEN`, so asking to replace it gets 409 `token_is_setting`.
