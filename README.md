@@ -135,6 +135,9 @@ other in a later batch.
   turn. An old trap is blamed on a batch that renames both of its junctions, or merges its start into another.
 - A batch can't say which road a piece comes from, except by keeping its id. Two roads between the same
   junctions that swap their restrictions as both get new ids look as if they were only renamed.
+- Only an opened turn counts as a lifted restriction. Letting drivers onto a road that could already turn
+  into an old trap opens no turn, and nor does lifting a ban from a direction that was closed. So neither
+  needs an exception.
 - A new road that only joins the junction where an old trap begins opens no turn, and isn't reported.
 - Extending an old trap into an area that had no way in or out isn't a new trap, since whoever gets there
   was trapped already.
