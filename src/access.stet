@@ -98,7 +98,7 @@ pub type Batches {}
 
 Batches is tables.Shared {
   name = "batch"
-  fixed = ["changes", "editor_id"]
+  fixed = ["changes", "base_version", "editor_id"]
 }
 
 pub fn batches() -> sql.Rows<Batches> { Batches.rows().read_only() }

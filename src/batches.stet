@@ -33,6 +33,7 @@ pub data Batch is Json {
   id: Int,
   title: Text,
   status: Status,
+  base_version: Int,  // The version of the map that it was written against.
   editor_id: Int,
   submitted_at: Moment,
   reviewer_id: Int?,
@@ -51,7 +52,8 @@ pub Batch is row_ids.Searchable {
 
 type Title = Text where 1 <= it.char_count() <= 200
 type Changes = List<Change> where not it.is_empty(), "can't be empty"
-data NewBatch is Json { title: Title, changes: Changes }
+type Version = Int where it >= 0
+data NewBatch is Json { title: Title, changes: Changes, base_version: Version? = none }
 
 // Each assessment holds its own copy of the map, so only a few run at once. The rest wait, and
 // their accounts take turns.
@@ -61,9 +63,18 @@ data Assessment { map_version: Int, found: Frozen<Findings> }
 
 // This runs before the transaction that saves it, so that exploring a large map doesn't hold a
 // connection. If a release comes in between, the report is saved all the same, and is out of date.
-fn assess(request: http.Request, changes: [Change]) -> Assessment {
+// `admit` may refuse the batch first, and sees the same version of the map as the assessment.
+fn assess(
+  request: http.Request,
+  changes: [Change],
+  admit: fn(edit Tx) fails error.Error,
+) -> Assessment {
   slots.run_when_free("assessments", () => max_assessments, forever, () => {
-    live = db.snapshot(tx => live_map.load(edit tx))
+    live = db.snapshot(tx => {
+      admit(edit tx)
+      live_map.load(edit tx)
+    })
+
     request.compute(() => assess_on(live, changes))
   }) else fail error.new(503, "Too many batches are waiting to be checked.")
 }
@@ -95,16 +106,23 @@ fn assess_new_batch(
   request: http.Request,
   take new: NewBatch,
 ) -> (NewBatch, Assessment) {
-  assessment = assess(request, new.changes)
+  assessment = assess(request, new.changes, tx => {
+    base_version = new.base_version else return
+    if base_version > live_map.version(edit tx) {
+      fail error.new(422, "The map hasn't reached that version.", code: "unknown_version")
+    }
+  })
+
   (new, assessment)
 }
 
 fn save_new_batch(editor: Editor, edit tx: Tx, assessed: (NewBatch, Assessment)) -> Created<Batch> {
   (new, assessment) = assessed
   changes: json.AsText<List<Change>> = json.AsText(new.changes)
+  base_version = new.base_version else assessment.map_version
   id = row.required(tx.execute_one<Int>("""
-    insert into {access.batches_to_submit(editor)} (title, changes, editor_id)
-    values ({new.title}, {changes}, {editor.id}) returning id
+    insert into {access.batches_to_submit(editor)} (title, changes, base_version, editor_id)
+    values ({new.title}, {changes}, {base_version}, {editor.id}) returning id
     """))
   reports.save(edit tx, id, assessment.map_version, assessment.found)
   Created(find(edit tx, id))
@@ -121,7 +139,7 @@ fn assess_again(
     changes_of(edit tx, id)
   })
 
-  (id, assess(request, changes))
+  (id, assess(request, changes, tx => check_open(edit tx, id)))
 }
 
 fn save_recheck(_: SignedIn<Text>, edit tx: Tx, assessed: (Int, Assessment)) -> Batch {

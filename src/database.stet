@@ -134,5 +134,15 @@ pub Migrations is db.Schema {
         alter table account add check (id <> 1 or token_hash is null)
         """,
     ),
+    db.step("add_base_version", "alter table batch add column base_version bigint"),
+    db.step(
+      "fill_base_version",
+      "update batch set base_version = (select min(map_version) from report where batch_id = batch.id)",
+    ),
+    // An older build ignores base versions, so it has to be stopped first, and can't start again.
+    db.step(
+      "require_base_version",
+      "alter table batch alter base_version set not null, add check (base_version >= 0)",
+    ).block_rollback(),
   ]
 }

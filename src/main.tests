@@ -2,6 +2,7 @@
 import json
 import keys { FakeKeys }
 import random
+import sql
 import tasks
 import server/access_test { Customer }
 import server/db { Schema }
@@ -13,8 +14,9 @@ import ./model_report
 import ./random_maps
 import ./road_map { Address, Change, OnSegment, Removal, RoadMap, Segment, TurnRule }
 import ./sample_maps {
-  banned_trap, build_high_street, build_town, district, elm_in_four, house, limit_height, no_entry,
-  no_exit, one_way, remove_rule, remove_segment, street, turn_rule,
+  banned_trap, build_high_street, build_town, district, elm_in_four, house, lift_limit,
+  limit_height, link_and_close, no_entry, no_exit, one_way, remove_address, remove_rule,
+  remove_segment, street, turn_rule,
 }
 
 with scenarios
@@ -361,6 +363,99 @@ fn force_release() {
       "update batch set status = 'released', released_version = 2, reviewer_id = 3 where id = 2"
     )
   )
+}
+
+// ## Base versions and conflicts
+
+// Gives the scene an editor and a reviewer, who have released the high street and its side roads as
+// version 1.
+fn with_close(scene: fn(TestClient, TestClient)) {
+  with_server(() => {
+    (ed, rita) = (add_account("ed", :editor), add_account("rita", :reviewer))
+    _ = publish(ed, rita, build_high_street() + link_and_close())
+    scene(ed, rita)
+  })
+}
+
+// Submits a batch and releases it, and returns its id.
+fn publish(editor: TestClient, reviewer: TestClient, changes: [Change]) -> Int {
+  released = release(reviewer, submit(editor, changes))
+  expect released.status() == 200
+  released.int_at("id")
+}
+
+fn submit_against(editor: TestClient, base_version: Int, changes: [Change]) -> Reply {
+  body = json.object().put("title", "An edit").put("base_version", base_version)
+  editor.post("/batches", body.put("changes", changes).finish())
+}
+
+test "a batch's base version is any that the map has had, and never changes" {
+  with_close((ed, rita) => {
+    ash = [street("ash", "C", "Z")]
+    batches = [submit(ed, ash), submit_against(ed, 1, ash), submit_against(ed, 0, ash)]
+    expect batches.map(batch => batch.int_at("base_version")) == [1, 1, 0]
+
+    future = submit_against(ed, 2, ash)
+    expect future.status() == 422 and future.text_at("code") == "unknown_version"
+    expect submit_against(ed, -1, ash).status() == 400
+
+    _ = publish(ed, rita, [house("2", ["c2"])])
+    expect batches.map(batch => recheck(ed, batch).int_at("base_version")) == [1, 1, 0]
+    expect base_versions(ed) == [0, 1, 1, 0, 1]
+  })
+}
+
+fn base_versions(client: TestClient) -> List<Int> {
+  listed = client.get("/batches")
+  List.filled_by(listed.int_at("items.size"), i => listed.int_at("items.{i}.base_version"))
+}
+
+// Starts on rows that were saved before batches had base versions. Batch 2 was submitted on
+// version 1, and has report 5 from a recheck after batches 3 and 4 were released.
+fn with_old_rows(scene: fn(TestClient, TestClient)) {
+  rule = turn_rule("r", :turnaround, "c1", "P", "c1")
+  added = [street("ash", "C", "Z"), rule, house("0", ["c1"])]
+  removed = [remove_segment("ash"), remove_rule("r"), remove_address("0")]
+  inserts: List<Sql> = [
+    old_batch(build_high_street() + link_and_close() + added + removed),
+    old_batch(late_edit()),
+    old_batch(first_rival()),
+    old_batch(second_rival()),
+    """
+      insert into report (batch_id, map_version, needs_exception, address_count)
+      values (1, 0, false, 0), (2, 1, false, 0), (3, 1, false, 0), (4, 2, false, 0), (2, 3, false, 0)
+      """,
+    """
+      update batch set status = 'released', reviewer_id = 1, released_version = map_version + 1
+      from report where batch_id = batch.id and batch.id <> 2
+      """,
+    """
+      insert into segment values
+        ('m1', 'A', 'B', false, true, null), ('m2', 'B', 'C', false, true, null),
+        ('m3', 'C', 'D', false, true, null), ('link', 'B', 'C', false, false, null),
+        ('c1', 'B', 'P', false, false, null), ('c2', 'P', 'Q', false, false, 420)
+      """,
+    "insert into address values ('1', array['c1'])",
+  ]
+
+  test_db.run(main, database.Migrations.steps[..13], inserts: inserts, () => {
+    scene(add_account("ed", :editor), add_account("rita", :reviewer))
+  })
+}
+
+fn old_batch(changes: [Change]) -> Sql {
+  "insert into batch (title, changes, editor_id) values ('An edit', {json.encode(changes)}, 1)"
+}
+
+fn late_edit() -> List<Change> {
+  [house("1", ["c2"]), limit_height("link", 450), limit_height("c2", 450)]
+}
+
+fn first_rival() -> List<Change> { [limit_height("link", 420), house("1", ["c1"])] }
+fn second_rival() -> List<Change> { [lift_limit("link"), limit_height("c2", 420)] }
+
+test "a batch that was already saved is based on its first report's version" {
+  with_old_rows((ed, _) => { expect base_versions(ed) == [0, 1, 1, 2] })
 }
 
 // ## Roles and failures

@@ -1,5 +1,7 @@
 // Short ways to write maps in tests.
-import ./road_map { Address, Change, HeightLimit, Removal, RoadMap, RuleKind, Segment, TurnRule }
+import ./road_map {
+  Address, Change, HeightLimit, OnSegment, Removal, RoadMap, RuleKind, Segment, TurnRule,
+}
 
 pub fn street(id: Str, from: Str, to: Str) -> Change { :put_segment(Segment { id, from, to }) }
 
@@ -13,6 +15,8 @@ pub fn main_road(id: Str, from: Str, to: Str) -> Change {
 
 pub fn remove_segment(id: Str) -> Change { :remove_segment(Removal { id }) }
 pub fn remove_rule(id: Str) -> Change { :remove_turn_rule(Removal { id }) }
+pub fn remove_address(id: Str) -> Change { :remove_address(Removal { id }) }
+pub fn lift_limit(segment: Str) -> Change { :remove_height_limit(OnSegment { segment }) }
 
 pub fn limit_height(segment: Str, max_height_cm: Int) -> Change {
   :set_height_limit(HeightLimit { segment, max_height_cm })
@@ -101,4 +105,9 @@ pub fn banned_trap() -> List<Change> {
     house("1", ["t"]),
     turn_rule("r", :ban, "m1", "B", "t"),
   ]
+}
+
+// A side road beside the high street, and a close with one house.
+pub fn link_and_close() -> List<Change> {
+  [street("link", "B", "C"), street("c1", "B", "P"), street("c2", "P", "Q"), house("1", ["c1"])]
 }
