@@ -10,4 +10,5 @@ limits src/main.stet
   only src/reports may use src/access.reports, src/access.summaries, src/access.areas
   only src/releases may use src/live_map.apply
   only src/live_map may use src/access.segments_to_edit, src/access.turn_rules_to_edit, src/access.addresses_to_edit
+  only src/conflicts may use src/access.touches_to_record
   nobody may use db.unchecked

@@ -93,6 +93,12 @@ Addresses is tables.Shared { name = "address" }
 pub fn addresses() -> sql.Rows<Addresses> { Addresses.rows().read_only() }
 pub fn addresses_to_edit(_: Reviewer) -> sql.Writable<Addresses, sql.Everyone> { Addresses.rows() }
 
+pub type Touches {}
+Touches is tables.Shared { name = "last_touch" }
+
+pub fn touches() -> sql.Rows<Touches> { Touches.rows().read_only() }
+pub fn touches_to_record(_: Reviewer) -> sql.Writable<Touches, sql.Everyone> { Touches.rows() }
+
 // A report is only good for the changes that it was made from, so those are fixed.
 pub type Batches {}
 

@@ -10,6 +10,7 @@ import server/row_ids
 import server/slots
 import server/verbs { Verbs }
 import ./access { Editor }
+import ./conflicts { Conflict }
 import ./findings { Findings }
 import ./live_map
 import ./reports { Report }
@@ -19,6 +20,7 @@ pub fn add_routes(edit router: http.Router<Text>) {
   router.read("GET /batches", list_batches)
   router.query("GET /batches/:id", show_batch)
   router.query("GET /batches/:id/changes", show_changes)
+  router.query("GET /batches/:id/conflicts", list_conflicts)
   router.change_after("POST /batches/:id/recheck", assess_again, save_recheck)
   router.with(http.Options { max_body: 16 << 20 }, uploads => {
     uploads.change_after("POST /batches", assess_new_batch, save_new_batch)
@@ -179,3 +181,14 @@ fn list_batches(_: SignedIn<Text>, filter: Filter, paging: owned.Wanted<100>) ->
 fn show_batch(_: SignedIn<Text>, edit tx: Tx, id: Int) -> Batch { find(edit tx, id) }
 
 fn show_changes(_: SignedIn<Text>, edit tx: Tx, id: Int) -> List<Change> { changes_of(edit tx, id) }
+
+fn list_conflicts(
+  _: SignedIn<Text>,
+  edit tx: Tx,
+  id: Int,
+  paging: owned.Wanted<1000>,
+) -> Page<Conflict> {
+  batch = error.found(tx.find<Batch>(access.batches(), id))
+  if batch.status is not :open { return Page { items: [], next: none } }
+  conflicts.page(edit tx, batch.base_version, changes_of(edit tx, id), paging.page())
+}

@@ -144,5 +144,37 @@ pub Migrations is db.Schema {
       "require_base_version",
       "alter table batch alter base_version set not null, add check (base_version >= 0)",
     ).block_rollback(),
+    // The last release to touch each item, including those that have been removed. A foreign key
+    // to the batch would be checked for each item of a large release.
+    db.step(
+      "create_last_touch",
+      """
+        create type item_kind as enum ('segment', 'turn_rule', 'address');
+        create table last_touch (
+          kind item_kind not null,
+          id text collate "C" not null,
+          batch_id bigint not null,
+          map_version bigint not null,
+          primary key (kind, id))
+        """,
+    ),
+    db.step(
+      "fill_last_touch",
+      """
+        insert into last_touch (kind, id, batch_id, map_version)
+        select distinct on (1, 2)
+          case
+            when change->>'op' in ('put_turn_rule', 'remove_turn_rule') then 'turn_rule'
+            when change->>'op' in ('put_address', 'remove_address') then 'address'
+            else 'segment'
+          end::item_kind,
+          coalesce(change->>'id', change->>'segment') collate "C",
+          batch.id,
+          released_version
+        from batch, json_array_elements(changes::json) change
+        where status = 'released'
+        order by 1, 2, released_version desc
+        """,
+    ),
   ]
 }

@@ -53,7 +53,7 @@ pub fn apply(reviewer: Reviewer, edit tx: Tx, changes: [Change]) {
   segments = access.segments_to_edit(reviewer)
   rules = access.turn_rules_to_edit(reviewer)
   addresses = access.addresses_to_edit(reviewer)
-  ids = named_in(changes)
+  ids = road_map.touched_by(changes)
   var part = RoadMap.of(
     tx.execute_all<Segment>("delete from {segments} where id = any({ids.segments}) returning *"),
     tx.execute_all<TurnRule>("delete from {rules} where id = any({ids.rules}) returning *"),
@@ -67,24 +67,4 @@ pub fn apply(reviewer: Reviewer, edit tx: Tx, changes: [Change]) {
   _ = tx.insert_all(segments, part.segments.values())
   _ = tx.insert_all(rules, part.turn_rules.values())
   _ = tx.insert_all(addresses, part.addresses.values())
-}
-
-data Ids { segments: List<Text> = [], rules: List<Text> = [], addresses: List<Text> = [] }
-
-fn named_in(changes: [Change]) -> Ids {
-  var ids = Ids {}
-  for change in changes {
-    match change {
-      :put_segment(segment) => ids.segments.push(segment.id)
-      :remove_segment(gone) => ids.segments.push(gone.id)
-      :set_height_limit(limit) => ids.segments.push(limit.segment)
-      :remove_height_limit(limit) => ids.segments.push(limit.segment)
-      :put_turn_rule(rule) => ids.rules.push(rule.id)
-      :remove_turn_rule(gone) => ids.rules.push(gone.id)
-      :put_address(address) => ids.addresses.push(address.id)
-      :remove_address(gone) => ids.addresses.push(gone.id)
-    }
-  }
-
-  ids
 }

@@ -1,5 +1,5 @@
 // These tests run the real server beside an empty database, on a simulated network and clock.
-import json
+import json { Json }
 import keys { FakeKeys }
 import random
 import sql
@@ -8,6 +8,7 @@ import server/access_test { Customer }
 import server/db { Schema }
 import server/scenarios { Reply, TestClient, anonymous, as_user, checkpoint, set_peer, wait }
 import server/test_db
+import ./conflicts { Conflict, Kind }
 import ./findings
 import ./model
 import ./model_report
@@ -458,6 +459,63 @@ test "a batch that was already saved is based on its first report's version" {
   with_old_rows((ed, _) => { expect base_versions(ed) == [0, 1, 1, 2] })
 }
 
+// Reads a whole list, two items at a time. `path` ends in `?` or `&`.
+fn all_pages<T: Json + Owned>(client: TestClient, path: Str) -> List<T> {
+  var items = List<T>(), after = ""
+  loop {
+    page = client.get("{path}limit=2&after={after}")
+    items.append(json.decode<List<T>>(page.json_at("items")))
+    after = json.parse(page.body).at("next").opt_text() else return items
+    expect page.int_at("items.size") == 2
+  }
+}
+
+fn conflicts_of(client: TestClient, batch: Reply) -> List<Conflict> {
+  all_pages<Conflict>(client, "/batches/{batch.int_at("id")}/conflicts?")
+}
+
+fn conflict(kind: Kind, id: Str, batch_id: Int) -> Conflict { Conflict { kind, id, batch_id } }
+
+test "each conflict names the last release to touch its item, whatever the values" {
+  with_close((ed, rita) => {
+    late = submit(ed, late_edit())
+    expect conflicts_of(ed, late).is_empty()
+
+    (y, z) = (publish(ed, rita, first_rival()), publish(ed, rita, second_rival()))
+    for client in [ed, rita, admin()] {
+      expect conflicts_of(client, late)
+        == [conflict(:segment, "c2", z), conflict(:segment, "link", z), conflict(:address, "1", y)]
+    }
+
+    expect conflicts_of(ed, ed.get("/batches/{y}")).is_empty()
+    expect ed.get("/batches/99/conflicts").status() == 404
+  })
+}
+
+test "conflicts are listed once each, by kind and then by bytes, even if the items are gone" {
+  with_close((ed, rita) => {
+    ids = ["a", "_", "B", "9", "10"]
+    added = ids.flat_map(id => {
+      [house(id, ["c1"]), turn_rule(id, :turnaround, "c1", "P", "c1"), street(id, "C", "Z{id}")]
+    })
+
+    removed = ids.flat_map(id => [remove_address(id), remove_rule(id), remove_segment(id)])
+    late = submit(ed, added + added)
+    rival = publish(ed, rita, added + removed)
+    expect conflicts_of(ed, late) == [Kind.segment, :turn_rule, :address].flat_map(kind => {
+      ["10", "9", "B", "_", "a"].map(id => conflict(kind, id, rival))
+    })
+  })
+}
+
+test "releases that were already saved count" {
+  with_old_rows((ed, _) => {
+    late = ed.get("/batches/2")
+    expect conflicts_of(ed, late)
+      == [conflict(:segment, "c2", 4), conflict(:segment, "link", 4), conflict(:address, "1", 3)]
+  })
+}
+
 // ## Roles and failures
 
 test "only editors submit, and only reviewers decide" {
@@ -507,9 +565,10 @@ fn set_up_team(name: Str) -> Customer {
       ([ed, admin()], "select * from segment"),
       ([ed, admin()], "select * from turn_rule"),
       ([ed, admin()], "select * from address"),
+      ([ed, admin()], "select * from last_touch"),
       ([ed, admin()], "select * from trap_exception"),
       ([ed, admin()], "select * from batch where status <> 'open'"),
-      ([rita, admin()], "select id, title, changes, editor_id from batch"),
+      ([rita, admin()], "select id, title, changes, base_version, editor_id from batch"),
       ([ed, rita], "select id, name, role, token_hash::text from account"),
     ],
   }

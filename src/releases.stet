@@ -7,6 +7,7 @@ import server/http { Created }
 import server/verbs { Verbs }
 import ./access { Reviewer }
 import ./batches { Batch }
+import ./conflicts
 import ./live_map
 import ./reports { Report }
 
@@ -103,6 +104,7 @@ fn release(reviewer: Reviewer, edit tx: Tx, id: Int, wanted: Release) -> Batch {
 
   changes = batches.changes_of(edit tx, id)
   live_map.apply(reviewer, edit tx, changes)
+  conflicts.record(reviewer, edit tx, id, version + 1, changes)
   tx.must_change("""
     update {access.batches_to_decide(reviewer)}
     set status = 'released', released_version = {version + 1}, reviewer_id = {reviewer.id},

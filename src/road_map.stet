@@ -69,6 +69,28 @@ pub type Change =
 
 pub Change is Json { tag = :member("op") }
 
+pub data Touched { segments: List<Text> = [], rules: List<Text> = [], addresses: List<Text> = [] }
+
+// The ids of the items that a batch touches, which may repeat. A turn rule or an address doesn't
+// touch the segments that it names.
+pub fn touched_by(changes: [Change]) -> Touched {
+  var ids = Touched {}
+  for change in changes {
+    match change {
+      :put_segment(segment) => ids.segments.push(segment.id)
+      :remove_segment(gone) => ids.segments.push(gone.id)
+      :set_height_limit(limit) => ids.segments.push(limit.segment)
+      :remove_height_limit(limit) => ids.segments.push(limit.segment)
+      :put_turn_rule(rule) => ids.rules.push(rule.id)
+      :remove_turn_rule(gone) => ids.rules.push(gone.id)
+      :put_address(address) => ids.addresses.push(address.id)
+      :remove_address(gone) => ids.addresses.push(gone.id)
+    }
+  }
+
+  ids
+}
+
 // A junction has the square of this many turns, so it bounds the work of exploring a map.
 pub const max_segments_at_junction = 16
 

@@ -1,0 +1,43 @@
+// A batch conflicts on each item that it touches, if a release after its base version did too.
+import json { Json }
+import sql { Row }
+import server/db { Page, Tx }
+import ./access { Reviewer }
+import ./road_map { Change }
+
+// The database's `item_kind` has these in the same order, which is the order of a list.
+pub type Kind = segment | turn_rule | address
+pub Kind is Json
+pub Kind is Row
+
+// `batch_id` is the last release that touched the item.
+pub data Conflict is Json, Row { kind: Kind, id: Text, batch_id: Int }
+
+// Only the last release to touch an item is kept, so finding conflicts never reads the history.
+pub fn record(reviewer: Reviewer, edit tx: Tx, batch_id: Int, version: Int, changes: [Change]) {
+  touched = road_map.touched_by(changes)
+  tx.execute("""
+    insert into {access.touches_to_record(reviewer)} (kind, id, batch_id, map_version)
+    select kind, id, {batch_id}, {version} from (
+      select distinct 'segment'::item_kind as kind, unnest({touched.segments}::text[]) as id
+      union all select distinct 'turn_rule'::item_kind, unnest({touched.rules}::text[])
+      union all select distinct 'address'::item_kind, unnest({touched.addresses}::text[])) items
+    on conflict (kind, id) do update
+    set batch_id = excluded.batch_id, map_version = excluded.map_version
+    """)
+}
+
+pub fn page(
+  edit tx: Tx,
+  base_version: Int,
+  changes: [Change],
+  wanted: db.PageRequest,
+) -> Page<Conflict> {
+  touched = road_map.touched_by(changes)
+  rows = access.touches().where("map_version > {base_version}").where_any([
+    "kind = 'segment' and id = any({touched.segments})",
+    "kind = 'turn_rule' and id = any({touched.rules})",
+    "kind = 'address' and id = any({touched.addresses})",
+  ])
+  tx.page<Conflict>(rows, "kind, id", wanted)
+}
