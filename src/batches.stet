@@ -109,10 +109,12 @@ fn assess_new_batch(
   take new: NewBatch,
 ) -> (NewBatch, Assessment) {
   assessment = assess(request, new.changes, tx => {
-    base_version = new.base_version else return
+    base_version = new.base_version else return  // It's based on this version, so can't conflict.
     if base_version > live_map.version(edit tx) {
       fail error.new(422, "The map hasn't reached that version.", code: "unknown_version")
     }
+
+    conflicts.check_none(edit tx, base_version, new.changes)
   })
 
   (new, assessment)
@@ -141,7 +143,12 @@ fn assess_again(
     changes_of(edit tx, id)
   })
 
-  (id, assess(request, changes, tx => check_open(edit tx, id)))
+  assessment = assess(request, changes, tx => {
+    check_open(edit tx, id)  // If it was released while it waited, it would conflict with itself.
+    conflicts.check_none(edit tx, base_version_of(edit tx, id), changes)
+  })
+
+  (id, assessment)
 }
 
 fn save_recheck(_: SignedIn<Text>, edit tx: Tx, assessed: (Int, Assessment)) -> Batch {
@@ -168,6 +175,10 @@ pub fn changes_of(edit tx: Tx, id: Int) -> List<Change> {
   saved =
     tx.one<json.AsText<List<Change>>>("select changes from {access.batches()} where id = {id}")
   error.found(saved).value
+}
+
+pub fn base_version_of(edit tx: Tx, id: Int) -> Int {
+  error.found(tx.one<Int>("select base_version from {access.batches()} where id = {id}"))
 }
 
 data Filter is http.Query { status: Status? = none }

@@ -1,4 +1,5 @@
 // A batch conflicts on each item that it touches, if a release after its base version did too.
+import error
 import json { Json }
 import sql { Row }
 import server/db { Page, Tx }
@@ -40,4 +41,19 @@ pub fn page(
     "kind = 'address' and id = any({touched.addresses})",
   ])
   tx.page<Conflict>(rows, "kind, id", wanted)
+}
+
+// Refuses a batch with its first conflict, if it has one.
+pub fn check_none(edit tx: Tx, base_version: Int, changes: [Change]) {
+  found = page(edit tx, base_version, changes, db.PageRequest { limit: 1 })
+  if found.items.first() is some(first) { fail first.to_error() }
+}
+
+fn Conflict.to_error(self) -> error.Error {
+  refusal = error.with_sentence(
+    error.conflict(code: "edit_conflict"),
+    "A release has touched this item since the batch's base version. Write a new batch.",
+    [("code", "edit_conflict"), ("kind", @kind.name), ("id", @id)],
+  )
+  error.with_attachment(refusal, "batch_id", json.encode(@batch_id).into_bytes())
 }

@@ -38,10 +38,12 @@ fn add_routes(edit router: http.Router<Text>) {
 }
 
 // An error's sentence has values, such as the id of the road at fault, which become fields.
+// Those are all text, so any other field is attached as JSON.
 fn respond_to_error(request: http.Request, e: error.Error) -> http.Response {
   (sentence, values) = e.sentence() else return http.json_errors(request, e)
   var body = json.object().put("error", sentence)
   for (name, value) in values { body = body.put(name, value) }
+  for (name, value) in e.attachments() { body = body.raw(name, value.utf8_lossy()) }
   http.json(e.status, body.finish())
 }
 

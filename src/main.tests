@@ -16,7 +16,7 @@ import ./random_maps
 import ./road_map { Address, Change, OnSegment, Removal, RoadMap, Segment, TurnRule }
 import ./sample_maps {
   banned_trap, build_high_street, build_town, district, elm_in_four, house, lift_limit,
-  limit_height, link_and_close, no_entry, no_exit, one_way, remove_address, remove_rule,
+  limit_height, link_and_close, main_road, no_entry, no_exit, one_way, remove_address, remove_rule,
   remove_segment, street, turn_rule,
 }
 
@@ -509,10 +509,110 @@ test "conflicts are listed once each, by kind and then by bytes, even if the ite
 }
 
 test "releases that were already saved count" {
-  with_old_rows((ed, _) => {
+  with_old_rows((ed, rita) => {
     late = ed.get("/batches/2")
     expect conflicts_of(ed, late)
       == [conflict(:segment, "c2", 4), conflict(:segment, "link", 4), conflict(:address, "1", 3)]
+    expect_conflict(release(rita, late), :segment, "c2", 4)
+    expect_conflict(recheck(ed, late), :segment, "c2", 4)
+    expect ed.get("/map").int_at("version") == 3
+
+    expect_conflict(submit_against(ed, 0, [remove_segment("ash")]), :segment, "ash", 1)
+    expect_conflict(submit_against(ed, 0, [remove_rule("r")]), :turn_rule, "r", 1)
+    expect_conflict(submit_against(ed, 0, [remove_address("0")]), :address, "0", 1)
+    namesakes = [street("r", "C", "Y"), street("0", "C", "Z"), house("ash", ["c1"])]
+    expect submit_against(ed, 0, namesakes).status() == 201
+  })
+}
+
+fn expect_conflict(reply: Reply, kind: Kind, id: Str, batch_id: Int) {
+  expect reply.status() == 409 and reply.text_at("code") == "edit_conflict"
+  expect reply.text_at("kind") == kind.name and reply.json_at("id") == json.quote(id)
+  expect reply.json_at("batch_id") == "{batch_id}"
+}
+
+test "a batch can't erase a height limit that was set after it was written" {
+  with_close((ed, rita) => {
+    promote = [main_road("link", "B", "C")]
+    late = submit(ed, promote)
+    path = "/batches/{late.int_at("id")}"
+    rival = publish(ed, rita, [limit_height("link", 380)])
+    expect ed.get("{path}/conflicts").json_at("items")
+      == `[{"kind":"segment","id":"link","batch_id":3}]`
+    expect_conflict(recheck(ed, late), :segment, "link", rival)
+    _ = refused(release(rita, late), "stale_report")
+    expect ed.get(path).body == late.body
+    expect ed.get("/map/segments").int_at("items.2.max_height_cm") == 380
+
+    expect rita.post("{path}/reject", "").status() == 200
+    expect conflicts_of(ed, late).is_empty()
+
+    expect_conflict(submit_against(ed, 1, promote), :segment, "link", rival)
+    keyed = ed.with_header("idempotency-key", "k")
+    expect_conflict(submit_against(keyed, 1, promote), :segment, "link", rival)
+    expect ed.get("/batches").int_at("items.size") == 3
+    for again in [submit_against(ed, 2, promote), submit(ed, promote)] {
+      expect again.status() == 201 and again.int_at("base_version") == 2
+    }
+  })
+}
+
+test "naming a segment doesn't touch it, and a conflict comes before not fitting the map" {
+  with_close((ed, rita) => {
+    naming = submit(ed, [house("link", ["link"]), turn_rule("r", :ban, "m1", "B", "link")])
+    _ = publish(ed, rita, [limit_height("link", 380)])
+    expect conflicts_of(ed, naming).is_empty()
+    again = recheck(ed, naming)
+    expect again.status() == 200 and again.int_at("base_version") == 1
+
+    limiting = submit(ed, [limit_height("link", 450)])
+    rival = publish(ed, rita, [remove_segment("link")])
+    expect recheck(ed, naming).status() == 422
+    expect_conflict(recheck(ed, limiting), :segment, "link", rival)
+    expect_conflict(submit_against(ed, 2, [limit_height("link", 450)]), :segment, "link", rival)
+  })
+}
+
+test "of the batches that race to edit one segment, only one is ever released" {
+  set_time_limit(5m)
+  lag = Duration.from_ms(each(0, 15, 60, 150))
+  with_close((ed, rita) => {
+    set_peer("sql", :slow(10ms))
+    replies = tasks.map_index(5, i => {
+      wait(lag * i)
+      push_through(ed, rita, submit_against(ed, 1, [limit_height("link", 400 + i)]))
+    })
+
+    winner = replies.find_where(reply => reply.status() == 200) else panic("none was released")
+    for i, reply in replies {
+      if i != winner {
+        expect_conflict(reply, :segment, "link", replies[winner].int_at("id"))
+      }
+    }
+
+    expect ed.get("/map/segments").int_at("items.2.max_height_cm") == 400 + winner
+  })
+}
+
+// Tries to release a batch, and rechecks it whenever it's stale. Returns the last reply.
+fn push_through(editor: TestClient, reviewer: TestClient, batch: Reply) -> Reply {
+  if batch.status() >= 400 { return batch }
+  reply = release(reviewer, batch)
+  if not reply.contains("stale_report") { return reply }
+  push_through(editor, reviewer, recheck(editor, batch))
+}
+
+test "a batch that's released while its rechecks wait doesn't conflict with itself" {
+  with_close((ed, rita) => {
+    batch = submit(ed, [remove_segment("link")])
+    set_peer("sql", :slow(100ms))
+    statuses = tasks.map_index(21, i => {
+      reply = if i == 0 { release(rita, batch) } else { recheck(ed, batch) }
+      if reply.status() != 200 { _ = refused(reply, "batch_closed") }
+      reply.status()
+    })
+
+    expect statuses[0] == 200 and statuses.has(409)
   })
 }
 
@@ -613,11 +713,13 @@ test "a release is whole or not at all, whatever fails" {
   set_time_limit(5m)
   with_town((ed, rita) => {
     batch = submit(ed, no_entry() + [street("ash", "P", "R")])
+    rival = submit(ed, no_entry())
     _ = simulate(() => release(rita, batch))
     wait(5m)  // A release goes on after its client is cut off, for up to its time limit.
     counts = ["/map/segments", "/map/turn-rules"].map(path => ed.get(path).int_at("items.size"))
     is_released = ed.get("/batches/2").text_at("status") == "released"
     expect counts == if is_released { [6, 2] } else { [5, 0] }
+    expect conflicts_of(ed, rival).size == if is_released { 2 } else { 0 }
     expect release(rita, batch).status() == if is_released { 409 } else { 200 }
     expect ed.get("/map").int_at("version") == 2
   })
@@ -665,6 +767,7 @@ fn time_to_submit(editor: TestClient) -> Duration {
 // What should be true of a batch. `shown` is the reply that has its latest report.
 data Proposal {
   changes: List<Change>,
+  base_version: Int,
   shown: Reply,
   map_version: Int,
   needs_exception: Bool,
@@ -672,7 +775,13 @@ data Proposal {
   is_open: Bool = true,
 }
 
-data Office { ed: TestClient, rita: TestClient, roads: RoadMap = RoadMap {}, version: Int = 0 }
+data Office {
+  ed: TestClient,
+  rita: TestClient,
+  roads: RoadMap = RoadMap {},
+  version: Int = 0,
+  releases: List<Proposal> = [],
+}
 
 test "random batches are reported, refused and released as the model says" {
   set_time_limit(5m)
@@ -685,8 +794,20 @@ test "random batches are reported, refused and released as the model says" {
         next = random_maps.next_version(edit rng, office.roads)
         changes = random_maps.changes_between(office.roads, next)
         expect office.roads.after(changes) == next
-        if not changes.is_empty() {
-          proposals.push(office.checked(changes, submit(office.ed, changes)))
+        if changes.is_empty() { continue }
+        is_behind = office.version > 0 and rng.below(5) == 0
+        base_version = if is_behind { office.version - 1 } else { office.version }
+        reply = if is_behind {
+          submit_against(office.ed, base_version, changes)
+        } else {
+          submit(office.ed, changes)
+        }
+
+        if office.conflicts(base_version, changes).first() is some(first) {
+          expect_conflict(reply, first.kind, first.id, first.batch_id)
+          outcomes.add("submitted too late")
+        } else {
+          proposals.push(office.checked(changes, base_version, reply))
         }
 
         continue
@@ -698,18 +819,23 @@ test "random batches are reported, refused and released as the model says" {
         5 | 6 => office.excuse(edit proposal)
         else => office.release(edit proposal)
       })
+
+      touched_since = office.conflicts(proposal.base_version, proposal.changes)
+      expect conflicts_of(office.ed, proposal.shown)
+        == if proposal.is_open { touched_since } else { [] }
     }
 
     expect office.version > 20
       and outcomes.keys().sorted() == [
-        "already_excepted", "batch_closed", "doesn't fit", "excepted", "exception_needed",
-        "no_new_trap", "rechecked", "released", "stale_report",
+        "already_excepted", "batch_closed", "doesn't fit", "edit_conflict", "excepted",
+        "exception_needed", "no_new_trap", "rechecked", "released", "stale_report",
+        "submitted too late",
       ]
   })
 }
 
 // Compares a batch's saved report with the model's. Boundaries are compared with the code's own.
-fn Office.checked(self, changes: [Change], shown: Reply) -> Proposal {
+fn Office.checked(self, changes: [Change], base_version: Int, shown: Reply) -> Proposal {
   after = @roads.after(changes)
   var needs_exception = false, lost = Set<Text>()
   for i, found in findings.assess(@roads, after).vehicles {
@@ -736,10 +862,36 @@ fn Office.checked(self, changes: [Change], shown: Reply) -> Proposal {
     lost.extend(addresses)
   }
 
+  expect shown.int_at("base_version") == base_version
   expect shown.int_at("report.map_version") == @version
   expect shown.int_at("report.address_count") == lost.size
   expect shown.json_at("report.needs_exception") == "{needs_exception}"
-  Proposal { changes, shown, map_version: @version, needs_exception }
+  Proposal { changes, base_version, shown, map_version: @version, needs_exception }
+}
+
+// Goes through every release after the base version.
+fn Office.conflicts(self, base_version: Int, changes: [Change]) -> List<Conflict> {
+  touched = changes.map(change => item_of(change))
+  var last = Map<(Kind, Text), Conflict>()
+  for released in @releases[base_version..] {
+    for item in released.changes.map(change => item_of(change)) {
+      if touched.has(item) {
+        last[item] = conflict(item.0, item.1, released.shown.int_at("id"))
+      }
+    }
+  }
+
+  last.values().sorted_by(found => (Int(found.kind), found.id[..]))
+}
+
+fn item_of(change: Change) -> (Kind, Text) {
+  match change {
+    :put_segment(Segment { id, .. }) | :remove_segment(Removal { id }) => (:segment, id)
+    :put_turn_rule(TurnRule { id, .. }) | :remove_turn_rule(Removal { id }) => (:turn_rule, id)
+    :put_address(Address { id, .. }) | :remove_address(Removal { id }) => (:address, id)
+    :set_height_limit(limit) => (:segment, limit.segment)
+    :remove_height_limit(limit) => (:segment, limit.segment)
+  }
 }
 
 fn ids_at(reply: Reply, path: Str) -> List<Text> {
@@ -755,13 +907,18 @@ fn refused(reply: Reply, code: Str) -> Text {
 fn Office.recheck(self, edit proposal: Proposal) -> Text {
   reply = recheck(@ed, proposal.shown)
   if not proposal.is_open { return refused(reply, "batch_closed") }
+  if @conflicts(proposal.base_version, proposal.changes).first() is some(first) {
+    expect_conflict(reply, first.kind, first.id, first.batch_id)
+    return "edit_conflict"
+  }
+
   _ = @roads.after(proposal.changes) catch _ {
     expect reply.status() == 422
     return "doesn't fit"
   }
 
   has_exception = proposal.has_exception and proposal.map_version == @version
-  proposal = Proposal { ..@checked(proposal.changes, reply), has_exception }
+  proposal = Proposal { ..@checked(proposal.changes, proposal.base_version, reply), has_exception }
   "rechecked"
 }
 
@@ -784,7 +941,9 @@ fn Office.release(edit self, edit proposal: Proposal) -> Text {
     return refused(reply, "exception_needed")
   }
 
+  expect @conflicts(proposal.base_version, proposal.changes).is_empty()
   proposal.is_open = false
+  @releases.push(proposal)
   @roads = @roads.after(proposal.changes)
   @version += 1
   expect reply.int_at("released_version") == @version

@@ -103,6 +103,7 @@ fn release(reviewer: Reviewer, edit tx: Tx, id: Int, wanted: Release) -> Batch {
   if release_refusal(id, report, version) is some(refusal) { fail refusal.to_error() }
 
   changes = batches.changes_of(edit tx, id)
+  conflicts.check_none(edit tx, batches.base_version_of(edit tx, id), changes)
   live_map.apply(reviewer, edit tx, changes)
   conflicts.record(reviewer, edit tx, id, version + 1, changes)
   tx.must_change("""
