@@ -10,6 +10,7 @@ import server/verbs { Verbs }
 import ./access
 import ./blame { Problem }
 import ./boundary { Restriction }
+import ./coverage { Coverage, Listing }
 import ./findings { Findings, ForVehicle }
 import ./vehicles { Vehicle }
 
@@ -118,7 +119,7 @@ pub fn latest(edit tx: Tx, batch_id: Int) -> Report {
 
 fn show_report(_: SignedIn<Text>, edit tx: Tx, id: Int) -> Report { find(edit tx, id) }
 
-data Filter is http.Query { vehicle: Vehicle? = none, problem: Problem? = none }
+data Filter is http.Query { vehicle: Vehicle? = none, problem: Problem? = none, since: Int? = none }
 
 fn list_areas(
   _: SignedIn<Text>,
@@ -131,5 +132,45 @@ fn list_areas(
   var rows = access.areas().read_only().where("report_id = {report.id}")
   if filter.vehicle is some(vehicle) { rows = rows.where("vehicle = {vehicle}") }
   if filter.problem is some(problem) { rows = rows.where("problem = {problem}") }
+  if filter.since is some(since) {
+    if error.found(tx.find<Report>(access.reports(), since)).batch_id != report.batch_id {
+      fail error.conflict("That report is about another batch.", code: "wrong_report")
+    }
+
+    numbers = uncovered_numbers(edit tx, rows, since, paging.page())
+    rows = rows.where("number = any({numbers})")
+  }
+
   tx.page<SavedArea>(rows, "number", paging.page())
+}
+
+data NumberedListing is Row { number: Int, listing: Listing }
+
+// The next of these areas that the report `since` doesn't cover. It stops at one more than a page,
+// which shows that there's another.
+fn uncovered_numbers(
+  edit tx: Tx,
+  areas: sql.Rows<access.Areas>,
+  since: Int,
+  wanted: db.PageRequest,
+) -> List<Int> {
+  var numbers = List<Int>(), shown = Map<Vehicle, Coverage>(), after = wanted.after
+  loop {
+    chunk = tx.page<NumberedListing>(areas, "number", db.PageRequest { after, limit: 1000 })
+    for area in chunk.items {
+      vehicle = area.listing.vehicle
+      if not shown.has(vehicle) { shown[vehicle] = Coverage(listings(edit tx, since, vehicle)) }
+      if not shown[vehicle].covers(area.listing) { numbers.push(area.number) }
+      if numbers.size > wanted.limit { return numbers }
+    }
+
+    if chunk.next is none { return numbers }
+    after = chunk.next
+  }
+}
+
+fn listings(edit tx: Tx, report_id: Int, vehicle: Vehicle) -> List<Listing> {
+  tx.all<Listing>(
+    "select * from {access.areas()} where report_id = {report_id} and vehicle = {vehicle}"
+  )
 }
