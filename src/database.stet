@@ -176,5 +176,31 @@ pub Migrations is db.Schema {
         order by 1, 2, released_version desc
         """,
     ),
+    // A carried exception isn't copied, so trap_exception only has what reviewers have recorded.
+    db.step(
+      "add_carried_from",
+      """
+        alter table report
+          add column carried_from bigint references trap_exception,
+          add check (needs_exception or carried_from is null),
+          add unique (id, batch_id);
+        alter table report add foreign key (carried_from, batch_id) references report (id, batch_id)
+        """,
+    ),
+    db_rules.always(
+      "release_is_cleared_or_carried",
+      "batch",
+      """
+        status <> 'released' or exists (
+          select 1 from report
+          left join trap_exception on trap_exception.report_id = report.id
+          where report.batch_id = batch.id
+            and report.map_version = batch.released_version - 1
+            and (not report.needs_exception
+              or trap_exception.report_id is not null
+              or report.carried_from is not null))
+        """,
+    ),
+    db_rules.drop("release_is_cleared"),
   ]
 }

@@ -14,6 +14,7 @@ import ./findings
 import ./model
 import ./model_report
 import ./random_maps
+import ./reports { Exception, Report }
 import ./road_map { Address, Change, OnSegment, Removal, RoadMap, Segment, TurnRule }
 import ./sample_maps {
   banned_trap, build_high_street, build_town, district, elm_in_four, house, lift_limit,
@@ -327,7 +328,7 @@ test "an old trap's exception doesn't cover lifting a ban on a turn into it" {
   })
 }
 
-test "an exception doesn't carry over to a changed map, where the trap may be larger" {
+test "an exception doesn't carry over to a map where the trap is larger" {
   with_town((ed, rita) => {
     trap = submit(ed, no_exit())
     expect excuse(rita, trap).status() == 201
@@ -695,6 +696,142 @@ test "since has to name a report of the same batch" {
   })
 }
 
+// ## Carried exceptions
+
+// Gives the scene a batch that traps the close, with an exception on its first report.
+fn with_accepted_trap(more: [Change] = [], scene: fn(TestClient, TestClient, Reply)) {
+  with_close((ed, rita) => {
+    first = excuse(rita, submit(ed, one_way_in() + more))
+    expect first.status() == 201
+    scene(ed, rita, first)
+  })
+}
+
+// Releases other changes, and then rechecks the batch.
+fn recheck_after(ed: TestClient, rita: TestClient, batch: Reply, changes: [Change]) -> Reply {
+  _ = publish(ed, rita, changes)
+  recheck(ed, batch)
+}
+
+fn exception_of(batch: Reply) -> Exception? {
+  json.decode<Report>(batch.json_at("report")).exception
+}
+
+fn expect_carried(batch: Reply, original: Reply) {
+  recorded = exception_of(original) else panic("the original has no exception")
+  expect exception_of(batch) == Exception { ..recorded, carried_from: original.int_at("report.id") }
+}
+
+test "an exception carries over to the same trap, for its own batch alone" {
+  with_accepted_trap((ed, rita, first) => {
+    wait(1h)
+    second = recheck_after(ed, rita, first, [street("ash", "C", "Z")])
+    _ = refused(release(rita, first), "stale_report")
+    expect second.json_at("report.needs_exception") == "true"
+    expect_carried(second, first)
+    original = ed.get("/reports/{first.int_at("report.id")}")
+    expect original.body == first.json_at("report") and not original.contains("carried_from")
+    expect areas_since(ed, second, first).is_empty()
+    _ = refused(excuse(rita, second), "already_excepted")
+
+    expect exception_of(submit(ed, one_way_in())) is none
+    expect release(rita, second).text_at("status") == "released"
+  })
+}
+
+test "an exception is carried from where it was recorded, past reports that it didn't cover" {
+  with_accepted_trap((ed, rita, first) => {
+    second = recheck_after(ed, rita, first, [house("2", ["c2"])])
+    expect exception_of(second) is none
+    _ = refused(release(rita, second), "exception_needed")
+
+    third = recheck_after(ed, rita, first, [remove_address("1"), remove_address("2")])
+    expect_carried(third, first)
+    expect_carried(recheck_after(ed, rita, first, [house("1", ["c1"])]), first)
+  })
+}
+
+test "the latest exception that covers a report is carried, and two are never combined" {
+  with_accepted_trap((ed, rita, first) => {
+    second = excuse(rita, recheck_after(ed, rita, first, [street("c3", "Q", "S")]), "And c3")
+    expect second.status() == 201
+    expect_carried(recheck_after(ed, rita, first, [remove_segment("c3")]), second)
+
+    fourth = excuse(rita, recheck_after(ed, rita, first, [street("c4", "Q", "T")]), "And c4")
+    expect fourth.status() == 201
+    expect exception_of(recheck_after(ed, rita, first, [street("c3", "Q", "S")])) is none
+    expect_carried(recheck_after(ed, rita, first, [remove_segment("c4")]), second)
+  })
+}
+
+test "an unreachable area that grows is new, but doesn't stop an exception" {
+  with_accepted_trap([limit_height("link", 380)], (ed, rita, first) => {
+    second = recheck_after(ed, rita, first, [house("2", ["link"])])
+    expect_carried(second, first)
+    expect second.int_at("report.address_count") == 2
+    expect areas_since(ed, second, first) == [
+      ShownArea {
+        number: 5,
+        vehicle: :truck,
+        problem: :unreachable,
+        segments: ["link"],
+        addresses: ["2"],
+      },
+    ]
+  })
+}
+
+test "a report that needs no exception gets none, and a later one still can" {
+  with_accepted_trap((ed, rita, first) => {
+    mended = recheck_after(ed, rita, first, [one_way("out", "Q", "C")])
+    expect mended.json_at("report.needs_exception") == "false" and exception_of(mended) is none
+    expect_carried(recheck_after(ed, rita, first, [remove_segment("out")]), first)
+  })
+}
+
+test "an exception doesn't carry over to another problem on the same roads" {
+  with_close((ed, rita) => {
+    _ = publish(ed, rita, [one_way("in", "C", "P")])
+    first = excuse(rita, submit(ed, [remove_segment("c1"), house("1", ["c2"])]))
+    expect first.status() == 201
+    second = recheck_after(ed, rita, first, [remove_segment("in")])
+    _ = refused(release(rita, second), "exception_needed")
+
+    expect areas_since(ed, first, second, "problem=trapped&")[0].segments == ["c2", "in"]
+    expect areas_since(ed, second, first, "problem=isolated&")[0].segments == ["c2"]
+  })
+}
+
+test "rechecks at once make one report, with its exception, whatever fails" {
+  set_time_limit(5m)
+  with_accepted_trap((ed, rita, first) => {
+    _ = publish(ed, rita, [street("ash", "C", "Z")])
+    _ = simulate(() => tasks.map([ed, rita], client => recheck(client, first)))
+    wait(5m)
+    expect_carried(recheck(ed, first), first)
+    expect test_db.rows("select id from report where batch_id = 2").size == 2
+  })
+}
+
+test "the database itself only carries an exception that was recorded for the same batch" {
+  with_accepted_trap((ed, _, first) => {
+    twin = submit(ed, one_way_in())
+    with db.Pool = db.new_pool(), db.Db = test_db.of_scene() {
+      expect force_carry(twin, first) fails error.Error { cause: :foreign_key(_), .. }
+      expect force_carry(twin, twin) fails error.Error { cause: :foreign_key(_), .. }
+      force_carry(first, first)
+    }
+  })
+}
+
+fn force_carry(batch: Reply, original: Reply) {
+  (batch_id, carried_from) = (batch.int_at("id"), original.int_at("report.id"))
+  _ = db.execute("""
+    insert into report (batch_id, map_version, needs_exception, address_count, carried_from)
+    values ({batch_id}, 2, true, 0, {carried_from})
+    """)
+}
+
 // ## Roles and failures
 
 test "only editors submit, and only reviewers decide" {
@@ -850,9 +987,14 @@ data Proposal {
   shown: Reply,
   map_version: Int,
   needs_exception: Bool,
+  areas: List<ShownArea>,
   has_exception: Bool = false,
+  accepted: List<Acceptance> = [],
   is_open: Bool = true,
 }
+
+// A report that a reviewer recorded an exception on.
+data Acceptance { shown: Reply, areas: List<ShownArea> }
 
 data Office {
   ed: TestClient,
@@ -906,7 +1048,7 @@ test "random batches are reported, refused and released as the model says" {
 
     expect office.version > 20
       and outcomes.keys().sorted() == [
-        "already_excepted", "batch_closed", "doesn't fit", "edit_conflict", "excepted",
+        "already_excepted", "batch_closed", "carried", "doesn't fit", "edit_conflict", "excepted",
         "exception_needed", "no_new_trap", "rechecked", "released", "stale_report",
         "submitted too late",
       ]
@@ -916,7 +1058,7 @@ test "random batches are reported, refused and released as the model says" {
 // Compares a batch's saved report with the model's. Boundaries are compared with the code's own.
 fn Office.checked(self, changes: [Change], base_version: Int, shown: Reply) -> Proposal {
   after = @roads.after(changes)
-  var needs_exception = false, lost = Set<Text>()
+  var needs_exception = false, lost = Set<Text>(), areas = List<ShownArea>()
   for i, found in findings.assess(@roads, after).vehicles {
     expected = model_report.report(@roads, after, found.vehicle)
     saved = @rita.get("/reports/{shown.int_at("report.id")}/areas?vehicle={found.vehicle}")
@@ -928,6 +1070,13 @@ fn Office.checked(self, changes: [Change], base_version: Int, shown: Reply) -> P
       expect saved.int_at("items.{k}.address_count") == area.addresses.size
       expect saved.json_at("items.{k}.boundary") == json.encode(found.areas[k].boundary)
       if area.problem is not :unreachable { needs_exception = true }
+      areas.push(ShownArea {
+        number: areas.size + 1,
+        vehicle: found.vehicle,
+        problem: area.problem,
+        segments: area.segments,
+        addresses: area.addresses,
+      })
     }
 
     addresses = expected.areas.flat_map(area => area.addresses) + expected.moved_addresses
@@ -945,7 +1094,7 @@ fn Office.checked(self, changes: [Change], base_version: Int, shown: Reply) -> P
   expect shown.int_at("report.map_version") == @version
   expect shown.int_at("report.address_count") == lost.size
   expect shown.json_at("report.needs_exception") == "{needs_exception}"
-  Proposal { changes, base_version, shown, map_version: @version, needs_exception }
+  Proposal { changes, base_version, shown, map_version: @version, needs_exception, areas }
 }
 
 // Goes through every release after the base version.
@@ -996,9 +1145,35 @@ fn Office.recheck(self, edit proposal: Proposal) -> Text {
     return "doesn't fit"
   }
 
-  has_exception = proposal.has_exception and proposal.map_version == @version
-  proposal = Proposal { ..@checked(proposal.changes, proposal.base_version, reply), has_exception }
+  latest = @checked(proposal.changes, proposal.base_version, reply)
+  expect areas_since(@ed, reply, proposal.shown).map(area => area.number)
+    == uncovered(latest.areas, proposal.areas).map(area => area.number)
+  if proposal.map_version == @version {
+    expect reply.body == proposal.shown.body
+    return "rechecked"
+  }
+
+  original = proposal.accepted.last_where(earlier => {
+    latest.needs_exception
+      and uncovered(latest.areas, earlier.areas).all(area => area.problem is :unreachable)
+  })
+
+  proposal = Proposal { ..latest, has_exception: original is not none, accepted: proposal.accepted }
+  if original is some(earlier) {
+    expect_carried(reply, earlier.shown)
+    return "carried"
+  }
+
+  expect exception_of(reply) is none
   "rechecked"
+}
+
+fn uncovered(areas: [ShownArea], shown: [ShownArea]) -> List<ShownArea> {
+  areas.filter(area => {
+    alike = shown.filter(other => other.vehicle == area.vehicle and other.problem == area.problem)
+    area.segments.any(id => not alike.any(other => other.segments.has(id)))
+      or area.addresses.any(id => not alike.any(other => other.addresses.has(id)))
+  })
 }
 
 fn Office.excuse(self, edit proposal: Proposal) -> Text {
@@ -1009,6 +1184,8 @@ fn Office.excuse(self, edit proposal: Proposal) -> Text {
   if proposal.has_exception { return refused(reply, "already_excepted") }
   expect reply.status() == 201
   proposal.has_exception = true
+  proposal.shown = reply
+  proposal.accepted.push(Acceptance { shown: reply, areas: proposal.areas })
   "excepted"
 }
 

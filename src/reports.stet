@@ -28,7 +28,12 @@ pub data VehicleSummary is Json, Row {
 }
 
 // A reviewer's acceptance of all the new traps in one report.
-pub data Exception is Json, Row { reviewer_id: Int, reason: Text, recorded_at: Moment }
+pub data Exception is Json, Row {
+  reviewer_id: Int,
+  reason: Text,
+  recorded_at: Moment,
+  carried_from: Int? = none,  // The report that it was recorded on, if that's an earlier one.
+}
 
 pub data Report is Json {
   id: Int,
@@ -58,9 +63,12 @@ data SavedArea is Json, Row {
 
 // Does nothing if the batch has a report on that version, since the findings would be the same.
 pub fn save(edit tx: Tx, batch_id: Int, map_version: Int, found: Findings) {
+  carried_from = exception_to_carry(edit tx, batch_id, map_version, found)
   id = tx.execute_one<Int>("""
-    insert into {access.reports()} (batch_id, map_version, needs_exception, address_count)
-    values ({batch_id}, {map_version}, {found.needs_exception()}, {found.addresses().size})
+    insert into {access.reports()}
+      (batch_id, map_version, needs_exception, address_count, carried_from)
+    values ({batch_id}, {map_version}, {found.needs_exception()}, {found.addresses().size},
+      {carried_from})
     on conflict (batch_id, map_version) do nothing returning id
     """)
     else return
@@ -71,6 +79,30 @@ pub fn save(edit tx: Tx, batch_id: Int, map_version: Int, found: Findings) {
     save_areas(edit tx, id, for_vehicle, first_number: saved_areas + 1)
     saved_areas += for_vehicle.areas.size
   }
+}
+
+// The latest earlier report that a reviewer recorded an exception on, of those that cover every
+// area that now needs one.
+fn exception_to_carry(edit tx: Tx, batch_id: Int, map_version: Int, found: Findings) -> Int? {
+  if not found.needs_exception() { return none }
+  excepted = tx.all<Int>("""
+    select id from {access.reports()} join {access.exceptions()} on report_id = id
+    where batch_id = {batch_id} and map_version < {map_version} order by map_version desc
+    """)
+  for id in excepted {
+    if is_excused_by(edit tx, id, found) { return id }
+  }
+
+  none
+}
+
+fn is_excused_by(edit tx: Tx, report_id: Int, found: Findings) -> Bool {
+  for for_vehicle in found.vehicles {
+    shown = listings(edit tx, report_id, for_vehicle.vehicle)
+    if not coverage.excuses(shown, for_vehicle) { return false }
+  }
+
+  true
 }
 
 fn save_summary(edit tx: Tx, report_id: Int, found: ForVehicle) {
@@ -105,7 +137,11 @@ pub fn find(edit tx: Tx, id: Int) -> Report {
   report.vehicles =
     tx.all<VehicleSummary>("select * from {access.summaries()} where report_id = {id}")
   report.vehicles.sort_by(summary => Int(summary.vehicle))
-  report.exception = tx.one<Exception>("select * from {access.exceptions()} where report_id = {id}")
+  report.exception = tx.one<Exception>("""
+    select reviewer_id, reason, recorded_at, carried_from
+    from {access.reports()} join {access.exceptions()} on report_id = coalesce(carried_from, id)
+    where id = {id}
+    """)
   report
 }
 
