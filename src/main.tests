@@ -1055,6 +1055,50 @@ test "random batches are reported, refused and released as the model says" {
   })
 }
 
+test "a trap that waits through random releases has the exception that the model says" {
+  set_time_limit(5m)
+  seed = each(1..=4)
+  with_server(() => {
+    var office = Office { ed: add_account("ed", :editor), rita: add_account("rita", :reviewer) }
+    var rng = random.new(seed), outcomes = Set<Text>()
+    start = build_high_street() + link_and_close()
+    office.publish(start)
+    var trap = office.submit(one_way_in() + [limit_height("link", 380)])
+
+    // Each release adds one of these to the map, or takes it away again.
+    extras = [
+      street("c3", "Q", "S"),
+      street("c4", "P", "T"),
+      one_way("out", "Q", "C"),
+      limit_height("c2", 300),
+      house("2", ["c2"]),
+      house("c2", ["c1"]),
+      house("3", ["link"]),
+    ]
+    var chosen = Set<Int>()
+    for _ in 0..25 {
+      extra = rng.below(extras.size)
+      if chosen.has(extra) { _ = chosen.swap_remove(extra) } else { chosen.add(extra) }
+      next = RoadMap {}.after(start + chosen.map(at => extras[at]))
+      office.publish(random_maps.changes_between(office.roads, next))
+      outcomes.add(office.recheck(edit trap))
+      if rng.below(2) == 0 { outcomes.add(office.excuse(edit trap)) }
+    }
+
+    expect outcomes.has("carried") and trap.accepted.size > 1
+  })
+}
+
+fn Office.submit(self, changes: [Change]) -> Proposal {
+  @checked(changes, @version, submit(@ed, changes))
+}
+
+fn Office.publish(edit self, changes: [Change]) {
+  var proposal = @submit(changes)
+  _ = @excuse(edit proposal)
+  expect @release(edit proposal) == "released"
+}
+
 // Compares a batch's saved report with the model's. Boundaries are compared with the code's own.
 fn Office.checked(self, changes: [Change], base_version: Int, shown: Reply) -> Proposal {
   after = @roads.after(changes)
