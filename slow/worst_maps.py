@@ -34,6 +34,8 @@ def check():
     scattered = submit(editor, [segment(long("s", i), f"a{i}", f"b{i}") for i in range(SEGMENTS)])
     assert [found["area_count"] for found in scattered["report"]["vehicles"]] == [SEGMENTS] * 4
     call(reviewer, f"/reports/{scattered['report']['id']}/areas?vehicle=truck")
+    report = scattered["report"]["id"]
+    assert call(reviewer, f"/reports/{report}/areas?since={report}")["items"] == []
 
     # The longest ids, the most turns and the most entrances.
     release_all([segment(long("s", i), *ends(i), is_main=i == 0) for i in range(SEGMENTS)], 50_000)
@@ -46,6 +48,12 @@ def check():
     lost = submit(editor, [segment(long("s", 0), *ends(0))])
     assert lost["report"]["address_count"] == ADDRESSES
     assert len(call(reviewer, f"/reports/{lost['report']['id']}/areas")["items"]) == 4
+
+    decide(reviewer, "exception", lost, 201, reason="A drill")
+    release_all([address(long("a", 0), entrances[1])], 1)
+    again = call(editor, f"/batches/{lost['id']}/recheck", {})["report"]
+    assert again["exception"]["carried_from"] == lost["report"]["id"]
+    assert call(reviewer, f"/reports/{again['id']}/areas?since={lost['report']['id']}")["items"] == []
 
 
 if __name__ == "__main__":

@@ -103,7 +103,13 @@ def check():
 
     assert decide(reviewer, "release", trap, 409)["code"] == "exception_needed"
     decide(reviewer, "exception", trap, 201, reason="A drill")
-    assert decide(reviewer, "release", trap)["released_version"] == 4
+
+    decide(reviewer, "release", submit(editor, [address("a0", ["gate"])]))
+    again = call(editor, f"/batches/{trap['id']}/recheck", {})
+    first, second = trap["report"]["id"], again["report"]["id"]
+    assert again["report"]["exception"]["carried_from"] == first
+    assert call(reviewer, f"/reports/{second}/areas?since={first}")["items"] == []
+    assert decide(reviewer, "release", again)["released_version"] == 5
 
 
 def with_server(scene):
