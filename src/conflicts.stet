@@ -21,7 +21,10 @@ pub fn record(reviewer: Reviewer, edit tx: Tx, batch_id: Int, version: Int, chan
   touches = access.touches_to_record(reviewer)
 
   // For a large batch, deleting and then inserting in order takes half as long as an upsert.
-  tx.execute("delete from {touches.where_any(matching(touched))}")
+  with_fresh_plans(edit tx, same => {
+    same.execute("delete from {touches.where_any(matching(touched))}")
+  })
+
   tx.execute("""
     insert into {touches} (kind, id, batch_id, map_version)
     select kind, id, {batch_id}, {version} from (
@@ -52,8 +55,20 @@ pub fn page(
   wanted: db.PageRequest,
 ) -> Page<Conflict> {
   touched = road_map.touched_by(changes)
-  rows = access.touches().where("map_version > {base_version}").where_any(matching(touched))
-  tx.page<Conflict>(rows, "kind, id", wanted)
+  later = access.touches().where("map_version > {base_version}").where_any(matching(touched))
+
+  // The offset has Postgres look up the batch's items, and not walk the table in the page's order.
+  rows: sql.Rows<Conflict> = "select kind, id, batch_id from {later} offset 0"
+  with_fresh_plans(edit tx, same => same.page<Conflict>(rows, "kind, id", wanted))
+}
+
+// A plan that Postgres has kept from small batches can compare every row with every id, which takes
+// minutes for a large one. The setting is put back, or it would slow a release's foreign keys.
+fn with_fresh_plans<R>(edit tx: Tx, f: fn(edit Tx) -> R fails error.Error) -> R {
+  _ = tx.one<Text>("select set_config('plan_cache_mode', 'force_custom_plan', true)")
+  answer = f(edit tx)
+  _ = tx.one<Text>("select set_config('plan_cache_mode', 'auto', true)")
+  answer
 }
 
 // Refuses a batch with its first conflict, if it has one.
