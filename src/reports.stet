@@ -180,6 +180,7 @@ fn list_areas(
   tx.page<SavedArea>(rows, "number", paging.page())
 }
 
+data Numbered is Row { number: Int }
 data NumberedListing is Row { number: Int, listing: Listing }
 
 // The next of these areas that the report `since` doesn't cover. It stops at one more than a page,
@@ -190,19 +191,24 @@ fn uncovered_numbers(
   since: Int,
   wanted: db.PageRequest,
 ) -> List<Int> {
-  var numbers = List<Int>(), shown = Map<Vehicle, Coverage>(), after = wanted.after
-  loop {
-    chunk = tx.page<NumberedListing>(areas, "number", db.PageRequest { after, limit: 1000 })
-    for area in chunk.items {
-      vehicle = area.listing.vehicle
-      if not shown.has(vehicle) { shown[vehicle] = Coverage(listings(edit tx, since, vehicle)) }
-      if not shown[vehicle].covers(area.listing) { numbers.push(area.number) }
+  start = tx.page<Numbered>(areas, "number", db.PageRequest { after: wanted.after, limit: 1 })
+  first = start.items.first() else return []
+  var numbers = List<Int>()
+
+  // Areas are numbered a class at a time, in this order.
+  for vehicle in Vehicle.all {
+    rest = tx.all<NumberedListing>("""
+      select * from {areas} where vehicle = {vehicle} and number >= {first.number} order by number
+      """)
+    if rest.is_empty() { continue }
+    shown = Coverage(listings(edit tx, since, vehicle))
+    for area in rest {
+      if not shown.covers(area.listing) { numbers.push(area.number) }
       if numbers.size > wanted.limit { return numbers }
     }
-
-    if chunk.next is none { return numbers }
-    after = chunk.next
   }
+
+  numbers
 }
 
 fn listings(edit tx: Tx, report_id: Int, vehicle: Vehicle) -> List<Listing> {
