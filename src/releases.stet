@@ -97,6 +97,24 @@ fn release(reviewer: Reviewer, edit tx: Tx, id: Int, wanted: Release) -> Batch {
 
   claim if succeeds { live_map.apply returned _ }
 
+  // Those changes have no conflict since this batch's base version, and are recorded under the new
+  // version, so that other batches conflict with them.
+  claim before live_map.apply(_, _, changes) {
+    any batches.base_version_of(_, batch_id) returned base_version {
+      batch_id == id and conflicts.check_none(_, base_version, changes) returned _
+    }
+  }
+
+  claim if succeeds {
+    any live_map.apply(_, _, changes) returned _ {
+      any conflicts.record(_, _, batch_id, new_version, recorded) returned _ {
+        batch_id == id
+          and recorded == changes
+          and any live_map.version(_) returned version { new_version == version + 1 }
+      }
+    }
+  }
+
   batches.check_open(edit tx, id)
   report = reports.find(edit tx, wanted.report_id)
   version = live_map.version(edit tx)

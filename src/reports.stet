@@ -84,6 +84,15 @@ pub fn save(edit tx: Tx, batch_id: Int, map_version: Int, found: Findings) {
 // The latest earlier report that a reviewer recorded an exception on, of those that cover every
 // area that now needs one.
 fn exception_to_carry(edit tx: Tx, batch_id: Int, map_version: Int, found: Findings) -> Int? {
+  // One report has to excuse every class, and a report that needs no exception gets none.
+  claim if succeeds and result is some(original) {
+    found.needs_exception() and every for_vehicle in found.vehicles {
+      any listings(_, read_from, _) returned shown {
+        read_from == original and coverage.excuses(shown, for_vehicle)
+      }
+    }
+  }
+
   if not found.needs_exception() { return none }
   excepted = tx.all<Int>("""
     select id from {access.reports()} join {access.exceptions()} on report_id = id

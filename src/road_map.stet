@@ -69,11 +69,37 @@ pub type Change =
 
 pub Change is Json { tag = :member("op") }
 
+pub spec fn Change.touches_segment(self, id: Str) -> Bool {
+  match self {
+    :put_segment(segment) => segment.id == id
+    :remove_segment(gone) => gone.id == id
+    :set_height_limit(limit) => limit.segment == id
+    :remove_height_limit(limit) => limit.segment == id
+    else => false
+  }
+}
+
+pub spec fn Change.touches_rule(self, id: Str) -> Bool {
+  (self is :put_turn_rule(rule) and rule.id == id)
+    or (self is :remove_turn_rule(gone) and gone.id == id)
+}
+
+pub spec fn Change.touches_address(self, id: Str) -> Bool {
+  (self is :put_address(address) and address.id == id)
+    or (self is :remove_address(gone) and gone.id == id)
+}
+
 pub data Touched { segments: List<Text> = [], rules: List<Text> = [], addresses: List<Text> = [] }
 
 // The ids of the items that a batch touches, which may repeat. A turn rule or an address doesn't
 // touch the segments that it names.
 pub fn touched_by(changes: [Change]) -> Touched {
+  claim every id: Text {
+    result.segments.has(id) == changes.any(change => change.touches_segment(id))
+      and result.rules.has(id) == changes.any(change => change.touches_rule(id))
+      and result.addresses.has(id) == changes.any(change => change.touches_address(id))
+  }
+
   var ids = Touched {}
   for change in changes {
     match change {
@@ -189,6 +215,13 @@ pub fn RoadMap.after(self, changes: [Change], quota: Quota = Quota {}) -> RoadMa
 }
 
 pub fn RoadMap.apply(edit self, change: Change) {
+  // Nothing is added, replaced or removed without being touched.
+  claim every id: Text {
+    (change.touches_segment(id) or @segments.get(id) == (old @segments).get(id))
+      and (change.touches_rule(id) or @turn_rules.get(id) == (old @turn_rules).get(id))
+      and (change.touches_address(id) or @addresses.get(id) == (old @addresses).get(id))
+  }
+
   match change {
     :put_segment(segment) => @segments[segment.id] = segment
     :remove_segment(gone) => {
