@@ -15,6 +15,9 @@ database at http://127.0.0.1:8080. Set `DATABASE_URL`, `HOST` and `PORT` to use 
     stet build
     kit/bin/with-database tmp/main &
 
+When you upgrade from a build that has no `base_version`, stop every copy of it first, since its releases
+don't look for conflicts or record what they touch. It won't start on the database again.
+
 Then add an editor and a reviewer, and submit a street with no way out:
 
 ```sh
@@ -49,21 +52,47 @@ The area that Rita is shown is:
 | Route | Who | What it does |
 |-|-|-|
 | `POST /accounts`, `POST /accounts/:id/token` | admin | Adds an account, and replaces its token |
-| `POST /batches` | editor | Takes a `title` and `changes`, and returns the batch with its `report` |
+| `POST /batches` | editor | Takes a `title`, `changes` and perhaps a `base_version`, and returns the batch with its `report` |
 | `POST /batches/:id/recheck` | any account | Makes a report on the map as it is now |
 | `POST /batches/:id/exception` | reviewer | Takes a `report_id` and a `reason`, and accepts that report's traps |
 | `POST /batches/:id/release` | reviewer | Takes a `report_id`, and applies the batch to the map |
 | `POST /batches/:id/reject` | reviewer | Closes the batch |
 | `GET /batches?status=`, `/batches/:id`, `/batches/:id/changes` | any account | Shows batches, which are `open`, `released` or `rejected` |
-| `GET /reports/:id`, `/reports/:id/areas?vehicle=&problem=` | any account | Shows a report's totals, and its areas |
+| `GET /batches/:id/conflicts` | any account | Lists an open batch's conflicts |
+| `GET /reports/:id`, `/reports/:id/areas?vehicle=&problem=&since=` | any account | Shows a report's totals, and its areas |
 | `GET /map`, `/map/segments`, `/map/turn-rules`, `/map/addresses` | any account | Shows the released map's version, and its parts |
 | `GET /healthz` | anyone | Says whether the server is ready |
 
 A list has `items` and `next`, and takes `limit` and `after`. A write to a batch may have an
 `Idempotency-Key`. A batch that doesn't fit the map gets 422, with a `code` and the `id` at fault.
 
-Two harmless batches can make a trap together. So each release makes every other report stale, along
-with its exception, and those batches get 409 `stale_report` until they're rechecked.
+Two harmless batches can make a trap together. So each release makes every other report stale, and
+those batches get 409 `stale_report` until they're rechecked.
+
+## Keeping many batches open
+
+**Conflicts.** A batch's `base_version` is the version of the map that it was written against, and never
+changes. The default is its first report's version. A future one gets 422 `unknown_version`.
+
+A batch *touches* each segment, turn rule and address that it puts or removes, and each segment whose
+height limit it sets or removes, whatever the values. A turn rule or an address doesn't touch the segments
+that it names. A batch *conflicts* on each of those items that a release after its base version touched too.
+
+Its conflicts are listed as `{"kind": "segment", "id": "link", "batch_id": 7}`, which names the last such
+release. They're in order of kind (`segment`, `turn_rule`, `address`), and then of the id's bytes. A closed
+batch has none. Submitting or rechecking a conflicting batch gets 409 `edit_conflict`, with the first
+conflict's fields, even if it doesn't fit the map either. So does a release that nothing else refuses.
+The editor then writes a new batch.
+
+**What's new.** A report *covers* an area if each of the area's segments and addresses is in one of that
+report's areas with the same class and problem. `GET /reports/:id/areas?since=R` leaves out the areas that
+report R covers, and shows the rest whole, with their own numbers. If R is about another batch, that gets
+409 `wrong_report`.
+
+**Exceptions carry over.** If a recheck makes a report that needs an exception, it gets the latest that a
+reviewer recorded on an earlier report of that batch, of those that cover every area that needs one. Two
+are never combined. It shows the original's reviewer, reason and time, and that report's id in
+`carried_from`. It permits a release, and recording another gets 409 `already_excepted`.
 
 ## Changes
 
@@ -186,30 +215,44 @@ Proved of a release:
 - Only the release route applies a batch. It does that at most once a call, with all of the batch's saved
   changes, after it has checked that the batch is open. It has first read the named report, and found
   that it's about that batch and the current version of the map, and has an exception if it needs one.
+- It has also passed the check for conflicts, with those changes and that batch's base version. If it
+  succeeds, it has recorded the same changes under the new version.
+- The items that a batch touches are just those given above, and no change alters any other item.
 - The checks of a report before a release or an exception refuse nothing else.
 
+Proved of covering, given the areas that were read from a report:
+- They cover an area just if they list each of its roads and addresses, for its class and problem.
+- An exception is only chosen to carry over if one is needed, and one report's areas cover every `trapped`,
+  `isolated` and `severed` area, for every class.
+
 A proof knows which functions were called, and not what their SQL does. So saving and reading reports,
-and writing the released map, are only tested. At every commit, the database checks that each released
-batch has a report on the version before it, with an exception if that needs one.
+writing the released map, and finding conflicts are only tested. So are the pages of `since`, and that an
+exception is carried whenever one qualifies, and is the latest. At every commit, the database checks that
+each released batch has a report on the version before it, with an exception if that needs one. It also
+checks that a carried exception was recorded on a report of the same batch.
 
 Also only tested:
 - Whole reports are compared with a slow model on random maps: the main network, each road's matches, each
   area with its problem and its addresses, and each boundary. A second test lifts each restriction on an
   area's way in or out, and expects it in the boundary if that mends a road.
 - Random batches that redraw roads are compared with releasing the redrawing first.
-- Random submissions, rechecks, exceptions and releases run through the server, and its reports, refusals
-  and map are compared with the model.
+- Random submissions, rechecks, exceptions and releases run through the server, and its reports, refusals,
+  conflicts, new areas, carried exceptions and map are compared with the model.
 - Each role and a stranger are tried on every route, including any that's added later.
 - Random batches that move roads have to report each turn into a trap, at a junction where none began.
 - Random batches have to need an exception for each main road that they disconnect, even if it's redrawn.
 - Random batches that change turn rules, as they redraw roads or rename junctions, have to report each
   new turn into a trap.
-- What each kind of change does to the map, refusing a batch that doesn't fit, retries and races are
-  tested by examples and simulated failures.
+- What each kind of change does to the map, refusing a batch that doesn't fit, upgrading old rows, retries
+  and races are tested by examples and simulated failures.
 
 test/largest_map.py runs the built server on a map at its limits, where a check takes under 2 s and
 the server about 470 MB. test/largest_redrawing.py splits every road of a map, up to the same limit.
 test/largest_old_traps.py opens thousands of turns on such a map, and severs it, in about 2 s each.
+test/many_batches.py keeps batches open through 2,000 releases, and gives a batch 200,000 conflicts.
+test/kept_plans.py looks for a large batch's conflicts after many small ones', and needs `psql`.
 test/busy_server.py makes the longest writes among short ones, which may wait a few seconds for them.
 slow/worst_maps.py tries the costliest maps, which take 5 s and 1.2 GB.
+Recording what a release touches takes about half a second for each 100,000 items. Comparing two of the
+largest reports, for a page of `since` or to carry an exception, takes up to 2 s.
 A server runs four checks at once, and the accounts that are waiting for one take turns.
