@@ -251,7 +251,7 @@ the server about 470 MB. test/largest_redrawing.py splits every road of a map, u
 test/largest_old_traps.py opens thousands of turns on such a map, and severs it, in about 2 s each.
 test/many_batches.py keeps batches open through 2,000 releases, and gives a batch 200,000 conflicts.
 test/kept_plans.py looks for a large batch's conflicts after many small ones', and needs `psql`.
-test/busy_server.py makes the longest writes among short ones, which may wait a few seconds for them.
+slow/busy_server.py makes the longest writes among short ones, which may wait a few seconds for them.
 slow/worst_maps.py tries the costliest maps, which take 5 s and 1.2 GB.
 Recording what a release touches takes about half a second for each 100,000 items. Comparing two of the
 largest reports, for a page of `since` or to carry an exception, takes up to 2 s.

@@ -1,8 +1,14 @@
 #!/usr/bin/env python3
-"""Makes the longest writes on the built server, while another editor keeps submitting."""
+"""Makes the longest writes on the built server, while another editor keeps submitting.
+
+It needs PROGRAM, PORT, URL and an empty database in DATABASE_URL.
+"""
+import os
+import sys
 import time
 from concurrent.futures import ThreadPoolExecutor
 
+sys.path.insert(0, os.path.join(os.path.dirname(os.path.abspath(__file__)), "..", "test"))
 from largest_map import SEGMENTS, add_account, call, decide, rule, segment, submit, with_server
 
 
