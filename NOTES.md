@@ -1,10 +1,7 @@
 # Notes
 
 ## Open questions
-- **Should an address that's counted outside the areas that need an exception stop one from carrying
-  over?** It doesn't, since covering goes by what each area lists. So an exception still carries if a new
-  address has entrances in an `unreachable` area and a `severed` one, and is listed in the first. It also
-  does if an address joins `moved_addresses`, even on an old trap. Rule 14 could be read to cover these.
+None.
 
 ## Rules that must always hold
 1. A road counts as connected only if a vehicle can both reach it and leave it by permitted turns.

@@ -174,6 +174,8 @@ other in a later batch.
   into it, though a driver in the old trap can get there.
 - An area lists only the restrictions on its boundary. If a ban shuts one direction of a road that stays
   connected, and so cuts off another road, no area lists that ban.
+- In carrying an exception over, an address goes by the area that lists it. So one in an `unreachable` area
+  doesn't stop that, even if it has another entrance in a `severed` one. Nor does one in `moved_addresses`.
 - There's no limit on what an editor stores, and batches and reports are kept for good. A batch of two
   bans can have a report that lists the whole map, once for each class.
 
