@@ -1,7 +1,10 @@
 # Notes
 
 ## Open questions
-None.
+- **Should `with_turn_rules` conflict on a rule that named the segment at the batch's base version, but
+  that a release has since removed or moved to other segments?** It doesn't, since the batch no longer
+  removes that rule. A batch that listed the rule would conflict. It does conflict on a rule that was added
+  or changed since and names the segment now, as rule 13 requires.
 
 ## Rules that must always hold
 1. A road counts as connected only if a vehicle can both reach it and leave it by permitted turns.
@@ -23,6 +26,9 @@ None.
 14. An exception never lets a batch through with a trapped, isolated or severed road or address that its
     reviewer wasn't shown, for that batch, class and problem.
 15. `since` never hides a road or an address that its report didn't list for that class and problem.
+16. `with_turn_rules` never removes a turn rule that doesn't name that segment, or any address.
+17. A batch that uses it gets the same report, and leaves the same map, as if it had removed those rules
+    one by one.
 
 README.md has the cases where rules 8 to 12 aren't kept, under "Splitting and renaming roads" and "Limits".
 
@@ -64,10 +70,15 @@ README.md has the cases where rules 8 to 12 aren't kept, under "Splitting and re
   roads that they fit.
 - Changes apply in order, and only the result has to fit together. A `put` replaces the whole item,
   including a height limit that was set by the batch's base version.
-- A conflict lasts for as long as its batch is open, even if a later release puts the old value back.
+- A conflict lasts for as long as its batch is open, even if a later release puts the old value back. But
+  one on a rule that only `with_turn_rules` touches ends once that rule no longer names the segment.
 - A submission or a recheck looks for conflicts on the version of the map that it checks. If a release
   overtakes it, its report is saved and is stale, and the next recheck finds any conflict.
-- A segment can't be removed while an address or a turn rule names it, and can't start where it ends.
+- A batch can't leave an address or a turn rule that names a removed segment. A segment can't start where
+  it ends.
+- `with_turn_rules` removes the rules that name the segment at that point in the batch, in order of id.
+  Like any removals, that can reorder a boundary's turn rules. A `null` there gets 400.
+- A batch touches the rules that `with_turn_rules` removes, so other batches conflict on them too.
 - A batch has one report for each version of the map, so a recheck on the same version changes nothing.
   That holds even if the service's rules have changed since. Submit the batch again for a new verdict.
 - A repeat under an `Idempotency-Key` gets 409 `already_done` if its first reply was over 1 MiB.
