@@ -4,6 +4,7 @@ import json { Json }
 import sql { Row }
 import server/db { Page, Tx }
 import ./access { Reviewer }
+import ./database
 import ./live_map
 import ./road_map { Change, Touched }
 
@@ -16,12 +17,11 @@ pub Kind is Row
 pub data Conflict is Json, Row { kind: Kind, id: Text, batch_id: Int }
 
 // Only the last release to touch an item is kept, so finding conflicts never reads the history.
-pub fn record(reviewer: Reviewer, edit tx: Tx, batch_id: Int, version: Int, changes: [Change]) {
-  touched = road_map.touched_by(changes)
+pub fn record(reviewer: Reviewer, edit tx: Tx, batch_id: Int, version: Int, touched: Touched) {
   touches = access.touches_to_record(reviewer)
 
   // For a large batch, deleting and then inserting in order takes half as long as an upsert.
-  with_fresh_plans(edit tx, same => {
+  database.with_fresh_plans(edit tx, same => {
     same.execute("delete from {touches.where_any(matching(touched))}")
   })
 
@@ -59,16 +59,7 @@ pub fn page(
 
   // The offset has Postgres look up the batch's items, and not walk the table in the page's order.
   rows: sql.Rows<Conflict> = "select kind, id, batch_id from {later} offset 0"
-  with_fresh_plans(edit tx, same => same.page<Conflict>(rows, "kind, id", wanted))
-}
-
-// A plan that Postgres has kept from small batches can compare every row with every id, which takes
-// minutes for a large one. The setting is put back, or it would slow a release's foreign keys.
-fn with_fresh_plans<R>(edit tx: Tx, f: fn(edit Tx) -> R fails error.Error) -> R {
-  _ = tx.one<Text>("select set_config('plan_cache_mode', 'force_custom_plan', true)")
-  answer = f(edit tx)
-  _ = tx.one<Text>("select set_config('plan_cache_mode', 'auto', true)")
-  answer
+  database.with_fresh_plans(edit tx, same => same.page<Conflict>(rows, "kind, id", wanted))
 }
 
 // Refuses a batch with its first conflict, if it has one.

@@ -1,7 +1,17 @@
 // The tables, and the rules that the database keeps about their rows.
-import server/db
+import error
+import server/db { Tx }
 import server/db_rules
 import server/idempotency_sql
+
+// A plan that Postgres has kept from small batches can compare every row with every id, which takes
+// minutes for a large one. The setting is put back, or it would slow a release's foreign keys.
+pub fn with_fresh_plans<R>(edit tx: Tx, f: fn(edit Tx) -> R fails error.Error) -> R {
+  _ = tx.one<Text>("select set_config('plan_cache_mode', 'force_custom_plan', true)")
+  answer = f(edit tx)
+  _ = tx.one<Text>("select set_config('plan_cache_mode', 'auto', true)")
+  answer
+}
 
 pub type Migrations {}
 

@@ -6,7 +6,7 @@ import server/owned
 import server/row
 import server/verbs { Verbs }
 import ./access { Reviewer }
-import ./road_map { Address, Change, RoadMap, Segment, TurnRule }
+import ./road_map { Address, Change, RoadMap, Segment, Touched, TurnRule }
 
 pub fn add_routes(edit router: http.Router<Text>) {
   router.query("GET /map", show_version)
@@ -48,8 +48,10 @@ pub fn load(edit tx: Tx) -> Snapshot {
 }
 
 // Takes out the rows that the changes name, edits them with the same code that the report used, and
-// puts back what's left.
-pub fn apply(reviewer: Reviewer, edit tx: Tx, changes: [Change]) {
+// puts back what's left. Returns the items that the batch touched.
+pub fn apply(reviewer: Reviewer, edit tx: Tx, changes: [Change]) -> Touched {
+  claim if succeeds { result == road_map.touched_by(changes) }
+
   segments = access.segments_to_edit(reviewer)
   rules = access.turn_rules_to_edit(reviewer)
   addresses = access.addresses_to_edit(reviewer)
@@ -67,4 +69,5 @@ pub fn apply(reviewer: Reviewer, edit tx: Tx, changes: [Change]) {
   _ = tx.insert_all(segments, part.segments.values())
   _ = tx.insert_all(rules, part.turn_rules.values())
   _ = tx.insert_all(addresses, part.addresses.values())
+  ids
 }

@@ -97,8 +97,8 @@ fn release(reviewer: Reviewer, edit tx: Tx, id: Int, wanted: Release) -> Batch {
 
   claim if succeeds { live_map.apply returned _ }
 
-  // Those changes have no conflict since this batch's base version, and are recorded under the new
-  // version, so that other batches conflict with them.
+  // Those changes have no conflict since this batch's base version, and what they touched is
+  // recorded under the new version, so that other batches conflict with them.
   claim before live_map.apply(_, _, changes) {
     any batches.base_version_of(_, batch_id) returned base_version {
       batch_id == id and conflicts.check_none(_, base_version, changes) returned _
@@ -106,10 +106,10 @@ fn release(reviewer: Reviewer, edit tx: Tx, id: Int, wanted: Release) -> Batch {
   }
 
   claim if succeeds {
-    any live_map.apply(_, _, changes) returned _ {
+    any live_map.apply(_, _, _) returned applied {
       any conflicts.record(_, _, batch_id, new_version, recorded) returned _ {
         batch_id == id
-          and recorded == changes
+          and recorded == applied
           and any live_map.version(_) returned version { new_version == version + 1 }
       }
     }
@@ -122,8 +122,8 @@ fn release(reviewer: Reviewer, edit tx: Tx, id: Int, wanted: Release) -> Batch {
 
   changes = batches.changes_of(edit tx, id)
   conflicts.check_none(edit tx, batches.base_version_of(edit tx, id), changes)
-  live_map.apply(reviewer, edit tx, changes)
-  conflicts.record(reviewer, edit tx, id, version + 1, changes)
+  touched = live_map.apply(reviewer, edit tx, changes)
+  conflicts.record(reviewer, edit tx, id, version + 1, touched)
   tx.must_change("""
     update {access.batches_to_decide(reviewer)}
     set status = 'released', released_version = {version + 1}, reviewer_id = {reviewer.id},
