@@ -54,7 +54,7 @@ pub fn page(
   changes: [Change],
   wanted: db.PageRequest,
 ) -> Page<Conflict> {
-  touched = road_map.touched_by(changes)
+  touched = live_map.touched_by(edit tx, changes)
   later = access.touches().where("map_version > {base_version}").where_any(matching(touched))
 
   // The offset has Postgres look up the batch's items, and not walk the table in the page's order.

@@ -6,6 +6,7 @@ import server/owned
 import server/row
 import server/verbs { Verbs }
 import ./access { Reviewer }
+import ./database
 import ./road_map { Address, Change, RoadMap, Segment, Touched, TurnRule }
 
 pub fn add_routes(edit router: http.Router<Text>) {
@@ -47,25 +48,40 @@ pub fn load(edit tx: Tx) -> Snapshot {
   Snapshot { version: version(edit tx), roads: RoadMap.of(segments, rules, addresses) }
 }
 
-// Takes out the rows that the changes name, edits them with the same code that the report used, and
-// puts back what's left. Returns the items that the batch touched.
+// The items that a batch touches on the map as it is now.
+pub fn touched_by(edit tx: Tx, changes: [Change]) -> Touched {
+  rules = rules_naming(edit tx, road_map.cleared_by(changes))
+  RoadMap.of([], rules, []).touched_by(changes)
+}
+
+fn rules_naming(edit tx: Tx, segments: Set<Text>) -> List<TurnRule> {
+  if segments.is_empty() { return [] }
+  database.with_fresh_plans(edit tx, same => {
+    same.all<TurnRule>("""
+      select * from {access.turn_rules()}
+      where from_segment = any({segments}) or to_segment = any({segments})
+      """)
+  })
+}
+
+// Takes out the rows that the changes touch, edits them with the same code that the report used,
+// and puts back what's left. Returns the items that the batch touched.
 pub fn apply(reviewer: Reviewer, edit tx: Tx, changes: [Change]) -> Touched {
-  claim if succeeds { result == road_map.touched_by(changes) }
+  claim if succeeds {
+    any touched_by(_, asked) returned found { asked == changes and found == result }
+  }
 
   segments = access.segments_to_edit(reviewer)
   rules = access.turn_rules_to_edit(reviewer)
   addresses = access.addresses_to_edit(reviewer)
-  ids = road_map.touched_by(changes)
+  ids = touched_by(edit tx, changes)
   var part = RoadMap.of(
     tx.execute_all<Segment>("delete from {segments} where id = any({ids.segments}) returning *"),
     tx.execute_all<TurnRule>("delete from {rules} where id = any({ids.rules}) returning *"),
     tx.execute_all<Address>("delete from {addresses} where id = any({ids.addresses}) returning *"),
   )
 
-  for change in changes {
-    part.apply(change) catch _ { panic("a batch fits the map that its report was made for") }
-  }
-
+  part.apply_all(changes) catch _ { panic("a batch fits the map that its report was made for") }
   _ = tx.insert_all(segments, part.segments.values())
   _ = tx.insert_all(rules, part.turn_rules.values())
   _ = tx.insert_all(addresses, part.addresses.values())

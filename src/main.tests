@@ -17,9 +17,9 @@ import ./random_maps
 import ./reports { Exception, Report }
 import ./road_map { Address, Change, OnSegment, Removal, RoadMap, Segment, TurnRule }
 import ./sample_maps {
-  banned_trap, build_high_street, build_town, district, elm_in_four, house, lift_limit,
-  limit_height, link_and_close, main_road, no_entry, no_exit, one_way, remove_address, remove_rule,
-  remove_segment, street, turn_rule,
+  banned_trap, build_high_street, build_town, clear, district, elm_in_four, five_rules, house,
+  lift_limit, limit_height, link_and_close, main_road, no_entry, no_exit, one_way, remove_address,
+  remove_rule, remove_segment, street, turn_rule,
 }
 import ./vehicles { Vehicle }
 
@@ -832,6 +832,125 @@ fn force_carry(batch: Reply, original: Reply) {
     """)
 }
 
+// ## Removing a segment with its turn rules
+
+// Gives the scene the high street and its side roads, with five turn rules, as version 1.
+fn with_rules(scene: fn(TestClient, TestClient)) {
+  with_server(() => {
+    (ed, rita) = (add_account("ed", :editor), add_account("rita", :reviewer))
+    _ = publish(ed, rita, build_high_street() + link_and_close() + five_rules())
+    scene(ed, rita)
+  })
+}
+
+fn rule_ids(client: TestClient) -> List<Text> {
+  all_pages<TurnRule>(client, "/map/turn-rules?").map(rule => "{rule.id}")
+}
+
+fn expect_invalid(reply: Reply, code: Str, id: Str) {
+  expect reply.status() == 422 and reply.text_at("code") == code and reply.text_at("id") == id
+}
+
+test "clearing a segment is one change, whose release removes every rule that names it" {
+  with_rules((ed, rita) => {
+    batch = submit(ed, [clear("link")])
+    expect batch.status() == 201 and ed.get("/reports/2/areas").int_at("items.size") == 0
+    expect rule_ids(ed) == ["r1", "r2", "r3", "r4", "r5"]
+    sent = `[{"op":"remove_segment","id":"link","with_turn_rules":true}]`
+    expect ed.get("/batches/2/changes").body == sent
+
+    expect release(rita, batch).status() == 200
+    expect rule_ids(ed) == ["r5"] and not ed.get("/map/segments").contains(`"link"`)
+    expect ed.get("/batches/2/changes").body == sent
+  })
+}
+
+fn submit_fields(editor: TestClient, fields: Str) -> Reply {
+  editor.post("/batches", `{"title":"t","changes":[{` + fields + "}]}")
+}
+
+test "with_turn_rules is a Bool of remove_segment alone, and false is as if it were left out" {
+  with_rules((ed, _) => {
+    link = `"op":"remove_segment","id":"link"`
+    for rest in ["", `,"with_turn_rules":false`] {
+      expect_invalid(submit_fields(ed, link + rest), "turn_rule_without_segment", "r1")
+    }
+
+    for value in [`"yes"`, `"true"`, "1", "0", "null"] {
+      expect submit_fields(ed, link + `,"with_turn_rules":` + value).status() == 400
+    }
+
+    others = [
+      street("ash", "C", "Z"),
+      limit_height("link", 450),
+      lift_limit("link"),
+      five_rules()[0],
+      remove_rule("r1"),
+      house("2", ["c2"]),
+      remove_address("1"),
+    ]
+    for other in others {
+      for rest in [`,"with_turn_rules":true`, `,"with_turn_rules":false`] {
+        fields = json.encode(other)
+        expect submit_fields(ed, fields.trim_prefix("\{").trim_suffix("}") + rest).status() == 400
+      }
+    }
+
+    plain = submit_fields(ed, `"op":"remove_segment","id":"c2","with_turn_rules":false`)
+    expect plain.status() == 201
+    expect ed.get("/batches/2/changes").body == `[{"op":"remove_segment","id":"c2"}]`
+  })
+}
+
+test "clearing needs the segment but no rules, and leaves addresses alone" {
+  with_rules((ed, rita) => {
+    expect_invalid(submit(ed, [clear("c1")]), "address_without_segment", "1")
+    expect_invalid(submit(ed, [clear("none")]), "unknown_segment", "none")
+    _ = publish(ed, rita, [clear("c2")])
+    expect rule_ids(ed) == ["r1", "r2", "r3", "r4", "r5"]
+  })
+}
+
+test "the rules that go are those that name the segment at that point in the batch" {
+  with_rules((ed, rita) => {
+    puts = [turn_rule("r6", :ban, "m2", "C", "link"), turn_rule("r1", :ban, "c1", "B", "m1")]
+    _ = publish(ed, rita, puts + [clear("link")])
+    expect rule_ids(ed) == ["r1", "r5"]
+    expect ed.get("/map/turn-rules").text_at("items.0.to_segment") == "m1"
+  })
+}
+
+test "a cleared rule can be put back, but putting back its segment doesn't restore it" {
+  with_rules((ed, rita) => {
+    r2 = five_rules()[1]
+    expect_invalid(submit(ed, [clear("link"), r2]), "turn_rule_without_segment", "r2")
+    _ = publish(ed, rita, [clear("link"), street("link", "B", "C"), r2])
+    expect rule_ids(ed) == ["r2", "r5"]
+  })
+}
+
+test "a rule can be removed before its segment is cleared, but not after" {
+  with_rules((ed, rita) => {
+    expect_invalid(submit(ed, [clear("link"), remove_rule("r1")]), "unknown_turn_rule", "r1")
+    _ = publish(ed, rita, [remove_rule("r1"), clear("link")])
+    expect rule_ids(ed) == ["r5"]
+  })
+}
+
+test "a road that's cleared and put back loses its turnaround, and that trap is reported" {
+  with_rules((ed, rita) => {
+    _ = publish(ed, rita, [one_way("in", "C", "Q"), turn_rule("r6", :turnaround, "c2", "Q", "c2")])
+    batch = submit(ed, [clear("c2"), street("c2", "P", "Q")])
+    areas = all_pages<ShownArea>(ed, "/reports/{batch.int_at("report.id")}/areas?")
+    expect areas.map(area => area.vehicle) == Vehicle.all
+    for area in areas {
+      expect area.problem is :trapped and area.segments == ["c1", "c2"] and area.addresses == []
+    }
+
+    _ = refused(release(rita, batch), "exception_needed")
+  })
+}
+
 // ## Roles and failures
 
 test "only editors submit, and only reviewers decide" {
@@ -1158,7 +1277,8 @@ fn Office.conflicts(self, base_version: Int, changes: [Change]) -> List<Conflict
 
 fn item_of(change: Change) -> (Kind, Text) {
   match change {
-    :put_segment(Segment { id, .. }) | :remove_segment(Removal { id }) => (:segment, id)
+    :put_segment(segment) => (:segment, segment.id)
+    :remove_segment(gone) => (:segment, gone.id)
     :put_turn_rule(TurnRule { id, .. }) | :remove_turn_rule(Removal { id }) => (:turn_rule, id)
     :put_address(Address { id, .. }) | :remove_address(Removal { id }) => (:address, id)
     :set_height_limit(limit) => (:segment, limit.segment)

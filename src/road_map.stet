@@ -1,6 +1,7 @@
 // What a map is made of, and how a batch of changes edits it.
 import json { Json }
 import sql { Row }
+import ./rule_index { RuleIndex }
 import ./vehicles { Vehicle }
 
 const name_bytes =
@@ -48,6 +49,8 @@ pub data TurnRule is Json, Row {
   vehicles: Vehicles? = none,  // None stands for every class.
 }
 
+fn TurnRule.names(self, segment: Str) -> Bool { @from_segment == segment or @to_segment == segment }
+
 pub type Entrances = List<Name> where 1 <= it.size <= 8
 
 // A corner house or a depot may have an entrance on several segments.
@@ -57,9 +60,13 @@ pub data HeightLimit { segment: Name, max_height_cm: Centimeters }
 pub data OnSegment { segment: Name }
 pub data Removal { id: Name }
 
+// To remove a segment with the turn rules that name it is to *clear* it.
+pub data SegmentRemoval { id: Name, with_turn_rules: Bool = false }
+pub SegmentRemoval is Json { omits_defaults = true }
+
 pub type Change =
   | put_segment(Segment)
-  | remove_segment(Removal)
+  | remove_segment(SegmentRemoval)
   | set_height_limit(HeightLimit)
   | remove_height_limit(OnSegment)
   | put_turn_rule(TurnRule)
@@ -79,9 +86,17 @@ pub spec fn Change.touches_segment(self, id: Str) -> Bool {
   }
 }
 
-pub spec fn Change.touches_rule(self, id: Str) -> Bool {
+// Whether it removes this rule along with a segment.
+pub spec fn Change.clears(self, rule: TurnRule) -> Bool {
+  self is :remove_segment(gone)
+    and gone.with_turn_rules
+    and (rule.from_segment == gone.id or rule.to_segment == gone.id)
+}
+
+pub spec fn Change.touches_rule(self, roads: RoadMap, id: Str) -> Bool {
   (self is :put_turn_rule(rule) and rule.id == id)
     or (self is :remove_turn_rule(gone) and gone.id == id)
+    or (roads.turn_rules.get(id) is some(current) and @clears(current))
 }
 
 pub spec fn Change.touches_address(self, id: Str) -> Bool {
@@ -91,12 +106,12 @@ pub spec fn Change.touches_address(self, id: Str) -> Bool {
 
 pub data Touched { segments: List<Text> = [], rules: List<Text> = [], addresses: List<Text> = [] }
 
-// The ids of the items that a batch touches, which may repeat. A turn rule or an address doesn't
-// touch the segments that it names.
-pub fn touched_by(changes: [Change]) -> Touched {
+// The ids of the items that a batch touches on this map, which may repeat. A turn rule or an
+// address doesn't touch the segments that it names.
+pub fn RoadMap.touched_by(self, changes: [Change]) -> Touched {
   claim every id: Text {
     result.segments.has(id) == changes.any(change => change.touches_segment(id))
-      and result.rules.has(id) == changes.any(change => change.touches_rule(id))
+      and result.rules.has(id) == changes.any(change => change.touches_rule(self, id))
       and result.addresses.has(id) == changes.any(change => change.touches_address(id))
   }
 
@@ -112,6 +127,22 @@ pub fn touched_by(changes: [Change]) -> Touched {
       :put_address(address) => ids.addresses.push(address.id)
       :remove_address(gone) => ids.addresses.push(gone.id)
     }
+  }
+
+  // If the batch moves one of these rules before it clears the segment, that touches the rule too.
+  cleared = cleared_by(changes)
+  for id, rule in @turn_rules {
+    if cleared.has(rule.from_segment) or cleared.has(rule.to_segment) { ids.rules.push(id) }
+  }
+
+  ids
+}
+
+// The segments that a batch removes with their turn rules.
+pub fn cleared_by(changes: [Change]) -> Set<Text> {
+  var ids = Set<Text>()
+  for change in changes {
+    if change is :remove_segment(gone) and gone.with_turn_rules { ids.add(gone.id) }
   }
 
   ids
@@ -206,7 +237,7 @@ pub fn RoadMap.of(segments: [Segment], turn_rules: [TurnRule], addresses: [Addre
 // segment first, and move its addresses afterward.
 pub fn RoadMap.after(self, changes: [Change], quota: Quota = Quota {}) -> RoadMap {
   var changed = copy self
-  for change in changes { changed.apply(change) }
+  changed.apply_all(changes)
   changed.check_size(quota)
   changed.check_segments()
   changed.check_turn_rules()
@@ -214,11 +245,16 @@ pub fn RoadMap.after(self, changes: [Change], quota: Quota = Quota {}) -> RoadMa
   changed
 }
 
-pub fn RoadMap.apply(edit self, change: Change) {
+pub fn RoadMap.apply_all(edit self, changes: [Change]) {
+  var index = RuleIndex(cleared_by(changes), @turn_rules)
+  for change in changes { @apply(change, edit index) }
+}
+
+fn RoadMap.apply(edit self, change: Change, edit index: RuleIndex) {
   // Nothing is added, replaced or removed without being touched.
   claim every id: Text {
     (change.touches_segment(id) or @segments.get(id) == (old @segments).get(id))
-      and (change.touches_rule(id) or @turn_rules.get(id) == (old @turn_rules).get(id))
+      and (change.touches_rule(old self, id) or @turn_rules.get(id) == (old @turn_rules).get(id))
       and (change.touches_address(id) or @addresses.get(id) == (old @addresses).get(id))
   }
 
@@ -226,10 +262,14 @@ pub fn RoadMap.apply(edit self, change: Change) {
     :put_segment(segment) => @segments[segment.id] = segment
     :remove_segment(gone) => {
       _ = @segments.swap_remove(gone.id) else fail Invalid { reason: :unknown_segment, id: gone.id }
+      if gone.with_turn_rules { @remove_rules_naming(gone.id, index.take_ids(gone.id)) }
     }
     :set_height_limit(limit) => @set_height_limit(limit.segment, limit.max_height_cm)
     :remove_height_limit(limit) => @set_height_limit(limit.segment, none)
-    :put_turn_rule(rule) => @turn_rules[rule.id] = rule
+    :put_turn_rule(rule) => {
+      @turn_rules[rule.id] = rule
+      index.add(rule.id, rule)
+    }
     :remove_turn_rule(gone) => {
       _ = @turn_rules.swap_remove(gone.id)
         else fail Invalid { reason: :unknown_turn_rule, id: gone.id }
@@ -239,6 +279,15 @@ pub fn RoadMap.apply(edit self, change: Change) {
       _ = @addresses.swap_remove(gone.id)
         else fail Invalid { reason: :unknown_address, id: gone.id }
     }
+  }
+}
+
+// A boundary lists rules in the map's order, which a removal changes. They go in order of id, so
+// that the report is that of a batch which lists them in that order.
+fn RoadMap.remove_rules_naming(edit self, segment: Str, take candidates: List<Text>) {
+  candidates.sort()
+  for id in candidates {
+    if @turn_rules.get(id) is some(rule) and rule.names(segment) { @turn_rules.swap_remove(id) }
   }
 }
 

@@ -1,6 +1,7 @@
 // Short ways to write maps in tests.
 import ./road_map {
-  Address, Change, HeightLimit, OnSegment, Removal, RoadMap, RuleKind, Segment, TurnRule,
+  Address, Change, HeightLimit, OnSegment, Removal, RoadMap, RuleKind, Segment, SegmentRemoval,
+  TurnRule,
 }
 
 pub fn street(id: Str, from: Str, to: Str) -> Change { :put_segment(Segment { id, from, to }) }
@@ -13,7 +14,12 @@ pub fn main_road(id: Str, from: Str, to: Str) -> Change {
   :put_segment(Segment { id, from, to, is_main: true })
 }
 
-pub fn remove_segment(id: Str) -> Change { :remove_segment(Removal { id }) }
+pub fn remove_segment(id: Str) -> Change { :remove_segment(SegmentRemoval { id }) }
+
+pub fn clear(id: Str) -> Change {
+  :remove_segment(SegmentRemoval { id, with_turn_rules: true })
+}
+
 pub fn remove_rule(id: Str) -> Change { :remove_turn_rule(Removal { id }) }
 pub fn remove_address(id: Str) -> Change { :remove_address(Removal { id }) }
 pub fn lift_limit(segment: Str) -> Change { :remove_height_limit(OnSegment { segment }) }
@@ -110,4 +116,16 @@ pub fn banned_trap() -> List<Change> {
 // A side road beside the high street, and a close with one house.
 pub fn link_and_close() -> List<Change> {
   [street("link", "B", "C"), street("c1", "B", "P"), street("c2", "P", "Q"), house("1", ["c1"])]
+}
+
+// Rules of every kind for those roads. All but the last name the side road.
+pub fn five_rules() -> List<Change> {
+  ban = TurnRule { id: "r2", kind: :ban, from_segment: "link", via: "C", to_segment: "m3" }
+  [
+    turn_rule("r1", :ban, "m1", "B", "link"),
+    :put_turn_rule(TurnRule { ..ban, vehicles: [:truck] }),
+    turn_rule("r3", :turnaround, "link", "C", "link"),
+    turn_rule("r4", :only, "c1", "B", "link"),
+    turn_rule("r5", :ban, "m1", "B", "c1"),
+  ]
 }
