@@ -951,6 +951,64 @@ test "a road that's cleared and put back loses its turnaround, and that trap is 
   })
 }
 
+test "clearing can't remove a rule that was added, changed or moved there after it was written" {
+  id = each("r6", "r1", "r5")
+  with_rules((ed, rita) => {
+    late = submit(ed, [clear("link")])
+    rival = publish(ed, rita, [turn_rule(id, :ban, "m2", "C", "link")])
+    expect conflicts_of(ed, late) == [conflict(:turn_rule, id, rival)]
+    expect_conflict(recheck(ed, late), :turn_rule, id, rival)
+    expect_conflict(submit_against(ed, 1, [clear("link")]), :turn_rule, id, rival)
+    _ = refused(release(rita, late), "stale_report")
+    expect rule_ids(ed).has(id)
+
+    _ = publish(ed, rita, [clear("link")])
+    expect not rule_ids(ed).has(id)
+  })
+}
+
+test "other batches conflict on the rules that a release cleared, and on no others" {
+  with_rules((ed, rita) => {
+    late = submit(ed, five_rules())
+    rival = publish(ed, rita, [clear("link"), street("link", "B", "C")])
+    expect conflicts_of(ed, late)
+      == ["r1", "r2", "r3", "r4"].map(id => conflict(:turn_rule, id, rival))
+    expect_conflict(recheck(ed, late), :turn_rule, "r1", rival)
+  })
+}
+
+test "clearing doesn't touch a rule that no longer names the segment" {
+  with_rules((ed, rita) => {
+    late = submit(ed, [clear("link")])
+    _ = publish(ed, rita, [turn_rule("r6", :ban, "m2", "C", "link"), remove_rule("r2")])
+    _ = publish(ed, rita, [turn_rule("r1", :ban, "c1", "B", "m1"), remove_rule("r6")])
+    expect conflicts_of(ed, late).is_empty()
+    expect release(rita, recheck(ed, late)).status() == 200
+    expect rule_ids(ed) == ["r1", "r5"]
+  })
+}
+
+test "of a new rule and the clearing of its segment, only one is ever released, even in a race" {
+  set_time_limit(5m)
+  (lag, first) = (Duration.from_ms(each(0, 60, 150)), each(0, 1))
+  with_rules((ed, rita) => {
+    set_peer("sql", :slow(10ms))
+    changes = [clear("link"), turn_rule("r6", :ban, "link", "C", "m2")]
+    replies = tasks.map_index(2, i => {
+      if i != first { wait(lag) }
+      push_through(ed, rita, submit_against(ed, 1, [changes[i]]))
+    })
+
+    if replies[0].status() == 200 {
+      expect_invalid(replies[1], "turn_rule_without_segment", "r6")
+      expect rule_ids(ed) == ["r5"]
+    } else {
+      expect_conflict(replies[0], :turn_rule, "r6", replies[1].int_at("id"))
+      expect rule_ids(ed).size == 6
+    }
+  })
+}
+
 // ## Roles and failures
 
 test "only editors submit, and only reviewers decide" {
