@@ -12,6 +12,7 @@ import ./blame { Problem }
 import ./conflicts { Conflict, Kind }
 import ./findings
 import ./model
+import ./model_changes { one_by_one }
 import ./model_report
 import ./random_maps
 import ./reports { Exception, Report }
@@ -1266,6 +1267,34 @@ test "a trap that waits through random releases has the exception that the model
   })
 }
 
+test "random batches that clear segments conflict and are released as the model says" {
+  set_time_limit(5m)
+  with_server(() => {
+    var office = Office { ed: add_account("ed", :editor), rita: add_account("rita", :reviewer) }
+    var rng = random.new(20), outcomes = Set<Text>()
+    for _ in 0..60 {
+      office.publish(build_high_street() + link_and_close() + five_rules())
+      rival = fitting_batch(edit rng, office.roads)
+      var late = office.submit(fitting_batch(edit rng, office.roads))
+      office.publish(rival)
+      expect conflicts_of(office.ed, late.shown)
+        == office.conflicts(late.base_version, late.changes)
+      outcomes.extend([office.recheck(edit late), office.excuse(edit late)])
+      outcomes.add(office.release(edit late))
+    }
+
+    expect outcomes.has("edit_conflict") and outcomes.has("released")
+  })
+}
+
+fn fitting_batch(edit rng: random.Rng, roads: RoadMap) -> List<Change> {
+  loop {
+    changes = random_maps.clearing_batch(edit rng, roads)
+    _ = roads.after(one_by_one(roads, changes)) catch _ { continue }
+    return changes
+  }
+}
+
 fn Office.submit(self, changes: [Change]) -> Proposal {
   @checked(changes, @version, submit(@ed, changes))
 }
@@ -1278,7 +1307,7 @@ fn Office.publish(edit self, changes: [Change]) {
 
 // Compares a batch's saved report with the model's. Boundaries are compared with the code's own.
 fn Office.checked(self, changes: [Change], base_version: Int, shown: Reply) -> Proposal {
-  after = @roads.after(changes)
+  after = @roads.after(one_by_one(@roads, changes))
   var needs_exception = false, lost = Set<Text>(), areas = List<ShownArea>()
   for i, found in findings.assess(@roads, after).vehicles {
     expected = model_report.report(@roads, after, found.vehicle)
@@ -1320,7 +1349,7 @@ fn Office.checked(self, changes: [Change], base_version: Int, shown: Reply) -> P
 
 // Goes through every release after the base version.
 fn Office.conflicts(self, base_version: Int, changes: [Change]) -> List<Conflict> {
-  touched = changes.map(change => item_of(change))
+  touched = one_by_one(@roads, changes).map(change => item_of(change))
   var last = Map<(Kind, Text), Conflict>()
   for released in @releases[base_version..] {
     for item in released.changes.map(change => item_of(change)) {
@@ -1362,7 +1391,7 @@ fn Office.recheck(self, edit proposal: Proposal) -> Text {
     return "edit_conflict"
   }
 
-  _ = @roads.after(proposal.changes) catch _ {
+  _ = @roads.after(one_by_one(@roads, proposal.changes)) catch _ {
     expect reply.status() == 422
     return "doesn't fit"
   }
@@ -1421,14 +1450,17 @@ fn Office.release(edit self, edit proposal: Proposal) -> Text {
 
   expect @conflicts(proposal.base_version, proposal.changes).is_empty()
   proposal.is_open = false
+  proposal.changes = one_by_one(@roads, proposal.changes)
   @releases.push(proposal)
   @roads = @roads.after(proposal.changes)
   @version += 1
   expect reply.int_at("released_version") == @version
-  expect @roads == RoadMap.of(
+  stored = RoadMap.of(
     json.decode<List<Segment>>(@ed.get("/map/segments").json_at("items")),
     json.decode<List<TurnRule>>(@ed.get("/map/turn-rules").json_at("items")),
     json.decode<List<Address>>(@ed.get("/map/addresses").json_at("items")),
   )
+  expect @roads == stored
+  @roads = stored  // The server loads rules in order of id, and a boundary's order follows that.
   "released"
 }

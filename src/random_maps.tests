@@ -3,7 +3,7 @@ import random
 import ./model { chains, is_in }
 import ./model_matches { ways }
 import ./road_map { Address, Change, OnSegment, Removal, RoadMap, RuleKind, Segment, TurnRule }
-import ./sample_maps { limit_height, main_road, remove_segment }
+import ./sample_maps { clear, limit_height, main_road, remove_rule, remove_segment, turn_rule }
 
 fn random_edit(edit rng: random.Rng, edit roads: RoadMap) {
   (id, other) = ("s{rng.below(9)}", "s{rng.below(9)}")
@@ -338,4 +338,30 @@ pub fn next_version(edit rng: random.Rng, roads: RoadMap) -> RoadMap {
 
   if rng.below(2) == 0 { add_addresses(edit rng, edit next) }
   next
+}
+
+// A batch that clears roads and mostly puts them back, as it adds, moves and removes turn rules. It
+// may not fit the map.
+pub fn clearing_batch(edit rng: random.Rng, roads: RoadMap) -> List<Change> {
+  all = roads.segments.values()
+  ids = roads.turn_rules.keys() + ["s0", "s1", "s2"]
+  var changes = List<Change>()
+  for _ in 0..=rng.below(8) {
+    road = rng.choice(all) else return [clear("s0")]
+    id = ids[rng.below(ids.size)]
+    match rng.below(16) {
+      0 => changes.push(clear(road.id))
+      1 => changes.push(remove_rule(id))
+      2 => changes.extend([remove_segment(road.id), :put_segment(road)])
+      3..=7 => changes.extend([clear(road.id), :put_segment(road)])
+      else => {
+        meeting = all.filter(other => other.from == road.to or other.to == road.to)
+        onto = meeting[rng.below(meeting.size)].id
+        kind = RuleKind.all[rng.below(if onto == road.id { 3 } else { 2 })]
+        changes.push(turn_rule(id, kind, road.id, road.to, onto))
+      }
+    }
+  }
+
+  changes
 }

@@ -1,3 +1,7 @@
+import random
+import ./findings
+import ./model_changes { one_by_one }
+import ./random_maps { clearing_batch, edited, with_other_rules }
 import ./sample_maps { house, limit_height, no_exit, remove_segment, street, town, turn_rule }
 
 test "changes apply in order" {
@@ -42,4 +46,33 @@ test "a map may be as large as its limits, and no larger" {
   expect refusal([], Quota { segments: 4 }) == "map_too_large segments"
   expect refusal(no_exit(), Quota { turn_rules: 1 }) == "map_too_large turn_rules"
   expect refusal([], Quota { addresses: 2 }) == "map_too_large addresses"
+}
+
+test "clearing has the refusal, or the map and the findings, of removing the rules one by one" {
+  set_time_limit(120s)
+  var rng = random.new(20), refusals = Set<Reason>(), clearing = 0
+  for _ in 0..1500 {
+    before = with_other_rules(edit rng, edited(edit rng, RoadMap {}, 50))
+    changes = clearing_batch(edit rng, before)
+    listed = one_by_one(before, changes)
+    expect Set.of(before.touched_by(changes).rules) == Set.of(before.touched_by(listed).rules)
+    expected = before.after(listed) catch invalid {
+      expect before.after(changes) fails Invalid { reason: invalid.reason, id: invalid.id }
+      refusals.add(invalid.reason)
+      continue
+    }
+
+    after = before.after(changes)
+    expect after == expected and after.turn_rules.keys() == expected.turn_rules.keys()
+    expect findings.assess(before, after) == findings.assess(before, expected)
+    if listed.size > changes.size { clearing += 1 }
+  }
+
+  expect clearing > 500
+  expect refusals == Set.of([
+    Reason.unknown_segment,
+    :unknown_turn_rule,
+    :turn_rule_without_segment,
+    :address_without_segment,
+  ])
 }
