@@ -50,6 +50,13 @@ pub fn load(edit tx: Tx) -> Snapshot {
 
 // The items that a batch touches on the map as it is now.
 pub fn touched_by(edit tx: Tx, changes: [Change]) -> Touched {
+  claim if succeeds {
+    any rules_naming(_, segments) returned found {
+      segments == road_map.cleared_by(changes)
+        and result == RoadMap.of([], found, []).touched_by(changes)
+    }
+  }
+
   rules = rules_naming(edit tx, road_map.cleared_by(changes))
   RoadMap.of([], rules, []).touched_by(changes)
 }

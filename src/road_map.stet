@@ -93,10 +93,13 @@ pub spec fn Change.clears(self, rule: TurnRule) -> Bool {
     and (rule.from_segment == gone.id or rule.to_segment == gone.id)
 }
 
-pub spec fn Change.touches_rule(self, roads: RoadMap, id: Str) -> Bool {
+pub spec fn Change.names_rule(self, id: Str) -> Bool {
   (self is :put_turn_rule(rule) and rule.id == id)
     or (self is :remove_turn_rule(gone) and gone.id == id)
-    or (roads.turn_rules.get(id) is some(current) and @clears(current))
+}
+
+pub spec fn Change.touches_rule(self, roads: RoadMap, id: Str) -> Bool {
+  @names_rule(id) or (roads.turn_rules.get(id) is some(rule) and @clears(rule))
 }
 
 pub spec fn Change.touches_address(self, id: Str) -> Bool {
@@ -129,10 +132,25 @@ pub fn RoadMap.touched_by(self, changes: [Change]) -> Touched {
     }
   }
 
+  prove every id: Text {
+    ids.rules.has(id) == changes.any(change => change.names_rule(id))
+  }
+
   // If the batch moves one of these rules before it clears the segment, that touches the rule too.
-  cleared = cleared_by(changes)
+  ids.rules.append(@rules_naming(cleared_by(changes)))
+  ids
+}
+
+fn RoadMap.rules_naming(self, segments: Set<Text>) -> List<Text> {
+  claim every id: Text {
+    result.has(id)
+      == (@turn_rules.get(id) is some(rule)
+        and (segments.has(rule.from_segment) or segments.has(rule.to_segment)))
+  }
+
+  var ids = List<Text>()
   for id, rule in @turn_rules {
-    if cleared.has(rule.from_segment) or cleared.has(rule.to_segment) { ids.rules.push(id) }
+    if segments.has(rule.from_segment) or segments.has(rule.to_segment) { ids.push(id) }
   }
 
   ids
@@ -140,6 +158,12 @@ pub fn RoadMap.touched_by(self, changes: [Change]) -> Touched {
 
 // The segments that a batch removes with their turn rules.
 pub fn cleared_by(changes: [Change]) -> Set<Text> {
+  claim every id: Text {
+    result.has(id) == changes.any(
+      change => change is :remove_segment(gone) and gone.with_turn_rules and gone.id == id
+    )
+  }
+
   var ids = Set<Text>()
   for change in changes {
     if change is :remove_segment(gone) and gone.with_turn_rules { ids.add(gone.id) }
@@ -245,12 +269,59 @@ pub fn RoadMap.after(self, changes: [Change], quota: Quota = Quota {}) -> RoadMa
   changed
 }
 
+// What a change leaves under a turn rule's id, given what was there.
+spec fn Change.leaves(self, id: Str, before: TurnRule?) -> TurnRule? {
+  if self is :put_turn_rule(rule) and rule.id == id { return rule }
+  if self is :remove_turn_rule(gone) and gone.id == id { return none }
+  if before is some(current) and @clears(current) { none } else { before }
+}
+
+spec fn left_by(changes: [Change], id: Str, before: TurnRule?) -> TurnRule? {
+  last = changes.last() else return before
+  last.leaves(id, left_by(changes[..changes.size - 1], id, before))
+}
+
 pub fn RoadMap.apply_all(edit self, changes: [Change]) {
+  // Clearing a segment removes just the rules that name it at that point in the batch.
+  claim if succeeds {
+    every id: Text {
+      @turn_rules.get(id) == left_by(changes, id, (old @turn_rules).get(id))
+    }
+  }
+
+  // No rule is lost without being touched, going by the map that the batch began with.
+  claim if succeeds {
+    every id: Text {
+      changes.any(change => change.touches_rule(old self, id))
+        or @turn_rules.get(id) == (old @turn_rules).get(id)
+    }
+  }
+
   var index = RuleIndex(cleared_by(changes), @turn_rules)
-  for change in changes { @apply(change, edit index) }
+  for at, change in changes {
+    invariant index.lists_all(@turn_rules)
+    invariant every id: Text {
+      @turn_rules.get(id) == left_by(changes[..at], id, (old @turn_rules).get(id))
+    }
+
+    invariant every id: Text {
+      changes[..at].any(earlier => earlier.touches_rule(old self, id))
+        or @turn_rules.get(id) == (old @turn_rules).get(id)
+    }
+
+    @apply(change, edit index)
+  }
 }
 
 fn RoadMap.apply(edit self, change: Change, edit index: RuleIndex) {
+  proved require index.lists_all(@turn_rules)
+  claim index.lists_all(@turn_rules)
+  claim if succeeds {
+    every id: Text {
+      @turn_rules.get(id) == change.leaves(id, (old @turn_rules).get(id))
+    }
+  }
+
   // Nothing is added, replaced or removed without being touched.
   claim every id: Text {
     (change.touches_segment(id) or @segments.get(id) == (old @segments).get(id))
@@ -285,8 +356,20 @@ fn RoadMap.apply(edit self, change: Change, edit index: RuleIndex) {
 // A boundary lists rules in the map's order, which a removal changes. They go in order of id, so
 // that the report is that of a batch which lists them in that order.
 fn RoadMap.remove_rules_naming(edit self, segment: Str, take candidates: List<Text>) {
+  claim every id: Text {
+    before = (old @turn_rules).get(id)
+    is_removed = (old candidates).has(id) and before is some(rule) and rule.names(segment)
+    @turn_rules.get(id) == if is_removed { none } else { before }
+  }
+
   candidates.sort()
-  for id in candidates {
+  for at, id in candidates {
+    invariant every other: Text {
+      before = (old @turn_rules).get(other)
+      is_removed = candidates[..at].has(other) and before is some(rule) and rule.names(segment)
+      @turn_rules.get(other) == if is_removed { none } else { before }
+    }
+
     if @turn_rules.get(id) is some(rule) and rule.names(segment) { @turn_rules.swap_remove(id) }
   }
 }
