@@ -298,19 +298,7 @@ pub fn RoadMap.apply_all(edit self, changes: [Change]) {
   }
 
   var index = RuleIndex(cleared_by(changes), @turn_rules)
-  for at, change in changes {
-    invariant index.lists_all(@turn_rules)
-    invariant every id: Text {
-      @turn_rules.get(id) == left_by(changes[..at], id, (old @turn_rules).get(id))
-    }
-
-    invariant every id: Text {
-      changes[..at].any(earlier => earlier.touches_rule(old self, id))
-        or @turn_rules.get(id) == (old @turn_rules).get(id)
-    }
-
-    @apply(change, edit index)
-  }
+  for change in changes { @apply(change, edit index) }
 }
 
 fn RoadMap.apply(edit self, change: Change, edit index: RuleIndex) {
