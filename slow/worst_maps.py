@@ -7,6 +7,7 @@ import os
 import sys
 
 sys.path.insert(0, os.path.join(os.path.dirname(os.path.abspath(__file__)), "..", "test"))
+from largest_clearing import clear
 from largest_map import ADDRESSES, SEGMENTS, TURN_RULES
 from largest_map import add_account, address, call, decide, rule, segment, submit, with_server
 
@@ -54,6 +55,12 @@ def check():
     again = call(editor, f"/batches/{lost['id']}/recheck", {})["report"]
     assert again["exception"]["carried_from"] == lost["report"]["id"]
     assert call(reviewer, f"/reports/{again['id']}/areas?since={lost['report']['id']}")["items"] == []
+
+    # Clearing these roads and putting them back fills a batch, and removes as many bans.
+    back = [segment(long("s", i), *ends(i), is_main=i == 0) for i in range(44_000)]
+    release_all([clear(road["id"]) for road in back] + back, 2 * len(back))
+    kept = sorted(ban["id"] for ban in bans[len(back) :])
+    assert [ban["id"] for ban in call(editor, "/map/turn-rules")["items"]] == kept[:1000]
 
 
 if __name__ == "__main__":
