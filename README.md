@@ -17,6 +17,8 @@ database at http://127.0.0.1:8080. Set `DATABASE_URL`, `HOST` and `PORT` to use 
 
 When you upgrade from a build that has no `base_version`, stop every copy of it first, since its releases
 don't look for conflicts or record what they touch. It won't start on the database again.
+A build that has no `with_turn_rules` ignores that field in a saved batch, and could release the batch with
+its rules left in place. So don't run one while a batch that uses the field is open.
 
 Then add an editor and a reviewer, and submit a street with no way out:
 
@@ -77,6 +79,8 @@ changes. The default is its first report's version. A future one gets 422 `unkno
 A batch *touches* each segment, turn rule and address that it puts or removes, and each segment whose
 height limit it sets or removes, whatever the values. A turn rule or an address doesn't touch the segments
 that it names. A batch *conflicts* on each of those items that a release after its base version touched too.
+The rules that `with_turn_rules` removes count, going by the map as it is now. So a batch conflicts on a
+rule that has been added to that segment since, but not on one that has been removed or moved elsewhere.
 
 Its conflicts are listed as `{"kind": "segment", "id": "link", "batch_id": 7}`, which names the last such
 release. They're in order of kind (`segment`, `turn_rule`, `address`), and then of the id's bytes. A closed
@@ -103,11 +107,16 @@ are never combined. It shows the original's reviewer, reason and time, and that 
 | `remove_height_limit` | `segment` |
 | `put_turn_rule` | `id`, `kind`, `from_segment`, the junction `via`, `to_segment`, [`vehicles`] |
 | `put_address` | `id`, and the `segments` that it has an entrance on |
-| `remove_segment`, `remove_turn_rule`, `remove_address` | `id` |
+| `remove_segment` | `id`, [`with_turn_rules`] |
+| `remove_turn_rule`, `remove_address` | `id` |
 
 A rule's `kind` is `ban`, which forbids its turn, `only`, which forbids the others, or `turnaround`,
 which permits a U-turn. With no rule, every turn is permitted, except that a U-turn needs a dead end.
 The vehicles are `car` (200 cm), `van` (270), `bus` (340) and `truck` (400).
+
+With `"with_turn_rules": true`, a segment is removed along with every turn rule whose `from_segment` or
+`to_segment` it is at that point in the batch. A later change may put one back, but putting the segment back
+doesn't restore them. Addresses are left alone. The change is shown as one, with the field only if it's `true`.
 
 ## Reports
 
@@ -218,8 +227,11 @@ Proved of a release:
   changes, after it has checked that the batch is open. It has first read the named report, and found
   that it's about that batch and the current version of the map, and has an exception if it needs one.
 - It has also passed the check for conflicts, with those changes and that batch's base version. If it
-  succeeds, it has recorded the same changes under the new version.
-- The items that a batch touches are just those given above, and no change alters any other item.
+  succeeds, it has recorded what those changes touched, under the new version.
+- The items that a batch touches are just those given above, and no change alters any other item. Reading
+  a segment's turn rules from the database is only tested.
+- `with_turn_rules` removes just the turn rules that name the segment at that point in the batch. It changes
+  no other rule, no other segment and no address.
 - The checks of a report before a release or an exception refuse nothing else.
 
 Proved of covering, given the areas that were read from a report:
@@ -237,6 +249,8 @@ Also only tested:
 - Whole reports are compared with a slow model on random maps: the main network, each road's matches, each
   area with its problem and its addresses, and each boundary. A second test lifts each restriction on an
   area's way in or out, and expects it in the boundary if that mends a road.
+- Random batches that use `with_turn_rules` are compared with removing those rules one by one, in order of
+  id: their refusals, reports, conflicts and released maps. Another order can reorder a boundary's rules.
 - Random batches that redraw roads are compared with releasing the redrawing first.
 - Random submissions, rechecks, exceptions and releases run through the server, and its reports, refusals,
   conflicts, new areas, carried exceptions and map are compared with the model.
@@ -251,6 +265,7 @@ Also only tested:
 test/largest_map.py runs the built server on a map at its limits, where a check takes under 2 s and
 the server about 470 MB. test/largest_redrawing.py splits every road of a map, up to the same limit.
 test/largest_old_traps.py opens thousands of turns on such a map, and severs it, in about 2 s each.
+test/largest_clearing.py removes every street with its turn rules, which is as fast as listing them.
 test/many_batches.py keeps batches open through 2,000 releases, and gives a batch 200,000 conflicts.
 test/kept_plans.py looks for a large batch's conflicts after many small ones', and needs `psql`.
 slow/busy_server.py makes the longest writes among short ones, which may wait a few seconds for them.
