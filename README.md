@@ -190,59 +190,71 @@ other in a later batch.
 
 ## What's proved, and what's tested
 
-Proved of the findings for any two maps, before and after a batch, and for every class:
-- The turns that are explored are just those that the map permits, by its one-way streets, height limits,
-  turn rules and dead ends.
-- Exploring starts from one main road. A direction of a road is connected just if it's open, and permitted
-  turns lead to it from there, and from it back again. Choosing that main road is only tested.
-- A road that stays in place is in an area if it loses its connection. Otherwise it's in one only for a
-  direction that has become a trap, or for an old trap whose turns from connected directions aren't all
-  in place and permitted before. One whose direction was connected and is now a trap is `trapped`.
-- An opened turn from a connected direction into a trap makes that road `trapped`, if both roads stay in
-  place. Finding the opened turns of roads that are redrawn or moved is only tested.
-- A trap that a connected direction turns into is `trapped`, however roads are matched, unless it was a
-  trap already, or the batch removes, moves or redraws an old trap.
-- Given the matches that fit a road, it's reported if any was connected and it no longer is, and then
-  needs an exception if it's open and has no way out. Its trap is reported if a match was connected in
-  that direction, or wasn't a trap and a driver can get there without going through one that was. If
-  every match was disconnected, it's blamed only for a trap that may be new, or for a turn into one from
-  a connected direction. Some match has to make that an opened turn, unless it's a U-turn at an added
-  junction, or is from a road that's moved or forks. Finding the matches for a road that doesn't stay in
-  place is only tested. So is that its two directions have the same ones, and that a piece at a fork
-  counts as connected if a road that overlaps there was.
-- A main road that stays in place and isn't too low, and loses its connection, is in an area that needs
-  an exception, whichever roads are the main network afterward. An area is `severed`, and not
-  `unreachable`, just if it holds a road that isn't too low, and that one match makes main and connected.
-- A report needs an exception just if it has a `trapped`, an `isolated` or a `severed` area. A road is only
-  in one of the first two for a trap that may be new, for such a turn, or for being open with no way out.
+Proved of a report, for any two maps, before and after a batch, and for every class. A road *stays in place*
+if it keeps its id and both junctions. A *trap* is a direction that can be reached from the main network,
+and has no way back to it.
+- Exploring follows just the turns that the map permits, by its one-way streets, height limits, turn rules
+  and dead ends.
+- A direction is connected just if it's open, and permitted turns lead to it from the main network and back.
+- A road that stays in place is reported if it loses its connection. It's `trapped` if a direction that was
+  connected is now a trap.
+- Otherwise such a road is only reported if a direction has become a trap, or if a connected direction turns
+  into its old trap. That turn has to be newly permitted, or be from a road that's new, moved or redrawn.
+- A main road that stays in place and isn't too low can't lose its connection without needing an exception,
+  whichever roads are the main network afterward. A road is connected if either direction is.
+- An opened turn from a connected direction into a trap makes that road `trapped`, if both roads stay in place.
+- A new trap that a connected direction turns into is `trapped`, even on a new or redrawn road. That's only
+  proved of a batch that leaves every old trap in place.
+- A report needs an exception just if it has a `trapped`, an `isolated` or a `severed` area.
 - An address is counted just if no entrance is connected, and it either had one that was, or is new and
-  has one in an area. It's listed once for each class that loses it, and is in the total once. Which
-  area lists it is only tested.
+  has one in an area. It's listed once for each class that loses it, and is in the total once.
 
-It's only tested that a new road which nobody can reach is reported. The rule for one such road is
-proved, but no claim carries that through to the findings.
+Choosing the main network is only tested. It's chosen again after the batch, and traps go by that choice.
+So if a batch moves it, even just to the other way around a ring road, these proofs don't rule out drivers
+being stuck in the old one. Also only tested are which area lists an address, and that a new road which
+nobody can reach is reported.
+
+Proved of a road that's redrawn or moved, given its *matches*, the old roads that it may have been:
+- If any match was connected and the road no longer is, it's reported. It then needs an exception if it's
+  open and has no way out.
+- Its trap is reported if a match was connected in that direction. It's also reported if a match wasn't a
+  trap, and a driver can get there without going through an old trap.
+- If every match was disconnected, it's only blamed for a trap that may be new, or for a turn into one that
+  may have been opened.
+- An area is `severed`, and not `unreachable`, just if it holds a road that isn't too low, and that was or
+  matches a connected main road.
+
+Finding the matches is only tested, and so is finding such a road's opened turns, and how a piece is judged
+where chains fork.
+
+Proved of applying changes to a map in memory:
+- The items that a batch touches are just those given under "Conflicts", and no one change alters an item
+  that it doesn't touch. So `with_turn_rules` changes no other segment, and no address.
+- If a batch is accepted, each `with_turn_rules` in it removes just the turn rules that name the segment at
+  that point.
+
+For segments and addresses, what a whole batch leaves is only tested. So is that the map which is reported
+on, and the one that's released, are what those changes make.
 
 Proved of a release:
 - Only the release route applies a batch. It does that at most once a call, with all of the batch's saved
-  changes, after it has checked that the batch is open. It has first read the named report, and found
-  that it's about that batch and the current version of the map, and has an exception if it needs one.
+  changes, after it has checked that the batch is open.
+- It has first read the named report, and found that it's about that batch and the current version of the
+  map, and has an exception if it needs one. No such report is refused.
 - It has also passed the check for conflicts, with those changes and that batch's base version. If it
   succeeds, it has recorded what those changes touched, under the new version.
-- The items that a batch touches are just those given above, and no change alters any other item. Reading
-  a segment's turn rules from the database is only tested.
-- `with_turn_rules` removes just the turn rules that name the segment at that point in the batch. It changes
-  no other rule, no other segment and no address.
-- The checks of a report before a release or an exception refuse nothing else.
 
-Proved of covering, given the areas that were read from a report:
-- They cover an area just if they list each of its roads and addresses, for its class and problem.
-- An exception is only chosen to carry over if one is needed, and one report's areas cover every `trapped`,
+Proved of exceptions and covering, given what was read from a report:
+- The check before recording an exception passes just if the report is about that batch and the current
+  version, needs an exception, and has none.
+- A report covers an area just if it lists each of the area's roads and addresses, for its class and problem.
+- An exception is only chosen to carry over if one is needed, and one report covers every `trapped`,
   `isolated` and `severed` area, for every class.
 
 A proof knows which functions were called, and not what their SQL does. So saving and reading reports,
-writing the released map, and finding conflicts are only tested. So are the pages of `since`, and that an
-exception is carried whenever one qualifies, and is the latest. At every commit, the database checks that
-each released batch has a report on the version before it, with an exception if that needs one. It also
+reading and writing the released map, and finding conflicts are only tested. So are the pages of `since`, and
+that an exception is carried whenever one qualifies, and is the latest. At every commit, the database checks
+that each released batch has a report on the version before it, with an exception if that needs one. It also
 checks that a carried exception was recorded on a report of the same batch.
 
 Also only tested:
