@@ -1,7 +1,7 @@
 import ./road_map { Change, Segment, TurnRule }
 import ./sample_maps {
-  banned_trap, district, elm_in_four, high_street, house, limit_height, main_road, no_entry,
-  no_exit, one_way, remove_rule, remove_segment, street, town, turn_rule,
+  banned_trap, district, elm_in_four, high_street, house, island, limit_height, main_road, no_entry,
+  no_exit, one_way, remove_rule, remove_segment, ring, street, town, turn_rule,
 }
 
 fn of_batch(roads: RoadMap, changes: [Change]) -> Findings { assess(roads, roads.after(changes)) }
@@ -328,6 +328,77 @@ fn one_sided(id: Str) -> List<Change> {
     turn_rule("{id}-only", :only, id, "C", id),
     turn_rule("{id}-ban", :ban, id, "C", id),
   ]
+}
+
+// ## Stranded drivers
+
+fn ban_for(vehicle: Vehicle, from_segment: Str, via: Str, to_segment: Str) -> Change {
+  :put_turn_rule(TurnRule {
+    id: "r",
+    kind: :ban,
+    from_segment,
+    via,
+    to_segment,
+    vehicles: [vehicle],
+  })
+}
+
+// Whether that class has just these areas, and the others have none.
+fn Findings.has_areas_for(self, only: Vehicle, areas: [Text]) -> Bool {
+  Vehicle.all.all(vehicle => @areas_of(vehicle) == if vehicle == only { areas } else { [] })
+}
+
+test "a ban on a ring road traps the class that can't turn around in its close" {
+  roads = ring([street("c", "C", "Q"), limit_height("c", 380)])
+  trucks = of_batch(roads, [ban_for(:truck, "m1", "B", "m2")])
+  expect trucks.has_areas_for(:truck, ["trapped m1 m2 m3 ()"]) and trucks.needs_exception()
+  expect of_batch(roads, [ban_for(:bus, "m1", "B", "m2")]).has_areas_for(:bus, ["trapped m1 m3 ()"])
+}
+
+test "a ban on a ring road is a trap, whichever way around it's for" {
+  ban = each(turn_rule("r", :ban, "m1", "B", "m2"), turn_rule("r", :ban, "m2", "B", "m1"))
+  expect of_batch(ring(), [ban]).has_areas(["trapped m1 m2 m3 ()"])
+}
+
+test "forcing drivers off a ring road and into a dead end traps them" {
+  rules = [turn_rule("r", :ban, "m2", "B", "t"), turn_rule("o", :only, "m1", "B", "t")]
+  expect of_batch(ring(), [one_way("t", "B", "P")] + rules).has_areas(["trapped m1 m2 m3 t ()"])
+}
+
+test "making a ring road one-way, or splitting it, strands nobody" {
+  is_reversed = each(false, true)
+  one_ways = ring().segments.values().map(road => {
+    (from, to) = if is_reversed { (road.to, road.from) } else { (road.from, road.to) }
+    Change.put_segment(Segment { ..road, from, to, is_one_way: true })
+  })
+
+  expect of_batch(ring(), one_ways).is_clean()
+  expect of_batch(ring(), [main_road("m1", "A", "X"), main_road("m1b", "X", "B")]).is_clean()
+}
+
+test "a new trap beyond a low bridge is reported, without the address that was cut off already" {
+  bridge: List<Change> = [
+    main_road("br", "D", "E"),
+    limit_height("br", 380),
+    turn_rule("u1", :turnaround, "m3", "D", "m3"),
+    turn_rule("u2", :turnaround, "n1", "E", "n1"),
+  ]
+  side: List<Change> = [one_way("l1", "F", "P"), one_way("l2", "P", "F"), house("1", ["l1"])]
+  found = of_batch(high_street(island() + bridge + side), [limit_height("l2", 380)])
+  expect found.has_areas_for(:truck, ["trapped l1 ()"]) and found.addresses().is_empty()
+}
+
+test "a new trap on an island is reported, with its new address" {
+  roads = high_street(island())
+  expect of_batch(roads, [one_way("t", "F", "P"), house("1", ["t"])]).has_areas(["trapped t (1)"])
+  expect of_batch(roads, [street("c", "F", "P")]).is_clean()
+  expect of_batch(roads, [street("n1", "E", "F"), street("n2", "F", "G")]).is_clean()
+}
+
+test "extending or splitting an island's old trap isn't blamed for it" {
+  roads = high_street(island() + [one_way("t", "F", "P"), house("1", ["t"])])
+  expect of_batch(roads, [one_way("t2", "P", "Q")]).is_clean()
+  expect of_batch(roads, [one_way("t", "F", "X"), one_way("t1", "X", "P")]).is_clean()
 }
 
 // ## Limits

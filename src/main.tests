@@ -18,7 +18,7 @@ import ./random_maps
 import ./reports { Exception, Report }
 import ./road_map { Address, Change, OnSegment, Removal, RoadMap, Segment, TurnRule }
 import ./sample_maps {
-  banned_trap, build_high_street, build_town, clear, district, elm_in_four, five_rules, house,
+  banned_trap, build_high_street, build_ring, build_town, clear, district, elm_in_four, five_rules, house,
   lift_limit, limit_height, link_and_close, main_road, no_entry, no_exit, one_way, remove_address,
   remove_rule, remove_segment, street, turn_rule,
 }
@@ -326,6 +326,19 @@ test "an old trap's exception doesn't cover lifting a ban on a turn into it" {
     expect refused.status() == 409 and refused.text_at("code") == "exception_needed"
     expect batch.int_at("report.address_count") == 0
     expect excuse(rita, batch).status() == 201 and release(rita, batch).status() == 200
+  })
+}
+
+test "a ban that strands drivers on a ring road isn't released without an exception" {
+  with_server(() => {
+    (ed, rita) = (add_account("ed", :editor), add_account("rita", :reviewer))
+    expect release(rita, submit(ed, build_ring())).status() == 200
+
+    batch = submit(ed, [turn_rule("r", :ban, "m1", "B", "m2")])
+    refused = release(rita, batch)
+    expect refused.status() == 409 and refused.text_at("code") == "exception_needed"
+    expect excuse(rita, batch).status() == 201 and release(rita, batch).status() == 200
+    expect release(rita, submit(ed, [house("1", ["m1"])])).status() == 200
   })
 }
 

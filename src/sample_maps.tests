@@ -81,6 +81,16 @@ pub fn high_street(changes: [Change]) -> RoadMap {
   RoadMap {}.after(build_high_street()).after(changes)
 }
 
+// A main road around A, B and C. Nobody can turn around, so each way around is a circuit.
+pub fn build_ring() -> List<Change> {
+  [main_road("m1", "A", "B"), main_road("m2", "B", "C"), main_road("m3", "C", "A")]
+}
+
+pub fn ring(changes: [Change] = []) -> RoadMap { RoadMap {}.after(build_ring()).after(changes) }
+
+// The main road E-F-G, which is shorter than the high street.
+pub fn island() -> List<Change> { [main_road("n1", "E", "F"), main_road("n2", "F", "G")] }
+
 // A district off the high street, with one way in, one way out and a main road of its own.
 pub fn district() -> List<Change> {
   [
