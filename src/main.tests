@@ -18,9 +18,9 @@ import ./random_maps
 import ./reports { Exception, Report }
 import ./road_map { Address, Change, OnSegment, Removal, RoadMap, Segment, TurnRule }
 import ./sample_maps {
-  banned_trap, build_high_street, build_ring, build_town, clear, district, elm_in_four, five_rules, house,
-  lift_limit, limit_height, link_and_close, main_road, no_entry, no_exit, one_way, remove_address,
-  remove_rule, remove_segment, street, turn_rule,
+  banned_trap, build_high_street, build_ring, build_town, clear, district, elm_in_four, five_rules,
+  house, lift_limit, limit_height, link_and_close, main_road, no_entry, no_exit, one_way,
+  remove_address, remove_rule, remove_segment, street, turn_rule,
 }
 import ./vehicles { Vehicle }
 

@@ -3,7 +3,15 @@ import ./road_map { RoadMap, Segment }
 import ./vehicles { Vehicle }
 
 pub data Drive { id: Text, from: Text, to: Text, is_main: Bool }
-pub data Fate { drive: Drive, gets_in: Bool, gets_out: Bool }
+
+// `gets_in` and `gets_out` go by the main network.
+pub data Fate {
+  drive: Drive,
+  gets_in: Bool,
+  gets_out: Bool,
+  is_in_circuit: Bool,
+  gets_to_circuit: Bool,
+}
 
 pub fn drives(roads: RoadMap, vehicle: Vehicle) -> List<Drive> {
   var all = List<Drive>()
@@ -53,10 +61,13 @@ pub fn fates(roads: RoadMap, vehicle: Vehicle) -> List<Fate> {
     if all[a].is_main and score > best { (hub, best) = (a, score) }
   }
 
+  is_in_circuit = numbers.map(a => numbers.any(b => all[b].is_main and leads[a][b] and leads[b][a]))
   numbers.map(a => Fate {
     drive: all[a],
     gets_in: hub is some(main) and leads[main][a],
     gets_out: hub is some(main) and leads[a][main],
+    is_in_circuit: is_in_circuit[a],
+    gets_to_circuit: numbers.any(b => is_in_circuit[b] and leads[a][b]),
   })
 }
 
@@ -66,6 +77,30 @@ pub fn connected(all: [Fate]) -> Set<Text> {
 
 pub fn traps(all: [Fate]) -> List<Drive> {
   all.filter(fate => fate.gets_in and not fate.gets_out).map(fate => fate.drive)
+}
+
+// The starts, and those of the others that a driver gets to from them, by way of no other
+// direction.
+pub fn reached(roads: RoadMap, vehicle: Vehicle, starts: [Drive], others: [Drive]) -> List<Drive> {
+  var found = copy starts, at = 0
+  while at < found.size {
+    for next in others {
+      if may_follow(roads, vehicle, found[at], next) { found.push_unique(next) }
+    }
+
+    at += 1
+  }
+
+  found
+}
+
+pub fn main_in_circuits(all: [Fate]) -> List<Drive> {
+  all.filter(fate => fate.drive.is_main and fate.is_in_circuit).map(fate => fate.drive)
+}
+
+pub fn stranded(roads: RoadMap, vehicle: Vehicle, all: [Fate], starts: [Drive]) -> List<Drive> {
+  driven = reached(roads, vehicle, starts, all.map(fate => fate.drive))
+  all.filter(fate => driven.has(fate.drive) and not fate.gets_to_circuit).map(fate => fate.drive)
 }
 
 pub fn far_end(road: Segment, junction: Str) -> Text? {

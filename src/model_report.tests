@@ -1,6 +1,9 @@
 // A slow model of a whole report, but for its boundaries, written from README.md and NOTES.md.
 import ./blame { Problem }
-import ./model { Drive, Fate, chains, connected, fates, far_end, may_follow, traps }
+import ./model {
+  Drive, Fate, chains, connected, fates, far_end, main_in_circuits, may_follow, reached, stranded,
+  traps,
+}
 import ./model_matches { Match, Way, match_roads }
 import ./road_map { RoadMap, Segment }
 import ./vehicles { Vehicle }
@@ -21,9 +24,15 @@ data Case {
 pub fn report(before: RoadMap, after: RoadMap, vehicle: Vehicle) -> Expected {
   (was, now) = (fates(before, vehicle), fates(after, vehicle))
   case = Case { before, after, vehicle, was, now, matches: match_roads(before, after).matches }
+  stranding = case.newly_stranded()
+  problems = Map.of(after.segments.keys(), id => {
+    problem = case.problem_of(id)
+    (id, if problem != :isolated and stranding.has(id) { some(Problem.trapped) } else { problem })
+  })
+
   var expected = Expected {}
   for problem in [Problem.trapped, :isolated, :unreachable] {
-    var left = after.segments.keys().sorted().filter(id => case.problem_of(id) == problem)
+    var left = after.segments.keys().sorted().filter(id => problems[id] == problem)
     while left.first() is some(first) {
       segments = spread(after, first, left, _ => true).keys().sorted()
       left.retain(id => not segments.has(id))
@@ -186,15 +195,44 @@ fn Case.old_drives(self, drive: Drive, with_overlaps: Bool) -> List<Drive> {
 }
 
 fn Case.reached_without_old_traps(self) -> List<Drive> {
-  var reached = @now.filter(fate => fate.gets_in and fate.gets_out).map(fate => fate.drive)
-  others = traps(@now).filter(drive => not @is_old_trap(drive))
-  for _ in others {
-    for next in others {
-      if reached.any(drive => may_follow(@after, @vehicle, drive, next)) {
-        reached.push_unique(next)
-      }
-    }
-  }
+  safe = @now.filter(fate => fate.gets_in and fate.gets_out).map(fate => fate.drive)
+  reached(@after, @vehicle, safe, traps(@now).filter(drive => not @is_old_trap(drive)))
+}
 
-  reached
+// The roads that the batch strands drivers on.
+fn Case.newly_stranded(self) -> List<Text> {
+  was_stuck = traps(@was) + stranded(@before, @vehicle, @was, main_in_circuits(@was))
+  all = @now.map(fate => fate.drive)
+  starts = main_in_circuits(@now) + all.filter(drive => drive.is_main and @was_in_circuit(drive))
+  now_stranded = stranded(@after, @vehicle, @now, starts)
+  still_stuck = (traps(@now) + now_stranded).filter(drive => {
+    @matches[way_of(drive)].all(found => match found {
+      :way(way) => was_stuck.any(earlier => way.is_along(earlier))
+      :overlap(ids) => not ids.any(id => @had_circuit(id))
+      :moved(_) | :new => false
+    })
+  })
+
+  driven = reached(
+    @after,
+    @vehicle,
+    starts.filter(drive => not still_stuck.has(drive)),
+    all.filter(drive => not still_stuck.has(drive)),
+  )
+  now_stranded
+    .filter(drive => not still_stuck.has(drive) and (@was_in_circuit(drive) or driven.has(drive)))
+    .map(drive => drive.id)
+}
+
+fn Case.was_in_circuit(self, drive: Drive) -> Bool {
+  @matches[way_of(drive)].any(found => match found {
+    :way(way) => @was.any(fate => way.is_along(fate.drive) and fate.is_in_circuit)
+    :moved(id) => not touches(@before, id, drive.to) and @had_circuit(id)
+    :overlap(ids) => ids.any(id => @had_circuit(id))
+    :new => false
+  })
+}
+
+fn Case.had_circuit(self, id: Str) -> Bool {
+  @was.any(fate => fate.drive.id == id and fate.is_in_circuit)
 }

@@ -3,13 +3,14 @@ import random
 import ./blame { Problem }
 import ./findings { ForVehicle }
 import ./model {
-  Fate, Inheritance, chains, connected, fates, has_one_match, inherit, may_follow, traps,
+  Fate, Inheritance, chains, connected, fates, has_one_match, inherit, main_in_circuits, may_follow,
+  stranded, traps,
 }
 import ./model_matches { ways }
 import ./model_report { Expected, ExpectedArea }
 import ./random_maps {
-  any_batch, batch_on_main_roads, batch_on_turns, crowded, edited, partly_redrawn, with_moved_ends,
-  with_other_rules, with_renamed_junction, worked_on,
+  any_batch, batch_on_circuits, batch_on_main_roads, batch_on_turns, crowded, edited,
+  partly_redrawn, with_moved_ends, with_other_rules, with_renamed_junction, worked_on,
 }
 import ./road_map { RoadMap, Segment }
 import ./vehicles { Vehicle }
@@ -101,13 +102,14 @@ test "random batches agree with the model" {
 }
 
 test "every area, its problem and its addresses are exactly what the model expects" {
-  set_time_limit(120s)
+  set_time_limit(5m)
   var rng = random.new(5), seen = Map<Problem, Int>(), moved = 0
-  for i in 0..11_000 {
+  for i in 0..14_000 {
     (before, after) = match i {
       0..=3999 => any_batch(edit rng)
       4000..=6999 => batch_on_main_roads(edit rng)
-      else => batch_on_turns(edit rng)
+      7000..=10_999 => batch_on_turns(edit rng)
+      else => batch_on_circuits(edit rng)
     }
 
     all = findings.assess(before, after)
@@ -371,4 +373,29 @@ test "a batch that redraws roads and keeps their ids and rules opens no turn" {
   }
 
   expect with_old_trap > 500
+}
+
+// ## Stranded drivers
+
+// This goes by where a driver can get stuck, and not by which circuit is the main network.
+test "the first batch to strand a driver needs an exception, on any circuit, however it's redrawn" {
+  set_time_limit(120s)
+  var rng = random.new(15), off_main_network = 0
+  for i in 0..8000 {
+    (before, after) = batch_on_circuits(edit rng)
+    found = findings.assess(before, after).vehicles[i % Vehicle.all.size]
+    (was, now) = (fates(before, found.vehicle), fates(after, found.vehicle))
+    old_problems = traps(was) + stranded(before, found.vehicle, was, main_in_circuits(was))
+    if not old_problems.is_empty() { continue }
+
+    were_driven = main_in_circuits(inherit(before, after, was).fates)
+    starts =
+      main_in_circuits(now) + were_driven.filter(drive => now.any(fate => fate.drive == drive))
+    for drive in stranded(after, found.vehicle, now, starts) {
+      expect found.areas.any(area => area.problem.needs_exception and area.segments.has(drive.id))
+      if not traps(now).has(drive) { off_main_network += 1 }
+    }
+  }
+
+  expect off_main_network > 1000
 }

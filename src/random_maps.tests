@@ -276,6 +276,31 @@ pub fn batch_on_turns(edit rng: random.Rng) -> (RoadMap, RoadMap) {
   (with_other_rules(edit rng, before), with_other_rules(edit rng, after))
 }
 
+// Two main roads that may be rings and may be joined, and a batch of any kind for them.
+pub fn batch_on_circuits(edit rng: random.Rng) -> (RoadMap, RoadMap) {
+  var main = List<Change>()
+  for i in 0..6 {
+    if i % 3 == 2 and rng.below(3) == 0 { continue }
+    main.push(main_road("s{i}", "J{i}", "J{i / 3 * 3 + (i + 1) % 3}"))
+  }
+
+  var before = edited(edit rng, RoadMap {}.after(main), rng.below(20))
+  var after = match rng.below(5) {
+    0 => edited(edit rng, before, 6)
+    1 => worked_on(edit rng, before, partly_redrawn(edit rng, before))
+    2 => with_other_rules(edit rng, partly_redrawn(edit rng, before))
+    3 => with_moved_ends(edit rng, before, partly_redrawn(edit rng, before))
+    else => {
+      renamed = with_renamed_junction(before, "J{rng.below(6)}")
+      with_other_rules(edit rng, with_renamed_junction(renamed, "J{rng.below(6)}"))
+    }
+  }
+
+  add_addresses(edit rng, edit before)
+  add_addresses(edit rng, edit after)
+  (before, after)
+}
+
 // Of two maps that get these, each address may be on either or both, and may have moved.
 fn add_addresses(edit rng: random.Rng, edit roads: RoadMap) {
   ids = roads.segments.values().map(road => road.id)
