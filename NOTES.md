@@ -29,12 +29,14 @@
 16. `with_turn_rules` never removes a turn rule that doesn't name that segment, or any address.
 17. A batch that uses it gets the same report, and leaves the same map, as if it had removed those rules
     one by one.
+18. A batch that newly strands drivers is never released without an exception, whichever circuit is the
+    main network.
 
-README.md has the cases where rules 8 to 12 aren't kept, under "Splitting and renaming roads" and "Limits".
+README.md has the cases where rules 8 to 12 and 18 aren't kept, under "Splitting and renaming roads" and "Limits".
 
 ## Other rules
-- For each class, the main network is the set of roads that it can drive around and between, there and
-  back, that has the most main segments. An island with main roads needs a segment for its ferry.
+- For each class, the main network is the circuit with the most main segments. An island with main roads
+  needs a segment for its ferry to be connected.
 - A vehicle passes under a limit of exactly its own height.
 - Where turn rules disagree, the one that forbids wins. An `only` rule for a U-turn also permits it.
 - A tie for the main network goes to the one with more roads, counting each direction, and then by id.
@@ -43,6 +45,12 @@ README.md has the cases where rules 8 to 12 aren't kept, under "Splitting and re
   though its addresses aren't cut off.
 - Extending an old trap isn't a new trap. A road or a direction that becomes a new way into it is, and so
   is a way from a connected road into an area that had no way in or out.
+- Drivers start on the roads that are main after the batch. Whether a direction was already stranded goes
+  by the old map alone, with drivers starting in its circuits.
+- A direction that was in a circuit is blamed even if it's now only reached through an old trap. A trap
+  or a stranded direction that the batch mends excuses nothing beyond it.
+- A direction was in a circuit if any of its matches was. For a road that keeps its id and neither junction,
+  or where chains fork, that's either direction of the old roads.
 - A U-turn partway along a split road is an opened turn, even if one was permitted at the road's end.
   Otherwise a U-turn goes by an old U-turn, and any other turn by two different old roads.
 - A turn from a road that keeps its id and neither junction goes by whichever direction met the other

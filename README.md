@@ -122,7 +122,7 @@ doesn't restore them. Addresses are left alone. The change is shown as one, with
 
 | An area's `problem` | Meaning | Needs an exception |
 |-|-|-|
-| `trapped` | A driver can get in, in at least one direction, and then can't get out | Yes |
+| `trapped` | A driver can get in, in at least one direction, and then can't get out, or is stranded | Yes |
 | `isolated` | It was connected, and now has no way in or out | Yes |
 | `unreachable` | It has no way in, except perhaps as an old trap, or is too low | No |
 | `severed` | It would be `unreachable`, but holds a road that was both main and connected, and isn't too low | Yes |
@@ -137,6 +137,12 @@ once, however many classes lose it. NOTES.md has the finer rules and the largest
 An old trap isn't reported again, unless the batch *opens* a turn into it. That is, it permits a turn
 whose two directions were both open to the class and met, but which wasn't permitted. If the turn is from
 a connected direction, the road that it leads into is `trapped`, and the rest of the old trap isn't listed.
+
+For a class, a *circuit* is a set of directions that it can drive around and between, and that holds a main
+road. The main network is one, and the other way around a ring road, or an island, may be another. Drivers
+start on main roads, in each open direction that's in a circuit, or was before the batch. A direction that they
+start on or can get to is *stranded* if it has no way to any circuit. Its road is then `trapped`, unless it's
+`isolated`. A direction that was already a trap or stranded isn't blamed for that, and nor is extending one.
 
 ## Splitting and renaming roads
 

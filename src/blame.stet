@@ -139,6 +139,11 @@ pub fn new_problem(road: RoadHistory) -> Problem? {
 
 fn RoadHistory.has(self, standing: Standing) -> Bool { @lanes.any(lane => lane.after == standing) }
 
+// A road where the batch strands drivers is `trapped`, unless it's `isolated` anyway.
+pub fn with_stranding(problem: Problem?, is_newly_stranded: Bool) -> Problem? {
+  if is_newly_stranded and problem != :isolated { :trapped } else { problem }
+}
+
 // A road that an address has an entrance on, as the batch leaves it.
 pub data Entrance { is_connected: Bool, has_new_problem: Bool }
 

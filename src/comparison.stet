@@ -7,6 +7,7 @@ import ./network { Network, lanes_of, segment_of }
 import ./opened_turns
 import ./reach { Reach }
 import ./redrawing { Lineage, Origin }
+import ./stranding
 import ./vehicles { Vehicle }
 
 // A map, as one class of vehicle finds it.
@@ -42,10 +43,12 @@ pub fn new_problems(before: Survey, after: Survey, lineage: Lineage) -> List<Pro
   earlier = earlier_states(before, lineage)
   histories = lane_histories(before, after, lineage, earlier)
   road_pasts = pasts(earlier, after)
+  is_stranded = stranding.newly_stranded(before, after, lineage)
   List.filled_by(road_pasts.size, segment => {
     [there, back] = lanes_of(segment)
     lanes = [histories[there], histories[back]]
-    blame.new_problem(RoadHistory { past: road_pasts[segment], lanes })
+    problem = blame.new_problem(RoadHistory { past: road_pasts[segment], lanes })
+    blame.with_stranding(problem, is_stranded[there] or is_stranded[back])
   })
 }
 

@@ -401,6 +401,25 @@ test "extending or splitting an island's old trap isn't blamed for it" {
   expect of_batch(roads, [one_way("t", "F", "X"), one_way("t1", "X", "P")]).is_clean()
 }
 
+test "a new way into an island's old trap is blamed alone, and so is a trap beyond a mended one" {
+  roads = high_street(island() + [one_way("t", "F", "P")])
+  expect of_batch(roads, [one_way("twin", "F", "P")]).has_areas(["trapped twin ()"])
+  expect of_batch(roads, [one_way("out", "P", "F"), one_way("pit", "P", "Z")])
+    .has_areas(["trapped pit ()"])
+}
+
+test "a road that strands drivers stays isolated, but doesn't stay unreachable" {
+  expect of_batch(high_street([]), [one_way("t", "D", "P")])
+    .has_areas(["trapped t ()", "isolated m1 m2 m3 ()"])
+}
+
+test "renaming a ring road's junctions doesn't hide a ban on it" {
+  renamed = [main_road("m1", "A2", "B2"), main_road("m2", "B2", "C2"), main_road("m3", "C2", "A2")]
+  expect of_batch(ring(), renamed).is_clean()
+  expect of_batch(ring(), renamed + [turn_rule("r", :ban, "m1", "B2", "m2")])
+    .has_areas(["trapped m1 m2 m3 ()"])
+}
+
 // ## Limits
 // README.md gives each of these.
 
@@ -446,4 +465,23 @@ test "the rules that cut a road off aren't listed if they're a connected road aw
   rules = found.of(:car).areas[0].boundary
     .filter_map(listed => if listed is :turn_rule(rule) { some(rule.id) } else { none })
   expect rules == ["not-from-elm", "not-from-oak"]
+}
+
+test "an old trap that's a circuit may be broken or extended" {
+  roads = high_street(district()).after([remove_segment("exit")])
+  expect of_batch(roads, [each(turn_rule("r", :ban, "elm", "P", "elm"), one_way("t", "G", "Z"))])
+    .is_clean()
+}
+
+test "lifting a ban into an old trap is only reported from the main network" {
+  roads = high_street(island() + [one_way("t", "F", "P"), turn_rule("r", :ban, "n1", "F", "t")])
+  expect of_batch(roads, [remove_rule("r")]).is_clean()
+
+  on_ring = ring([one_way("t", "B", "P"), turn_rule("r", :ban, "m2", "B", "t")])
+  expect of_batch(on_ring, [remove_rule("r")]).is_clean()
+}
+
+test "a boundary goes by the main network, so a ban that breaks a ring road isn't listed" {
+  found = of_batch(ring(), [turn_rule("r", :ban, "m1", "B", "m2")])
+  expect found.of(:car).areas.map(area => area.boundary.size) == [0]
 }

@@ -22,6 +22,14 @@ fn check_roads(found: ForVehicle, before: RoadMap, after: RoadMap, was: [Fate], 
   (was_connected, is_connected) = (connected(past.fates), connected(now))
   (old_traps, new_traps) =
     (traps(was), traps(now).filter(drive => not traps(past.fates).has(drive)))
+  was_stuck = old_traps + stranded(before, found.vehicle, was, main_in_circuits(was))
+  in_circuits = (past.fates + now).filter(fate => fate.is_in_circuit).map(fate => fate.drive.id)
+  starts = now
+    .map(fate => fate.drive)
+    .filter(
+      drive => drive.is_main and (in_circuits.has(drive.id) or past.doubtful_ids.has(drive.id))
+    )
+  now_stranded = stranded(after, found.vehicle, now, starts)
   blamed = found.areas.flat_map(area => area.segments)
   excepted =
     found.areas.filter(area => area.problem is not :unreachable).flat_map(area => area.segments)
@@ -40,7 +48,7 @@ fn check_roads(found: ForVehicle, before: RoadMap, after: RoadMap, was: [Fate], 
 
   for id in blamed {
     if past.doubtful_ids.has(id) {
-      expect not is_connected.has(id) or traps(now).any(drive => drive.id == id)
+      expect not is_connected.has(id) or (traps(now) + now_stranded).any(drive => drive.id == id)
       continue
     }
 
@@ -54,7 +62,11 @@ fn check_roads(found: ForVehicle, before: RoadMap, after: RoadMap, was: [Fate], 
           and not may_follow(before, found.vehicle, from.drive, trap)
       })
     )
-    expect is_newly_disconnected or new_traps.any(drive => drive.id == id) or has_new_turn
+    is_newly_stranded = now_stranded.any(drive => drive.id == id and not was_stuck.has(drive))
+    expect is_newly_disconnected
+      or new_traps.any(drive => drive.id == id)
+      or has_new_turn
+      or is_newly_stranded
   }
 }
 

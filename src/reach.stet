@@ -3,7 +3,7 @@ part proofs/reach
 
 import graph { Graph }
 import ./network { Network, lanes_of }
-import ./search
+import ./search { Links }
 import ./vehicles { Vehicle }
 
 // How a lane stands with the main road network. A `closed` one is the wrong way, or too low.
@@ -65,14 +65,20 @@ pub spec fn has_no_exit(
 pub type Reach {
   pub readonly standings: List<Standing>,  // By lane.
   pub readonly hub: Size?,                 // A lane of the main network, if there is one.
-  turns: List<(Int, Int)>,
+  pub readonly is_in_circuit: List<Bool>,  // By lane.
+  turns: Links,
+  turns_back: Links,
 }
 
 // Whether each lane's standing is what the permitted turns make it.
 pub spec fn Reach.describes(self, roads: Network, vehicle: Vehicle) -> Bool {
   @standings.size == roads.lanes.size
+    and @is_in_circuit.size == roads.lanes.size
     and (if @hub is some(hub) { hub < roads.lanes.size })
-    and are_turns_of(roads, vehicle, @turns)
+    and @turns.graph.node_count == roads.lanes.size
+    and @turns_back.graph.node_count == roads.lanes.size
+    and are_turns_of(roads, vehicle, @turns.steps)
+    and are_reversed(@turns.steps, @turns_back.steps)
     and every lane, found in @standings {
       is_open = roads.may_drive(vehicle, lane)
       (found is :closed) == not is_open
@@ -88,22 +94,26 @@ pub spec fn are_turns_of(roads: Network, vehicle: Vehicle, turns: [(Int, Int)]) 
     and every turn in turns { roads.is_permitted(vehicle, turn.0, turn.1) }
 }
 
+pub spec fn are_reversed(turns: [(Int, Int)], turns_back: [(Int, Int)]) -> Bool {
+  turns_back.size == turns.size and every i, turn in turns { turns_back[i] == (turn.1, turn.0) }
+}
+
 pub fn explore(roads: Network, vehicle: Vehicle) -> Reach {
   claim result.describes(roads, vehicle)
 
   count = roads.lanes.size
-  turns = roads.turns(vehicle)
-  hub = main_lane(roads, turns)
-  can_reach = search.reached(count, turns, starts(hub))
-  turns_back = turns.map(((from, onto)) => (onto, from))
-  can_leave = search.reached(count, turns_back, starts(hub))
-  proof search_finds_ways_in(roads, vehicle, turns, hub, [], can_reach)
-  proof search_finds_ways_out(roads, vehicle, turns, turns_back, hub, can_leave)
+  turns = Links(count, roads.turns(vehicle))
+  turns_back = Links(count, turns.steps.map(((from, onto)) => (onto, from)))
+  (is_in_circuit, hub) = circuits(roads, turns.graph)
+  can_reach = turns.reached(starts(hub))
+  can_leave = turns_back.reached(starts(hub))
+  proof search_finds_ways_in(roads, vehicle, turns.steps, hub, [], can_reach)
+  proof search_finds_ways_out(roads, vehicle, turns.steps, turns_back.steps, hub, can_leave)
   standings = List.filled_by(
     count,
     lane => standing(roads.is_open(vehicle, lane), can_reach[lane], can_leave[lane]),
   )
-  Reach { standings, hub, turns }
+  Reach { standings, hub, is_in_circuit, turns, turns_back }
 }
 
 // It has to be the same lane that's reached and left, since a driver can't turn around halfway.
@@ -124,25 +134,54 @@ pub fn Reach.reached_avoiding(
     is_reached == (@hub is some(hub) and leads(roads, vehicle, hub, lane, is_avoided))
   }
 
-  turns = @turns.filter(((from, _)) => not is_avoided[from])
-  is_reached = search.reached(@standings.size, turns, starts(@hub))
-  proof search_finds_ways_in(roads, vehicle, turns, @hub, is_avoided, is_reached)
+  turns = Links(@standings.size, @turns.steps.filter(((from, _)) => not is_avoided[from]))
+  is_reached = turns.reached(starts(@hub))
+  proof search_finds_ways_in(roads, vehicle, turns.steps, @hub, is_avoided, is_reached)
   is_reached
+}
+
+// The same, for drivers who start on any of these lanes.
+pub fn Reach.reached_from(
+  self,
+  roads: Network,
+  vehicle: Vehicle,
+  lanes: [Int],
+  is_avoided: [Bool],
+) -> List<Bool> {
+  proved require @describes(roads, vehicle)
+  claim result.size == roads.lanes.size
+
+  Links(@standings.size, @turns.steps.filter(((from, _)) => not is_avoided[from])).reached(lanes)
+}
+
+// Flags the lanes that drivers get to from these, and that have no way to any circuit.
+pub fn Reach.stranded(self, roads: Network, vehicle: Vehicle, lanes: [Int]) -> List<Bool> {
+  proved require @describes(roads, vehicle)
+  claim result.size == roads.lanes.size
+
+  count = @standings.size
+  is_reached = @turns.reached(lanes)
+  ends = List.filled_by(count, lane => Int(lane)).filter(lane => @is_in_circuit[lane])
+  has_way_out = @turns_back.reached(ends)
+  List.filled_by(count, lane => is_reached[lane] and not has_way_out[lane])
 }
 
 fn starts(hub: Size?) -> List<Int> {
   if hub is some(lane) { [lane] } else { [] }
 }
 
-// A main road can be a trap too, so being marked as one isn't enough. Of the sets of lanes that all
-// lead to each other, the main network is the one with the most main segments. A tie goes to the
-// one with more lanes, and then to the one with the first main lane. This returns one of its main
-// lanes, or none if no main road leads back to itself.
-fn main_lane(roads: Network, turns: [(Int, Int)]) -> Size? {
-  claim if result is some(lane) { lane < roads.lanes.size and roads.road_of(lane).is_main }
+// A circuit is a set of lanes that all lead to each other, and that has a main one. This flags
+// their lanes, and returns a main lane of the main network, or none if there's no circuit.
+//
+// A main road can be a trap too, so being marked as one isn't enough. The main network is the
+// circuit with the most main segments. A tie goes to the one with more lanes, and then to the one
+// with the first main lane.
+fn circuits(roads: Network, turns: Graph) -> (List<Bool>, Size?) {
+  require turns.node_count == roads.lanes.size
+  claim result.0.size == roads.lanes.size
+  claim if result.1 is some(lane) { lane < roads.lanes.size and roads.road_of(lane).is_main }
 
-  links = Graph.from_edges(roads.lanes.size, turns) else panic("each turn is between two lanes")
-  parts = links.strongly_connected_components()
+  parts = turns.strongly_connected_components()
   var main_counts = Map<Int, Int>()
   for segment in 0..roads.segments.size {
     if not roads.segments.value_at(segment).is_main { continue }
@@ -151,9 +190,12 @@ fn main_lane(roads: Network, turns: [(Int, Int)]) -> Size? {
     if parts.labels[back] != parts.labels[there] { main_counts.increment(parts.labels[back]) }
   }
 
-  circuits = main_counts.entry_list().filter(part => parts.members(part.key).size > 1)
-  best = try circuits.min_by(part => (-part.value, -parts.members(part.key).size))
+  main_counts.retain((part, _) => parts.members(part).size > 1)
+  is_in_circuit = parts.labels.map(part => main_counts.has(part))
+  ranked = main_counts.entry_list()
+  best = ranked.min_by(part => (-part.value, -parts.members(part.key).size))
+    else return (is_in_circuit, none)
   lane = parts.members(best.key).first_where(lane => roads.road_of(lane).is_main)
     else panic("only sets with a main lane were counted")
-  Size(lane)
+  (is_in_circuit, Size(lane))
 }

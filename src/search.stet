@@ -20,13 +20,32 @@ pub spec fn are_reached(flags: [Bool], steps: [(Int, Int)], starts: [Int]) -> Bo
   }
 }
 
-// Flags the starts, and each node that steps lead to from them.
-pub fn reached(node_count: Size, steps: [(Int, Int)], starts: [Int]) -> List<Bool> {
-  claim result.size == node_count
-  claim are_reached(result, steps, starts)
+// Steps that are ready to search. Making their graph takes far longer than a search does.
+pub type Links { pub readonly steps: List<(Int, Int)>, pub readonly graph: Graph }
+  claim is_graph_of(@graph, @steps)
+
+pub spec fn is_graph_of(links: Graph, steps: [(Int, Int)]) -> Bool {
+  links.has_edges_among(steps) and every step in steps {
+    0 <= step.0 < links.node_count
+      and 0 <= step.1 < links.node_count
+      and links.has_edge(step.0, u32.wrap(step.1))
+  }
+}
+
+pub fn Links.new(node_count: Size, take steps: List<(Int, Int)>) -> Links {
+  claim result.graph.node_count == node_count and result.steps == steps
 
   links = Graph.from_edges(node_count, steps) else panic("each step is between two nodes")
-  var flags = List.filled(node_count, false)
+  Links { steps, graph: links }
+}
+
+// Flags the starts, and each node that steps lead to from them.
+pub fn Links.reached(self, starts: [Int]) -> List<Bool> {
+  claim result.size == @graph.node_count
+  claim are_reached(result, @steps, starts)
+
+  (links, steps) = (@graph, @steps)
+  var flags = List.filled(links.node_count, false)
 
   // allow(slow-guard): the search visits each start anyway.
   order = links.mark_reached(edit flags, starts, (_, _) => true)
@@ -62,5 +81,5 @@ proof fn order_is_covered(
   }
 }
 
-expect reached(4, [(0, 1), (1, 2), (2, 1), (3, 0)], [0]) == [true, true, true, false]
-expect reached(2, [(0, 1), (1, 0)], []) == [false, false]
+expect Links(4, [(0, 1), (1, 2), (2, 1), (3, 0)]).reached([0]) == [true, true, true, false]
+expect Links(2, [(0, 1), (1, 0)]).reached([]) == [false, false]
