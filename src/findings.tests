@@ -330,6 +330,34 @@ fn one_sided(id: Str) -> List<Change> {
   ]
 }
 
+// ## New ways into an old trap
+
+test "a main road that's led through the middle of an old trap is reported, unless it has bans" {
+  roads = high_street(banned_trap())
+  detour: List<Change> = [main_road("m3", "C", "P"), main_road("m4", "P", "D")]
+  found = of_batch(roads, detour)
+  expect found.has_areas(["trapped t2 ()"]) and found.needs_exception()
+
+  bans = [turn_rule("r3", :ban, "m3", "P", "t2"), turn_rule("r4", :ban, "m4", "P", "t2")]
+  expect of_batch(roads, detour + bans).is_clean()
+}
+
+test "a main road that crosses an old trap, where both are split, is reported" {
+  split: List<Change> = [one_way("t", "B", "X"), one_way("t1", "X", "P")]
+  crossing = [main_road("m3", "C", "X"), main_road("m4", "X", "D")]
+  expect of_batch(high_street(banned_trap()), split + crossing).has_areas(["trapped t1 ()"])
+}
+
+test "mending the start of an old trap makes no new turn into the rest, even if it's split there" {
+  roads = high_street(banned_trap())
+  expect of_batch(roads, [one_way("out", "P", "C")]).is_clean()
+  expect of_batch(roads, [
+    one_way("t", "B", "X"),
+    one_way("t1", "X", "P"),
+    one_way("out", "X", "C"),
+  ]).is_clean()
+}
+
 // ## Stranded drivers
 
 fn ban_for(vehicle: Vehicle, from_segment: Str, via: Str, to_segment: Str) -> Change {
