@@ -157,22 +157,49 @@ fn Case.is_new_trap(self, trap: Drive) -> Bool {
       or @was.any(fate => fate.gets_in and fate.gets_out and found == :way(way_of(fate.drive)))
   })
 
-  was_safe or @reached_without_old_traps().has(trap) or @has_opened_turn(trap)
+  was_safe or @reached_without_old_traps().has(trap) or @has_new_turn(trap)
 }
 
-fn Case.has_opened_turn(self, onto: Drive) -> Bool {
+fn Case.has_new_turn(self, onto: Drive) -> Bool {
   safe = @now.filter(fate => fate.gets_in and fate.gets_out).map(fate => fate.drive)
-  safe.any(from => may_follow(@after, @vehicle, from, onto) and @was_not_permitted(from, onto))
+  safe.any(from => {
+    may_follow(@after, @vehicle, from, onto)
+      and (@was_not_permitted(from, onto) or @is_first_way_in(from, onto))
+  })
+}
+
+// Whether a segment is a piece of a chain that goes through that junction.
+fn Case.is_inside_chain(self, id: Str, junction: Str) -> Bool {
+  @before.segments.any((_, road) => {
+    chains(@before, @after, road).any(
+      chain => chain[1..].any(piece => piece.from == junction)
+        and chain.any(piece => piece.id == id)
+    )
+  })
+}
+
+// Whether the class couldn't make a turn, and no connected direction could turn in at that
+// junction.
+fn Case.is_first_way_in(self, from: Drive, onto: Drive) -> Bool {
+  earlier = @matches[way_of(from)].keys().filter(found => found is not :overlap(_))
+  if @is_inside_chain(onto.id, onto.from) {
+    return from.id == onto.id
+      or not earlier.all(found => found is :way(_) and @matches[way_of(onto)].has(found))
+  }
+
+  @old_drives(onto, with_overlaps: false).any(second => {
+    ways_in = @was.filter(fate => may_follow(@before, @vehicle, fate.drive, second))
+    ways_in.all(fate => not (fate.gets_in and fate.gets_out)) and earlier.any(found => match found {
+      :way(way) => (way == way_of(second).reversed()) == (from.id == onto.id)
+        and not ways_in.any(fate => way.is_along(fate.drive))
+      :moved(id) => not ways_in.any(fate => fate.drive.id == id)
+      else => true
+    })
+  })
 }
 
 fn Case.was_not_permitted(self, from: Drive, onto: Drive) -> Bool {
-  is_inside_chain = @before.segments.any((_, road) => {
-    chains(@before, @after, road).any(
-      chain => chain[1..].any(piece => piece.from == from.to)
-        and chain.any(piece => piece.id == from.id)
-    )
-  })
-
+  is_inside_chain = @is_inside_chain(from.id, from.to)
   for first in @old_drives(from, with_overlaps: is_inside_chain) {
     for second in @old_drives(onto, with_overlaps: false) {
       if first.to != second.from or (first.id == second.id) != (from.id == onto.id) { continue }

@@ -3,8 +3,8 @@ import random
 import ./blame { Problem }
 import ./findings { ForVehicle }
 import ./model {
-  Fate, Inheritance, chains, connected, fates, has_one_match, inherit, main_in_circuits, may_follow,
-  stranded, traps,
+  Drive, Fate, Inheritance, chains, connected, fates, has_one_match, inherit, main_in_circuits,
+  may_follow, stranded, traps,
 }
 import ./model_matches { ways }
 import ./model_report { Expected, ExpectedArea }
@@ -385,6 +385,45 @@ test "a batch that redraws roads and keeps their ids and rules opens no turn" {
   }
 
   expect with_old_trap > 500
+}
+
+// This goes by the roads as they'd be if the redrawing had been released first.
+test "the first way into a trap from a connected road is reported, at any junction along it" {
+  set_time_limit(120s)
+  var rng = random.new(16), into_old_trap = 0
+  for i in 0..10_000 {
+    before = crowded(edit rng)
+    redrawn = partly_redrawn(edit rng, before)
+    after = if i % 2 == 0 {
+      worked_on(edit rng, before, redrawn)
+    } else {
+      with_moved_ends(edit rng, before, redrawn)
+    }
+
+    found = findings.assess(before, after).vehicles[rng.below(Vehicle.all.size)]
+    (was, now) = (fates(redrawn, found.vehicle), fates(after, found.vehicle))
+    for trap in traps(now) {
+      old_ways = ways_into(redrawn, found.vehicle, was, trap)
+      if not traps(was).has(trap) or old_ways.any(fate => fate.gets_in and fate.gets_out) {
+        continue
+      }
+
+      if not ways_into(after, found.vehicle, now, trap).any(fate => {
+        fate.gets_in and fate.gets_out and old_ways.all(other => other.drive.id != fate.drive.id)
+      }) {
+        continue
+      }
+
+      expect found.areas.any(area => area.problem is :trapped and area.segments.has(trap.id))
+      into_old_trap += 1
+    }
+  }
+
+  expect into_old_trap > 100
+}
+
+fn ways_into(roads: RoadMap, vehicle: Vehicle, all: [Fate], onto: Drive) -> List<Fate> {
+  all.filter(fate => may_follow(roads, vehicle, fate.drive, onto))
 }
 
 // ## Stranded drivers
