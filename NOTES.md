@@ -43,8 +43,10 @@ README.md has the cases where rules 8 to 12 and 18 aren't kept, under "Splitting
   If no main road leads back to itself, nothing is connected, and `connected_segment_count` is 0.
 - A two-way road can be connected in one direction and a trap in the other. That needs an exception,
   though its addresses aren't cut off.
-- Extending an old trap isn't a new trap. A road or a direction that becomes a new way into it is, and so
-  is a way from a connected road into an area that had no way in or out.
+- Extending an old trap isn't a new trap. A direction that becomes a new way into it and has no other way out
+  is, and so is a way from a connected road into an area that had no way in or out.
+- Whether a connected direction could already turn into an old trap goes by what was connected before the
+  batch, and by each direction of the trap. A turn is new if it's new by any match of its two roads.
 - Drivers start on the roads that are main after the batch. Whether a direction was already stranded goes
   by the old map alone, with drivers starting in its circuits.
 - A direction that was in a circuit is blamed even if it's now only reached through an old trap. A trap

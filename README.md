@@ -137,6 +137,8 @@ once, however many classes lose it. NOTES.md has the finer rules and the largest
 An old trap isn't reported again, unless the batch *opens* a turn into it. That is, it permits a turn
 whose two directions were both open to the class and met, but which wasn't permitted. If the turn is from
 a connected direction, the road that it leads into is `trapped`, and the rest of the old trap isn't listed.
+At a junction where no connected direction could turn into that part of the trap, any turn counts that the
+class couldn't make before, such as one from a new road. Going on along a road that's split is no new turn.
 
 For a class, a *circuit* is a set of directions that it can drive around and between, and that holds a main
 road. The main network is one, and the other way around a ring road, or an island, may be another. Drivers
@@ -179,10 +181,10 @@ other in a later batch.
   turn. An old trap is blamed on a batch that renames both of its junctions, or merges its start into another.
 - A batch can't say which road a piece comes from, except by keeping its id. Two roads between the same
   junctions that swap their restrictions as both get new ids look as if they were only renamed.
-- Only an opened turn counts as a lifted restriction. Letting drivers onto a road that could already turn
-  into an old trap opens no turn, and nor does lifting a ban from a direction that was closed. So neither
-  needs an exception.
-- A new road that only joins the junction where an old trap begins opens no turn, and isn't reported.
+- Letting drivers onto a road that could already turn into an old trap makes no new turn, and isn't reported.
+- Where a connected direction could already turn into an old trap, only an opened turn counts. So a new road
+  at that junction isn't reported, and nor is lifting a ban from a direction that was closed. A ban there is
+  also lost in silence if one batch removes its road, and another puts the road back.
 - Extending an old trap into an area that had no way in or out isn't a new trap, since whoever gets there
   was trapped already.
 - A new road that only an old trap leads to is `unreachable` if it joins a connected road that can't turn

@@ -17,7 +17,7 @@ pub data LaneHistory {
   before: Standing?,  // None if the lane is new.
   after: Standing,
   is_behind_old_trap: Bool,  // Nobody gets here without having driven into an old trap first.
-  has_opened_turn: Bool,     // A connected lane may now turn into it, where that wasn't permitted.
+  has_opened_turn: Bool,     // A connected lane has a new way into it, as opened_turns defines.
 }
 
 pub type Past = connected | disconnected | new | new_in_disconnected_area

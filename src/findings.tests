@@ -1,7 +1,7 @@
 import ./road_map { Change, Segment, TurnRule }
 import ./sample_maps {
-  banned_trap, district, elm_in_four, high_street, house, island, limit_height, main_road, no_entry,
-  no_exit, one_way, remove_rule, remove_segment, ring, street, town, turn_rule,
+  banned_trap, district, elm_in_four, high_street, house, island, lift_limit, limit_height,
+  main_road, no_entry, no_exit, one_way, remove_rule, remove_segment, ring, street, town, turn_rule,
 }
 
 fn of_batch(roads: RoadMap, changes: [Change]) -> Findings { assess(roads, roads.after(changes)) }
@@ -356,6 +356,15 @@ test "mending the start of an old trap makes no new turn into the rest, even if 
     one_way("t1", "X", "P"),
     one_way("out", "X", "C"),
   ]).is_clean()
+}
+
+test "a new road or a raised limit is a new way in, where no connected road could turn in" {
+  roads = high_street(banned_trap())
+  link = [street("link", "C", "P"), turn_rule("u", :turnaround, "link", "P", "link")]
+  expect of_batch(roads, link).has_areas(["trapped t2 ()"])
+
+  low = roads.after(link).after([limit_height("link", 380)])
+  expect of_batch(low, [lift_limit("link")]).has_areas_for(:truck, ["trapped t2 ()"])
 }
 
 // ## Stranded drivers

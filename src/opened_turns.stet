@@ -1,11 +1,12 @@
 // A turn is opened if a batch permits it where its two lanes were open and met, but it wasn't
-// permitted. That's a new way into a trap, though no road's standing has to change.
+// permitted. That's a new way into a trap, though no road's standing has to change. So is any turn
+// that the class couldn't make, at a junction where no connected lane could turn into that trap.
 import ./comparison { Survey }
 import ./fairness
 import ./network { opposite, segment_of }
 import ./redrawing { Lineage, Origin }
 
-// Whether an opened turn leads from a connected lane into this one.
+// Whether either kind of turn leads from a connected lane into this one.
 pub fn lead_into(onto: Size, before: Survey, after: Survey, lineage: Lineage) -> Bool {
   proved require lineage.respects(before.roads, after.roads) and onto < after.roads.lanes.size
   claim if fairness.has_lifted_rule(onto, before, after) { result }
@@ -14,8 +15,46 @@ pub fn lead_into(onto: Size, before: Survey, after: Survey, lineage: Lineage) ->
   after.roads.lanes_before(onto).any(from => {
     after.reach.standings[from] is :connected
       and after.roads.may_turn(after.vehicle, from, onto)
-      and was_forbidden(from, onto, before, after, lineage)
+      and (was_forbidden(from, onto, before, after, lineage)
+        or is_first_way_in(from, onto, before, after, lineage))
   })
+}
+
+// Whether some match makes it a turn that couldn't be made, where no connected lane could turn in.
+fn is_first_way_in(
+  from: Size,
+  onto: Size,
+  before: Survey,
+  after: Survey,
+  lineage: Lineage,
+) -> Bool {
+  // A tangle is left to the lane's other origins.
+  firsts = lineage.origins[from].filter(origin => origin is not :tangle(_))
+  seconds = lineage.origins[onto]
+  is_u_turn = onto == opposite(from)
+
+  // Partway along a road, all that anyone could do was to go on.
+  if ends_along_chain(opposite(onto), before, after, lineage) {
+    return is_u_turn or firsts.any(origin => origin is not :lane(_) or not seconds.has(origin))
+  }
+
+  seconds.any(old_onto => {
+    :lane(second) = old_onto else return false
+    ways_in = before.roads.lanes_before(second)
+      .filter(first => before.roads.may_turn(before.vehicle, first, second))
+    ways_in.all(first => before.reach.standings[first] is not :connected)
+      and firsts.any(origin => match origin {
+        :lane(first) => (second == opposite(first)) == is_u_turn and not ways_in.has(first)
+        :moved(road) => ways_in.all(first => segment_of(first) != road)
+        :tangle(_) | :new => true
+      })
+  })
+}
+
+// Whether a lane is a piece of a redrawn road, and ends at a junction that splits it.
+fn ends_along_chain(lane: Size, before: Survey, after: Survey, lineage: Lineage) -> Bool {
+  lineage.tangles.of_piece[segment_of(lane)] is not none
+    and not before.roads.junctions.has(after.roads.end_name(lane))
 }
 
 // Whether a turn wasn't permitted, by any match of its two lanes with old ones that were open and
@@ -41,8 +80,7 @@ fn was_forbidden(from: Size, onto: Size, before: Survey, after: Survey, lineage:
   turn = Turn {
     from,
     is_u_turn: onto == opposite(from),
-    is_along_chain: lineage.tangles.of_piece[segment_of(from)] is not none
-      and not before.roads.junctions.has(after.roads.end_name(from)),
+    is_along_chain: ends_along_chain(from, before, after, lineage),
   }
 
   prove every first in 0..before.roads.lanes.size {

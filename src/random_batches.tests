@@ -54,14 +54,13 @@ fn check_roads(found: ForVehicle, before: RoadMap, after: RoadMap, was: [Fate], 
 
     is_newly_disconnected =
       not is_connected.has(id) and (was_connected.has(id) or not past.old_ids.has(id))
-    has_new_turn = traps(now).any(
-      trap => trap.id == id and now.any(from => {
-        from.gets_in
-          and from.gets_out
-          and may_follow(after, found.vehicle, from.drive, trap)
-          and not may_follow(before, found.vehicle, from.drive, trap)
-      })
-    )
+    has_new_turn = traps(now).filter(trap => trap.id == id).any(trap => {
+      has_first_way_in(before, after, found.vehicle, was, now, trap)
+        or ways_into(after, found.vehicle, now, trap).any(from => {
+          from.gets_in and from.gets_out and not may_follow(before, found.vehicle, from.drive, trap)
+        })
+    })
+
     is_newly_stranded = now_stranded.any(drive => drive.id == id and not was_stuck.has(drive))
     expect is_newly_disconnected
       or new_traps.any(drive => drive.id == id)
@@ -402,24 +401,30 @@ test "the first way into a trap from a connected road is reported, at any juncti
 
     found = findings.assess(before, after).vehicles[rng.below(Vehicle.all.size)]
     (was, now) = (fates(redrawn, found.vehicle), fates(after, found.vehicle))
-    for trap in traps(now) {
-      old_ways = ways_into(redrawn, found.vehicle, was, trap)
-      if not traps(was).has(trap) or old_ways.any(fate => fate.gets_in and fate.gets_out) {
-        continue
-      }
-
-      if not ways_into(after, found.vehicle, now, trap).any(fate => {
-        fate.gets_in and fate.gets_out and old_ways.all(other => other.drive.id != fate.drive.id)
-      }) {
-        continue
-      }
-
+    for trap in traps(now).filter(trap => traps(was).has(trap)) {
+      if not has_first_way_in(redrawn, after, found.vehicle, was, now, trap) { continue }
       expect found.areas.any(area => area.problem is :trapped and area.segments.has(trap.id))
       into_old_trap += 1
     }
   }
 
   expect into_old_trap > 100
+}
+
+// Whether a connected road turns in that couldn't before, where no connected road could.
+fn has_first_way_in(
+  before: RoadMap,
+  after: RoadMap,
+  vehicle: Vehicle,
+  was: [Fate],
+  now: [Fate],
+  onto: Drive,
+) -> Bool {
+  old_ways = ways_into(before, vehicle, was, onto)
+  not old_ways.any(fate => fate.gets_in and fate.gets_out)
+    and ways_into(after, vehicle, now, onto).any(fate => {
+      fate.gets_in and fate.gets_out and old_ways.all(other => other.drive.id != fate.drive.id)
+    })
 }
 
 fn ways_into(roads: RoadMap, vehicle: Vehicle, all: [Fate], onto: Drive) -> List<Fate> {
