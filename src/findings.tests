@@ -457,6 +457,32 @@ test "renaming a ring road's junctions doesn't hide a ban on it" {
     .has_areas(["trapped m1 m2 m3 ()"])
 }
 
+// ## New addresses behind an old problem
+
+fn estate() -> List<Change> { [street("e1", "P", "E"), street("e2", "E", "F")] }
+
+test "an estate that only joins an old stub is unreachable, if that cuts off a new address" {
+  roads = high_street([street("stub", "Y", "P")])
+  found = of_batch(roads, estate() + [house("1", ["e2"])])
+  expect found.has_areas(["unreachable e1 e2 (1)"])
+  expect found.addresses().size == 1 and not found.needs_exception()
+
+  expect of_batch(roads, estate()).is_clean()
+  expect of_batch(roads, estate() + [house("1", ["e2", "m1"])]).is_clean()
+}
+
+test "an estate behind an old low lane is unreachable for the classes that don't fit" {
+  roads = high_street([street("lane", "B", "P"), limit_height("lane", 250)])
+  found = of_batch(roads, estate() + [house("1", ["e2"])])
+  expect found.areas_of(:car).is_empty()
+  expect found.areas_of(each(:van, :bus, :truck)) == ["unreachable e1 e2 (1)"]
+}
+
+test "a new street with a new address is unreachable behind an old trap" {
+  found = of_batch(high_street(banned_trap()), [street("e", "Q", "E"), house("2", ["e"])])
+  expect found.has_areas(["unreachable e (2)"]) and not found.needs_exception()
+}
+
 // ## Limits
 // README.md gives each of these.
 
