@@ -25,10 +25,24 @@ pub fn report(before: RoadMap, after: RoadMap, vehicle: Vehicle) -> Expected {
   (was, now) = (fates(before, vehicle), fates(after, vehicle))
   case = Case { before, after, vehicle, was, now, matches: match_roads(before, after).matches }
   stranding = case.newly_stranded()
-  problems = Map.of(after.segments.keys(), id => {
+  var problems = Map.of(after.segments.keys(), id => {
     problem = case.problem_of(id)
     (id, if problem != :isolated and stranding.has(id) { some(Problem.trapped) } else { problem })
   })
+
+  unlisted = after.segments.keys().filter(id => {
+    problems[id] is none and not connected(now).has(id) and case.road_matches(id).has(:new)
+  })
+
+  for id, address in after.addresses {
+    if before.addresses.has(id) or address.segments.any(road => connected(now).has(road)) {
+      continue
+    }
+
+    for entrance in address.segments.filter(road => unlisted.has(road)) {
+      for road in spread(after, entrance, unlisted, _ => true) { problems[road] = :unreachable }
+    }
+  }
 
   var expected = Expected {}
   for problem in [Problem.trapped, :isolated, :unreachable] {

@@ -455,3 +455,25 @@ test "the first batch to strand a driver needs an exception, on any circuit, how
 
   expect off_main_network > 1000
 }
+
+// ## New addresses
+
+// This goes by the address, and not by what its road joins.
+test "a new address on a new road is counted if none of its entrances is connected" {
+  set_time_limit(120s)
+  var rng = random.new(17), cut_off = 0
+  for i in 0..6000 {
+    (before, after) = any_batch(edit rng)
+    found = findings.assess(before, after).vehicles[i % Vehicle.all.size]
+    served = connected(fates(after, found.vehicle))
+    old_ids = inherit(before, after, []).old_ids
+    for id, address in after.addresses {
+      if before.addresses.has(id) or address.segments.any(road => served.has(road)) { continue }
+      if address.segments.all(road => old_ids.has(road)) { continue }
+      expect found.addresses.has(id)
+      cut_off += 1
+    }
+  }
+
+  expect cut_off > 500
+}
