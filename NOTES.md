@@ -31,6 +31,7 @@
     one by one.
 18. A batch that newly strands drivers is never released without an exception, whichever circuit is the
     main network.
+19. A new address on a new road is always counted if none of its entrances is connected.
 
 README.md has the cases where rules 8 to 12 and 18 aren't kept, under "Splitting and renaming roads" and "Limits".
 
@@ -65,9 +66,11 @@ README.md has the cases where rules 8 to 12 and 18 aren't kept, under "Splitting
 - A redrawn road's id may go to another road. If that's a piece of a redrawn road, the id doesn't
   count. Otherwise it carries the old road's connection, but doesn't excuse a problem.
 - A new road that nobody can reach is `unreachable`, unless it only adds to an area that was already
-  disconnected. Closing the exit of a road that already had no way in isn't reported.
+  disconnected and its group cuts off no new address. A piece that may be new counts as a new road. Such a
+  group is one area with any `unreachable` or `severed` roads that it adjoins.
+- Closing the exit of a road that already had no way in isn't reported.
 - An address is cut off only if none of its entrances is connected. With entrances in several areas,
-  it counts in the first, and traps come first. A new address on a road with an old problem isn't counted,
+  it counts in the first, and traps come first. A new address on an old road with an old problem isn't counted,
   unless that road is in an area, as it is for an opened turn.
 - An address that a batch moves onto such a road is counted, in `moved_addresses` and in no area.
 - A boundary lists old restrictions as well as the batch's. It's empty if nothing is in the way, as

@@ -124,7 +124,7 @@ doesn't restore them. Addresses are left alone. The change is shown as one, with
 |-|-|-|
 | `trapped` | A driver can get in, in at least one direction, and then can't get out, or is stranded | Yes |
 | `isolated` | It was connected, and now has no way in or out | Yes |
-| `unreachable` | It has no way in, except perhaps as an old trap, or is too low | No |
+| `unreachable` | It has no way in, except perhaps as or through an old trap, or is too low | No |
 | `severed` | It would be `unreachable`, but holds a road that was both main and connected, and isn't too low | Yes |
 
 Areas are listed in that order for each class, except that a `severed` one keeps its place among the
@@ -145,6 +145,10 @@ road. The main network is one, and the other way around a ring road, or an islan
 start on main roads, in each open direction that's in a circuit, or was before the batch. A direction that they
 start on or can get to is *stranded* if it has no way to any circuit. Its road is then `trapped`, unless it's
 `isolated`. A direction that was already a trap or stranded isn't blamed for that, and nor is extending one.
+
+New roads that only add to an old problem, such as a stray stub, a low lane or an old trap, are taken in groups
+that join each other. A group is `unreachable` if it has an entrance of a new address that has no connected
+entrance. The old roads aren't listed, and nor are the pieces of one that's redrawn.
 
 ## Splitting and renaming roads
 

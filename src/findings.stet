@@ -2,6 +2,7 @@
 import ./blame { Entrance, Problem }
 import ./boundary { Restriction }
 import ./comparison { Survey }
+import ./estates
 import ./fairness
 import ./network { Network }
 import ./redrawing { Lineage }
@@ -84,7 +85,7 @@ fn assess_for(
   claim fairness.judges_roads_in_place(result.areas, before, after)
   claim fairness.guards_main_roads(result.areas, before, after)
 
-  var areas = new_areas(before, after, lineage)
+  var areas = new_areas(before, after, lineage, unserved_entrances(old_map, new_map, after))
   spec bare = areas
   area_of = index_of(areas)
   var addresses = List<Text>(), moved_addresses = List<Text>()
@@ -125,14 +126,26 @@ fn assess_for(
   ForVehicle { vehicle: after.vehicle, connected_segment_count, areas, addresses, moved_addresses }
 }
 
+// The entrances of the new addresses that have no connected one.
+fn unserved_entrances(old_map: RoadMap, new_map: RoadMap, after: Survey) -> Set<Text> {
+  var entrances = Set<Text>()
+  for id, address in new_map.addresses {
+    if old_map.addresses.has(id) or is_served(after, address) { continue }
+    for segment in address.segments { entrances.add(segment) }
+  }
+
+  entrances
+}
+
 // The areas with a new problem, as yet without their addresses.
-fn new_areas(before: Survey, after: Survey, lineage: Lineage) -> List<Area> {
+fn new_areas(before: Survey, after: Survey, lineage: Lineage, unserved: Set<Text>) -> List<Area> {
   proved require lineage.respects(before.roads, after.roads)
   claim fairness.are_fair(result, before, after, lineage)
   claim every area in result { fairness.is_named_fairly(area, before, after, lineage) }
   claim every area in result { area.addresses.is_empty() }
 
-  problems = comparison.new_problems(before, after, lineage)
+  problems =
+    estates.with_estates(comparison.new_problems(before, after, lineage), unserved, after, lineage)
   in_order = [Problem.trapped, :isolated, :unreachable]
   var areas = List<Area>()
   for at, problem in in_order {

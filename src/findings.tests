@@ -483,6 +483,20 @@ test "a new street with a new address is unreachable behind an old trap" {
   expect found.has_areas(["unreachable e (2)"]) and not found.needs_exception()
 }
 
+test "only the group of new roads that has the address is listed, and no piece of an old road" {
+  roads = high_street([street("stub", "Y", "P")])
+  split: List<Change> = [street("stub", "Y", "X"), street("stub-2", "X", "P")]
+  expect of_batch(roads, split + [house("1", ["stub-2"])]).is_clean()
+  expect of_batch(roads, split + estate() + [street("other", "Y", "Z"), house("1", ["e1"])])
+    .has_areas(["unreachable e1 e2 (1)"])
+}
+
+test "an address that's moved to an estate is counted, but doesn't make it an area" {
+  roads = high_street([street("stub", "Y", "P"), house("1", ["m1"])])
+  found = of_batch(roads, estate() + [house("1", ["e2"])])
+  expect found.has_areas([]) and found.of(:car).moved_addresses == ["1"]
+}
+
 // ## Limits
 // README.md gives each of these.
 

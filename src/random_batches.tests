@@ -462,7 +462,7 @@ test "the first batch to strand a driver needs an exception, on any circuit, how
 test "a new address on a new road is counted if none of its entrances is connected" {
   set_time_limit(120s)
   var rng = random.new(17), cut_off = 0
-  for i in 0..6000 {
+  for i in 0..8000 {
     (before, after) = any_batch(edit rng)
     found = findings.assess(before, after).vehicles[i % Vehicle.all.size]
     served = connected(fates(after, found.vehicle))
