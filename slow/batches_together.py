@@ -1,0 +1,63 @@
+#!/usr/bin/env python3
+"""Sends large batches to the built server in turn and then together, and compares the times.
+
+It needs PROGRAM, PORT, URL and an empty database in DATABASE_URL, and takes a few minutes.
+"""
+import os
+import sys
+import time
+from concurrent.futures import ThreadPoolExecutor
+
+sys.path.insert(0, os.path.join(os.path.dirname(os.path.abspath(__file__)), "..", "test"))
+from largest_map import add_account, address, call, decide, segment, submit, with_server
+
+
+def scattered(count):
+    """Every segment is an area of its own, for every class."""
+    return [segment(f"s{i}", f"a{i}", f"b{i}") for i in range(count)]
+
+
+def timed(work):
+    began = time.monotonic()
+    work()
+    return time.monotonic() - began
+
+
+def check():
+    editor, other, reviewer = add_account("editor"), add_account("editor"), add_account("reviewer")
+    line = [segment(f"m{i + 1}", "ABCD"[i], "ABCD"[i + 1], is_main=True) for i in range(3)]
+    decide(reviewer, "release", submit(editor, line))
+
+    def small():
+        return submit(other, [address("1", ["m1"])])
+
+    def compare(name, send, items, prepare=lambda: None):
+        prepare()
+        in_turn = timed(lambda: [send(item) for item in items])
+
+        prepare()
+        began, longest_wait = time.monotonic(), 0
+        with ThreadPoolExecutor(len(items)) as pool:
+            running = [pool.submit(send, item) for item in items]
+            while not all(request.done() for request in running):
+                longest_wait = max(longest_wait, timed(small))
+                time.sleep(0.3)
+            together = time.monotonic() - began
+            for request in running:
+                request.result()
+
+        print(f"{name}: {in_turn:.1f} s in turn, {together:.1f} s together, a wait of {longest_wait:.1f} s")
+        assert together < 1.5 * in_turn
+        assert longest_wait < 5 * in_turn / len(items)
+
+    compare("submissions", lambda changes: submit(editor, changes), [scattered(60_000)] * 20)
+    compare(
+        "rechecks",
+        lambda batch: call(editor, f"/batches/{batch['id']}/recheck", {}),
+        [submit(editor, scattered(10_000)) for _ in range(30)],
+        prepare=lambda: decide(reviewer, "release", small()),
+    )
+
+
+if __name__ == "__main__":
+    with_server(check)
