@@ -1169,6 +1169,60 @@ fn time_to_submit(editor: TestClient) -> Duration {
   Clock.monotonic() - began
 }
 
+// Each is an area of its own, for every class.
+fn scattered(count: Size) -> List<Change> {
+  List.filled_by(count, i => street("s{i}", "a{i}", "b{i}"))
+}
+
+// A save that conflicts is thrown away along with its report's id, so that leaves a gap.
+test "no large report is saved twice, whoever submits or rechecks at the same time" {
+  set_time_limit(5m)
+  seed = each(1..=3)
+  with_town((ed, rita) => {
+    var rng = random.new(seed)
+    editors = [ed, add_account("eve", :editor)]
+    stale = List.filled_by(3, _ => submit(ed, scattered(300)))
+    latest = release(rita, submit(ed, [house("2-elm", ["elm"])])).int_at("report.id")
+
+    set_peer("sql", :slow(100ms))
+    plans = List.filled_by(9, _ => (rng.below(2), Duration.from_ms(rng.below(2000))))
+    ids = tasks.map_index(plans.size, i => {
+      (editor, delay) = plans[i]
+      wait(delay)
+      reply = match i {
+        0..=2 => recheck(editors[editor], stale[i])
+        3 => submit(editors[editor], no_entry())
+        else => submit(editors[editor], scattered(300))
+      }
+
+      reply.int_at("report.id")
+    })
+
+    expect ids.sorted() == List.filled_by(plans.size, i => latest + 1 + i)
+  })
+}
+
+test "a small batch waits for only a few of another account's large ones, which are all saved" {
+  set_time_limit(5m)
+  with_town((ed, _) => {
+    eve = add_account("eve", :editor)
+    set_peer("sql", :slow(100ms))
+    alone = time_to_submit(eve)
+    pile = 20
+    began = Clock.monotonic()
+    _ = tasks.map_index(pile + 1, i => {
+      if i == pile {
+        wait(4s)
+        expect time_to_submit(eve) < alone * 4
+      } else {
+        expect submit(ed, scattered(300)).status() == 201
+      }
+    })
+
+    expect Clock.monotonic() - began < alone * (pile + 1) * 3 / 2
+  })
+}
+
 // ## Random work, against a model
 
 // What should be true of a batch. `shown` is the reply that has its latest report.
