@@ -296,4 +296,6 @@ slow/busy_server.py makes the longest writes among short ones, which may wait a 
 slow/worst_maps.py tries the costliest maps, which take 5 s and 1.2 GB.
 Recording what a release touches takes about half a second for each 100,000 items. Comparing two of the
 largest reports, for a page of `since` or to carry an exception, takes up to 2 s.
-A server runs four checks at once, and the accounts that are waiting for one take turns.
+A server runs four checks at once, and saves a large report alone. The accounts that are waiting for either
+take turns. slow/batches_together.py sends 20 large batches together, which takes about as long as in turn,
+while another editor's small one waits for two or three of them.

@@ -15,6 +15,7 @@ import ./findings { Findings }
 import ./live_map
 import ./reports { Report }
 import ./road_map { Change, RoadMap }
+import ./save_queue
 
 pub fn add_routes(edit router: http.Router<Text>) {
   router.read("GET /batches", list_batches)
@@ -61,13 +62,18 @@ data NewBatch is Json { title: Title, changes: Changes, base_version: Version? =
 // their accounts take turns.
 const max_assessments = 4
 
+// Saving more changes and findings than this takes too long to risk starting again.
+const max_small_save = 1000
+
 data Assessment { map_version: Int, found: Frozen<Findings> }
 
 // This runs before the transaction that saves it, so that exploring a large map doesn't hold a
 // connection. If a release comes in between, the report is saved all the same, and is out of date.
 // `admit` may refuse the batch first, and sees the same version of the map as the assessment.
+// It returns once it's this request's turn to save.
 fn assess(
   request: http.Request,
+  account: Str,
   changes: [Change],
   admit: fn(edit Tx) fails error.Error,
 ) -> Assessment {
@@ -77,7 +83,12 @@ fn assess(
       live_map.load(edit tx)
     })
 
-    request.compute(() => assess_on(live, changes))
+    assessment = request.compute(() => assess_on(live, changes))
+
+    // It waits in its slot, so that findings can't pile up in memory.
+    is_large = changes.size + assessment.found.item_count() > max_small_save
+    save_queue.wait_for_turn(account, is_large)
+    assessment
   }) else fail error.new(503, "Too many batches are waiting to be checked.")
 }
 
@@ -103,12 +114,12 @@ fn changed(roads: RoadMap, changes: [Change]) -> RoadMap {
 }
 
 fn assess_new_batch(
-  _: Editor,
+  editor: Editor,
   take _key: http.CallKey,
   request: http.Request,
   take new: NewBatch,
 ) -> (NewBatch, Assessment) {
-  assessment = assess(request, new.changes, tx => {
+  assessment = assess(request, "{editor.id}", new.changes, tx => {
     base_version = new.base_version else return  // It's based on this version, so can't conflict.
     if base_version > live_map.version(edit tx) {
       fail error.new(422, "The map hasn't reached that version.", code: "unknown_version")
@@ -133,7 +144,7 @@ fn save_new_batch(editor: Editor, edit tx: Tx, assessed: (NewBatch, Assessment))
 }
 
 fn assess_again(
-  _: SignedIn<Text>,
+  caller: SignedIn<Text>,
   take _key: http.CallKey,
   request: http.Request,
   id: Int,
@@ -143,7 +154,7 @@ fn assess_again(
     changes_of(edit tx, id)
   })
 
-  assessment = assess(request, changes, tx => {
+  assessment = assess(request, caller.id, changes, tx => {
     check_open(edit tx, id)  // If it was released while it waited, it would conflict with itself.
     conflicts.check_none(edit tx, base_version_of(edit tx, id), changes)
   })

@@ -71,6 +71,13 @@ pub fn Findings.addresses(self) -> Set<Text> {
   all
 }
 
+// How many roads, addresses and restrictions it lists, for all classes.
+pub fn Findings.item_count(self) -> Int {
+  @vehicles.sum(found => {
+    found.addresses.size + found.areas.sum(area => area.segments.size + area.boundary.size)
+  })
+}
+
 fn assess_for(
   old_map: RoadMap,
   before: Survey,

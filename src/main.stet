@@ -18,6 +18,7 @@ import ./database
 import ./live_map
 import ./releases
 import ./reports
+import ./save_queue { SaveQueue, Saves }
 
 // No other route changes the map, so the claims on `release` cover every change to it.
 claim never uses live_map.apply except [releases.release]
@@ -73,7 +74,7 @@ fn main() {
 
   // Up to four cores serve requests. They share what's created above, and the database's
   // connections. Each has its own copy of anything that's created inside this call.
-  with slots.Slots = slots.SlotTable.new() {
+  with slots.Slots = slots.SlotTable.new(), SaveQueue = Saves() {
     cores.each(config.core_count(port), _ => {
       with Db = opened {
         http.serve(

@@ -1223,6 +1223,26 @@ test "a small batch waits for only a few of another account's large ones, which 
   })
 }
 
+test "a large save that fails or is cut off gives up its turn" {
+  set_time_limit(5m)
+  with_town((ed, rita) => {
+    batch = submit(ed, scattered(300))
+    set_peer("sql", :slow(100ms))
+    delay = Duration.from_ms(each(1..=6) * 500)
+    _ = tasks.map_index(4, i => {
+      if i > 0 { return ed.post("/batches/{batch.int_at("id")}/recheck", "") }
+      wait(delay)
+      set_peer("sql", :down)
+      wait(1s)
+      set_peer("sql", :ok)
+      rita.post("/batches/{batch.int_at("id")}/reject", "")
+    })
+
+    wait(1m)
+    expect time_to_submit(ed) < 1s
+  })
+}
+
 // ## Random work, against a model
 
 // What should be true of a batch. `shown` is the reply that has its latest report.
