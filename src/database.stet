@@ -13,6 +13,15 @@ pub fn with_fresh_plans<R>(edit tx: Tx, f: fn(edit Tx) -> R fails error.Error) -
   answer
 }
 
+// While a table has a few hundred rows, Postgres would read them all for each foreign key to it that
+// it checks. That takes several times as long as adding the row.
+pub fn with_index_scans<R>(edit tx: Tx, f: fn(edit Tx) -> R fails error.Error) -> R {
+  tx.execute("set local enable_seqscan = off")
+  answer = f(edit tx)
+  tx.execute("set local enable_seqscan = on")
+  answer
+}
+
 pub type Migrations {}
 
 // At startup the server runs any of these that it hasn't run before. To change a table, add a step

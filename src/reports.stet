@@ -11,6 +11,7 @@ import ./access
 import ./blame { Problem }
 import ./boundary { Restriction }
 import ./coverage { Coverage, Listing }
+import ./database
 import ./findings { Findings, ForVehicle }
 import ./vehicles { Vehicle }
 
@@ -138,7 +139,7 @@ fn save_areas(edit tx: Tx, report_id: Int, found: ForVehicle, first_number: Int)
     }
   })
 
-  _ = tx.insert_all(access.areas(), rows)
+  _ = database.with_index_scans(edit tx, same => same.insert_all(access.areas(), rows))
 }
 
 pub fn find(edit tx: Tx, id: Int) -> Report {
