@@ -13,8 +13,8 @@ pub fn with_fresh_plans<R>(edit tx: Tx, f: fn(edit Tx) -> R fails error.Error) -
   answer
 }
 
-// While a table has a few hundred rows, Postgres would read them all for each foreign key to it that
-// it checks. That takes several times as long as adding the row.
+// While a table has a few hundred rows, Postgres would read them all for each foreign key to it
+// that it checks. That takes several times as long as adding the row.
 pub fn with_index_scans<R>(edit tx: Tx, f: fn(edit Tx) -> R fails error.Error) -> R {
   tx.execute("set local enable_seqscan = off")
   answer = f(edit tx)

@@ -32,19 +32,25 @@ pub spec fn is_fair(
     is_new_trap(there, before, after, lineage) or is_new_trap(back, before, after, lineage)
   may_have_new_trap =
     may_be_new_trap(there, before, after, lineage) or may_be_new_trap(back, before, after, lineage)
+  strands = strands_driver(there, before, after) or strands_driver(back, before, after)
+  may_strand = may_be_newly_stranded(there, before, after, lineage)
+    or may_be_newly_stranded(back, before, after, lineage)
   needs_exception = problem == :trapped or problem == :isolated
 
   is_nothing_hidden = (if has_new_trap { problem == :trapped })
+    and (if strands { needs_exception })
     and (if was_connected and not is_connected { problem is not none })
     and (if was_connected and is_shut_in { needs_exception })
   is_nothing_added = may_have_new_trap
+    or (may_strand and problem == :trapped)
     or ((if was_disconnected or is_connected { problem is none })
       and (if needs_exception { is_shut_in }))
   is_nothing_hidden and is_nothing_added
 }
 
 // Whether a lane is a trap that some match makes new: it was connected, or it wasn't a trap and a
-// driver can get there without going through one that was. A lifted rule makes any trap new.
+// driver can get there without going through one that was. A lifted rule or a first way in makes
+// any trap new.
 pub spec fn is_new_trap(lane: Int, before: Survey, after: Survey, lineage: Lineage) -> Bool {
   origins = lineage.origins[lane]
   has_new_way_in = is_next_to_network(after, lane)
@@ -56,11 +62,14 @@ pub spec fn is_new_trap(lane: Int, before: Survey, after: Survey, lineage: Linea
     }
 
   after.reach.standings[lane] is :trap
-    and (was_safe or (was_no_trap and has_new_way_in) or has_lifted_rule(lane, before, after))
+    and (was_safe
+      or (was_no_trap and has_new_way_in)
+      or has_lifted_rule(lane, before, after)
+      or has_first_way_in(lane, before, after, lineage))
 }
 
 // Whether a lane is a trap that the matches don't all make old, or an extension of an old one,
-// or one that an opened turn may lead into.
+// or one that an opened turn or a first way in may lead into.
 pub spec fn may_be_new_trap(lane: Int, before: Survey, after: Survey, lineage: Lineage) -> Bool {
   has_new_way_in = is_reached(after, lane, certain_old_traps(before, after, lineage))
   may_be_new = any origin in lineage.origins[lane] {
@@ -80,7 +89,47 @@ pub spec fn may_have_opened_turn(
   lineage: Lineage,
 ) -> Bool {
   has_new_turn(onto, before, after) and any from in 0..after.roads.lanes.size {
-    is_way_in(after, from, onto) and may_be_opened(from, onto, before, after, lineage)
+    is_way_in(after, from, onto)
+      and (may_be_opened(from, onto, before, after, lineage)
+        or may_have_had_no_way_in(onto, before, after, lineage))
+  }
+}
+
+// Whether a lane starts at a junction that the batch added, or some match makes it one that no
+// connected lane could turn into.
+pub spec fn may_have_had_no_way_in(
+  onto: Int,
+  before: Survey,
+  after: Survey,
+  lineage: Lineage,
+) -> Bool {
+  not before.roads.junctions.has(after.roads.junctions.key_at(after.roads.lanes[onto].start))
+    or any origin in lineage.origins[onto] {
+      origin is :lane(second) and not is_next_to_network(before, second)
+    }
+}
+
+// Whether a lane stays in place and had no way in from a connected one, and now has a way in from
+// another road that couldn't turn in.
+pub spec fn has_first_way_in(onto: Int, before: Survey, after: Survey, lineage: Lineage) -> Bool {
+  any second in 0..before.roads.lanes.size {
+    before.roads.is_same_lane(second, after.roads, onto)
+      and not is_next_to_network(before, second)
+      and any from in 0..after.roads.lanes.size {
+        is_way_in(after, from, onto)
+          and from / 2 != onto / 2
+          and could_not_turn(lineage.origins[from], second, before)
+      }
+  }
+}
+
+// Whether some match makes a lane new, or one of another road that couldn't turn onto `second`.
+pub spec fn could_not_turn(origins: [Origin], second: Int, before: Survey) -> Bool {
+  any origin in origins {
+    origin is :new
+      or (origin is :lane(first)
+        and first / 2 != second / 2
+        and not before.roads.is_permitted(before.vehicle, first, second))
   }
 }
 
@@ -217,6 +266,77 @@ pub spec fn had_problem(before: Survey, origin: Origin) -> Bool {
   origin is :lane(_) | :moved(_) and not had_connection(before, origin)
 }
 
+// ## Stranded drivers
+
+// Whether a driver who starts on a main road gets to a lane with no way to any circuit, and neither
+// it nor a lane before it can be an old problem. That holds however redrawn roads are matched.
+pub spec fn strands_driver(lane: Int, before: Survey, after: Survey) -> Bool {
+  opaque
+  is_old = possible_old_problems(before, after)
+  not has_way_out(after, lane) and is_old.get(lane) == false and any start in 0..is_old.size {
+    is_sure_start(start, before, after) and leads(after.roads, after.vehicle, start, lane, is_old)
+  }
+}
+
+pub spec fn is_sure_start(lane: Int, before: Survey, after: Survey) -> Bool {
+  is_open_main(after, lane)
+    and (after.reach.is_in_circuit.get(lane) == true
+      or any was, is_in in before.reach.is_in_circuit {
+        is_in and before.roads.is_same_lane(was, after.roads, lane)
+      })
+}
+
+// Flags each lane that was a trap or stranded. If such a lane has left its place, any lane that
+// isn't in place may be it.
+pub spec fn possible_old_problems(before: Survey, after: Survey) -> [Bool] {
+  range_list(0, after.roads.lanes.size).map(lane => may_be_old_problem(lane, before, after))
+}
+
+pub spec fn may_be_old_problem(lane: Int, before: Survey, after: Survey) -> Bool {
+  any was in 0..before.roads.lanes.size {
+    is_stuck(before, was)
+      and (before.roads.is_same_lane(was, after.roads, lane)
+        or not (before.roads.stays_in(was, after.roads)
+          or after.roads.stays_in(lane, before.roads)))
+  }
+}
+
+// Whether a main road leads to a lane with no way to any circuit, and the matches don't all make it
+// an old problem.
+pub spec fn may_be_newly_stranded(
+  lane: Int,
+  before: Survey,
+  after: Survey,
+  lineage: Lineage,
+) -> Bool {
+  is_dead_end(after, lane)
+    and any origin in lineage.origins[lane] { not (origin is :lane(was) and is_stuck(before, was)) }
+}
+
+pub spec fn is_dead_end(survey: Survey, lane: Int) -> Bool {
+  opaque
+  not has_way_out(survey, lane) and any start in 0..survey.roads.lanes.size {
+    is_open_main(survey, start) and leads(survey.roads, survey.vehicle, start, lane, [])
+  }
+}
+
+// Whether a lane is a trap, or strands drivers who start in a circuit.
+pub spec fn is_stuck(survey: Survey, lane: Int) -> Bool {
+  opaque
+  survey.reach.standings.get(lane) == :trap
+    or (not has_way_out(survey, lane) and any start, is_in in survey.reach.is_in_circuit {
+      is_in and is_open_main(survey, start) and leads(survey.roads, survey.vehicle, start, lane, [])
+    })
+}
+
+pub spec fn has_way_out(survey: Survey, lane: Int) -> Bool {
+  survey.reach.has_way_out(survey.roads, survey.vehicle, lane)
+}
+
+pub spec fn is_open_main(survey: Survey, lane: Int) -> Bool {
+  survey.roads.may_drive(survey.vehicle, lane) and survey.roads.segments.value_at(lane / 2).is_main
+}
+
 // ## Areas and addresses
 
 // Whether each road is in an area with the problem that's fair for it, or in none if that's fair.
@@ -293,6 +413,27 @@ pub spec fn is_fair_report(
     }
 }
 
+// Whether each new address with no connected entrance is counted, if it's on a road that some match
+// makes new.
+pub spec fn counts_new_addresses(
+  found: ForVehicle,
+  old_map: RoadMap,
+  new_map: RoadMap,
+  after: Survey,
+  lineage: Lineage,
+) -> Bool {
+  every id, address in new_map.addresses {
+    if not old_map.addresses.has(id)
+        and not serves(after, address)
+        and any entrance in address.segments {
+          after.roads.segments.position(entrance) is some(segment)
+            and lineage.origins[segment * 2].has(:new)
+        } {
+      found.addresses.has(id)
+    }
+  }
+}
+
 // ## Harms
 // These hold however redrawn roads are matched.
 
@@ -334,8 +475,20 @@ pub spec fn hides_no_lifted_rule(areas: [Area], before: Survey, after: Survey) -
   }
 }
 
+// Whether each road that newly strands drivers needs an exception, whichever is the main network.
+pub spec fn hides_no_stranding(areas: [Area], before: Survey, after: Survey) -> Bool {
+  every lane in 0..after.roads.lanes.size {
+    if strands_driver(lane, before, after) {
+      any area in areas {
+        area.problem is :trapped | :isolated
+          and area.segments.has(after.roads.segments.key_at(lane / 2))
+      }
+    }
+  }
+}
+
 // Whether a road that stays in place is reported if it loses its connection, and otherwise only for
-// a trap that it didn't have, or a new turn into one that it did.
+// a trap or a dead end that it didn't have, or a new turn into a trap that it did.
 pub spec fn judges_roads_in_place(areas: [Area], before: Survey, after: Survey) -> Bool {
   every segment in 0..after.roads.segments.size {
     every was in 0..before.roads.lanes.size {
@@ -347,9 +500,20 @@ pub spec fn judges_roads_in_place(areas: [Area], before: Survey, after: Survey) 
             and (not was_in_place(lane, :trap, before, after) or has_new_turn(lane, before, after))
         }
 
-        (if is_cut_off { is_blamed }) and (if is_blamed { is_cut_off or is_newly_trap })
+        is_newly_stranded = any lane in segment * 2..segment * 2 + 2 {
+          is_dead_end(after, lane) and not was_stuck_in_place(lane, before, after)
+        }
+
+        (if is_cut_off { is_blamed })
+          and (if is_blamed { is_cut_off or is_newly_trap or is_newly_stranded })
       }
     }
+  }
+}
+
+pub spec fn was_stuck_in_place(lane: Int, before: Survey, after: Survey) -> Bool {
+  any was in 0..before.roads.lanes.size {
+    before.roads.is_same_lane(was, after.roads, lane) and is_stuck(before, was)
   }
 }
 

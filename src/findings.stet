@@ -39,6 +39,14 @@ pub fn assess(before: RoadMap, after: RoadMap) -> Findings {
     fairness.is_fair_report(found, before, was, after, now, Lineage(old_network, new_network))
       and fairness.hides_no_trap(found.areas, was, now)
       and fairness.hides_no_lifted_rule(found.areas, was, now)
+      and fairness.counts_new_addresses(
+        found,
+        before,
+        after,
+        now,
+        Lineage(old_network, new_network),
+      )
+      and fairness.hides_no_stranding(found.areas, was, now)
       and fairness.judges_roads_in_place(found.areas, was, now)
       and fairness.guards_main_roads(found.areas, was, now)
   }
@@ -89,6 +97,8 @@ fn assess_for(
   claim fairness.is_fair_report(result, old_map, before, new_map, after, lineage)
   claim fairness.hides_no_trap(result.areas, before, after)
   claim fairness.hides_no_lifted_rule(result.areas, before, after)
+  claim fairness.counts_new_addresses(result, old_map, new_map, after, lineage)
+  claim fairness.hides_no_stranding(result.areas, before, after)
   claim fairness.judges_roads_in_place(result.areas, before, after)
   claim fairness.guards_main_roads(result.areas, before, after)
 
@@ -135,10 +145,17 @@ fn assess_for(
 
 // The entrances of the new addresses that have no connected one.
 fn unserved_entrances(old_map: RoadMap, new_map: RoadMap, after: Survey) -> Set<Text> {
+  claim every id, address in new_map.addresses {
+    if not old_map.addresses.has(id) and not fairness.serves(after, address) {
+      every segment in address.segments { result.has(segment) }
+    }
+  }
+
   var entrances = Set<Text>()
   for id, address in new_map.addresses {
-    if old_map.addresses.has(id) or is_served(after, address) { continue }
-    for segment in address.segments { entrances.add(segment) }
+    if not old_map.addresses.has(id) and not is_served(after, address) {
+      entrances.extend(address.segments)
+    }
   }
 
   entrances
@@ -150,6 +167,14 @@ fn new_areas(before: Survey, after: Survey, lineage: Lineage, unserved: Set<Text
   claim fairness.are_fair(result, before, after, lineage)
   claim every area in result { fairness.is_named_fairly(area, before, after, lineage) }
   claim every area in result { area.addresses.is_empty() }
+  claim every segment in 0..after.roads.segments.size {
+    id = after.roads.segments.key_at(segment)
+    if unserved.has(id)
+        and not fairness.connects(after, segment)
+        and lineage.origins[segment * 2].has(:new) {
+      fairness.is_in_area(result, id)
+    }
+  }
 
   problems =
     estates.with_estates(comparison.new_problems(before, after, lineage), unserved, after, lineage)

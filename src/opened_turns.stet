@@ -10,6 +10,7 @@ import ./redrawing { Lineage, Origin }
 pub fn lead_into(onto: Size, before: Survey, after: Survey, lineage: Lineage) -> Bool {
   proved require lineage.respects(before.roads, after.roads) and onto < after.roads.lanes.size
   claim if fairness.has_lifted_rule(onto, before, after) { result }
+  claim if fairness.has_first_way_in(onto, before, after, lineage) { result }
   claim if result { fairness.may_have_opened_turn(onto, before, after, lineage) }
 
   after.roads.lanes_before(onto).any(from => {
@@ -28,27 +29,75 @@ fn is_first_way_in(
   after: Survey,
   lineage: Lineage,
 ) -> Bool {
-  // A tangle is left to the lane's other origins.
-  firsts = lineage.origins[from].filter(origin => origin is not :tangle(_))
-  seconds = lineage.origins[onto]
+  proved require lineage.respects(before.roads, after.roads)
+    and from < after.roads.lanes.size
+    and onto < after.roads.lanes.size
+
+  claim if result {
+    fairness.may_have_had_no_way_in(onto, before, after, lineage)
+  }
+
+  claim every first in 0..before.roads.lanes.size {
+    every second in 0..before.roads.lanes.size {
+      if result
+          and before.roads.is_same_lane(first, after.roads, from)
+          and before.roads.is_same_lane(second, after.roads, onto) {
+        not before.roads.is_permitted(before.vehicle, first, second)
+      }
+    }
+  }
+
+  claim every second in 0..before.roads.lanes.size {
+    if before.roads.is_same_lane(second, after.roads, onto)
+        and not fairness.is_next_to_network(before, second)
+        and from / 2 != onto / 2
+        and fairness.could_not_turn(lineage.origins[from], second, before) {
+      result
+    }
+  }
+
+  (firsts, seconds) = (lineage.origins[from], lineage.origins[onto])
   is_u_turn = onto == opposite(from)
 
   // Partway along a road, all that anyone could do was to go on.
   if ends_along_chain(opposite(onto), before, after, lineage) {
-    return is_u_turn or firsts.any(origin => origin is not :lane(_) or not seconds.has(origin))
+    return is_u_turn or not firsts.all(origin => {
+      origin is :tangle(_) or (origin is :lane(_) and seconds.has(origin))
+    })
   }
 
-  seconds.any(old_onto => {
-    :lane(second) = old_onto else return false
-    ways_in = before.roads.lanes_before(second)
-      .filter(first => before.roads.may_turn(before.vehicle, first, second))
-    ways_in.all(first => before.reach.standings[first] is not :connected)
-      and firsts.any(origin => match origin {
-        :lane(first) => (second == opposite(first)) == is_u_turn and not ways_in.has(first)
-        :moved(road) => ways_in.all(first => segment_of(first) != road)
-        :tangle(_) | :new => true
-      })
-  })
+  seconds.any(
+    origin => origin is :lane(second) and is_first_way_onto(second, firsts, is_u_turn, before)
+  )
+}
+
+// The same, for a turn onto that old lane, from a lane that has those origins.
+fn is_first_way_onto(second: Size, firsts: [Origin], is_u_turn: Bool, before: Survey) -> Bool {
+  require second < before.roads.lanes.size
+  claim if result { not fairness.is_next_to_network(before, second) }
+  claim if result and firsts is [:lane(first)] {
+    not before.roads.is_permitted(before.vehicle, first, second)
+  }
+
+  claim if not fairness.is_next_to_network(before, second)
+      and not is_u_turn
+      and fairness.could_not_turn(firsts, second, before) {
+    result
+  }
+
+  ways_in = before.roads.lanes_before(second)
+    .filter(first => before.roads.may_turn(before.vehicle, first, second))
+  prove every first: Size {
+    ways_in.has(first) == before.roads.is_permitted(before.vehicle, first, second)
+  }
+
+  ways_in.all(first => before.reach.standings[first] is not :connected)
+    and firsts.any(origin => match origin {
+      :lane(first) => (second == opposite(first)) == is_u_turn and not ways_in.has(first)
+      :moved(road) => ways_in.all(first => segment_of(first) != road)
+      :new => true
+      :tangle(_) => false  // Its other origins decide.
+    })
 }
 
 // Whether a lane is a piece of a redrawn road, and ends at a junction that splits it.

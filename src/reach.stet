@@ -107,8 +107,8 @@ pub fn explore(roads: Network, vehicle: Vehicle) -> Reach {
   (is_in_circuit, hub) = circuits(roads, turns.graph)
   can_reach = turns.reached(starts(hub))
   can_leave = turns_back.reached(starts(hub))
-  proof search_finds_ways_in(roads, vehicle, turns.steps, hub, [], can_reach)
-  proof search_finds_ways_out(roads, vehicle, turns.steps, turns_back.steps, hub, can_leave)
+  proof search_finds_ways_in(roads, vehicle, turns.steps, starts(hub), [], can_reach)
+  proof search_finds_ways_out(roads, vehicle, turns.steps, turns_back.steps, starts(hub), can_leave)
   standings = List.filled_by(
     count,
     lane => standing(roads.is_open(vehicle, lane), can_reach[lane], can_leave[lane]),
@@ -134,10 +134,7 @@ pub fn Reach.reached_avoiding(
     is_reached == (@hub is some(hub) and leads(roads, vehicle, hub, lane, is_avoided))
   }
 
-  turns = Links(@standings.size, @turns.steps.filter(((from, _)) => not is_avoided[from]))
-  is_reached = turns.reached(starts(@hub))
-  proof search_finds_ways_in(roads, vehicle, turns.steps, @hub, is_avoided, is_reached)
-  is_reached
+  @reached_from(roads, vehicle, starts(@hub), is_avoided)
 }
 
 // The same, for drivers who start on any of these lanes.
@@ -150,20 +147,39 @@ pub fn Reach.reached_from(
 ) -> List<Bool> {
   proved require @describes(roads, vehicle)
   claim result.size == roads.lanes.size
+  claim every lane, is_reached in result {
+    is_reached == any start in lanes { leads(roads, vehicle, start, lane, is_avoided) }
+  }
 
-  Links(@standings.size, @turns.steps.filter(((from, _)) => not is_avoided[from])).reached(lanes)
+  turns = Links(@standings.size, @turns.steps.filter(((from, _)) => not is_avoided[from]))
+  is_reached = turns.reached(lanes)
+  proof search_finds_ways_in(roads, vehicle, turns.steps, lanes, is_avoided, is_reached)
+  is_reached
 }
 
 // Flags the lanes that drivers get to from these, and that have no way to any circuit.
 pub fn Reach.stranded(self, roads: Network, vehicle: Vehicle, lanes: [Int]) -> List<Bool> {
   proved require @describes(roads, vehicle)
   claim result.size == roads.lanes.size
+  claim every lane, is_stranded in result {
+    is_stranded
+      == ((any start in lanes { leads(roads, vehicle, start, lane, []) })
+        and not @has_way_out(roads, vehicle, lane))
+  }
 
   count = @standings.size
-  is_reached = @turns.reached(lanes)
   ends = List.filled_by(count, lane => Int(lane)).filter(lane => @is_in_circuit[lane])
-  has_way_out = @turns_back.reached(ends)
-  List.filled_by(count, lane => is_reached[lane] and not has_way_out[lane])
+  is_reached = @turns.reached(lanes)
+  can_leave = @turns_back.reached(ends)
+  proof search_finds_ways_in(roads, vehicle, @turns.steps, lanes, [], is_reached)
+  proof search_finds_ways_out(roads, vehicle, @turns.steps, @turns_back.steps, ends, can_leave)
+  prove every end: Int { ends.has(end) == (@is_in_circuit.get(end) == true) }
+  List.filled_by(count, lane => is_reached[lane] and not can_leave[lane])
+}
+
+// Whether permitted turns lead from a lane to any circuit.
+pub spec fn Reach.has_way_out(self, roads: Network, vehicle: Vehicle, lane: Int) -> Bool {
+  any end, is_in in @is_in_circuit { is_in and leads(roads, vehicle, lane, end, []) }
 }
 
 fn starts(hub: Size?) -> List<Int> {

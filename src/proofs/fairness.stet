@@ -6,6 +6,7 @@ pub proof fn fairness_does_no_harm(areas: [Area], before: Survey, after: Survey,
   require every area in areas { is_named_fairly(area, before, after, lineage) }
   claim hides_no_trap(areas, before, after)
   claim hides_no_lifted_rule(areas, before, after)
+  claim hides_no_stranding(areas, before, after)
   claim judges_roads_in_place(areas, before, after)
   claim guards_main_roads(areas, before, after)
 
@@ -21,6 +22,12 @@ pub proof fn fairness_does_no_harm(areas: [Area], before: Survey, after: Survey,
     if may_be_new_trap(lane, before, after, lineage) {
       after.reach.standings[lane] is :trap
         and (not was_in_place(lane, :trap, before, after) or has_new_turn(lane, before, after))
+    }
+  }
+
+  prove every lane in 0..after.roads.lanes.size {
+    if may_be_newly_stranded(lane, before, after, lineage) {
+      is_dead_end(after, lane) and not was_stuck_in_place(lane, before, after)
     }
   }
 }

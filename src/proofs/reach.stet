@@ -5,13 +5,13 @@ proof fn search_finds_ways_in(
   roads: Network,
   vehicle: Vehicle,
   turns: [(Int, Int)],
-  hub: Size?,
+  firsts: [Int],
   is_avoided: [Bool],
   found: [Bool],
 ) {
   require found.size == roads.lanes.size,
     found.size <= 1 << 48,
-    search.are_reached(found, turns, starts(hub))
+    search.are_reached(found, turns, firsts)
   require every turn in turns {
     roads.is_permitted(vehicle, turn.0, turn.1) and is_avoided.get(turn.0) != true
   }
@@ -25,38 +25,53 @@ proof fn search_finds_ways_in(
   }
 
   claim every lane in 0..found.size {
-    found[lane] == (hub is some(start) and leads(roads, vehicle, start, lane, is_avoided))
+    found[lane] == any start in firsts { leads(roads, vehicle, start, lane, is_avoided) }
   }
+
+  prove has_no_exit(roads, vehicle, found, is_avoided)
+
+  led = range_list(0, found.size)
+    .map(lane => firsts.any(start => leads(roads, vehicle, start, lane, is_avoided)))
+  prove every start in firsts { leads(roads, vehicle, start, start, is_avoided) }
+  prove every start in firsts {
+    every turn in turns {
+      if leads(roads, vehicle, start, turn.0, is_avoided) {
+        leads(roads, vehicle, start, turn.1, is_avoided)
+      }
+    }
+  }
+
+  prove search.covers(led, turns, firsts)
 }
 
-// The lanes outside a set that can't be left are a set that the backward search can't leave.
+// The lanes that the backward search misses are a set that can't be left.
 proof fn search_finds_ways_out(
   roads: Network,
   vehicle: Vehicle,
   turns: [(Int, Int)],
   turns_back: [(Int, Int)],
-  hub: Size?,
+  ends: [Int],
   found: [Bool],
 ) {
-  require found.size == roads.lanes.size, search.are_reached(found, turns_back, starts(hub))
+  require found.size == roads.lanes.size, search.are_reached(found, turns_back, ends)
   require are_turns_of(roads, vehicle, turns), are_reversed(turns, turns_back)
   claim every lane in 0..found.size {
-    found[lane] == (hub is some(end) and leads(roads, vehicle, lane, end, []))
+    found[lane] == any end in ends { leads(roads, vehicle, lane, end, []) }
   }
 
-  if hub is some(end) {
-    stuck = outside(found, found.size)
-    prove has_no_exit(roads, vehicle, stuck, []) and stuck.get(end) == false
-    prove every inside: [Bool] {
-      if inside.get(end) != true and has_no_exit(roads, vehicle, inside, []) {
-        every lane in 0..found.size {
-          if found[lane] { inside.get(lane) != true }
-        }
-      }
-    } by {
-      prove search.covers(outside(inside, found.size), turns_back, starts(hub))
+  stuck = outside(found, found.size)
+  prove has_no_exit(roads, vehicle, stuck, [])
+  prove every end in ends { stuck.get(end) == false }
+  leading =
+    range_list(0, found.size).map(lane => ends.any(end => leads(roads, vehicle, lane, end, [])))
+  prove every end in ends { leads(roads, vehicle, end, end, []) }
+  prove every end in ends {
+    every turn in turns {
+      if leads(roads, vehicle, turn.1, end, []) { leads(roads, vehicle, turn.0, end, []) }
     }
   }
+
+  prove search.covers(leading, turns_back, ends)
 }
 
 spec fn outside(flags: [Bool], count: Size) -> [Bool] {
