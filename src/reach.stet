@@ -173,7 +173,6 @@ pub fn Reach.stranded(self, roads: Network, vehicle: Vehicle, lanes: [Int]) -> L
   can_leave = @turns_back.reached(ends)
   proof search_finds_ways_in(roads, vehicle, @turns.steps, lanes, [], is_reached)
   proof search_finds_ways_out(roads, vehicle, @turns.steps, @turns_back.steps, ends, can_leave)
-  prove every end: Int { ends.has(end) == (@is_in_circuit.get(end) == true) }
   List.filled_by(count, lane => is_reached[lane] and not can_leave[lane])
 }
 

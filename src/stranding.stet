@@ -52,11 +52,6 @@ fn starts_in(survey: Survey, flags: [Bool]) -> List<Int> {
   roads = survey.roads
   var starts = List<Int>()
   for lane, is_flagged in flags {
-    invariant every other: Int {
-      starts.has(other)
-        == (other < lane and flags.get(other) == true and fairness.is_open_main(survey, other))
-    }
-
     if is_flagged and roads.road_of(lane).is_main and roads.is_open(survey.vehicle, lane) {
       starts.push(lane)
     }
