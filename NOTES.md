@@ -1,11 +1,5 @@
 # Notes
 
-## Open questions
-- **Should `with_turn_rules` conflict on a rule that named the segment at the batch's base version, but
-  that a release has since removed or moved to other segments?** It doesn't, since the batch no longer
-  removes that rule. A batch that listed the rule would conflict. It does conflict on a rule that was added
-  or changed since and names the segment now, as rule 13 requires.
-
 ## Rules that must always hold
 1. A road counts as connected only if a vehicle can both reach it and leave it by permitted turns.
 2. No new trap, and no address that a batch cuts off, is left out of the batch's report.
@@ -33,7 +27,8 @@
     main network.
 19. A new address on a new road is always counted if none of its entrances is connected.
 
-README.md has the cases where rules 8 to 12 and 18 aren't kept, under "Splitting and renaming roads" and "Limits".
+README.md has the cases where rules 8 to 12 and 18 aren't kept, under "Splitting and renaming roads" and
+"Limits".
 
 ## Other rules
 - For each class, the main network is the circuit with the most main segments. An island with main roads
@@ -68,13 +63,13 @@ README.md has the cases where rules 8 to 12 and 18 aren't kept, under "Splitting
 - A new road that nobody can reach is `unreachable`, unless it only adds to an area that was already
   disconnected and its group cuts off no new address. A piece that may be new counts as a new road. Such a
   group is one area with any `unreachable` or `severed` roads that it adjoins.
-- Closing the exit of a road that already had no way in isn't reported.
 - An address is cut off only if none of its entrances is connected. With entrances in several areas,
-  it counts in the first, and traps come first. A new address on an old road with an old problem isn't counted,
-  unless that road is in an area, as it is for an opened turn.
+  it counts in the first, and traps come first. A new address on an old road with an old problem isn't
+  counted, unless one of its entrances is in an area, as it is for an opened turn.
 - An address that a batch moves onto such a road is counted, in `moved_addresses` and in no area.
 - A boundary lists old restrictions as well as the batch's. It's empty if nothing is in the way, as
-  for a road that joins no other. It doesn't list what's wrong further on, as in a neighboring trap.
+  for a road that joins no other, and may be for stranded drivers. It doesn't list what's wrong further on,
+  as in a neighboring trap.
 - A road that loses its way in is `unreachable` even if its other direction is an old trap. Its boundary
   then lists both what's on the way in and what's on the way out.
 - A `removed_segment` is listed at each of the area's junctions that it left, whether or not putting it
@@ -94,6 +89,7 @@ README.md has the cases where rules 8 to 12 and 18 aren't kept, under "Splitting
 - A batch touches the rules that `with_turn_rules` removes, so other batches conflict on them too.
 - A batch has one report for each version of the map, so a recheck on the same version changes nothing.
   That holds even if the service's rules have changed since. Submit the batch again for a new verdict.
+- A save is large, and so runs alone, if its batch's changes and the items in its report come to over 1,000.
 - A repeat under an `Idempotency-Key` gets 409 `already_done` if its first reply was over 1 MiB.
 - An exception covers all the traps in one report, and can't be edited or withdrawn.
 - An exception is only carried as a report is made, so a report that was saved without one isn't given

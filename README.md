@@ -178,13 +178,22 @@ other in a later batch.
 
 ## Limits
 
+**The main network and circuits**
 - The main network is chosen by a count of main segments, and then by id, so a split or a rename can tip
-  the choice. The report goes by the map as it would be released.
-- Roads that are merged, or whose junctions are renamed, aren't redrawn. So a road that's merged under a
-  new id as it's cut off is `unreachable`, even if it was main, and a ban that's lost in the merge opens no
-  turn. An old trap is blamed on a batch that renames both of its junctions, or merges its start into another.
-- A batch can't say which road a piece comes from, except by keeping its id. Two roads between the same
-  junctions that swap their restrictions as both get new ids look as if they were only renamed.
+  the choice. The report goes by the map as it would be released. So only splitting a road beyond a low bridge
+  can make the town `isolated` for trucks, and an old dead end over there `trapped`, though no route changes.
+- Away from the main network, only stranding is looked for. A road on an island can lose its way in with no
+  report, and an address that was already disconnected isn't counted, even in a `trapped` area.
+- Drivers only start on roads that are main after the batch. So an island with no circuit isn't checked, and a
+  batch can strand drivers on one if it also unmarks its main roads.
+- A circuit that's already a trap can be broken, or given a dead end, with no report.
+- A boundary goes by the main network. Where drivers are stranded on roads that are connected the other way,
+  as on a ring road, it can be empty and leave out the ban at fault.
+- A road that has no way in can lose its exit with no report, even if it has an address.
+
+**Old traps**
+- A turn into an old trap only counts from a connected direction. Lifting a ban from the other way around a
+  ring road isn't reported, and nor is any turn into an island's old dead end.
 - Letting drivers onto a road that could already turn into an old trap makes no new turn, and isn't reported.
 - Where a connected direction could already turn into an old trap, only an opened turn counts. So a new road
   at that junction isn't reported, and nor is lifting a ban from a direction that was closed. A ban there is
@@ -193,12 +202,35 @@ other in a later batch.
   was trapped already.
 - A new road that only an old trap leads to is `unreachable` if it joins a connected road that can't turn
   into it, though a driver in the old trap can get there.
+- New roads that add to an old problem aren't listed unless they cut off a new address. A new address on an
+  old road that was already disconnected isn't counted, unless it has an entrance in an area.
+
+**Merging and renaming**
+- Roads that are merged, or whose junctions are renamed, aren't redrawn. So a road that's merged under a
+  new id as it's cut off is only `unreachable`, even if it was main, unless it strands drivers. If it also joins
+  a road that was already disconnected, such as a low ramp, it can have no area, and its old addresses are in
+  `moved_addresses`. A ban that's lost in the merge opens no turn.
+- An old trap or dead end is blamed on a batch that renames both of its junctions, or merges its start into
+  another.
+- A batch can't say which road a piece comes from, except by keeping its id. Two roads between the same
+  junctions that swap their restrictions as both get new ids look as if they were only renamed.
+
+**Reports**
 - An area lists only the restrictions on its boundary. If a ban shuts one direction of a road that stays
   connected, and so cuts off another road, no area lists that ban.
 - In carrying an exception over, an address goes by the area that lists it. So one in an `unreachable` area
   doesn't stop that, even if it has another entrance in a `severed` one. Nor does one in `moved_addresses`.
+
+**Size and time**
 - There's no limit on what an editor stores, and batches and reports are kept for good. A batch of two
   bans can have a report that lists the whole map, once for each class.
+- Each page of `since` compares the reports again. Reading 196,000 areas that way takes about 200 s, against
+  3 s without it.
+- Each page of conflicts looks for them all again. Reading 200,000 takes about a minute.
+- A request has five minutes, including its wait. So batches that would take longer than that in turn can't
+  all be sent together, and the last get 503.
+- Saves only take turns within one copy of the server, and releases don't take turns with them. Where those
+  overlap, one starts again, and a small write may wait longer.
 
 ## What's proved, and what's tested
 
@@ -211,33 +243,40 @@ and has no way back to it.
 - A road that stays in place is reported if it loses its connection. It's `trapped` if a direction that was
   connected is now a trap.
 - Otherwise such a road is only reported if a direction has become a trap, or if a connected direction turns
-  into its old trap. That turn has to be newly permitted, or be from a road that's new, moved or redrawn.
+  into its old trap. That turn has to be newly permitted, or be from a road that's new, moved or redrawn. Or
+  else a main road leads to a direction that has no way to a circuit, and that wasn't a trap or stranded.
 - A main road that stays in place and isn't too low can't lose its connection without needing an exception,
   whichever roads are the main network afterward. A road is connected if either direction is.
 - An opened turn from a connected direction into a trap makes that road `trapped`, if both roads stay in place.
 - A new trap that a connected direction turns into is `trapped`, even on a new or redrawn road. That's only
   proved of a batch that leaves every old trap in place.
+- A stranded direction needs an exception, if a driver can get there without being on one that was a trap or
+  stranded. That's for drivers who start in a circuit, or on a road that stays in place and was in one. If the
+  batch moves, redraws or removes an old trap or stranded road, it's only proved along roads that stay in place.
 - A report needs an exception just if it has a `trapped`, an `isolated` or a `severed` area.
 - An address is counted just if no entrance is connected, and it either had one that was, or is new and
   has one in an area. It's listed once for each class that loses it, and is in the total once.
 
-Choosing the main network is only tested. It's chosen again after the batch, and traps go by that choice.
-So if a batch moves it, even just to the other way around a ring road, these proofs don't rule out drivers
-being stuck in the old one. Also only tested are which area lists an address, and that a new road which
-nobody can reach is reported.
+Finding the circuits, and choosing the main network among them, are only tested. So are the other cases of
+stranding, that extending a stranded road isn't blamed, which area lists an address, and which new roads are
+listed as `unreachable`.
 
-Proved of a road that's redrawn or moved, given its *matches*, the old roads that it may have been:
+Proved of a road that's new, redrawn or moved, given its *matches*, the old roads that it may have been:
 - If any match was connected and the road no longer is, it's reported. It then needs an exception if it's
   open and has no way out.
 - Its trap is reported if a match was connected in that direction. It's also reported if a match wasn't a
   trap, and a driver can get there without going through an old trap.
 - If every match was disconnected, it's only blamed for a trap that may be new, or for a turn into one that
-  may have been opened.
+  may be opened or be the first from a connected direction. Or else a main road leads to a direction that has
+  no way to a circuit, and that may not have been a trap or stranded.
+- If it's connected and turns into another road's trap, that's `trapped`, provided that the trap stays in place
+  and no connected direction could turn into it. The road has to be new, or match a third one that couldn't.
+- If it may be new, each new address on it is counted unless it has a connected entrance.
 - An area is `severed`, and not `unreachable`, just if it holds a road that isn't too low, and that was or
   matches a connected main road.
 
-Finding the matches is only tested, and so is finding such a road's opened turns, and how a piece is judged
-where chains fork.
+Finding the matches is only tested. So are such a road's opened turns, a first way into a trap that's redrawn,
+and how a piece is judged where chains fork.
 
 Proved of applying changes to a map in memory:
 - The items that a batch touches are just those given under "Conflicts", and no one change alters an item
@@ -283,6 +322,9 @@ Also only tested:
 - Random batches have to need an exception for each main road that they disconnect, even if it's redrawn.
 - Random batches that change turn rules, as they redraw roads or rename junctions, have to report each
   new turn into a trap.
+- Random batches have to report the first way into an old trap at each junction, need an exception if they're
+  the first to strand a driver on a ring or an island, and count each new address that's cut off on a new road.
+- Large submissions and rechecks at random times have to be saved once each, with no conflict.
 - What each kind of change does to the map, refusing a batch that doesn't fit, upgrading old rows, retries
   and races are tested by examples and simulated failures.
 
@@ -291,7 +333,8 @@ the server about 470 MB. test/largest_redrawing.py splits every road of a map, u
 test/largest_old_traps.py opens thousands of turns on such a map, and severs it, in about 2 s each.
 test/largest_clearing.py removes every street with its turn rules, which is as fast as listing them.
 test/many_batches.py keeps batches open through 2,000 releases, and gives a batch 200,000 conflicts.
-test/kept_plans.py looks for a large batch's conflicts after many small ones', and needs `psql`.
+test/kept_plans.py looks for a large batch's conflicts after many small ones', and test/report_scans.py
+saves a large report after small ones. Both need `psql`.
 slow/busy_server.py makes the longest writes among short ones, which may wait a few seconds for them.
 slow/worst_maps.py tries the costliest maps, which take 5 s and 1.2 GB.
 Recording what a release touches takes about half a second for each 100,000 items. Comparing two of the

@@ -1,6 +1,6 @@
 import ./road_map { Change, Segment, TurnRule }
 import ./sample_maps {
-  banned_trap, district, elm_in_four, high_street, house, island, lift_limit, limit_height,
+  banned_trap, clear, district, elm_in_four, high_street, house, island, lift_limit, limit_height,
   main_road, no_entry, no_exit, one_way, remove_rule, remove_segment, ring, street, town, turn_rule,
 }
 
@@ -561,4 +561,41 @@ test "lifting a ban into an old trap is only reported from the main network" {
 test "a boundary goes by the main network, so a ban that breaks a ring road isn't listed" {
   found = of_batch(ring(), [turn_rule("r", :ban, "m1", "B", "m2")])
   expect found.of(:car).areas.map(area => area.boundary.size) == [0]
+}
+
+test "nobody is stranded off the main network if the batch also unmarks the main roads there" {
+  unmarked = [street("n1", "E", "F"), street("n2", "F", "G"), one_way("t", "F", "P")]
+  expect of_batch(high_street(island()), unmarked).is_clean()
+}
+
+test "an island's road may lose its way in, and its old address isn't counted" {
+  roads = high_street(island() + [street("c", "F", "P"), house("1", ["c"])])
+  expect of_batch(roads, [one_way("c", "P", "F")]).is_clean()
+}
+
+test "a close that's merged as it's cut off has no area, if it joins an old low ramp" {
+  close: List<Change> = [street("c1", "B", "P"), street("c2", "P", "Q"), street("c3", "Q", "R")]
+  ramp: List<Change> = [street("ramp", "P", "S"), limit_height("ramp", 190), house("1", ["c3"])]
+  merged = replacing(["c1", "c2", "c3"], [street("c", "P", "R"), house("1", ["c"])])
+  found = of_batch(high_street(close + ramp), merged)
+  expect found.has_areas([]) and found.of(:car).moved_addresses == ["1"]
+}
+
+test "a ban into an old trap may go with its road, which a later batch puts back" {
+  side = street("ash", "B", "Z")
+  roads = high_street(banned_trap() + [side, turn_rule("no", :ban, "ash", "B", "t")])
+  expect of_batch(roads, [clear("ash")]).is_clean()
+  expect of_batch(roads.after([clear("ash")]), [side]).is_clean()
+}
+
+test "a road that's only an exit may lose it" {
+  roads = high_street([one_way("d", "P", "B"), house("1", ["d"])])
+  bans = [turn_rule("r1", :ban, "d", "B", "m1"), turn_rule("r2", :ban, "d", "B", "m2")]
+  expect of_batch(roads, bans).is_clean()
+}
+
+test "splitting a road that makes an island the main network is blamed for the town and an old trap" {
+  roads = high_street(island() + [one_way("t", "F", "P"), house("1", ["m1"])])
+  thirds = [main_road("n2", "F", "X"), main_road("n3", "X", "Y"), main_road("n4", "Y", "G")]
+  expect of_batch(roads, thirds).has_areas(["trapped t ()", "isolated m1 m2 m3 (1)"])
 }
