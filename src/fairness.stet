@@ -330,7 +330,7 @@ pub spec fn is_stuck(survey: Survey, lane: Int) -> Bool {
 }
 
 pub spec fn has_way_out(survey: Survey, lane: Int) -> Bool {
-  survey.reach.has_way_out(survey.roads, survey.vehicle, lane)
+  reach.has_way_out(survey.roads, survey.vehicle, survey.reach.is_in_circuit, lane)
 }
 
 pub spec fn is_open_main(survey: Survey, lane: Int) -> Bool {

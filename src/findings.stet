@@ -36,16 +36,11 @@ pub fn assess(before: RoadMap, after: RoadMap) -> Findings {
   claim every number, found in result.vehicles {
     (was, now) =
       (Survey(old_network, Vehicle.all[number]), Survey(new_network, Vehicle.all[number]))
-    fairness.is_fair_report(found, before, was, after, now, Lineage(old_network, new_network))
+    matches = Lineage(old_network, new_network)
+    fairness.is_fair_report(found, before, was, after, now, matches)
+      and fairness.counts_new_addresses(found, before, after, now, matches)
       and fairness.hides_no_trap(found.areas, was, now)
       and fairness.hides_no_lifted_rule(found.areas, was, now)
-      and fairness.counts_new_addresses(
-        found,
-        before,
-        after,
-        now,
-        Lineage(old_network, new_network),
-      )
       and fairness.hides_no_stranding(found.areas, was, now)
       and fairness.judges_roads_in_place(found.areas, was, now)
       and fairness.guards_main_roads(found.areas, was, now)
@@ -54,7 +49,8 @@ pub fn assess(before: RoadMap, after: RoadMap) -> Findings {
   (old_roads, new_roads) = (Network(before), Network(after))
   lineage = Lineage(old_roads, new_roads)
   Findings {
-    vehicles: Vehicle.all.map(vehicle => {
+    vehicles: List.filled_by(Vehicle.all.size, number => {
+      vehicle = Vehicle.all[number]
       assess_for(before, Survey(old_roads, vehicle), after, Survey(new_roads, vehicle), lineage)
     }),
   }

@@ -85,19 +85,25 @@ fn is_first_way_onto(second: Size, firsts: [Origin], is_u_turn: Bool, before: Su
     result
   }
 
-  ways_in = before.roads.lanes_before(second)
-    .filter(first => before.roads.may_turn(before.vehicle, first, second))
-  prove every first: Size {
-    ways_in.has(first) == before.roads.is_permitted(before.vehicle, first, second)
+  (roads, vehicle) = (before.roads, before.vehicle)
+  arrivals = roads.lanes_before(second)
+  if arrivals.any(
+    first => before.reach.standings[first] is :connected and roads.may_turn(vehicle, first, second)
+  ) {
+    return false
   }
 
-  ways_in.all(first => before.reach.standings[first] is not :connected)
-    and firsts.any(origin => match origin {
-      :lane(first) => (second == opposite(first)) == is_u_turn and not ways_in.has(first)
-      :moved(road) => ways_in.all(first => segment_of(first) != road)
-      :new => true
-      :tangle(_) => false  // Its other origins decide.
-    })
+  ways_in = arrivals.filter(first => roads.may_turn(vehicle, first, second))
+  prove every first: Size {
+    ways_in.has(first) == roads.is_permitted(vehicle, first, second)
+  }
+
+  firsts.any(origin => match origin {
+    :lane(first) => (second == opposite(first)) == is_u_turn and not ways_in.has(first)
+    :moved(road) => ways_in.all(first => segment_of(first) != road)
+    :new => true
+    :tangle(_) => false  // Its other origins decide.
+  })
 }
 
 // Whether a lane is a piece of a redrawn road, and ends at a junction that splits it.

@@ -66,8 +66,8 @@ pub type Reach {
   pub readonly standings: List<Standing>,  // By lane.
   pub readonly hub: Size?,                 // A lane of the main network, if there is one.
   pub readonly is_in_circuit: List<Bool>,  // By lane.
+  gets_to_circuit: List<Bool>,
   turns: Links,
-  turns_back: Links,
 }
 
 // Whether each lane's standing is what the permitted turns make it.
@@ -76,9 +76,8 @@ pub spec fn Reach.describes(self, roads: Network, vehicle: Vehicle) -> Bool {
     and @is_in_circuit.size == roads.lanes.size
     and (if @hub is some(hub) { hub < roads.lanes.size })
     and @turns.graph.node_count == roads.lanes.size
-    and @turns_back.graph.node_count == roads.lanes.size
     and are_turns_of(roads, vehicle, @turns.steps)
-    and are_reversed(@turns.steps, @turns_back.steps)
+    and flags_ways_out(roads, vehicle, @is_in_circuit, @gets_to_circuit)
     and every lane, found in @standings {
       is_open = roads.may_drive(vehicle, lane)
       (found is :closed) == not is_open
@@ -94,8 +93,25 @@ pub spec fn are_turns_of(roads: Network, vehicle: Vehicle, turns: [(Int, Int)]) 
     and every turn in turns { roads.is_permitted(vehicle, turn.0, turn.1) }
 }
 
-pub spec fn are_reversed(turns: [(Int, Int)], turns_back: [(Int, Int)]) -> Bool {
-  turns_back.size == turns.size and every i, turn in turns { turns_back[i] == (turn.1, turn.0) }
+// Whether permitted turns lead from a lane to any that's in a circuit.
+pub spec fn has_way_out(
+  roads: Network,
+  vehicle: Vehicle,
+  is_in_circuit: [Bool],
+  lane: Int,
+) -> Bool {
+  any end, is_in in is_in_circuit { is_in and leads(roads, vehicle, lane, end, []) }
+}
+
+pub spec fn flags_ways_out(
+  roads: Network,
+  vehicle: Vehicle,
+  is_in_circuit: [Bool],
+  flags: [Bool],
+) -> Bool {
+  opaque
+  flags.size == roads.lanes.size
+    and every lane, flag in flags { flag == has_way_out(roads, vehicle, is_in_circuit, lane) }
 }
 
 pub fn explore(roads: Network, vehicle: Vehicle) -> Reach {
@@ -109,11 +125,15 @@ pub fn explore(roads: Network, vehicle: Vehicle) -> Reach {
   can_leave = turns_back.reached(starts(hub))
   proof search_finds_ways_in(roads, vehicle, turns.steps, starts(hub), [], can_reach)
   proof search_finds_ways_out(roads, vehicle, turns.steps, turns_back.steps, starts(hub), can_leave)
+  ends = List.filled_by(count, lane => Int(lane)).filter(lane => is_in_circuit[lane])
+  gets_to_circuit = turns_back.reached(ends)
+  proof search_finds_ways_out(roads, vehicle, turns.steps, turns_back.steps, ends, gets_to_circuit)
+  prove flags_ways_out(roads, vehicle, is_in_circuit, gets_to_circuit)
   standings = List.filled_by(
     count,
     lane => standing(roads.is_open(vehicle, lane), can_reach[lane], can_leave[lane]),
   )
-  Reach { standings, hub, is_in_circuit, turns, turns_back }
+  Reach { standings, hub, is_in_circuit, gets_to_circuit, turns }
 }
 
 // It has to be the same lane that's reached and left, since a driver can't turn around halfway.
@@ -164,21 +184,12 @@ pub fn Reach.stranded(self, roads: Network, vehicle: Vehicle, lanes: [Int]) -> L
   claim every lane, is_stranded in result {
     is_stranded
       == ((any start in lanes { leads(roads, vehicle, start, lane, []) })
-        and not @has_way_out(roads, vehicle, lane))
+        and not has_way_out(roads, vehicle, @is_in_circuit, lane))
   }
 
-  count = @standings.size
-  ends = List.filled_by(count, lane => Int(lane)).filter(lane => @is_in_circuit[lane])
   is_reached = @turns.reached(lanes)
-  can_leave = @turns_back.reached(ends)
   proof search_finds_ways_in(roads, vehicle, @turns.steps, lanes, [], is_reached)
-  proof search_finds_ways_out(roads, vehicle, @turns.steps, @turns_back.steps, ends, can_leave)
-  List.filled_by(count, lane => is_reached[lane] and not can_leave[lane])
-}
-
-// Whether permitted turns lead from a lane to any circuit.
-pub spec fn Reach.has_way_out(self, roads: Network, vehicle: Vehicle, lane: Int) -> Bool {
-  any end, is_in in @is_in_circuit { is_in and leads(roads, vehicle, lane, end, []) }
+  List.filled_by(is_reached.size, lane => is_reached[lane] and not @gets_to_circuit[lane])
 }
 
 fn starts(hub: Size?) -> List<Int> {

@@ -54,7 +54,9 @@ proof fn search_finds_ways_out(
   found: [Bool],
 ) {
   require found.size == roads.lanes.size, search.are_reached(found, turns_back, ends)
-  require are_turns_of(roads, vehicle, turns), are_reversed(turns, turns_back)
+  require are_turns_of(roads, vehicle, turns)
+  require turns_back.size == turns.size,
+    every i, turn in turns { turns_back[i] == (turn.1, turn.0) }
   claim every lane in 0..found.size {
     found[lane] == any end in ends { leads(roads, vehicle, lane, end, []) }
   }
