@@ -1,3 +1,4 @@
+import ./boundary { RuleAt }
 import ./road_map { Change, Segment, TurnRule }
 import ./sample_maps {
   banned_trap, clear, district, elm_in_four, high_street, house, island, lift_limit, limit_height,
@@ -445,6 +446,22 @@ test "a new way into an island's old trap is blamed alone, and so is a trap beyo
     .has_areas(["trapped pit ()"])
 }
 
+test "banning both exits of an island's close traps it, and its boundary has those bans" {
+  roads = high_street(island() + [street("c", "F", "P"), house("1", ["c"])])
+  bans = [turn_rule("r1", :ban, "c", "F", "n1"), turn_rule("r2", :ban, "c", "F", "n2")]
+  found = of_batch(roads, bans)
+  expect found.has_areas(["trapped c ()"]) and found.addresses().is_empty()
+  expect found.of(each(Vehicle.all)).areas[0].boundary
+    == ["r1", "r2"].map(id => Restriction.turn_rule(RuleAt { id, junction: "F" }))
+  expect of_batch(roads, bans[..1]).is_clean()
+}
+
+test "a road that's moved behind an island's old trap is blamed, since it was in a circuit" {
+  roads = high_street(island() + [street("c", "F", "H"), one_way("t", "F", "P")])
+  expect of_batch(roads, [one_way("c", "P", "Q")]).has_areas(["trapped c ()"])
+  expect of_batch(roads, replacing(["c"], [one_way("c2", "P", "Q")])).is_clean()
+}
+
 test "a road that strands drivers stays isolated, but doesn't stay unreachable" {
   expect of_batch(high_street([]), [one_way("t", "D", "P")])
     .has_areas(["trapped t ()", "isolated m1 m2 m3 ()"])
@@ -489,6 +506,15 @@ test "only the group of new roads that has the address is listed, and no piece o
   expect of_batch(roads, split + [house("1", ["stub-2"])]).is_clean()
   expect of_batch(roads, split + estate() + [street("other", "Y", "Z"), house("1", ["e1"])])
     .has_areas(["unreachable e1 e2 (1)"])
+}
+
+test "an estate is one area with an unreachable road that it adjoins, and its address counts once" {
+  roads = high_street([street("stub", "Y", "P")])
+  exits: List<Change> = [one_way("e", "P", "B"), one_way("x", "Z", "B")]
+  expect of_batch(roads, exits).has_areas(["unreachable x ()"])
+
+  found = of_batch(roads, exits + [house("1", ["e", "e"])])
+  expect found.has_areas(["unreachable e x (1)"]) and found.addresses().size == 1
 }
 
 test "an address that's moved to an estate is counted, but doesn't make it an area" {

@@ -104,6 +104,29 @@ test "a batch that doesn't fit is refused, with what is at fault" {
   })
 }
 
+test "a title, an id and an address's entrances are accepted up to their limits" {
+  with_server(() => {
+    (ed, rita) = (add_account("ed", :editor), add_account("rita", :reviewer))
+    _ = publish(ed, rita, build_high_street())
+    expect [200, 201, 0].map(size => submit_house(ed, title: "é".repeat(size))) == [201, 400, 400]
+    expect [64, 65].map(size => submit_house(ed, id: "a".repeat(size))) == [201, 400]
+    expect [8, 9, 0].map(count => submit_house(ed, entrance_count: count)) == [201, 400, 400]
+  })
+}
+
+// Returns the status. This writes its own JSON, since a Change can't hold what's over a limit.
+fn submit_house(
+  editor: TestClient,
+  title: Str = "t",
+  id: Str = "1",
+  entrance_count: Size = 1,
+) -> Int {
+  entrances = List.filled(entrance_count, Text("m1"))
+  change = json.object().put("op", "put_address").put("id", id).put("segments", entrances).finish()
+  body = json.object().put("title", title).raw("changes", "[{change}]").finish()
+  editor.post("/batches", body).status()
+}
+
 test "a report has each area, its addresses and the restrictions along its boundary" {
   with_server(() => {
     (ed, rita) = (add_account("ed", :editor), add_account("rita", :reviewer))
@@ -258,6 +281,22 @@ test "a rejected batch stays rejected" {
   })
 }
 
+test "a rejected batch can't be rejected again, rechecked or excepted, but its areas can be read" {
+  with_server(() => {
+    (ed, rita) = (add_account("ed", :editor), add_account("rita", :reviewer))
+    _ = publish(ed, rita, build_high_street())
+    trap = submit(ed, [one_way("t", "B", "P")])
+    areas = rita.get("/reports/2/areas")
+    expect areas.int_at("items.size") == 4
+    expect rita.post("/batches/2/reject", "").status() == 200
+
+    _ = refused(rita.post("/batches/2/reject", ""), "batch_closed")
+    _ = refused(recheck(ed, trap), "batch_closed")
+    _ = refused(excuse(rita, trap), "batch_closed")
+    expect rita.get("/reports/2/areas").body == areas.body
+  })
+}
+
 // ## Exceptions
 
 fn excuse(reviewer: TestClient, batch: Reply, reason: Str = "Closed for the street fair") -> Reply {
@@ -280,6 +319,16 @@ test "a trap is released with an exception, and isn't blamed on the next batch" 
     expect next.int_at("report.address_count") == 0
     expect excuse(rita, next).text_at("code") == "no_new_trap"
     expect release(rita, next).int_at("released_version") == 3
+  })
+}
+
+test "an exception's reason is limited by its bytes" {
+  with_server(() => {
+    (ed, rita) = (add_account("ed", :editor), add_account("rita", :reviewer))
+    _ = publish(ed, rita, build_high_street())
+    trap = submit(ed, [one_way("t", "B", "P")])
+    expect excuse(rita, trap, "é".repeat(5001)).status() == 400
+    expect excuse(rita, trap, "é".repeat(5000)).status() == 201
   })
 }
 
@@ -792,6 +841,19 @@ test "an unreachable area that grows is new, but doesn't stop an exception" {
         addresses: ["2"],
       },
     ]
+  })
+}
+
+test "a new address on a ring road that's still connected one way doesn't stop an exception" {
+  with_server(() => {
+    (ed, rita) = (add_account("ed", :editor), add_account("rita", :reviewer))
+    _ = publish(ed, rita, build_ring())
+    first = excuse(rita, submit(ed, [turn_rule("r", :ban, "m1", "B", "m2")]))
+    second = recheck_after(ed, rita, first, [house("1", ["m1"])])
+    expect second.json_at("report.needs_exception") == "true"
+    expect second.int_at("report.address_count") == 0
+    expect_carried(second, first)
+    expect release(rita, second).status() == 200
   })
 }
 
