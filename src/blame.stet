@@ -17,7 +17,7 @@ pub data LaneHistory {
   before: Standing?,  // None if the lane is new.
   after: Standing,
   is_behind_old_trap: Bool,  // Nobody gets here without having driven into an old trap first.
-  has_opened_turn: Bool,     // A connected lane has a new way into it, as opened_turns defines.
+  has_new_way_in: Bool,      // A connected lane has a new way into it, as ways_in defines.
 }
 
 pub type Past = connected | disconnected | new | new_in_disconnected_area
@@ -26,7 +26,7 @@ pub data RoadHistory { past: Past, lanes: [LaneHistory; 2] }
 
 pub fn LaneHistory.is_new_trap(self) -> Bool {
   if @after is not :trap { return false }
-  @has_opened_turn or (@before != :trap and (@before == :connected or not @is_behind_old_trap))
+  @has_new_way_in or (@before != :trap and (@before == :connected or not @is_behind_old_trap))
 }
 
 // How a lane stood before the batch, and whether its road was connected. Each is none if it's new.
@@ -68,8 +68,8 @@ pub fn new_problem(road: RoadHistory) -> Problem? {
   spec has_way_in = road.lanes.any(lane => lane.after.can_reach)
   spec has_way_out = road.lanes.any(lane => lane.after.can_leave)
   spec is_open = road.lanes.any(lane => lane.after is not :closed)
-  spec has_opened_trap = road.lanes.any(lane => lane.after is :trap and lane.has_opened_turn)
-  spec has_new_trap = has_opened_trap or road.lanes.any(lane => {
+  spec has_new_way_into_trap = road.lanes.any(lane => lane.after is :trap and lane.has_new_way_in)
+  spec has_new_trap = has_new_way_into_trap or road.lanes.any(lane => {
     lane.after is :trap
       and (lane.before == :connected or (lane.before != :trap and not lane.is_behind_old_trap))
   })
@@ -91,7 +91,7 @@ pub fn new_problem(road: RoadHistory) -> Problem? {
     }
   }
 
-  claim if has_opened_trap { needs_exception }
+  claim if has_new_way_into_trap { needs_exception }
 
   // Nor does anyone who is parked on a road that stays open and loses its last way out.
   claim if road.past is :connected and is_open and not has_way_out { needs_exception }
@@ -112,15 +112,15 @@ pub fn new_problem(road: RoadHistory) -> Problem? {
     not is_connected and road.past is :connected | :new
   }
 
-  // A road that was already disconnected is only blamed for a trap that it didn't have, or for an
-  // opened turn into one.
-  claim if road.past is :disconnected and result is not none and not has_opened_trap {
+  // A road that was already disconnected is only blamed for a trap that it didn't have, or for a
+  // new way into one.
+  claim if road.past is :disconnected and result is not none and not has_new_way_into_trap {
     result == :trapped and road.lanes.any(lane => lane.after is :trap and lane.before != :trap)
   }
 
   // A connected road isn't blamed for a trap that it already had, or for nothing.
   claim if is_connected
-      and not has_opened_trap
+      and not has_new_way_into_trap
       and road.lanes.all(lane => lane.after is not :trap or lane.before == :trap) {
     result is none
   }

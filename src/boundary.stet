@@ -37,20 +37,20 @@ pub fn restrictions(
     has_way_out = lanes_of(segment).any(lane => standings[lane].can_leave)
     for lane in lanes_of(segment) {
       // A closed lane counts too, since the wrong way up a one-way street may be the only way out.
-      is_stuck = standings[lane] is :trap or not has_way_out
+      needs_way_out = standings[lane] is :trap or not has_way_out
 
       // A road can be unreachable though one direction is an old trap. The other then lacks a way
       // in.
-      is_shut =
+      needs_way_in =
         not has_way_in or (problem is :unreachable and standings[opposite(lane)] is :no_way_in)
       for next in roads.lanes_after(lane) {
         is_outside = not area.has(segment_of(next))
-        if is_stuck and (is_outside or standings[next].can_leave) {
+        if needs_way_out and (is_outside or standings[next].can_leave) {
           found.extend(obstacles(roads, after.vehicle, lane, next))
         }
 
         arriving = opposite(next)
-        if is_shut and (is_outside or standings[arriving].can_reach) {
+        if needs_way_in and (is_outside or standings[arriving].can_reach) {
           found.extend(obstacles(roads, after.vehicle, arriving, opposite(lane)))
         }
       }

@@ -4,7 +4,7 @@ part proofs/comparison
 import ./blame { Earlier, LaneHistory, Past, Problem, RoadHistory }
 import ./fairness
 import ./network { Network, lanes_of, segment_of }
-import ./opened_turns
+import ./ways_in
 import ./reach { Reach }
 import ./redrawing { Lineage, Origin }
 import ./stranding
@@ -121,8 +121,8 @@ fn lane_histories(
     before: earlier[lane].standing,
     after: standings[lane],
     is_behind_old_trap: not is_reached_freely[lane],
-    has_opened_turn: standings[lane] is :trap
-      and opened_turns.lead_into(lane, before, after, lineage),
+    has_new_way_in: standings[lane] is :trap
+      and ways_in.has_new_way_in(lane, before, after, lineage),
   })
 }
 

@@ -49,11 +49,11 @@ pub spec fn is_fair(
 }
 
 // Whether a lane is a trap that some match makes new: it was connected, or it wasn't a trap and a
-// driver can get there without going through one that was. A lifted rule or a first way in makes
+// driver can get there without going through one that was. An opened turn or a first way in makes
 // any trap new.
 pub spec fn is_new_trap(lane: Int, before: Survey, after: Survey, lineage: Lineage) -> Bool {
   origins = lineage.origins[lane]
-  has_new_way_in = is_next_to_network(after, lane)
+  is_reached_freely = is_next_to_network(after, lane)
     or is_reached(after, lane, possible_old_traps(before, after, lineage))
   was_safe = any origin in origins { stood(before, origin, :connected) }
   was_no_trap = (every origin in origins { not stood(before, origin, :trap) })
@@ -63,26 +63,26 @@ pub spec fn is_new_trap(lane: Int, before: Survey, after: Survey, lineage: Linea
 
   after.reach.standings[lane] is :trap
     and (was_safe
-      or (was_no_trap and has_new_way_in)
-      or has_lifted_rule(lane, before, after)
+      or (was_no_trap and is_reached_freely)
+      or has_opened_turn(lane, before, after)
       or has_first_way_in(lane, before, after, lineage))
 }
 
 // Whether a lane is a trap that the matches don't all make old, or an extension of an old one,
 // or one that an opened turn or a first way in may lead into.
 pub spec fn may_be_new_trap(lane: Int, before: Survey, after: Survey, lineage: Lineage) -> Bool {
-  has_new_way_in = is_reached(after, lane, certain_old_traps(before, after, lineage))
+  is_reached_freely = is_reached(after, lane, certain_old_traps(before, after, lineage))
   may_be_new = any origin in lineage.origins[lane] {
     stood(before, origin, :connected)
       or origin is :tangle(_)
-      or (has_new_way_in and not stood(before, origin, :trap))
+      or (is_reached_freely and not stood(before, origin, :trap))
   }
 
   after.reach.standings[lane] is :trap
-    and (may_be_new or may_have_opened_turn(lane, before, after, lineage))
+    and (may_be_new or may_have_new_way_in(lane, before, after, lineage))
 }
 
-pub spec fn may_have_opened_turn(
+pub spec fn may_have_new_way_in(
   onto: Int,
   before: Survey,
   after: Survey,
@@ -216,7 +216,7 @@ pub spec fn is_way_in(survey: Survey, from: Int, onto: Int) -> Bool {
 
 // Whether a connected lane may now turn into this one and couldn't before, though both were open
 // and stay in place.
-pub spec fn has_lifted_rule(onto: Int, before: Survey, after: Survey) -> Bool {
+pub spec fn has_opened_turn(onto: Int, before: Survey, after: Survey) -> Bool {
   any from in 0..after.roads.lanes.size {
     is_way_in(after, from, onto) and any first in 0..before.roads.lanes.size {
       any second in 0..before.roads.lanes.size {
@@ -273,7 +273,7 @@ pub spec fn had_problem(before: Survey, origin: Origin) -> Bool {
 pub spec fn strands_driver(lane: Int, before: Survey, after: Survey) -> Bool {
   opaque
   is_old = possible_old_problems(before, after)
-  not has_way_out(after, lane) and is_old.get(lane) == false and any start in 0..is_old.size {
+  not leads_to_circuit(after, lane) and is_old.get(lane) == false and any start in 0..is_old.size {
     is_sure_start(start, before, after) and leads(after.roads, after.vehicle, start, lane, is_old)
   }
 }
@@ -301,21 +301,21 @@ pub spec fn may_be_old_problem(lane: Int, before: Survey, after: Survey) -> Bool
   }
 }
 
-// Whether a main road leads to a lane with no way to any circuit, and the matches don't all make it
-// an old problem.
+// Whether a lane may be stranded, and the matches don't all make it an old problem.
 pub spec fn may_be_newly_stranded(
   lane: Int,
   before: Survey,
   after: Survey,
   lineage: Lineage,
 ) -> Bool {
-  is_dead_end(after, lane)
+  may_be_stranded(after, lane)
     and any origin in lineage.origins[lane] { not (origin is :lane(was) and is_stuck(before, was)) }
 }
 
-pub spec fn is_dead_end(survey: Survey, lane: Int) -> Bool {
+// Whether a main road leads to a lane with no way to any circuit.
+pub spec fn may_be_stranded(survey: Survey, lane: Int) -> Bool {
   opaque
-  not has_way_out(survey, lane) and any start in 0..survey.roads.lanes.size {
+  not leads_to_circuit(survey, lane) and any start in 0..survey.roads.lanes.size {
     is_open_main(survey, start) and leads(survey.roads, survey.vehicle, start, lane, [])
   }
 }
@@ -324,13 +324,13 @@ pub spec fn is_dead_end(survey: Survey, lane: Int) -> Bool {
 pub spec fn is_stuck(survey: Survey, lane: Int) -> Bool {
   opaque
   survey.reach.standings.get(lane) == :trap
-    or (not has_way_out(survey, lane) and any start, is_in in survey.reach.is_in_circuit {
+    or (not leads_to_circuit(survey, lane) and any start, is_in in survey.reach.is_in_circuit {
       is_in and is_open_main(survey, start) and leads(survey.roads, survey.vehicle, start, lane, [])
     })
 }
 
-pub spec fn has_way_out(survey: Survey, lane: Int) -> Bool {
-  reach.has_way_out(survey.roads, survey.vehicle, survey.reach.is_in_circuit, lane)
+pub spec fn leads_to_circuit(survey: Survey, lane: Int) -> Bool {
+  reach.leads_to_circuit(survey.roads, survey.vehicle, survey.reach.is_in_circuit, lane)
 }
 
 pub spec fn is_open_main(survey: Survey, lane: Int) -> Bool {
@@ -463,11 +463,11 @@ pub spec fn may_be_old_trap(lane: Int, before: Survey, after: Survey) -> Bool {
   }
 }
 
-// Whether a trap is reported, however old it is, if a rule that kept a connected lane out is
-// lifted.
-pub spec fn hides_no_lifted_rule(areas: [Area], before: Survey, after: Survey) -> Bool {
+// Whether a trap is reported, however old it is, if a turn into it from a connected lane is
+// opened.
+pub spec fn hides_no_opened_turn(areas: [Area], before: Survey, after: Survey) -> Bool {
   every onto, standing in after.reach.standings {
-    if standing is :trap and has_lifted_rule(onto, before, after) {
+    if standing is :trap and has_opened_turn(onto, before, after) {
       any area in areas {
         area.problem is :trapped and area.segments.has(after.roads.segments.key_at(onto / 2))
       }
@@ -488,7 +488,7 @@ pub spec fn hides_no_stranding(areas: [Area], before: Survey, after: Survey) -> 
 }
 
 // Whether a road that stays in place is reported if it loses its connection, and otherwise only for
-// a trap or a dead end that it didn't have, or a new turn into a trap that it did.
+// a trap or a stranded lane that it didn't have, or a new turn into a trap that it did.
 pub spec fn judges_roads_in_place(areas: [Area], before: Survey, after: Survey) -> Bool {
   every segment in 0..after.roads.segments.size {
     every was in 0..before.roads.lanes.size {
@@ -501,7 +501,7 @@ pub spec fn judges_roads_in_place(areas: [Area], before: Survey, after: Survey) 
         }
 
         is_newly_stranded = any lane in segment * 2..segment * 2 + 2 {
-          is_dead_end(after, lane) and not was_stuck_in_place(lane, before, after)
+          may_be_stranded(after, lane) and not was_stuck_in_place(lane, before, after)
         }
 
         (if is_cut_off { is_blamed })

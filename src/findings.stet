@@ -40,7 +40,7 @@ pub fn assess(before: RoadMap, after: RoadMap) -> Findings {
     fairness.is_fair_report(found, before, was, after, now, matches)
       and fairness.counts_new_addresses(found, before, after, now, matches)
       and fairness.hides_no_trap(found.areas, was, now)
-      and fairness.hides_no_lifted_rule(found.areas, was, now)
+      and fairness.hides_no_opened_turn(found.areas, was, now)
       and fairness.hides_no_stranding(found.areas, was, now)
       and fairness.judges_roads_in_place(found.areas, was, now)
       and fairness.guards_main_roads(found.areas, was, now)
@@ -92,7 +92,7 @@ fn assess_for(
   proved require lineage.respects(before.roads, after.roads)
   claim fairness.is_fair_report(result, old_map, before, new_map, after, lineage)
   claim fairness.hides_no_trap(result.areas, before, after)
-  claim fairness.hides_no_lifted_rule(result.areas, before, after)
+  claim fairness.hides_no_opened_turn(result.areas, before, after)
   claim fairness.counts_new_addresses(result, old_map, new_map, after, lineage)
   claim fairness.hides_no_stranding(result.areas, before, after)
   claim fairness.judges_roads_in_place(result.areas, before, after)

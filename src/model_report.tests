@@ -171,10 +171,10 @@ fn Case.is_new_trap(self, trap: Drive) -> Bool {
       or @was.any(fate => fate.gets_in and fate.gets_out and found == :way(way_of(fate.drive)))
   })
 
-  was_safe or @reached_without_old_traps().has(trap) or @has_new_turn(trap)
+  was_safe or @reached_without_old_traps().has(trap) or @has_new_way_in(trap)
 }
 
-fn Case.has_new_turn(self, onto: Drive) -> Bool {
+fn Case.has_new_way_in(self, onto: Drive) -> Bool {
   safe = @now.filter(fate => fate.gets_in and fate.gets_out).map(fate => fate.drive)
   safe.any(from => {
     may_follow(@after, @vehicle, from, onto)

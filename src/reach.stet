@@ -77,7 +77,7 @@ pub spec fn Reach.describes(self, roads: Network, vehicle: Vehicle) -> Bool {
     and (if @hub is some(hub) { hub < roads.lanes.size })
     and @turns.graph.node_count == roads.lanes.size
     and are_turns_of(roads, vehicle, @turns.steps)
-    and flags_ways_out(roads, vehicle, @is_in_circuit, @gets_to_circuit)
+    and flags_ways_to_circuits(roads, vehicle, @is_in_circuit, @gets_to_circuit)
     and every lane, found in @standings {
       is_open = roads.may_drive(vehicle, lane)
       (found is :closed) == not is_open
@@ -94,7 +94,7 @@ pub spec fn are_turns_of(roads: Network, vehicle: Vehicle, turns: [(Int, Int)]) 
 }
 
 // Whether permitted turns lead from a lane to any that's in a circuit.
-pub spec fn has_way_out(
+pub spec fn leads_to_circuit(
   roads: Network,
   vehicle: Vehicle,
   is_in_circuit: [Bool],
@@ -103,15 +103,16 @@ pub spec fn has_way_out(
   any end, is_in in is_in_circuit { is_in and leads(roads, vehicle, lane, end, []) }
 }
 
-pub spec fn flags_ways_out(
+pub spec fn flags_ways_to_circuits(
   roads: Network,
   vehicle: Vehicle,
   is_in_circuit: [Bool],
   flags: [Bool],
 ) -> Bool {
   opaque
-  flags.size == roads.lanes.size
-    and every lane, flag in flags { flag == has_way_out(roads, vehicle, is_in_circuit, lane) }
+  flags.size == roads.lanes.size and every lane, flag in flags {
+    flag == leads_to_circuit(roads, vehicle, is_in_circuit, lane)
+  }
 }
 
 pub fn explore(roads: Network, vehicle: Vehicle) -> Reach {
@@ -128,7 +129,7 @@ pub fn explore(roads: Network, vehicle: Vehicle) -> Reach {
   ends = List.filled_by(count, lane => Int(lane)).filter(lane => is_in_circuit[lane])
   gets_to_circuit = turns_back.reached(ends)
   proof search_finds_ways_out(roads, vehicle, turns.steps, turns_back.steps, ends, gets_to_circuit)
-  prove flags_ways_out(roads, vehicle, is_in_circuit, gets_to_circuit)
+  prove flags_ways_to_circuits(roads, vehicle, is_in_circuit, gets_to_circuit)
   standings = List.filled_by(
     count,
     lane => standing(roads.is_open(vehicle, lane), can_reach[lane], can_leave[lane]),
@@ -184,7 +185,7 @@ pub fn Reach.stranded(self, roads: Network, vehicle: Vehicle, lanes: [Int]) -> L
   claim every lane, is_stranded in result {
     is_stranded
       == ((any start in lanes { leads(roads, vehicle, start, lane, []) })
-        and not has_way_out(roads, vehicle, @is_in_circuit, lane))
+        and not leads_to_circuit(roads, vehicle, @is_in_circuit, lane))
   }
 
   is_reached = @turns.reached(lanes)

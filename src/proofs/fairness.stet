@@ -5,7 +5,7 @@ pub proof fn fairness_does_no_harm(areas: [Area], before: Survey, after: Survey,
   require lineage.respects(before.roads, after.roads), are_fair(areas, before, after, lineage)
   require every area in areas { is_named_fairly(area, before, after, lineage) }
   claim hides_no_trap(areas, before, after)
-  claim hides_no_lifted_rule(areas, before, after)
+  claim hides_no_opened_turn(areas, before, after)
   claim hides_no_stranding(areas, before, after)
   claim judges_roads_in_place(areas, before, after)
   claim guards_main_roads(areas, before, after)
@@ -27,7 +27,7 @@ pub proof fn fairness_does_no_harm(areas: [Area], before: Survey, after: Survey,
 
   prove every lane in 0..after.roads.lanes.size {
     if may_be_newly_stranded(lane, before, after, lineage) {
-      is_dead_end(after, lane) and not was_stuck_in_place(lane, before, after)
+      may_be_stranded(after, lane) and not was_stuck_in_place(lane, before, after)
     }
   }
 }

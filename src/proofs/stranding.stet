@@ -41,7 +41,7 @@ proof fn drivers_are_followed(
   claim every lane in 0..pasts.size {
     if fairness.strands_driver(lane, before, after) {
       not is_old[lane]
-        and not fairness.has_way_out(after, lane)
+        and not fairness.leads_to_circuit(after, lane)
         and (any start in starts { leads(after.roads, after.vehicle, start, lane, is_old) })
         and any start in starts { leads(after.roads, after.vehicle, start, lane, []) }
     }

@@ -1,17 +1,19 @@
-// A turn is opened if a batch permits it where its two lanes were open and met, but it wasn't
-// permitted. That's a new way into a trap, though no road's standing has to change. So is any turn
-// that the class couldn't make, at a junction where no connected lane could turn into that trap.
+// Finds the new ways into a trap, which count even if no lane's standing changes. There are two
+// kinds, and each is a turn from a connected lane:
+// - An *opened* turn is one whose two lanes were open and met, but which wasn't permitted.
+// - A *first way in* is any turn that the class couldn't make, at a junction where no connected
+//   lane could turn into that trap.
 import ./comparison { Survey }
 import ./fairness
 import ./network { opposite, segment_of }
 import ./redrawing { Lineage, Origin }
 
 // Whether either kind of turn leads from a connected lane into this one.
-pub fn lead_into(onto: Size, before: Survey, after: Survey, lineage: Lineage) -> Bool {
+pub fn has_new_way_in(onto: Size, before: Survey, after: Survey, lineage: Lineage) -> Bool {
   proved require lineage.respects(before.roads, after.roads) and onto < after.roads.lanes.size
-  claim if fairness.has_lifted_rule(onto, before, after) { result }
+  claim if fairness.has_opened_turn(onto, before, after) { result }
   claim if fairness.has_first_way_in(onto, before, after, lineage) { result }
-  claim if result { fairness.may_have_opened_turn(onto, before, after, lineage) }
+  claim if result { fairness.may_have_new_way_in(onto, before, after, lineage) }
 
   after.roads.lanes_before(onto).any(from => {
     after.reach.standings[from] is :connected
