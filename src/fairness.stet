@@ -105,31 +105,31 @@ pub spec fn may_have_had_no_way_in(
 ) -> Bool {
   not before.roads.junctions.has(after.roads.junctions.key_at(after.roads.lanes[onto].start))
     or any origin in lineage.origins[onto] {
-      origin is :lane(second) and not is_next_to_network(before, second)
+      origin is :lane(old_onto) and not is_next_to_network(before, old_onto)
     }
 }
 
 // Whether a lane stays in place and had no way in from a connected one, and now has a way in from
 // another road that couldn't turn in.
 pub spec fn has_first_way_in(onto: Int, before: Survey, after: Survey, lineage: Lineage) -> Bool {
-  any second in 0..before.roads.lanes.size {
-    before.roads.is_same_lane(second, after.roads, onto)
-      and not is_next_to_network(before, second)
+  any old_onto in 0..before.roads.lanes.size {
+    before.roads.is_same_lane(old_onto, after.roads, onto)
+      and not is_next_to_network(before, old_onto)
       and any from in 0..after.roads.lanes.size {
         is_way_in(after, from, onto)
           and from / 2 != onto / 2
-          and could_not_turn(lineage.origins[from], second, before)
+          and could_not_turn(lineage.origins[from], old_onto, before)
       }
   }
 }
 
-// Whether some match makes a lane new, or one of another road that couldn't turn onto `second`.
-pub spec fn could_not_turn(origins: [Origin], second: Int, before: Survey) -> Bool {
+// Whether some match makes a lane new, or one of another road that couldn't turn onto `old_onto`.
+pub spec fn could_not_turn(origins: [Origin], old_onto: Int, before: Survey) -> Bool {
   any origin in origins {
     origin is :new
-      or (origin is :lane(first)
-        and first / 2 != second / 2
-        and not before.roads.is_permitted(before.vehicle, first, second))
+      or (origin is :lane(old_from)
+        and old_from / 2 != old_onto / 2
+        and not before.roads.is_permitted(before.vehicle, old_from, old_onto))
   }
 }
 
@@ -145,16 +145,16 @@ pub spec fn may_be_opened(
   junction = after.roads.junctions.key_at(after.roads.lanes[from].end)
   (from / 2 == onto / 2 and not before.roads.junctions.has(junction))
     or any origin in lineage.origins[onto] {
-      origin is :lane(second) and may_be_barred(lineage.origins[from], second, before)
+      origin is :lane(old_onto) and may_be_barred(lineage.origins[from], old_onto, before)
     }
 }
 
-pub spec fn may_be_barred(origins: [Origin], second: Int, before: Survey) -> Bool {
+pub spec fn may_be_barred(origins: [Origin], old_onto: Int, before: Survey) -> Bool {
   any origin in origins {
     origin is :moved(_) | :tangle(_)
-      or (origin is :lane(first)
-        and is_barred(before, first, second)
-        and before.roads.lanes[first].end == before.roads.lanes[second].start)
+      or (origin is :lane(old_from)
+        and is_barred(before, old_from, old_onto)
+        and before.roads.lanes[old_from].end == before.roads.lanes[old_onto].start)
   }
 }
 
@@ -218,11 +218,11 @@ pub spec fn is_way_in(survey: Survey, from: Int, onto: Int) -> Bool {
 // and stay in place.
 pub spec fn has_opened_turn(onto: Int, before: Survey, after: Survey) -> Bool {
   any from in 0..after.roads.lanes.size {
-    is_way_in(after, from, onto) and any first in 0..before.roads.lanes.size {
-      any second in 0..before.roads.lanes.size {
-        before.roads.is_same_lane(first, after.roads, from)
-          and before.roads.is_same_lane(second, after.roads, onto)
-          and is_barred(before, first, second)
+    is_way_in(after, from, onto) and any old_from in 0..before.roads.lanes.size {
+      any old_onto in 0..before.roads.lanes.size {
+        before.roads.is_same_lane(old_from, after.roads, from)
+          and before.roads.is_same_lane(old_onto, after.roads, onto)
+          and is_barred(before, old_from, old_onto)
       }
     }
   }
@@ -231,11 +231,11 @@ pub spec fn has_opened_turn(onto: Int, before: Survey, after: Survey) -> Bool {
 // Whether a connected lane turns into this one, other than by a permitted turn that stays in place.
 pub spec fn has_new_turn(onto: Int, before: Survey, after: Survey) -> Bool {
   any from in 0..after.roads.lanes.size {
-    is_way_in(after, from, onto) and every first in 0..before.roads.lanes.size {
-      every second in 0..before.roads.lanes.size {
-        if before.roads.is_same_lane(first, after.roads, from)
-            and before.roads.is_same_lane(second, after.roads, onto) {
-          not before.roads.is_permitted(before.vehicle, first, second)
+    is_way_in(after, from, onto) and every old_from in 0..before.roads.lanes.size {
+      every old_onto in 0..before.roads.lanes.size {
+        if before.roads.is_same_lane(old_from, after.roads, from)
+            and before.roads.is_same_lane(old_onto, after.roads, onto) {
+          not before.roads.is_permitted(before.vehicle, old_from, old_onto)
         }
       }
     }
