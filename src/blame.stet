@@ -13,18 +13,20 @@ pub table Problem | needs_exception: Bool {
 pub Problem is Json
 pub Problem is Row
 
-pub data LaneHistory {
+// What decides whether a lane is a new trap.
+pub data LaneEvidence {
   before: Standing?,  // None if the lane is new.
   after: Standing,
   is_behind_old_trap: Bool,  // Nobody gets here without having driven into an old trap first.
   has_new_way_in: Bool,      // A connected lane has a new way into it, as ways_in defines.
 }
 
-pub type Past = connected | disconnected | new | new_in_disconnected_area
+// What a road is held to, if the batch leaves it disconnected.
+pub type Baseline = connected | disconnected | new | new_in_disconnected_area
 
-pub data RoadHistory { past: Past, lanes: [LaneHistory; 2] }
+pub data RoadEvidence { baseline: Baseline, lanes: [LaneEvidence; 2] }
 
-pub fn LaneHistory.is_new_trap(self) -> Bool {
+pub fn LaneEvidence.is_new_trap(self) -> Bool {
   if @after is not :trap { return false }
   @has_new_way_in or (@before != :trap and (@before == :connected or not @is_behind_old_trap))
 }
@@ -37,9 +39,9 @@ pub fn strictest(matches: [Earlier]) -> Earlier {
   require not matches.is_empty()
 
   // A trap is new just if some match would make it so.
-  claim every lane: LaneHistory {
-    LaneHistory { ..lane, before: result.standing }.is_new_trap()
-      == matches.any(was => LaneHistory { ..lane, before: was.standing }.is_new_trap())
+  claim every lane: LaneEvidence {
+    LaneEvidence { ..lane, before: result.standing }.is_new_trap()
+      == matches.any(was => LaneEvidence { ..lane, before: was.standing }.is_new_trap())
   }
 
   claim (result.standing == :connected) == matches.any(was => was.standing == :connected)
@@ -61,7 +63,7 @@ pub fn strictest(matches: [Earlier]) -> Earlier {
   agreed
 }
 
-pub fn new_problem(road: RoadHistory) -> Problem? {
+pub fn new_problem(road: RoadEvidence) -> Problem? {
   spec is_connected = road.lanes.any(lane => lane.after is :connected)
   spec needs_exception = result is some(problem) and problem.needs_exception
   spec is_trap = road.lanes.any(lane => lane.after is :trap)
@@ -75,10 +77,10 @@ pub fn new_problem(road: RoadHistory) -> Problem? {
   })
 
   // A road is never disconnected in silence.
-  claim if road.past is :connected and not is_connected { result is not none }
+  claim if road.baseline is :connected and not is_connected { result is not none }
 
   // Nor is one added in silence, unless it only adds to an area that was already disconnected.
-  claim if road.past is :new and not is_connected { result is not none }
+  claim if road.baseline is :new and not is_connected { result is not none }
 
   // Nobody gets stuck without an exception, in a lane that was safe or by a new way into a trap.
   claim every lane in road.lanes {
@@ -94,11 +96,11 @@ pub fn new_problem(road: RoadHistory) -> Problem? {
   claim if has_new_way_into_trap { needs_exception }
 
   // Nor does anyone who is parked on a road that stays open and loses its last way out.
-  claim if road.past is :connected and is_open and not has_way_out { needs_exception }
+  claim if road.baseline is :connected and is_open and not has_way_out { needs_exception }
 
   // Nothing else needs an exception. In particular, a road that only lost its way in doesn't.
   claim if needs_exception {
-    has_new_trap or (road.past is :connected and is_open and not has_way_out)
+    has_new_trap or (road.baseline is :connected and is_open and not has_way_out)
   }
 
   // Each problem has the right name.
@@ -109,12 +111,12 @@ pub fn new_problem(road: RoadHistory) -> Problem? {
 
   // Without a new trap, only a road that was connected or is new can be blamed.
   claim if result is not none and not has_new_trap {
-    not is_connected and road.past is :connected | :new
+    not is_connected and road.baseline is :connected | :new
   }
 
   // A road that was already disconnected is only blamed for a trap that it didn't have, or for a
   // new way into one.
-  claim if road.past is :disconnected and result is not none and not has_new_way_into_trap {
+  claim if road.baseline is :disconnected and result is not none and not has_new_way_into_trap {
     result == :trapped and road.lanes.any(lane => lane.after is :trap and lane.before != :trap)
   }
 
@@ -127,7 +129,7 @@ pub fn new_problem(road: RoadHistory) -> Problem? {
 
   if road.lanes.any(lane => lane.is_new_trap()) { return :trapped }
   if road.has(:connected) { return none }
-  match road.past {
+  match road.baseline {
     :disconnected | :new_in_disconnected_area => none
     :new => :unreachable
     :connected if road.has(:no_way_in) => :unreachable
@@ -137,7 +139,7 @@ pub fn new_problem(road: RoadHistory) -> Problem? {
   }
 }
 
-fn RoadHistory.has(self, standing: Standing) -> Bool { @lanes.any(lane => lane.after == standing) }
+fn RoadEvidence.has(self, standing: Standing) -> Bool { @lanes.any(lane => lane.after == standing) }
 
 // A road where the batch strands drivers is `trapped`, unless it's `isolated` anyway.
 pub fn with_stranding(problem: Problem?, is_newly_stranded: Bool) -> Problem? {

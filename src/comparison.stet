@@ -1,7 +1,7 @@
 // Compares the roads after a batch with those before it, to find the problems that are new.
 part proofs/comparison
 
-import ./blame { Earlier, LaneHistory, Past, Problem, RoadHistory }
+import ./blame { Earlier, LaneEvidence, Baseline, Problem, RoadEvidence }
 import ./fairness
 import ./network { Network, lanes_of, segment_of }
 import ./ways_in
@@ -41,13 +41,13 @@ pub fn new_problems(before: Survey, after: Survey, lineage: Lineage) -> List<Pro
   }
 
   earlier = earlier_states(before, lineage)
-  histories = lane_histories(before, after, lineage, earlier)
-  road_pasts = pasts(earlier, after)
+  evidence = lane_evidence(before, after, lineage, earlier)
+  baselines = road_baselines(earlier, after)
   is_stranded = stranding.newly_stranded(before, after, lineage)
-  List.filled_by(road_pasts.size, segment => {
+  List.filled_by(baselines.size, segment => {
     [there, back] = lanes_of(segment)
-    lanes = [histories[there], histories[back]]
-    problem = blame.new_problem(RoadHistory { past: road_pasts[segment], lanes })
+    lanes = [evidence[there], evidence[back]]
+    problem = blame.new_problem(RoadEvidence { baseline: baselines[segment], lanes })
     blame.with_stranding(problem, is_stranded[there] or is_stranded[back])
   })
 }
@@ -89,23 +89,23 @@ fn Survey.is_connected_main(self, segment: Size) -> Bool {
   @roads.segments.value_at(segment).is_main and @reach.is_connected(segment)
 }
 
-fn lane_histories(
+fn lane_evidence(
   before: Survey,
   after: Survey,
   lineage: Lineage,
   earlier: [Earlier],
-) -> List<LaneHistory> {
+) -> List<LaneEvidence> {
   proved require lineage.respects(before.roads, after.roads)
     and earlier.size == lineage.origins.size
   proved require every lane, was in earlier { sums_up(was, lineage.origins[lane], before) }
   claim result.size == earlier.size
-  claim every lane, history in result { history.after == after.reach.standings[lane] }
-  claim every lane, history in result {
-    if fairness.is_new_trap(lane, before, after, lineage) { history.is_new_trap() }
+  claim every lane, evidence in result { evidence.after == after.reach.standings[lane] }
+  claim every lane, evidence in result {
+    if fairness.is_new_trap(lane, before, after, lineage) { evidence.is_new_trap() }
   }
 
-  claim every lane, history in result {
-    if history.is_new_trap() { fairness.may_be_new_trap(lane, before, after, lineage) }
+  claim every lane, evidence in result {
+    if evidence.is_new_trap() { fairness.may_be_new_trap(lane, before, after, lineage) }
   }
 
   standings = after.reach.standings
@@ -117,7 +117,7 @@ fn lane_histories(
   )
   is_reached_freely = after.reach.reached_avoiding(after.roads, after.vehicle, is_old_trap)
   proof avoiding_is_fair(before, after, lineage, is_old_trap)
-  List.filled_by(standings.size, lane => LaneHistory {
+  List.filled_by(standings.size, lane => LaneEvidence {
     before: earlier[lane].standing,
     after: standings[lane],
     is_behind_old_trap: not is_reached_freely[lane],
@@ -155,12 +155,12 @@ fn earlier_state(before: Survey, origins: [Origin], connected_tangles: Set<Size>
   }))
 }
 
-fn pasts(earlier: [Earlier], after: Survey) -> List<Past> {
+fn road_baselines(earlier: [Earlier], after: Survey) -> List<Baseline> {
   claim result.size == after.roads.segments.size
-  claim every segment, past in result {
+  claim every segment, baseline in result {
     segment * 2 < earlier.size
-      and (past is :connected) == (earlier[segment * 2].was_connected == true)
-      and (past is :disconnected) == (earlier[segment * 2].was_connected == false)
+      and (baseline is :connected) == (earlier[segment * 2].was_connected == true)
+      and (baseline is :disconnected) == (earlier[segment * 2].was_connected == false)
   }
 
   was_connected = List.filled_by(
@@ -182,8 +182,12 @@ fn pasts(earlier: [Earlier], after: Survey) -> List<Past> {
 
   old_areas = has_old_problem.difference(has_new_problem)
   List.filled_by(areas.size, segment => match was_connected[segment] {
-    some(true) => Past.connected
-    some(false) => Past.disconnected
-    none => if old_areas.has(areas[segment]) { Past.new_in_disconnected_area } else { Past.new }
+    some(true) => Baseline.connected
+    some(false) => Baseline.disconnected
+    none => if old_areas.has(areas[segment]) {
+      Baseline.new_in_disconnected_area
+    } else {
+      Baseline.new
+    }
   })
 }
