@@ -1,6 +1,7 @@
 // Decides whether a batch is to blame for the state of one road, for one class of vehicle.
 import json { Json }
 import sql { Row }
+import ./history { Past }
 import ./reach { Standing }
 
 pub table Problem | needs_exception: Bool {
@@ -15,7 +16,7 @@ pub Problem is Row
 
 // What decides whether a lane is a new trap.
 pub data LaneEvidence {
-  before: Standing?,  // None if the lane is new.
+  past: Past,
   after: Standing,
   is_behind_old_trap: Bool,  // Nobody gets here without having driven into an old trap first.
   has_new_way_in: Bool,      // A connected lane has a new way into it, as ways_in defines.
@@ -28,39 +29,7 @@ pub data RoadEvidence { baseline: Baseline, lanes: [LaneEvidence; 2] }
 
 pub fn LaneEvidence.is_new_trap(self) -> Bool {
   if @after is not :trap { return false }
-  @has_new_way_in or (@before != :trap and (@before == :connected or not @is_behind_old_trap))
-}
-
-// How a lane stood before the batch, and whether its road was connected. Each is none if it's new.
-pub data Earlier { standing: Standing?, was_connected: Bool? }
-
-// What a lane is judged by, given each thing that it may have been.
-pub fn strictest(matches: [Earlier]) -> Earlier {
-  require not matches.is_empty()
-
-  // A trap is new just if some match would make it so.
-  claim every lane: LaneEvidence {
-    LaneEvidence { ..lane, before: result.standing }.is_new_trap()
-      == matches.any(was => LaneEvidence { ..lane, before: was.standing }.is_new_trap())
-  }
-
-  claim (result.standing == :connected) == matches.any(was => was.standing == :connected)
-  claim (result.standing == :trap) == matches.all(was => was.standing == :trap)
-
-  // A road had a connection to lose if any match had, and an old problem only if they all had.
-  claim (result.was_connected == true) == matches.any(was => was.was_connected == true)
-  claim (result.was_connected == false) == matches.all(was => was.was_connected == false)
-
-  var agreed = matches[0]
-  if matches.any(was => was.standing != matches[0].standing) {
-    agreed.standing = if matches.any(was => was.standing == :connected) { :connected } else { none }
-  }
-
-  if matches.any(was => was.was_connected != matches[0].was_connected) {
-    agreed.was_connected = if matches.any(was => was.was_connected == true) { true } else { none }
-  }
-
-  agreed
+  @has_new_way_in or @past.was_connected or (not @past.was_trap and not @is_behind_old_trap)
 }
 
 pub fn new_problem(road: RoadEvidence) -> Problem? {
@@ -73,7 +42,7 @@ pub fn new_problem(road: RoadEvidence) -> Problem? {
   spec has_new_way_into_trap = road.lanes.any(lane => lane.after is :trap and lane.has_new_way_in)
   spec has_new_trap = has_new_way_into_trap or road.lanes.any(lane => {
     lane.after is :trap
-      and (lane.before == :connected or (lane.before != :trap and not lane.is_behind_old_trap))
+      and (lane.past.was_connected or (not lane.past.was_trap and not lane.is_behind_old_trap))
   })
 
   // A road is never disconnected in silence.
@@ -84,11 +53,11 @@ pub fn new_problem(road: RoadEvidence) -> Problem? {
 
   // Nobody gets stuck without an exception, in a lane that was safe or by a new way into a trap.
   claim every lane in road.lanes {
-    if lane.after is :trap and lane.before == :connected { needs_exception }
+    if lane.after is :trap and lane.past.was_connected { needs_exception }
   }
 
   claim every lane in road.lanes {
-    if lane.after is :trap and lane.before != :trap and not lane.is_behind_old_trap {
+    if lane.after is :trap and not lane.past.was_trap and not lane.is_behind_old_trap {
       needs_exception
     }
   }
@@ -117,13 +86,13 @@ pub fn new_problem(road: RoadEvidence) -> Problem? {
   // A road that was already disconnected is only blamed for a trap that it didn't have, or for a
   // new way into one.
   claim if road.baseline is :disconnected and result is not none and not has_new_way_into_trap {
-    result == :trapped and road.lanes.any(lane => lane.after is :trap and lane.before != :trap)
+    result == :trapped and road.lanes.any(lane => lane.after is :trap and not lane.past.was_trap)
   }
 
   // A connected road isn't blamed for a trap that it already had, or for nothing.
   claim if is_connected
       and not has_new_way_into_trap
-      and road.lanes.all(lane => lane.after is not :trap or lane.before == :trap) {
+      and road.lanes.all(lane => lane.after is not :trap or lane.past.was_trap) {
     result is none
   }
 

@@ -1,8 +1,9 @@
 // Compares the roads after a batch with those before it, to find the problems that are new.
 part proofs/comparison
 
-import ./blame { Earlier, LaneEvidence, Baseline, Problem, RoadEvidence }
+import ./blame { Baseline, LaneEvidence, Problem, RoadEvidence }
 import ./fairness
+import ./history { Past }
 import ./network { Network, lanes_of, segment_of }
 import ./ways_in
 import ./reach { Reach }
@@ -33,17 +34,22 @@ pub fn Survey.is_connected(self, segment_id: Str) -> Bool? {
 }
 
 // For each segment of `after`, the problem that the batch is to blame for.
-pub fn new_problems(before: Survey, after: Survey, lineage: Lineage) -> List<Problem?> {
+pub fn new_problems(
+  before: Survey,
+  after: Survey,
+  lineage: Lineage,
+  pasts: [Past],
+) -> List<Problem?> {
   proved require lineage.respects(before.roads, after.roads)
+  proved require history.are_pasts(pasts, before, lineage)
   claim result.size == after.roads.segments.size
   claim every segment, problem in result {
     problem != :severed and fairness.is_fair(problem, segment, before, after, lineage)
   }
 
-  earlier = earlier_states(before, lineage)
-  evidence = lane_evidence(before, after, lineage, earlier)
-  baselines = road_baselines(earlier, after)
-  is_stranded = stranding.newly_stranded(before, after, lineage)
+  evidence = lane_evidence(before, after, lineage, pasts)
+  baselines = road_baselines(pasts, after)
+  is_stranded = stranding.newly_stranded(before, after, lineage, pasts)
   List.filled_by(baselines.size, segment => {
     [there, back] = lanes_of(segment)
     lanes = [evidence[there], evidence[back]]
@@ -54,51 +60,33 @@ pub fn new_problems(before: Survey, after: Survey, lineage: Lineage) -> List<Pro
 
 // Flags each segment of `after` that isn't too low, and that some match makes a connected main
 // road.
-pub fn old_main_roads(before: Survey, after: Survey, lineage: Lineage) -> List<Bool> {
-  require lineage.origins.size == after.roads.lanes.size
+pub fn old_main_roads(
+  before: Survey,
+  after: Survey,
+  lineage: Lineage,
+  pasts: [Past],
+) -> List<Bool> {
+  proved require history.are_pasts(pasts, before, lineage)
   claim result.size == after.roads.segments.size
   claim every segment, flag in result {
     flag == fairness.is_old_main_road(segment, before, after, lineage)
   }
 
-  var main_tangles = Set<Size>()
-  for road, tangle in lineage.tangles.of_road {
-    invariant every label: Size {
-      main_tangles.has(label) == any member in 0..road {
-        lineage.tangles.of_road[member] == label and fairness.is_connected_main(before, member)
-      }
-    }
-
-    if tangle is some(label) and before.is_connected_main(road) { main_tangles.add(label) }
-  }
-
   List.filled_by(after.roads.segments.size, segment => {
     network.fits(after.vehicle, after.roads.segments.value_at(segment))
-      and lineage.origins[lanes_of(segment)[0]].any(origin => match origin {
-        :lane(lane) => before.is_connected_main(segment_of(lane))
-        :moved(road) => before.is_connected_main(road)
-        :tangle(label) => main_tangles.has(label)
-        :new => false
-      })
+      and pasts[lanes_of(segment)[0]].road_was_connected_main
   })
-}
-
-fn Survey.is_connected_main(self, segment: Size) -> Bool {
-  claim result == fairness.is_connected_main(self, segment)
-
-  @roads.segments.value_at(segment).is_main and @reach.is_connected(segment)
 }
 
 fn lane_evidence(
   before: Survey,
   after: Survey,
   lineage: Lineage,
-  earlier: [Earlier],
+  pasts: [Past],
 ) -> List<LaneEvidence> {
   proved require lineage.respects(before.roads, after.roads)
-    and earlier.size == lineage.origins.size
-  proved require every lane, was in earlier { sums_up(was, lineage.origins[lane], before) }
-  claim result.size == earlier.size
+  proved require history.are_pasts(pasts, before, lineage)
+  claim result.size == pasts.size
   claim every lane, evidence in result { evidence.after == after.reach.standings[lane] }
   claim every lane, evidence in result {
     if fairness.is_new_trap(lane, before, after, lineage) { evidence.is_new_trap() }
@@ -111,14 +99,12 @@ fn lane_evidence(
   standings = after.reach.standings
 
   // A trap that the batch has mended excuses nothing that lies beyond it.
-  is_old_trap = List.filled_by(
-    standings.size,
-    lane => earlier[lane].standing == :trap and standings[lane] is :trap,
-  )
+  is_old_trap =
+    List.filled_by(standings.size, lane => pasts[lane].was_trap and standings[lane] is :trap)
   is_reached_freely = after.reach.reached_avoiding(after.roads, after.vehicle, is_old_trap)
   proof avoiding_is_fair(before, after, lineage, is_old_trap)
   List.filled_by(standings.size, lane => LaneEvidence {
-    before: earlier[lane].standing,
+    past: pasts[lane],
     after: standings[lane],
     is_behind_old_trap: not is_reached_freely[lane],
     has_new_way_in: standings[lane] is :trap
@@ -126,47 +112,15 @@ fn lane_evidence(
   })
 }
 
-// For each lane after the batch, how it stood before.
-fn earlier_states(before: Survey, lineage: Lineage) -> List<Earlier> {
-  claim result.size == lineage.origins.size
-  claim every lane, was in result { sums_up(was, lineage.origins[lane], before) }
-
-  var connected_tangles = Set<Size>()
-  for road, tangle in lineage.tangles.of_road {
-    if tangle is some(label) and before.reach.is_connected(road) { connected_tangles.add(label) }
-  }
-
-  lineage.origins.map(origins => earlier_state(before, origins, connected_tangles))
-}
-
-fn earlier_state(before: Survey, origins: [Origin], connected_tangles: Set<Size>) -> Earlier {
-  claim sums_up(result, origins, before)
-
-  blame.strictest(origins.filter_map(origin => match origin {
-    :lane(lane) => some(Earlier {
-      standing: before.reach.standings[lane],
-      was_connected: before.reach.is_connected(segment_of(lane)),
-    })
-    :moved(road) => some(Earlier { standing: none, was_connected: before.reach.is_connected(road) })
-    :tangle(label) if connected_tangles.has(label) =>
-      some(Earlier { standing: :connected, was_connected: true })
-    :tangle(_) => none  // Its other origins decide.
-    :new => some(Earlier { standing: none, was_connected: none })
-  }))
-}
-
-fn road_baselines(earlier: [Earlier], after: Survey) -> List<Baseline> {
+fn road_baselines(pasts: [Past], after: Survey) -> List<Baseline> {
   claim result.size == after.roads.segments.size
   claim every segment, baseline in result {
-    segment * 2 < earlier.size
-      and (baseline is :connected) == (earlier[segment * 2].was_connected == true)
-      and (baseline is :disconnected) == (earlier[segment * 2].was_connected == false)
+    pasts.get(segment * 2) is some(past)
+      and (baseline is :connected) == past.road_was_connected
+      and (baseline is :disconnected) == past.road_was_disconnected
   }
 
-  was_connected = List.filled_by(
-    after.roads.segments.size,
-    segment => earlier[lanes_of(segment)[0]].was_connected,
-  )
+  road_pasts = List.filled_by(after.roads.segments.size, segment => pasts[lanes_of(segment)[0]])
 
   // Disconnected roads are in one area if they meet away from any connected road. A new road shares
   // an area's old problem, unless the batch has also disconnected some of that area.
@@ -175,19 +129,15 @@ fn road_baselines(earlier: [Earlier], after: Survey) -> List<Baseline> {
   })
 
   var has_old_problem = Set<Size>(), has_new_problem = Set<Size>()
-  for segment, was in was_connected {
-    if was == false { has_old_problem.add(areas[segment]) }
-    if was == true { has_new_problem.add(areas[segment]) }
+  for segment, past in road_pasts {
+    if past.road_was_disconnected { has_old_problem.add(areas[segment]) }
+    if past.road_was_connected { has_new_problem.add(areas[segment]) }
   }
 
   old_areas = has_old_problem.difference(has_new_problem)
-  List.filled_by(areas.size, segment => match was_connected[segment] {
-    some(true) => Baseline.connected
-    some(false) => Baseline.disconnected
-    none => if old_areas.has(areas[segment]) {
-      Baseline.new_in_disconnected_area
-    } else {
-      Baseline.new
-    }
+  List.filled_by(areas.size, segment => {
+    if road_pasts[segment].road_was_connected { return Baseline.connected }
+    if road_pasts[segment].road_was_disconnected { return Baseline.disconnected }
+    if old_areas.has(areas[segment]) { Baseline.new_in_disconnected_area } else { Baseline.new }
   })
 }

@@ -6,7 +6,8 @@ import ./sample_maps {
 
 fn blamed(roads: RoadMap, changes: [Change], vehicle: Vehicle = :car) -> Text {
   (before, after) = (Network(roads), Network(roads.after(changes)))
-  problems = new_problems(Survey(before, vehicle), Survey(after, vehicle), Lineage(before, after))
+  (was, now, lineage) = (Survey(before, vehicle), Survey(after, vehicle), Lineage(before, after))
+  problems = new_problems(was, now, lineage, history.pasts(was, now, lineage))
   var found = List<Text>()
   for segment, problem in problems {
     if problem is some(kind) { found.push("{after.segments.key_at(segment)} {kind.name}") }

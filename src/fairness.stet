@@ -166,13 +166,15 @@ pub spec fn is_old_main_road(
   lineage: Lineage,
 ) -> Bool {
   after.roads.segments.value_at(segment).admits(after.vehicle)
-    and any origin in lineage.origins[segment * 2] {
-      (origin is :lane(lane) and is_connected_main(before, lane / 2))
-        or (origin is :moved(road) and is_connected_main(before, road))
-        or (origin is :tangle(label) and any member, tangle in lineage.tangles.of_road {
-          tangle == label and is_connected_main(before, member)
-        })
-    }
+    and any origin in lineage.origins[segment * 2] { was_connected_main(before, origin, lineage) }
+}
+
+pub spec fn was_connected_main(before: Survey, origin: Origin, lineage: Lineage) -> Bool {
+  (origin is :lane(lane) and is_connected_main(before, lane / 2))
+    or (origin is :moved(road) and is_connected_main(before, road))
+    or (origin is :tangle(label) and any member, tangle in lineage.tangles.of_road {
+      tangle == label and is_connected_main(before, member)
+    })
 }
 
 // These two flag the traps that some match makes old, and those that every match does.

@@ -4,6 +4,7 @@ import ./boundary { Restriction }
 import ./comparison { Survey }
 import ./estates
 import ./fairness
+import ./history { Past }
 import ./network { Network }
 import ./redrawing { Lineage }
 import ./road_map { Address, RoadMap }
@@ -172,8 +173,14 @@ fn new_areas(before: Survey, after: Survey, lineage: Lineage, unserved: Set<Text
     }
   }
 
-  problems =
-    estates.with_estates(comparison.new_problems(before, after, lineage), unserved, after, lineage)
+  pasts = history.pasts(before, after, lineage)
+  was_main = comparison.old_main_roads(before, after, lineage, pasts)
+  problems = estates.with_estates(
+    comparison.new_problems(before, after, lineage, pasts),
+    unserved,
+    after,
+    lineage,
+  )
   in_order = [Problem.trapped, :isolated, :unreachable]
   var areas = List<Area>()
   for at, problem in in_order {
@@ -184,7 +191,7 @@ fn new_areas(before: Survey, after: Survey, lineage: Lineage, unserved: Set<Text
     }
 
     areas.append(
-      areas_with(problem, problems.map(found => found == problem), before, after, lineage)
+      areas_with(problem, problems.map(found => found == problem), was_main, before, after, lineage)
     )
   }
 
@@ -194,11 +201,17 @@ fn new_areas(before: Survey, after: Survey, lineage: Lineage, unserved: Set<Text
 fn areas_with(
   problem: Problem,
   is_flagged: [Bool],
+  was_main: [Bool],
   before: Survey,
   after: Survey,
   lineage: Lineage,
 ) -> List<Area> {
   require is_flagged.size == after.roads.segments.size, problem is not :severed
+  require was_main.size == is_flagged.size, lineage.origins.size == after.roads.lanes.size
+  proved require every segment, flag in was_main {
+    flag == fairness.is_old_main_road(segment, before, after, lineage)
+  }
+
   claim every area in result {
     (area.problem == problem or (problem is :unreachable and area.problem is :severed))
       and fairness.is_named_fairly(area, before, after, lineage)
@@ -209,7 +222,6 @@ fn areas_with(
     flag == fairness.is_in_area(result, after.roads.segments.key_at(segment))
   }
 
-  was_main = comparison.old_main_roads(before, after, lineage)
   adjoining(after.roads, is_flagged).map(members => {
     is_severed = problem is :unreachable and members.any(segment => was_main[segment])
     Area {

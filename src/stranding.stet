@@ -4,13 +4,19 @@ part proofs/stranding
 
 import ./comparison { Survey }
 import ./fairness
-import ./network { lanes_of, segment_of }
+import ./history { Past }
 import ./reach { leads }
 import ./redrawing { Lineage, Origin }
 
 // Flags the lanes of `after` that the batch is to blame for.
-pub fn newly_stranded(before: Survey, after: Survey, lineage: Lineage) -> List<Bool> {
+pub fn newly_stranded(
+  before: Survey,
+  after: Survey,
+  lineage: Lineage,
+  pasts: [Past],
+) -> List<Bool> {
   proved require lineage.respects(before.roads, after.roads)
+  proved require history.are_pasts(pasts, before, lineage)
   claim result.size == after.roads.lanes.size
   claim every lane, is_blamed in result {
     if fairness.strands_driver(lane, before, after) { is_blamed }
@@ -21,7 +27,6 @@ pub fn newly_stranded(before: Survey, after: Survey, lineage: Lineage) -> List<B
   }
 
   (roads, vehicle, found) = (after.roads, after.vehicle, after.reach)
-  pasts = lane_pasts(before, after, lineage)
   starts = starts_in(
     after,
     List.filled_by(pasts.size, lane => found.is_in_circuit[lane] or pasts[lane].was_in_circuit),
@@ -61,7 +66,7 @@ fn starts_in(survey: Survey, flags: [Bool]) -> List<Int> {
 }
 
 // Flags the lanes that are traps, or stranded, before any batch.
-fn stuck_lanes(survey: Survey) -> List<Bool> {
+pub fn stuck_lanes(survey: Survey) -> List<Bool> {
   claim result.size == survey.roads.lanes.size
   claim every lane, is_stuck in result { is_stuck == fairness.is_stuck(survey, lane) }
 
@@ -71,49 +76,4 @@ fn stuck_lanes(survey: Survey) -> List<Bool> {
     is_stranded.size,
     lane => is_stranded[lane] or survey.reach.standings[lane] is :trap,
   )
-}
-
-// Whether any of a lane's matches was in a circuit, and whether each was a trap or stranded.
-data LanePast { was_in_circuit: Bool = false, was_stuck: Bool = false }
-
-fn lane_pasts(before: Survey, after: Survey, lineage: Lineage) -> List<LanePast> {
-  claim result.size == lineage.origins.size
-  claim every lane, past in result { sums_up(past, lineage.origins[lane], before) }
-
-  was_stuck = stuck_lanes(before)
-  var circuit_tangles = Set<Size>()
-  for road, tangle in lineage.tangles.of_road {
-    if tangle is some(label) and has_circuit(before, road) { circuit_tangles.add(label) }
-  }
-
-  List.filled_by(lineage.origins.size, lane => {
-    strictest(lineage.origins[lane].filter_map(origin => match origin {
-      :lane(was) => some(LanePast {
-        was_in_circuit: before.reach.is_in_circuit[was],
-        was_stuck: was_stuck[was],
-      })
-
-      // If it keeps neither junction, it may be either direction.
-      :moved(road) => some(LanePast {
-        was_in_circuit: before.roads.same_lane(after.roads, lane) is none
-          and has_circuit(before, road),
-      })
-      :tangle(label) if circuit_tangles.has(label) => some(LanePast { was_in_circuit: true })
-      :tangle(_) => none  // Its other origins decide.
-      :new => some(LanePast {})
-    }))
-  })
-}
-
-fn strictest(matches: [LanePast]) -> LanePast {
-  require not matches.is_empty()
-
-  LanePast {
-    was_in_circuit: matches.any(past => past.was_in_circuit),
-    was_stuck: matches.all(past => past.was_stuck),
-  }
-}
-
-fn has_circuit(survey: Survey, segment: Size) -> Bool {
-  lanes_of(segment).any(lane => survey.reach.is_in_circuit[lane])
 }

@@ -65,27 +65,3 @@ proof fn network_is_reached(survey: Survey, is_avoided: [Bool], lane: Int) {
     }
   }
 }
-
-// Whether `was` is the strictest of these origins. A tangle may count as connected, or not count.
-spec fn sums_up(was: Earlier, origins: [Origin], before: Survey) -> Bool {
-  (if was.standing == :trap {
-    (any origin in origins { fairness.stood(before, origin, :trap) }) and every origin in origins {
-      origin is :tangle(_) or fairness.stood(before, origin, :trap)
-    }
-  } else {
-    any origin in origins { not fairness.stood(before, origin, :trap) }
-  })
-    and (if was.standing == :connected {
-      any origin in origins {
-        origin is :tangle(_) or fairness.stood(before, origin, :connected)
-      }
-    } else {
-      every origin in origins { not fairness.stood(before, origin, :connected) }
-    })
-    and (if any origin in origins { fairness.had_connection(before, origin) } {
-      was.was_connected == true
-    })
-    and (if every origin in origins { fairness.had_problem(before, origin) } {
-      was.was_connected == false
-    })
-}

@@ -1,35 +1,16 @@
 // Why the searches from where drivers start miss nobody who is newly stranded.
 part of stranding
 
-// What a lane's past has to say of its origins. It may count a tangle or a moved road either way.
-spec fn sums_up(past: LanePast, origins: [Origin], before: Survey) -> Bool {
-  (if past.was_stuck {
-    any origin in origins {
-      origin is :lane(was) and was < before.roads.lanes.size and fairness.is_stuck(before, was)
-    }
-  } else {
-    any origin in origins {
-      not (origin is :lane(was) and fairness.is_stuck(before, was))
-    }
-  })
-    and every origin in origins {
-      if origin is :lane(was) and before.reach.is_in_circuit.get(was) == true {
-        past.was_in_circuit
-      }
-    }
-}
-
 proof fn drivers_are_followed(
   before: Survey,
   after: Survey,
   lineage: Lineage,
-  pasts: [LanePast],
+  pasts: [Past],
   starts: [Int],
   is_old: [Bool],
 ) {
   require lineage.respects(before.roads, after.roads)
-  require pasts.size == lineage.origins.size, is_old.size == pasts.size
-  require every lane, past in pasts { sums_up(past, lineage.origins[lane], before) }
+  require history.are_pasts(pasts, before, lineage), is_old.size == pasts.size
   require every lane, past in pasts {
     (if is_old[lane] { past.was_stuck })
       and if fairness.is_open_main(after, lane)
