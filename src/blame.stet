@@ -32,7 +32,9 @@ pub fn LaneEvidence.is_new_trap(self) -> Bool {
   @has_new_way_in or @past.was_connected or (not @past.was_trap and not @is_behind_old_trap)
 }
 
-pub fn new_problem(road: RoadEvidence) -> Problem? {
+// The problem that a road gets from how it stands with the main network. That's only the first of
+// the steps in findings.new_areas, and these claims are about this step alone.
+pub fn connection_problem(road: RoadEvidence) -> Problem? {
   spec is_connected = road.lanes.any(lane => lane.after is :connected)
   spec needs_exception = result is some(problem) and problem.needs_exception
   spec is_trap = road.lanes.any(lane => lane.after is :trap)
@@ -67,7 +69,7 @@ pub fn new_problem(road: RoadEvidence) -> Problem? {
   // Nor does anyone who is parked on a road that stays open and loses its last way out.
   claim if road.baseline is :connected and is_open and not has_way_out { needs_exception }
 
-  // Nothing else needs an exception. In particular, a road that only lost its way in doesn't.
+  // This step asks for no other exception, not even for a road that lost its way in.
   claim if needs_exception {
     has_new_trap or (road.baseline is :connected and is_open and not has_way_out)
   }
@@ -109,11 +111,6 @@ pub fn new_problem(road: RoadEvidence) -> Problem? {
 }
 
 fn RoadEvidence.has(self, standing: Standing) -> Bool { @lanes.any(lane => lane.after == standing) }
-
-// A road where the batch strands drivers is `trapped`, unless it's `isolated` anyway.
-pub fn with_stranding(problem: Problem?, is_newly_stranded: Bool) -> Problem? {
-  if is_newly_stranded and problem != :isolated { :trapped } else { problem }
-}
 
 // A road that an address has an entrance on, as the batch leaves it.
 pub data Entrance { is_connected: Bool, has_new_problem: Bool }

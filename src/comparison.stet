@@ -1,4 +1,4 @@
-// Compares the roads after a batch with those before it, to find the problems that are new.
+// Compares how each road stands with the main network, before and after a batch.
 part proofs/comparison
 
 import ./blame { Baseline, LaneEvidence, Problem, RoadEvidence }
@@ -8,7 +8,6 @@ import ./network { Network, lanes_of, segment_of }
 import ./ways_in
 import ./reach { Reach }
 import ./redrawing { Lineage, Origin }
-import ./stranding
 import ./vehicles { Vehicle }
 
 // A map, as one class of vehicle finds it.
@@ -33,8 +32,9 @@ pub fn Survey.is_connected(self, segment_id: Str) -> Bool? {
   @reach.is_connected(try @roads.segments.position(segment_id))
 }
 
-// For each segment of `after`, the problem that the batch is to blame for.
-pub fn new_problems(
+// For each segment of `after`, the problem that the batch is to blame for, going by the main
+// network alone. findings.new_areas has the steps that follow.
+pub fn connection_problems(
   before: Survey,
   after: Survey,
   lineage: Lineage,
@@ -44,37 +44,16 @@ pub fn new_problems(
   proved require history.are_pasts(pasts, before, lineage)
   claim result.size == after.roads.segments.size
   claim every segment, problem in result {
-    problem != :severed and fairness.is_fair(problem, segment, before, after, lineage)
+    problem != :severed
+      and fairness.is_fair_by_main_network(problem, segment, before, after, lineage)
   }
 
   evidence = lane_evidence(before, after, lineage, pasts)
   baselines = road_baselines(pasts, after)
-  is_stranded = stranding.newly_stranded(before, after, lineage, pasts)
   List.filled_by(baselines.size, segment => {
     [there, back] = lanes_of(segment)
     lanes = [evidence[there], evidence[back]]
-    problem = blame.new_problem(RoadEvidence { baseline: baselines[segment], lanes })
-    blame.with_stranding(problem, is_stranded[there] or is_stranded[back])
-  })
-}
-
-// Flags each segment of `after` that isn't too low, and that some match makes a connected main
-// road.
-pub fn old_main_roads(
-  before: Survey,
-  after: Survey,
-  lineage: Lineage,
-  pasts: [Past],
-) -> List<Bool> {
-  proved require history.are_pasts(pasts, before, lineage)
-  claim result.size == after.roads.segments.size
-  claim every segment, flag in result {
-    flag == fairness.is_old_main_road(segment, before, after, lineage)
-  }
-
-  List.filled_by(after.roads.segments.size, segment => {
-    network.fits(after.vehicle, after.roads.segments.value_at(segment))
-      and pasts[lanes_of(segment)[0]].road_was_connected_main
+    blame.connection_problem(RoadEvidence { baseline: baselines[segment], lanes })
   })
 }
 

@@ -1,19 +1,14 @@
+import ./findings
 import ./road_map { Change, RoadMap }
 import ./sample_maps {
   limit_height, main_road, no_entry, no_exit, one_way, remove_rule, remove_segment, street, town,
   turn_rule,
 }
 
+// Each road that's reported, with its problem, in order of id.
 fn blamed(roads: RoadMap, changes: [Change], vehicle: Vehicle = :car) -> Text {
-  (before, after) = (Network(roads), Network(roads.after(changes)))
-  (was, now, lineage) = (Survey(before, vehicle), Survey(after, vehicle), Lineage(before, after))
-  problems = new_problems(was, now, lineage, history.pasts(was, now, lineage))
-  var found = List<Text>()
-  for segment, problem in problems {
-    if problem is some(kind) { found.push("{after.segments.key_at(segment)} {kind.name}") }
-  }
-
-  found.join(", ")
+  areas = findings.assess(roads, roads.after(changes)).vehicles[Int(vehicle)].areas
+  areas.flat_map(area => area.segments.map(id => "{id} {area.problem.name}")).sorted().join(", ")
 }
 
 test "a batch is blamed for taking away the way out, the way in, or both" {

@@ -21,6 +21,33 @@ pub spec fn is_fair(
   lineage: Lineage,
 ) -> Bool {
   (there, back) = (segment * 2, segment * 2 + 1)
+  strands = strands_driver(there, before, after) or strands_driver(back, before, after)
+  may_strand = may_be_newly_stranded(there, before, after, lineage)
+    or may_be_newly_stranded(back, before, after, lineage)
+  is_fair_given(strands, may_strand, problem, segment, before, after, lineage)
+}
+
+// The same, as if the batch stranded nobody.
+pub spec fn is_fair_by_main_network(
+  problem: Problem?,
+  segment: Int,
+  before: Survey,
+  after: Survey,
+  lineage: Lineage,
+) -> Bool {
+  is_fair_given(strands: false, may_strand: false, problem, segment, before, after, lineage)
+}
+
+pub spec fn is_fair_given(
+  strands: Bool,
+  may_strand: Bool,
+  problem: Problem?,
+  segment: Int,
+  before: Survey,
+  after: Survey,
+  lineage: Lineage,
+) -> Bool {
+  (there, back) = (segment * 2, segment * 2 + 1)
   (one, other) = (after.reach.standings[there], after.reach.standings[back])
   is_connected = connects(after, segment)
   is_shut_in =
@@ -32,9 +59,6 @@ pub spec fn is_fair(
     is_new_trap(there, before, after, lineage) or is_new_trap(back, before, after, lineage)
   may_have_new_trap =
     may_be_new_trap(there, before, after, lineage) or may_be_new_trap(back, before, after, lineage)
-  strands = strands_driver(there, before, after) or strands_driver(back, before, after)
-  may_strand = may_be_newly_stranded(there, before, after, lineage)
-    or may_be_newly_stranded(back, before, after, lineage)
   needs_exception = problem == :trapped or problem == :isolated
 
   is_nothing_hidden = (if has_new_trap { problem == :trapped })

@@ -5,10 +5,11 @@ import ./comparison { Survey }
 import ./estates
 import ./fairness
 import ./history { Past }
-import ./network { Network }
+import ./network { Network, lanes_of }
 import ./redrawing { Lineage }
 import ./road_map { Address, RoadMap }
 import ./vehicles { Vehicle }
+import ./stranding
 
 // Adjoining roads that have the same new problem, and the addresses that are cut off with them.
 pub data Area {
@@ -158,7 +159,8 @@ fn unserved_entrances(old_map: RoadMap, new_map: RoadMap, after: Survey) -> Set<
   entrances
 }
 
-// The areas with a new problem, as yet without their addresses.
+// The areas with a new problem, as yet without their addresses. These four steps decide each road's
+// problem, and nothing changes it afterward.
 fn new_areas(before: Survey, after: Survey, lineage: Lineage, unserved: Set<Text>) -> List<Area> {
   proved require lineage.respects(before.roads, after.roads)
   claim fairness.are_fair(result, before, after, lineage)
@@ -174,13 +176,32 @@ fn new_areas(before: Survey, after: Survey, lineage: Lineage, unserved: Set<Text
   }
 
   pasts = history.pasts(before, after, lineage)
-  was_main = comparison.old_main_roads(before, after, lineage, pasts)
-  problems = estates.with_estates(
-    comparison.new_problems(before, after, lineage, pasts),
-    unserved,
-    after,
-    lineage,
-  )
+
+  // 1. Each road is judged by how it stands with the main network.
+  by_connection = comparison.connection_problems(before, after, lineage, pasts)
+
+  // 2. A road that strands drivers becomes `trapped`, unless it's `isolated`.
+  with_stranding = stranding.with_stranding(by_connection, before, after, lineage, pasts)
+
+  // 3. New roads that still have no problem become `unreachable`, if they cut off a new address.
+  problems = estates.with_estates(with_stranding, unserved, after, lineage)
+
+  // 4. Once roads are in areas, an `unreachable` one with an old main road becomes `severed`.
+  with_severed(areas_of(problems, before, after, lineage), before, after, lineage, pasts)
+}
+
+// Puts the roads that have a problem into areas, in the order that a report lists them.
+fn areas_of(problems: [Problem?], before: Survey, after: Survey, lineage: Lineage) -> List<Area> {
+  require problems.size == after.roads.segments.size
+  claim every area in result { area.problem is not :severed and area.addresses.is_empty() }
+  claim every segment, problem in problems {
+    id = after.roads.segments.key_at(segment)
+    (if problem is not none and problem != :severed { fairness.is_in_area(result, id) })
+      and every area in result {
+        if area.segments.has(id) { area.problem == problem }
+      }
+  }
+
   in_order = [Problem.trapped, :isolated, :unreachable]
   var areas = List<Area>()
   for at, problem in in_order {
@@ -191,7 +212,7 @@ fn new_areas(before: Survey, after: Survey, lineage: Lineage, unserved: Set<Text
     }
 
     areas.append(
-      areas_with(problem, problems.map(found => found == problem), was_main, before, after, lineage)
+      areas_with(problem, problems.map(found => found == problem), before, after, lineage)
     )
   }
 
@@ -201,34 +222,70 @@ fn new_areas(before: Survey, after: Survey, lineage: Lineage, unserved: Set<Text
 fn areas_with(
   problem: Problem,
   is_flagged: [Bool],
-  was_main: [Bool],
   before: Survey,
   after: Survey,
   lineage: Lineage,
 ) -> List<Area> {
-  require is_flagged.size == after.roads.segments.size, problem is not :severed
-  require was_main.size == is_flagged.size, lineage.origins.size == after.roads.lanes.size
-  proved require every segment, flag in was_main {
-    flag == fairness.is_old_main_road(segment, before, after, lineage)
-  }
-
-  claim every area in result {
-    (area.problem == problem or (problem is :unreachable and area.problem is :severed))
-      and fairness.is_named_fairly(area, before, after, lineage)
-      and area.addresses.is_empty()
-  }
-
+  require is_flagged.size == after.roads.segments.size
+  claim every area in result { area.problem == problem and area.addresses.is_empty() }
   claim every segment, flag in is_flagged {
     flag == fairness.is_in_area(result, after.roads.segments.key_at(segment))
   }
 
-  adjoining(after.roads, is_flagged).map(members => {
-    is_severed = problem is :unreachable and members.any(segment => was_main[segment])
-    Area {
-      problem: if is_severed { :severed } else { problem },
-      segments: ids_of(after.roads, members),
-      boundary: boundary.restrictions(before.roads, after, lineage, members, problem),
+  adjoining(after.roads, is_flagged).map(members => Area {
+    problem,
+    segments: ids_of(after.roads, members),
+    boundary: boundary.restrictions(before.roads, after, lineage, members, problem),
+  })
+}
+
+fn with_severed(
+  take areas: List<Area>,
+  before: Survey,
+  after: Survey,
+  lineage: Lineage,
+  pasts: [Past],
+) -> List<Area> {
+  require pasts.size == after.roads.lanes.size
+  proved require history.are_pasts(pasts, before, lineage)
+  proved require every area in areas { area.problem is not :severed }
+  claim result.size == (old areas).size
+  claim every at, area in result {
+    given = (old areas)[at]
+    (area.problem == given.problem or (given.problem is :unreachable and area.problem is :severed))
+      and fairness.is_named_fairly(area, before, after, lineage)
+      and area.segments == given.segments
+      and area.addresses == given.addresses
+  }
+
+  for edit area in areas {
+    if area.problem is :unreachable and has_old_main_road(area, before, after, lineage, pasts) {
+      area.problem = :severed
     }
+  }
+
+  areas
+}
+
+// Whether it holds a road that isn't too low, and that some match makes a connected main road.
+fn has_old_main_road(
+  area: Area,
+  before: Survey,
+  after: Survey,
+  lineage: Lineage,
+  pasts: [Past],
+) -> Bool {
+  require pasts.size == after.roads.lanes.size
+  proved require history.are_pasts(pasts, before, lineage)
+  claim result == any segment in 0..after.roads.segments.size {
+    area.segments.has(after.roads.segments.key_at(segment))
+      and fairness.is_old_main_road(segment, before, after, lineage)
+  }
+
+  area.segments.any(id => {
+    segment = after.roads.segments.position(id) else panic("an area's roads are on the map")
+    pasts[lanes_of(segment)[0]].road_was_connected_main
+      and network.fits(after.vehicle, after.roads.segments.value_at(segment))
   })
 }
 

@@ -2,19 +2,47 @@
 // roads, and are stranded where there's no way to any circuit.
 part proofs/stranding
 
+import ./blame { Problem }
 import ./comparison { Survey }
 import ./fairness
 import ./history { Past }
+import ./network { lanes_of }
 import ./reach { leads }
 import ./redrawing { Lineage, Origin }
 
-// Flags the lanes of `after` that the batch is to blame for.
-pub fn newly_stranded(
+// Makes each road where the batch strands drivers `trapped`, unless it's `isolated` anyway.
+// `problems` are by segment.
+pub fn with_stranding(
+  problems: [Problem?],
   before: Survey,
   after: Survey,
   lineage: Lineage,
   pasts: [Past],
-) -> List<Bool> {
+) -> List<Problem?> {
+  require problems.size == after.roads.segments.size
+  proved require lineage.respects(before.roads, after.roads)
+  proved require history.are_pasts(pasts, before, lineage)
+  claim result.size == problems.size
+  claim every segment, problem in result {
+    (problem == problems[segment] or problem == :trapped)
+      and if fairness.is_fair_by_main_network(problems[segment], segment, before, after, lineage) {
+        fairness.is_fair(problem, segment, before, after, lineage)
+      }
+  }
+
+  is_stranded = newly_stranded(before, after, lineage, pasts)
+  List.filled_by(problems.size, segment => {
+    [there, back] = lanes_of(segment)
+    if (is_stranded[there] or is_stranded[back]) and problems[segment] != :isolated {
+      some(Problem.trapped)
+    } else {
+      problems[segment]
+    }
+  })
+}
+
+// Flags the lanes of `after` that the batch is to blame for.
+fn newly_stranded(before: Survey, after: Survey, lineage: Lineage, pasts: [Past]) -> List<Bool> {
   proved require lineage.respects(before.roads, after.roads)
   proved require history.are_pasts(pasts, before, lineage)
   claim result.size == after.roads.lanes.size
