@@ -18,8 +18,8 @@ import ./random_maps
 import ./reports { Exception, Report }
 import ./road_map { Address, Change, OnSegment, Removal, RoadMap, Segment, TurnRule }
 import ./sample_maps {
-  banned_trap, build_high_street, build_ring, build_town, clear, district, elm_in_four, five_rules,
-  house, lift_limit, limit_height, link_and_close, main_road, no_entry, no_exit, one_way,
+  banned_trap, build_close, build_high_street, build_ring, build_town, clear, district, elm_in_four,
+  five_rules, house, lift_limit, limit_height, main_road, no_entry, no_exit, one_way,
   remove_address, remove_rule, remove_segment, street, turn_rule,
 }
 import ./vehicles { Vehicle }
@@ -46,6 +46,24 @@ fn add_account(name: Str, role: Role) -> TestClient {
   with_token(name, admin().post("/accounts/{id}/token", "").text_at("token"))
 }
 
+// Gives the scene an editor and a reviewer, who are accounts 2 and 3.
+fn with_team(scene: fn(TestClient, TestClient)) {
+  with_server(() => scene(add_account("ed", :editor), add_account("rita", :reviewer)))
+}
+
+// The same, once they've released these changes as batch 1 and version 1.
+fn with_map(changes: [Change], scene: fn(TestClient, TestClient)) {
+  with_team((ed, rita) => {
+    released = release(rita, submit(ed, changes))
+    expect released.status() == 200 and released.int_at("released_version") == 1
+    scene(ed, rita)
+  })
+}
+
+fn expect_refused(reply: Reply, code: Str) {
+  expect reply.status() == 409 and reply.text_at("code") == code
+}
+
 test "only admins hand out tokens, and a new token ends the last one" {
   with_server(() => {
     ed = add_account("ed", :editor)
@@ -59,8 +77,7 @@ test "only admins hand out tokens, and a new token ends the last one" {
 
 test "the first admin's token is the setting, so no route claims to replace it" {
   with_server(() => {
-    refusal = admin().post("/accounts/1/token", "")
-    expect refusal.status() == 409 and refusal.text_at("code") == "token_is_setting"
+    expect_refused(admin().post("/accounts/1/token", ""), "token_is_setting")
 
     ada = add_account("ada", :admin)
     expect ada.post("/accounts/2/token", "").status() == 201
@@ -89,9 +106,7 @@ test "a batch is kept as it was sent, and doesn't change the map" {
 test "a batch that doesn't fit is refused, with what is at fault" {
   with_server(() => {
     ed = add_account("ed", :editor)
-    refused = submit(ed, [house("1-ash", ["ash"])])
-    expect refused.status() == 422 and refused.text_at("id") == "1-ash"
-    expect refused.text_at("code") == "address_without_segment"
+    expect_invalid(submit(ed, [house("1-ash", ["ash"])]), "address_without_segment", "1-ash")
     expect submit(ed, []).status() == 400
 
     // A misspelled field would otherwise make a one-way street two-way.
@@ -105,9 +120,7 @@ test "a batch that doesn't fit is refused, with what is at fault" {
 }
 
 test "a title, an id and an address's entrances are accepted up to their limits" {
-  with_server(() => {
-    (ed, rita) = (add_account("ed", :editor), add_account("rita", :reviewer))
-    _ = publish(ed, rita, build_high_street())
+  with_map(build_high_street(), (ed, rita) => {
     expect [200, 201, 0].map(size => submit_house(ed, title: "é".repeat(size))) == [201, 400, 400]
     expect [64, 65].map(size => submit_house(ed, id: "a".repeat(size))) == [201, 400]
     expect [8, 9, 0].map(count => submit_house(ed, entrance_count: count)) == [201, 400, 400]
@@ -128,8 +141,7 @@ fn submit_house(
 }
 
 test "a report has each area, its addresses and the restrictions along its boundary" {
-  with_server(() => {
-    (ed, rita) = (add_account("ed", :editor), add_account("rita", :reviewer))
+  with_team((ed, rita) => {
     id = submit(ed, build_town() + no_exit()).int_at("report.id")
     report = rita.get("/reports/{id}")
     expect report.json_at("needs_exception") == "true" and report.int_at("address_count") == 3
@@ -170,17 +182,12 @@ fn recheck(client: TestClient, batch: Reply) -> Reply {
   client.post("/batches/{batch.int_at("id")}/recheck", "")
 }
 
-// Gives the scene an editor and a reviewer, who have released the town as version 1.
-fn with_town(scene: fn(TestClient, TestClient)) {
-  with_server(() => {
-    (ed, rita) = (add_account("ed", :editor), add_account("rita", :reviewer))
-    expect release(rita, submit(ed, build_town())).int_at("released_version") == 1
-    scene(ed, rita)
-  })
+fn reject(reviewer: TestClient, batch: Reply) -> Reply {
+  reviewer.post("/batches/{batch.int_at("id")}/reject", "")
 }
 
 test "a release applies each kind of change to the map" {
-  with_town((ed, rita) => {
+  with_map(build_town(), (ed, rita) => {
     rule = TurnRule {
       id: "r",
       kind: :ban,
@@ -213,59 +220,55 @@ test "a release applies each kind of change to the map" {
 }
 
 test "cutting off the way in is reported, and may be released once" {
-  with_town((ed, rita) => {
+  with_map(build_town(), (ed, rita) => {
     batch = submit(ed, no_entry())
     expect batch.int_at("report.address_count") == 3
     expect release(rita, batch).status() == 200
-    expect release(rita, batch).text_at("code") == "batch_closed"
-    expect recheck(ed, batch).text_at("code") == "batch_closed"
+    expect_refused(release(rita, batch), "batch_closed")
+    expect_refused(recheck(ed, batch), "batch_closed")
   })
 }
 
 test "a trap can't be released, even on another batch's clean report" {
-  with_town((ed, rita) => {
+  with_map(build_town(), (ed, rita) => {
     (trap, clean) = (submit(ed, no_exit()), submit(ed, [street("ash", "P", "R")]))
-    expect release(rita, trap).text_at("code") == "exception_needed"
+    expect_refused(release(rita, trap), "exception_needed")
     body = json.object().put("report_id", clean.int_at("report.id")).finish()
-    expect rita.post("/batches/{trap.int_at("id")}/release", body).text_at("code") == "wrong_report"
+    expect_refused(rita.post("/batches/{trap.int_at("id")}/release", body), "wrong_report")
     expect ed.get("/map/turn-rules").int_at("items.size") == 0
   })
 }
 
 test "two harmless batches that make a trap together can't both be released, even at once" {
-  with_town((ed, rita) => {
+  with_map(build_town(), (ed, rita) => {
     halves = no_exit().map(ban => submit(ed, [ban]))
     reviewers = [rita, add_account("raj", :reviewer)]
     statuses = tasks.map_index(2, i => release(reviewers[i], halves[i]).status())
     expect statuses.sorted() == [200, 409]
 
     loser = halves[if statuses[0] == 409 { 0 } else { 1 }]
-    expect release(rita, loser).text_at("code") == "stale_report"
+    expect_refused(release(rita, loser), "stale_report")
     report_ids = tasks.map_index(2, _ => recheck(ed, loser).int_at("report.id"))
     expect report_ids[0] == report_ids[1]
-    expect release(rita, recheck(ed, loser)).text_at("code") == "exception_needed"
+    expect_refused(release(rita, recheck(ed, loser)), "exception_needed")
     expect ed.get("/map/turn-rules").int_at("items.size") == 1
   })
 }
 
 test "a batch that no longer fits the map can't be rechecked or released" {
-  with_town((ed, rita) => {
+  with_map(build_town(), (ed, rita) => {
     late = submit(ed, [house("shop", ["west"])])
     expect release(rita, submit(ed, [remove_segment("west")])).status() == 200
-    expect recheck(ed, late).text_at("code") == "address_without_segment"
-    expect release(rita, late).text_at("code") == "stale_report"
+    expect_invalid(recheck(ed, late), "address_without_segment", "shop")
+    expect_refused(release(rita, late), "stale_report")
   })
 }
 
 test "a batch that's rejected and released at once is only one of those" {
-  with_town((ed, rita) => {
+  with_map(build_town(), (ed, rita) => {
     batch = submit(ed, no_entry())
     statuses = tasks.map_index(2, i => {
-      if i == 0 {
-        release(rita, batch).status()
-      } else {
-        rita.post("/batches/2/reject", "").status()
-      }
+      if i == 0 { release(rita, batch).status() } else { reject(rita, batch).status() }
     })
 
     expect statuses.sorted() == [200, 409]
@@ -274,25 +277,23 @@ test "a batch that's rejected and released at once is only one of those" {
 }
 
 test "a rejected batch stays rejected" {
-  with_town((ed, rita) => {
+  with_map(build_town(), (ed, rita) => {
     batch = submit(ed, no_entry())
-    expect rita.post("/batches/2/reject", "").text_at("status") == "rejected"
-    expect release(rita, batch).text_at("code") == "batch_closed"
+    expect reject(rita, batch).text_at("status") == "rejected"
+    expect_refused(release(rita, batch), "batch_closed")
   })
 }
 
 test "a rejected batch can't be rejected again, rechecked or excepted, but its areas can be read" {
-  with_server(() => {
-    (ed, rita) = (add_account("ed", :editor), add_account("rita", :reviewer))
-    _ = publish(ed, rita, build_high_street())
+  with_map(build_high_street(), (ed, rita) => {
     trap = submit(ed, [one_way("t", "B", "P")])
     areas = rita.get("/reports/2/areas")
     expect areas.int_at("items.size") == 4
-    expect rita.post("/batches/2/reject", "").status() == 200
+    expect reject(rita, trap).status() == 200
 
-    _ = refused(rita.post("/batches/2/reject", ""), "batch_closed")
-    _ = refused(recheck(ed, trap), "batch_closed")
-    _ = refused(excuse(rita, trap), "batch_closed")
+    expect_refused(reject(rita, trap), "batch_closed")
+    expect_refused(recheck(ed, trap), "batch_closed")
+    expect_refused(excuse(rita, trap), "batch_closed")
     expect rita.get("/reports/2/areas").body == areas.body
   })
 }
@@ -305,11 +306,11 @@ fn excuse(reviewer: TestClient, batch: Reply, reason: Str = "Closed for the stre
 }
 
 test "a trap is released with an exception, and isn't blamed on the next batch" {
-  with_town((ed, rita) => {
+  with_map(build_town(), (ed, rita) => {
     trap = submit(ed, no_exit())
     expect excuse(rita, trap, " ").status() == 400
     expect excuse(rita, trap).status() == 201
-    expect excuse(rita, trap, "Another story").text_at("code") == "already_excepted"
+    expect_refused(excuse(rita, trap, "Another story"), "already_excepted")
 
     released = release(rita, trap)
     expect released.text_at("report.exception.reason") == "Closed for the street fair"
@@ -317,15 +318,13 @@ test "a trap is released with an exception, and isn't blamed on the next batch" 
 
     next = submit(ed, [street("ash", "P", "R")])
     expect next.int_at("report.address_count") == 0
-    expect excuse(rita, next).text_at("code") == "no_new_trap"
+    expect_refused(excuse(rita, next), "no_new_trap")
     expect release(rita, next).int_at("released_version") == 3
   })
 }
 
 test "an exception's reason is limited by its bytes" {
-  with_server(() => {
-    (ed, rita) = (add_account("ed", :editor), add_account("rita", :reviewer))
-    _ = publish(ed, rita, build_high_street())
+  with_map(build_high_street(), (ed, rita) => {
     trap = submit(ed, [one_way("t", "B", "P")])
     expect excuse(rita, trap, "é".repeat(5001)).status() == 400
     expect excuse(rita, trap, "é".repeat(5000)).status() == 201
@@ -333,27 +332,22 @@ test "an exception's reason is limited by its bytes" {
 }
 
 test "a street that's split as it's cut off isn't released without an exception" {
-  with_town((ed, rita) => {
+  with_map(build_town(), (ed, rita) => {
     close = [street("c1", "M", "R"), street("c2", "R", "S"), house("1", ["c2"])]
     expect release(rita, submit(ed, close)).status() == 200
 
     pieces = [street("c2a", "R", "X"), street("c2b", "X", "S"), house("1", ["c2b"])]
     batch = submit(ed, [remove_segment("c1"), remove_segment("c2")] + pieces)
     expect batch.int_at("report.address_count") == 1
-    refused = release(rita, batch)
-    expect refused.status() == 409 and refused.text_at("code") == "exception_needed"
+    expect_refused(release(rita, batch), "exception_needed")
     expect excuse(rita, batch).status() == 201 and release(rita, batch).status() == 200
   })
 }
 
 test "a severed area is selected by its own name, and isn't released without an exception" {
-  with_server(() => {
-    (ed, rita) = (add_account("ed", :editor), add_account("rita", :reviewer))
-    expect release(rita, submit(ed, build_high_street() + district())).status() == 200
-
+  with_map(build_high_street() + district(), (ed, rita) => {
     batch = submit(ed, [remove_segment("exit")] + elm_in_four())
-    refused = release(rita, batch)
-    expect refused.status() == 409 and refused.text_at("code") == "exception_needed"
+    expect_refused(release(rita, batch), "exception_needed")
 
     areas = "/reports/{batch.int_at("report.id")}/areas"
     severed = rita.get("{areas}?problem=severed")
@@ -365,49 +359,43 @@ test "a severed area is selected by its own name, and isn't released without an 
 }
 
 test "an old trap's exception doesn't cover lifting a ban on a turn into it" {
-  with_server(() => {
-    (ed, rita) = (add_account("ed", :editor), add_account("rita", :reviewer))
+  with_team((ed, rita) => {
     first = submit(ed, build_high_street() + banned_trap())
     expect excuse(rita, first).status() == 201 and release(rita, first).status() == 200
 
     batch = submit(ed, [remove_rule("r")])
-    refused = release(rita, batch)
-    expect refused.status() == 409 and refused.text_at("code") == "exception_needed"
+    expect_refused(release(rita, batch), "exception_needed")
     expect batch.int_at("report.address_count") == 0
     expect excuse(rita, batch).status() == 201 and release(rita, batch).status() == 200
   })
 }
 
 test "a ban that strands drivers on a ring road isn't released without an exception" {
-  with_server(() => {
-    (ed, rita) = (add_account("ed", :editor), add_account("rita", :reviewer))
-    expect release(rita, submit(ed, build_ring())).status() == 200
-
+  with_map(build_ring(), (ed, rita) => {
     batch = submit(ed, [turn_rule("r", :ban, "m1", "B", "m2")])
-    refused = release(rita, batch)
-    expect refused.status() == 409 and refused.text_at("code") == "exception_needed"
+    expect_refused(release(rita, batch), "exception_needed")
     expect excuse(rita, batch).status() == 201 and release(rita, batch).status() == 200
     expect release(rita, submit(ed, [house("1", ["m1"])])).status() == 200
   })
 }
 
 test "an exception doesn't carry over to a map where the trap is larger" {
-  with_town((ed, rita) => {
+  with_map(build_town(), (ed, rita) => {
     trap = submit(ed, no_exit())
     expect excuse(rita, trap).status() == 201
     expect release(rita, submit(ed, [house("hospital", ["oak"])])).status() == 200
-    expect release(rita, trap).text_at("code") == "stale_report"
-    expect excuse(rita, trap).text_at("code") == "stale_report"
+    expect_refused(release(rita, trap), "stale_report")
+    expect_refused(excuse(rita, trap), "stale_report")
 
     again = recheck(rita, trap)
     expect again.int_at("report.address_count") == 4
-    expect release(rita, again).text_at("code") == "exception_needed"
+    expect_refused(release(rita, again), "exception_needed")
     expect excuse(rita, again).status() == 201 and release(rita, again).status() == 200
   })
 }
 
 test "the database itself refuses to release a trap without an exception" {
-  with_town((ed, rita) => {
+  with_map(build_town(), (ed, rita) => {
     trap = submit(ed, no_exit())
     with db.Pool = db.new_pool(), db.Db = test_db.of_scene() {
       expect force_release() fails error.Error { status: 500, .. }
@@ -434,16 +422,6 @@ fn force_release() {
 
 // ## Base versions and conflicts
 
-// Gives the scene an editor and a reviewer, who have released the high street and its side roads as
-// version 1.
-fn with_close(scene: fn(TestClient, TestClient)) {
-  with_server(() => {
-    (ed, rita) = (add_account("ed", :editor), add_account("rita", :reviewer))
-    _ = publish(ed, rita, build_high_street() + link_and_close())
-    scene(ed, rita)
-  })
-}
-
 // Submits a batch and releases it, and returns its id.
 fn publish(editor: TestClient, reviewer: TestClient, changes: [Change]) -> Int {
   released = release(reviewer, submit(editor, changes))
@@ -457,7 +435,7 @@ fn submit_against(editor: TestClient, base_version: Int, changes: [Change]) -> R
 }
 
 test "a batch's base version is any that the map has had, and never changes" {
-  with_close((ed, rita) => {
+  with_map(build_close(), (ed, rita) => {
     ash = [street("ash", "C", "Z")]
     batches = [submit(ed, ash), submit_against(ed, 1, ash), submit_against(ed, 0, ash)]
     expect batches.map(batch => batch.int_at("base_version")) == [1, 1, 0]
@@ -484,7 +462,7 @@ fn with_old_rows(scene: fn(TestClient, TestClient)) {
   added = [street("ash", "C", "Z"), rule, house("0", ["c1"])]
   removed = [remove_segment("ash"), remove_rule("r"), remove_address("0")]
   inserts: List<Sql> = [
-    old_batch(build_high_street() + link_and_close() + added + removed),
+    old_batch(build_close() + added + removed),
     old_batch(late_edit()),
     old_batch(first_rival()),
     old_batch(second_rival()),
@@ -543,7 +521,7 @@ fn conflicts_of(client: TestClient, batch: Reply) -> List<Conflict> {
 fn conflict(kind: Kind, id: Str, batch_id: Int) -> Conflict { Conflict { kind, id, batch_id } }
 
 test "each conflict names the last release to touch its item, whatever the values" {
-  with_close((ed, rita) => {
+  with_map(build_close(), (ed, rita) => {
     late = submit(ed, late_edit())
     expect conflicts_of(ed, late).is_empty()
 
@@ -559,7 +537,7 @@ test "each conflict names the last release to touch its item, whatever the value
 }
 
 test "conflicts are listed once each, by kind and then by bytes, even if the items are gone" {
-  with_close((ed, rita) => {
+  with_map(build_close(), (ed, rita) => {
     ids = ["a", "_", "B", "9", "10"]
     added = ids.flat_map(id => {
       [house(id, ["c1"]), turn_rule(id, :turnaround, "c1", "P", "c1"), street(id, "C", "Z{id}")]
@@ -592,13 +570,13 @@ test "releases that were already saved count" {
 }
 
 fn expect_conflict(reply: Reply, kind: Kind, id: Str, batch_id: Int) {
-  expect reply.status() == 409 and reply.text_at("code") == "edit_conflict"
+  expect_refused(reply, "edit_conflict")
   expect reply.text_at("kind") == kind.name and reply.json_at("id") == json.quote(id)
   expect reply.json_at("batch_id") == "{batch_id}"
 }
 
 test "a batch can't erase a height limit that was set after it was written" {
-  with_close((ed, rita) => {
+  with_map(build_close(), (ed, rita) => {
     promote = [main_road("link", "B", "C")]
     late = submit(ed, promote)
     path = "/batches/{late.int_at("id")}"
@@ -606,11 +584,11 @@ test "a batch can't erase a height limit that was set after it was written" {
     expect ed.get("{path}/conflicts").json_at("items")
       == `[{"kind":"segment","id":"link","batch_id":3}]`
     expect_conflict(recheck(ed, late), :segment, "link", rival)
-    _ = refused(release(rita, late), "stale_report")
+    expect_refused(release(rita, late), "stale_report")
     expect ed.get(path).body == late.body
     expect ed.get("/map/segments").int_at("items.2.max_height_cm") == 380
 
-    expect rita.post("{path}/reject", "").status() == 200
+    expect reject(rita, late).status() == 200
     expect conflicts_of(ed, late).is_empty()
 
     expect_conflict(submit_against(ed, 1, promote), :segment, "link", rival)
@@ -624,7 +602,7 @@ test "a batch can't erase a height limit that was set after it was written" {
 }
 
 test "naming a segment doesn't touch it, and a conflict comes before not fitting the map" {
-  with_close((ed, rita) => {
+  with_map(build_close(), (ed, rita) => {
     naming = submit(ed, [house("link", ["link"]), turn_rule("r", :ban, "m1", "B", "link")])
     _ = publish(ed, rita, [limit_height("link", 380)])
     expect conflicts_of(ed, naming).is_empty()
@@ -642,7 +620,7 @@ test "naming a segment doesn't touch it, and a conflict comes before not fitting
 test "of the batches that race to edit one segment, only one is ever released" {
   set_time_limit(5m)
   lag = Duration.from_ms(each(0, 15, 60, 150))
-  with_close((ed, rita) => {
+  with_map(build_close(), (ed, rita) => {
     set_peer("sql", :slow(10ms))
     replies = tasks.map_index(5, i => {
       wait(lag * i)
@@ -669,12 +647,12 @@ fn push_through(editor: TestClient, reviewer: TestClient, batch: Reply) -> Reply
 }
 
 test "a batch that's released while its rechecks wait doesn't conflict with itself" {
-  with_close((ed, rita) => {
+  with_map(build_close(), (ed, rita) => {
     batch = submit(ed, [remove_segment("link")])
     set_peer("sql", :slow(100ms))
     statuses = tasks.map_index(21, i => {
       reply = if i == 0 { release(rita, batch) } else { recheck(ed, batch) }
-      if reply.status() != 200 { _ = refused(reply, "batch_closed") }
+      if reply.status() != 200 { expect_refused(reply, "batch_closed") }
       reply.status()
     })
 
@@ -710,7 +688,7 @@ fn since_path(batch: Reply, since: Reply) -> Text {
 fn one_way_in() -> List<Change> { [one_way("c1", "B", "P")] }
 
 test "areas that a report covers are left out, and the rest keep their numbers" {
-  with_close((ed, rita) => {
+  with_map(build_close(), (ed, rita) => {
     low = submit(ed, [limit_height("c2", 300)])
     expect excuse(rita, low).status() == 201 and release(rita, low).status() == 200
     first = submit(ed, one_way_in())
@@ -718,7 +696,7 @@ test "areas that a report covers are left out, and the rest keep their numbers" 
     _ = publish(ed, rita, [lift_limit("c2")])
 
     second = recheck(ed, first)
-    _ = refused(release(rita, second), "exception_needed")
+    expect_refused(release(rita, second), "exception_needed")
     expect areas_since(ed, second, first).map(area => (area.number, area.vehicle))
       == [(3, :bus), (4, :truck)]
     expect areas_since(ed, second, first, "vehicle=truck&").map(area => area.number) == [4]
@@ -728,7 +706,7 @@ test "areas that a report covers are left out, and the rest keep their numbers" 
 }
 
 test "an area with anything new is shown whole" {
-  with_close((ed, rita) => {
+  with_map(build_close(), (ed, rita) => {
     first = submit(ed, one_way_in())
     _ = publish(ed, rita, [house("2", ["c2"])])
     second = recheck(ed, first)
@@ -740,7 +718,7 @@ test "an area with anything new is shown whole" {
 }
 
 test "pages of new areas skip any number of covered ones" {
-  with_close((ed, rita) => {
+  with_map(build_close(), (ed, rita) => {
     islands = List.filled_by(1000, i => street("s{i}", "a{i}", "b{i}"))
     first = submit(ed, one_way_in() + islands)
     _ = publish(ed, rita, [house("2", ["c2"])])
@@ -750,9 +728,9 @@ test "pages of new areas skip any number of covered ones" {
 }
 
 test "since has to name a report of the same batch" {
-  with_close((ed, _) => {
+  with_map(build_close(), (ed, _) => {
     (batch, twin) = (submit(ed, one_way_in()), submit(ed, one_way_in()))
-    _ = refused(ed.get(since_path(twin, batch)), "wrong_report")
+    expect_refused(ed.get(since_path(twin, batch)), "wrong_report")
     expect ed.get("/reports/2/areas?since=99").status() == 404
     expect ed.get("/reports/99/areas?since=2").status() == 404
     expect ed.get("/reports/2/areas?since=first").status() == 400
@@ -763,7 +741,7 @@ test "since has to name a report of the same batch" {
 
 // Gives the scene a batch that traps the close, with an exception on its first report.
 fn with_accepted_trap(more: [Change] = [], scene: fn(TestClient, TestClient, Reply)) {
-  with_close((ed, rita) => {
+  with_map(build_close(), (ed, rita) => {
     first = excuse(rita, submit(ed, one_way_in() + more))
     expect first.status() == 201
     scene(ed, rita, first)
@@ -789,13 +767,13 @@ test "an exception carries over to the same trap, for its own batch alone" {
   with_accepted_trap((ed, rita, first) => {
     wait(1h)
     second = recheck_after(ed, rita, first, [street("ash", "C", "Z")])
-    _ = refused(release(rita, first), "stale_report")
+    expect_refused(release(rita, first), "stale_report")
     expect second.json_at("report.needs_exception") == "true"
     expect_carried(second, first)
     original = ed.get("/reports/{first.int_at("report.id")}")
     expect original.body == first.json_at("report") and not original.contains("carried_from")
     expect areas_since(ed, second, first).is_empty()
-    _ = refused(excuse(rita, second), "already_excepted")
+    expect_refused(excuse(rita, second), "already_excepted")
 
     expect exception_of(submit(ed, one_way_in())) is none
     expect release(rita, second).text_at("status") == "released"
@@ -806,7 +784,7 @@ test "an exception is carried from where it was recorded, past reports that it d
   with_accepted_trap((ed, rita, first) => {
     second = recheck_after(ed, rita, first, [house("2", ["c2"])])
     expect exception_of(second) is none
-    _ = refused(release(rita, second), "exception_needed")
+    expect_refused(release(rita, second), "exception_needed")
 
     third = recheck_after(ed, rita, first, [remove_address("1"), remove_address("2")])
     expect_carried(third, first)
@@ -845,9 +823,7 @@ test "an unreachable area that grows is new, but doesn't stop an exception" {
 }
 
 test "a new address on a ring road that's still connected one way doesn't stop an exception" {
-  with_server(() => {
-    (ed, rita) = (add_account("ed", :editor), add_account("rita", :reviewer))
-    _ = publish(ed, rita, build_ring())
+  with_map(build_ring(), (ed, rita) => {
     first = excuse(rita, submit(ed, [turn_rule("r", :ban, "m1", "B", "m2")]))
     second = recheck_after(ed, rita, first, [house("1", ["m1"])])
     expect second.json_at("report.needs_exception") == "true"
@@ -866,12 +842,12 @@ test "a report that needs no exception gets none, and a later one still can" {
 }
 
 test "an exception doesn't carry over to another problem on the same roads" {
-  with_close((ed, rita) => {
+  with_map(build_close(), (ed, rita) => {
     _ = publish(ed, rita, [one_way("in", "C", "P")])
     first = excuse(rita, submit(ed, [remove_segment("c1"), house("1", ["c2"])]))
     expect first.status() == 201
     second = recheck_after(ed, rita, first, [remove_segment("in")])
-    _ = refused(release(rita, second), "exception_needed")
+    expect_refused(release(rita, second), "exception_needed")
 
     expect areas_since(ed, first, second, "problem=trapped&")[0].segments == ["c2", "in"]
     expect areas_since(ed, second, first, "problem=isolated&")[0].segments == ["c2"]
@@ -910,15 +886,6 @@ fn force_carry(batch: Reply, original: Reply) {
 
 // ## Removing a segment with its turn rules
 
-// Gives the scene the high street and its side roads, with five turn rules, as version 1.
-fn with_rules(scene: fn(TestClient, TestClient)) {
-  with_server(() => {
-    (ed, rita) = (add_account("ed", :editor), add_account("rita", :reviewer))
-    _ = publish(ed, rita, build_high_street() + link_and_close() + five_rules())
-    scene(ed, rita)
-  })
-}
-
 fn rule_ids(client: TestClient) -> List<Text> {
   all_pages<TurnRule>(client, "/map/turn-rules?").map(rule => "{rule.id}")
 }
@@ -928,7 +895,7 @@ fn expect_invalid(reply: Reply, code: Str, id: Str) {
 }
 
 test "clearing a segment is one change, whose release removes every rule that names it" {
-  with_rules((ed, rita) => {
+  with_map(build_close() + five_rules(), (ed, rita) => {
     batch = submit(ed, [clear("link")])
     expect batch.status() == 201 and ed.get("/reports/2/areas").int_at("items.size") == 0
     expect rule_ids(ed) == ["r1", "r2", "r3", "r4", "r5"]
@@ -946,7 +913,7 @@ fn submit_fields(editor: TestClient, fields: Str) -> Reply {
 }
 
 test "with_turn_rules is a Bool of remove_segment alone, and false is as if it were left out" {
-  with_rules((ed, _) => {
+  with_map(build_close() + five_rules(), (ed, _) => {
     link = `"op":"remove_segment","id":"link"`
     for rest in ["", `,"with_turn_rules":false`] {
       expect_invalid(submit_fields(ed, link + rest), "turn_rule_without_segment", "r1")
@@ -979,7 +946,7 @@ test "with_turn_rules is a Bool of remove_segment alone, and false is as if it w
 }
 
 test "clearing needs the segment but no rules, and leaves addresses alone" {
-  with_rules((ed, rita) => {
+  with_map(build_close() + five_rules(), (ed, rita) => {
     expect_invalid(submit(ed, [clear("c1")]), "address_without_segment", "1")
     expect_invalid(submit(ed, [clear("none")]), "unknown_segment", "none")
     _ = publish(ed, rita, [clear("c2")])
@@ -988,7 +955,7 @@ test "clearing needs the segment but no rules, and leaves addresses alone" {
 }
 
 test "the rules that go are those that name the segment at that point in the batch" {
-  with_rules((ed, rita) => {
+  with_map(build_close() + five_rules(), (ed, rita) => {
     puts = [turn_rule("r6", :ban, "m2", "C", "link"), turn_rule("r1", :ban, "c1", "B", "m1")]
     _ = publish(ed, rita, puts + [clear("link")])
     expect rule_ids(ed) == ["r1", "r5"]
@@ -997,7 +964,7 @@ test "the rules that go are those that name the segment at that point in the bat
 }
 
 test "a cleared rule can be put back, but putting back its segment doesn't restore it" {
-  with_rules((ed, rita) => {
+  with_map(build_close() + five_rules(), (ed, rita) => {
     r2 = five_rules()[1]
     expect_invalid(submit(ed, [clear("link"), r2]), "turn_rule_without_segment", "r2")
     _ = publish(ed, rita, [clear("link"), street("link", "B", "C"), r2])
@@ -1006,7 +973,7 @@ test "a cleared rule can be put back, but putting back its segment doesn't resto
 }
 
 test "a rule can be removed before its segment is cleared, but not after" {
-  with_rules((ed, rita) => {
+  with_map(build_close() + five_rules(), (ed, rita) => {
     expect_invalid(submit(ed, [clear("link"), remove_rule("r1")]), "unknown_turn_rule", "r1")
     _ = publish(ed, rita, [remove_rule("r1"), clear("link")])
     expect rule_ids(ed) == ["r5"]
@@ -1014,7 +981,7 @@ test "a rule can be removed before its segment is cleared, but not after" {
 }
 
 test "a road that's cleared and put back loses its turnaround, and that trap is reported" {
-  with_rules((ed, rita) => {
+  with_map(build_close() + five_rules(), (ed, rita) => {
     _ = publish(ed, rita, [one_way("in", "C", "Q"), turn_rule("r6", :turnaround, "c2", "Q", "c2")])
     batch = submit(ed, [clear("c2"), street("c2", "P", "Q")])
     areas = all_pages<ShownArea>(ed, "/reports/{batch.int_at("report.id")}/areas?")
@@ -1023,19 +990,19 @@ test "a road that's cleared and put back loses its turnaround, and that trap is 
       expect area.problem is :trapped and area.segments == ["c1", "c2"] and area.addresses == []
     }
 
-    _ = refused(release(rita, batch), "exception_needed")
+    expect_refused(release(rita, batch), "exception_needed")
   })
 }
 
 test "clearing can't remove a rule that was added, changed or moved there after it was written" {
   id = each("r6", "r1", "r5")
-  with_rules((ed, rita) => {
+  with_map(build_close() + five_rules(), (ed, rita) => {
     late = submit(ed, [clear("link")])
     rival = publish(ed, rita, [turn_rule(id, :ban, "m2", "C", "link")])
     expect conflicts_of(ed, late) == [conflict(:turn_rule, id, rival)]
     expect_conflict(recheck(ed, late), :turn_rule, id, rival)
     expect_conflict(submit_against(ed, 1, [clear("link")]), :turn_rule, id, rival)
-    _ = refused(release(rita, late), "stale_report")
+    expect_refused(release(rita, late), "stale_report")
     expect rule_ids(ed).has(id)
 
     _ = publish(ed, rita, [clear("link")])
@@ -1044,7 +1011,7 @@ test "clearing can't remove a rule that was added, changed or moved there after 
 }
 
 test "other batches conflict on the rules that a release cleared, and on no others" {
-  with_rules((ed, rita) => {
+  with_map(build_close() + five_rules(), (ed, rita) => {
     late = submit(ed, five_rules())
     rival = publish(ed, rita, [clear("link"), street("link", "B", "C")])
     expect conflicts_of(ed, late)
@@ -1054,7 +1021,7 @@ test "other batches conflict on the rules that a release cleared, and on no othe
 }
 
 test "clearing doesn't touch a rule that no longer names the segment" {
-  with_rules((ed, rita) => {
+  with_map(build_close() + five_rules(), (ed, rita) => {
     late = submit(ed, [clear("link")])
     _ = publish(ed, rita, [turn_rule("r6", :ban, "m2", "C", "link"), remove_rule("r2")])
     _ = publish(ed, rita, [turn_rule("r1", :ban, "c1", "B", "m1"), remove_rule("r6")])
@@ -1067,7 +1034,7 @@ test "clearing doesn't touch a rule that no longer names the segment" {
 test "of a new rule and the clearing of its segment, only one is ever released, even in a race" {
   set_time_limit(5m)
   (lag, first) = (Duration.from_ms(each(0, 60, 150)), each(0, 1))
-  with_rules((ed, rita) => {
+  with_map(build_close() + five_rules(), (ed, rita) => {
     set_peer("sql", :slow(10ms))
     changes = [clear("link"), turn_rule("r6", :ban, "link", "C", "m2")]
     replies = tasks.map_index(2, i => {
@@ -1088,12 +1055,12 @@ test "of a new rule and the clearing of its segment, only one is ever released, 
 // ## Roles and failures
 
 test "only editors submit, and only reviewers decide" {
-  with_town((ed, rita) => {
+  with_map(build_town(), (ed, rita) => {
     trap = submit(ed, no_exit())
     for other in [rita, admin()] { expect submit(other, no_exit()).status() == 403 }
     for other in [ed, admin()] {
       expect excuse(other, trap).status() == 403 and release(other, trap).status() == 403
-      expect other.post("/batches/2/reject", "").status() == 403
+      expect reject(other, trap).status() == 403
     }
 
     for path in ["/map", "/batches", "/batches/2", "/batches/2/changes", "/reports/2/areas"] {
@@ -1116,7 +1083,7 @@ fn set_up_team(name: Str) -> Customer {
   released = submit(ed, build_town() + trap + [turn])
   expect excuse(rita, released, "{name} knows").status() == 201
   expect release(rita, released).status() == 200
-  expect rita.post("/batches/{submit(ed, no_entry()).int_at("id")}/reject", "").status() == 200
+  expect reject(rita, submit(ed, no_entry())).status() == 200
   expect recheck(ed, submit(ed, no_exit())).status() == 200
 
   writes = "POST PUT PATCH DELETE /* except /batches/:id/recheck"
@@ -1180,7 +1147,7 @@ fn expect_one_batch_after_retry(ed: TestClient) {
 
 test "a release is whole or not at all, whatever fails" {
   set_time_limit(5m)
-  with_town((ed, rita) => {
+  with_map(build_town(), (ed, rita) => {
     batch = submit(ed, no_entry() + [street("ash", "P", "R")])
     rival = submit(ed, no_entry())
     _ = simulate(() => release(rita, batch))
@@ -1195,7 +1162,7 @@ test "a release is whole or not at all, whatever fails" {
 }
 
 test "batches that are submitted at once wait for their turn, and each gets its own report" {
-  with_town((ed, _) => {
+  with_map(build_town(), (ed, _) => {
     counts = tasks.map_index(10, i => {
       submit(ed, no_exit()[..1 + i % 2]).int_at("report.address_count")
     })
@@ -1207,7 +1174,7 @@ test "batches that are submitted at once wait for their turn, and each gets its 
 test "one account's pile of checks doesn't hold up another's batch, and is all done" {
   set_time_limit(5m)
   is_recheck = each(true, false)
-  with_town((ed, _) => {
+  with_map(build_town(), (ed, _) => {
     (eve, batch) = (add_account("eve", :editor), submit(ed, no_exit()))
     set_peer("sql", :slow(100ms))  // so that a check takes time
     alone = time_to_submit(eve)
@@ -1240,7 +1207,7 @@ fn scattered(count: Size) -> List<Change> {
 test "no large report is saved twice, whoever submits or rechecks at the same time" {
   set_time_limit(5m)
   seed = each(1..=3)
-  with_town((ed, rita) => {
+  with_map(build_town(), (ed, rita) => {
     var rng = random.new(seed)
     editors = [ed, add_account("eve", :editor)]
     stale = List.filled_by(3, _ => submit(ed, scattered(300)))
@@ -1266,7 +1233,7 @@ test "no large report is saved twice, whoever submits or rechecks at the same ti
 
 test "a small batch waits for only a few of another account's large ones, which are all saved" {
   set_time_limit(5m)
-  with_town((ed, _) => {
+  with_map(build_town(), (ed, _) => {
     eve = add_account("eve", :editor)
     set_peer("sql", :slow(100ms))
     alone = time_to_submit(eve)
@@ -1287,17 +1254,17 @@ test "a small batch waits for only a few of another account's large ones, which 
 
 test "a large save that fails or is cut off gives up its turn" {
   set_time_limit(5m)
-  with_town((ed, rita) => {
+  with_map(build_town(), (ed, rita) => {
     batch = submit(ed, scattered(300))
     set_peer("sql", :slow(100ms))
     delay = Duration.from_ms(each(1..=6) * 500)
     _ = tasks.map_index(4, i => {
-      if i > 0 { return ed.post("/batches/{batch.int_at("id")}/recheck", "") }
+      if i > 0 { return recheck(ed, batch) }
       wait(delay)
       set_peer("sql", :down)
       wait(1s)
       set_peer("sql", :ok)
-      rita.post("/batches/{batch.int_at("id")}/reject", "")
+      reject(rita, batch)
     })
 
     wait(1m)
@@ -1333,8 +1300,8 @@ data Office {
 
 test "random batches are reported, refused and released as the model says" {
   set_time_limit(5m)
-  with_server(() => {
-    var office = Office { ed: add_account("ed", :editor), rita: add_account("rita", :reviewer) }
+  with_team((ed, rita) => {
+    var office = Office { ed, rita }
     var rng = random.new(9), proposals = List<Proposal>(), outcomes = Set<Text>()
     for _ in 0..600 {
       action = rng.below(10)
@@ -1385,10 +1352,10 @@ test "random batches are reported, refused and released as the model says" {
 test "a trap that waits through random releases has the exception that the model says" {
   set_time_limit(5m)
   seed = each(1..=4)
-  with_server(() => {
-    var office = Office { ed: add_account("ed", :editor), rita: add_account("rita", :reviewer) }
+  with_team((ed, rita) => {
+    var office = Office { ed, rita }
     var rng = random.new(seed), outcomes = Set<Text>()
-    start = build_high_street() + link_and_close()
+    start = build_close()
     office.publish(start)
     var trap = office.submit(one_way_in() + [limit_height("link", 380)])
 
@@ -1418,11 +1385,11 @@ test "a trap that waits through random releases has the exception that the model
 
 test "random batches that clear segments conflict and are released as the model says" {
   set_time_limit(5m)
-  with_server(() => {
-    var office = Office { ed: add_account("ed", :editor), rita: add_account("rita", :reviewer) }
+  with_team((ed, rita) => {
+    var office = Office { ed, rita }
     var rng = random.new(20), outcomes = Set<Text>()
     for _ in 0..60 {
-      office.publish(build_high_street() + link_and_close() + five_rules())
+      office.publish(build_close() + five_rules())
       rival = fitting_batch(edit rng, office.roads)
       var late = office.submit(fitting_batch(edit rng, office.roads))
       office.publish(rival)
@@ -1526,15 +1493,14 @@ fn ids_at(reply: Reply, path: Str) -> List<Text> {
   json.decode<List<Text>>(reply.json_at(path)).sorted()
 }
 
-fn refused(reply: Reply, code: Str) -> Text {
-  expect reply.status() == 409 and reply.text_at("code") == code
-  code
-}
-
-// Each of these returns what came of it.
+// This, `excuse` and `release` each return what came of it.
 fn Office.recheck(self, edit proposal: Proposal) -> Text {
   reply = recheck(@ed, proposal.shown)
-  if not proposal.is_open { return refused(reply, "batch_closed") }
+  if not proposal.is_open {
+    expect_refused(reply, "batch_closed")
+    return "batch_closed"
+  }
+
   if @conflicts(proposal.base_version, proposal.changes).first() is some(first) {
     expect_conflict(reply, first.kind, first.id, first.batch_id)
     return "edit_conflict"
@@ -1576,12 +1542,20 @@ fn uncovered(areas: [ShownArea], shown: [ShownArea]) -> List<ShownArea> {
   })
 }
 
+fn Office.exception_refusal(self, proposal: Proposal) -> Text? {
+  if not proposal.is_open { return "batch_closed" }
+  if proposal.map_version != @version { return "stale_report" }
+  if not proposal.needs_exception { return "no_new_trap" }
+  if proposal.has_exception { "already_excepted" } else { none }
+}
+
 fn Office.excuse(self, edit proposal: Proposal) -> Text {
   reply = excuse(@rita, proposal.shown)
-  if not proposal.is_open { return refused(reply, "batch_closed") }
-  if proposal.map_version != @version { return refused(reply, "stale_report") }
-  if not proposal.needs_exception { return refused(reply, "no_new_trap") }
-  if proposal.has_exception { return refused(reply, "already_excepted") }
+  if @exception_refusal(proposal) is some(code) {
+    expect_refused(reply, code)
+    return code
+  }
+
   expect reply.status() == 201
   proposal.has_exception = true
   proposal.shown = reply
@@ -1589,12 +1563,17 @@ fn Office.excuse(self, edit proposal: Proposal) -> Text {
   "excepted"
 }
 
+fn Office.release_refusal(self, proposal: Proposal) -> Text? {
+  if not proposal.is_open { return "batch_closed" }
+  if proposal.map_version != @version { return "stale_report" }
+  if proposal.needs_exception and not proposal.has_exception { "exception_needed" } else { none }
+}
+
 fn Office.release(edit self, edit proposal: Proposal) -> Text {
   reply = release(@rita, proposal.shown)
-  if not proposal.is_open { return refused(reply, "batch_closed") }
-  if proposal.map_version != @version { return refused(reply, "stale_report") }
-  if proposal.needs_exception and not proposal.has_exception {
-    return refused(reply, "exception_needed")
+  if @release_refusal(proposal) is some(code) {
+    expect_refused(reply, code)
+    return code
   }
 
   expect @conflicts(proposal.base_version, proposal.changes).is_empty()

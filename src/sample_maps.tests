@@ -123,9 +123,10 @@ pub fn banned_trap() -> List<Change> {
   ]
 }
 
-// A side road beside the high street, and a close with one house.
-pub fn link_and_close() -> List<Change> {
-  [street("link", "B", "C"), street("c1", "B", "P"), street("c2", "P", "Q"), house("1", ["c1"])]
+// The high street, a side road beside it, and a close with one house.
+pub fn build_close() -> List<Change> {
+  build_high_street()
+    + [street("link", "B", "C"), street("c1", "B", "P"), street("c2", "P", "Q"), house("1", ["c1"])]
 }
 
 // Rules of every kind for those roads. All but the last name the side road.
