@@ -1,68 +1,43 @@
 // These tests run the real server beside an empty database, on a simulated network and clock.
-import json { Json }
+import error
+import json
 import keys { FakeKeys }
 import random
 import sql
 import tasks
 import server/access_test { Customer }
 import server/db { Schema }
-import server/scenarios { Reply, TestClient, anonymous, as_user, checkpoint, set_peer, wait }
+import server/scenarios { Reply, TestClient, anonymous, checkpoint, set_peer, wait }
 import server/test_db
-import ./blame { Problem }
 import ./conflicts { Conflict, Kind }
+import ./database
 import ./findings
 import ./model
 import ./model_changes { one_by_one }
 import ./model_report
 import ./random_maps
-import ./reports { Exception, Report }
 import ./road_map { Address, Change, OnSegment, Removal, RoadMap, Segment, TurnRule }
 import ./sample_maps {
   banned_trap, build_close, build_high_street, build_ring, build_town, clear, district, elm_in_four,
-  five_rules, house, lift_limit, limit_height, main_road, no_entry, no_exit, one_way,
+  five_rules, house, lift_limit, limit_height, main_road, no_entry, no_exit, one_way, one_way_in,
   remove_address, remove_rule, remove_segment, street, turn_rule,
 }
 import ./vehicles { Vehicle }
+import ./scenes/client {
+  ShownArea, add_account, admin, all_pages, areas_since, conflict, conflicts_of, exception_of,
+  excuse, expect_carried, expect_conflict, expect_invalid, expect_refused, publish, push_through,
+  recheck, reject, release, since_path, submit, submit_against, with_map, with_team,
+}
 
 with scenarios
 
-const admin_token: Str = "the admin's token for tests"
+pub const admin_token: Str = "the admin's token for tests"
 
 // The test database accepts any client, so its password is empty.
 with Keys, KeyChecks =
   FakeKeys.with_keys([("DATABASE_URL", "".bytes), ("ADMIN_TOKEN", admin_token.bytes)])
 
-fn with_server(scene: fn()) { test_db.run(main, database.Migrations.steps, scene) }
-
-fn with_token(name: Str, token: Str) -> TestClient {
-  as_user(name).with_header("authorization", "Bearer {token}")
-}
-
-fn admin() -> TestClient { with_token("admin", admin_token) }
-
-fn add_account(name: Str, role: Role) -> TestClient {
-  body = json.object().text("name", name).text("role", role.name).finish()
-  id = admin().post("/accounts", body).int_at("id")
-  with_token(name, admin().post("/accounts/{id}/token", "").text_at("token"))
-}
-
-// Gives the scene an editor and a reviewer, who are accounts 2 and 3.
-fn with_team(scene: fn(TestClient, TestClient)) {
-  with_server(() => scene(add_account("ed", :editor), add_account("rita", :reviewer)))
-}
-
-// The same, once they've released these changes as batch 1 and version 1.
-fn with_map(changes: [Change], scene: fn(TestClient, TestClient)) {
-  with_team((ed, rita) => {
-    released = release(rita, submit(ed, changes))
-    expect released.status() == 200 and released.int_at("released_version") == 1
-    scene(ed, rita)
-  })
-}
-
-fn expect_refused(reply: Reply, code: Str) {
-  expect reply.status() == 409 and reply.text_at("code") == code
-}
+pub fn with_server(scene: fn()) { test_db.run(main, database.Migrations.steps, scene) }
 
 test "only admins hand out tokens, and a new token ends the last one" {
   with_server(() => {
@@ -83,10 +58,6 @@ test "the first admin's token is the setting, so no route claims to replace it" 
     expect ada.post("/accounts/2/token", "").status() == 201
     expect ada.get("/map").status() == 401
   })
-}
-
-fn submit(editor: TestClient, changes: [Change]) -> Reply {
-  editor.post("/batches", json.object().put("title", "An edit").put("changes", changes).finish())
 }
 
 test "a batch is kept as it was sent, and doesn't change the map" {
@@ -171,20 +142,6 @@ test "areas are filtered and paged" {
 }
 
 // ## Releases
-
-// `batch` is a reply that shows the batch with its report.
-fn release(reviewer: TestClient, batch: Reply) -> Reply {
-  body = json.object().put("report_id", batch.int_at("report.id")).finish()
-  reviewer.post("/batches/{batch.int_at("id")}/release", body)
-}
-
-fn recheck(client: TestClient, batch: Reply) -> Reply {
-  client.post("/batches/{batch.int_at("id")}/recheck", "")
-}
-
-fn reject(reviewer: TestClient, batch: Reply) -> Reply {
-  reviewer.post("/batches/{batch.int_at("id")}/reject", "")
-}
 
 test "a release applies each kind of change to the map" {
   with_map(build_town(), (ed, rita) => {
@@ -299,11 +256,6 @@ test "a rejected batch can't be rejected again, rechecked or excepted, but its a
 }
 
 // ## Exceptions
-
-fn excuse(reviewer: TestClient, batch: Reply, reason: Str = "Closed for the street fair") -> Reply {
-  body = json.object().put("report_id", batch.int_at("report.id")).put("reason", reason).finish()
-  reviewer.post("/batches/{batch.int_at("id")}/exception", body)
-}
 
 test "a trap is released with an exception, and isn't blamed on the next batch" {
   with_map(build_town(), (ed, rita) => {
@@ -422,18 +374,6 @@ fn force_release() {
 
 // ## Base versions and conflicts
 
-// Submits a batch and releases it, and returns its id.
-fn publish(editor: TestClient, reviewer: TestClient, changes: [Change]) -> Int {
-  released = release(reviewer, submit(editor, changes))
-  expect released.status() == 200
-  released.int_at("id")
-}
-
-fn submit_against(editor: TestClient, base_version: Int, changes: [Change]) -> Reply {
-  body = json.object().put("title", "An edit").put("base_version", base_version)
-  editor.post("/batches", body.put("changes", changes).finish())
-}
-
 test "a batch's base version is any that the map has had, and never changes" {
   with_map(build_close(), (ed, rita) => {
     ash = [street("ash", "C", "Z")]
@@ -503,23 +443,6 @@ test "a batch that was already saved is based on its first report's version" {
   with_old_rows((ed, _) => { expect base_versions(ed) == [0, 1, 1, 2] })
 }
 
-// Reads a whole list, two items at a time. `path` ends in `?` or `&`.
-fn all_pages<T: Json + Owned>(client: TestClient, path: Str) -> List<T> {
-  var items = List<T>(), after = ""
-  loop {
-    page = client.get("{path}limit=2&after={after}")
-    items.append(json.decode<List<T>>(page.json_at("items")))
-    after = json.parse(page.body).at("next").opt_text() else return items
-    expect page.int_at("items.size") == 2
-  }
-}
-
-fn conflicts_of(client: TestClient, batch: Reply) -> List<Conflict> {
-  all_pages<Conflict>(client, "/batches/{batch.int_at("id")}/conflicts?")
-}
-
-fn conflict(kind: Kind, id: Str, batch_id: Int) -> Conflict { Conflict { kind, id, batch_id } }
-
 test "each conflict names the last release to touch its item, whatever the values" {
   with_map(build_close(), (ed, rita) => {
     late = submit(ed, late_edit())
@@ -567,12 +490,6 @@ test "releases that were already saved count" {
     namesakes = [street("r", "C", "Y"), street("0", "C", "Z"), house("ash", ["c1"])]
     expect submit_against(ed, 0, namesakes).status() == 201
   })
-}
-
-fn expect_conflict(reply: Reply, kind: Kind, id: Str, batch_id: Int) {
-  expect_refused(reply, "edit_conflict")
-  expect reply.text_at("kind") == kind.name and reply.json_at("id") == json.quote(id)
-  expect reply.json_at("batch_id") == "{batch_id}"
 }
 
 test "a batch can't erase a height limit that was set after it was written" {
@@ -638,14 +555,6 @@ test "of the batches that race to edit one segment, only one is ever released" {
   })
 }
 
-// Tries to release a batch, and rechecks it whenever it's stale. Returns the last reply.
-fn push_through(editor: TestClient, reviewer: TestClient, batch: Reply) -> Reply {
-  if batch.status() >= 400 { return batch }
-  reply = release(reviewer, batch)
-  if not reply.contains("stale_report") { return reply }
-  push_through(editor, reviewer, recheck(editor, batch))
-}
-
 test "a batch that's released while its rechecks wait doesn't conflict with itself" {
   with_map(build_close(), (ed, rita) => {
     batch = submit(ed, [remove_segment("link")])
@@ -661,31 +570,6 @@ test "a batch that's released while its rechecks wait doesn't conflict with itse
 }
 
 // ## What's new since a report
-
-data ShownArea is Json {
-  number: Int,
-  vehicle: Vehicle,
-  problem: Problem,
-  segments: List<Text>,
-  addresses: List<Text>,
-}
-
-// `batch` and `since` are replies that show a batch with a report. `filters` ends in `&`.
-fn areas_since(
-  client: TestClient,
-  batch: Reply,
-  since: Reply,
-  filters: Str = "",
-) -> List<ShownArea> {
-  all_pages<ShownArea>(client, "{since_path(batch, since)}&{filters}")
-}
-
-fn since_path(batch: Reply, since: Reply) -> Text {
-  "/reports/{batch.int_at("report.id")}/areas?since={since.int_at("report.id")}"
-}
-
-// Nobody can leave the close after this.
-fn one_way_in() -> List<Change> { [one_way("c1", "B", "P")] }
 
 test "areas that a report covers are left out, and the rest keep their numbers" {
   with_map(build_close(), (ed, rita) => {
@@ -752,15 +636,6 @@ fn with_accepted_trap(more: [Change] = [], scene: fn(TestClient, TestClient, Rep
 fn recheck_after(ed: TestClient, rita: TestClient, batch: Reply, changes: [Change]) -> Reply {
   _ = publish(ed, rita, changes)
   recheck(ed, batch)
-}
-
-fn exception_of(batch: Reply) -> Exception? {
-  json.decode<Report>(batch.json_at("report")).exception
-}
-
-fn expect_carried(batch: Reply, original: Reply) {
-  recorded = exception_of(original) else panic("the original has no exception")
-  expect exception_of(batch) == Exception { ..recorded, carried_from: original.int_at("report.id") }
 }
 
 test "an exception carries over to the same trap, for its own batch alone" {
@@ -888,10 +763,6 @@ fn force_carry(batch: Reply, original: Reply) {
 
 fn rule_ids(client: TestClient) -> List<Text> {
   all_pages<TurnRule>(client, "/map/turn-rules?").map(rule => "{rule.id}")
-}
-
-fn expect_invalid(reply: Reply, code: Str, id: Str) {
-  expect reply.status() == 422 and reply.text_at("code") == code and reply.text_at("id") == id
 }
 
 test "clearing a segment is one change, whose release removes every rule that names it" {

@@ -129,7 +129,10 @@ pub fn build_close() -> List<Change> {
     + [street("link", "B", "C"), street("c1", "B", "P"), street("c2", "P", "Q"), house("1", ["c1"])]
 }
 
-// Rules of every kind for those roads. All but the last name the side road.
+// Nobody can leave the close after this.
+pub fn one_way_in() -> List<Change> { [one_way("c1", "B", "P")] }
+
+// Rules of every kind for that map. All but the last name the side road.
 pub fn five_rules() -> List<Change> {
   ban = TurnRule { id: "r2", kind: :ban, from_segment: "link", via: "C", to_segment: "m3" }
   [
