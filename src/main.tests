@@ -1,22 +1,15 @@
 // These tests run the real server beside an empty database, on a simulated network and clock.
 import error
 import json
-import keys { FakeKeys }
-import random
 import sql
 import tasks
 import server/access_test { Customer }
 import server/db { Schema }
 import server/scenarios { Reply, TestClient, anonymous, checkpoint, set_peer, wait }
 import server/test_db
-import ./conflicts { Conflict, Kind }
+import ./conflicts { Kind }
 import ./database
-import ./findings
-import ./model
-import ./model_changes { one_by_one }
-import ./model_report
-import ./random_maps
-import ./road_map { Address, Change, OnSegment, Removal, RoadMap, Segment, TurnRule }
+import ./road_map { Change, OnSegment, Removal, TurnRule }
 import ./sample_maps {
   banned_trap, build_close, build_high_street, build_ring, build_town, clear, district, elm_in_four,
   five_rules, house, lift_limit, limit_height, main_road, no_entry, no_exit, one_way, one_way_in,
@@ -29,15 +22,7 @@ import ./scenes/client {
   recheck, reject, release, since_path, submit, submit_against, with_map, with_team,
 }
 
-with scenarios
-
-pub const admin_token: Str = "the admin's token for tests"
-
-// The test database accepts any client, so its password is empty.
-with Keys, KeyChecks =
-  FakeKeys.with_keys([("DATABASE_URL", "".bytes), ("ADMIN_TOKEN", admin_token.bytes)])
-
-pub fn with_server(scene: fn()) { test_db.run(main, database.Migrations.steps, scene) }
+with main
 
 test "only admins hand out tokens, and a new token ends the last one" {
   with_server(() => {
@@ -1030,436 +1015,4 @@ test "a release is whole or not at all, whatever fails" {
     expect release(rita, batch).status() == if is_released { 409 } else { 200 }
     expect ed.get("/map").int_at("version") == 2
   })
-}
-
-test "batches that are submitted at once wait for their turn, and each gets its own report" {
-  with_map(build_town(), (ed, _) => {
-    counts = tasks.map_index(10, i => {
-      submit(ed, no_exit()[..1 + i % 2]).int_at("report.address_count")
-    })
-
-    expect counts == [0, 3, 0, 3, 0, 3, 0, 3, 0, 3]
-  })
-}
-
-test "one account's pile of checks doesn't hold up another's batch, and is all done" {
-  set_time_limit(5m)
-  is_recheck = each(true, false)
-  with_map(build_town(), (ed, _) => {
-    (eve, batch) = (add_account("eve", :editor), submit(ed, no_exit()))
-    set_peer("sql", :slow(100ms))  // so that a check takes time
-    alone = time_to_submit(eve)
-    pile = 120
-    _ = tasks.map_index(pile + 1, i => {
-      if i == pile {
-        wait(4s)
-        expect time_to_submit(eve) < alone * 2
-      } else if is_recheck {
-        expect recheck(ed, batch).status() == 200
-      } else {
-        expect submit(ed, [remove_segment("nowhere")]).status() == 422
-      }
-    })
-  })
-}
-
-fn time_to_submit(editor: TestClient) -> Duration {
-  began = Clock.monotonic()
-  expect submit(editor, no_entry()).status() == 201
-  Clock.monotonic() - began
-}
-
-// Each is an area of its own, for every class.
-fn scattered(count: Size) -> List<Change> {
-  List.filled_by(count, i => street("s{i}", "a{i}", "b{i}"))
-}
-
-// A save that conflicts is thrown away along with its report's id, so that leaves a gap.
-test "no large report is saved twice, whoever submits or rechecks at the same time" {
-  set_time_limit(5m)
-  seed = each(1..=3)
-  with_map(build_town(), (ed, rita) => {
-    var rng = random.new(seed)
-    editors = [ed, add_account("eve", :editor)]
-    stale = List.filled_by(3, _ => submit(ed, scattered(300)))
-    latest = release(rita, submit(ed, [house("2-elm", ["elm"])])).int_at("report.id")
-
-    set_peer("sql", :slow(100ms))
-    plans = List.filled_by(9, _ => (rng.below(2), Duration.from_ms(rng.below(2000))))
-    ids = tasks.map_index(plans.size, i => {
-      (editor, delay) = plans[i]
-      wait(delay)
-      reply = match i {
-        0..=2 => recheck(editors[editor], stale[i])
-        3 => submit(editors[editor], no_entry())
-        else => submit(editors[editor], scattered(300))
-      }
-
-      reply.int_at("report.id")
-    })
-
-    expect ids.sorted() == List.filled_by(plans.size, i => latest + 1 + i)
-  })
-}
-
-test "a small batch waits for only a few of another account's large ones, which are all saved" {
-  set_time_limit(5m)
-  with_map(build_town(), (ed, _) => {
-    eve = add_account("eve", :editor)
-    set_peer("sql", :slow(100ms))
-    alone = time_to_submit(eve)
-    pile = 20
-    began = Clock.monotonic()
-    _ = tasks.map_index(pile + 1, i => {
-      if i == pile {
-        wait(4s)
-        expect time_to_submit(eve) < alone * 4
-      } else {
-        expect submit(ed, scattered(300)).status() == 201
-      }
-    })
-
-    expect Clock.monotonic() - began < alone * (pile + 1) * 3 / 2
-  })
-}
-
-test "a large save that fails or is cut off gives up its turn" {
-  set_time_limit(5m)
-  with_map(build_town(), (ed, rita) => {
-    batch = submit(ed, scattered(300))
-    set_peer("sql", :slow(100ms))
-    delay = Duration.from_ms(each(1..=6) * 500)
-    _ = tasks.map_index(4, i => {
-      if i > 0 { return recheck(ed, batch) }
-      wait(delay)
-      set_peer("sql", :down)
-      wait(1s)
-      set_peer("sql", :ok)
-      reject(rita, batch)
-    })
-
-    wait(1m)
-    expect time_to_submit(ed) < 1s
-  })
-}
-
-// ## Random work, against a model
-
-// What should be true of a batch. `shown` is the reply that has its latest report.
-data Proposal {
-  changes: List<Change>,
-  base_version: Int,
-  shown: Reply,
-  map_version: Int,
-  needs_exception: Bool,
-  areas: List<ShownArea>,
-  has_exception: Bool = false,
-  accepted: List<Acceptance> = [],
-  is_open: Bool = true,
-}
-
-// A report that a reviewer recorded an exception on.
-data Acceptance { shown: Reply, areas: List<ShownArea> }
-
-data Office {
-  ed: TestClient,
-  rita: TestClient,
-  roads: RoadMap = RoadMap {},
-  version: Int = 0,
-  releases: List<Proposal> = [],
-}
-
-test "random batches are reported, refused and released as the model says" {
-  set_time_limit(5m)
-  with_team((ed, rita) => {
-    var office = Office { ed, rita }
-    var rng = random.new(9), proposals = List<Proposal>(), outcomes = Set<Text>()
-    for _ in 0..600 {
-      action = rng.below(10)
-      if action < 2 or proposals.is_empty() {
-        next = random_maps.next_version(edit rng, office.roads)
-        changes = random_maps.changes_between(office.roads, next)
-        expect office.roads.after(changes) == next
-        if changes.is_empty() { continue }
-        is_behind = office.version > 0 and rng.below(5) == 0
-        base_version = if is_behind { office.version - 1 } else { office.version }
-        reply = if is_behind {
-          submit_against(office.ed, base_version, changes)
-        } else {
-          submit(office.ed, changes)
-        }
-
-        if office.conflicts(base_version, changes).first() is some(first) {
-          expect_conflict(reply, first.kind, first.id, first.batch_id)
-          outcomes.add("submitted too late")
-        } else {
-          proposals.push(office.checked(changes, base_version, reply))
-        }
-
-        continue
-      }
-
-      edit proposal = proposals[proposals.size - 1 - rng.below(min(proposals.size, 3))]
-      outcomes.add(match action {
-        2 | 3 | 4 => office.recheck(edit proposal)
-        5 | 6 => office.excuse(edit proposal)
-        else => office.release(edit proposal)
-      })
-
-      touched_since = office.conflicts(proposal.base_version, proposal.changes)
-      expect conflicts_of(office.ed, proposal.shown)
-        == if proposal.is_open { touched_since } else { [] }
-    }
-
-    expect office.version > 20
-      and outcomes.keys().sorted() == [
-        "already_excepted", "batch_closed", "carried", "doesn't fit", "edit_conflict", "excepted",
-        "exception_needed", "no_new_trap", "rechecked", "released", "stale_report",
-        "submitted too late",
-      ]
-  })
-}
-
-test "a trap that waits through random releases has the exception that the model says" {
-  set_time_limit(5m)
-  seed = each(1..=4)
-  with_team((ed, rita) => {
-    var office = Office { ed, rita }
-    var rng = random.new(seed), outcomes = Set<Text>()
-    start = build_close()
-    office.publish(start)
-    var trap = office.submit(one_way_in() + [limit_height("link", 380)])
-
-    // Each release adds one of these to the map, or takes it away again.
-    extras = [
-      street("c3", "Q", "S"),
-      street("c4", "P", "T"),
-      one_way("out", "Q", "C"),
-      limit_height("c2", 300),
-      house("2", ["c2"]),
-      house("c2", ["c1"]),
-      house("3", ["link"]),
-    ]
-    var chosen = Set<Int>()
-    for _ in 0..25 {
-      extra = rng.below(extras.size)
-      if chosen.has(extra) { _ = chosen.swap_remove(extra) } else { chosen.add(extra) }
-      next = RoadMap {}.after(start + chosen.map(at => extras[at]))
-      office.publish(random_maps.changes_between(office.roads, next))
-      outcomes.add(office.recheck(edit trap))
-      if rng.below(2) == 0 { outcomes.add(office.excuse(edit trap)) }
-    }
-
-    expect outcomes.has("carried") and trap.accepted.size > 1
-  })
-}
-
-test "random batches that clear segments conflict and are released as the model says" {
-  set_time_limit(5m)
-  with_team((ed, rita) => {
-    var office = Office { ed, rita }
-    var rng = random.new(20), outcomes = Set<Text>()
-    for _ in 0..60 {
-      office.publish(build_close() + five_rules())
-      rival = fitting_batch(edit rng, office.roads)
-      var late = office.submit(fitting_batch(edit rng, office.roads))
-      office.publish(rival)
-      expect conflicts_of(office.ed, late.shown)
-        == office.conflicts(late.base_version, late.changes)
-      outcomes.extend([office.recheck(edit late), office.excuse(edit late)])
-      outcomes.add(office.release(edit late))
-    }
-
-    expect outcomes.has("edit_conflict") and outcomes.has("released")
-  })
-}
-
-fn fitting_batch(edit rng: random.Rng, roads: RoadMap) -> List<Change> {
-  loop {
-    changes = random_maps.clearing_batch(edit rng, roads)
-    _ = roads.after(one_by_one(roads, changes)) catch _ { continue }
-    return changes
-  }
-}
-
-fn Office.submit(self, changes: [Change]) -> Proposal {
-  @checked(changes, @version, submit(@ed, changes))
-}
-
-fn Office.publish(edit self, changes: [Change]) {
-  var proposal = @submit(changes)
-  _ = @excuse(edit proposal)
-  expect @release(edit proposal) == "released"
-}
-
-// Compares a batch's saved report with the model's. Boundaries are compared with the code's own.
-fn Office.checked(self, changes: [Change], base_version: Int, shown: Reply) -> Proposal {
-  after = @roads.after(one_by_one(@roads, changes))
-  var needs_exception = false, lost = Set<Text>(), areas = List<ShownArea>()
-  for i, found in findings.assess(@roads, after).vehicles {
-    expected = model_report.report(@roads, after, found.vehicle)
-    saved = @rita.get("/reports/{shown.int_at("report.id")}/areas?vehicle={found.vehicle}")
-    expect saved.int_at("items.size") == expected.areas.size
-    for k, area in expected.areas {
-      expect saved.text_at("items.{k}.problem") == area.problem.name
-      expect saved.json_at("items.{k}.segments") == json.encode(area.segments)
-      expect ids_at(saved, "items.{k}.addresses") == area.addresses.sorted()
-      expect saved.int_at("items.{k}.address_count") == area.addresses.size
-      expect saved.json_at("items.{k}.boundary") == json.encode(found.areas[k].boundary)
-      if area.problem is not :unreachable { needs_exception = true }
-      areas.push(ShownArea {
-        number: areas.size + 1,
-        vehicle: found.vehicle,
-        problem: area.problem,
-        segments: area.segments,
-        addresses: area.addresses,
-      })
-    }
-
-    addresses = expected.areas.flat_map(area => area.addresses) + expected.moved_addresses
-    summary = "report.vehicles.{i}"
-    expect shown.text_at("{summary}.vehicle") == found.vehicle.name
-    expect shown.int_at("{summary}.area_count") == expected.areas.size
-    expect shown.int_at("{summary}.address_count") == addresses.size
-    expect shown.int_at("{summary}.connected_segment_count")
-      == model.connected(model.fates(after, found.vehicle)).size
-    expect ids_at(shown, "{summary}.moved_addresses") == expected.moved_addresses.sorted()
-    lost.extend(addresses)
-  }
-
-  expect shown.int_at("base_version") == base_version
-  expect shown.int_at("report.map_version") == @version
-  expect shown.int_at("report.address_count") == lost.size
-  expect shown.json_at("report.needs_exception") == "{needs_exception}"
-  Proposal { changes, base_version, shown, map_version: @version, needs_exception, areas }
-}
-
-// Goes through every release after the base version.
-fn Office.conflicts(self, base_version: Int, changes: [Change]) -> List<Conflict> {
-  touched = one_by_one(@roads, changes).map(change => item_of(change))
-  var last = Map<(Kind, Text), Conflict>()
-  for released in @releases[base_version..] {
-    for item in released.changes.map(change => item_of(change)) {
-      if touched.has(item) {
-        last[item] = conflict(item.0, item.1, released.shown.int_at("id"))
-      }
-    }
-  }
-
-  last.values().sorted_by(found => (Int(found.kind), found.id[..]))
-}
-
-fn item_of(change: Change) -> (Kind, Text) {
-  match change {
-    :put_segment(segment) => (:segment, segment.id)
-    :remove_segment(gone) => (:segment, gone.id)
-    :put_turn_rule(TurnRule { id, .. }) | :remove_turn_rule(Removal { id }) => (:turn_rule, id)
-    :put_address(Address { id, .. }) | :remove_address(Removal { id }) => (:address, id)
-    :set_height_limit(limit) => (:segment, limit.segment)
-    :remove_height_limit(limit) => (:segment, limit.segment)
-  }
-}
-
-fn ids_at(reply: Reply, path: Str) -> List<Text> {
-  json.decode<List<Text>>(reply.json_at(path)).sorted()
-}
-
-// This, `excuse` and `release` each return what came of it.
-fn Office.recheck(self, edit proposal: Proposal) -> Text {
-  reply = recheck(@ed, proposal.shown)
-  if not proposal.is_open {
-    expect_refused(reply, "batch_closed")
-    return "batch_closed"
-  }
-
-  if @conflicts(proposal.base_version, proposal.changes).first() is some(first) {
-    expect_conflict(reply, first.kind, first.id, first.batch_id)
-    return "edit_conflict"
-  }
-
-  _ = @roads.after(one_by_one(@roads, proposal.changes)) catch _ {
-    expect reply.status() == 422
-    return "doesn't fit"
-  }
-
-  latest = @checked(proposal.changes, proposal.base_version, reply)
-  expect areas_since(@ed, reply, proposal.shown).map(area => area.number)
-    == uncovered(latest.areas, proposal.areas).map(area => area.number)
-  if proposal.map_version == @version {
-    expect reply.body == proposal.shown.body
-    return "rechecked"
-  }
-
-  original = proposal.accepted.last_where(earlier => {
-    latest.needs_exception
-      and uncovered(latest.areas, earlier.areas).all(area => area.problem is :unreachable)
-  })
-
-  proposal = Proposal { ..latest, has_exception: original is not none, accepted: proposal.accepted }
-  if original is some(earlier) {
-    expect_carried(reply, earlier.shown)
-    return "carried"
-  }
-
-  expect exception_of(reply) is none
-  "rechecked"
-}
-
-fn uncovered(areas: [ShownArea], shown: [ShownArea]) -> List<ShownArea> {
-  areas.filter(area => {
-    alike = shown.filter(other => other.vehicle == area.vehicle and other.problem == area.problem)
-    area.segments.any(id => not alike.any(other => other.segments.has(id)))
-      or area.addresses.any(id => not alike.any(other => other.addresses.has(id)))
-  })
-}
-
-fn Office.exception_refusal(self, proposal: Proposal) -> Text? {
-  if not proposal.is_open { return "batch_closed" }
-  if proposal.map_version != @version { return "stale_report" }
-  if not proposal.needs_exception { return "no_new_trap" }
-  if proposal.has_exception { "already_excepted" } else { none }
-}
-
-fn Office.excuse(self, edit proposal: Proposal) -> Text {
-  reply = excuse(@rita, proposal.shown)
-  if @exception_refusal(proposal) is some(code) {
-    expect_refused(reply, code)
-    return code
-  }
-
-  expect reply.status() == 201
-  proposal.has_exception = true
-  proposal.shown = reply
-  proposal.accepted.push(Acceptance { shown: reply, areas: proposal.areas })
-  "excepted"
-}
-
-fn Office.release_refusal(self, proposal: Proposal) -> Text? {
-  if not proposal.is_open { return "batch_closed" }
-  if proposal.map_version != @version { return "stale_report" }
-  if proposal.needs_exception and not proposal.has_exception { "exception_needed" } else { none }
-}
-
-fn Office.release(edit self, edit proposal: Proposal) -> Text {
-  reply = release(@rita, proposal.shown)
-  if @release_refusal(proposal) is some(code) {
-    expect_refused(reply, code)
-    return code
-  }
-
-  expect @conflicts(proposal.base_version, proposal.changes).is_empty()
-  proposal.is_open = false
-  proposal.changes = one_by_one(@roads, proposal.changes)
-  @releases.push(proposal)
-  @roads = @roads.after(proposal.changes)
-  @version += 1
-  expect reply.int_at("released_version") == @version
-  stored = RoadMap.of(
-    json.decode<List<Segment>>(@ed.get("/map/segments").json_at("items")),
-    json.decode<List<TurnRule>>(@ed.get("/map/turn-rules").json_at("items")),
-    json.decode<List<Address>>(@ed.get("/map/addresses").json_at("items")),
-  )
-  expect @roads == stored
-  @roads = stored  // The server loads rules in order of id, and a boundary's order follows that.
-  "released"
 }

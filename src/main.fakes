@@ -1,0 +1,16 @@
+// A test that says `with main` can run the real server beside an empty database, on a simulated
+// network and clock.
+import keys { FakeKeys }
+import server/db { Schema }
+import server/scenarios
+import server/test_db
+
+with scenarios
+
+pub const admin_token: Str = "the admin's token for tests"
+
+// The test database accepts any client, so its password is empty.
+with Keys, KeyChecks =
+  FakeKeys.with_keys([("DATABASE_URL", "".bytes), ("ADMIN_TOKEN", admin_token.bytes)])
+
+pub fn with_server(scene: fn()) { test_db.run(main, database.Migrations.steps, scene) }
