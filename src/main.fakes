@@ -1,6 +1,7 @@
 // A test that says `with main` can run the real server beside an empty database, on a simulated
 // network and clock.
 import keys { FakeKeys }
+import sql
 import server/db { Schema }
 import server/scenarios
 import server/test_db
@@ -14,3 +15,8 @@ with Keys, KeyChecks =
   FakeKeys.with_keys([("DATABASE_URL", "".bytes), ("ADMIN_TOKEN", admin_token.bytes)])
 
 pub fn with_server(scene: fn()) { test_db.run(main, database.Migrations.steps, scene) }
+
+// Starts the server on a database that has had only its first migrations, and then these inserts.
+pub fn with_old_database(step_count: Size, inserts: [Sql], scene: fn()) {
+  test_db.run(main, database.Migrations.steps[..step_count], inserts: inserts, scene)
+}

@@ -132,6 +132,14 @@ pub fn build_close() -> List<Change> {
 // Nobody can leave the close after this.
 pub fn one_way_in() -> List<Change> { [one_way("c1", "B", "P")] }
 
+// An edit of that map, and two rivals that between them touch each of its items.
+pub fn late_edit() -> List<Change> {
+  [house("1", ["c2"]), limit_height("link", 450), limit_height("c2", 450)]
+}
+
+pub fn first_rival() -> List<Change> { [limit_height("link", 420), house("1", ["c1"])] }
+pub fn second_rival() -> List<Change> { [lift_limit("link"), limit_height("c2", 420)] }
+
 // Rules of every kind for that map. All but the last name the side road.
 pub fn five_rules() -> List<Change> {
   ban = TurnRule { id: "r2", kind: :ban, from_segment: "link", via: "C", to_segment: "m3" }

@@ -99,6 +99,11 @@ pub fn all_pages<T: Json + Owned>(client: TestClient, path: Str) -> List<T> {
   }
 }
 
+pub fn base_versions(client: TestClient) -> List<Int> {
+  listed = client.get("/batches")
+  List.filled_by(listed.int_at("items.size"), i => listed.int_at("items.{i}.base_version"))
+}
+
 pub fn conflicts_of(client: TestClient, batch: Reply) -> List<Conflict> {
   all_pages<Conflict>(client, "/batches/{batch.int_at("id")}/conflicts?")
 }
