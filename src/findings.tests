@@ -5,9 +5,40 @@ import ./sample_maps {
   main_road, no_entry, no_exit, one_way, remove_rule, remove_segment, ring, street, town, turn_rule,
 }
 
+// ## Helpers
+
 fn of_batch(roads: RoadMap, changes: [Change]) -> Findings { assess(roads, roads.after(changes)) }
 
+fn replacing(ids: [Str], changes: [Change]) -> List<Change> { ids.map(remove_segment) + changes }
+
+fn old_trap() -> RoadMap { high_street([one_way("t", "B", "P"), house("1", ["t"])]) }
+
 fn Findings.of(self, vehicle: Vehicle) -> read ForVehicle { @vehicles[Int(vehicle)] }
+
+// Each area's problem and segments, and then its addresses in parentheses.
+fn Findings.areas_of(self, vehicle: Vehicle) -> List<Text> {
+  @of(vehicle).areas.map(area => {
+    "{area.problem.name} {area.segments.join(" ")} ({area.addresses.join(" ")})"
+  })
+}
+
+// Whether every class has just these areas.
+fn Findings.has_areas(self, areas: [Text]) -> Bool {
+  Vehicle.all.all(vehicle => @areas_of(vehicle) == areas)
+}
+
+// Whether that class has just these areas, and the others have none.
+fn Findings.has_areas_for(self, only: Vehicle, areas: [Text]) -> Bool {
+  Vehicle.all.all(vehicle => @areas_of(vehicle) == if vehicle == only { areas } else { [] })
+}
+
+fn Findings.is_clean(self) -> Bool {
+  @vehicles.all(found => found.areas.is_empty())
+    and @addresses().is_empty()
+    and not @needs_exception()
+}
+
+// ## Areas and addresses
 
 test "a neighborhood with no exit is one area, and its corner house counts once" {
   found = of_batch(town(), no_exit())
@@ -52,34 +83,8 @@ test "moving an address into an old trap cuts it off, without blaming the batch 
 
 // ## Redrawn roads
 
-// The main road A-B-C-D-E, and whatever a test adds to it.
-fn highway(changes: [Change]) -> RoadMap {
-  main = [
-    main_road("m1", "A", "B"),
-    main_road("m2", "B", "C"),
-    main_road("m3", "C", "D"),
-    main_road("m4", "D", "E"),
-  ]
-  RoadMap {}.after(main).after(changes)
-}
-
-fn replacing(ids: [Str], changes: [Change]) -> List<Change> { ids.map(remove_segment) + changes }
-
-// Each area's problem and segments, and then its addresses in parentheses.
-fn Findings.areas_of(self, vehicle: Vehicle) -> List<Text> {
-  @of(vehicle).areas.map(area => {
-    "{area.problem.name} {area.segments.join(" ")} ({area.addresses.join(" ")})"
-  })
-}
-
-fn Findings.is_clean(self) -> Bool {
-  @vehicles.all(found => found.areas.is_empty())
-    and @addresses().is_empty()
-    and not @needs_exception()
-}
-
 test "a close that's split as it's cut off is isolated, even beside an old low ramp" {
-  var roads = highway([street("c1", "B", "P"), street("c2", "P", "Q"), house("1", ["c2"])])
+  var roads = high_street([street("c1", "B", "P"), street("c2", "P", "Q"), house("1", ["c2"])])
   if each(false, true) {
     roads = roads.after([street("ramp", "P", "R"), limit_height("ramp", 190)])
   }
@@ -93,8 +98,6 @@ test "a close that's split as it's cut off is isolated, even beside an old low r
 
   expect found.needs_exception() and found.addresses().size == 1
 }
-
-fn old_trap() -> RoadMap { highway([one_way("t", "B", "P"), house("1", ["t"])]) }
 
 fn split_trap() -> List<Change> {
   replacing(
@@ -114,14 +117,15 @@ test "a new way into a trap that's being split is blamed alone" {
 }
 
 test "splitting an old low road isn't blamed for it" {
-  roads = highway([street("low", "B", "D"), limit_height("low", 300)])
+  roads =
+    high_street([main_road("m4", "D", "E"), street("low", "B", "D"), limit_height("low", 300)])
   pieces = [street("low1", "B", "X"), street("low2", "X", "Y"), street("low3", "Y", "D")]
   limits = ["low1", "low2", "low3"].map(id => limit_height(id, 300))
   expect of_batch(roads, replacing(["low"], pieces) + limits).is_clean()
 }
 
 test "a renamed road is judged in each direction" {
-  roads = highway([one_way("o", "P", "B")])
+  roads = high_street([one_way("o", "P", "B")])
   expect of_batch(roads, replacing(["o"], [one_way("o2", "P", "B")])).is_clean()
 
   reversed = of_batch(roads, replacing(["o"], [one_way("o2", "B", "P")]))
@@ -130,7 +134,7 @@ test "a renamed road is judged in each direction" {
 }
 
 test "a piece with a new restriction is judged by the old road, for each class" {
-  roads = highway([street("c1", "B", "P"), street("c2", "P", "Q"), house("1", ["c2"])])
+  roads = high_street([street("c1", "B", "P"), street("c2", "P", "Q"), house("1", ["c2"])])
   pieces = [street("c1a", "B", "X"), street("c1b", "X", "Y"), street("c1c", "Y", "P")]
   found = of_batch(roads, replacing(["c1"], pieces) + [limit_height("c1b", 300)])
   expect found.areas_of(:car).is_empty() and found.areas_of(:van).is_empty()
@@ -143,11 +147,6 @@ test "a piece with a new restriction is judged by the old road, for each class" 
 }
 
 // ## Severed main roads
-
-// Whether every class has just these areas.
-fn Findings.has_areas(self, areas: [Text]) -> Bool {
-  Vehicle.all.all(vehicle => @areas_of(vehicle) == areas)
-}
 
 test "trapping a district needs an exception, even if the district becomes the main network" {
   unmarked: List<Change> = [street("m1", "A", "B"), street("m2", "B", "C"), street("m3", "C", "D")]
@@ -331,7 +330,7 @@ fn one_sided(id: Str) -> List<Change> {
   ]
 }
 
-// ## New ways into an old trap
+// ## First ways into an old trap
 
 test "a main road that's led through the middle of an old trap is reported, unless it has bans" {
   roads = high_street(banned_trap())
@@ -359,7 +358,7 @@ test "mending the start of an old trap makes no new turn into the rest, even if 
   ]).is_clean()
 }
 
-test "a new road or a raised limit is a new way in, where no connected road could turn in" {
+test "a new road or a raised limit is a first way in, where no connected road could turn in" {
   roads = high_street(banned_trap())
   link = [street("link", "C", "P"), turn_rule("u", :turnaround, "link", "P", "link")]
   expect of_batch(roads, link).has_areas(["trapped t2 ()"])
@@ -379,11 +378,6 @@ fn ban_for(vehicle: Vehicle, from_segment: Str, via: Str, to_segment: Str) -> Ch
     to_segment,
     vehicles: [vehicle],
   })
-}
-
-// Whether that class has just these areas, and the others have none.
-fn Findings.has_areas_for(self, only: Vehicle, areas: [Text]) -> Bool {
-  Vehicle.all.all(vehicle => @areas_of(vehicle) == if vehicle == only { areas } else { [] })
 }
 
 test "a ban on a ring road traps the class that can't turn around in its close" {
@@ -534,7 +528,7 @@ test "an old trap is blamed on a batch that renames both of its junctions" {
 }
 
 test "merging two roads under a new id, as they're cut off, spares an exception" {
-  roads = highway([street("c1", "B", "P"), street("c2", "P", "Q"), street("c3", "Q", "R")])
+  roads = high_street([street("c1", "B", "P"), street("c2", "P", "Q"), street("c3", "Q", "R")])
   expect of_batch(roads, [remove_segment("c1")]).areas_of(:car) == ["isolated c2 c3 ()"]
   expect of_batch(roads, replacing(["c1", "c2", "c3"], [street("c", "P", "R")])).areas_of(:car)
     == ["unreachable c ()"]
