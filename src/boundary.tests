@@ -131,7 +131,7 @@ fn wanted_turns(roads: RoadMap, now: [Fate], area: Area) -> List<Turn> {
 // Making other roads the main network mends nothing. A `trapped` road has to lose a trap, which one
 // that only strands drivers doesn't have.
 fn mends(area: Area, now: [Fate], then: [Fate]) -> Bool {
-  safe = now.filter(fate => fate.gets_in and fate.gets_out)
+  safe = now.filter(fate => fate.is_connected())
   not safe.is_empty() and safe.all(fate => then.has(fate)) and area.segments.any(id => {
     connected(then).has(id)
       and (area.problem is not :trapped

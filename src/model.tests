@@ -13,6 +13,8 @@ pub data Fate {
   gets_to_circuit: Bool,
 }
 
+pub fn Fate.is_connected(self) -> Bool { @gets_in and @gets_out }
+
 pub fn drives(roads: RoadMap, vehicle: Vehicle) -> List<Drive> {
   var all = List<Drive>()
   for id, road in roads.segments {
@@ -71,9 +73,11 @@ pub fn fates(roads: RoadMap, vehicle: Vehicle) -> List<Fate> {
   })
 }
 
-pub fn connected(all: [Fate]) -> Set<Text> {
-  Set.of(all.filter(fate => fate.gets_in and fate.gets_out).map(fate => fate.drive.id))
+pub fn connected_drives(all: [Fate]) -> List<Drive> {
+  all.filter(fate => fate.is_connected()).map(fate => fate.drive)
 }
+
+pub fn connected(all: [Fate]) -> Set<Text> { Set.of(connected_drives(all).map(drive => drive.id)) }
 
 pub fn traps(all: [Fate]) -> List<Drive> {
   all.filter(fate => fate.gets_in and not fate.gets_out).map(fate => fate.drive)

@@ -1,8 +1,8 @@
 // A slow model of a whole report, but for its boundaries, written from README.md and NOTES.md.
 import ./blame { Problem }
 import ./model {
-  Drive, Fate, chains, connected, fates, far_end, main_in_circuits, may_follow, reached, stranded,
-  traps,
+  Drive, Fate, chains, connected, connected_drives, fates, far_end, main_in_circuits, may_follow,
+  reached, stranded, traps,
 }
 import ./model_matches { Match, Way, match_roads }
 import ./road_map { RoadMap, Segment }
@@ -168,14 +168,14 @@ fn Case.is_old_trap(self, drive: Drive) -> Bool {
 fn Case.is_new_trap(self, trap: Drive) -> Bool {
   was_safe = @matches_of(way_of(trap)).any(found => {
     found is :overlap(_)
-      or @was.any(fate => fate.gets_in and fate.gets_out and found == :way(way_of(fate.drive)))
+      or @was.any(fate => fate.is_connected() and found == :way(way_of(fate.drive)))
   })
 
   was_safe or @reached_without_old_traps().has(trap) or @has_new_way_in(trap)
 }
 
 fn Case.has_new_way_in(self, onto: Drive) -> Bool {
-  safe = @now.filter(fate => fate.gets_in and fate.gets_out).map(fate => fate.drive)
+  safe = connected_drives(@now)
   safe.any(from => {
     may_follow(@after, @vehicle, from, onto)
       and (@was_not_permitted(from, onto) or @is_first_way_in(from, onto))
@@ -203,7 +203,7 @@ fn Case.is_first_way_in(self, from: Drive, onto: Drive) -> Bool {
 
   @old_drives(onto, with_overlaps: false).any(second => {
     ways_in = @was.filter(fate => may_follow(@before, @vehicle, fate.drive, second))
-    ways_in.all(fate => not (fate.gets_in and fate.gets_out)) and earlier.any(found => match found {
+    ways_in.all(fate => not fate.is_connected()) and earlier.any(found => match found {
       :way(way) => (way == way_of(second).reversed()) == (from.id == onto.id)
         and not ways_in.any(fate => way.is_along(fate.drive))
       :moved(id) => not ways_in.any(fate => fate.drive.id == id)
@@ -236,7 +236,7 @@ fn Case.old_drives(self, drive: Drive, with_overlaps: Bool) -> List<Drive> {
 }
 
 fn Case.reached_without_old_traps(self) -> List<Drive> {
-  safe = @now.filter(fate => fate.gets_in and fate.gets_out).map(fate => fate.drive)
+  safe = connected_drives(@now)
   reached(@after, @vehicle, safe, traps(@now).filter(drive => not @is_old_trap(drive)))
 }
 

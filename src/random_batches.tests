@@ -3,8 +3,8 @@ import random
 import ./blame { Problem }
 import ./findings { ForVehicle }
 import ./model {
-  Drive, Fate, Inheritance, chains, connected, fates, has_one_match, inherit, main_in_circuits,
-  may_follow, stranded, traps,
+  Drive, Fate, Inheritance, chains, connected, connected_drives, fates, has_one_match, inherit,
+  main_in_circuits, may_follow, stranded, traps,
 }
 import ./model_matches { ways }
 import ./model_report { Expected, ExpectedArea }
@@ -42,7 +42,7 @@ fn check_roads(found: ForVehicle, before: RoadMap, after: RoadMap, was: [Fate], 
   }
 
   for drive in new_traps {
-    was_safe = past.fates.any(fate => fate.drive == drive and fate.gets_in and fate.gets_out)
+    was_safe = past.fates.any(fate => fate.drive == drive and fate.is_connected())
     if was_safe or old_traps.is_empty() { expect excepted.has(drive.id) }
   }
 
@@ -57,7 +57,7 @@ fn check_roads(found: ForVehicle, before: RoadMap, after: RoadMap, was: [Fate], 
     has_new_turn = traps(now).filter(trap => trap.id == id).any(trap => {
       has_first_way_in(before, after, found.vehicle, was, now, trap)
         or ways_into(after, found.vehicle, now, trap).any(from => {
-          from.gets_in and from.gets_out and not may_follow(before, found.vehicle, from.drive, trap)
+          from.is_connected() and not may_follow(before, found.vehicle, from.drive, trap)
         })
     })
 
@@ -165,9 +165,9 @@ test "a batch that changes nothing is blamed for nothing, however broken the map
 // only to the other way around a ring. Then the redrawing itself changes what's connected.
 fn keeps_main_network(before: RoadMap, redrawn: RoadMap) -> Bool {
   Vehicle.all.all(vehicle => {
-    now = fates(redrawn, vehicle).filter(fate => fate.gets_in and fate.gets_out)
-    fates(before, vehicle).filter(fate => fate.gets_in and fate.gets_out).all(was => {
-      now.any(fate => fate.drive.id.starts_with(was.drive.id) and fate.drive.from == was.drive.from)
+    now = connected_drives(fates(redrawn, vehicle))
+    connected_drives(fates(before, vehicle)).all(was => {
+      now.any(drive => drive.id.starts_with(was.id) and drive.from == was.from)
     })
   })
 }
@@ -283,10 +283,10 @@ test "no id excuses a turn into a trap, at a junction where no trap began before
       .flat_map(chain => chain.map(piece => piece.id))
     found = findings.assess(before, after).vehicles[rng.below(Vehicle.all.size)]
     (old_traps, now) = (traps(fates(redrawn, found.vehicle)), fates(after, found.vehicle))
-    safe = now.filter(fate => fate.gets_in and fate.gets_out)
+    safe = connected_drives(now)
     for trap in traps(now) {
       if pieces.has(trap.id) or old_traps.any(was => was.from == trap.from) { continue }
-      if not safe.any(fate => may_follow(after, found.vehicle, fate.drive, trap)) { continue }
+      if not safe.any(from => may_follow(after, found.vehicle, from, trap)) { continue }
       expect found.areas.any(area => area.problem is :trapped and area.segments.has(trap.id))
       if old_traps.any(was => was.id == trap.id) { with_old_trap_id += 1 }
     }
@@ -355,7 +355,7 @@ test "a new turn into a trap is reported, however its roads are redrawn or its j
     found = findings.assess(before, after).vehicles[rng.below(Vehicle.all.size)]
     (vehicle, now) = (found.vehicle, fates(after, found.vehicle))
     old_traps = traps(fates(relabeled, vehicle))
-    safe = now.filter(fate => fate.gets_in and fate.gets_out).map(fate => fate.drive)
+    safe = connected_drives(now)
     for trap in traps(now) {
       if not safe.any(
         from => may_follow(after, vehicle, from, trap)
@@ -421,9 +421,9 @@ fn has_first_way_in(
   onto: Drive,
 ) -> Bool {
   old_ways = ways_into(before, vehicle, was, onto)
-  not old_ways.any(fate => fate.gets_in and fate.gets_out)
+  not old_ways.any(fate => fate.is_connected())
     and ways_into(after, vehicle, now, onto).any(fate => {
-      fate.gets_in and fate.gets_out and old_ways.all(other => other.drive.id != fate.drive.id)
+      fate.is_connected() and old_ways.all(other => other.drive.id != fate.drive.id)
     })
 }
 
