@@ -15,70 +15,82 @@ import ./random_maps {
 import ./road_map { RoadMap, Segment }
 import ./vehicles { Vehicle }
 
-// ## The comparison
+// ## The loose comparison
+// This only puts bounds on a report: what it has to list, and what it may. The exact comparison
+// below follows the same fine rules as the code, so it passes if a rule itself is wrong. These
+// bounds go by where drivers can get to, and use neither model_report nor its matching, so they can
+// catch that. They also cover `connected_segment_count` and each class's list of addresses, which
+// the exact comparison leaves out.
 
-fn check_roads(found: ForVehicle, before: RoadMap, after: RoadMap, was: [Fate], now: [Fate]) {
-  past = inherit(before, after, was)
-  (was_connected, is_connected) = (connected(past.fates), connected(now))
-  (old_traps, new_traps) =
-    (traps(was), traps(now).filter(drive => not traps(past.fates).has(drive)))
-  was_stuck = old_traps + stranded(before, found.vehicle, was, main_in_circuits(was))
-  in_circuits = (past.fates + now).filter(fate => fate.is_in_circuit).map(fate => fate.drive.id)
-  starts = now
-    .map(fate => fate.drive)
-    .filter(
-      drive => drive.is_main and (in_circuits.has(drive.id) or past.doubtful_ids.has(drive.id))
-    )
-  now_stranded = stranded(after, found.vehicle, now, starts)
-  blamed = found.areas.flat_map(area => area.segments)
-  excepted =
-    found.areas.filter(area => area.problem is not :unreachable).flat_map(area => area.segments)
-  expect found.connected_segment_count == is_connected.size
-  expect Set.of(blamed).size == blamed.size
-
-  for fate in now {
-    id = fate.drive.id
-    if was_connected.has(id) and not is_connected.has(id) { expect blamed.has(id) }
-  }
-
-  for drive in new_traps {
-    was_safe = past.fates.any(fate => fate.drive == drive and fate.is_connected())
-    if was_safe or old_traps.is_empty() { expect excepted.has(drive.id) }
-  }
-
-  for id in blamed {
-    if past.doubtful_ids.has(id) {
-      expect not is_connected.has(id) or (traps(now) + now_stranded).any(drive => drive.id == id)
-      continue
+test "a report on a random batch hides no plain harm, and blames no road without a reason" {
+  set_time_limit(120s)
+  var rng = random.new(1), trapping = 0, cutting_off = 0
+  for _ in 0..1500 {
+    before = edited(edit rng, RoadMap {}, 50)
+    after = edited(edit rng, before, 6)
+    all = findings.assess(before, after)
+    for found in all.vehicles {
+      bounds = Bounds(before, after, found.vehicle)
+      bounds.check_road_counts(found)
+      bounds.check_nothing_hidden(found)
+      bounds.check_addresses(found)
+      for id in blamed_roads(found) { expect bounds.may_blame(id) }
     }
 
-    is_newly_disconnected =
-      not is_connected.has(id) and (was_connected.has(id) or not past.old_ids.has(id))
-    has_new_turn = traps(now).filter(trap => trap.id == id).any(trap => {
-      has_first_way_in(before, after, found.vehicle, was, now, trap)
-        or ways_into(after, found.vehicle, now, trap).any(from => {
-          from.is_connected() and not may_follow(before, found.vehicle, from.drive, trap)
-        })
-    })
+    if all.needs_exception() { trapping += 1 }
+    if not all.addresses().is_empty() { cutting_off += 1 }
+  }
 
-    is_newly_stranded = now_stranded.any(drive => drive.id == id and not was_stuck.has(drive))
-    expect is_newly_disconnected
-      or new_traps.any(drive => drive.id == id)
-      or has_new_turn
-      or is_newly_stranded
+  // The batches are varied enough to mean something.
+  expect 200 < trapping < 1300 and cutting_off > 100
+}
+
+fn blamed_roads(found: ForVehicle) -> List<Text> { found.areas.flat_map(area => area.segments) }
+
+// What the bounds on one class's report are worked out from.
+data Bounds {
+  before: read RoadMap,
+  after: read RoadMap,
+  vehicle: Vehicle,
+  was: List<Fate>,
+  now: List<Fate>,
+  inherited: Inheritance,
+}
+
+fn Bounds.new(before: RoadMap, after: RoadMap, vehicle: Vehicle) -> Bounds {
+  (was, now) = (fates(before, vehicle), fates(after, vehicle))
+  inherited = inherit(before, after, was)
+  Bounds { before, after, vehicle, was, now, inherited }
+}
+
+fn Bounds.check_road_counts(self, found: ForVehicle) {
+  expect found.connected_segment_count == connected(@now).size
+  expect Set.of(blamed_roads(found)).size == blamed_roads(found).size
+}
+
+// An open road that loses its connection is listed. A new trap needs an exception if it was
+// connected, or if there was no old trap for it to extend.
+fn Bounds.check_nothing_hidden(self, found: ForVehicle) {
+  lost = connected(@inherited.fates).difference(connected(@now))
+  for fate in @now {
+    if lost.has(fate.drive.id) { expect blamed_roads(found).has(fate.drive.id) }
+  }
+
+  for trap in @new_traps() {
+    if connected_drives(@inherited.fates).has(trap) or traps(@was).is_empty() {
+      expect found.areas.any(
+        area => area.problem is not :unreachable and area.segments.has(trap.id)
+      )
+    }
   }
 }
 
-fn check_addresses(
-  found: ForVehicle,
-  before: RoadMap,
-  after: RoadMap,
-  was: Set<Text>,
-  now: Set<Text>,
-) {
-  for id, address in after.addresses {
+// An address is counted once if it's cut off, and is then listed once if it's on an area's road.
+fn Bounds.check_addresses(self, found: ForVehicle) {
+  (was, now) = (connected(@was), connected(@now))
+  for id, address in @after.addresses {
     is_in_area = address.segments.any(road => found.areas.any(area => area.segments.has(road)))
-    was_fine = if before.addresses.get(id) is some(earlier) {
+    was_fine = if @before.addresses.get(id) is some(earlier) {
       earlier.segments.any(road => was.has(road))
     } else {
       is_in_area
@@ -91,26 +103,54 @@ fn check_addresses(
   }
 }
 
-test "random batches agree with the model" {
-  set_time_limit(120s)
-  var rng = random.new(1), trapping = 0, cutting_off = 0
-  for _ in 0..1500 {
-    before = edited(edit rng, RoadMap {}, 50)
-    after = edited(edit rng, before, 6)
-    all = findings.assess(before, after)
-    for found in all.vehicles {
-      (was, now) = (fates(before, found.vehicle), fates(after, found.vehicle))
-      check_roads(found, before, after, was, now)
-      check_addresses(found, before, after, connected(was), connected(now))
-    }
-
-    if all.needs_exception() { trapping += 1 }
-    if not all.addresses().is_empty() { cutting_off += 1 }
-  }
-
-  // The batches are varied enough to mean something.
-  expect 200 < trapping < 1300 and cutting_off > 100
+// These are all the reasons to list a road. If several matches fit it, any problem will do.
+fn Bounds.may_blame(self, id: Str) -> Bool {
+  if @inherited.doubtful_ids.has(id) { return @has_any_problem(id) }
+  @is_newly_disconnected(id)
+    or @new_traps().any(trap => trap.id == id)
+    or @has_new_turn_into_trap(id)
+    or @is_newly_stranded(id)
 }
+
+fn Bounds.has_any_problem(self, id: Str) -> Bool {
+  not connected(@now).has(id) or (traps(@now) + @maybe_stranded()).any(drive => drive.id == id)
+}
+
+fn Bounds.is_newly_disconnected(self, id: Str) -> Bool {
+  not connected(@now).has(id)
+    and (connected(@inherited.fates).has(id) or not @inherited.old_ids.has(id))
+}
+
+fn Bounds.new_traps(self) -> List<Drive> {
+  traps(@now).filter(drive => not traps(@inherited.fates).has(drive))
+}
+
+fn Bounds.has_new_turn_into_trap(self, id: Str) -> Bool {
+  traps(@now).filter(trap => trap.id == id).any(trap => {
+    has_first_way_in(@before, @after, @vehicle, @was, @now, trap)
+      or ways_into(@after, @vehicle, @now, trap).any(from => {
+        from.is_connected() and not may_follow(@before, @vehicle, from.drive, trap)
+      })
+  })
+}
+
+fn Bounds.is_newly_stranded(self, id: Str) -> Bool {
+  was_stuck = traps(@was) + stranded(@before, @vehicle, @was, main_in_circuits(@was))
+  @maybe_stranded().any(drive => drive.id == id and not was_stuck.has(drive))
+}
+
+// Drivers may start in either direction of a main road that is or may have been in a circuit.
+fn Bounds.maybe_stranded(self) -> List<Drive> {
+  in_circuits =
+    (@inherited.fates + @now).filter(fate => fate.is_in_circuit).map(fate => fate.drive.id)
+  starts = @now.map(fate => fate.drive).filter(drive => {
+    drive.is_main and (in_circuits.has(drive.id) or @inherited.doubtful_ids.has(drive.id))
+  })
+
+  stranded(@after, @vehicle, @now, starts)
+}
+
+// ## The exact comparison
 
 test "every area, its problem and its addresses are exactly what the model expects" {
   set_time_limit(5m)
@@ -151,6 +191,8 @@ fn without_boundaries(found: ForVehicle) -> Expected {
 
   Expected { areas, moved_addresses: found.moved_addresses }
 }
+
+// ## Unchanged maps
 
 test "a batch that changes nothing is blamed for nothing, however broken the map is" (seed: u32) {
   var rng = random.new(seed)
@@ -336,7 +378,7 @@ test "a main road that's disconnected and still open needs an exception, however
   expect with_way_out > 50 and with_new_id > 50
 }
 
-// ## Opened turns
+// ## Opened turns and first ways in
 
 // This goes by the same roads under their old rules, and not by how they're matched.
 test "a new turn into a trap is reported, however its roads are redrawn or its junctions renamed" {
