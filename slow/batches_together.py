@@ -9,27 +9,17 @@ import time
 from concurrent.futures import ThreadPoolExecutor
 
 sys.path.insert(0, os.path.join(os.path.dirname(os.path.abspath(__file__)), "..", "test"))
-from largest_map import add_account, address, call, decide, segment, submit, with_server
-
-
-def scattered(count):
-    """Every segment is an area of its own, for every class."""
-    return [segment(f"s{i}", f"a{i}", f"b{i}") for i in range(count)]
-
-
-def timed(work):
-    began = time.monotonic()
-    work()
-    return time.monotonic() - began
+from client import Team, timed, with_server
+from maps import address, scattered, segment
 
 
 def check():
-    editor, other, reviewer = add_account("editor"), add_account("editor"), add_account("reviewer")
+    team, other = Team(), Team()
     line = [segment(f"m{i + 1}", "ABCD"[i], "ABCD"[i + 1], is_main=True) for i in range(3)]
-    decide(reviewer, "release", submit(editor, line))
+    team.publish(line)
 
     def small():
-        return submit(other, [address("1", ["m1"])])
+        return other.submit([address("1", ["m1"])])
 
     def compare(name, send, items, prepare=lambda: None):
         prepare()
@@ -50,12 +40,12 @@ def check():
         assert together < 1.5 * in_turn
         assert longest_wait < 5 * in_turn / len(items)
 
-    compare("submissions", lambda changes: submit(editor, changes), [scattered(60_000)] * 20)
+    compare("submissions", team.submit, [scattered(60_000)] * 20)
     compare(
         "rechecks",
-        lambda batch: call(editor, f"/batches/{batch['id']}/recheck", {}),
-        [submit(editor, scattered(10_000)) for _ in range(30)],
-        prepare=lambda: decide(reviewer, "release", small()),
+        team.recheck,
+        [team.submit(scattered(10_000)) for _ in range(30)],
+        prepare=lambda: team.release(small()),
     )
 
 

@@ -7,9 +7,8 @@ import os
 import sys
 
 sys.path.insert(0, os.path.join(os.path.dirname(os.path.abspath(__file__)), "..", "test"))
-from largest_clearing import clear
-from largest_map import ADDRESSES, SEGMENTS, TURN_RULES
-from largest_map import add_account, address, call, decide, rule, segment, submit, with_server
+from client import Team, area_counts, with_server
+from maps import ADDRESSES, SEGMENTS, TURN_RULES, address, clear, rule, segment
 
 
 def long(prefix, number):
@@ -22,45 +21,41 @@ def ends(i):
 
 
 def check():
-    editor, reviewer = add_account("editor"), add_account("reviewer")
+    team = Team()
 
-    def release_all(changes, batch_size):
+    def publish_in_batches(changes, batch_size):
         for start in range(0, len(changes), batch_size):
-            batch = submit(editor, changes[start : start + batch_size])
-            if batch["report"]["needs_exception"]:
-                decide(reviewer, "exception", batch, 201, reason="Half built")
-            decide(reviewer, "release", batch)
+            team.publish(changes[start : start + batch_size], may_trap=True)
 
     # Every segment is an area of its own, for every class.
-    scattered = submit(editor, [segment(long("s", i), f"a{i}", f"b{i}") for i in range(SEGMENTS)])
-    assert [found["area_count"] for found in scattered["report"]["vehicles"]] == [SEGMENTS] * 4
-    call(reviewer, f"/reports/{scattered['report']['id']}/areas?vehicle=truck")
-    report = scattered["report"]["id"]
-    assert call(reviewer, f"/reports/{report}/areas?since={report}")["items"] == []
+    scattered = team.submit([segment(long("s", i), f"a{i}", f"b{i}") for i in range(SEGMENTS)])
+    assert area_counts(scattered) == [SEGMENTS] * 4
+    team.areas(scattered, vehicle="truck")
+    assert team.areas(scattered, since=scattered["report"]["id"]) == []
 
     # The longest ids, the most turns and the most entrances.
-    release_all([segment(long("s", i), *ends(i), is_main=i == 0) for i in range(SEGMENTS)], 50_000)
+    publish_in_batches([segment(long("s", i), *ends(i), is_main=i == 0) for i in range(SEGMENTS)], 50_000)
     bans = [rule(long("r", i), "ban", long("s", i), ends(i)[0], long("s", i ^ 1)) for i in range(TURN_RULES)]
-    release_all(bans, 40_000)
+    publish_in_batches(bans, 40_000)
     entrances = [[long("s", (i + k) % SEGMENTS) for k in range(8)] for i in range(ADDRESSES)]
-    release_all([address(long("a", i), roads) for i, roads in enumerate(entrances)], 25_000)
+    publish_in_batches([address(long("a", i), roads) for i, roads in enumerate(entrances)], 25_000)
 
     # Without its one main road, all of that is cut off.
-    lost = submit(editor, [segment(long("s", 0), *ends(0))])
+    lost = team.submit([segment(long("s", 0), *ends(0))])
     assert lost["report"]["address_count"] == ADDRESSES
-    assert len(call(reviewer, f"/reports/{lost['report']['id']}/areas")["items"]) == 4
+    assert len(team.areas(lost)) == 4
 
-    decide(reviewer, "exception", lost, 201, reason="A drill")
-    release_all([address(long("a", 0), entrances[1])], 1)
-    again = call(editor, f"/batches/{lost['id']}/recheck", {})["report"]
-    assert again["exception"]["carried_from"] == lost["report"]["id"]
-    assert call(reviewer, f"/reports/{again['id']}/areas?since={lost['report']['id']}")["items"] == []
+    team.excuse(lost)
+    team.publish([address(long("a", 0), entrances[1])], may_trap=True)
+    again = team.recheck(lost)
+    assert again["report"]["exception"]["carried_from"] == lost["report"]["id"]
+    assert team.areas(again, since=lost["report"]["id"]) == []
 
     # Clearing these roads and putting them back fills a batch, and removes as many bans.
     back = [segment(long("s", i), *ends(i), is_main=i == 0) for i in range(44_000)]
-    release_all([clear(road["id"]) for road in back] + back, 2 * len(back))
+    team.publish([clear(road["id"]) for road in back] + back, may_trap=True)
     kept = sorted(ban["id"] for ban in bans[len(back) :])
-    assert [ban["id"] for ban in call(editor, "/map/turn-rules")["items"]] == kept[:1000]
+    assert [ban["id"] for ban in team.get("/map/turn-rules")["items"]] == kept[:1000]
 
 
 if __name__ == "__main__":

@@ -1,10 +1,7 @@
 #!/usr/bin/env python3
 """Looks for a large batch's conflicts, after Postgres has settled on plans for small ones."""
-import os
-import subprocess
-import time
-
-from largest_map import add_account, address, call, decide, rule, segment, submit, with_server
+from client import Team, psql, timed, with_server
+from maps import address, rule, scattered, segment
 
 
 def streets(prefix):
@@ -19,25 +16,22 @@ def houses(prefix):
 
 
 def check():
-    editor, reviewer = add_account("editor"), add_account("reviewer")
+    team = Team()
 
     def release_both(changes, others):
-        first, second = submit(editor, list(changes)), submit(editor, list(others))
-        decide(reviewer, "release", first)
-        assert call(editor, f"/batches/{second['id']}/conflicts")["items"] == []
-        decide(reviewer, "release", call(editor, f"/batches/{second['id']}/recheck", {}))
+        first, second = team.submit(list(changes)), team.submit(list(others))
+        team.release(first)
+        assert team.get(f"/batches/{second['id']}/conflicts")["items"] == []
+        team.release(team.recheck(second))
 
     # Postgres takes its statistics while the map has no addresses, as it would in time by itself.
-    roads = [segment(f"s{i}", f"a{i}", f"b{i}") for i in range(300)]
-    decide(reviewer, "release", submit(editor, roads))
-    subprocess.run(["psql", os.environ["DATABASE_URL"], "-c", "analyze last_touch"], check=True)
+    team.publish(scattered(300))
+    psql("analyze last_touch")
     for _ in range(100):
         release_both(streets("p"), streets("q"))
 
     # This takes about 2 s, and took over a minute when every id was compared with every row.
-    began = time.monotonic()
-    release_both(houses("a"), houses("b"))
-    assert time.monotonic() - began < 40
+    assert timed(lambda: release_both(houses("a"), houses("b"))) < 40
 
 
 if __name__ == "__main__":
