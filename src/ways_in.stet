@@ -111,14 +111,14 @@ fn Turn.is_opened_onto(
     }
   }
 
-  (roads, vehicle) = (before.roads, before.vehicle)
+  (roads, vehicle, is_u_turn) = (before.roads, before.vehicle, @is_u_turn())
   roads.is_open(vehicle, old_onto) and roads.lanes_before(old_onto).any(old_from => {
     roads.is_open(vehicle, old_from)
       and @may_be_from(old_from, is_along_chain, lineage)
       // Two roads that fit the same old ones can't both be one of them.
-      and (old_onto == opposite(old_from)) == @is_u_turn()
+      and (old_onto == opposite(old_from)) == is_u_turn
       // Nobody could turn around partway along a road, whatever they could do at its end.
-      and ((@is_u_turn() and is_along_chain) or not roads.may_turn(vehicle, old_from, old_onto))
+      and ((is_u_turn and is_along_chain) or not roads.may_turn(vehicle, old_from, old_onto))
   })
 }
 
@@ -188,7 +188,7 @@ fn Turn.is_first_way_onto(self, old_onto: Size, before: Survey, lineage: Lineage
     result
   }
 
-  (roads, vehicle) = (before.roads, before.vehicle)
+  (roads, vehicle, is_u_turn) = (before.roads, before.vehicle, @is_u_turn())
   arrivals = roads.lanes_before(old_onto)
   was_next_to_network = arrivals.any(old_from => {
     before.reach.standings[old_from] is :connected and roads.may_turn(vehicle, old_from, old_onto)
@@ -203,7 +203,7 @@ fn Turn.is_first_way_onto(self, old_onto: Size, before: Survey, lineage: Lineage
 
   lineage.origins[@from].any(origin => match origin {
     :lane(old_from) =>
-      (old_onto == opposite(old_from)) == @is_u_turn() and not could_turn.has(old_from)
+      (old_onto == opposite(old_from)) == is_u_turn and not could_turn.has(old_from)
     :moved(road) => could_turn.all(old_from => segment_of(old_from) != road)
     :new => true
     :tangle(_) => false  // Its other origins decide.
