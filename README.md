@@ -1,26 +1,43 @@
 # Roads With No Way Out
 
-An HTTP service on Postgres that catches map edits which would trap drivers or cut off an address.
+One wrong turn restriction can make a navigation system believe that a whole neighborhood has no exit.
+This HTTP service keeps a road map in Postgres, and catches edits that would trap drivers or cut off an
+address before they reach that map.
 
-An editor submits a batch of changes. For each class of vehicle, the service explores to and from the
-main road network, before and after the batch. A reviewer reads the report of what is newly trapped or
-unreachable, and releases or rejects the batch. A new trap needs a recorded exception first.
+An editor submits a *batch* of changes. For each class of vehicle, the service works out where drivers can
+go, before and after the batch, and writes a *report* of the new problems. A reviewer reads the report, and
+then rejects the batch or *releases* it, which applies it to the map. If the batch makes a new trap, a
+reviewer has to record an *exception* first, which says why that's acceptable.
+
+## How it sees a map
+
+- A *segment*, or road, runs between two junctions. An *address* has an entrance on one or more segments.
+- A segment has two *directions*. A direction is *open* to a class of vehicle unless it's the wrong way up a
+  one-way road, or the road is too low.
+- A *turn* leads from the end of one direction to the start of another. Going straight on is a turn too.
+- Editors mark some segments as *main*. A *circuit* is a set of directions that a class can drive around and
+  between, and that holds a main segment.
+- The *main network* is the circuit with the most main segments. An island may be another circuit, and so
+  may the other way around a ring road.
+- A direction is *connected* if permitted turns lead to it from the main network, and back again. A road is
+  connected if either direction is. So an island is only connected if it has a segment for its ferry.
+- A *trap* is a direction that drivers can reach from the main network, and that has no way back to it.
 
 ## Running it
 
-Postgres 14 or later has to be installed. This builds the server, and starts it on a development
-database at http://127.0.0.1:8080. Set `DATABASE_URL`, `HOST` and `PORT` to use others.
+You need Stet, Postgres 14 or later, and curl 7.82 or later. Run these commands in one shell, from the top of
+the project. They build the server, start it on a development database, and wait until it answers at
+http://127.0.0.1:8080. To use another database or address, set `DATABASE_URL`, `HOST` and `PORT`.
 
-    export ADMIN_TOKEN=$(openssl rand -hex 16)
-    stet build
-    kit/bin/with-database tmp/main &
+```sh
+export ADMIN_TOKEN=$(openssl rand -hex 16)
+stet build
+kit/bin/with-database tmp/main &
+curl -s --retry 60 --retry-delay 1 --retry-connrefused -o /dev/null 127.0.0.1:8080/healthz
+```
 
-When you upgrade from a build that has no `base_version`, stop every copy of it first, since its releases
-don't look for conflicts or record what they touch. It won't start on the database again.
-A build that has no `with_turn_rules` ignores that field in a saved batch, and could release the batch with
-its rules left in place. So don't run one while a batch that uses the field is open.
-
-Then add an editor and a reviewer, and submit a street with no way out:
+Then add an editor and a reviewer, and submit a street with no way out. The numbers in these paths are those
+that an empty database gives out.
 
 ```sh
 api() { token=$1 route=$2; shift 2; curl -s -w '\n' "127.0.0.1:8080$route" -H "Authorization: Bearer $token" "$@"; }
@@ -41,7 +58,7 @@ api $RITA /batches/1/exception --json '{"report_id": 1, "reason": "The exit open
 api $RITA /batches/1/release --json '{"report_id": 1}'
 ```
 
-The area that Rita is shown is:
+Rita is shown that Elm Street traps cars, that one address is cut off, and that the one-way street is why:
 
 ```json
 {"report_id": 1, "number": 1, "vehicle": "car", "problem": "trapped", "segments": ["elm"],
@@ -49,7 +66,12 @@ The area that Rita is shown is:
  "boundary": [{"kind": "one_way", "segment": "elm", "from": "B", "to": "D"}]}
 ```
 
+Her first release is refused, and the second succeeds because of her exception. To stop the server, run
+`kill $!`.
+
 ## Routes
+
+Each account has one role, which is `admin`, `editor` or `reviewer`.
 
 | Route | Who | What it does |
 |-|-|-|
@@ -68,10 +90,59 @@ The area that Rita is shown is:
 A list has `items` and `next`, and takes `limit` and `after`. A write to a batch may have an
 `Idempotency-Key`. A batch that doesn't fit the map gets 422, with a `code` and the `id` at fault.
 
-Two harmless batches can make a trap together. So each release makes every other report stale, and
-those batches get 409 `stale_report` until they're rechecked.
+## Changes
+
+A batch's changes apply in order, and only the result has to fit together. A `put` adds an item or replaces
+the whole of it, including a segment's height limit.
+
+| `op` | Fields, with optional ones in brackets |
+|-|-|
+| `put_segment` | `id`, the junctions `from` and `to`, [`is_one_way`, `is_main`, `max_height_cm`] |
+| `set_height_limit` | `segment`, `max_height_cm` |
+| `remove_height_limit` | `segment` |
+| `put_turn_rule` | `id`, `kind`, `from_segment`, the junction `via`, `to_segment`, [`vehicles`] |
+| `put_address` | `id`, and the `segments` that it has an entrance on |
+| `remove_segment` | `id`, [`with_turn_rules`] |
+| `remove_turn_rule`, `remove_address` | `id` |
+
+A rule's `kind` is `ban`, which forbids its turn, `only`, which forbids the others, or `turnaround`,
+which permits a U-turn. With no rule, every turn is permitted, except that a U-turn needs a dead end.
+The classes of vehicle are `car` (200 cm), `van` (270), `bus` (340) and `truck` (400). A vehicle passes
+under a limit of exactly its own height.
+
+With `"with_turn_rules": true`, a segment is removed along with every turn rule whose `from_segment` or
+`to_segment` it is at that point in the batch. A later change may put one back, but putting the segment back
+doesn't restore them. Addresses are left alone. The change is shown as one, with the field only if it's `true`.
+
+## Reports
+
+A report lists *areas* for each class. An area is a group of adjoining roads that have the same new problem.
+A problem that a road had before the batch isn't reported again. A new road that nobody can reach is
+`unreachable`, unless it only adds to an old problem.
+
+| An area's `problem` | Meaning | Needs an exception |
+|-|-|-|
+| `trapped` | A driver can get in, in at least one direction, and then can't get out, or is stranded (see "Finer rules") | Yes |
+| `isolated` | It was connected, and now has no way in or out | Yes |
+| `unreachable` | It has no way in, except perhaps as or through an old trap, or is too low | No |
+| `severed` | It would be `unreachable`, but holds a road that was both main and connected, and isn't too low | Yes |
+
+Areas are listed in that order for each class, except that a `severed` one keeps its place among the
+`unreachable` ones.
+
+An area's `boundary` lists what stops drivers from crossing it, whether that's old or new: a `turn_rule`, a
+`one_way`, a `height_limit`, `no_turning_place` or a `removed_segment`.
+
+An address is cut off only if none of its entrances is connected. So if a two-way road becomes a trap in
+just one direction, that needs an exception, but its addresses aren't counted. An address with entrances in
+several areas is listed in the first. One that the batch moves onto a road with an old problem is listed in
+`moved_addresses`, and in no area. A report's `address_count` counts an address once, however many classes
+lose it.
 
 ## Keeping many batches open
+
+Two harmless batches can make a trap together. So each release makes every other report stale, and
+those batches get 409 `stale_report` until they're rechecked.
 
 **Conflicts.** A batch's `base_version` is the version of the map that it was written against, and never
 changes. The default is its first report's version. A future one gets 422 `unknown_version`.
@@ -98,59 +169,38 @@ reviewer recorded on an earlier report of that batch, of those that cover every 
 are never combined. It shows the original's reviewer, reason and time, and that report's id in
 `carried_from`. It permits a release, and recording another gets 409 `already_excepted`.
 
-## Changes
+## Finer rules
 
-| `op` | Fields, with optional ones in brackets |
-|-|-|
-| `put_segment` | `id`, the junctions `from` and `to`, [`is_one_way`, `is_main`, `max_height_cm`] |
-| `set_height_limit` | `segment`, `max_height_cm` |
-| `remove_height_limit` | `segment` |
-| `put_turn_rule` | `id`, `kind`, `from_segment`, the junction `via`, `to_segment`, [`vehicles`] |
-| `put_address` | `id`, and the `segments` that it has an entrance on |
-| `remove_segment` | `id`, [`with_turn_rules`] |
-| `remove_turn_rule`, `remove_address` | `id` |
+Most batches never meet these. NOTES.md has the rarest cases.
 
-A rule's `kind` is `ban`, which forbids its turn, `only`, which forbids the others, or `turnaround`,
-which permits a U-turn. With no rule, every turn is permitted, except that a U-turn needs a dead end.
-The vehicles are `car` (200 cm), `van` (270), `bus` (340) and `truck` (400).
+### New ways into an old trap
 
-With `"with_turn_rules": true`, a segment is removed along with every turn rule whose `from_segment` or
-`to_segment` it is at that point in the batch. A later change may put one back, but putting the segment back
-doesn't restore them. Addresses are left alone. The change is shown as one, with the field only if it's `true`.
+Extending an old trap isn't a new trap. But a direction that newly leads into it and has no other way out
+is one, and so is a way from a connected road into an area that had no way in or out.
 
-## Reports
+An old trap itself is only reported again if a connected direction gets a new way into it. The road that
+this leads into is then `trapped`, and the rest of the old trap isn't listed. There are two kinds:
+- A batch *opens* a turn if it permits one whose two directions were both open to the class and met, but
+  which wasn't permitted.
+- A *first way in* is at a junction where no connected direction could turn into that part of the trap. There,
+  any turn counts that the class couldn't make before, such as one from a new road. Going on along a road
+  that's split is no new turn.
 
-| An area's `problem` | Meaning | Needs an exception |
-|-|-|-|
-| `trapped` | A driver can get in, in at least one direction, and then can't get out, or is stranded | Yes |
-| `isolated` | It was connected, and now has no way in or out | Yes |
-| `unreachable` | It has no way in, except perhaps as or through an old trap, or is too low | No |
-| `severed` | It would be `unreachable`, but holds a road that was both main and connected, and isn't too low | Yes |
+### Stranded drivers
 
-Areas are listed in that order for each class, except that a `severed` one keeps its place among the
-`unreachable` ones.
+Drivers can also get stuck on a circuit that isn't the main network. They start on main roads, in each open
+direction that's in a circuit, or was before the batch. A direction that they start on or can get to is
+*stranded* if it has no way to any circuit. Its road is then `trapped`, unless it's `isolated`. A direction
+that was already a trap or stranded isn't blamed for that, and nor is extending one.
 
-An area's `boundary` lists what stops drivers from crossing it: a `turn_rule`, a `one_way`, a
-`height_limit`, `no_turning_place` or a `removed_segment`. A report's `address_count` counts an address
-once, however many classes lose it. NOTES.md has the finer rules and the largest sizes.
-
-An old trap isn't reported again, unless the batch *opens* a turn into it. That is, it permits a turn
-whose two directions were both open to the class and met, but which wasn't permitted. If the turn is from
-a connected direction, the road that it leads into is `trapped`, and the rest of the old trap isn't listed.
-At a junction where no connected direction could turn into that part of the trap, any turn counts that the
-class couldn't make before, such as one from a new road. Going on along a road that's split is no new turn.
-
-For a class, a *circuit* is a set of directions that it can drive around and between, and that holds a main
-road. The main network is one, and the other way around a ring road, or an island, may be another. Drivers
-start on main roads, in each open direction that's in a circuit, or was before the batch. A direction that they
-start on or can get to is *stranded* if it has no way to any circuit. Its road is then `trapped`, unless it's
-`isolated`. A direction that was already a trap or stranded isn't blamed for that, and nor is extending one.
+### New roads behind an old problem
 
 New roads that only add to an old problem, such as a stray stub, a low lane or an old trap, are taken in groups
-that join each other. A group is `unreachable` if it has an entrance of a new address that has no connected
-entrance. The old roads aren't listed, and nor are the pieces of one that's redrawn.
+that join each other. Such a group is an *estate*. It's `unreachable` if it has an entrance of a new address
+that has no connected entrance, and is then one area with any `unreachable` or `severed` roads that it adjoins.
+The roads with the old problem aren't listed, and nor are the pieces of one that's split or renamed.
 
-## Splitting and renaming roads
+### Splitting and renaming roads
 
 A road is *redrawn* when a batch replaces it, between its same two junctions, by one segment, or by a
 chain of segments through junctions that the batch adds. One piece may keep the old id, or none. Each
@@ -222,6 +272,11 @@ other in a later batch.
   doesn't stop that, even if it has another entrance in a `severed` one. Nor does one in `moved_addresses`.
 
 **Size and time**
+- A map has up to 100,000 segments, 100,000 turn rules and 200,000 addresses, with 16 segments at a
+  junction and 8 entrances to an address. An id is 1 to 64 letters, digits or `-_.:`. A batch is up to
+  16 MiB, its title 200 characters, and an exception's reason 10,000 bytes.
+- A server runs four checks at once, and saves a large report alone. The accounts that are waiting for either
+  take turns.
 - There's no limit on what an editor stores, and batches and reports are kept for good. A batch of two
   bans can have a report that lists the whole map, once for each class.
 - Each page of `since` compares the reports again. Reading 196,000 areas that way takes about 200 s, against
@@ -234,9 +289,31 @@ other in a later batch.
 
 ## What's proved, and what's tested
 
-Proved of a report, for any two maps, before and after a batch, and for every class. A road *stays in place*
-if it keeps its id and both junctions. A *trap* is a direction that can be reached from the main network,
-and has no way back to it.
+### In short
+
+What's *proved* has been checked by machine for every possible map and batch. What's *only tested* has been
+tried on examples and on thousands of random maps.
+
+Where roads keep their ids and their junctions, it's proved that:
+- The service follows just the turns that the map permits.
+- A road that loses its connection is always in the report.
+- The report needs an exception if a connected direction becomes a trap, if a turn is opened from a connected
+  direction into a trap, or if a main road that isn't too low loses its connection.
+- A road is only listed if it has lost its connection or become a trap, or if it may have a new way into its
+  old trap or newly strand drivers.
+
+It's also proved that an address which loses its last connected entrance is counted, and only once. And a
+release only goes ahead on that batch's report for the current map, with an exception if the report needs one.
+
+Those proofs take the main network and the other circuits as given, and trust what's read from the database.
+Finding the circuits, choosing the main network, and saving and loading are only tested. So are working out
+which old road a split or renamed one was, the restrictions on a boundary, finding conflicts, and who may
+call each route.
+
+### Exactly what's proved
+
+These are proved of a report, for any two maps, before and after a batch, and for every class. A road
+*stays in place* if it keeps its id and both junctions.
 - Exploring follows just the turns that the map permits, by its one-way streets, height limits, turn rules
   and dead ends.
 - A direction is connected just if it's open, and permitted turns lead to it from the main network and back.
@@ -261,7 +338,8 @@ Finding the circuits, and choosing the main network among them, are only tested.
 stranding, that extending a stranded road isn't blamed, which area lists an address, and which new roads are
 listed as `unreachable`.
 
-Proved of a road that's new, redrawn or moved, given its *matches*, the old roads that it may have been:
+These are proved of a road that's new, redrawn or moved, given its *matches*, which are the old roads that
+it may have been:
 - If any match was connected and the road no longer is, it's reported. It then needs an exception if it's
   open and has no way out.
 - Its trap is reported if a match was connected in that direction. It's also reported if a match wasn't a
@@ -278,7 +356,7 @@ Proved of a road that's new, redrawn or moved, given its *matches*, the old road
 Finding the matches is only tested. So are such a road's opened turns, a first way into a trap that's redrawn,
 and how a piece is judged where chains fork.
 
-Proved of applying changes to a map in memory:
+These are proved of applying changes to a map in memory:
 - The items that a batch touches are just those given under "Conflicts", and no one change alters an item
   that it doesn't touch. So `with_turn_rules` changes no other segment, and no address.
 - If a batch is accepted, each `with_turn_rules` in it removes just the turn rules that name the segment at
@@ -287,7 +365,7 @@ Proved of applying changes to a map in memory:
 For segments and addresses, what a whole batch leaves is only tested. So is that the map which is reported
 on, and the one that's released, are what those changes make.
 
-Proved of a release:
+These are proved of a release:
 - Only the release route applies a batch. It does that at most once a call, with all of the batch's saved
   changes, after it has checked that the batch is open.
 - It has first read the named report, and found that it's about that batch and the current version of the
@@ -295,7 +373,7 @@ Proved of a release:
 - It has also passed the check for conflicts, with those changes and that batch's base version. If it
   succeeds, it has recorded what those changes touched, under the new version.
 
-Proved of exceptions and covering, given what was read from a report:
+These are proved of exceptions and covering, given what was read from a report:
 - The check before recording an exception passes just if the report is about that batch and the current
   version, needs an exception, and has none.
 - A report covers an area just if it lists each of the area's roads and addresses, for its class and problem.
@@ -308,10 +386,13 @@ that an exception is carried whenever one qualifies, and is the latest. At every
 that each released batch has a report on the version before it, with an exception if that needs one. It also
 checks that a carried exception was recorded on a report of the same batch.
 
-Also only tested:
+### How the rest is tested
+
 - Whole reports are compared with a slow model on random maps: the main network, each road's matches, each
   area with its problem and its addresses, and each boundary. A second test lifts each restriction on an
   area's way in or out, and expects it in the boundary if that mends a road.
+- A looser test doesn't use that model's rules for blame. It expects each road that's cut off to be listed,
+  and each road that's listed to have a reason.
 - Random batches that use `with_turn_rules` are compared with removing those rules one by one, in order of
   id: their refusals, reports, conflicts and released maps. Another order can reorder a boundary's rules.
 - Random batches that redraw roads are compared with releasing the redrawing first.
@@ -328,17 +409,40 @@ Also only tested:
 - What each kind of change does to the map, refusing a batch that doesn't fit, upgrading old rows, retries
   and races are tested by examples and simulated failures.
 
-test/largest_map.py runs the built server on a map at its limits, where a check takes under 2 s and
-the server about 470 MB. test/largest_redrawing.py splits every road of a map, up to the same limit.
-test/largest_old_traps.py opens thousands of turns on such a map, and severs it, in about 2 s each.
-test/largest_clearing.py removes every street with its turn rules, which is as fast as listing them.
-test/many_batches.py keeps batches open through 2,000 releases, and gives a batch 200,000 conflicts.
-test/kept_plans.py looks for a large batch's conflicts after many small ones', and test/report_scans.py
-saves a large report after small ones. Both need `psql`.
-slow/busy_server.py makes the longest writes among short ones, which may wait a few seconds for them.
-slow/worst_maps.py tries the costliest maps, which take 5 s and 1.2 GB.
-Recording what a release touches takes about half a second for each 100,000 items. Comparing two of the
-largest reports, for a page of `since` or to carry an exception, takes up to 2 s.
-A server runs four checks at once, and saves a large report alone. The accounts that are waiting for either
-take turns. slow/batches_together.py sends 20 large batches together, which takes about as long as in turn,
-while another editor's small one waits for two or three of them.
+### The largest inputs
+
+These scripts run the built server. `stet test --scripts` runs those in test/, and AGENTS.md says how to run
+those in slow/.
+
+| Script | What it does |
+|-|-|
+| test/largest_map.py | Builds a map at its limits, and traps nearly all of it |
+| test/largest_circuits.py | Strands drivers on the longest ring road, and cuts off the largest estate |
+| test/largest_redrawing.py | Splits every road of a map, up to the limit of segments |
+| test/largest_old_traps.py | Opens thousands of turns on a full map, and severs it |
+| test/largest_clearing.py | Removes every street with its turn rules |
+| test/many_batches.py | Keeps batches open through 2,000 releases, and gives a batch 200,000 conflicts |
+| test/kept_plans.py | Looks for a large batch's conflicts after many small ones', and needs `psql` |
+| test/report_scans.py | Saves a large report after small ones, and needs `psql` |
+| slow/worst_maps.py | Tries the costliest maps that the limits allow |
+| slow/busy_server.py | Makes the longest writes among short ones |
+| slow/batches_together.py | Sends 20 large batches together |
+
+## Speed
+
+- Checking a batch on a map at its limits takes about 2 s, even if it opens thousands of turns or severs the
+  map, and the server uses about 500 MB. The costliest maps take 5 s and 1.2 GB.
+- Removing streets with `with_turn_rules` is as fast as listing the rules.
+- Recording what a release touches takes about half a second for each 100,000 items.
+- Comparing two of the largest reports, for a page of `since` or to carry an exception, takes up to 2 s.
+- A short write may wait a few seconds for one of the longest.
+- Twenty large batches take about as long together as in turn, while another editor's small one waits for two
+  or three of them.
+
+## Upgrading from an older build
+
+When you upgrade from a build that has no `base_version`, stop every copy of it first, since its releases
+don't look for conflicts or record what they touch. It won't start on the database again.
+
+A build that has no `with_turn_rules` ignores that field in a saved batch, and could release the batch with
+its rules left in place. So don't run one while a batch that uses the field is open.
