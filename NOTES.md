@@ -42,7 +42,7 @@ These are the ones that neither SPEC.md nor README.md gives.
   trap. A trap or a stranded direction that the batch mends excuses nothing beyond it.
 
 **Roads that are moved, split or renamed**
-- A road that isn't redrawn has each direction known by the start or end that it keeps. If it's moved into
+- If a road isn't redrawn, each direction is known by the start or end that it keeps. If the road is moved into
   another road's chain, both matches fit.
 - A direction that's moved to start at another junction isn't excused by having been a trap. A junction
   is the same one renamed if its old name is gone, its new name is added, and each road there is
